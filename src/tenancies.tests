@@ -1,0 +1,67 @@
+import server/scenarios { TestClient, anonymous, checkpoint }
+import ./account { mailed_code, signed_in }
+import ./main { play }
+import ./people { id_of }
+import ./tenancy { day, usual_terms }
+import ./reset
+
+// The rent is 1,000 from January 1, with five days of grace and a fee of 50. A scene starts on
+// March 1, so until something is paid, January and February are late and March is due.
+pub fn new_tenancy(name: Str) -> NewTenancy {
+  NewTenancy {
+    name,
+    email: Email.read("{name}@example.com") else panic("that's an address"),
+    home: "{name}'s flat",
+    first_due: day("2027-01-01"),
+    terms: usual_terms,
+  }
+}
+
+// Returns a tenant who has accepted their invitation, and their tenancy's id.
+pub fn moved_in(name: Str) -> (TestClient, Text) {
+  since = checkpoint()
+  id = signed_in("admin").send(Server.tenancies.add(new_tenancy(name)))
+  anonymous().send(Server.reset.set_password(mailed_code(name, since), "a-password"))
+  (signed_in(name), id)
+}
+
+test "a tenant is invited with their first tenancy, and keeps their account for a second"
+    with scenarios {
+  play(() => {
+    ((ann, _), _, landlord) = (moved_in("ann"), moved_in("bo"), signed_in("admin"))
+    _ = landlord.send(Server.tenancies.add(NewTenancy { ..new_tenancy("ANN"), home: "Garage" }))
+    expect ann.send(Server.tenancies.list()).map(it => it.home) == ["Garage", "ann's flat"]
+    expect ann.send(Server.account.me()).name == "ann"
+  })
+}
+
+test "nobody is both a tenant and a landlord" with scenarios {
+  play(() => {
+    landlord = signed_in("admin")
+    expect landlord.send(Server.tenancies.add(new_tenancy("admin"))) fails e
+      and e.message.contains("a landlord's address")
+    _ = landlord.send(Server.tenancies.add(new_tenancy("ann")))
+    expect landlord.send(Server.people.set_role(id_of(landlord, "ann"), :landlord)) fails e
+      and e.message.contains("A tenant can't be a landlord")
+    expect landlord.send(Server.people.invite("ann", "ann@example.com", :landlord)) fails e
+      and e.message.contains("A tenant can't be a landlord")
+  })
+}
+
+test "a tenancy's tenant can't be deleted" with scenarios {
+  play(() => {
+    landlord = signed_in("admin")
+    _ = landlord.send(Server.tenancies.add(new_tenancy("ann")))
+    expect landlord.send(Server.people.withdraw(id_of(landlord, "ann"))) fails e
+      and e.message == "They have a tenancy. Delete that first."
+  })
+}
+
+test "a tenancy that starts in a mistyped year is refused, and invites nobody" with scenarios {
+  play(() => {
+    landlord = signed_in("admin")
+    mistyped = NewTenancy { ..new_tenancy("ann"), first_due: day(each("0027-01-01", "2207-01-01")) }
+    expect landlord.send(Server.tenancies.add(mistyped)) fails e and e.message.contains("ten years")
+    expect landlord.send(Server.people.list()).size == 1
+  })
+}
