@@ -41,7 +41,10 @@ fn set_up_users(name: Str) -> Customer {
   Customer {
     people: [tenant],
     staff: [copy landlord],  // They may see every tenant's data.
-    staff_only: ["/_calls/people/*", "/_calls/tenancies/add"],
+    staff_only: [
+      "/_calls/office/change_settings", "/_calls/office/time_zones", "/_calls/people/*",
+      "/_calls/tenancies/add",
+    ],
     refused: [(signed_out, "/_calls/account/me")],
     leavers: [(leaver, landlord.new_call(Server.people.set_disabled(leaver_id, true)))],
   }

@@ -1,5 +1,5 @@
 // Joining, signing in, and a user's own account.
-import calls
+import calls { Edit }
 import server/backend { Password, Session, User }
 import ../share/joining { anyone_may_join }
 import ./account_mail
@@ -14,6 +14,13 @@ pub data Profile { name: Text, role: Role }
 
 export query me(user: User, db: State) -> Profile {
   Profile { name: name_of(db, user.id), role: roles.with_rank(user.role) }
+}
+
+export mutation rename(user: User, edit db: State, change: Edit<Text>) -> Text {
+  name = UserName.of(change.over(name_of(db, user.id)))
+    else fail calls.invalid("Enter a name of up to 100 characters.")
+  db.names.put(user.id, name)
+  name
 }
 
 // The page calls this twice: the first call mails a code, and the second brings it. Without that, a

@@ -80,3 +80,15 @@ test "nobody joins without the code that was mailed to their address" with scena
     expect anonymous().send(Server.account.sign_in("bo@example.com", "a-password")) fails _
   })
 }
+
+test "people can change their name, but not to a blank" with scenarios, test_tabs {
+  play(() => {
+    tab = signed_in("admin").open_tab("/account")
+    tab.type("Your name", " ")
+    tab.click("Save name")
+    expect tab.is_visible("Enter a name of up to 100 characters.")
+    tab.type("Your name", "Lee Marsh")
+    tab.click("Save name")
+    expect tab.is_visible("Lee Marsh")
+  })
+}

@@ -1,16 +1,33 @@
 // What the server saves, and the rules that every change has to follow.
+import time { Date }
+import tzdata
 import server/members
 import server/private_rows { Private }
 import server/saved_state
 import server/store
+import ../share/money { Currency }
 import ./roles { Role }
 import ./tenancy { Tenancy }
 
 pub type UserName = Text
   where not it.is_blank() and it.char_count() <= 100, "Enter a name of up to 100 characters."
 
+pub type Instructions = Text where it.char_count() <= 500, "Keep this to 500 characters."
+
+pub data Settings {
+  currency: Currency = :usd,
+  time_zone: Text? = none,  // Days go by UTC until the landlord has chosen.
+  how_to_pay: Instructions = "",
+}
+
+pub fn Settings.today(self, now: Moment) -> Date {
+  name = @time_zone else return time.date(now)
+  tzdata.load(name)?.to_local(now).date else panic("only a known zone is saved")
+}
+
 // The owner of each private row is the tenant whose statement it's on.
 pub type State {
+  pub settings: Settings = Settings {},
   pub names: store.Table<Text, UserName> = store.Table(),  // by user id
   pub tenancies: store.Table<Text, Private<Tenancy>, store.InMemory, TenancyIndexes> =
     store.Table(),
@@ -46,11 +63,15 @@ pub State is saved_state.Stored {
 
   // This runs after every change. If a rule is broken, nothing is saved.
   fn rules(before: State, after: State, edit tx: saved_state.Tx) {
-    State { names, tenancies } = after
+    State { settings, names, tenancies } = after
     is_landlord = tx.role >= Role.landlord.rank()
 
     only_own_name = names.all_changes(before.names, (member_id, _, _) => member_id == tx.user_id)
     tx.guard_rule("only a landlord sets someone else's name", only_own_name or is_landlord)
+
+    landlord_sets = is_landlord or settings == before.settings
+    kept_landlord_sets = tx.keeps_rule("only a landlord changes the settings", landlord_sets)
+    proved require kept_landlord_sets
 
     landlord_lets = tenancies.all_changes(before.tenancies, (_, _, _) => is_landlord)
     kept_landlord_lets = tx.keeps_rule("only a landlord adds or changes a tenancy", landlord_lets)

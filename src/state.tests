@@ -21,6 +21,12 @@ test "only a landlord sets someone else's name" {
     == "only a landlord sets someone else's name"
 }
 
+test "only a landlord changes the settings" {
+  expect broken_by("lee", db => { db.settings.how_to_pay = "To me" }) is none
+  expect broken_by("ann", db => { db.settings.how_to_pay = "To me" })
+    == "only a landlord changes the settings"
+}
+
 test "only a landlord adds or changes a tenancy" {
   rule = "only a landlord adds or changes a tenancy"
   (id, row) = (each("flat", "new"), Private("ann", Tenancy { ..flat(), home: "The loft" }))
@@ -32,4 +38,12 @@ test "only a landlord adds or changes a tenancy" {
 test "a tenancy never passes to another tenant" {
   expect broken_by("lee", db => db.tenancies.put("flat", Private("bo", flat())))
     == "a tenancy never passes to another tenant"
+}
+
+test "a day ends at the landlord's midnight" {
+  (midnight, new_york) =
+    (day("2027-03-07").start_of_day(), Settings { time_zone: "America/New_York" })
+  expect Settings {}.today(midnight) == day("2027-03-07")
+  expect new_york.today(midnight + 5h - 1s) == day("2027-03-06")
+  expect new_york.today(midnight + 5h) == day("2027-03-07")
 }

@@ -29,7 +29,7 @@ export mutation add(_: Staff, tenancy: NewTenancy) -> After<NewTenancy, Text> {
 
 pub NewTenancy is backend.Change {
   fn save(self, landlord: Staff, edit db: State, edit tx: Tx) -> Text {
-    check_first_due(@first_due, time.date(tx.now))
+    check_first_due(@first_due, db.settings.today(tx.now))
     tenant_id = people.find_or_invite_tenant(landlord, edit db, edit tx, @name, "{@email}")
     id = tx.new_id()
     tenancy = Tenancy { home: @home, first_due: @first_due, first_terms: @terms }

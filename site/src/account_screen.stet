@@ -1,12 +1,38 @@
 // A user's own account.
+import editing { Draft }
+import widgets/toasts
 import ../../src/account
 import ./layout { Field, Shell }
 
 view AccountScreen() at "/account" in Shell {
-  var is_changed = false
+  live me = await Server.account.me()
 
   <title>"Your account"</title>
   <h1>"Your account"</h1>
+  <NameForm name={@me.name}/>
+  <PasswordForm/>
+}
+
+view NameForm(name: Text) {
+  var draft = Draft.of(name)
+
+  <form
+    class="card form-card"
+    edits={edit @draft}
+    key={1}
+    on.submit={
+      await Server.account.rename(form)
+      toasts.show("Name saved", kind: :success)
+    }
+  >
+    <Field label="Your name" value={edit @draft} required autocomplete="name"/>
+    <footer><button>"Save name"</button></footer>
+  </form>
+}
+
+view PasswordForm() {
+  var is_changed = false
+
   <form
     class="card form-card"
     on.submit={
@@ -30,7 +56,7 @@ view AccountScreen() at "/account" in Shell {
       required
       autocomplete="new-password"
     />
-    <button class="primary">"Change password"</button>
+    <footer><button>"Change password"</button></footer>
     <p role="status">
       if @is_changed { "Your password has been changed." }
     </p>

@@ -49,6 +49,9 @@ pub view Shell(children: view()) in Layout {
           <a href="/people" aria-current={if @section == "people" { "page" }}>
             <Icon name={icons.users}/>"People"
           </a>
+          <a href="/settings" aria-current={if @section == "settings" { "page" }}>
+            <Icon name={icons.settings}/>"Settings"
+          </a>
         </nav>
       }
       <div class="row end">
