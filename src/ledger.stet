@@ -1,0 +1,108 @@
+// Applies payments to the oldest rent first, and works out which months were late. No fee is ever
+// saved. Each is worked out afresh from the days that the money arrived, which is why a payment
+// that's entered late removes a fee that wasn't deserved.
+import time { Date, YearMonth }
+import ../share/money { Amount, FeeAmount, Money }
+
+// One month's rent. `deadline` is its last day of grace.
+pub data Bill { month: YearMonth, due: Date, deadline: Date, rent: Amount, late_fee: FeeAmount }
+
+// A confirmed payment.
+pub data Receipt { number: Int, arrived_on: Date, amount: Amount, includes_fees: Bool = false }
+
+// Some or all of a payment.
+pub data Part { number: Int, arrived_on: Date, amount: Money } where amount >= 0
+
+pub data Month {
+  bill: Bill,
+  shortfall: Money,  // This is 0 until the deadline has passed.
+  fee: Money,
+  rent_parts: List<Part>,
+  fee_parts: List<Part>,
+}
+
+// The money that's for rent and the money that's for fees, each in the order that it arrived.
+data Pots { rent: List<Part> = [], fees: List<Part> = [] }
+
+// Returns how each bill stands today. The bills come oldest first, and the receipts in any order.
+pub fn settle(bills: [Bill], receipts: [Receipt], today: Date) -> List<Month> {
+  in_order = receipts.sorted_by(it => (it.arrived_on, it.includes_fees, it.number))
+  pots = divide(bills, in_order)
+  var months = List<Month>()
+  for i, bill in bills {
+    fee = fee_for(bills, i, pots.rent, today)
+    months.push(Month {
+      bill,
+      shortfall: shortfall(bills, i, pots.rent, today),
+      fee,
+      rent_parts: cut(pots.rent, rent_of(bills[..i]), bill.rent),
+      fee_parts: cut(pots.fees, months.sum(month => month.fee), fee),
+    })
+  }
+
+  months
+}
+
+pub fn total(parts: [Part]) -> Money { parts.sum(part => part.amount) }
+
+fn rent_of(bills: [Bill]) -> Money { bills.sum(bill => bill.rent) }
+
+// Returns how much of a bill's rent hadn't arrived by its deadline, once older rent had been paid.
+fn shortfall(bills: [Bill], i: Int, rent_money: [Part], today: Date) -> Money {
+  bill = bills[i]
+  if today <= bill.deadline { return 0 }
+  in_time = rent_money.sum(part => if part.arrived_on <= bill.deadline { part.amount } else { 0 })
+  (rent_of(bills[..i + 1]) - in_time).clamp(0, bill.rent)
+}
+
+fn fee_for(bills: [Bill], i: Int, rent_money: [Part], today: Date) -> Money {
+  if shortfall(bills, i, rent_money, today) > 0 { bills[i].late_fee } else { 0 }
+}
+
+fn divide(bills: [Bill], receipts: [Receipt]) -> Pots {
+  var pots = Pots {}
+  for receipt in receipts {
+    Receipt { number, arrived_on, amount, .. } = receipt
+    for_fees = share_for_fees(bills, pots, receipt)
+    pots.rent.push(Part { number, arrived_on, amount: amount - for_fees })
+    pots.fees.push(Part { number, arrived_on, amount: for_fees })
+  }
+
+  pots
+}
+
+// Spare money never goes to fees by itself, since that would leave rent that's paid early short.
+fn share_for_fees(bills: [Bill], earlier: Pots, receipt: Receipt) -> Money {
+  if not receipt.includes_fees { return 0 }
+
+  var unpaid_fees = -total(earlier.fees)
+  for i in 0..bills.size {
+    unpaid_fees += fee_for(bills, i, earlier.rent, receipt.arrived_on)
+  }
+
+  spare = left_after_rent(bills, total(earlier.rent) + receipt.amount, receipt.arrived_on)
+  min(spare, unpaid_fees).clamp(0, receipt.amount)
+}
+
+// Rent comes before fees if it's due by that day, or if there's enough to pay it in full.
+fn left_after_rent(bills: [Bill], money: Money, day: Date) -> Money {
+  var left = money
+  for bill in bills {
+    if bill.due > day and left < bill.rent { break }
+    left -= bill.rent
+  }
+
+  left
+}
+
+// Returns up to `wanted` of the money, passing over the `spent` that older months have had.
+fn cut(money: [Part], spent: Money, wanted: Money) -> List<Part> {
+  var parts = List<Part>(), start = Money(0)
+  for part in money {
+    amount = min(start + part.amount, spent + wanted) - max(start, spent)
+    if amount > 0 { parts.push(Part { ..part, amount }) }
+    start += part.amount
+  }
+
+  parts
+}
