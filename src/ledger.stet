@@ -1,6 +1,8 @@
 // Applies payments to the oldest rent first, and works out which months were late. No fee is ever
 // saved. Each is worked out afresh from the days that the money arrived, which is why a payment
 // that's entered late removes a fee that wasn't deserved.
+part ledger_spec
+
 import time { Date, YearMonth }
 import ../share/money { Amount, FeeAmount, Money }
 
@@ -26,10 +28,58 @@ data Pots { rent: List<Part> = [], fees: List<Part> = [] }
 
 // Returns how each bill stands today. The bills come oldest first, and the receipts in any order.
 pub fn settle(bills: [Bill], receipts: [Receipt], today: Date) -> List<Month> {
+  claim result.size == bills.size
+
+  // A month draws one flat fee if it was short, and otherwise none.
+  claim every i, month in result {
+    month.bill == bills[i] and month.fee == if month.shortfall > 0 { bills[i].late_fee } else { 0 }
+  }
+
+  // Nobody is late during their days of grace.
+  claim every i, month in result {
+    if today <= bills[i].deadline { month.shortfall == 0 }
+  }
+
+  // Whatever fees are unpaid, a month is short by no more than the rent that wasn't sent in time.
+  claim every i, month in result {
+    month.shortfall <= max(0, billed(bills[..i + 1]) - sent_as_rent_by(receipts, bills[i].deadline))
+  }
+
+  // Money that came after the deadline doesn't excuse a month.
+  claim every i, month in result {
+    if today > bills[i].deadline {
+      month.shortfall
+        >= min(bills[i].rent, billed(bills[..i + 1]) - sent_by(receipts, bills[i].deadline))
+    }
+  }
+
+  // No month gets more than its rent, or anything at all before each older one is paid in full.
+  claim every i, month in result { worth(month.rent_parts) <= bills[i].rent }
+  claim every i, month in result {
+    every older in 0..i {
+      if worth(month.rent_parts) > 0 { worth(result[older].rent_parts) == bills[older].rent }
+    }
+  }
+
+  // No money is counted twice.
+  claim result.sum(month => worth(month.rent_parts) + worth(month.fee_parts))
+    <= receipts.sum(it => it.amount)
+
   in_order = receipts.sorted_by(it => (it.arrived_on, it.includes_fees, it.number))
   pots = divide(bills, in_order)
   var months = List<Month>()
   for i, bill in bills {
+    invariant months.size == i
+    invariant every j, month in months {
+      month.shortfall == missing(bills, j, pots.rent, today)
+        and worth(month.rent_parts)
+          == min(bills[j].rent, max(0, worth(pots.rent) - billed(bills[..j])))
+    }
+
+    invariant months.sum(month => worth(month.rent_parts) + worth(month.fee_parts))
+      == min(worth(pots.rent), billed(bills[..i]))
+        + min(worth(pots.fees), months.sum(month => month.fee))
+
     fee = fee_for(bills, i, pots.rent, today)
     months.push(Month {
       bill,
@@ -49,6 +99,8 @@ fn rent_of(bills: [Bill]) -> Money { bills.sum(bill => bill.rent) }
 
 // Returns how much of a bill's rent hadn't arrived by its deadline, once older rent had been paid.
 fn shortfall(bills: [Bill], i: Int, rent_money: [Part], today: Date) -> Money {
+  claim result == missing(bills, i, rent_money, today)
+
   bill = bills[i]
   if today <= bill.deadline { return 0 }
   in_time = rent_money.sum(part => if part.arrived_on <= bill.deadline { part.amount } else { 0 })
@@ -60,8 +112,20 @@ fn fee_for(bills: [Bill], i: Int, rent_money: [Part], today: Date) -> Money {
 }
 
 fn divide(bills: [Bill], receipts: [Receipt]) -> Pots {
+  claim worth(result.rent) + worth(result.fees) == receipts.sum(it => it.amount)
+  claim every day: Date {
+    sent_as_rent_by(receipts, day) <= worth_by(result.rent, day) <= sent_by(receipts, day)
+  }
+
   var pots = Pots {}
-  for receipt in receipts {
+  for at, receipt in receipts {
+    invariant worth(pots.rent) + worth(pots.fees) == receipts[..at].sum(it => it.amount)
+    invariant every day: Date {
+      sent_as_rent_by(receipts[..at], day)
+        <= worth_by(pots.rent, day)
+        <= sent_by(receipts[..at], day)
+    }
+
     Receipt { number, arrived_on, amount, .. } = receipt
     for_fees = share_for_fees(bills, pots, receipt)
     pots.rent.push(Part { number, arrived_on, amount: amount - for_fees })
@@ -73,6 +137,8 @@ fn divide(bills: [Bill], receipts: [Receipt]) -> Pots {
 
 // Spare money never goes to fees by itself, since that would leave rent that's paid early short.
 fn share_for_fees(bills: [Bill], earlier: Pots, receipt: Receipt) -> Money {
+  claim 0 <= result <= receipt.amount and (receipt.includes_fees or result == 0)
+
   if not receipt.includes_fees { return 0 }
 
   var unpaid_fees = -total(earlier.fees)
@@ -97,8 +163,13 @@ fn left_after_rent(bills: [Bill], money: Money, day: Date) -> Money {
 
 // Returns up to `wanted` of the money, passing over the `spent` that older months have had.
 fn cut(money: [Part], spent: Money, wanted: Money) -> List<Part> {
+  require spent >= 0 and wanted >= 0
+  claim worth(result) == min(wanted, max(0, worth(money) - spent))
+
   var parts = List<Part>(), start = Money(0)
-  for part in money {
+  for at, part in money {
+    invariant start == worth(money[..at]) and worth(parts) == min(wanted, max(0, start - spent))
+
     amount = min(start + part.amount, spent + wanted) - max(start, spent)
     if amount > 0 { parts.push(Part { ..part, amount }) }
     start += part.amount

@@ -77,3 +77,102 @@ test "a payment that's entered late removes a fee, and what was paid for it goes
   months = settled("01-31", known + [paid(3, "01-04", 100)])
   expect months[0].fee == 0 and listed(months[1].rent_parts) == "#2 150.00"
 }
+
+// ## Generated histories
+
+// A history is drawn in notes of 50, so that its sums often land exactly on a rent or a fee.
+type Notes = Int where 1 <= it <= 42
+type DayOfHistory = Int where 0 <= it <= 110
+data Drawn { on: DayOfHistory, notes: Notes, includes_fees: Bool }
+type History = List<Drawn> where it.size <= 8
+
+fn nth_day(n: Int) -> Date {
+  day("2026-12-25").plus_days(n) else panic("that's a day in 2027")
+}
+
+fn receipts_in(history: [Drawn]) -> List<Receipt> {
+  List.filled_by(history.size, i => Receipt {
+    number: i + 1,
+    arrived_on: nth_day(history[i].on),
+    amount: Money(50) * history[i].notes,
+    includes_fees: history[i].includes_fees,
+  })
+}
+
+// In the model, each month has an envelope, which holds the payment's number for each note in it.
+data Envelope { rent: List<Int> = [], fee: List<Int> = [], notes_short: Int = 0 }
+
+// A slow model, which lives through each day and files one note at a time.
+fn file_by_hand(history: [Drawn]) -> List<Envelope> {
+  var envelopes = List.filled(4, Envelope {})
+  for n in 0..=110 {
+    for includes_fees in [false, true] {
+      for i, drawn in history {
+        if drawn.on == n and drawn.includes_fees == includes_fees {
+          file(edit envelopes, i + 1, drawn)
+        }
+      }
+    }
+
+    for i, bill in four_bills() {
+      if bill.deadline == nth_day(n) { envelopes[i].notes_short = 20 - envelopes[i].rent.size }
+    }
+  }
+
+  envelopes
+}
+
+fn file(edit envelopes: List<Envelope>, number: Int, drawn: Drawn) {
+  bills = four_bills()
+  for in_hand in reverse 1..=drawn.notes {
+    open_rent = envelopes.find_where(it => it.rent.size < 20)
+    open_fee = envelopes.find_where(it => it.notes_short > 0 and it.fee.is_empty())
+    is_rent_first = open_rent is some(i)
+      and (bills[i].due <= nth_day(drawn.on) or envelopes[i].rent.size + in_hand >= 20)
+    if drawn.includes_fees and not is_rent_first and open_fee is some(i) {
+      envelopes[i].fee.push(number)
+    } else if open_rent is some(i) {
+      envelopes[i].rent.push(number)
+    }
+  }
+}
+
+fn as_notes(parts: [Part]) -> List<Int> {
+  parts.flat_map(part => List.filled(part.amount.units / 5_000, part.number))
+}
+
+fn at_the_end(history: [Drawn], bills: [Bill]) -> List<Month> {
+  settle(bills, receipts_in(history), nth_day(111))
+}
+
+test "the ledger agrees with filing each note by hand" (history: History) {
+  envelopes = file_by_hand(history)
+  for i, month in at_the_end(history, four_bills()) {
+    expect as_notes(month.rent_parts) == envelopes[i].rent
+    expect as_notes(month.fee_parts) == envelopes[i].fee
+    expect month.shortfall == Money(50) * envelopes[i].notes_short
+  }
+}
+
+test "a month's shortfall and the payments that were in time add up to its rent" (
+  history: History,
+) {
+  for month in at_the_end(history, four_bills()) {
+    in_time = month.rent_parts.filter(part => part.arrived_on <= month.bill.deadline)
+    expect total(in_time) + month.shortfall == month.bill.rent
+  }
+}
+
+test "confirming a new payment never adds a fee" (history: History, extra: Drawn) {
+  before = at_the_end(history, four_bills())
+  for i, month in at_the_end(history + [extra], four_bills()) {
+    expect month.shortfall <= before[i].shortfall
+  }
+}
+
+test "the same months are late as if there were no fees, while none is paid" (history: History) {
+  rent_only = history.map(drawn => Drawn { ..drawn, includes_fees: false })
+  without_fees = four_bills().map(bill => Bill { ..bill, late_fee: 0 })
+  expect at_the_end(rent_only, four_bills()).map(it => it.shortfall)
+    == at_the_end(rent_only, without_fees).map(it => it.shortfall)
+}
