@@ -1,14 +1,12 @@
 // Who may see what. Queries and mutations get their rows from these functions. What only a landlord
 // may do is in exports that take `Staff`.
 import calls
-import server/backend { User }
+import server/backend { Staff, User }
 import server/private_rows { Private }
+import ./payment { Payment }
+import ./rent_book { RentBook }
 import ./roles { Role }
 import ./state { State }
-import ./tenancy { Tenancy }
-
-// All that's saved about one tenancy.
-pub data RentBook { id: Text, tenant_id: Text, tenancy: Tenancy }
 
 pub fn is_landlord(user: User) -> Bool { roles.with_rank(user.role) is :landlord }
 
@@ -22,20 +20,40 @@ pub fn open<T>(user: User, stored: Private<T>) -> read T? {
 }
 
 // Another tenant's book gets the same answer as one that doesn't exist.
-pub fn rent_book(db: State, user: User, id: Str) -> RentBook {
+pub fn book(db: State, user: User, id: Str) -> RentBook {
   missing = calls.not_found("We couldn't find that tenancy.")
   stored = db.tenancies.get(id) else fail missing
   tenancy = open(user, stored) else fail missing
-  RentBook { id, tenant_id: stored.owner, tenancy }
+  var payments = Map<Int, Payment>()
+  for row in db.payments.all().under(id) {
+    saved = row.value()
+    payments[row.key().1] = open(user, saved) else panic("a payment is its tenancy's tenant's")
+  }
+
+  RentBook { id, tenant_id: stored.owner, tenancy, payments }
+}
+
+// A book that the user may report a payment in.
+pub fn book_as_tenant(db: State, user: User, id: Str) -> RentBook {
+  found = book(db, user, id)
+  if found.tenant_id != user.id { fail calls.forbidden("Only the tenant can do that.") }
+  found
+}
+
+// A book that the landlord may change.
+pub fn book_as_landlord(db: State, landlord: Staff, id: Str) -> RentBook {
+  found = book(db, User.of_staff(landlord), id)
+  if found.tenant_id == landlord.id { fail calls.forbidden("You can't manage your own tenancy.") }
+  found
 }
 
 // Every book that the user may see, oldest first.
-pub fn rent_books(db: State, user: User) -> List<RentBook> {
+pub fn books(db: State, user: User) -> List<RentBook> {
   ids = if is_landlord(user) {
     db.tenancies.all().keys()
   } else {
     db.tenancies.all_with_key(it => it.tenant, user.id).keys()
   }
 
-  ids.map(id => rent_book(db, user, id))
+  ids.map(id => book(db, user, id))
 }

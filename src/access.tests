@@ -4,6 +4,7 @@ import server/two_worlds
 import ./account { joined, signed_in }
 import ./main { play }
 import ./people { invited }
+import ./reports { seen, sent }
 import ./tenancies { new_tenancy }
 
 // This finds each export by itself, and fails if a tenant can see or change what's another's, or
@@ -37,7 +38,12 @@ fn set_up_users(name: Str) -> Customer {
   (tenant, signed_out, landlord) = (joined(name), joined("old-{name}"), signed_in("admin"))
   expect signed_out.post("/_calls/sign_out", "").status() == 204
   (leaver, leaver_id) = invited("left-{name}", :landlord)
-  _ = landlord.send(Server.tenancies.add(new_tenancy(name)))
+  id = landlord.send(Server.tenancies.add(new_tenancy(name)))
+  for on in ["01-02", "01-12", "01-22", "02-02"] {
+    tenant.send(Server.reports.report(id, sent(1_000, on), note: "From {name}"))
+  }
+
+  tenant.send(Server.reports.withdraw(seen(id, 1)))
   Customer {
     people: [tenant],
     staff: [copy landlord],  // They may see every tenant's data.

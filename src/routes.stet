@@ -5,6 +5,7 @@ import ./account
 import ./account_mail
 import ./office
 import ./people
+import ./reports
 import ./reset
 import ./state { database }
 import ./tenancies
@@ -21,6 +22,7 @@ pub fn add(edit router: backend.Router) {
   account.add_routes(edit router)
   office.add_routes(edit router)
   people.add_routes(edit router)
+  reports.add_routes(edit router)
   reset.add_routes(edit router)
   tenancies.add_routes(edit router)
   backend.add_sign_out(edit router, database)

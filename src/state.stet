@@ -1,4 +1,6 @@
 // What the server saves, and the rules that every change has to follow.
+part payment_rules
+
 import time { Date }
 import tzdata
 import server/members
@@ -6,6 +8,7 @@ import server/private_rows { Private }
 import server/saved_state
 import server/store
 import ../share/money { Currency }
+import ./payment { Payment }
 import ./roles { Role }
 import ./tenancy { Tenancy }
 
@@ -31,6 +34,7 @@ pub type State {
   pub names: store.Table<Text, UserName> = store.Table(),  // by user id
   pub tenancies: store.Table<Text, Private<Tenancy>, store.InMemory, TenancyIndexes> =
     store.Table(),
+  pub payments: store.Table<(Text, Int), Private<Payment>> = store.Table(),  // by tenancy, number
 }
 
 pub State is store.Tables
@@ -63,7 +67,7 @@ pub State is saved_state.Stored {
 
   // This runs after every change. If a rule is broken, nothing is saved.
   fn rules(before: State, after: State, edit tx: saved_state.Tx) {
-    State { settings, names, tenancies } = after
+    State { settings, names, tenancies, payments: _ } = after
     is_landlord = tx.role >= Role.landlord.rank()
 
     only_own_name = names.all_changes(before.names, (member_id, _, _) => member_id == tx.user_id)
@@ -83,5 +87,23 @@ pub State is saved_state.Stored {
 
     kept_same_tenant = tx.keeps_rule("a tenancy never passes to another tenant", same_tenant)
     proved require kept_same_tenant
+
+    check_payments(before, after, edit tx)
+  }
+
+  fn invariants(before: State, after: State, edit checks: saved_state.Checks) {
+    State { tenancies, payments, .. } = after
+
+    is_filed_right = payments.all_changes(before.payments, (key, _, now) => {
+      now is none or tenancies.get(key.0)?.owner == now?.owner
+    })
+
+    checks.guard_rule("a payment belongs to its tenancy's tenant", is_filed_right)
+
+    none_orphaned = tenancies.all_changes(before.tenancies, (id, _, now) => {
+      now is not none or payments.count_under(id) == 0
+    })
+
+    checks.guard_rule("a tenancy that has payments isn't deleted", none_orphaned)
   }
 }

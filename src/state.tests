@@ -1,18 +1,35 @@
 // These tests break each rule in `State.rules` on purpose. The mutations never do, so nothing else
 // would notice if a rule were weakened or removed.
+import ./payment { Entry, Status, Transfer }
+import ./reports { sent }
 import ./tenancy { day, flat }
 
-// Returns the rule that this edit breaks, starting from a State in which Ann rents the flat. The
-// user "lee" is a landlord.
+// Returns the rule that this edit breaks, starting from a State in which Ann rents the flat. Her
+// first payment is waiting and her second is confirmed. The user "lee" is a landlord.
 fn broken_by(user_id: Str, make_edit: fn(edit State)) -> Text? {
   var before = State {}
   before.tenancies.insert("flat", Private("ann", flat()))
+  before.payments.insert(("flat", 1), Private("ann", report()))
+  before.payments.insert(("flat", 2), Private("ann", report().then(entry(:confirmed))))
   role: Role = if user_id == "lee" { :landlord } else { :tenant }
   var after = copy before
   var tx = saved_state.fake_tx(user_id, day("2027-03-01").start_of_day(), role.rank())
   make_edit(edit after)
   saved_state.run_rules(before, after, edit tx)
   tx.broken_rule.map(rule => "{rule.text()}")
+}
+
+fn entry(status: Status, transfer: Transfer = sent(1_000, "01-02")) -> Entry {
+  Entry { status, transfer, note: "", author_id: "", at: Moment.epoch() }
+}
+
+fn report() -> Payment { Payment { latest: entry(:reported) } }
+
+fn broken_by_entry(user_id: Str, number: Int, added: Entry) -> Text? {
+  broken_by(user_id, db => {
+    row = db.payments.get(("flat", number)) else panic("Ann has two payments")
+    db.payments.put(("flat", number), Private("ann", inside(row).then(added)))
+  })
 }
 
 test "only a landlord sets someone else's name" {
@@ -38,6 +55,49 @@ test "only a landlord adds or changes a tenancy" {
 test "a tenancy never passes to another tenant" {
   expect broken_by("lee", db => db.tenancies.put("flat", Private("bo", flat())))
     == "a tenancy never passes to another tenant"
+}
+
+test "only a landlord confirms or rejects a payment" {
+  decision = entry(each(:confirmed, :rejected))
+  expect broken_by_entry("lee", 1, decision) is none
+  expect broken_by_entry(each("ann", "bo"), 1, decision)
+    == "only a landlord confirms or rejects a payment"
+}
+
+test "only the tenant withdraws a report, and only while it's waiting" {
+  expect broken_by_entry("ann", 1, entry(:withdrawn)) is none
+  expect broken_by_entry(each("lee", "bo"), 1, entry(:withdrawn))
+    == "only the tenant reports or withdraws a payment"
+  expect broken_by_entry("ann", 2, entry(:withdrawn))
+    == "a tenant changes a payment only while it's waiting"
+}
+
+test "nothing is erased from a payment's history" {
+  rule = "nothing is erased from a payment's history"
+  rewritten = Private("ann", Payment { latest: entry(:confirmed) })
+  expect broken_by("lee", db => db.payments.put(("flat", 1), rewritten)) == rule
+  expect broken_by("lee", db => db.payments.remove(("flat", 2))) == rule
+}
+
+test "no payment counts from a day in the future" {
+  expect broken_by_entry("lee", 1, entry(:confirmed, sent(1, "03-01"))) is none
+  expect broken_by_entry("lee", 1, entry(:confirmed, sent(1, "03-02")))
+    == "no payment counts from a day in the future"
+}
+
+test "what was reported as rent isn't put toward fees" {
+  expect broken_by_entry(
+    "lee",
+    each(1, 2),
+    entry(:confirmed, sent(1, "01-02", includes_fees: true)),
+  ) == "what was reported as rent isn't put toward fees"
+}
+
+test "a payment stays with its tenancy and its tenant" {
+  expect broken_by("bo", db => db.payments.put(("flat", 3), Private("bo", report())))
+    == "a payment belongs to its tenancy's tenant"
+  expect broken_by("lee", db => db.tenancies.remove("flat"))
+    == "a tenancy that has payments isn't deleted"
 }
 
 test "a day ends at the landlord's midnight" {

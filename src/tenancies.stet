@@ -16,7 +16,7 @@ pub data TenancyLink { key id: Text, home: Text }
 
 // The tenancies that the user may see, newest first.
 export query list(user: User, db: State) -> List<TenancyLink> {
-  access.rent_books(db, user)
+  access.books(db, user)
     .reversed()
     .map(book => TenancyLink { id: book.id, home: book.tenancy.home })
 }

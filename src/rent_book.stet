@@ -1,0 +1,60 @@
+// All that's saved about one tenancy. Only access.stet reads one from the store.
+import calls
+import time { Date }
+import ./payment { Payment, Status, Transfer }
+import ./tenancy { Tenancy }
+
+pub data RentBook {
+  id: Text,
+  tenant_id: Text,
+  tenancy: Tenancy,
+  payments: Map<Int, Payment>,  // They're numbered from 1, in the order that they were entered.
+}
+
+// A payment as someone saw it. The revision goes up with each entry in its history.
+pub data PaymentVersion { tenancy_id: Text, number: Int, revision: Int }
+
+pub fn RentBook.next_number(self) -> Int { @payments.size + 1 }
+
+pub fn RentBook.version_of(self, number: Int, payment: Payment) -> PaymentVersion {
+  PaymentVersion { tenancy_id: @id, number, revision: payment.earlier.size }
+}
+
+// Returns a payment, unless it has changed since it was seen.
+pub fn RentBook.payment_as(self, seen: calls.Seen<PaymentVersion>) -> Payment {
+  number = seen.value.number
+  found = @payments.get(number) else fail calls.not_found("We couldn't find that payment.")
+  seen.check_unchanged(
+    @version_of(number, found),
+    message: "Someone has just dealt with this payment, so nothing was saved. Take another look.",
+  )
+  found
+}
+
+pub fn RentBook.check_date(self, arrived_on: Date, today: Date) {
+  if arrived_on > today {
+    fail calls.invalid(
+      "That day hasn't come yet. Enter a payment once it's made.",
+      field: "arrived_on",
+    )
+  }
+
+  if time.days_between(arrived_on, @tenancy.first_due) > 180
+      and time.days_between(arrived_on, today) > 180 {
+    fail calls.invalid(
+      "That's long before this tenancy began. Check the year.",
+      field: "arrived_on",
+    )
+  }
+}
+
+// Refuses money that seems to be here already. The page then asks whether it's a separate payment.
+pub fn RentBook.check_is_new(self, number: Int, transfer: Transfer, among: [Status]) {
+  for other, payment in @payments {
+    latest = payment.latest
+    if other != number and among.has(latest.status) and latest.transfer.looks_like(transfer) {
+      message = "Payment #{other} is already {latest.status.name}, for the same amount on about the same day."
+      fail calls.invalid(message).with_code("lookalike")
+    }
+  }
+}

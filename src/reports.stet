@@ -1,0 +1,46 @@
+// How a tenant reports a payment, which counts for nothing until a landlord confirms it.
+import calls { Seen }
+import server/backend { Tx, User }
+import server/private_rows { Private }
+import ./access
+import ./payment { Entry, Note, Payment, Transfer }
+import ./rent_book { PaymentVersion }
+import ./state { State }
+
+// This keeps one tenant from burying everyone else's reports.
+const max_waiting = 24
+
+export mutation report(
+  user: User,
+  edit db: State,
+  edit tx: Tx,
+  tenancy_id: Text,
+  transfer: Transfer,
+  note: Note = "",
+  is_separate: Bool = false,
+) {
+  book = access.book_as_tenant(db, user, tenancy_id)
+  if book.payments.count((_, it) => it.latest.status is :reported) >= max_waiting {
+    fail calls.invalid(
+      "You have {max_waiting} reports waiting. Ask your landlord to look at those first."
+    )
+  }
+
+  number = book.next_number()
+  book.check_date(transfer.arrived_on, db.settings.today(tx.now))
+  if not is_separate { book.check_is_new(number, transfer, [:reported, :confirmed]) }
+
+  latest = Entry { status: :reported, transfer, note, author_id: user.id, at: tx.now }
+  db.payments.insert((book.id, number), Private(book.tenant_id, Payment { latest }))
+}
+
+export mutation withdraw(user: User, edit db: State, edit tx: Tx, seen: Seen<PaymentVersion>) {
+  book = access.book_as_tenant(db, user, seen.value.tenancy_id)
+  payment = book.payment_as(seen)
+  if payment.latest.status is not :reported {
+    fail calls.invalid("Only a report that's still waiting can be withdrawn.")
+  }
+
+  entry = Entry { ..payment.latest, status: :withdrawn, note: "", author_id: user.id, at: tx.now }
+  db.payments.put((book.id, seen.value.number), Private(book.tenant_id, payment.then(entry)))
+}
