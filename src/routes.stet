@@ -8,6 +8,7 @@ import ./people
 import ./reports
 import ./reset
 import ./state { database }
+import ./statements
 import ./tenancies
 
 // To keep one user from filling the server, add `calls_per_tenant` (`stet doc OVERLOAD`).
@@ -24,6 +25,7 @@ pub fn add(edit router: backend.Router) {
   people.add_routes(edit router)
   reports.add_routes(edit router)
   reset.add_routes(edit router)
+  statements.add_routes(edit router)
   tenancies.add_routes(edit router)
   backend.add_sign_out(edit router, database)
   router.background(() => account_mail.send_codes(database))

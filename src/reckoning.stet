@@ -1,0 +1,114 @@
+// Works out how a tenancy stands on a given day.
+import time { Date, YearMonth }
+import ../share/money { Money }
+import ./ledger { Bill, Month, Part, Receipt, total }
+import ./payment { Status, Transfer }
+import ./rent_book { RentBook }
+
+pub type Standing = upcoming | in_grace | overdue | paid_late | on_time
+
+pub data MonthLine {
+  key month: YearMonth,
+  bill: Bill,
+  standing: Standing,
+  rent_parts: List<Part>,
+  rent_unpaid: Money,
+  shortfall: Money,
+  fee: Money,
+  fee_parts: List<Part>,
+  fee_unpaid: Money,
+  is_cleared_by_reports: Bool,  // The fee would go if the waiting reports were confirmed.
+}
+
+// `ahead` is money that's held for rent which isn't due yet.
+pub data Balance { owed: Money, rent: Money, overdue_rent: Money, fees: Money, ahead: Money }
+
+// A fee that a payment would add or remove.
+pub data FeeChange { key month: YearMonth, fee: Money, is_removed: Bool }
+
+// Returns each month that's due or has been paid toward, and the next to fall due, oldest first.
+pub fn months(book: RentBook, today: Date) -> List<MonthLine> {
+  bills = book.tenancy.bills(today)
+  actual = ledger.settle(bills, receipts(book, [:confirmed]), today)
+  hoped = ledger.settle(bills, receipts(book, [:confirmed, :reported]), today)
+  next = bills.count(bill => bill.due <= today)
+
+  var lines = List<MonthLine>()
+  for i, month in actual {
+    if i <= next or not month.rent_parts.is_empty() { lines.push(line(month, hoped[i].fee, today)) }
+  }
+
+  lines
+}
+
+fn line(month: Month, hoped_fee: Money, today: Date) -> MonthLine {
+  Month { bill, shortfall, fee, rent_parts, fee_parts } = month
+  rent_unpaid = bill.rent - total(rent_parts)
+  MonthLine {
+    month: bill.month,
+    bill,
+    standing: standing(rent_unpaid == 0, was_short: shortfall > 0, is_due: bill.due <= today),
+    rent_parts,
+    rent_unpaid,
+    shortfall,
+    fee,
+    fee_parts,
+    fee_unpaid: fee - total(fee_parts),
+    is_cleared_by_reports: fee > hoped_fee,
+  }
+}
+
+table standing(is_paid: Bool, was_short: Bool, is_due: Bool) -> Standing {
+  true  | false | _     => :on_time
+  true  | true  | _     => :paid_late
+  false | true  | _     => :overdue
+  false | false | true  => :in_grace
+  false | false | false => :upcoming
+}
+
+pub fn balance(book: RentBook, lines: [MonthLine], today: Date) -> Balance {
+  due = lines.filter(it => it.bill.due <= today)
+  (rent, fees) = (due.sum(it => it.rent_unpaid), due.sum(it => it.fee_unpaid))
+  spent = due.sum(it => total(it.rent_parts) + total(it.fee_parts))
+  Balance {
+    owed: rent + fees,
+    rent,
+    overdue_rent: due.filter(it => it.standing is :overdue).sum(it => it.rent_unpaid),
+    fees,
+    ahead: receipts(book, [:confirmed]).sum(it => it.amount) - spent,
+  }
+}
+
+// Returns how the fees would change if this payment counted as `transfer`, or didn't count at all.
+pub fn fee_changes(
+  book: RentBook,
+  number: Int,
+  transfer: Transfer?,
+  today: Date,
+) -> List<FeeChange> {
+  (bills, counted) = (book.tenancy.bills(today), receipts(book, [:confirmed]))
+  var proposed = counted.filter(it => it.number != number)
+  if transfer is some(money) { proposed.push(money.receipt(number)) }
+
+  after = ledger.settle(bills, proposed, today)
+  var changes = List<FeeChange>()
+  for i, before in ledger.settle(bills, counted, today) {
+    if before.fee == after[i].fee { continue }
+    changes.push(FeeChange {
+      month: before.bill.month,
+      fee: before.bill.late_fee,
+      is_removed: before.fee > 0,
+    })
+  }
+
+  changes
+}
+
+pub fn receipts(book: RentBook, statuses: [Status]) -> List<Receipt> {
+  var found = List<Receipt>()
+  for number, payment in book.payments {
+    if statuses.has(payment.latest.status) { found.push(payment.latest.transfer.receipt(number)) }
+  }
+
+  found
+}

@@ -1,0 +1,54 @@
+import ./payment { Entry, Payment }
+import ./reports { sent }
+import ./tenancy { day, flat }
+
+fn book_with(confirmed: [Transfer], others: List<(Status, Transfer)> = []) -> RentBook {
+  var book = RentBook { id: "flat", tenant_id: "ann", tenancy: flat(), payments: Map() }
+  for (status, transfer) in confirmed.map(it => (Status.confirmed, it)) + others {
+    latest = Entry { status, transfer, note: "", author_id: "", at: Moment.epoch() }
+    number = book.next_number()
+    book.payments[number] = Payment { latest }
+  }
+
+  book
+}
+
+fn balance_on(today: Str, book: RentBook) -> Balance {
+  balance(book, months(book, day(today)), day(today))
+}
+
+test "each month has its standing, up to the next that falls due" {
+  book = book_with([sent(1_000, "01-06"), sent(1_300, "02-07")])
+  expect months(book, day("2027-04-06")).map(it => it.standing)
+    == [:on_time, :paid_late, :overdue, :in_grace, :upcoming]
+  expect balance_on("2027-04-06", book)
+    == Balance { owed: 1_800, rent: 1_700, overdue_rent: 700, fees: 100, ahead: 0 }
+}
+
+test "before a tenancy begins, nothing is owed" {
+  expect months(book_with([]), day("2026-06-30")).map(it => it.standing) == [:upcoming]
+  expect balance_on("2026-12-31", book_with([])).owed == 0
+}
+
+test "money that's paid ahead is all accounted for, however much there is" {
+  expect months(book_with([sent(3_500, "01-01")]), day("2027-01-02")).map(it => it.rent_unpaid)
+    == [0, 0, 0, 500]
+  expect balance_on("2027-01-02", book_with([sent(1_000_000, "01-01")])).ahead == 999_000
+}
+
+test "only a confirmed payment counts, but a waiting one is said to clear the fee" {
+  status = each(Status.reported, :withdrawn, :rejected)
+  january = months(book_with([], others: [(status, sent(1_000, "01-02"))]), day("2027-01-20"))[0]
+  expect january.fee == 50 and january.rent_unpaid == 1_000
+  expect january.is_cleared_by_reports == (status is :reported)
+}
+
+test "a preview names each fee that would come or go" {
+  (book, today) = (book_with([sent(1_000, "01-02")]), day("2027-02-20"))
+  (january, february) = (YearMonth { year: 2027, month: 1 }, YearMonth { year: 2027, month: 2 })
+  expect fee_changes(book, 2, sent(1_000, "02-06"), today)
+    == [FeeChange { month: february, fee: 50, is_removed: true }]
+  expect fee_changes(book, 2, sent(1_000, "02-07"), today) == []
+  expect fee_changes(book, 1, each(none, some(sent(999, "01-02"))), today)
+    == [FeeChange { month: january, fee: 50, is_removed: false }]
+}

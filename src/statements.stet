@@ -1,0 +1,82 @@
+// A tenancy's statement. The tenant and the landlord are shown the same figures.
+import time { Date }
+import server/backend { Now, User }
+import ../share/money { Currency }
+import ./access
+import ./account
+import ./payment { Entry, Payment, Status, Transfer }
+import ./reckoning { Balance, FeeChange, MonthLine }
+import ./rent_book { PaymentVersion, RentBook }
+import ./state { State }
+
+pub data Statement {
+  id: Text,
+  home: Text,
+  tenant: Text,
+  is_landlord: Bool,
+  today: Date,
+  currency: Currency,
+  balance: Balance,
+  months: List<MonthLine>,      // oldest first
+  payments: List<PaymentLine>,  // in the order that they were entered
+}
+
+pub data HistoryLine { status: Status, transfer: Transfer, note: Text, author: Text, day: Date }
+
+pub data PaymentLine {
+  version: PaymentVersion,
+  earlier: List<HistoryLine>,
+  latest: HistoryLine,
+  may_include_fees: Bool,
+}
+
+export query statement(user: User, now: Now, db: State, id: Text) -> Statement {
+  book = access.book(db, user, id)
+  today = db.settings.today(now)
+  months = reckoning.months(book, today)
+  Statement {
+    id,
+    home: book.tenancy.home,
+    tenant: account.name_of(db, book.tenant_id),
+    is_landlord: access.is_landlord(user),
+    today,
+    currency: db.settings.currency,
+    balance: reckoning.balance(book, months, today),
+    months,
+    payments: book.payments.map((number, payment) => payment_line(db, book, number, payment)),
+  }
+}
+
+// Says what would happen to the fees, before anything is saved. `number` is none for a new payment,
+// and `transfer` is none for one that would be rejected.
+export query preview(
+  user: User,
+  now: Now,
+  db: State,
+  id: Text,
+  number: Int?,
+  transfer: Transfer?,
+) -> List<FeeChange> {
+  book = access.book(db, user, id)
+  reckoning.fee_changes(book, number else book.next_number(), transfer, db.settings.today(now))
+}
+
+pub fn payment_line(db: State, book: RentBook, number: Int, payment: Payment) -> PaymentLine {
+  PaymentLine {
+    version: book.version_of(number, payment),
+    earlier: payment.earlier.map(entry => history_line(db, entry)),
+    latest: history_line(db, payment.latest),
+    may_include_fees: not payment.was_reported_as_rent(),
+  }
+}
+
+fn history_line(db: State, entry: Entry) -> HistoryLine {
+  Entry { status, transfer, note, author_id, at } = entry
+  HistoryLine {
+    status,
+    transfer,
+    note,
+    author: account.name_of(db, author_id),
+    day: db.settings.today(at),
+  }
+}
