@@ -5,7 +5,9 @@ import ./account { joined, signed_in }
 import ./main { play }
 import ./people { invited }
 import ./reports { seen, sent }
-import ./tenancies { new_tenancy }
+import ./tenancies { moved_in, new_tenancy }
+import ./decisions
+import ./statements
 
 // This finds each export by itself, and fails if a tenant can see or change what's another's, or
 // use what's only for a landlord.
@@ -32,6 +34,29 @@ test "only a landlord can tell what a tenant's email address is" with scenarios 
   })
 }
 
+test "nothing that one tenant reads or does tells them what another has paid" with scenarios {
+  set_time_limit(5m)
+  two_worlds.run(play, worlds => {
+    ((ann, id), (bo, _), landlord) = (moved_in("ann"), moved_in("bo"), signed_in("admin"))
+    _ = worlds.secretly_either(
+      owner: ann,
+      outsiders: [bo, anonymous()],
+      () => landlord.post_call(Server.decisions.record(id, sent(2_000, "01-02"), note: "Early")),
+      () => landlord.post_call(Server.decisions.record(id, sent(15, "02-20"), note: "Broke")),
+    )
+  })
+}
+
+test "another tenant's statement is as good as missing" with scenarios {
+  play(() => {
+    ((_, id), (bo, _)) = (moved_in("ann"), moved_in("bo"))
+    expect bo.send(Server.statements.statement(id)) fails e and e.kind is :not_found
+    expect bo.send(Server.statements.preview(id, none, sent(1_000, "01-02"))) fails e
+      and e.kind is :not_found
+    expect anonymous().send(Server.statements.statement(id)) fails e and e.kind is :signed_out
+  })
+}
+
 // This is called for each of two users, on one server. If the test can't make an export work, it
 // prints a line to add here, and a release waits for that.
 fn set_up_users(name: Str) -> Customer {
@@ -44,12 +69,13 @@ fn set_up_users(name: Str) -> Customer {
   }
 
   tenant.send(Server.reports.withdraw(seen(id, 1)))
+  landlord.send(Server.decisions.confirm(seen(id, 2), sent(1_000, "01-12")))
   Customer {
     people: [tenant],
     staff: [copy landlord],  // They may see every tenant's data.
     staff_only: [
-      "/_calls/office/change_settings", "/_calls/office/time_zones", "/_calls/people/*",
-      "/_calls/tenancies/add",
+      "/_calls/decisions/*", "/_calls/office/change_settings", "/_calls/office/time_zones",
+      "/_calls/people/*", "/_calls/tenancies/add",
     ],
     refused: [(signed_out, "/_calls/account/me")],
     leavers: [(leaver, landlord.new_call(Server.people.set_disabled(leaver_id, true)))],

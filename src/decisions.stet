@@ -1,0 +1,94 @@
+// How a landlord says what money arrived, and when.
+import calls { Seen }
+import server/backend { Staff, Tx }
+import server/private_rows { Private }
+import ./access
+import ./payment { Entry, Note, Payment, Reason, Transfer }
+import ./rent_book { PaymentVersion, RentBook }
+import ./state { State }
+
+// Records a payment that the tenant hasn't reported, such as cash at the door.
+export mutation record(
+  landlord: Staff,
+  edit db: State,
+  edit tx: Tx,
+  tenancy_id: Text,
+  transfer: Transfer,
+  note: Note = "",
+  is_separate: Bool = false,
+) {
+  book = access.book_as_landlord(db, landlord, tenancy_id)
+  number = book.next_number()
+  book.check_date(transfer.arrived_on, db.settings.today(tx.now))
+  if not is_separate { book.check_is_new(number, transfer, [:reported, :confirmed]) }
+
+  latest = Entry { status: :confirmed, transfer, note, author_id: landlord.id, at: tx.now }
+  save(edit db, book, number, Payment { latest })
+}
+
+// Makes a payment count as `transfer`. That confirms a report, or corrects it or an earlier
+// decision.
+export mutation confirm(
+  landlord: Staff,
+  edit db: State,
+  edit tx: Tx,
+  seen: Seen<PaymentVersion>,
+  transfer: Transfer,
+  note: Note = "",
+  is_separate: Bool = false,
+) {
+  book = access.book_as_landlord(db, landlord, seen.value.tenancy_id)
+  (number, payment) = (seen.value.number, book.payment_as(seen))
+  check_can_confirm(payment, transfer, note)
+  book.check_date(transfer.arrived_on, db.settings.today(tx.now))
+  if not is_separate { book.check_is_new(number, transfer, [:confirmed]) }
+
+  entry = Entry { status: :confirmed, transfer, note, author_id: landlord.id, at: tx.now }
+  save(edit db, book, number, payment.then(entry))
+}
+
+// For money that never came, or a confirmed payment that has bounced.
+export mutation reject(
+  landlord: Staff,
+  edit db: State,
+  edit tx: Tx,
+  seen: Seen<PaymentVersion>,
+  reason: Reason,
+) {
+  book = access.book_as_landlord(db, landlord, seen.value.tenancy_id)
+  payment = book.payment_as(seen)
+  if payment.latest.status is :withdrawn | :rejected {
+    fail calls.invalid("That payment has already been {payment.latest.status.name}.")
+  }
+
+  entry = Entry {
+    ..payment.latest,
+    status: :rejected,
+    note: reason,
+    author_id: landlord.id,
+    at: tx.now,
+  }
+
+  save(edit db, book, seen.value.number, payment.then(entry))
+}
+
+fn check_can_confirm(payment: Payment, transfer: Transfer, note: Str) {
+  latest = payment.latest
+  if latest.status is :withdrawn { fail calls.invalid("The tenant has withdrawn that report.") }
+
+  if latest.status is :confirmed and transfer == latest.transfer {
+    fail calls.invalid("That payment is already confirmed, with this amount and date.")
+  }
+
+  if transfer.includes_fees and payment.was_reported_as_rent() {
+    fail calls.invalid("The tenant reported this as rent, so it can't go toward fees.")
+  }
+
+  if transfer != latest.transfer and note.is_blank() {
+    fail calls.invalid("Tell the tenant why you've changed it.", field: "note")
+  }
+}
+
+fn save(edit db: State, book: RentBook, number: Int, take payment: Payment) {
+  db.payments.put((book.id, number), Private(book.tenant_id, payment))
+}

@@ -1,0 +1,135 @@
+import tasks
+import server/scenarios { TestClient, anonymous, kill, start }
+import ../share/money { Money }
+import ./account { signed_in }
+import ./main { play }
+import ./people { invited }
+import ./reports { seen, sent }
+import ./statements
+import ./tenancies { moved_in }
+
+// With nothing paid, that's three rents and two fees, or 3,100.
+pub fn owed(tenant: TestClient, id: Str) -> Money {
+  tenant.send(Server.statements.statement(id)).balance.owed
+}
+
+test "a report counts once it's confirmed, and from the day that the money arrived" with scenarios {
+  play(() => {
+    (ann, id) = moved_in("ann")
+    ann.send(Server.reports.report(id, sent(1_000, "01-02")))
+    expect owed(ann, id) == 3_100
+    signed_in("admin").send(Server.decisions.confirm(seen(id, 1), sent(1_000, "01-02")))
+    expect owed(ann, id) == 2_050
+  })
+}
+
+test "nobody but a landlord can record, confirm or reject a payment" with scenarios {
+  play(() => {
+    ((ann, id), (bo, _), money) = (moved_in("ann"), moved_in("bo"), sent(1_000, "01-02"))
+    ann.send(Server.reports.report(id, money))
+    for call in [
+      Server.decisions.record(id, money, is_separate: true),
+      Server.decisions.confirm(seen(id, 1), money),
+      Server.decisions.reject(seen(id, 1), "No"),
+    ] {
+      expect ann.send(call) fails e and e.kind is :forbidden
+      expect bo.send(call) fails e and e.kind is :forbidden
+      expect anonymous().send(call) fails e and e.kind is :signed_out
+    }
+
+    expect owed(ann, id) == 3_100
+  })
+}
+
+test "a payment counts once, however often it's corrected, rejected and confirmed" with scenarios {
+  play(() => {
+    ((ann, id), landlord) = (moved_in("ann"), signed_in("admin"))
+    landlord.send(Server.decisions.record(id, sent(1_000, "01-02")))
+    expect landlord.send(Server.decisions.confirm(seen(id, 1), sent(1_000, "01-02"))) fails e
+      and e.message.contains("already confirmed")
+    expect landlord.send(Server.decisions.confirm(seen(id, 1), sent(900, "01-02"))) fails e
+      and e.message == "Tell the tenant why you've changed it."
+
+    landlord.send(Server.decisions.confirm(seen(id, 1), sent(900, "01-02"), note: "A typo"))
+    expect owed(ann, id) == 2_200
+    landlord.send(Server.decisions.reject(seen(id, 1, revision: 1), "It bounced"))
+    expect owed(ann, id) == 3_100
+    landlord.send(Server.decisions.confirm(seen(id, 1, revision: 2), sent(900, "01-02")))
+    expect owed(ann, id) == 2_200
+  })
+}
+
+test "a landlord can't confirm the future, turn rent into fees or revive a withdrawn report"
+    with scenarios {
+  play(() => {
+    ((ann, id), landlord) = (moved_in("ann"), signed_in("admin"))
+    ann.send(Server.reports.report(id, sent(10, "01-02")))
+    expect landlord.send(Server.decisions.record(id, sent(10, "03-02"))) fails e
+      and e.message.contains("hasn't come yet")
+    expect landlord.send(
+      Server.decisions.confirm(seen(id, 1), sent(10, "03-02"), note: "Later")
+    ) fails e and e.message.contains("hasn't come yet")
+    as_fees = sent(10, "01-02", includes_fees: true)
+    expect landlord.send(Server.decisions.confirm(seen(id, 1), as_fees, note: "Fees")) fails e
+      and e.message.contains("reported this as rent")
+
+    ann.send(Server.reports.withdraw(seen(id, 1)))
+    withdrawn = seen(id, 1, revision: 1)
+    for call in [
+      Server.decisions.confirm(withdrawn, sent(10, "01-02")),
+      Server.decisions.reject(withdrawn, "No"),
+    ] {
+      expect landlord.send(call) fails e and e.message.contains("withdrawn")
+    }
+  })
+}
+
+test "money that's entered twice is questioned before it counts twice" with scenarios {
+  play(() => {
+    ((ann, id), landlord, money) = (moved_in("ann"), signed_in("admin"), sent(1_000, "01-02"))
+    for _ in 0..2 {
+      ann.send(Server.reports.report(id, money, is_separate: true))
+    }
+
+    expect landlord.send(Server.decisions.record(id, money)) fails e and e.code == "lookalike"
+    landlord.send(Server.decisions.confirm(seen(id, 1), money))
+    expect landlord.send(Server.decisions.confirm(seen(id, 2), money)) fails e
+      and e.code == "lookalike"
+    expect owed(ann, id) == 2_050
+  })
+}
+
+test "when two landlords and the tenant act on a report at once, just one of them does"
+    with scenarios {
+  set_time_limit(2m)
+  play(() => {
+    ((ann, id), lee, (max, _)) = (moved_in("ann"), signed_in("admin"), invited("max", :landlord))
+    ann.send(Server.reports.report(id, sent(1_000, "01-02")))
+    racers = [
+      lee.new_call(Server.decisions.confirm(seen(id, 1), sent(1_000, "01-02"))),
+      max.new_call(Server.decisions.confirm(seen(id, 1), sent(900, "01-02"), note: "Less")),
+      ann.new_call(Server.reports.withdraw(seen(id, 1))),
+    ]
+
+    simulate(only: [], () => {
+      won = tasks.map_index(racers.size, i => racers[i].send().status() == 200)
+      expect won.count(it => it) == 1
+      expect owed(ann, id) == if won[0] { 2_050 } else if won[1] { 2_200 } else { 3_100 }
+    })
+  })
+}
+
+test "a payment is recorded once, even if the server crashes or its disk fails" with scenarios {
+  set_time_limit(2m)
+  play(() => {
+    (ann, id) = moved_in("ann")
+    landlord = signed_in("admin").with_header("idempotency-key", "one-payment")
+    recording = Server.decisions.record(id, sent(1_000, "01-02"), is_separate: true)
+    _ = simulate(() => landlord.post_call(recording))
+    landlord.send(recording)
+    kill()
+    start([])
+    landlord.send(recording)
+    expect owed(ann, id) == 2_050
+  })
+}
