@@ -1,7 +1,7 @@
 // Who may see what. Queries and mutations get their rows from these functions. What only a landlord
 // may do is in exports that take `Staff`.
 import calls
-import server/backend { Staff, User }
+import server/backend { Staff, Tx, User }
 import server/private_rows { Private }
 import ./payment { Payment }
 import ./rent_book { RentBook }
@@ -41,9 +41,9 @@ pub fn book_as_tenant(db: State, user: User, id: Str) -> RentBook {
 }
 
 // A book that the landlord may change.
-pub fn book_as_landlord(db: State, landlord: Staff, id: Str) -> RentBook {
+pub fn book_as_landlord(db: State, tx: Tx, landlord: Staff, id: Str) -> RentBook {
   found = book(db, User.of_staff(landlord), id)
-  if found.tenant_id == landlord.id { fail calls.forbidden("You can't manage your own tenancy.") }
+  if found.tenant_id == tx.user_id { fail calls.forbidden("You can't manage your own tenancy.") }
   found
 }
 

@@ -17,7 +17,7 @@ export mutation record(
   note: Note = "",
   is_separate: Bool = false,
 ) {
-  book = access.book_as_landlord(db, landlord, tenancy_id)
+  book = access.book_as_landlord(db, tx, landlord, tenancy_id)
   number = book.next_number()
   book.check_date(transfer.arrived_on, db.settings.today(tx.now))
   if not is_separate { book.check_is_new(number, transfer, [:reported, :confirmed]) }
@@ -37,7 +37,7 @@ export mutation confirm(
   note: Note = "",
   is_separate: Bool = false,
 ) {
-  book = access.book_as_landlord(db, landlord, seen.value.tenancy_id)
+  book = access.book_as_landlord(db, tx, landlord, seen.value.tenancy_id)
   (number, payment) = (seen.value.number, book.payment_as(seen))
   check_can_confirm(payment, transfer, note)
   book.check_date(transfer.arrived_on, db.settings.today(tx.now))
@@ -55,7 +55,7 @@ export mutation reject(
   seen: Seen<PaymentVersion>,
   reason: Reason,
 ) {
-  book = access.book_as_landlord(db, landlord, seen.value.tenancy_id)
+  book = access.book_as_landlord(db, tx, landlord, seen.value.tenancy_id)
   payment = book.payment_as(seen)
   if payment.latest.status is :withdrawn | :rejected {
     fail calls.invalid("That payment has already been {payment.latest.status.name}.")
