@@ -31,11 +31,20 @@ pub data PaymentLine {
 }
 
 export query statement(user: User, now: Now, db: State, id: Text) -> Statement {
-  book = access.book(db, user, id)
-  today = db.settings.today(now)
+  statement_of(db, user, access.book(db, user, id), db.settings.today(now))
+}
+
+// A tenant's newest statement. A landlord has none.
+export query mine(user: User, now: Now, db: State) -> Statement? {
+  if access.is_landlord(user) { return none }
+  books = access.books(db, user)
+  statement_of(db, user, try books.last(), db.settings.today(now))
+}
+
+fn statement_of(db: State, user: User, book: RentBook, today: Date) -> Statement {
   months = reckoning.months(book, today)
   Statement {
-    id,
+    id: book.id,
     home: book.tenancy.home,
     tenant: account.name_of(db, book.tenant_id),
     is_landlord: access.is_landlord(user),

@@ -1,0 +1,59 @@
+// The sum behind a late month, and what became of its fee.
+import locale
+import ../../share/money { Money }
+import ../../src/reckoning { MonthLine }
+import ../../src/statements { Statement }
+import ./wording { cash, short_date }
+
+pub view Shortfall(line: MonthLine, statement: Statement) {
+  live currency = statement.currency
+  live in_time = line.bill.rent - line.shortfall
+
+  <div class="shortfall">
+    <p class="verdict">
+      <span>"{cash(line.shortfall, @currency)} short on {short_date(line.bill.deadline)}"</span>
+      <span>
+        if line.fee > 0 { "Late fee {cash(line.fee, @currency)}" } else { "No fee" }
+      </span>
+    </p>
+    <p>
+      "By the end of that day, {cash(@in_time, @currency)} of this month's {cash(line.bill.rent, @currency)} had arrived."
+      diverted = spent_on_older_rent(line, statement.months)
+      if diverted > 0 {
+        " Another {cash(diverted, @currency)} had gone to older rent first."
+      }
+    </p>
+    for part in line.fee_parts key part.number {
+      <p>
+        "Payment #{part.number} paid {cash(part.amount, @currency)} of the fee on {locale.date(part.arrived_on)}."
+      </p>
+    }
+    if line.is_cleared_by_reports {
+      <p class="hopeful">
+        "This fee will go if the payments that are waiting are confirmed as reported."
+      </p>
+    }
+    if line.fee > 0 {
+      <div class="row">
+        if line.fee_unpaid > 0 {
+          <span class="status danger">
+            "{cash(line.fee_unpaid, @currency)} of the fee is unpaid"
+          </span>
+        } else {
+          <span class="status success">"Fee paid"</span>
+        }
+      </div>
+    }
+  </div>
+}
+
+// Returns the money that a tenant would take to be this month's, but which paid off arrears. That's
+// what arrived after the previous month's deadline, and by this one's.
+fn spent_on_older_rent(line: MonthLine, months: [MonthLine]) -> Money {
+  older = months.filter(it => it.month < line.month)
+  previous = older.last() else return 0
+  older
+    .flat_map(it => it.rent_parts)
+    .filter(part => previous.bill.deadline < part.arrived_on <= line.bill.deadline)
+    .sum(part => part.amount)
+}

@@ -1,0 +1,24 @@
+// One tenancy's statement, for its tenant or for a landlord.
+import locale
+import ../../src/statements { Statement }
+import ./layout { Shell }
+import ./month_list { MonthList }
+import ./summary { Summary }
+
+view StatementScreen(id: Text) at "/tenancies/{id}" in Shell {
+  live statement = await Server.statements.statement(id)
+
+  <StatementView statement={@statement}/>
+}
+
+pub view StatementView(statement: Statement) {
+  <title>{statement.home}</title>
+  <header>
+    <hgroup>
+      <h1>{statement.home}</h1>
+      <p>"Rent statement for {statement.tenant}, as of {locale.date(statement.today, :long)}"</p>
+    </hgroup>
+  </header>
+  <Summary statement={statement}/>
+  <MonthList statement={statement}/>
+}

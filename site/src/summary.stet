@@ -1,0 +1,49 @@
+// The figures at the top of a statement.
+import locale
+import ../../src/statements { Statement }
+import ./wording { cash, short_date }
+
+pub view Summary(statement: Statement) {
+  live balance = statement.balance
+  live currency = statement.currency
+  live in_grace = statement.months.first_where(it => it.standing is :in_grace)
+  live next = statement.months.first_where(it => it.standing is :upcoming)
+  live charged = statement.months.count(it => it.fee > 0)
+
+  <dl class="stats figures">
+    <div>
+      <dt>"Owed today"</dt>
+      <dd>{cash(@balance.owed, @currency)}</dd>
+      if @balance.overdue_rent > 0 {
+        <dd class="danger">"{cash(@balance.overdue_rent, @currency)} of rent is overdue"</dd>
+      } else if @in_grace is some(month) {
+        <dd>"On time until {short_date(month.bill.deadline)}"</dd>
+      } else {
+        <dd class="success">"Rent is up to date"</dd>
+      }
+    </div>
+    <div>
+      <dt>"Unpaid rent"</dt>
+      <dd>{cash(@balance.rent, @currency)}</dd>
+      if @balance.ahead > 0 { <dd>"{cash(@balance.ahead, @currency)} is paid ahead"</dd> }
+    </div>
+    <div>
+      <dt>"Unpaid late fees"</dt>
+      <dd>{cash(@balance.fees, @currency)}</dd>
+      <dd>
+        if @charged == 0 {
+          "None charged"
+        } else {
+          "{@charged.with_noun("fee", "fees")} charged in all"
+        }
+      </dd>
+    </div>
+    if @next is some(month) {
+      <div>
+        <dt>"Next rent"</dt>
+        <dd>{cash(month.rent_unpaid, @currency)}</dd>
+        <dd>"Due {locale.date(month.bill.due)}"</dd>
+      </div>
+    }
+  </dl>
+}

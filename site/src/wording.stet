@@ -1,0 +1,27 @@
+// How amounts, dates and statuses are written.
+import locale
+import time { Date, YearMonth }
+import ../../share/money { Currency, Money }
+import ../../src/reckoning { Standing }
+
+pub fn cash(amount: Money, currency: Currency) -> Text { locale.money(amount, currency.code) }
+
+pub fn short_date(day: Date) -> Text { locale.date(day, :month_and_day) }
+
+pub fn month_title(month: YearMonth) -> Text { locale.date(month.first_day(), :month_and_year) }
+
+pub table standing_label(standing: Standing) -> Str {
+  :upcoming  => "Upcoming"
+  :in_grace  => "Due"
+  :overdue   => "Overdue"
+  :paid_late => "Paid late"
+  :on_time   => "On time"
+}
+
+pub table standing_tone(standing: Standing) -> Literal {
+  :upcoming  => ""
+  :in_grace  => "primary"
+  :overdue   => "danger"
+  :paid_late => "warning"
+  :on_time   => "success"
+}

@@ -1,0 +1,112 @@
+import test_tabs { BrowserTab, css }
+import server/scenarios { TestClient, becomes_true, wait }
+import ./account { signed_in }
+import ./decisions
+import ./main { play }
+import ./reports { sent }
+import ./tenancies { moved_in }
+
+// January is 400 short. That takes 400 of February's payment, and a third one pays half a fee.
+pub fn fallen_behind(name: Str) -> (TestClient, Text) {
+  ((tenant, id), landlord) = (moved_in(name), signed_in("admin"))
+  for transfer in [
+    sent(600, "01-03"),
+    sent(1_000, "02-01"),
+    sent(425, "02-10", includes_fees: true),
+  ] {
+    landlord.send(Server.decisions.record(id, transfer))
+  }
+
+  (tenant, id)
+}
+
+// Returns the texts of what matches `selector` in one month of 2027.
+pub fn in_month(tab: BrowserTab, month: Str, selector: Str) -> List<Text> {
+  tab.texts(css("[data-month='2027-{month}'] {selector}"))
+}
+
+pub fn figures(tab: BrowserTab) -> List<Text> { tab.texts(css(".stats dd")) }
+
+test "a tenant sees what's owed, and each month with the payments that covered it"
+    with scenarios, test_tabs {
+  play(() => {
+    tab = fallen_behind("ann").0.open_tab("/")
+    expect figures(tab) == [
+      "$1,075.00",
+      "On time until Mar 6",
+      "$1,000.00",
+      "$75.00",
+      "2 fees charged in all",
+      "$1,000.00",
+      "Due Apr 1, 2027",
+    ]
+    expect tab.texts(css(".month h2"))
+      == ["April 2027", "March 2027", "February 2027", "January 2027"]
+    expect tab.texts(css(".month .badge")) == ["Upcoming", "Due", "Paid late", "Paid late"]
+    expect in_month(tab, "01", ".heading small") == ["Due Jan 1, grace until Jan 6"]
+    expect in_month(tab, "01", ".entry > span") == [
+      "Rent",
+      "$1,000.00",
+      "Payment #1, arrived Jan 3, 2027 · confirmed Mar 1, but in time",
+      "$600.00",
+      "Payment #2, arrived Feb 1, 2027 · part of $1,000.00 · 26 days too late",
+      "$400.00",
+    ]
+    expect in_month(tab, "03", ".entry > span")
+      == ["Rent", "$1,000.00", "Still to pay", "$1,000.00"]
+    expect tab.attribute(css("[data-month='2027-01'] .bar .late"), "style")?.contains("40%") == true
+  })
+}
+
+test "each fee shows the shortfall behind it" with scenarios, test_tabs {
+  play(() => {
+    tab = fallen_behind("ann").0.open_tab("/")
+    expect in_month(tab, "01", ".verdict span") == ["$400.00 short on Jan 6", "Late fee $50.00"]
+    expect in_month(tab, "01", ".shortfall p")[1..] == [
+      "By the end of that day, $600.00 of this month's $1,000.00 had arrived.",
+      "Payment #3 paid $25.00 of the fee on Feb 10, 2027.",
+    ]
+    expect in_month(tab, "02", ".shortfall p")[1]
+      .ends_with("Another $400.00 had gone to older rent first.")
+    expect tab.texts(css(".shortfall .status"))
+      == ["$50.00 of the fee is unpaid", "$25.00 of the fee is unpaid"]
+  })
+}
+
+test "a fee appears when the last day of grace ends, and not before" with scenarios, test_tabs {
+  play(() => {
+    (ann, _) = fallen_behind("ann")
+    wait(134h + 50m)  // It's now about 23:50 on March 6.
+    tab = ann.open_tab("/")
+    expect in_month(tab, "03", ".badge") == ["Due"]
+    wait(15m)
+    expect in_month(tab, "03", ".verdict span") == ["$1,000.00 short on Mar 6", "Late fee $50.00"]
+    expect figures(tab)[..2] == ["$1,125.00", "$1,000.00 of rent is overdue"]
+  })
+}
+
+test "money that's paid ahead is shown against the next rent" with scenarios, test_tabs {
+  play(() => {
+    (ann, id) = moved_in("ann")
+    signed_in("admin").send(Server.decisions.record(id, sent(3_250, "01-01")))
+    expect figures(ann.open_tab("/")) == [
+      "$0.00",
+      "Rent is up to date",
+      "$0.00",
+      "$250.00 is paid ahead",
+      "$0.00",
+      "None charged",
+      "$750.00",
+      "Due Apr 1, 2027",
+    ]
+  })
+}
+
+test "a link to another tenant's statement shows nothing of it" with scenarios, test_tabs {
+  play(() => {
+    (_, id) = fallen_behind("ann")
+    tab = moved_in("bo").0.open_tab("/tenancies/{id}")
+    expect tab.is_visible("We couldn't find that tenancy.")
+      and not tab.received_text().contains("ann's flat")
+  })
+}
