@@ -31,3 +31,8 @@
 .sign-in-again > .row { order: -1 }
 .sign-in-again::backdrop { background: var(--background) }
 fieldset[name=code] { display: contents }
+
+/* Forms */
+.pair { display: grid; grid-template-columns: repeat(auto-fit, minmax(9.5rem, 1fr)); align-items: start; gap: 1rem }
+.preview { min-height: 2.6rem; padding: 0.6rem 0.8rem; border-radius: var(--radius); background: var(--secondary) }
+.fee-changes { margin: 0; padding: 0; list-style: none }

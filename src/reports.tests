@@ -1,7 +1,9 @@
-import server/scenarios
+import test_tabs { BrowserTab, css }
+import server/scenarios { wait }
 import ../share/money { Amount }
 import ./account { signed_in }
 import ./main { play }
+import ./statements { figures, in_month }
 import ./tenancies { moved_in }
 import ./tenancy { day }
 
@@ -60,5 +62,68 @@ test "a tenant can have only so many reports waiting" with scenarios {
     expect ann.send(reporting) fails e and e.message.contains("24 reports waiting")
     ann.send(Server.reports.withdraw(seen(id, 3)))
     ann.send(reporting)
+  })
+}
+
+// ## Through the page
+
+pub fn fill_in(tab: BrowserTab, amount: Str, on: Str) {
+  tab.type("Amount", amount)
+  tab.type("Day the money arrived", "2027-{on}")
+}
+
+test "a tenant is told which fee a report would clear, and still owes it for now"
+    with scenarios, test_tabs {
+  play(() => {
+    tab = moved_in("ann").0.open_tab("/")
+    tab.click("Report a payment")
+    expect tab.value("Amount") == "1000.00" and tab.is_visible("No late fee would change.")
+    fill_in(tab, "1000", "01-06")
+    expect tab.texts(css(".fee-changes li")) == ["The $50.00 fee for January 2027 would go."]
+    tab.click("Send report")
+    expect in_month(tab, "01", ".hopeful").size == 1 and in_month(tab, "02", ".hopeful").is_empty()
+    expect figures(tab)[0] == "$3,100.00"
+  })
+}
+
+test "a mistake in a report is explained, and what was typed stays" with scenarios, test_tabs {
+  play(() => {
+    tab = moved_in("ann").0.open_tab("/")
+    tab.click("Report a payment")
+    fill_in(tab, each("0", "-5"), "01-06")
+    tab.click("Send report")
+    expect tab.is_visible("Enter an amount from 0.01 to 1,000,000.")
+    expect tab.value("Day the money arrived") == "2027-01-06"
+  })
+}
+
+test "a report is made once, whatever the network does" with scenarios, test_tabs {
+  play(() => {
+    (ann, id) = moved_in("ann")
+    tab = ann.open_tab("/")
+    tab.click("Report a payment")
+    tab.set_network(each(:lost_request(1), :lost_reply(1), :repeat(5s)))
+    tab.click("Send report")
+    wait(45s)
+    expect ann.send(Server.statements.statement(id)).payments.size == 1
+    expect not tab.is_visible("Send report") and not tab.is_visible("Is this a separate payment?")
+  })
+}
+
+test "a payment that looks like another is saved only if it's said to be separate"
+    with scenarios, test_tabs {
+  play(() => {
+    (ann, id) = moved_in("ann")
+    ann.send(Server.reports.report(id, sent(3_050, "03-01")))
+    tab = signed_in("admin").open_tab("/tenancies/{id}")
+    tab.click("Record a payment")
+    fill_in(tab, "3050", "03-01")
+    tab.click("This includes money for late fees")
+    tab.click("Record payment")
+    tab.click("Go back")
+    expect ann.send(Server.statements.statement(id)).payments.size == 1
+    tab.click("Record payment")
+    tab.click("Yes, it's separate")
+    expect figures(tab)[0] == "$50.00" and in_month(tab, "01", ".status") == ["Fee paid"]
   })
 }

@@ -3,6 +3,7 @@ import locale
 import ../../src/statements { Statement }
 import ./layout { Shell }
 import ./month_list { MonthList }
+import ./new_payment { NewPayment }
 import ./summary { Summary }
 
 view StatementScreen(id: Text) at "/tenancies/{id}" in Shell {
@@ -18,6 +19,7 @@ pub view StatementView(statement: Statement) {
       <h1>{statement.home}</h1>
       <p>"Rent statement for {statement.tenant}, as of {locale.date(statement.today, :long)}"</p>
     </hgroup>
+    <NewPayment statement={statement}/>
   </header>
   <Summary statement={statement}/>
   <MonthList statement={statement}/>

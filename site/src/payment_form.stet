@@ -1,0 +1,118 @@
+// The form in which a payment is reported, recorded or corrected.
+import calls { CallError }
+import time { Date }
+import widgets/dialog
+import ../../share/money { Amount, Currency, Money }
+import ../../src/payment { Note, Transfer }
+import ../../src/reckoning { FeeChange }
+import ../../src/statements
+import ./layout { Field }
+import ./wording { cash, month_title }
+
+// Where a payment is being entered. `number` is none for a new one.
+pub data Place { tenancy_id: Text, number: Int?, today: Date, currency: Currency }
+
+pub data Entered { transfer: Transfer, note: Note }
+
+pub view PaymentForm(
+  place: Place,
+  start: Transfer?,
+  offers_fees: Bool,
+  note_label: Str,
+  submit_label: Str,
+  on.save: Entered,
+  on.cancel,
+) {
+  var amount: Money? = start?.amount
+  var arrived_on: Date? = start?.arrived_on else place.today
+  var includes_fees = start?.includes_fees else false
+  live typed = transfer_of(@amount, @arrived_on, @includes_fees)
+
+  fn save(transfer: Transfer, note: Note) { await on.save(Entered { transfer, note }) }
+
+  <form on.submit={await save(form)}>
+    <div class="pair">
+      <Field
+        label="Amount"
+        name="amount"
+        inputmode="decimal"
+        required
+        value={edit @amount}
+        autofocus
+      />
+      <Field
+        label="Day the money arrived"
+        name="arrived_on"
+        type="date"
+        required
+        max="{place.today}"
+        value={edit @arrived_on}
+      />
+    </div>
+    if offers_fees {
+      <div>
+        <label>
+          <input type="checkbox" name="includes_fees" checked={edit @includes_fees}/>
+          "This includes money for late fees"
+        </label>
+        <small class="hint">
+          "Rent that's due comes first. Without this, anything extra waits for the next rent."
+        </small>
+      </div>
+    }
+    <Field label={note_label} name="note" autocomplete="off"/>
+    if @typed is some(transfer) and transfer.arrived_on <= place.today {
+      <Preview place={place} transfer={transfer}/>
+    }
+    <footer>
+      <button type="button" on.click={on.cancel()}>"Cancel"</button>
+      <button class="primary">{submit_label}</button>
+    </footer>
+  </form>
+}
+
+fn transfer_of(amount: Money?, arrived_on: Date?, includes_fees: Bool) -> Transfer? {
+  Transfer { amount: try Amount.of(try amount), arrived_on: try arrived_on, includes_fees }
+}
+
+// Says what the payment would do to the fees if it counted as `transfer`, or not at all.
+pub view Preview(place: Place, transfer: Transfer?) {
+  live latest = Server.statements.preview(place.tenancy_id, place.number, transfer)
+  live changes = calls.keep_previous(@latest)
+
+  <div class="preview" role="status" aria-busy={@changes.is_stale}>
+    if @changes.value is some(known) { <FeeChanges changes={known} currency={place.currency}/> }
+  </div>
+}
+
+pub view FeeChanges(changes: [FeeChange], currency: Currency) {
+  <ul class="fee-changes">
+    if changes.is_empty() { <li class="muted">"No late fee would change."</li> }
+    for change in changes {
+      (fee, month) = (cash(change.fee, currency), month_title(change.month))
+      if change.is_removed {
+        <li class="success">"The {fee} fee for {month} would go."</li>
+      } else {
+        <li class="danger">"{month} would draw a {fee} fee."</li>
+      }
+    }
+  </ul>
+}
+
+// Sends a payment. If the server finds one like it, this asks whether to send it as a separate one.
+// Returns whether it was saved.
+pub fn send_unless_duplicate(send: fn(Bool) fails CallError) -> Bool {
+  await send(false) catch error {
+    if error.code != "lookalike" { fail error }
+    is_separate = await dialog.confirm(
+      "Is this a separate payment?",
+      detail: error.message,
+      accept: "Yes, it's separate",
+      decline: "Go back",
+    )
+    if not is_separate { return false }
+    await send(true)
+  }
+
+  true
+}
