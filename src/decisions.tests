@@ -1,11 +1,12 @@
 import tasks
-import server/scenarios { TestClient, anonymous, kill, start }
+import test_tabs { BrowserTab, css, role }
+import server/scenarios { TestClient, anonymous, becomes_true, kill, start, wait }
 import ../share/money { Money }
 import ./account { signed_in }
 import ./main { play }
 import ./people { invited }
-import ./reports { seen, sent }
-import ./statements
+import ./reports { fill_in, seen, sent }
+import ./statements { figures, in_month }
 import ./tenancies { moved_in }
 
 // With nothing paid, that's three rents and two fees, or 3,100.
@@ -130,6 +131,91 @@ test "a payment is recorded once, even if the server crashes or its disk fails" 
     kill()
     start([])
     landlord.send(recording)
+    expect owed(ann, id) == 2_050
+  })
+}
+
+// ## Through the page
+
+// Ann has reported January's rent. Returns her page and the landlord's, both at her statement.
+fn with_a_report() -> (BrowserTab, BrowserTab) {
+  (ann, id) = moved_in("ann")
+  ann.send(Server.reports.report(id, sent(1_000, "01-02"), note: "Check 41"))
+  (ann.open_tab("/"), signed_in("admin").open_tab("/tenancies/{id}"))
+}
+
+test "confirming a report takes the undeserved fee off the tenant's open page"
+    with scenarios, test_tabs {
+  play(() => {
+    (ann, landlord) = with_a_report()
+    expect landlord.texts(css(".report > *")) == [
+      "$1,000.00 on Jan 2, 2027",
+      "ann, ann's flat · Payment #1, reported Mar 1 · “Check 41”",
+      "The $50.00 fee for January 2027 would go.",
+    ]
+    expect not ann.is_visible("Confirm")
+
+    landlord.set_network(each(:ok, :lost_reply(1), :repeat(5s)))
+    landlord.click("Confirm")
+    wait(20s)
+    expect in_month(ann, "01", ".badge") == ["On time"]
+      and in_month(ann, "01", ".shortfall").is_empty()
+    expect figures(ann)[0] == "$2,050.00" and figures(landlord) == figures(ann)
+  })
+}
+
+test "a corrected date keeps the fee, and needs a reason" with scenarios, test_tabs {
+  play(() => {
+    (_, landlord) = with_a_report()
+    landlord.click("Correct")
+    fill_in(landlord, "1000", "01-07")
+    landlord.click("Confirm as corrected")
+    expect landlord.is_visible("Tell the tenant why you've changed it.")
+    landlord.type("Reason, which the tenant will see", "It cleared on the 7th")
+    landlord.click("Confirm as corrected")
+    expect in_month(landlord, "01", ".badge") == ["Paid late"]
+      and figures(landlord)[0] == "$2,100.00"
+  })
+}
+
+test "a report that's marked as not received changes nothing that's owed"
+    with scenarios, test_tabs {
+  play(() => {
+    (_, landlord) = with_a_report()
+    landlord.click("Not received")
+    landlord.type("Reason, which the tenant will see", "Not in the bank")
+    landlord.click(role(:button, "Mark as not received"))
+    expect landlord.count(css(".report")) == 0 and figures(landlord)[0] == "$3,100.00"
+  })
+}
+
+test "a landlord who confirms just after the tenant withdraws is told so"
+    with scenarios, test_tabs {
+  play(() => {
+    (ann, landlord) = with_a_report()
+    landlord.set_network(:late_request(5s))
+    landlord.click("Confirm")
+    ann.click("Withdraw")
+    ann.click("Withdraw it")
+    expect becomes_true(
+      20s,
+      () => landlord.has_text(css("body"), "Someone has just dealt with this payment"),
+    )
+    wait(10s)  // The request's late copy arrives too.
+    expect figures(ann)[0] == "$3,100.00"
+  })
+}
+
+test "a second report of the same money is confirmed only after a question"
+    with scenarios, test_tabs {
+  play(() => {
+    ((ann, id), landlord) = (moved_in("ann"), signed_in("admin"))
+    landlord.send(Server.decisions.record(id, sent(500, "01-02")))
+    ann.send(Server.reports.report(id, sent(500, "01-03"), is_separate: true))
+    tab = landlord.open_tab("/tenancies/{id}")
+    tab.click("Confirm")
+    expect owed(ann, id) == 2_600
+    tab.click("Yes, it's separate")
     expect owed(ann, id) == 2_050
   })
 }

@@ -19,6 +19,7 @@ pub data Statement {
   balance: Balance,
   months: List<MonthLine>,      // oldest first
   payments: List<PaymentLine>,  // in the order that they were entered
+  waiting: List<WaitingReport>,
 }
 
 pub data HistoryLine { status: Status, transfer: Transfer, note: Text, author: Text, day: Date }
@@ -28,6 +29,14 @@ pub data PaymentLine {
   earlier: List<HistoryLine>,
   latest: HistoryLine,
   may_include_fees: Bool,
+}
+
+// A report, with what confirming it would do.
+pub data WaitingReport {
+  payment: PaymentLine,
+  tenant: Text,
+  home: Text,
+  fee_changes: List<FeeChange>,
 }
 
 export query statement(user: User, now: Now, db: State, id: Text) -> Statement {
@@ -53,6 +62,7 @@ fn statement_of(db: State, user: User, book: RentBook, today: Date) -> Statement
     balance: reckoning.balance(book, months, today),
     months,
     payments: book.payments.map((number, payment) => payment_line(db, book, number, payment)),
+    waiting: waiting_reports(db, book, today),
   }
 }
 
@@ -70,7 +80,22 @@ export query preview(
   reckoning.fee_changes(book, number else book.next_number(), transfer, db.settings.today(now))
 }
 
-pub fn payment_line(db: State, book: RentBook, number: Int, payment: Payment) -> PaymentLine {
+pub fn waiting_reports(db: State, book: RentBook, today: Date) -> List<WaitingReport> {
+  var reports = List<WaitingReport>()
+  for number, payment in book.payments {
+    if payment.latest.status is not :reported { continue }
+    reports.push(WaitingReport {
+      payment: payment_line(db, book, number, payment),
+      tenant: account.name_of(db, book.tenant_id),
+      home: book.tenancy.home,
+      fee_changes: reckoning.fee_changes(book, number, payment.latest.transfer, today),
+    })
+  }
+
+  reports
+}
+
+fn payment_line(db: State, book: RentBook, number: Int, payment: Payment) -> PaymentLine {
   PaymentLine {
     version: book.version_of(number, payment),
     earlier: payment.earlier.map(entry => history_line(db, entry)),

@@ -5,6 +5,7 @@ import ./layout { Shell }
 import ./month_list { MonthList }
 import ./new_payment { NewPayment }
 import ./summary { Summary }
+import ./waiting_list { WaitingList }
 
 view StatementScreen(id: Text) at "/tenancies/{id}" in Shell {
   live statement = await Server.statements.statement(id)
@@ -22,5 +23,11 @@ pub view StatementView(statement: Statement) {
     <NewPayment statement={statement}/>
   </header>
   <Summary statement={statement}/>
+  <WaitingList
+    reports={statement.waiting}
+    is_landlord={statement.is_landlord}
+    today={statement.today}
+    currency={statement.currency}
+  />
   <MonthList statement={statement}/>
 }

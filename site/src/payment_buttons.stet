@@ -1,0 +1,113 @@
+// What each person can do to a payment.
+import calls
+import locale
+import widgets/dialog
+import widgets/toasts
+import ../../src/decisions
+import ../../src/payment { Reason }
+import ../../src/reports
+import ../../src/statements { PaymentLine }
+import ./layout { Field }
+import ./payment_form { Entered, PaymentForm, Place, Preview, send_unless_duplicate }
+import ./wording { cash }
+
+type Opened = nothing | correction | rejection
+
+pub view LandlordButtons(payment: PaymentLine, place: Place) {
+  live decision = calls.deciding_on(payment.version)
+  live latest = payment.latest
+  live summary =
+    "{cash(@latest.transfer.amount, place.currency)} on {locale.date(@latest.transfer.arrived_on)}"
+  var opened = Opened.nothing
+
+  fn confirm(entered: Entered) {
+    seen = copy @decision.seen
+    is_saved = await send_unless_duplicate(is_separate => {
+      await Server.decisions.confirm(
+        seen,
+        entered.transfer,
+        note: entered.note,
+        is_separate: is_separate,
+      )
+    })
+
+    if not is_saved { return }
+
+    toasts.show("Payment confirmed", kind: :success)
+    @opened = :nothing
+  }
+
+  fn reject(reason: Reason) {
+    await Server.decisions.reject(@decision.seen, reason)
+    toasts.show("Marked as not received")
+    @opened = :nothing
+  }
+
+  if @latest.status is :reported | :rejected {
+    <button
+      class="primary"
+      on.click={await confirm(Entered { transfer: @latest.transfer, note: "" })}
+    >
+      "Confirm"
+    </button>
+  }
+  if @latest.status is not :withdrawn {
+    <button on.click={@opened = :correction}>"Correct"</button>
+  }
+  if @latest.status is :reported | :confirmed {
+    <button class="ghost" on.click={@opened = :rejection}>"Not received"</button>
+  }
+
+  if @opened is :correction {
+    <dialog.Dialog aria-label="Correct a payment" on.close={@opened = :nothing}>
+      <hgroup>
+        <h2>"Correct payment #{payment.version.number}"</h2><p>"It stands as {@summary}."</p>
+      </hgroup>
+      <PaymentForm
+        place={place}
+        start={@latest.transfer}
+        offers_fees={payment.may_include_fees}
+        note_label="Reason, which the tenant will see"
+        submit_label="Confirm as corrected"
+        on.save={await confirm(value)}
+        on.cancel={@opened = :nothing}
+      />
+    </dialog.Dialog>
+  }
+  if @opened is :rejection {
+    <dialog.Dialog aria-label="Mark as not received" on.close={@opened = :nothing}>
+      <hgroup>
+        <h2>"Didn't payment #{payment.version.number} arrive?"</h2>
+        <p>"The {@summary} won't count. You can confirm it later if it turns up."</p>
+      </hgroup>
+      <form on.submit={await reject(form)}>
+        <Field
+          label="Reason, which the tenant will see"
+          name="reason"
+          required
+          autocomplete="off"
+          autofocus
+        />
+        <Preview place={place} transfer={none}/>
+        <footer>
+          <button type="button" on.click={@opened = :nothing}>"Cancel"</button>
+          <button class="danger">"Mark as not received"</button>
+        </footer>
+      </form>
+    </dialog.Dialog>
+  }
+}
+
+pub view WithdrawButton(payment: PaymentLine) {
+  live decision = calls.deciding_on(payment.version)
+
+  fn withdraw() {
+    question = "Withdraw payment #{payment.version.number}?"
+    detail = "Your landlord won't be asked to confirm it. You can report it again."
+    if await dialog.confirm(question, detail: detail, accept: "Withdraw it", is_destructive: true) {
+      await Server.reports.withdraw(@decision.seen)
+    }
+  }
+
+  if payment.latest.status is :reported { <button on.click={await withdraw()}>"Withdraw"</button> }
+}
