@@ -1,9 +1,9 @@
-import test_tabs { BrowserTab, css }
+import test_tabs { BrowserTab, css, role }
 import server/scenarios { TestClient, becomes_true, wait }
 import ./account { signed_in }
 import ./decisions
 import ./main { play }
-import ./reports { sent }
+import ./reports { fill_in, seen, sent }
 import ./tenancies { moved_in }
 
 // January is 400 short. That takes 400 of February's payment, and a third one pays half a fee.
@@ -108,5 +108,50 @@ test "a link to another tenant's statement shows nothing of it" with scenarios, 
     tab = moved_in("bo").0.open_tab("/tenancies/{id}")
     expect tab.is_visible("We couldn't find that tenancy.")
       and not tab.received_text().contains("ann's flat")
+  })
+}
+
+test "the payments are listed newest first, with where each one went" with scenarios, test_tabs {
+  play(() => {
+    (ann, id) = fallen_behind("ann")
+    ann.send(Server.reports.report(id, sent(70, "01-20")))
+    tab = ann.open_tab("/")
+    tab.click("Payments")
+    expect tab.texts(css("tbody td")).chunks(5).list().map(cells => cells.join(" | ")) == [
+      "Feb 10, 2027 | Confirmed | Jan 2027 fee, Feb 2027 rent | #3 | $425.00",
+      "Feb 1, 2027 | Confirmed | Jan 2027 rent, Feb 2027 rent | #2 | $1,000.00",
+      "Jan 20, 2027 | Waiting |  | #4 | $70.00",
+      "Jan 3, 2027 | Confirmed | Jan 2027 rent | #1 | $600.00",
+    ]
+  })
+}
+
+test "a tenant is told of a correction, and can read the payment's history"
+    with scenarios, test_tabs {
+  play(() => {
+    ((ann, id), landlord) = (moved_in("ann"), signed_in("admin"))
+    ann.send(Server.reports.report(id, sent(1_000, "01-02")))
+    landlord.send(Server.decisions.confirm(seen(id, 1), sent(1_000, "01-02")))
+    (office, home) = (landlord.open_tab("/tenancies/{id}"), ann.open_tab("/"))
+    expect home.count(css(".alert")) == 0
+    for tab in [office, home] {
+      tab.click("Payments")
+      tab.click("Open payment #1")
+    }
+
+    office.click("Correct")
+    fill_in(office, "100", "01-02")
+    expect office.is_visible("January 2027 would draw a $50.00 fee.")
+    office.type("Reason, which the tenant will see", "A zero too many")
+    office.click("Confirm as corrected")
+    wait(3s)
+    expect home.texts(css(".history p")) == [
+      "Reported as $1,000.00 on Jan 2, 2027",
+      "Confirmed",
+      "Corrected to $100.00 on Jan 2, 2027",
+    ]
+    expect not home.is_visible("Correct") and not home.is_visible("Withdraw")
+    home.click("Close")
+    expect home.is_visible("Payment #1: Corrected to $100.00 on Jan 2, 2027. “A zero too many”")
   })
 }

@@ -1,6 +1,5 @@
 // What each person can do to a payment.
 import calls
-import locale
 import widgets/dialog
 import widgets/toasts
 import ../../src/decisions
@@ -9,15 +8,14 @@ import ../../src/reports
 import ../../src/statements { PaymentLine }
 import ./layout { Field }
 import ./payment_form { Entered, PaymentForm, Place, Preview, send_unless_duplicate }
-import ./wording { cash }
+import ./wording { amount_and_day }
 
 type Opened = nothing | correction | rejection
 
 pub view LandlordButtons(payment: PaymentLine, place: Place) {
   live decision = calls.deciding_on(payment.version)
   live latest = payment.latest
-  live summary =
-    "{cash(@latest.transfer.amount, place.currency)} on {locale.date(@latest.transfer.arrived_on)}"
+  live summary = amount_and_day(@latest.transfer, place.currency)
   var opened = Opened.nothing
 
   fn confirm(entered: Entered) {

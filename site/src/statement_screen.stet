@@ -1,11 +1,19 @@
 // One tenancy's statement, for its tenant or for a landlord.
 import locale
+import widgets/tabs
 import ../../src/statements { Statement }
 import ./layout { Shell }
 import ./month_list { MonthList }
 import ./new_payment { NewPayment }
+import ./payment_history { RecentChanges }
+import ./payment_table { PaymentTable }
 import ./summary { Summary }
 import ./waiting_list { WaitingList }
+
+table Section | title: Str {
+  months      | "Months"
+  payments    | "Payments"
+}
 
 view StatementScreen(id: Text) at "/tenancies/{id}" in Shell {
   live statement = await Server.statements.statement(id)
@@ -14,6 +22,8 @@ view StatementScreen(id: Text) at "/tenancies/{id}" in Shell {
 }
 
 pub view StatementView(statement: Statement) {
+  var section = Section.months
+
   <title>{statement.home}</title>
   <header>
     <hgroup>
@@ -23,11 +33,26 @@ pub view StatementView(statement: Statement) {
     <NewPayment statement={statement}/>
   </header>
   <Summary statement={statement}/>
+  if not statement.is_landlord { <RecentChanges statement={statement}/> }
   <WaitingList
     reports={statement.waiting}
     is_landlord={statement.is_landlord}
     today={statement.today}
     currency={statement.currency}
   />
-  <MonthList statement={statement}/>
+  <tabs.Tabs
+    id="statement"
+    aria-label="Statement"
+    items={Section.all}
+    selected={@section}
+    on.select={@section = value}
+  >
+    view label(item) { {item.title} }
+  </tabs.Tabs>
+  <tabs.Panel id="statement" class="stack">
+    match @section {
+      :months => <MonthList statement={statement}/>
+      :payments => <PaymentTable statement={statement}/>
+    }
+  </tabs.Panel>
 }

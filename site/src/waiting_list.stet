@@ -1,12 +1,11 @@
 // The reports that a landlord hasn't dealt with yet.
 import avatar { Avatar }
-import locale
 import time { Date }
 import ../../share/money { Currency }
 import ../../src/statements { WaitingReport }
 import ./payment_buttons { LandlordButtons, WithdrawButton }
 import ./payment_form { FeeChanges, Place }
-import ./wording { cash, short_date }
+import ./wording { amount_and_day, short_date }
 
 pub view WaitingList(reports: [WaitingReport], is_landlord: Bool, today: Date, currency: Currency) {
   if not reports.is_empty() {
@@ -48,9 +47,7 @@ view ReportText(report: WaitingReport, is_landlord: Bool, currency: Currency) {
   live version = report.payment.version
 
   <div class="report">
-    <strong>
-      "{cash(@latest.transfer.amount, currency)} on {locale.date(@latest.transfer.arrived_on)}"
-    </strong>
+    <strong>{amount_and_day(@latest.transfer, currency)}</strong>
     <small>
       if is_landlord {
         <a href="/tenancies/{@version.tenancy_id}">"{report.tenant}, {report.home}"</a>" · "

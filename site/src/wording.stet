@@ -2,6 +2,7 @@
 import locale
 import time { Date, YearMonth }
 import ../../share/money { Currency, Money }
+import ../../src/payment { Status, Transfer }
 import ../../src/reckoning { Standing }
 
 pub fn cash(amount: Money, currency: Currency) -> Text { locale.money(amount, currency.code) }
@@ -9,6 +10,14 @@ pub fn cash(amount: Money, currency: Currency) -> Text { locale.money(amount, cu
 pub fn short_date(day: Date) -> Text { locale.date(day, :month_and_day) }
 
 pub fn month_title(month: YearMonth) -> Text { locale.date(month.first_day(), :month_and_year) }
+
+pub fn short_month(month: YearMonth) -> Text {
+  "{locale.month_name(month.month, short: true)} {month.year}"
+}
+
+pub fn amount_and_day(transfer: Transfer, currency: Currency) -> Text {
+  "{cash(transfer.amount, currency)} on {locale.date(transfer.arrived_on)}"
+}
 
 pub table standing_label(standing: Standing) -> Str {
   :upcoming  => "Upcoming"
@@ -24,4 +33,18 @@ pub table standing_tone(standing: Standing) -> Literal {
   :overdue   => "danger"
   :paid_late => "warning"
   :on_time   => "success"
+}
+
+pub table status_label(status: Status) -> Str {
+  :reported  => "Waiting"
+  :withdrawn => "Withdrawn"
+  :confirmed => "Confirmed"
+  :rejected  => "Not received"
+}
+
+pub table status_tone(status: Status) -> Literal {
+  :reported  => "primary"
+  :withdrawn => ""
+  :confirmed => "success"
+  :rejected  => "danger"
 }

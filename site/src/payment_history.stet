@@ -1,0 +1,73 @@
+// All that has been said about a payment, and by whom.
+import locale
+import time
+import widgets/dialog
+import ../../share/money { Currency }
+import ../../src/statements { HistoryLine, PaymentLine, Statement }
+import ./payment_buttons { LandlordButtons, WithdrawButton }
+import ./payment_form { Place }
+import ./wording { amount_and_day }
+
+pub view PaymentHistory(payment: PaymentLine, statement: Statement, on.close) {
+  live number = payment.version.number
+  live history = payment.earlier + [payment.latest]
+
+  <dialog.Dialog aria-label="Payment #{@number}" on.close={on.close()}>
+    <h2>"Payment #{@number}"</h2>
+    <ol class="list history">
+      for i, entry in @history key i {
+        <li>
+          <div>
+            <p>{describe(entry, @history[..i].last(), statement.currency)}</p>
+            <small>
+              "{entry.author}, {locale.date(entry.day)}"
+              if not entry.note.is_blank() { " · “{entry.note}”" }
+            </small>
+          </div>
+        </li>
+      }
+    </ol>
+    <div class="row">
+      if statement.is_landlord {
+        <LandlordButtons
+          payment={payment}
+          place={Place {
+            tenancy_id: statement.id,
+            number: @number,
+            today: statement.today,
+            currency: statement.currency,
+          }}
+        />
+      } else {
+        <WithdrawButton payment={payment}/>
+      }
+      <button class="end" autofocus on.click={on.close()}>"Close"</button>
+    </div>
+  </dialog.Dialog>
+}
+
+// Tells a tenant of each payment that was corrected or rejected in the last month.
+pub view RecentChanges(statement: Statement) {
+  for payment in statement.payments key payment.version.number {
+    (latest, previous) = (payment.latest, payment.earlier.last() else continue)
+    is_changed = latest.status is :rejected or latest.transfer != previous.transfer
+    if is_changed and time.days_between(latest.day, statement.today) <= 30 {
+      <p class="alert warning">
+        "Payment #{payment.version.number}: {describe(latest, previous, statement.currency)}. “{latest.note}”"
+      </p>
+    }
+  }
+}
+
+fn describe(entry: HistoryLine, previous: HistoryLine?, currency: Currency) -> Text {
+  fees = if entry.transfer.includes_fees { ", including late fees" } else { "" }
+  money = "{amount_and_day(entry.transfer, currency)}{fees}"
+  match (entry.status, previous) {
+    (:reported, _) => "Reported as {money}"
+    (:withdrawn, _) => "Withdrawn"
+    (:rejected, _) => "Marked as not received"
+    (:confirmed, none) => "Recorded as {money}"
+    (:confirmed, some(was)) if was.transfer != entry.transfer => "Corrected to {money}"
+    (:confirmed, _) => "Confirmed"
+  }
+}
