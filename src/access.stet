@@ -47,13 +47,13 @@ pub fn book_as_landlord(db: State, tx: Tx, landlord: Staff, id: Str) -> RentBook
   found
 }
 
-// Every book that the user may see, oldest first.
-pub fn books(db: State, user: User) -> List<RentBook> {
-  ids = if is_landlord(user) {
-    db.tenancies.all().keys()
-  } else {
-    db.tenancies.all_with_key(it => it.tenant, user.id).keys()
-  }
+// The books in which the user is the tenant, oldest first.
+pub fn own_books(db: State, user: User) -> List<RentBook> {
+  db.tenancies.all_with_key(it => it.tenant, user.id).keys().map(id => book(db, user, id))
+}
 
-  ids.map(id => book(db, user, id))
+// Every tenant's books, or none unless the user is a landlord.
+pub fn all_books(db: State, user: User) -> List<RentBook>? {
+  if not is_landlord(user) { return none }
+  db.tenancies.all().keys().map(id => book(db, user, id))
 }

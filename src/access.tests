@@ -74,7 +74,7 @@ fn set_up_users(name: Str) -> Customer {
     people: [tenant],
     staff: [copy landlord],  // They may see every tenant's data.
     staff_only: [
-      "/_calls/decisions/*", "/_calls/office/change_settings", "/_calls/office/time_zones",
+      "/_calls/decisions/*", "/_calls/office/*",
       "/_calls/people/*", "/_calls/tenancies/add",
     ],
     refused: [(signed_out, "/_calls/account/me")],

@@ -1,7 +1,7 @@
 // The landlord's settings, which apply to every tenancy.
 import calls { Edit }
 import tzdata
-import server/backend { Staff, User }
+import server/backend { Staff }
 import ../share/money { Currency }
 import ./state { Instructions, State }
 
@@ -15,7 +15,7 @@ fn Settings.new(saved: state.Settings) -> Settings {
   Settings { currency: saved.currency, time_zone: saved.time_zone, how_to_pay: saved.how_to_pay }
 }
 
-export query settings(_: User, db: State) -> Settings { Settings(db.settings) }
+export query settings(_: Staff, db: State) -> Settings { Settings(db.settings) }
 
 export query time_zones(_: Staff) -> List<Text> { tzdata.names() }
 

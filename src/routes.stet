@@ -5,6 +5,7 @@ import ./account
 import ./account_mail
 import ./decisions
 import ./office
+import ./overview
 import ./people
 import ./reports
 import ./reset
@@ -24,6 +25,7 @@ pub fn add(edit router: backend.Router) {
   account.add_routes(edit router)
   decisions.add_routes(edit router)
   office.add_routes(edit router)
+  overview.add_routes(edit router)
   people.add_routes(edit router)
   reports.add_routes(edit router)
   reset.add_routes(edit router)

@@ -45,8 +45,7 @@ export query statement(user: User, now: Now, db: State, id: Text) -> Statement {
 
 // A tenant's newest statement. A landlord has none.
 export query mine(user: User, now: Now, db: State) -> Statement? {
-  if access.is_landlord(user) { return none }
-  books = access.books(db, user)
+  books = access.own_books(db, user)
   statement_of(db, user, try books.last(), db.settings.today(now))
 }
 

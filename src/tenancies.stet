@@ -14,9 +14,9 @@ import ./tenancy { Home, Tenancy, Terms }
 pub data NewTenancy { name: UserName, email: Email, home: Home, first_due: Date, terms: Terms }
 pub data TenancyLink { key id: Text, home: Text }
 
-// The tenancies that the user may see, newest first.
-export query list(user: User, db: State) -> List<TenancyLink> {
-  access.books(db, user)
+// A tenant's own tenancies, newest first.
+export query mine(user: User, db: State) -> List<TenancyLink> {
+  access.own_books(db, user)
     .reversed()
     .map(book => TenancyLink { id: book.id, home: book.tenancy.home })
 }

@@ -1,7 +1,9 @@
+import test_tabs { css }
 import server/scenarios { TestClient, anonymous, checkpoint }
 import ./account { mailed_code, signed_in }
 import ./main { play }
 import ./people { id_of }
+import ./statements { figures, in_month }
 import ./tenancy { day, usual_terms }
 import ./reset
 
@@ -26,11 +28,15 @@ pub fn moved_in(name: Str) -> (TestClient, Text) {
 }
 
 test "a tenant is invited with their first tenancy, and keeps their account for a second"
-    with scenarios {
+    with scenarios, test_tabs {
   play(() => {
     ((ann, _), _, landlord) = (moved_in("ann"), moved_in("bo"), signed_in("admin"))
     _ = landlord.send(Server.tenancies.add(NewTenancy { ..new_tenancy("ANN"), home: "Garage" }))
-    expect ann.send(Server.tenancies.list()).map(it => it.home) == ["Garage", "ann's flat"]
+    tab = ann.open_tab("/")
+    expect tab.texts(css("nav a")) == ["Garage", "ann's flat"]
+      and tab.texts(css("h1")) == ["Garage"]
+    tab.click("ann's flat")
+    expect tab.texts(css("h1")) == ["ann's flat"]
     expect ann.send(Server.account.me()).name == "ann"
   })
 }
@@ -63,5 +69,27 @@ test "a tenancy that starts in a mistyped year is refused, and invites nobody" w
     mistyped = NewTenancy { ..new_tenancy("ann"), first_due: day(each("0027-01-01", "2207-01-01")) }
     expect landlord.send(Server.tenancies.add(mistyped)) fails e and e.message.contains("ten years")
     expect landlord.send(Server.people.list()).size == 1
+  })
+}
+
+test "a landlord adds their first tenancy" with scenarios, test_tabs {
+  play(() => {
+    tab = signed_in("admin").open_tab("/")
+    expect tab.is_visible("No tenancies yet") and tab.is_visible("Choose your time zone")
+    tab.click("Add a tenancy")
+    tab.type("Home", "14 Alder Street")
+    tab.type("Tenant's name", "Ann")
+    tab.type("Tenant's email", "ann@example.com")
+    tab.type("Monthly rent (USD)", "875.50")
+    tab.type("First rent is due on", "2027-02-15")
+    tab.type("Days of grace", "45")
+    tab.type("Late fee (USD)", "35")
+    tab.click("Add tenancy")
+    expect tab.is_visible("Enter from 0 to 30 days.")
+
+    tab.type("Days of grace", "3")
+    tab.click("Add tenancy")
+    expect figures(tab)[0] == "$910.50"
+    expect in_month(tab, "02", ".verdict span") == ["$875.50 short on Feb 18", "Late fee $35.00"]
   })
 }

@@ -4,6 +4,7 @@ import site
 import ./layout { Doorway }
 import ./account_screen
 import ./home_screen
+import ./new_tenancy_screen
 import ./people_screen
 import ./reset_screens
 import ./settings_screen

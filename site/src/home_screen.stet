@@ -1,19 +1,24 @@
-// The first screen. A tenant starts at their newest statement.
+// The first screen. A landlord starts at the overview, and a tenant at their newest statement.
+import icons { Icon }
+import ../../src/overview
 import ../../src/statements
-import ../../src/tenancies
 import ./layout { Shell }
+import ./overview_view { OverviewView }
 import ./statement_screen { StatementView }
 
 view HomeScreen() at "/" in Shell {
+  live everything = await Server.overview.overview()
   live own = await Server.statements.mine()
-  live links = await Server.tenancies.list()
 
-  if @own is some(statement) {
+  if @everything is some(everything) {
+    <OverviewView overview={everything}/>
+  } else if @own is some(statement) {
     <StatementView statement={statement} key={statement.id}/>
   } else {
-    <h1>"Tenancies"</h1>
-    <ul class="list">
-      for link in @links { <li><a href="/tenancies/{link.id}">{link.home}</a></li> }
-    </ul>
+    <div class="empty">
+      <Icon name={icons.house}/>
+      <h1>"You have no tenancy yet"</h1>
+      <p>"Your statement will be here once your landlord has added one."</p>
+    </div>
   }
 }

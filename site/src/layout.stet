@@ -5,6 +5,7 @@ import router
 import widgets/dialog
 import widgets/toasts
 import ../../src/account
+import ../../src/tenancies { TenancyLink }
 import ./sign_in { SignInAgain }
 
 // Goes around every screen.
@@ -34,7 +35,7 @@ pub view Doorway(children: view()) in Layout {
 // Goes around the screens that need an account.
 pub view Shell(children: view()) in Layout {
   live me = await Server.account.me()
-  live section = router.segments().first() else "tenancies"
+  live homes = await Server.tenancies.mine()
 
   task live { await Server.follow_changes() }
 
@@ -42,17 +43,9 @@ pub view Shell(children: view()) in Layout {
     <header>
       <a class="brand" href="/"><Icon name={icons.house}/>"Rent Book"</a>
       if @me.role is :landlord {
-        <nav>
-          <a href="/" aria-current={if @section == "tenancies" { "page" }}>
-            <Icon name={icons.book_open}/>"Overview"
-          </a>
-          <a href="/people" aria-current={if @section == "people" { "page" }}>
-            <Icon name={icons.users}/>"People"
-          </a>
-          <a href="/settings" aria-current={if @section == "settings" { "page" }}>
-            <Icon name={icons.settings}/>"Settings"
-          </a>
-        </nav>
+        <LandlordNav/>
+      } else if @homes.size > 1 {
+        <TenantNav homes={@homes}/>
       }
       <div class="row end">
         <a class="button ghost" href="/account" aria-label="Your account">
@@ -65,6 +58,38 @@ pub view Shell(children: view()) in Layout {
   </div>
   <dialog.ConfirmDialog/>
   <toasts.ToastList/>
+}
+
+view LandlordNav() {
+  live section = router.segments().first() else "tenancies"
+
+  <nav>
+    <a href="/" aria-current={if @section == "tenancies" { "page" }}>
+      <Icon name={icons.book_open}/>"Overview"
+    </a>
+    <a href="/people" aria-current={if @section == "people" { "page" }}>
+      <Icon name={icons.users}/>"People"
+    </a>
+    <a href="/settings" aria-current={if @section == "settings" { "page" }}>
+      <Icon name={icons.settings}/>"Settings"
+    </a>
+  </nav>
+}
+
+view TenantNav(homes: [TenancyLink]) {
+  live shown = if router.segments().is_empty() {
+    homes.first()?.id
+  } else {
+    router.segments().get(1)
+  }
+
+  <nav>
+    for link in homes {
+      <a href="/tenancies/{link.id}" aria-current={if @shown == link.id { "page" }}>
+        {link.home}
+      </a>
+    }
+  </nav>
 }
 
 // An input and its label. If what's typed is refused, Stet puts the reason after the label, inside
