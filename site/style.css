@@ -9,6 +9,9 @@
 }
 
 .brand, .wordmark { font: 600 1.2rem var(--font-heading) }
+.screen { gap: 1.5rem }
+.screen p { margin: 0; max-width: none }
+.list small { white-space: normal; overflow-wrap: anywhere }
 .form-card { max-width: 40rem }
 .hint { display: block; margin-top: 0.3rem; color: var(--muted-foreground) }
 
@@ -34,5 +37,5 @@ fieldset[name=code] { display: contents }
 
 /* Forms */
 .pair { display: grid; grid-template-columns: repeat(auto-fit, minmax(9.5rem, 1fr)); align-items: start; gap: 1rem }
-.preview { min-height: 2.6rem; padding: 0.6rem 0.8rem; border-radius: var(--radius); background: var(--secondary) }
+.preview { min-height: 2.5rem; padding: 0.6rem 0.8rem; border-radius: var(--radius); background: var(--secondary) }
 .fee-changes { margin: 0; padding: 0; list-style: none }

@@ -151,7 +151,7 @@ test "confirming a report takes the undeserved fee off the tenant's open page"
     expect landlord.texts(css(".report > *")) == [
       "$1,000.00 on Jan 2, 2027",
       "ann, ann's flat · Payment #1, reported Mar 1 · “Check 41”",
-      "The $50.00 fee for January 2027 would go.",
+      "The $50.00 fee for January 2027 would be removed.",
     ]
     expect not ann.is_visible("Confirm")
 

@@ -79,7 +79,8 @@ test "a tenant is told which fee a report would clear, and still owes it for now
     tab.click("Report a payment")
     expect tab.value("Amount") == "1000.00" and tab.is_visible("No late fee would change.")
     fill_in(tab, "1000", "01-06")
-    expect tab.texts(css(".fee-changes li")) == ["The $50.00 fee for January 2027 would go."]
+    expect tab.texts(css(".fee-changes li"))
+      == ["The $50.00 fee for January 2027 would be removed."]
     tab.click("Send report")
     expect in_month(tab, "01", ".hopeful").size == 1 and in_month(tab, "02", ".hopeful").is_empty()
     expect figures(tab)[0] == "$3,100.00"

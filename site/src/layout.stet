@@ -9,7 +9,7 @@ import ../../src/tenancies { TenancyLink }
 import ./sign_in { SignInAgain }
 
 // Goes around every screen.
-view Layout(children: view()) {
+pub view Layout(children: view()) {
   <title>"Rent Book"</title>
   if Server.session_ended { <SignInAgain/> }
 
@@ -21,7 +21,9 @@ view Layout(children: view()) {
 }
 
 // Goes around the screens that a visitor can reach.
-pub view Doorway(children: view()) in Layout {
+pub view VisitorLayout(children: view()) in Layout { <Doorway>children()</Doorway> }
+
+pub view Doorway(children: view()) {
   <div class="doorway">
     <aside>
       <p class="wordmark"><Icon name={icons.house}/>"Rent Book"</p>
@@ -54,7 +56,7 @@ pub view Shell(children: view()) in Layout {
         <button class="ghost" on.click={Server.sign_out("/")}>"Sign out"</button>
       </div>
     </header>
-    <main class="flow">children()</main>
+    <main class="flow screen">children()</main>
   </div>
   <dialog.ConfirmDialog/>
   <toasts.ToastList/>

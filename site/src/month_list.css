@@ -14,6 +14,7 @@
 .month.upcoming { border-style: dashed; background: none }
 
 .heading { display: flex; flex-wrap: wrap; align-content: start; align-items: center; gap: 0.2rem 0.6rem }
+.heading h2 { margin: 0; font: 600 1.15rem var(--font-heading) }
 .heading small { flex-basis: 100% }
 
 .account { display: grid; align-content: start; gap: 0.45rem }

@@ -78,6 +78,7 @@ pub view LandlordButtons(payment: PaymentLine, place: Place) {
         <h2>"Didn't payment #{payment.version.number} arrive?"</h2>
         <p>"The {@summary} won't count. You can confirm it later if it turns up."</p>
       </hgroup>
+      // allow(unchecked-edit): The reason starts blank, and replaces nothing.
       <form on.submit={await reject(form)}>
         <Field
           label="Reason, which the tenant will see"

@@ -30,6 +30,7 @@ pub view PaymentForm(
 
   fn save(transfer: Transfer, note: Note) { await on.save(Entered { transfer, note }) }
 
+  // allow(unchecked-edit): A correction is sent with the revision of the payment that was seen.
   <form on.submit={await save(form)}>
     <div class="pair">
       <Field
@@ -91,7 +92,7 @@ pub view FeeChanges(changes: [FeeChange], currency: Currency) {
     for change in changes {
       (fee, month) = (cash(change.fee, currency), month_title(change.month))
       if change.is_removed {
-        <li class="success">"The {fee} fee for {month} would go."</li>
+        <li class="success">"The {fee} fee for {month} would be removed."</li>
       } else {
         <li class="danger">"{month} would draw a {fee} fee."</li>
       }

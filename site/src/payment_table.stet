@@ -44,8 +44,7 @@ pub view PaymentTable(statement: Statement) {
     data_table.column("amount", "Amount"),
   ]
   live rows = statement.payments.map(payment => row_for(payment, statement))
-  live table =
-    data_table.table(@rows, row => "{row.number}", @columns, default_sort: "-arrived_on,-number")
+  live table = data_table.table(@rows, row => "{row.number}", @columns, default_sort: "-arrived_on")
 
   <data_table.Table table={@table} label="Payments" empty="There are no payments yet.">
     view cell(row, field) {

@@ -1,5 +1,6 @@
 // The sum behind a late month, and what became of its fee.
 import locale
+import time
 import ../../share/money { Money }
 import ../../src/reckoning { MonthLine }
 import ../../src/statements { Statement }
@@ -48,12 +49,12 @@ pub view Shortfall(line: MonthLine, statement: Statement) {
 }
 
 // Returns the money that a tenant would take to be this month's, but which paid off arrears. That's
-// what arrived after the previous month's deadline, and by this one's.
+// what arrived in the week before it was due, or during its days of grace.
 fn spent_on_older_rent(line: MonthLine, months: [MonthLine]) -> Money {
-  older = months.filter(it => it.month < line.month)
-  previous = older.last() else return 0
-  older
+  months
+    .filter(it => it.month < line.month)
     .flat_map(it => it.rent_parts)
-    .filter(part => previous.bill.deadline < part.arrived_on <= line.bill.deadline)
+    .filter(part => time.days_between(part.arrived_on, line.bill.due) <= 7)
+    .filter(part => part.arrived_on <= line.bill.deadline)
     .sum(part => part.amount)
 }

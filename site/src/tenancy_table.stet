@@ -48,7 +48,7 @@ pub view TenancyTable(tenancies: [TenancySummary], currency: Currency) {
     data_table.column("owed", "Owed"),
   ]
   live table =
-    data_table.table(tenancies.map(row_for), row => row.id, @columns, default_sort: "position,home")
+    data_table.table(tenancies.map(row_for), row => row.id, @columns, default_sort: "position")
   live recent = Map.of(tenancies, it => (it.id, it.recent))
 
   <div class="stack">
