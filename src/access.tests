@@ -75,7 +75,8 @@ fn set_up_users(name: Str) -> Customer {
     staff: [copy landlord],  // They may see every tenant's data.
     staff_only: [
       "/_calls/decisions/*", "/_calls/office/*",
-      "/_calls/people/*", "/_calls/tenancies/add",
+      "/_calls/people/*", "/_calls/tenancies/add", "/_calls/tenancies/delete",
+      "/_calls/tenancies/rename", "/_calls/tenancies/set_last_month", "/_calls/tenancies/set_terms",
     ],
     refused: [(signed_out, "/_calls/account/me")],
     leavers: [(leaver, landlord.new_call(Server.people.set_disabled(leaver_id, true)))],

@@ -1,5 +1,6 @@
 // What the server saves, and the rules that every change has to follow.
 part payment_rules
+part tenancy_rules
 
 import time { Date }
 import tzdata
@@ -67,7 +68,7 @@ pub State is saved_state.Stored {
 
   // This runs after every change. If a rule is broken, nothing is saved.
   fn rules(before: State, after: State, edit tx: saved_state.Tx) {
-    State { settings, names, tenancies, payments: _ } = after
+    State { settings, names, tenancies: _, payments: _ } = after
     is_landlord = tx.role >= Role.landlord.rank()
 
     only_own_name = names.all_changes(before.names, (member_id, _, _) => member_id == tx.user_id)
@@ -77,17 +78,7 @@ pub State is saved_state.Stored {
     kept_landlord_sets = tx.keeps_rule("only a landlord changes the settings", landlord_sets)
     proved require kept_landlord_sets
 
-    landlord_lets = tenancies.all_changes(before.tenancies, (_, _, _) => is_landlord)
-    kept_landlord_lets = tx.keeps_rule("only a landlord adds or changes a tenancy", landlord_lets)
-    proved require kept_landlord_lets
-
-    same_tenant = tenancies.all_changes(before.tenancies, (_, was, now) => {
-      was is none or now is none or was?.owner == now?.owner
-    })
-
-    kept_same_tenant = tx.keeps_rule("a tenancy never passes to another tenant", same_tenant)
-    proved require kept_same_tenant
-
+    check_tenancies(before, after, edit tx)
     check_payments(before, after, edit tx)
   }
 

@@ -2,7 +2,7 @@
 // would notice if a rule were weakened or removed.
 import ./payment { Entry, Status, Transfer }
 import ./reports { sent }
-import ./tenancy { day, flat }
+import ./tenancy { Terms, day, flat, usual_terms }
 
 // Returns the rule that this edit breaks, starting from a State in which Ann rents the flat. Her
 // first payment is waiting and her second is confirmed. The user "lee" is a landlord.
@@ -55,6 +55,13 @@ test "only a landlord adds or changes a tenancy" {
 test "a tenancy never passes to another tenant" {
   expect broken_by("lee", db => db.tenancies.put("flat", Private("bo", flat())))
     == "a tenancy never passes to another tenant"
+}
+
+test "a month that's due never gets harsher terms" {
+  dearer = Tenancy { ..flat(), first_terms: Terms { ..usual_terms, rent: 1_001 } }
+  harsher = each(dearer, Tenancy { ..flat(), first_due: day("2026-12-01") })
+  expect broken_by("lee", db => db.tenancies.put("flat", Private("ann", harsher)))
+    == "a month that's due never gets harsher terms"
 }
 
 test "only a landlord confirms or rejects a payment" {

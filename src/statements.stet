@@ -8,11 +8,15 @@ import ./payment { Entry, Payment, Status, Transfer }
 import ./reckoning { Balance, FeeChange, MonthLine }
 import ./rent_book { PaymentVersion, RentBook }
 import ./state { State }
+import ./tenancies { Agreement }
+import ./tenancy { Home }
 
 pub data Statement {
   id: Text,
-  home: Text,
+  home: Home,
   tenant: Text,
+  agreement: Agreement,
+  how_to_pay: Text,
   is_landlord: Bool,
   today: Date,
   currency: Currency,
@@ -55,6 +59,8 @@ fn statement_of(db: State, user: User, book: RentBook, today: Date) -> Statement
     id: book.id,
     home: book.tenancy.home,
     tenant: account.name_of(db, book.tenant_id),
+    agreement: Agreement(book),
+    how_to_pay: db.settings.how_to_pay,
     is_landlord: access.is_landlord(user),
     today,
     currency: db.settings.currency,

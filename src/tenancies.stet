@@ -1,18 +1,33 @@
 // How a landlord sets up a tenancy and changes it.
-import calls
+import calls { Edit, Seen }
 import email { Email }
-import time { Date }
+import time { Date, YearMonth }
 import server/backend { After, Staff, Tx, User }
 import server/private_rows { Private }
 import ./access
 import ./account { UserName }
 import ./account_mail
 import ./people
+import ./rent_book { RentBook }
 import ./state { State }
-import ./tenancy { Home, Tenancy, Terms }
+import ./tenancy { Home, Tenancy, Terms, TermsChange }
 
 pub data NewTenancy { name: UserName, email: Email, home: Home, first_due: Date, terms: Terms }
 pub data TenancyLink { key id: Text, home: Text }
+
+// The terms that a tenancy has had, oldest first, and when it ends.
+pub data Agreement { id: Text, first_due: Date, periods: List<TermsChange>, last_month: YearMonth? }
+
+pub fn Agreement.new(book: RentBook) -> Agreement {
+  tenancy = book.tenancy
+  first = TermsChange { month: tenancy.first_month(), terms: tenancy.first_terms }
+  Agreement {
+    id: book.id,
+    first_due: tenancy.first_due,
+    periods: [first] + tenancy.changes,
+    last_month: tenancy.last_month,
+  }
+}
 
 // A tenant's own tenancies, newest first.
 export query mine(user: User, db: State) -> List<TenancyLink> {
@@ -36,6 +51,76 @@ pub NewTenancy is backend.Change {
     db.tenancies.insert(id, Private(tenant_id, tenancy))
     id
   }
+}
+
+export mutation set_terms(
+  landlord: Staff,
+  edit db: State,
+  edit tx: Tx,
+  seen: Seen<Agreement>,
+  month: YearMonth,
+  terms: Terms,
+) {
+  book = access.book_as_landlord(db, tx, landlord, seen.value.id)
+  seen.check_unchanged(Agreement(book))
+  today = db.settings.today(tx.now)
+  if not book.tenancy.bills(today).any(bill => bill.month == month) {
+    fail calls.invalid("Choose one of this tenancy's months.", field: "month")
+  }
+
+  var tenancy = book.tenancy
+  tenancy.set_terms(month, terms)
+  if book.payments.size > 0 and tenancy.is_harsher_than(book.tenancy, today) {
+    fail calls.invalid("That month is already due, so its terms can only be eased.", field: "month")
+  }
+
+  save(edit db, book, tenancy)
+}
+
+// Sets the last month that's charged. With none, the tenancy runs on.
+export mutation set_last_month(
+  landlord: Staff,
+  edit db: State,
+  edit tx: Tx,
+  seen: Seen<Agreement>,
+  last_month: YearMonth?,
+) {
+  book = access.book_as_landlord(db, tx, landlord, seen.value.id)
+  seen.check_unchanged(Agreement(book))
+  if last_month is some(month)
+      and not book.tenancy.possible_months(db.settings.today(tx.now)).has(month) {
+    fail calls.invalid("Choose one of this tenancy's months.", field: "last_month")
+  }
+
+  save(edit db, book, Tenancy { ..book.tenancy, last_month })
+}
+
+export mutation rename(
+  landlord: Staff,
+  edit db: State,
+  edit tx: Tx,
+  id: Text,
+  change: Edit<Home>,
+) -> Home {
+  book = access.book_as_landlord(db, tx, landlord, id)
+  home = change.over(book.tenancy.home)
+  save(edit db, book, Tenancy { ..book.tenancy, home })
+  home
+}
+
+// For a tenancy that was added by mistake.
+export mutation delete(landlord: Staff, edit db: State, edit tx: Tx, seen: Seen<Agreement>) {
+  book = access.book_as_landlord(db, tx, landlord, seen.value.id)
+  seen.check_unchanged(Agreement(book))
+  if book.payments.size > 0 {
+    fail calls.invalid("This tenancy has payments, so it can be ended but not deleted.")
+  }
+
+  db.tenancies.remove(book.id)
+}
+
+fn save(edit db: State, book: RentBook, take tenancy: Tenancy) {
+  db.tenancies.put(book.id, Private(book.tenant_id, tenancy))
 }
 
 // A slip in the year would otherwise make a statement of thousands of months.

@@ -1,10 +1,12 @@
 import test_tabs { css }
 import server/scenarios { TestClient, anonymous, checkpoint }
 import ./account { mailed_code, signed_in }
+import ./decisions { owed }
+import ./reports { sent }
 import ./main { play }
 import ./people { id_of }
 import ./statements { figures, in_month }
-import ./tenancy { day, usual_terms }
+import ./tenancy { day, month_of, usual_terms }
 import ./reset
 
 // The rent is 1,000 from January 1, with five days of grace and a fee of 50. A scene starts on
@@ -71,6 +73,80 @@ test "a tenancy that starts in a mistyped year is refused, and invites nobody" w
     expect landlord.send(Server.people.list()).size == 1
   })
 }
+
+fn agreed(client: TestClient, id: Str) -> Seen<Agreement> {
+  Seen.of(client.send(Server.statements.statement(id)).agreement)
+}
+
+test "once there's a payment, the terms of a month that's due can only be eased" with scenarios {
+  play(() => {
+    ((ann, id), landlord) = (moved_in("ann"), signed_in("admin"))
+    ann.send(Server.reports.report(id, sent(1, "01-02")))
+    for harsher in [
+      Terms { ..usual_terms, rent: 1_000.01 },
+      Terms { ..usual_terms, grace_days: 4 },
+      Terms { ..usual_terms, late_fee: 51 },
+    ] {
+      expect landlord.send(
+        Server.tenancies.set_terms(agreed(ann, id), month_of(3), harsher)
+      ) fails e and e.message.contains("can only be eased")
+      landlord.send(Server.tenancies.set_terms(agreed(ann, id), month_of(4), harsher))
+    }
+
+    expect owed(ann, id) == 3_100
+    landlord.send(Server.tenancies.set_terms(agreed(ann, id), month_of(2), Terms {
+      ..usual_terms,
+      rent: 900,
+    }))
+
+    expect owed(ann, id) == 2_900
+  })
+}
+
+test "until there's a payment, a mistyped rent can be raised, but not from a page that's behind"
+    with scenarios {
+  play(() => {
+    ((ann, id), landlord) = (moved_in("ann"), signed_in("admin"))
+    as_it_was = agreed(ann, id)
+    landlord.send(Server.tenancies.set_terms(as_it_was, month_of(1), Terms {
+      ..usual_terms,
+      rent: 1_200,
+    }))
+
+    expect landlord.send(Server.tenancies.set_terms(as_it_was, month_of(1), usual_terms)) fails e
+      and e.code == "changed_elsewhere"
+    expect owed(ann, id) == 3_700
+  })
+}
+
+test "a tenancy can't end before it began, or be deleted once it has a payment" with scenarios {
+  play(() => {
+    ((ann, id), landlord) = (moved_in("ann"), signed_in("admin"))
+    ann.send(Server.reports.report(id, sent(1, "01-02")))
+    (agreement, too_early) = (agreed(ann, id), YearMonth { year: 2026, month: 12 })
+    expect landlord.send(Server.tenancies.set_last_month(agreement, too_early)) fails e
+      and e.message == "Choose one of this tenancy's months."
+    expect landlord.send(Server.tenancies.delete(agreement)) fails e
+      and e.message.contains("ended but not deleted")
+  })
+}
+
+test "a tenant can't change their own tenancy" with scenarios {
+  play(() => {
+    (ann, id) = moved_in("ann")
+    expect ann.send(Server.tenancies.rename(id, Edit.of("ann's flat", "Mine"))) fails e
+      and e.kind is :forbidden
+    for call in [
+      Server.tenancies.set_terms(agreed(ann, id), month_of(1), Terms { ..usual_terms, rent: 1 }),
+      Server.tenancies.set_last_month(agreed(ann, id), month_of(1)),
+      Server.tenancies.delete(agreed(ann, id)),
+    ] {
+      expect ann.send(call) fails e and e.kind is :forbidden
+    }
+  })
+}
+
+// ## Through the page
 
 test "a landlord adds their first tenancy" with scenarios, test_tabs {
   play(() => {

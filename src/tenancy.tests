@@ -1,5 +1,7 @@
 pub fn day(text: Str) -> Date { Date.parse(text) else panic("that isn't a date") }
 
+pub fn month_of(number: time.Month) -> YearMonth { YearMonth { year: 2027, month: number } }
+
 pub const usual_terms = Terms { rent: 1_000, grace_days: 5, late_fee: 50 }
 
 pub fn flat() -> Tenancy {
@@ -11,4 +13,16 @@ test "rent that's due on the 31st is due on a short month's last day, and grace 
   expect bills.map(it => "{it.due}") == ["2027-12-31", "2028-01-31", "2028-02-29", "2028-03-31"]
   expect bills.map(it => "{it.deadline}")
     == ["2028-01-05", "2028-02-05", "2028-03-05", "2028-04-05"]
+}
+
+test "new terms last until the next change, and setting them back takes a change away" {
+  var tenancy = Tenancy { ..flat(), last_month: month_of(5) }
+  tenancy.set_terms(month_of(4), Terms { ..usual_terms, rent: 1_100 })
+  tenancy.set_terms(month_of(2), Terms { ..usual_terms, rent: 900 })
+  expect tenancy.bills(day("2027-01-01")).map(it => it.rent) == [1_000, 900, 900, 1_100, 1_100]
+
+  tenancy.set_terms(month_of(2), usual_terms)
+  tenancy.set_terms(month_of(1), Terms { ..usual_terms, rent: 500 })
+  expect tenancy.bills(day("2027-01-01")).map(it => it.rent) == [500, 500, 500, 1_100, 1_100]
+  expect tenancy.changes.size == 1
 }

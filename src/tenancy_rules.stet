@@ -1,0 +1,27 @@
+// The store's rules about tenancies. They hold whichever mutation makes the change.
+part of state
+
+fn check_tenancies(before: State, after: State, edit tx: saved_state.Tx) {
+  is_landlord = tx.role >= Role.landlord.rank()
+
+  landlord_lets = after.tenancies.all_changes(before.tenancies, (_, _, _) => is_landlord)
+  kept_landlord_lets = tx.keeps_rule("only a landlord adds or changes a tenancy", landlord_lets)
+  proved require kept_landlord_lets
+
+  same_tenant = after.tenancies.all_changes(before.tenancies, (_, was, now) => {
+    was is none or now is none or was?.owner == now?.owner
+  })
+
+  kept_same_tenant = tx.keeps_rule("a tenancy never passes to another tenant", same_tenant)
+  proved require kept_same_tenant
+
+  past_stands = after.tenancies.all_changes(before.tenancies, (id, was, now) => {
+    old_tenancy = inside(was else return true)
+    tenancy = inside(now else return true)
+    after.payments.count_under(id) == 0
+      or (tenancy.first_due == old_tenancy.first_due
+        and not tenancy.is_harsher_than(old_tenancy, after.settings.today(tx.now)))
+  })
+
+  tx.guard_rule("a month that's due never gets harsher terms", past_stands)
+}
