@@ -13,6 +13,8 @@
 .screen p { margin: 0; max-width: none }
 .list small { white-space: normal; overflow-wrap: anywhere }
 .form-card { max-width: 40rem }
+.as-typed { white-space: pre-line; overflow-wrap: anywhere }
+.points { display: grid; gap: 0.4rem; margin: 0; padding-inline-start: 1.2rem; list-style: disc }
 .hint { display: block; margin-top: 0.3rem; color: var(--muted-foreground) }
 
 /* The screens that a visitor can reach */

@@ -21,6 +21,7 @@ pub data TenancySummary {
   id: Text,
   home: Text,
   tenant: Text,
+  has_ended: Bool,
   balance: Balance,
   rent_this_month: Money,
   unpaid_this_month: Money,
@@ -50,6 +51,7 @@ fn summarize(db: State, book: RentBook, today: Date) -> TenancySummary {
     id: book.id,
     home: book.tenancy.home,
     tenant: account.name_of(db, book.tenant_id),
+    has_ended: book.tenancy.last_month is some(last) and last < today.year_month(),
     balance: reckoning.balance(book, months, today),
     rent_this_month: this_month?.bill.rent else 0,
     unpaid_this_month: this_month?.rent_unpaid else 0,

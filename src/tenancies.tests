@@ -1,4 +1,4 @@
-import test_tabs { css }
+import test_tabs { BrowserTab, css, role }
 import server/scenarios { TestClient, anonymous, checkpoint }
 import ./account { mailed_code, signed_in }
 import ./decisions { owed }
@@ -167,5 +167,56 @@ test "a landlord adds their first tenancy" with scenarios, test_tabs {
     tab.click("Add tenancy")
     expect figures(tab)[0] == "$910.50"
     expect in_month(tab, "02", ".verdict span") == ["$875.50 short on Feb 18", "Late fee $35.00"]
+  })
+}
+
+fn managing(id: Str, change: Str) -> BrowserTab {
+  tab = signed_in("admin").open_tab("/tenancies/{id}")
+  tab.click("Manage")
+  tab.click(change)
+  tab
+}
+
+test "a rise in the rent starts next month, and the tenant sees both terms"
+    with scenarios, test_tabs {
+  play(() => {
+    (ann, id) = moved_in("ann")
+    office = managing(id, "Change the terms")
+    office.type("Monthly rent", "1075")
+    office.click("Save")
+
+    tab = ann.open_tab("/")
+    expect figures(tab)[0] == "$3,100.00" and figures(tab)[5] == "$1,075.00"
+    expect not tab.is_visible("Manage")
+    tab.click("Terms")
+    expect tab.texts(css("tbody td")).join(" | ")
+      == "January 2027 | $1,000.00 | 5 | $50.00 | April 2027 | $1,075.00 | 5 | $50.00"
+  })
+}
+
+test "an ended tenancy is charged no more, and shows what was overpaid" with scenarios, test_tabs {
+  play(() => {
+    (_, id) = moved_in("ann")
+    signed_in("admin").send(Server.decisions.record(id, sent(2_200, "01-01")))
+    tab = managing(id, "Set the last month")
+    tab.type("Last month", "February 2027")
+    tab.click("Save")
+    expect tab.texts(css(".month h2")) == ["February 2027", "January 2027"]
+    expect tab.is_visible("$200.00 is paid ahead") and not tab.is_visible("Next rent")
+    tab.click("Overview")
+    expect tab.texts(css("tbody .badge")) == ["Ended"]
+  })
+}
+
+test "a landlord renames a tenancy, and then deletes it" with scenarios, test_tabs {
+  play(() => {
+    tab = managing(moved_in("ann").1, "Rename the home")
+    tab.type("Home", "The loft")
+    tab.click("Save")
+    expect tab.texts(css("h1")) == ["The loft"]
+    tab.click("Manage")
+    tab.click("Delete the tenancy")
+    tab.click("Delete")
+    expect tab.is_visible("No tenancies yet")
   })
 }

@@ -3,6 +3,9 @@ import locale
 import widgets/tabs
 import ../../src/statements { Statement }
 import ./layout { Shell }
+import ./manage_menu { ManageMenu }
+import ./terms_panel { TermsPanel }
+import ./wording { month_title }
 import ./month_list { MonthList }
 import ./new_payment { NewPayment }
 import ./payment_history { RecentChanges }
@@ -13,6 +16,7 @@ import ./waiting_list { WaitingList }
 table Section | title: Str {
   months      | "Months"
   payments    | "Payments"
+  terms       | "Terms"
 }
 
 view StatementScreen(id: Text) at "/tenancies/{id}" in Shell {
@@ -28,9 +32,17 @@ pub view StatementView(statement: Statement) {
   <header>
     <hgroup>
       <h1>{statement.home}</h1>
-      <p>"Rent statement for {statement.tenant}, as of {locale.date(statement.today, :long)}"</p>
+      <p>
+        "Rent statement for {statement.tenant}, as of {locale.date(statement.today, :long)}"
+        if statement.agreement.last_month is some(last) {
+          " · Tenancy ends with {month_title(last)}"
+        }
+      </p>
     </hgroup>
-    <NewPayment statement={statement}/>
+    <div class="row actions">
+      if statement.is_landlord { <ManageMenu statement={statement}/> }
+      <NewPayment statement={statement}/>
+    </div>
   </header>
   <Summary statement={statement}/>
   if not statement.is_landlord { <RecentChanges statement={statement}/> }
@@ -53,6 +65,7 @@ pub view StatementView(statement: Statement) {
     match @section {
       :months => <MonthList statement={statement}/>
       :payments => <PaymentTable statement={statement}/>
+      :terms => <TermsPanel statement={statement}/>
     }
   </tabs.Panel>
 }

@@ -12,6 +12,7 @@ table Position | label: Str  | tone: Literal {
   owes_fees    | "Owes fees" | "warning"
   due          | "Rent due"  | "primary"
   paid_up      | "Paid up"   | "success"
+  ended        | "Ended"     | ""
 }
 
 Position is fields.Fields
@@ -23,7 +24,7 @@ fn position_of(summary: TenancySummary) -> Position {
   if summary.balance.overdue_rent > 0 { return :overdue }
   if summary.balance.fees > 0 { return :owes_fees }
   if summary.balance.rent > 0 { return :due }
-  :paid_up
+  if summary.has_ended { :ended } else { :paid_up }
 }
 
 fn row_for(summary: TenancySummary) -> TenancyRow {
