@@ -77,6 +77,7 @@ fn set_up_users(name: Str) -> Customer {
       "/_calls/decisions/*", "/_calls/office/*",
       "/_calls/people/*", "/_calls/tenancies/add", "/_calls/tenancies/delete",
       "/_calls/tenancies/rename", "/_calls/tenancies/set_last_month", "/_calls/tenancies/set_terms",
+      "/_calls/waivers/*",
     ],
     refused: [(signed_out, "/_calls/account/me")],
     leavers: [(leaver, landlord.new_call(Server.people.set_disabled(leaver_id, true)))],

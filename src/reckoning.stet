@@ -17,6 +17,7 @@ pub data MonthLine {
   fee: Money,
   fee_parts: List<Part>,
   fee_unpaid: Money,
+  waived_because: Text?,
   is_cleared_by_reports: Bool,  // The fee would go if the waiting reports were confirmed.
 }
 
@@ -35,13 +36,15 @@ pub fn months(book: RentBook, today: Date) -> List<MonthLine> {
 
   var lines = List<MonthLine>()
   for i, month in actual {
-    if i <= next or not month.rent_parts.is_empty() { lines.push(line(month, hoped[i].fee, today)) }
+    if i <= next or not month.rent_parts.is_empty() {
+      lines.push(line(book, month, hoped[i].fee, today))
+    }
   }
 
   lines
 }
 
-fn line(month: Month, hoped_fee: Money, today: Date) -> MonthLine {
+fn line(book: RentBook, month: Month, hoped_fee: Money, today: Date) -> MonthLine {
   Month { bill, shortfall, fee, rent_parts, fee_parts } = month
   rent_unpaid = bill.rent - total(rent_parts)
   MonthLine {
@@ -54,6 +57,7 @@ fn line(month: Month, hoped_fee: Money, today: Date) -> MonthLine {
     fee,
     fee_parts,
     fee_unpaid: fee - total(fee_parts),
+    waived_because: book.tenancy.waivers.first_where(it => it.month == bill.month)?.reason,
     is_cleared_by_reports: fee > hoped_fee,
   }
 }

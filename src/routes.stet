@@ -12,6 +12,7 @@ import ./reset
 import ./state { database }
 import ./statements
 import ./tenancies
+import ./waivers
 
 // To keep one user from filling the server, add `calls_per_tenant` (`stet doc OVERLOAD`).
 pub fn config() -> http.Config {
@@ -31,6 +32,7 @@ pub fn add(edit router: backend.Router) {
   reset.add_routes(edit router)
   statements.add_routes(edit router)
   tenancies.add_routes(edit router)
+  waivers.add_routes(edit router)
   backend.add_sign_out(edit router, database)
   router.background(() => account_mail.send_codes(database))
   router.background(() => account_mail.send_links(database))

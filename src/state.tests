@@ -2,7 +2,7 @@
 // would notice if a rule were weakened or removed.
 import ./payment { Entry, Status, Transfer }
 import ./reports { sent }
-import ./tenancy { Terms, day, flat, usual_terms }
+import ./tenancy { Terms, Waiver, day, flat, month_of, usual_terms }
 
 // Returns the rule that this edit breaks, starting from a State in which Ann rents the flat. Her
 // first payment is waiting and her second is confirmed. The user "lee" is a landlord.
@@ -62,6 +62,16 @@ test "a month that's due never gets harsher terms" {
   harsher = each(dearer, Tenancy { ..flat(), first_due: day("2026-12-01") })
   expect broken_by("lee", db => db.tenancies.put("flat", Private("ann", harsher)))
     == "a month that's due never gets harsher terms"
+}
+
+test "a waived fee stays waived" {
+  waived = Tenancy { ..flat(), waivers: [Waiver { month: month_of(1), reason: "Ill" }] }
+  var before = State {}, after = State {}
+  before.tenancies.insert("flat", Private("ann", waived))
+  after.tenancies.insert("flat", Private("ann", flat()))
+  var tx = saved_state.fake_tx("lee", Moment.epoch(), Role.landlord.rank())
+  saved_state.run_rules(before, after, edit tx)
+  expect tx.broken_rule.map(rule => "{rule.text()}") == "a waived fee stays waived"
 }
 
 test "only a landlord confirms or rejects a payment" {

@@ -119,7 +119,7 @@ export mutation delete(landlord: Staff, edit db: State, edit tx: Tx, seen: Seen<
   db.tenancies.remove(book.id)
 }
 
-fn save(edit db: State, book: RentBook, take tenancy: Tenancy) {
+pub fn save(edit db: State, book: RentBook, take tenancy: Tenancy) {
   db.tenancies.put(book.id, Private(book.tenant_id, tenancy))
 }
 

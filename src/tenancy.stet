@@ -2,6 +2,7 @@
 import time { Date, YearMonth }
 import ../share/money { Amount, FeeAmount }
 import ./ledger { Bill }
+import ./payment { Reason }
 
 pub type Home = Text
   where not it.is_blank() and it.char_count() <= 100, "Enter an address of up to 100 characters."
@@ -11,6 +12,7 @@ pub type GraceDays = Int where 0 <= it <= 30, "Enter from 0 to 30 days."
 pub data Terms { rent: Amount, grace_days: GraceDays, late_fee: FeeAmount }
 
 pub data TermsChange { month: YearMonth, terms: Terms }
+pub data Waiver { month: YearMonth, reason: Reason }
 
 pub data Tenancy {
   home: Home,
@@ -18,6 +20,7 @@ pub data Tenancy {
   first_terms: Terms,
   changes: List<TermsChange> = [],  // oldest first
   last_month: YearMonth? = none,
+  waivers: List<Waiver> = [],
 }
 
 pub fn Tenancy.first_month(self) -> YearMonth { @first_due.year_month() }
@@ -67,5 +70,6 @@ fn Tenancy.bill(self, month: YearMonth) -> Bill {
   Terms { rent, grace_days, late_fee } = @terms_in(month)
   due = @due_in(month)
   deadline = due.plus_days(grace_days) else panic("it's before the year 9999")
-  Bill { month, due, deadline, rent, late_fee }
+  is_waived = @waivers.any(it => it.month == month)
+  Bill { month, due, deadline, rent, late_fee: if is_waived { 0 } else { late_fee } }
 }

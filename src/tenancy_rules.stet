@@ -24,4 +24,11 @@ fn check_tenancies(before: State, after: State, edit tx: saved_state.Tx) {
   })
 
   tx.guard_rule("a month that's due never gets harsher terms", past_stands)
+
+  waivers_stand = after.tenancies.all_changes(before.tenancies, (_, was, now) => {
+    tenancy = inside(now else return true)
+    inside(was else return true).waivers.all(waiver => tenancy.waivers.has(waiver))
+  })
+
+  tx.guard_rule("a waived fee stays waived", waivers_stand)
 }

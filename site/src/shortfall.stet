@@ -4,6 +4,7 @@ import time
 import ../../share/money { Money }
 import ../../src/reckoning { MonthLine }
 import ../../src/statements { Statement }
+import ./waive_button { WaiveButton }
 import ./wording { cash, short_date }
 
 pub view Shortfall(line: MonthLine, statement: Statement) {
@@ -14,7 +15,13 @@ pub view Shortfall(line: MonthLine, statement: Statement) {
     <p class="verdict">
       <span>"{cash(line.shortfall, @currency)} short on {short_date(line.bill.deadline)}"</span>
       <span>
-        if line.fee > 0 { "Late fee {cash(line.fee, @currency)}" } else { "No fee" }
+        if line.fee > 0 {
+          "Late fee {cash(line.fee, @currency)}"
+        } else if line.waived_because is none {
+          "No fee"
+        } else {
+          "Fee waived"
+        }
       </span>
     </p>
     <p>
@@ -29,6 +36,7 @@ pub view Shortfall(line: MonthLine, statement: Statement) {
         "Payment #{part.number} paid {cash(part.amount, @currency)} of the fee on {locale.date(part.arrived_on)}."
       </p>
     }
+    if line.waived_because is some(reason) { <p>"The landlord waived the fee: “{reason}”"</p> }
     if line.is_cleared_by_reports {
       <p class="hopeful">
         "This fee will go if the payments that are waiting are confirmed as reported."
@@ -42,6 +50,9 @@ pub view Shortfall(line: MonthLine, statement: Statement) {
           </span>
         } else {
           <span class="status success">"Fee paid"</span>
+        }
+        if statement.is_landlord {
+          <WaiveButton tenancy_id={statement.id} month={line.month}/>
         }
       </div>
     }
