@@ -3,6 +3,7 @@ import calls { Seen }
 import server/backend { Staff, Tx }
 import server/private_rows { Private }
 import ./access
+import ./notices
 import ./payment { Entry, Note, Payment, Reason, Transfer }
 import ./rent_book { PaymentVersion, RentBook }
 import ./state { State }
@@ -23,7 +24,7 @@ export mutation record(
   if not is_separate { book.check_is_new(number, transfer, [:reported, :confirmed]) }
 
   latest = Entry { status: :confirmed, transfer, note, author_id: landlord.id, at: tx.now }
-  save(edit db, book, number, Payment { latest })
+  save(edit db, edit tx, book, number, Payment { latest })
 }
 
 // Makes a payment count as `transfer`. That confirms a report, or corrects it or an earlier
@@ -44,7 +45,7 @@ export mutation confirm(
   if not is_separate { book.check_is_new(number, transfer, [:confirmed]) }
 
   entry = Entry { status: :confirmed, transfer, note, author_id: landlord.id, at: tx.now }
-  save(edit db, book, number, payment.then(entry))
+  save(edit db, edit tx, book, number, payment.then(entry))
 }
 
 // For money that never came, or a confirmed payment that has bounced.
@@ -69,7 +70,7 @@ export mutation reject(
     at: tx.now,
   }
 
-  save(edit db, book, seen.value.number, payment.then(entry))
+  save(edit db, edit tx, book, seen.value.number, payment.then(entry))
 }
 
 fn check_can_confirm(payment: Payment, transfer: Transfer, note: Str) {
@@ -89,6 +90,7 @@ fn check_can_confirm(payment: Payment, transfer: Transfer, note: Str) {
   }
 }
 
-fn save(edit db: State, book: RentBook, number: Int, take payment: Payment) {
+fn save(edit db: State, edit tx: Tx, book: RentBook, number: Int, take payment: Payment) {
+  notices.queue(edit tx, book, number, payment)
   db.payments.put((book.id, number), Private(book.tenant_id, payment))
 }
