@@ -3,7 +3,7 @@ import server/scenarios { anonymous }
 import server/two_worlds
 import ./account { joined, signed_in }
 import ./main { play }
-import ./people { invited }
+import ./people { id_of, invited }
 import ./reports { seen, sent }
 import ./tenancies { moved_in, new_tenancy }
 import ./decisions
@@ -70,6 +70,10 @@ fn set_up_users(name: Str) -> Customer {
 
   tenant.send(Server.reports.withdraw(seen(id, 1)))
   landlord.send(Server.decisions.confirm(seen(id, 2), sent(1_000, "01-12")))
+  landlord.send(Server.people.invite("new-{name}", "new-{name}@example.com", :tenant))
+  newcomer_id = id_of(landlord, "new-{name}")
+  landlord.send(Server.people.invite_again(newcomer_id, "new-{name}@example.com"))
+  landlord.send(Server.people.set_role(newcomer_id, :landlord))
   Customer {
     people: [tenant],
     staff: [copy landlord],  // They may see every tenant's data.

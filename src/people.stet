@@ -1,8 +1,8 @@
 // What a landlord does to other people's accounts. Landlords can demote or disable each other, but
 // nobody can change their own account, so a landlord is always left.
 //
-// Nothing here sets a password or an address, since whoever can do that can sign in as anyone, and
-// read what's private to them. People choose their own passwords, by a link that's mailed to them.
+// Nothing here sets a password, or the address of an account that's in use, since whoever can do
+// that can sign in as anyone. People choose their own passwords, by a link that's mailed to them.
 import calls
 import server/backend { After, Staff, Tx }
 import server/members
@@ -67,6 +67,20 @@ Invitation is backend.Change {
     members.set_role(edit tx, member.id, @role.rank(), members.as_staff(staff), database)
     db.names.put(member.id, @name)
   }
+}
+
+// Sends a new link to someone whose invitation has expired, or went to a mistyped address.
+export mutation invite_again(staff: Staff, edit _db: State, edit tx: Tx, id: Text, email: Text) {
+  member = tx.members.get(id) else fail calls.not_found()
+  if not member.invited {
+    fail calls.invalid("They've already accepted their invitation.")
+  }
+
+  if member.name != email {
+    members.set_name(edit tx, id, email, members.as_staff(staff), database)
+  }
+
+  _ = password_reset.invite(edit tx, email, members.as_staff(staff), database)
 }
 
 // Returns the id of the tenant who has this address, and invites them if nobody has.

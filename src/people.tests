@@ -5,6 +5,7 @@ import ./main { play }
 import ./people
 import ./reset
 import ./roles { Role }
+import ./tenancies { new_tenancy }
 
 // Returns someone whom the landlord has invited, and their account's id.
 pub fn invited(name: Str, role: Role = :tenant) -> (TestClient, Text) {
@@ -53,5 +54,26 @@ test "a landlord can disable another, even the first, but not themselves" with s
     ann.send(Server.people.set_disabled(id_of(ann, "admin"), true))
     expect first.send(Server.people.list()) fails e and e.kind is :signed_out
     expect ann.send(Server.people.set_disabled(ann_id, true)) fails e and e.kind is :forbidden
+  })
+}
+
+test "an invitation to a mistyped address is put right, but only until it's accepted"
+    with scenarios, test_tabs {
+  play(() => {
+    (landlord, since) = (signed_in("admin"), checkpoint())
+    _ = landlord.send(Server.tenancies.add(new_tenancy("anne")))
+    strangers_code = mailed_code("anne", since)
+    tab = landlord.open_tab("/people")
+    tab.click("Invite anne again")
+    tab.type("Email", "ann@example.com")
+    tab.click("Send invitation")
+
+    expect anonymous().send(Server.reset.set_password(strangers_code, "a-password")) fails _
+    anonymous().send(Server.reset.set_password(mailed_code("ann", since), "a-password"))
+    _ = landlord.send(Server.tenancies.add(new_tenancy("ann")))
+    expect signed_in("ann").send(Server.tenancies.mine()).size == 2
+    expect landlord.send(
+      Server.people.invite_again(id_of(landlord, "ann"), "me@example.com")
+    ) fails e and e.message == "They've already accepted their invitation."
   })
 }

@@ -1,5 +1,7 @@
 // The landlord's list of accounts. For a tenant the query is refused, and they get the error page.
 import avatar { Avatar }
+import widgets/dialog
+import widgets/toasts
 import ../../src/people { Person }
 import ../../src/roles { Role }
 import ./layout { Field, Shell }
@@ -45,6 +47,7 @@ view PersonRow(person: Person) {
 }
 
 view PersonButtons(person: Person) {
+  if person.is_invited and not person.is_disabled { <InviteAgain person={person}/> }
   for role in Role.all.filter(it => not person.has_tenancy and it != person.role) key role {
     <button
       class="small"
@@ -72,5 +75,34 @@ view PersonButtons(person: Person) {
     >
       "Delete"
     </button>
+  }
+}
+
+view InviteAgain(person: Person) {
+  var is_open = false
+
+  <button class="small" aria-label="Invite {person.name} again" on.click={@is_open = true}>
+    "Invite again"
+  </button>
+  if @is_open {
+    <dialog.Dialog aria-label="Invite again" on.close={@is_open = false}>
+      <hgroup>
+        <h2>"Send {person.name} a new link"</h2><p>"The earlier one will stop working."</p>
+      </hgroup>
+      // allow(unchecked-edit): The link goes to the address that's typed, whatever was saved.
+      <form
+        on.submit={
+          await Server.people.invite_again(person.id, form)
+          toasts.show("Invitation sent", kind: :success)
+          @is_open = false
+        }
+      >
+        <Field label="Email" name="email" type="email" value={person.email} required/>
+        <footer>
+          <button type="button" on.click={@is_open = false}>"Cancel"</button>
+          <button class="primary">"Send invitation"</button>
+        </footer>
+      </form>
+    </dialog.Dialog>
   }
 }
