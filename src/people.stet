@@ -4,6 +4,7 @@
 // Nothing here sets a password, or the address of an account that's in use, since whoever can do
 // that can sign in as anyone. People choose their own passwords, by a link that's mailed to them.
 import calls
+import unicode
 import server/backend { After, Staff, Tx }
 import server/members
 import server/password_reset
@@ -92,20 +93,32 @@ pub fn find_or_invite_tenant(
   email: Str,
 ) -> Text {
   if tx.members.by_name(email) is some(member) {
-    if roles.with_rank(member.role) is :landlord {
-      fail calls.invalid("That's a landlord's address. A tenant needs their own.", field: "email")
-    }
-
-    if member.disabled {
-      fail calls.invalid("That account is disabled. Enable it under People first.", field: "email")
-    }
-
+    check_is_meant(db, member, name)
     if not member.invited { return member.id }
   }
 
   invited = password_reset.invite(edit tx, email, members.as_staff(staff), database)
   db.names.put(invited.id, name)
   invited.id
+}
+
+fn check_is_meant(db: State, member: members.Member, name: Str) {
+  if roles.with_rank(member.role) is :landlord {
+    fail calls.invalid("That's a landlord's address. A tenant needs their own.", field: "email")
+  }
+
+  if member.disabled {
+    fail calls.invalid("That account is disabled. Enable it under People first.", field: "email")
+  }
+
+  // With another tenant's address, a slip would show them this statement.
+  known_as = account.name_of(db, member.id)
+  if unicode.name_key(known_as) != unicode.name_key(name) {
+    fail calls.invalid(
+      "That address belongs to {known_as}. If this is their tenancy too, enter that name.",
+      field: "email",
+    )
+  }
 }
 
 fn check_role(db: State, id: Str, role: Role) {

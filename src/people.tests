@@ -5,7 +5,7 @@ import ./main { play }
 import ./people
 import ./reset
 import ./roles { Role }
-import ./tenancies { new_tenancy }
+import ./tenancies { NewTenancy, new_tenancy }
 
 // Returns someone whom the landlord has invited, and their account's id.
 pub fn invited(name: Str, role: Role = :tenant) -> (TestClient, Text) {
@@ -70,7 +70,7 @@ test "an invitation to a mistyped address is put right, but only until it's acce
 
     expect anonymous().send(Server.reset.set_password(strangers_code, "a-password")) fails _
     anonymous().send(Server.reset.set_password(mailed_code("ann", since), "a-password"))
-    _ = landlord.send(Server.tenancies.add(new_tenancy("ann")))
+    _ = landlord.send(Server.tenancies.add(NewTenancy { ..new_tenancy("ann"), name: "anne" }))
     expect signed_in("ann").send(Server.tenancies.mine()).size == 2
     expect landlord.send(
       Server.people.invite_again(id_of(landlord, "ann"), "me@example.com")

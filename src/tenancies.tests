@@ -43,6 +43,16 @@ test "a tenant is invited with their first tenancy, and keeps their account for 
   })
 }
 
+test "a tenancy doesn't go to another tenant because their address was entered by mistake"
+    with scenarios {
+  play(() => {
+    (ann, _) = moved_in("ann")
+    adding = Server.tenancies.add(NewTenancy { ..new_tenancy("ann"), name: "Bo" })
+    expect signed_in("admin").send(adding) fails e and e.message.contains("belongs to ann")
+    expect ann.send(Server.tenancies.mine()).size == 1
+  })
+}
+
 test "nobody is both a tenant and a landlord" with scenarios {
   play(() => {
     landlord = signed_in("admin")
