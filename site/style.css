@@ -41,3 +41,7 @@ fieldset[name=code] { display: contents }
 .pair { display: grid; grid-template-columns: repeat(auto-fit, minmax(9.5rem, 1fr)); align-items: start; gap: 1rem }
 .preview { min-height: 2.5rem; padding: 0.6rem 0.8rem; border-radius: var(--radius); background: var(--secondary) }
 .fee-changes { margin: 0; padding: 0; list-style: none }
+
+@media print {
+  .actions, .buttons, [role=tablist] { display: none }
+}

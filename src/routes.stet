@@ -10,6 +10,7 @@ import ./overview
 import ./people
 import ./reports
 import ./reset
+import ./spreadsheet
 import ./state { database }
 import ./statements
 import ./tenancies
@@ -31,6 +32,7 @@ pub fn add(edit router: backend.Router) {
   people.add_routes(edit router)
   reports.add_routes(edit router)
   reset.add_routes(edit router)
+  spreadsheet.add_routes(edit router)
   statements.add_routes(edit router)
   tenancies.add_routes(edit router)
   waivers.add_routes(edit router)

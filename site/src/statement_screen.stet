@@ -1,6 +1,8 @@
 // One tenancy's statement, for its tenant or for a landlord.
+import icons { Icon }
 import locale
 import widgets/tabs
+import ../../src/spreadsheet
 import ../../src/statements { Statement }
 import ./layout { Shell }
 import ./manage_menu { ManageMenu }
@@ -39,10 +41,7 @@ pub view StatementView(statement: Statement) {
         }
       </p>
     </hgroup>
-    <div class="row actions">
-      if statement.is_landlord { <ManageMenu statement={statement}/> }
-      <NewPayment statement={statement}/>
-    </div>
+    <Actions statement={statement}/>
   </header>
   <Summary statement={statement}/>
   if not statement.is_landlord { <RecentChanges statement={statement}/> }
@@ -68,4 +67,22 @@ pub view StatementView(statement: Statement) {
       :terms => <TermsPanel statement={statement}/>
     }
   </tabs.Panel>
+}
+
+view Actions(statement: Statement) {
+  fn download() {
+    text = await Server.spreadsheet.as_csv(statement.id)
+    Files.download(Files.from_bytes("{statement.home} {statement.today}.csv", "text/csv", text))
+  }
+
+  <div class="row actions">
+    <button class="ghost wide-only" on.click={Window.print()}>
+      <Icon name={icons.printer}/>"Print"
+    </button>
+    <button class="ghost" on.click={await download()}>
+      <Icon name={icons.download}/>"Download"
+    </button>
+    if statement.is_landlord { <ManageMenu statement={statement}/> }
+    <NewPayment statement={statement}/>
+  </div>
 }

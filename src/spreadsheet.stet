@@ -1,0 +1,49 @@
+// A statement as a spreadsheet: every charge and payment by date, with a running balance.
+import csv
+import time { Date }
+import server/backend { Now, User }
+import ../share/money { Money }
+import ./access
+import ./reckoning
+import ./rent_book { RentBook }
+import ./state { State }
+
+// A payment's amount is negative.
+data Line { day: Date, what: Text, amount: Money }
+
+export query as_csv(user: User, now: Now, db: State, id: Text) -> Text {
+  var sheet = csv.Writer.for_people(',', [:general, :words]), balance = Money(0)
+  sheet.write_row(["Date", "Entry", "Amount ({db.settings.currency.code})", "Balance"])
+  for line in lines(access.book(db, user, id), db.settings.today(now)) {
+    balance += line.amount
+    sheet.write_row(["{line.day}", line.what, "{line.amount}", "{balance}"])
+  }
+
+  "\u{feff}{sheet.take_text()}"  // Excel needs this mark to read the text as UTF-8.
+}
+
+fn lines(book: RentBook, today: Date) -> List<Line> {
+  var found = List<Line>()
+  for month in reckoning.months(book, today).filter(it => it.bill.due <= today) {
+    bill = month.bill
+    found.push(Line { day: bill.due, what: "Rent for {bill.month}", amount: bill.rent })
+    if month.fee == 0 { continue }
+
+    day = bill.deadline.plus_days(1) else panic("a day has come since the deadline")
+    found.push(Line {
+      day,
+      what: "Late fee for {bill.month} ({month.shortfall} short)",
+      amount: month.fee,
+    })
+  }
+
+  for receipt in reckoning.receipts(book, [:confirmed]) {
+    found.push(Line {
+      day: receipt.arrived_on,
+      what: "Payment #{receipt.number}",
+      amount: -receipt.amount,
+    })
+  }
+
+  found.sorted_by(line => line.day)
+}

@@ -1,0 +1,28 @@
+import test_tabs
+import server/scenarios
+import ./main { play }
+import ./reports { sent }
+import ./statements { fallen_behind }
+import ./tenancies { moved_in }
+
+test "a tenant downloads their statement, and no other tenant can" with scenarios, test_tabs {
+  play(() => {
+    (ann, id) = fallen_behind("ann")
+    ann.send(Server.reports.report(id, sent(70, "01-20")))
+    tab = ann.open_tab("/")
+    tab.click("Download")
+
+    // The CSV writer is free to put quotes around any cell.
+    expect tab.downloads()[0].text().replace(`"`, "").lines()[1..] == [
+      "2027-01-01,Rent for 2027-01,1000.00,1000.00",
+      "2027-01-03,Payment #1,-600.00,400.00",
+      "2027-01-07,Late fee for 2027-01 (400.00 short),50.00,450.00",
+      "2027-02-01,Rent for 2027-02,1000.00,1450.00",
+      "2027-02-01,Payment #2,-1000.00,450.00",
+      "2027-02-07,Late fee for 2027-02 (400.00 short),50.00,500.00",
+      "2027-02-10,Payment #3,-425.00,75.00",
+      "2027-03-01,Rent for 2027-03,1000.00,1075.00",
+    ]
+    expect moved_in("bo").0.send(Server.spreadsheet.as_csv(id)) fails e and e.kind is :not_found
+  })
+}
