@@ -12,7 +12,8 @@
 .screen { gap: 1.5rem }
 .screen p { margin: 0; max-width: none }
 .list small { white-space: normal; overflow-wrap: anywhere }
-.form-card { max-width: 40rem }
+.screen:has(> .form-card) { max-width: 48rem }
+#time-zone { width: 100%; margin-top: 0.35rem }
 .as-typed { white-space: pre-line; overflow-wrap: anywhere }
 .points { display: grid; gap: 0.4rem; margin: 0; padding-inline-start: 1.2rem; list-style: disc }
 .hint { display: block; margin-top: 0.3rem; color: var(--muted-foreground) }

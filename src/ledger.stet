@@ -67,6 +67,10 @@ pub fn settle(bills: [Bill], receipts: [Receipt], today: Date) -> List<Month> {
 
   in_order = receipts.sorted_by(it => (it.arrived_on, it.includes_fees, it.number))
   pots = divide(bills, in_order)
+
+  // Once all the rent is paid, as when a tenancy has ended, what's over can't make a month late.
+  fee_money = copy pots.fees + cut(pots.rent, rent_of(bills), total(pots.rent))
+
   var months = List<Month>()
   for i, bill in bills {
     invariant months.size == i
@@ -78,7 +82,7 @@ pub fn settle(bills: [Bill], receipts: [Receipt], today: Date) -> List<Month> {
 
     invariant months.sum(month => worth(month.rent_parts) + worth(month.fee_parts))
       == min(worth(pots.rent), billed(bills[..i]))
-        + min(worth(pots.fees), months.sum(month => month.fee))
+        + min(worth(fee_money), months.sum(month => month.fee))
 
     fee = fee_for(bills, i, pots.rent, today)
     months.push(Month {
@@ -86,7 +90,7 @@ pub fn settle(bills: [Bill], receipts: [Receipt], today: Date) -> List<Month> {
       shortfall: shortfall(bills, i, pots.rent, today),
       fee,
       rent_parts: cut(pots.rent, rent_of(bills[..i]), bill.rent),
-      fee_parts: cut(pots.fees, months.sum(month => month.fee), fee),
+      fee_parts: cut(fee_money, months.sum(month => month.fee), fee),
     })
   }
 

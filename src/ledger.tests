@@ -78,6 +78,10 @@ test "a payment that's entered late removes a fee, and what was paid for it goes
   expect months[0].fee == 0 and listed(months[1].rent_parts) == "#2 150.00"
 }
 
+test "what's over when all the rent is paid goes to fees" {
+  expect listed(settled("01-31", [paid(1, "01-10", 4_020)])[0].fee_parts) == "#1 20.00"
+}
+
 // ## Generated histories
 
 // A history is drawn in notes of 50, so that its sums often land exactly on a rent or a fee.
@@ -104,12 +108,12 @@ data Envelope { rent: List<Int> = [], fee: List<Int> = [], notes_short: Int = 0 
 
 // A slow model, which lives through each day and files one note at a time.
 fn file_by_hand(history: [Drawn]) -> List<Envelope> {
-  var envelopes = List.filled(4, Envelope {})
+  var envelopes = List.filled(4, Envelope {}), drawer = List<Int>()
   for n in 0..=110 {
     for includes_fees in [false, true] {
       for i, drawn in history {
         if drawn.on == n and drawn.includes_fees == includes_fees {
-          file(edit envelopes, i + 1, drawn)
+          file(edit envelopes, edit drawer, i + 1, drawn)
         }
       }
     }
@@ -119,10 +123,16 @@ fn file_by_hand(history: [Drawn]) -> List<Envelope> {
     }
   }
 
+  for edit envelope in envelopes {
+    if envelope.notes_short > 0 and envelope.fee.is_empty() and not drawer.is_empty() {
+      envelope.fee.push(drawer.remove(0))
+    }
+  }
+
   envelopes
 }
 
-fn file(edit envelopes: List<Envelope>, number: Int, drawn: Drawn) {
+fn file(edit envelopes: List<Envelope>, edit drawer: List<Int>, number: Int, drawn: Drawn) {
   bills = four_bills()
   for in_hand in reverse 1..=drawn.notes {
     open_rent = envelopes.find_where(it => it.rent.size < 20)
@@ -133,6 +143,8 @@ fn file(edit envelopes: List<Envelope>, number: Int, drawn: Drawn) {
       envelopes[i].fee.push(number)
     } else if open_rent is some(i) {
       envelopes[i].rent.push(number)
+    } else {
+      drawer.push(number)
     }
   }
 }

@@ -87,6 +87,22 @@ test "a tenant is told which fee a report would clear, and still owes it for now
   })
 }
 
+test "a report of just what's owed includes the fees, unless the tenant says not"
+    with scenarios, test_tabs {
+  play(() => {
+    ((ann, id), box, declines) =
+      (moved_in("ann"), "This includes money for late fees", each(false, true))
+    tab = ann.open_tab("/")
+    tab.click("Report a payment")
+    expect not tab.is_checked(box)
+    tab.type("Amount", "3100")
+    if declines { tab.click(box) }
+    tab.click("Send report")
+    expect ann.send(Server.statements.statement(id)).payments[0].latest.transfer.includes_fees
+      != declines
+  })
+}
+
 test "a mistake in a report is explained, and what was typed stays" with scenarios, test_tabs {
   play(() => {
     tab = moved_in("ann").0.open_tab("/")

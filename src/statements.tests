@@ -44,14 +44,11 @@ test "a tenant sees what's owed, and each month with the payments that covered i
       == ["April 2027", "March 2027", "February 2027", "January 2027"]
     expect tab.texts(css(".month .badge")) == ["Upcoming", "Due", "Paid late", "Paid late"]
     expect in_month(tab, "01", ".heading small") == ["Due Jan 1, grace until Jan 6"]
-    expect in_month(tab, "01", ".entry > span") == [
-      "Rent",
-      "$1,000.00",
-      "Payment #1, arrived Jan 3, 2027 · confirmed Mar 1, but in time",
-      "$600.00",
-      "Payment #2, arrived Feb 1, 2027 · part of $1,000.00 · 26 days too late",
-      "$400.00",
-    ]
+    expect in_month(tab, "01", ".entry > span") == ["Rent", "$1,000.00", "$600.00", "$400.00"]
+    expect in_month(tab, "01", ".payment")
+      == ["Payment #1, arrived Jan 3, 2027", "Payment #2, arrived Feb 1, 2027"]
+    expect in_month(tab, "01", ".details small")
+      == ["Confirmed Mar 1, but in time", "Part of $1,000.00", "26 days too late"]
     expect in_month(tab, "03", ".entry > span")
       == ["Rent", "$1,000.00", "Still to pay", "$1,000.00"]
     expect tab.attribute(css("[data-month='2027-01'] .bar .late"), "style")?.contains("40%") == true

@@ -21,7 +21,9 @@
 .entry { display: flex; gap: 0.5rem; font-variant-numeric: tabular-nums }
 .entry :global(svg) { flex: none; margin-top: 0.2em }
 .entry > :last-child { margin-inline-start: auto; white-space: nowrap }
-.entry small { color: var(--muted-foreground) }
+.entry > div { display: flex; flex-wrap: wrap; align-items: baseline; gap: 0 0.75rem }
+.details { color: var(--muted-foreground) }
+.details small + small::before { content: " · " }
 .rent { font-weight: 600 }
 
 .bar { display: flex; gap: 2px; height: 6px; margin-bottom: 0.2rem; overflow: hidden; border-radius: 3px; background: var(--accent) }

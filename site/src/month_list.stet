@@ -60,23 +60,25 @@ view PartEntry(part: Part, line: MonthLine, statement: Statement) {
   live days_late = time.days_between(line.bill.deadline, part.arrived_on)
   live whole = statement.payments.first_where(it => it.version.number == part.number)?.latest
 
-  <p class="entry">
+  <div class="entry">
     if @days_late > 0 {
       <Icon name={icons.clock} class="warning"/>
     } else {
       <Icon name={icons.circle_check} class="success"/>
     }
-    <span>
-      "Payment #{part.number}, arrived {locale.date(part.arrived_on)}"
-      if @whole is some(whole) and whole.transfer.amount != part.amount {
-        <small>" · part of {cash(whole.transfer.amount, statement.currency)}"</small>
-      }
-      if @days_late > 0 {
-        <small>" · {@days_late.with_noun("day", "days")} too late"</small>
-      } else if @whole is some(whole) and whole.day > line.bill.deadline {
-        <small>" · confirmed {short_date(whole.day)}, but in time"</small>
-      }
-    </span>
+    <div>
+      <span class="payment">"Payment #{part.number}, arrived {locale.date(part.arrived_on)}"</span>
+      <span class="details">
+        if @whole is some(whole) and whole.transfer.amount != part.amount {
+          <small>"Part of {cash(whole.transfer.amount, statement.currency)}"</small>
+        }
+        if @days_late > 0 {
+          <small>"{@days_late.with_noun("day", "days")} too late"</small>
+        } else if @whole is some(whole) and whole.day > line.bill.deadline {
+          <small>"Confirmed {short_date(whole.day)}, but in time"</small>
+        }
+      </span>
+    </div>
     <span>{cash(part.amount, statement.currency)}</span>
-  </p>
+  </div>
 }

@@ -18,6 +18,7 @@ pub view PaymentForm(
   place: Place,
   start: Transfer?,
   offers_fees: Bool,
+  owed_with_fees: Money? = none,
   note_label: Str,
   submit_label: Str,
   on.save: Entered,
@@ -25,7 +26,11 @@ pub view PaymentForm(
 ) {
   var amount: Money? = start?.amount
   var arrived_on: Date? = start?.arrived_on else place.today
-  var includes_fees = start?.includes_fees else false
+  var ticked: Bool? = none
+
+  // Someone who pays just what they owe means to pay their fees too.
+  live pays_all = offers_fees and owed_with_fees is not none and @amount == owed_with_fees
+  live includes_fees = @ticked else (@pays_all or start?.includes_fees == true)
   live typed = transfer_of(@amount, @arrived_on, @includes_fees)
 
   fn save(transfer: Transfer, note: Note) { await on.save(Entered { transfer, note }) }
@@ -53,7 +58,12 @@ pub view PaymentForm(
     if offers_fees {
       <div>
         <label>
-          <input type="checkbox" name="includes_fees" checked={edit @includes_fees}/>
+          <input
+            type="checkbox"
+            name="includes_fees"
+            checked={@includes_fees}
+            on.change={@ticked = checked}
+          />
           "This includes money for late fees"
         </label>
         <small class="hint">

@@ -31,7 +31,7 @@ pub view Shortfall(line: MonthLine, statement: Statement) {
         " Another {cash(diverted, @currency)} had gone to older rent first."
       }
     </p>
-    for part in line.fee_parts key part.number {
+    for i, part in line.fee_parts key i {
       <p>
         "Payment #{part.number} paid {cash(part.amount, @currency)} of the fee on {locale.date(part.arrived_on)}."
       </p>
