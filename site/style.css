@@ -9,10 +9,13 @@
 }
 
 .brand, .wordmark { font: 600 1.2rem var(--font-heading) }
-.screen { gap: 1.5rem }
-.screen p { margin: 0; max-width: none }
+.screen :where(p) { margin: 0; max-width: none }
+.screen > :not(dialog) { margin-block: 0 1.5rem }
+.screen hgroup p { margin-top: 0.25rem }
+.screen > header .actions > button { flex-grow: 1 }
 .list small { white-space: normal; overflow-wrap: anywhere }
 .screen:has(> .form-card) { max-width: 48rem }
+.form-card { max-width: none }
 #time-zone { width: 100%; margin-top: 0.35rem }
 .as-typed { white-space: pre-line; overflow-wrap: anywhere }
 .points { display: grid; gap: 0.4rem; margin: 0; padding-inline-start: 1.2rem; list-style: disc }
@@ -22,6 +25,7 @@
 .doorway { display: grid; grid-template-columns: 1fr 1fr; min-height: 100dvh }
 .doorway > aside { display: grid; align-content: center; gap: 1.25rem; padding: clamp(1.5rem, 6vw, 6rem); background: #1c3757; color: #f6f1e7; font-size: 1.1rem }
 .doorway > main { align-self: center; justify-self: center; width: min(100%, 27rem); padding: 1.5rem }
+.doorway > aside p { margin: 0 }
 .wordmark { display: flex; align-items: center; gap: 0.5rem }
 .motto { font: 600 clamp(1.7rem, 4vw, 3.2rem) / 1.1 var(--font-heading) }
 

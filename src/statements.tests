@@ -63,8 +63,7 @@ test "each fee shows the shortfall behind it" with scenarios, test_tabs {
       "By the end of that day, $600.00 of this month's $1,000.00 had arrived.",
       "Payment #3 paid $25.00 of the fee on Feb 10, 2027.",
     ]
-    expect in_month(tab, "02", ".shortfall p")[1]
-      .ends_with("Another $400.00 had gone to older rent first.")
+    expect in_month(tab, "02", ".shortfall p")[1].ends_with("Older rent had taken $400.00 first.")
     expect tab.texts(css(".shortfall .status"))
       == ["$50.00 of the fee is unpaid", "$25.00 of the fee is unpaid"]
   })

@@ -45,7 +45,7 @@ view Totals(overview: Overview) {
   live currency = overview.currency
   live expected = @all.sum(it => it.rent_this_month)
 
-  <dl class="stats figures">
+  <dl class="stats">
     <div>
       <dt>"{locale.date(overview.today, :month)} rent received"</dt>
       <dd>{cash(@expected - @all.sum(it => it.unpaid_this_month), @currency)}</dd>

@@ -38,7 +38,7 @@ pub view PaymentTable(statement: Statement) {
   var opened: Int? = none
   live columns = [
     data_table.column("arrived_on", "Arrived"),
-    data_table.column("status", "Status"),
+    data_table.column("status", "Status", cell_class: "card-top"),
     data_table.column("covered", "Went to", sortable: false, cell_class: "wrap"),
     data_table.column("number", "Payment"),
     data_table.column("amount", "Amount"),

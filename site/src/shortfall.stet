@@ -10,6 +10,7 @@ import ./wording { cash, short_date }
 pub view Shortfall(line: MonthLine, statement: Statement) {
   live currency = statement.currency
   live in_time = line.bill.rent - line.shortfall
+  live arrived: Text = if @in_time > 0 { cash(@in_time, @currency) } else { "none" }
 
   <div class="shortfall">
     <p class="verdict">
@@ -25,11 +26,9 @@ pub view Shortfall(line: MonthLine, statement: Statement) {
       </span>
     </p>
     <p>
-      "By the end of that day, {cash(@in_time, @currency)} of this month's {cash(line.bill.rent, @currency)} had arrived."
+      "By the end of that day, {@arrived} of this month's {cash(line.bill.rent, @currency)} had arrived."
       diverted = spent_on_older_rent(line, statement.months)
-      if diverted > 0 {
-        " Another {cash(diverted, @currency)} had gone to older rent first."
-      }
+      if diverted > 0 { " Older rent had taken {cash(diverted, @currency)} first." }
     </p>
     for i, part in line.fee_parts key i {
       <p>

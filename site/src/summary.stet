@@ -10,7 +10,7 @@ pub view Summary(statement: Statement) {
   live next = statement.months.first_where(it => it.standing is :upcoming)
   live charged = statement.months.count(it => it.fee > 0)
 
-  <dl class="stats figures">
+  <dl class="stats">
     <div>
       <dt>"Owed today"</dt>
       <dd>{cash(@balance.owed, @currency)}</dd>
