@@ -61,6 +61,11 @@ pub fn settle(bills: [Bill], receipts: [Receipt], today: Date) -> List<Month> {
     }
   }
 
+  // All that was sent as rent goes to rent, for as long as there's any to pay.
+  claim every i, month in result {
+    worth(month.rent_parts) >= min(bills[i].rent, sent_as_rent(receipts) - billed(bills[..i]))
+  }
+
   // No money is counted twice.
   claim result.sum(month => worth(month.rent_parts) + worth(month.fee_parts))
     <= receipts.sum(it => it.amount)
@@ -117,6 +122,7 @@ fn fee_for(bills: [Bill], i: Int, rent_money: [Part], today: Date) -> Money {
 
 fn divide(bills: [Bill], receipts: [Receipt]) -> Pots {
   claim worth(result.rent) + worth(result.fees) == receipts.sum(it => it.amount)
+  claim worth(result.rent) >= sent_as_rent(receipts)
   claim every day: Date {
     sent_as_rent_by(receipts, day) <= worth_by(result.rent, day) <= sent_by(receipts, day)
   }
@@ -124,6 +130,7 @@ fn divide(bills: [Bill], receipts: [Receipt]) -> Pots {
   var pots = Pots {}
   for at, receipt in receipts {
     invariant worth(pots.rent) + worth(pots.fees) == receipts[..at].sum(it => it.amount)
+    invariant worth(pots.rent) >= sent_as_rent(receipts[..at])
     invariant every day: Date {
       sent_as_rent_by(receipts[..at], day)
         <= worth_by(pots.rent, day)

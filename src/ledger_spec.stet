@@ -8,6 +8,10 @@ spec fn sent_by(receipts: [Receipt], day: Date) -> Money {
   receipts.sum(it => if it.arrived_on <= day { it.amount } else { 0 })
 }
 
+spec fn sent_as_rent(receipts: [Receipt]) -> Money {
+  receipts.sum(it => if it.includes_fees { 0 } else { it.amount })
+}
+
 spec fn sent_as_rent_by(receipts: [Receipt], day: Date) -> Money {
   receipts.sum(it => if it.arrived_on <= day and not it.includes_fees { it.amount } else { 0 })
 }

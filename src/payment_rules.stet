@@ -41,7 +41,8 @@ fn check_payments(before: State, after: State, edit tx: saved_state.Tx) {
     latest.status is not :confirmed or latest.transfer.arrived_on <= after.settings.today(tx.now)
   })
 
-  tx.guard_rule("no payment counts from a day in the future", not_ahead)
+  kept_not_ahead = tx.keeps_rule("no payment counts from a day in the future", not_ahead)
+  proved require kept_not_ahead
 
   rent_stays_rent = after.payments.all_changes(before.payments, (_, _, now) => {
     payment = inside(now else return true)
