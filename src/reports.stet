@@ -4,11 +4,12 @@ import server/backend { Tx, User }
 import server/private_rows { Private }
 import ./access
 import ./payment { Entry, Note, Payment, Transfer }
-import ./rent_book { PaymentVersion }
+import ./rent_book { PaymentVersion, RentBook }
 import ./state { State }
 
-// This keeps one tenant from burying everyone else's reports.
+// These keep one tenant from burying everyone else's reports.
 const max_waiting = 24
+const max_withdrawn_in_a_day = 10
 
 export mutation report(
   user: User,
@@ -20,12 +21,7 @@ export mutation report(
   is_separate: Bool = false,
 ) {
   book = access.book_as_tenant(db, user, tenancy_id)
-  if book.payments.count((_, it) => it.latest.status is :reported) >= max_waiting {
-    fail calls.invalid(
-      "You have {max_waiting} reports waiting. Ask your landlord to look at those first."
-    )
-  }
-
+  check_not_flooding(book, tx.now)
   number = book.next_number()
   book.check_date(transfer.arrived_on, db.settings.today(tx.now))
   if not is_separate { book.check_is_new(number, transfer, [:reported, :confirmed]) }
@@ -43,4 +39,17 @@ export mutation withdraw(user: User, edit db: State, edit tx: Tx, seen: Seen<Pay
 
   entry = Entry { ..payment.latest, status: :withdrawn, note: "", author_id: user.id, at: tx.now }
   db.payments.put((book.id, seen.value.number), Private(book.tenant_id, payment.then(entry)))
+}
+
+fn check_not_flooding(book: RentBook, now: Moment) {
+  entries = book.payments.map((_, payment) => payment.latest)
+  if entries.count(it => it.status is :reported) >= max_waiting {
+    fail calls.invalid(
+      "You have {max_waiting} reports waiting. Ask your landlord to look at those first."
+    )
+  }
+
+  if entries.count(it => it.status is :withdrawn and now - it.at < 24h) >= max_withdrawn_in_a_day {
+    fail calls.invalid("You've withdrawn a lot of reports. You can report again in a day.")
+  }
 }

@@ -65,6 +65,21 @@ test "a tenant can have only so many reports waiting" with scenarios {
   })
 }
 
+test "a tenant who keeps reporting and withdrawing has to wait a day" with scenarios {
+  play(() => {
+    (ann, id) = moved_in("ann")
+    reporting = Server.reports.report(id, sent(1, "01-02"))
+    for number in 1..=10 {
+      ann.send(reporting)
+      ann.send(Server.reports.withdraw(seen(id, number)))
+    }
+
+    expect ann.send(reporting) fails e and e.message.contains("again in a day")
+    wait(25h)
+    ann.send(reporting)
+  })
+}
+
 // ## Through the page
 
 pub fn fill_in(tab: BrowserTab, amount: Str, on: Str) {
