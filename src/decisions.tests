@@ -219,3 +219,22 @@ test "a second report of the same money is confirmed only after a question"
     expect owed(ann, id) == 2_050
   })
 }
+
+test "a correction doesn't silently replace one that was made while it was typed"
+    with scenarios, test_tabs {
+  play(() => {
+    ((ann, id), landlord) = (moved_in("ann"), signed_in("admin"))
+    landlord.send(Server.decisions.record(id, sent(1_000, "01-02")))
+    tab = landlord.open_tab("/tenancies/{id}")
+    for step in ["Payments", "Open payment #1", "Correct"] { tab.click(step) }
+    fill_in(tab, "800", "01-02")
+    tab.type("Reason, which the tenant will see", "Mine")
+    landlord.send(Server.decisions.confirm(seen(id, 1), sent(900, "01-02"), note: "Theirs"))
+    wait(3s)
+
+    tab.click("Confirm as corrected")
+    expect tab.has_text(css("body"), "has changed since") and owed(ann, id) == 2_200
+    tab.click("Confirm as corrected")
+    expect owed(ann, id) == 2_300
+  })
+}

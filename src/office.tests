@@ -2,6 +2,7 @@ import test_tabs { role }
 import server/scenarios
 import ./account { signed_in }
 import ./main { play }
+import ./statements { figures }
 import ./tenancies { moved_in }
 
 test "a landlord chooses the settings" with scenarios, test_tabs {
@@ -24,5 +25,17 @@ test "a tenant's settings are refused, and so is a zone that doesn't exist" with
     expect moved_in("ann").0.send(saving) fails e and e.kind is :forbidden
     expect signed_in("admin").send(saving) fails e
       and e.message == "Choose a time zone from the list."
+  })
+}
+
+test "a statement goes by the landlord's currency and day, and says how to pay"
+    with scenarios, test_tabs {
+  play(() => {
+    chosen = Settings { currency: :gbp, time_zone: "Pacific/Honolulu", how_to_pay: "By transfer" }
+    _ = signed_in("admin").send(Server.office.change_settings(Edit.of(Settings {}, chosen)))
+    tab = moved_in("ann").0.open_tab("/")
+    expect figures(tab)[0] == "£2,100.00"  // It's still February there.
+    tab.click("Terms")
+    expect tab.is_visible("By transfer")
   })
 }
