@@ -1,7 +1,7 @@
 # Notes
 
 ## Open questions
-- **How does a fee get paid?** The brief only says that payments go to the oldest rent first. If spare money went to fees by itself, rent that was paid early would be left short, and an unpaid fee would make the next month late. So money goes to a fee only when the payment says that it includes late fees. Any other spare money waits for the next rent.
+- **How does a fee get paid?** The brief only says that payments go to the oldest rent first. If spare money went to fees by itself, rent that was paid early would be left short, and an unpaid fee would make the next month late. So money goes to a fee only when the payment says that it includes late fees, or when there's no rent left to come. Any other spare money waits for the next rent.
 - **Is there one landlord?** A server is taken to be one landlord's business. They can make a partner or an agent a landlord too, and all landlords share all tenancies.
 - **Is a part of a month charged less?** No. Every month of a tenancy is charged in full, and each tenancy has one tenant.
 
@@ -18,7 +18,7 @@ Payments:
 - A payment counts from the day that the money arrived, whenever it was entered. That day is never in the future.
 - Money goes to the oldest rent first, and none is made or lost.
 - Nothing is ever erased from a payment's history.
-- A landlord can't put toward fees what a tenant reported as rent.
+- A correction can't put toward fees what a tenant reported as rent.
 
 Late fees:
 - A month is late only if some of its rent hadn't arrived by the end of its last day of grace.
@@ -29,3 +29,19 @@ Late fees:
 - Once a tenancy has a payment, the terms of a month that's already due never get harsher.
 
 ## Other rules
+- Rent is due on the same day of each month as the first, or on a shorter month's last day. With 5 days of grace, rent that's due on the 1st is on time through the 6th. Grace is 0 to 30 days.
+- Days end at midnight in the landlord's time zone, which is UTC until they choose one. Changing the currency converts nothing.
+- A fee stands while a report is waiting, and the statement says if confirming the report would remove it.
+- A payment that includes fees first pays the rent that was due when it arrived, and any later months that it can pay in full. Then it pays the oldest fees, and the rest is held for later rent. The form ticks that box by itself for a payment of just what's owed.
+- When a fee is removed or waived, what was paid for it goes to other fees or to rent. A month whose fee was waived still shows as late.
+- Rent can be paid up to 24 months ahead. Money beyond that, or beyond the last month, pays any fees and is then shown as paid ahead. There are no refunds or deposits.
+- A payment of the same amount as another, within five days of it, is saved or confirmed only once it's said to be separate.
+- A payment can't be dated more than 180 days before both today and the first rent.
+- A landlord can record a payment that wasn't reported, and can later correct it, reject it or confirm it again. Correcting, rejecting and waiving each need a reason, which the tenant sees.
+- A tenant who can sign in is mailed each decision on a payment. A correction or a rejection also stays at the top of their statement for 30 days.
+- A tenant can't report while they have 24 reports waiting, or have withdrawn 10 in the last 24 hours.
+- A tenancy starts in the last ten years or the coming one, and its first due date can't be changed. It can be deleted only while it has no payments, counting reports of any kind.
+- New terms last until the next change. Setting them back takes that change away.
+- A tenancy's last month can be moved or cleared, and any months that this adds are charged as usual, even past ones.
+- A tenant can have several tenancies, each with its own statement. One that's added for a known address needs that account's name too.
+- A landlord can correct someone's email address only until they've accepted their invitation.
