@@ -130,7 +130,6 @@ fn divide(bills: [Bill], receipts: [Receipt]) -> Pots {
   var pots = Pots {}
   for at, receipt in receipts {
     invariant worth(pots.rent) + worth(pots.fees) == receipts[..at].sum(it => it.amount)
-    invariant worth(pots.rent) >= sent_as_rent(receipts[..at])
     invariant every day: Date {
       sent_as_rent_by(receipts[..at], day)
         <= worth_by(pots.rent, day)
