@@ -181,11 +181,13 @@ test "a corrected date keeps the fee, and needs a reason" with scenarios, test_t
 test "a report that's marked as not received changes nothing that's owed"
     with scenarios, test_tabs {
   play(() => {
-    (_, landlord) = with_a_report()
+    (ann, landlord) = with_a_report()
     landlord.click("Not received")
     landlord.type("Reason, which the tenant will see", "Not in the bank")
     landlord.click(role(:button, "Mark as not received"))
     expect landlord.count(css(".report")) == 0 and figures(landlord)[0] == "$3,100.00"
+    wait(3s)
+    expect ann.is_visible("Payment #1: Marked as not received. “Not in the bank”")
   })
 }
 

@@ -61,6 +61,14 @@ test "a payment that includes fees pays the rent that's due, then the fees, then
   expect listed(months[0].fee_parts) == "#1 50.00"
 }
 
+test "rent comes before fees from the day that it's due" {
+  late = paid(1, "01-10", 1_000)
+  expect total(settled("02-02", [late, paid(2, "01-31", 50, includes_fees: true)])[0].fee_parts)
+    == 50
+  expect total(settled("02-02", [late, paid(2, "02-01", 50, includes_fees: true)])[0].fee_parts)
+    == 0
+}
+
 test "a fee that was paid stays paid when a later month is missed" {
   months = settled("02-28", [paid(1, "01-10", 1_050, includes_fees: true)])
   expect listed(months[0].fee_parts) == "#1 50.00" and months[1].shortfall == 1_000

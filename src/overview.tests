@@ -1,11 +1,12 @@
-import test_tabs { BrowserTab, css, in_row }
-import server/scenarios
+import test_tabs { BrowserTab, css }
+import server/scenarios { wait }
 import ./account { joined, signed_in }
 import ./decisions
 import ./main { play }
 import ./reports { sent }
 import ./statements { fallen_behind, figures }
-import ./tenancies { moved_in }
+import ./tenancies { NewTenancy, moved_in, new_tenancy }
+import ./tenancy { day }
 
 // Ann owes March and fees, Bo has paid April too, and Cy has only reported January.
 fn three_tenancies() -> BrowserTab {
@@ -48,5 +49,29 @@ test "someone with no tenancy is told so, and gets no overview" with scenarios, 
     (_, bo) = (moved_in("ann"), joined("bo"))
     expect bo.open_tab("/").is_visible("You have no tenancy yet")
     expect bo.send(Server.overview.overview()) is none
+  })
+}
+
+test "a long tenancy has marks for its last twelve months" with scenarios, test_tabs {
+  play(() => {
+    landlord = signed_in("admin")
+    long = NewTenancy { ..new_tenancy("ann"), first_due: day("2025-11-01") }
+    _ = landlord.send(Server.tenancies.add(long))
+    tab = landlord.open_tab("/")
+    expect tab.attribute(css(".marks > :first-child"), "aria-label") == "April 2026: Overdue"
+    expect tab.attribute(css(".marks > :last-child"), "aria-label") == "March 2027: Due"
+  })
+}
+
+test "the report that has waited longest comes first" with scenarios, test_tabs {
+  play(() => {
+    (ann, bo, cy) = (moved_in("ann"), moved_in("bo"), moved_in("cy"))
+    for (tenant, id) in [bo, ann, cy] {
+      tenant.send(Server.reports.report(id, sent(1_000, "01-05")))
+      wait(24h)
+    }
+
+    expect signed_in("admin").open_tab("/").texts(css(".report a"))
+      == ["bo, bo's flat", "ann, ann's flat", "cy, cy's flat"]
   })
 }

@@ -69,6 +69,18 @@ test "each fee shows the shortfall behind it" with scenarios, test_tabs {
   })
 }
 
+test "a payment on the last day of grace is drawn as in time" with scenarios, test_tabs {
+  play(() => {
+    ((ann, id), landlord) = (moved_in("ann"), signed_in("admin"))
+    landlord.send(Server.decisions.record(id, sent(700, "01-06")))
+    landlord.send(Server.decisions.record(id, sent(300, "01-07")))
+    tab = ann.open_tab("/")
+    expect in_month(tab, "01", ".details small")
+      == ["Confirmed Mar 1, but in time", "1 day too late"]
+    expect tab.attribute(css(".bar .late"), "style")?.contains("30%") == true
+  })
+}
+
 test "a fee appears when the last day of grace ends, and not before" with scenarios, test_tabs {
   play(() => {
     (ann, _) = fallen_behind("ann")
