@@ -2,12 +2,12 @@ import server/access_test { Customer }
 import server/scenarios { anonymous }
 import server/two_worlds
 import ./account { joined, signed_in }
+import ./decisions
 import ./main { play }
 import ./people { id_of, invited }
 import ./reports { seen, sent }
-import ./tenancies { moved_in, new_tenancy }
-import ./decisions
 import ./statements
+import ./tenancies { moved_in, new_tenancy }
 
 // This finds each export by itself, and fails if a tenant can see or change what's another's, or
 // use what's only for a landlord.

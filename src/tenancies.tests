@@ -2,12 +2,12 @@ import test_tabs { BrowserTab, css, role }
 import server/scenarios { TestClient, anonymous, checkpoint }
 import ./account { mailed_code, signed_in }
 import ./decisions { owed }
-import ./reports { sent }
 import ./main { play }
 import ./people { id_of }
+import ./reports { sent }
+import ./reset
 import ./statements { figures, in_month }
 import ./tenancy { day, month_of, usual_terms }
-import ./reset
 
 // The rent is 1,000 from January 1, with five days of grace and a fee of 50. A scene starts on
 // March 1, so until something is paid, January and February are late and March is due.

@@ -1,9 +1,9 @@
 // The page. Each screen is a view with an address, in one of the files that are imported here.
 import calls { CallError }
 import site
-import ./layout { Doorway, Layout }
 import ./account_screen
 import ./home_screen
+import ./layout { Doorway, Layout }
 import ./new_tenancy_screen
 import ./people_screen
 import ./reset_screens

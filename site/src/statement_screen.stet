@@ -6,14 +6,14 @@ import ../../src/spreadsheet
 import ../../src/statements { Statement }
 import ./layout { Shell }
 import ./manage_menu { ManageMenu }
-import ./terms_panel { TermsPanel }
-import ./wording { month_title }
 import ./month_list { MonthList }
 import ./new_payment { NewPayment }
 import ./payment_history { RecentChanges }
 import ./payment_table { PaymentTable }
 import ./summary { Summary }
+import ./terms_panel { TermsPanel }
 import ./waiting_list { WaitingList }
+import ./wording { month_title }
 
 table Section | title: Str {
   months      | "Months"
