@@ -2,14 +2,14 @@
 
 A rent statement whose late fees follow the day that the money really arrived. A landlord sets each tenancy's rent, days of grace and late fee. Tenants report their payments, and the landlord confirms or corrects them. Both see every month, the payments that covered it, and the shortfall behind any fee. No fee is ever saved, so a payment that's entered late removes one that wasn't deserved.
 
-    ADMIN_EMAIL=you@example.com ADMIN_PASSWORD=a-long-password stet run --watch
+    ADMIN_EMAIL=you@example.com ADMIN_PASSWORD=a-long-password stet run
 
-Open http://127.0.0.1:8081 and sign in with those, as the landlord. Adding a tenancy invites its tenant by email, and `stet run` prints that mail with its link. It needs Node 22.15 or later. Without the two settings the server still starts, but a new one has nobody who can sign in. A landlord can invite other landlords, and any of them can demote or disable the rest.
+Open http://127.0.0.1:8080 and sign in with those, as the landlord. Adding a tenancy invites its tenant by email, and `stet run` prints that mail with its link. Without the two settings the server still starts, but a new one has nobody who can sign in. A landlord can invite other landlords, and any of them can demote or disable the rest.
 
 NOTES.md has the rules. src/ledger.stet works out the fees, src/state.stet is what's saved, and src/access.stet says who may see it. The page starts in site/src/app.stet.
 
 ## How sure is it?
-`stet prove --thorough` checks the proofs, and `stet test --thorough --scripts` runs the tests.
+`stet prove --thorough` checks the proofs, and `stet test --thorough --scripts` runs the tests, which need Node 22.15 or later.
 
 **Proved of the ledger,** for any bills and payments:
 - A month draws its one flat fee if it was short, and otherwise none. It's never short during its days of grace, and money that arrives after them doesn't excuse it.
