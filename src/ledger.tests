@@ -11,8 +11,8 @@ fn four_bills() -> List<Bill> {
   })
 }
 
-fn paid(number: Int, on: Str, amount: Amount, includes_fees: Bool = false) -> Receipt {
-  Receipt { number, arrived_on: day("2027-{on}"), amount, includes_fees }
+fn paid(number: Int, on: Str, amount: Amount, for_fees: Money = 0) -> Receipt {
+  Receipt { number, arrived_on: day("2027-{on}"), amount, includes_fees: for_fees > 0 }
 }
 
 fn settled(today: Str, receipts: [Receipt]) -> List<Month> {
@@ -45,7 +45,7 @@ test "money goes to the oldest rent first, in the order that it arrived" {
 }
 
 test "an unpaid fee doesn't make the next month late, even if that's paid early" {
-  february = paid(2, each("01-28", "02-01", "02-06"), 1_000, includes_fees: each(false, true))
+  february = paid(2, each("01-28", "02-01", "02-06"), 1_000, for_fees: each(0, 50, 1_000))
   months = settled("02-28", [paid(1, "01-10", 1_000), february])
   expect months.map(it => it.fee) == [50, 0, 0, 0] and months[0].fee_parts.is_empty()
 }
@@ -56,31 +56,29 @@ test "an unpaid fee takes nothing from rent that's paid early in halves" {
 }
 
 test "a payment that includes fees pays the rent that's due, then the fees, then later rent" {
-  months = settled("01-31", [paid(1, "01-10", 1_080, includes_fees: true)])
+  months = settled("01-31", [paid(1, "01-10", 1_080, for_fees: 1_080)])
   expect months.map(it => listed(it.rent_parts)) == ["#1 1000.00", "#1 30.00", "", ""]
   expect listed(months[0].fee_parts) == "#1 50.00"
 }
 
 test "rent comes before fees from the day that it's due" {
   late = paid(1, "01-10", 1_000)
-  expect total(settled("02-02", [late, paid(2, "01-31", 50, includes_fees: true)])[0].fee_parts)
-    == 50
-  expect total(settled("02-02", [late, paid(2, "02-01", 50, includes_fees: true)])[0].fee_parts)
-    == 0
+  expect total(settled("02-02", [late, paid(2, "01-31", 50, for_fees: 50)])[0].fee_parts) == 50
+  expect total(settled("02-02", [late, paid(2, "02-01", 50, for_fees: 50)])[0].fee_parts) == 0
 }
 
 test "a fee that was paid stays paid when a later month is missed" {
-  months = settled("02-28", [paid(1, "01-10", 1_050, includes_fees: true)])
+  months = settled("02-28", [paid(1, "01-10", 1_050, for_fees: 1_050)])
   expect listed(months[0].fee_parts) == "#1 50.00" and months[1].shortfall == 1_000
 }
 
 test "a fee can be paid by itself, on the same day as the rent" {
-  months = settled("01-31", [paid(1, "01-10", 50, includes_fees: true), paid(2, "01-10", 1_000)])
+  months = settled("01-31", [paid(1, "01-10", 50, for_fees: 50), paid(2, "01-10", 1_000)])
   expect listed(months[0].fee_parts) == "#1 50.00"
 }
 
 test "a payment that's entered late removes a fee, and what was paid for it goes to rent" {
-  known = [paid(1, "01-02", 900), paid(2, "01-10", 150, includes_fees: true)]
+  known = [paid(1, "01-02", 900), paid(2, "01-10", 150, for_fees: 150)]
   expect settled("01-31", known)[0].fee == 50
   months = settled("01-31", known + [paid(3, "01-04", 100)])
   expect months[0].fee == 0 and listed(months[1].rent_parts) == "#2 150.00"
@@ -88,6 +86,19 @@ test "a payment that's entered late removes a fee, and what was paid for it goes
 
 test "what's over when all the rent is paid goes to fees" {
   expect listed(settled("01-31", [paid(1, "01-10", 4_020)])[0].fee_parts) == "#1 20.00"
+}
+
+test "a payment that's meant for one of two fees leaves the rest of itself for rent" {
+  months = settled("03-08", [
+    paid(1, each("01-07", "01-10"), 1_000),
+    paid(2, "02-10", 1_000),
+    paid(3, "02-20", 550, for_fees: 50),
+    paid(4, "03-01", 500),
+  ])
+
+  expect months.map(it => it.fee) == [50, 50, 0, 0]
+  expect months.map(it => listed(it.fee_parts)) == ["#3 50.00", "", "", ""]
+  expect listed(months[2].rent_parts) == "#3 500.00, #4 500.00"
 }
 
 // ## Generated histories
