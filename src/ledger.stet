@@ -9,8 +9,9 @@ import ../share/money { Amount, FeeAmount, Money }
 // One month's rent. `deadline` is its last day of grace.
 pub data Bill { month: YearMonth, due: Date, deadline: Date, rent: Amount, late_fee: FeeAmount }
 
-// A confirmed payment.
-pub data Receipt { number: Int, arrived_on: Date, amount: Amount, includes_fees: Bool = false }
+// A confirmed payment, with how much of it was said to be for fees.
+pub data Receipt { number: Int, arrived_on: Date, amount: Amount, for_fees: Money }
+  where 0 <= for_fees <= amount
 
 // Some or all of a payment.
 pub data Part { number: Int, arrived_on: Date, amount: Money } where amount >= 0
@@ -66,15 +67,28 @@ pub fn settle(bills: [Bill], receipts: [Receipt], today: Date) -> List<Month> {
     worth(month.rent_parts) >= min(bills[i].rent, sent_as_rent(receipts) - billed(bills[..i]))
   }
 
+  // While there's rent left to pay, no payment gives fees more than it said.
+  claim if result.any(month => worth(month.rent_parts) < month.bill.rent) {
+    every number: Int {
+      result.sum(month => worth_from(month.fee_parts, number)) <= said_for_fees(receipts, number)
+    }
+  }
+
   // No money is counted twice.
   claim result.sum(month => worth(month.rent_parts) + worth(month.fee_parts))
     <= receipts.sum(it => it.amount)
 
-  in_order = receipts.sorted_by(it => (it.arrived_on, it.includes_fees, it.number))
+  in_order = receipts.sorted_by(it => (it.arrived_on, it.for_fees > 0, it.number))
   pots = divide(bills, in_order)
 
   // Once all the rent is paid, as when a tenancy has ended, what's over can't make a month late.
   fee_money = copy pots.fees + cut(pots.rent, rent_of(bills), total(pots.rent))
+  spec is_rent_left = worth(pots.rent) < billed(bills)
+  prove every number: Int {
+    if is_rent_left {
+      worth_from(fee_money, number) <= said_for_fees(receipts, number)
+    }
+  }
 
   var months = List<Month>()
   for i, bill in bills {
@@ -88,6 +102,12 @@ pub fn settle(bills: [Bill], receipts: [Receipt], today: Date) -> List<Month> {
     invariant months.sum(month => worth(month.rent_parts) + worth(month.fee_parts))
       == min(worth(pots.rent), billed(bills[..i]))
         + min(worth(fee_money), months.sum(month => month.fee))
+
+    invariant is_rent_left or months.all(month => worth(month.rent_parts) == month.bill.rent)
+    invariant every number: Int {
+      months.sum(month => worth_from(month.fee_parts, number))
+        == share_of_first(fee_money, months.sum(month => month.fee), number)
+    }
 
     fee = fee_for(bills, i, pots.rent, today)
     months.push(Month {
@@ -127,6 +147,10 @@ fn divide(bills: [Bill], receipts: [Receipt]) -> Pots {
     sent_as_rent_by(receipts, day) <= worth_by(result.rent, day) <= sent_by(receipts, day)
   }
 
+  claim every number: Int {
+    worth_from(result.fees, number) <= said_for_fees(receipts, number)
+  }
+
   var pots = Pots {}
   for at, receipt in receipts {
     invariant worth(pots.rent) + worth(pots.fees) == receipts[..at].sum(it => it.amount)
@@ -134,6 +158,10 @@ fn divide(bills: [Bill], receipts: [Receipt]) -> Pots {
       sent_as_rent_by(receipts[..at], day)
         <= worth_by(pots.rent, day)
         <= sent_by(receipts[..at], day)
+    }
+
+    invariant every number: Int {
+      worth_from(pots.fees, number) <= said_for_fees(receipts[..at], number)
     }
 
     Receipt { number, arrived_on, amount, .. } = receipt
@@ -147,9 +175,9 @@ fn divide(bills: [Bill], receipts: [Receipt]) -> Pots {
 
 // Spare money never goes to fees by itself, since that would leave rent that's paid early short.
 fn share_for_fees(bills: [Bill], earlier: Pots, receipt: Receipt) -> Money {
-  claim 0 <= result <= receipt.amount and (receipt.includes_fees or result == 0)
+  claim 0 <= result <= receipt.amount and (receipt.for_fees > 0 or result == 0)
 
-  if not receipt.includes_fees { return 0 }
+  if receipt.for_fees == 0 { return 0 }
 
   var unpaid_fees = -total(earlier.fees)
   for i in 0..bills.size {
@@ -175,10 +203,19 @@ fn left_after_rent(bills: [Bill], money: Money, day: Date) -> Money {
 fn cut(money: [Part], spent: Money, wanted: Money) -> List<Part> {
   require spent >= 0 and wanted >= 0
   claim worth(result) == min(wanted, max(0, worth(money) - spent))
+  claim every number: Int {
+    worth_from(result, number)
+      == share_of_first(money, spent + wanted, number) - share_of_first(money, spent, number)
+  }
 
   var parts = List<Part>(), start = Money(0)
   for at, part in money {
     invariant start == worth(money[..at]) and worth(parts) == min(wanted, max(0, start - spent))
+    invariant every number: Int {
+      worth_from(parts, number)
+        == share_of_first(money[..at], spent + wanted, number)
+          - share_of_first(money[..at], spent, number)
+    }
 
     amount = min(start + part.amount, spent + wanted) - max(start, spent)
     if amount > 0 { parts.push(Part { ..part, amount }) }

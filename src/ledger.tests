@@ -12,7 +12,7 @@ fn four_bills() -> List<Bill> {
 }
 
 fn paid(number: Int, on: Str, amount: Amount, for_fees: Money = 0) -> Receipt {
-  Receipt { number, arrived_on: day("2027-{on}"), amount, includes_fees: for_fees > 0 }
+  Receipt { number, arrived_on: day("2027-{on}"), amount, for_fees }
 }
 
 fn settled(today: Str, receipts: [Receipt]) -> List<Month> {
@@ -106,8 +106,17 @@ test "a payment that's meant for one of two fees leaves the rest of itself for r
 // A history is drawn in notes of 50, so that its sums often land exactly on a rent or a fee.
 type Notes = Int where 1 <= it <= 42
 type DayOfHistory = Int where 0 <= it <= 110
-data Drawn { on: DayOfHistory, notes: Notes, includes_fees: Bool }
+data Drawn { on: DayOfHistory, notes: Notes, meant: Meant? }
 type History = List<Drawn> where it.size <= 8
+
+// How much of a payment is meant for fees, if it's that large.
+table Meant | notes: Int {
+  one_fee   | 1
+  two_fees  | 2
+  all_of_it | 42
+}
+
+fn Drawn.notes_for_fees(self) -> Int { min(@notes, @meant?.notes else 0) }
 
 fn nth_day(n: Int) -> Date {
   day("2026-12-25").plus_days(n) else panic("that's a day in 2027")
@@ -118,7 +127,7 @@ fn receipts_in(history: [Drawn]) -> List<Receipt> {
     number: i + 1,
     arrived_on: nth_day(history[i].on),
     amount: Money(50) * history[i].notes,
-    includes_fees: history[i].includes_fees,
+    for_fees: Money(50) * history[i].notes_for_fees(),
   })
 }
 
@@ -131,7 +140,7 @@ fn file_by_hand(history: [Drawn]) -> List<Envelope> {
   for n in 0..=110 {
     for includes_fees in [false, true] {
       for i, drawn in history {
-        if drawn.on == n and drawn.includes_fees == includes_fees {
+        if drawn.on == n and (drawn.meant is not none) == includes_fees {
           file(edit envelopes, edit drawer, i + 1, drawn)
         }
       }
@@ -153,13 +162,15 @@ fn file_by_hand(history: [Drawn]) -> List<Envelope> {
 
 fn file(edit envelopes: List<Envelope>, edit drawer: List<Int>, number: Int, drawn: Drawn) {
   bills = four_bills()
+  var left_for_fees = drawn.notes_for_fees()
   for in_hand in reverse 1..=drawn.notes {
     open_rent = envelopes.find_where(it => it.rent.size < 20)
     open_fee = envelopes.find_where(it => it.notes_short > 0 and it.fee.is_empty())
     is_rent_first = open_rent is some(i)
       and (bills[i].due <= nth_day(drawn.on) or envelopes[i].rent.size + in_hand >= 20)
-    if drawn.includes_fees and not is_rent_first and open_fee is some(i) {
+    if left_for_fees > 0 and not is_rent_first and open_fee is some(i) {
       envelopes[i].fee.push(number)
+      left_for_fees -= 1
     } else if open_rent is some(i) {
       envelopes[i].rent.push(number)
     } else {
@@ -176,13 +187,23 @@ fn at_the_end(history: [Drawn], bills: [Bill]) -> List<Month> {
   settle(bills, receipts_in(history), nth_day(111))
 }
 
-test "the ledger agrees with filing each note by hand" (history: History) {
+fn expect_as_filed_by_hand(history: [Drawn]) {
   envelopes = file_by_hand(history)
   for i, month in at_the_end(history, four_bills()) {
     expect as_notes(month.rent_parts) == envelopes[i].rent
     expect as_notes(month.fee_parts) == envelopes[i].fee
     expect month.shortfall == Money(50) * envelopes[i].notes_short
   }
+}
+
+test "the ledger agrees with filing each note by hand" (history: History) {
+  expect_as_filed_by_hand(history)
+}
+
+// Few drawn histories have spare money and several fees unpaid, which is when the figure matters.
+test "it agrees too once January and February have both been paid late" (history: History) {
+  both_rents = Drawn { on: 44, notes: 40, meant: none }  // February 7
+  expect_as_filed_by_hand([both_rents] + history.map(it => Drawn { ..it, on: 44 + it.on / 2 }))
 }
 
 test "a month's shortfall and the payments that were in time add up to its rent" (
@@ -202,7 +223,7 @@ test "confirming a new payment never adds a fee" (history: History, extra: Drawn
 }
 
 test "the same months are late as if there were no fees, while none is paid" (history: History) {
-  rent_only = history.map(drawn => Drawn { ..drawn, includes_fees: false })
+  rent_only = history.map(drawn => Drawn { ..drawn, meant: none })
   without_fees = four_bills().map(bill => Bill { ..bill, late_fee: 0 })
   expect at_the_end(rent_only, four_bills()).map(it => it.shortfall)
     == at_the_end(rent_only, without_fees).map(it => it.shortfall)

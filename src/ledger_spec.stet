@@ -8,18 +8,34 @@ spec fn sent_by(receipts: [Receipt], day: Date) -> Money {
   receipts.sum(it => if it.arrived_on <= day { it.amount } else { 0 })
 }
 
-spec fn sent_as_rent(receipts: [Receipt]) -> Money {
-  receipts.sum(it => if it.includes_fees { 0 } else { it.amount })
-}
+spec fn sent_as_rent(receipts: [Receipt]) -> Money { receipts.sum(it => it.amount - it.for_fees) }
 
 spec fn sent_as_rent_by(receipts: [Receipt], day: Date) -> Money {
-  receipts.sum(it => if it.arrived_on <= day and not it.includes_fees { it.amount } else { 0 })
+  receipts.sum(it => if it.arrived_on <= day { it.amount - it.for_fees } else { 0 })
+}
+
+spec fn said_for_fees(receipts: [Receipt], number: Int) -> Money {
+  receipts.sum(it => if it.number == number { it.for_fees } else { 0 })
 }
 
 spec fn worth(parts: [Part]) -> Money { parts.sum(part => part.amount) }
 
 spec fn worth_by(parts: [Part], day: Date) -> Money {
   parts.sum(part => if part.arrived_on <= day { part.amount } else { 0 })
+}
+
+spec fn worth_from(parts: [Part], number: Int) -> Money {
+  parts.sum(part => if part.number == number { part.amount } else { 0 })
+}
+
+// How much of the first `spent` of the money came from one payment.
+spec fn share_of_first(money: [Part], spent: Money, number: Int) -> Money {
+  claim result <= worth_from(money, number) and (spent > 0 or result == 0)
+
+  last = money.last() else return 0
+  earlier = money[..money.size - 1]
+  used = min(last.amount, max(0, spent - worth(earlier)))
+  share_of_first(earlier, spent, number) + if last.number == number { used } else { 0 }
 }
 
 // How much of a bill's rent was missing when its grace ended.

@@ -1,7 +1,7 @@
 // A payment is the history of what has been said about one sum of money. Only the latest entry
 // counts, so a payment that's confirmed again still counts once.
 import time { Date }
-import ../share/money { Amount }
+import ../share/money { Amount, Money }
 import ./ledger { Receipt }
 
 pub type Note = Text where it.char_count() <= 200, "Keep this to 200 characters."
@@ -26,7 +26,8 @@ pub fn Payment.was_reported_as_rent(self) -> Bool {
 }
 
 pub fn Transfer.receipt(self, number: Int) -> Receipt {
-  Receipt { number, arrived_on: @arrived_on, amount: @amount, includes_fees: @includes_fees }
+  for_fees: Money = if @includes_fees { @amount } else { 0 }
+  Receipt { number, arrived_on: @arrived_on, amount: @amount, for_fees }
 }
 
 // A tenant and a bank can disagree by a few days. It's under a week, so weekly payments differ.
