@@ -175,7 +175,7 @@ fn divide(bills: [Bill], receipts: [Receipt]) -> Pots {
 
 // Spare money never goes to fees by itself, since that would leave rent that's paid early short.
 fn share_for_fees(bills: [Bill], earlier: Pots, receipt: Receipt) -> Money {
-  claim 0 <= result <= receipt.amount and (receipt.for_fees > 0 or result == 0)
+  claim 0 <= result <= receipt.for_fees
 
   if receipt.for_fees == 0 { return 0 }
 
@@ -185,7 +185,7 @@ fn share_for_fees(bills: [Bill], earlier: Pots, receipt: Receipt) -> Money {
   }
 
   spare = left_after_rent(bills, total(earlier.rent) + receipt.amount, receipt.arrived_on)
-  min(spare, unpaid_fees).clamp(0, receipt.amount)
+  min(spare, unpaid_fees).clamp(0, receipt.for_fees)
 }
 
 // Rent comes before fees if it's due by that day, or if there's enough to pay it in full.
