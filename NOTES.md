@@ -1,27 +1,30 @@
 # Notes
 
 ## Open questions
-- **How does a fee get paid?** The brief only says that payments go to the oldest rent first. If spare money went to fees by itself, rent that was paid early would be left short, and an unpaid fee would make the next month late. So money goes to a fee only when the payment says that it includes late fees, or when there's no rent left to come. Any other spare money waits for the next rent.
-- **Is there one landlord?** A server is taken to be one landlord's business. They can make a partner or an agent a landlord too, and all landlords share all tenancies.
-- **Is a part of a month charged less?** No. Every month of a tenancy is charged in full, and each tenancy has one tenant.
+- **Does rent that's more than 24 months away count as rent to come?** It's taken not to, since it can't be paid yet. So once the next 24 months are paid, what's over pays fees, whatever the payments said.
 
 ## Rules that always hold
 Who may see and do what:
+- A server is one landlord's business. They can make a partner or an agent a landlord too, and all landlords share all tenancies.
 - A visitor sees only the sign-in form. Nobody joins without an invitation.
 - A landlord sees every statement. Only a landlord adds or changes a tenancy, or changes the settings.
 - A tenant sees their own statements, and never anyone else's. A tenancy never passes to another tenant, and nobody is both a tenant and a landlord.
 - Only the tenant reports a payment, and they can withdraw a report only while it's waiting.
 - Only a landlord confirms, corrects or rejects a payment.
 
-Payments:
+Rent and payments:
+- Every month of a tenancy is charged in full, to its one tenant.
 - A payment counts only while it's confirmed, and it counts once, however often it's confirmed or corrected.
 - A payment counts from the day that the money arrived, whenever it was entered. That day is never in the future.
 - Money goes to the oldest rent first, and none is made or lost.
 - Nothing is ever erased from a payment's history.
-- A correction can't put toward fees what a tenant reported as rent.
+- A payment that includes fees says how much of it is for fees, from a cent up to the whole payment. The rest is rent.
+- While there's rent left to pay, no payment gives fees more than it said, whatever is later corrected, rejected or waived.
+- A correction can't raise the amount for fees above what the tenant reported, which is nothing if they reported only rent.
 
 Late fees:
 - A month is late only if some of its rent hadn't arrived by the end of its last day of grace.
+- A month is never late if its rent and all older rent arrived in time, not counting the amounts said to be for fees.
 - A month draws at most one late fee.
 - An unpaid fee never makes another month late.
 - Confirming a new payment never adds a fee.
@@ -32,7 +35,9 @@ Late fees:
 - Rent is due on the same day of each month as the first, or on a shorter month's last day. With 5 days of grace, rent that's due on the 1st is on time through the 6th. Grace is 0 to 30 days.
 - Days end at midnight in the landlord's time zone, which is UTC until they choose one. Changing the currency converts nothing.
 - A fee stands while a report is waiting, and the statement says if confirming the report would remove it.
-- A payment that includes fees first pays the rent that was due when it arrived, and any later months that it can pay in full. Then it pays the oldest fees, and the rest is held for later rent. The form ticks that box by itself for a payment of just what's owed.
+- A payment that includes fees first pays the rent that was due when it arrived, and any later months that it can pay in full. Then it pays the oldest fees that had been drawn by that day, up to the amount that it said, and the rest is held for later rent.
+- The form ticks the box for fees by itself for a payment of just what's owed. It suggests the unpaid fees, or the whole payment if that's less, until another figure is typed. A correction starts from the payment's own figure, if it has one.
+- A payment that was saved as including fees, with no figure, counts and is shown as if its whole amount had been entered. If an old correction left that above the tenant's report, it can be kept or lowered, but not raised.
 - When a fee is removed or waived, what was paid for it goes to other fees or to rent. A month whose fee was waived still shows as late.
 - Rent can be paid up to 24 months ahead. Money beyond that, or beyond the last month, pays any fees and is then shown as paid ahead. There are no refunds or deposits.
 - A payment of the same amount as another, within five days of it, is saved or confirmed only once it's said to be separate.
