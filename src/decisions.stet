@@ -81,7 +81,7 @@ fn check_can_confirm(payment: Payment, transfer: Transfer, note: Str) {
     fail calls.invalid("That payment is already confirmed, with this amount and date.")
   }
 
-  if transfer.includes_fees and payment.was_reported_as_rent() {
+  if transfer.for_fees is not none and payment.was_reported_as_rent() {
     fail calls.invalid("The tenant reported this as rent, so it can't go toward fees.")
   }
 

@@ -70,7 +70,7 @@ test "a landlord can't confirm the future, turn rent into fees or revive a withd
     expect landlord.send(
       Server.decisions.confirm(seen(id, 1), sent(10, "03-02"), note: "Later")
     ) fails e and e.message.contains("hasn't come yet")
-    as_fees = sent(10, "01-02", includes_fees: true)
+    as_fees = sent(10, "01-02", for_fees: 10)
     expect landlord.send(Server.decisions.confirm(seen(id, 1), as_fees, note: "Fees")) fails e
       and e.message.contains("reported this as rent")
 
@@ -238,5 +238,38 @@ test "a correction doesn't silently replace one that was made while it was typed
     expect tab.has_text(css("body"), "has changed since") and owed(ann, id) == 2_200
     tab.click("Confirm as corrected")
     expect owed(ann, id) == 2_300
+  })
+}
+
+test "a correction starts from the payment's own amount for fees, or else the unpaid fees"
+    with scenarios, test_tabs {
+  play(() => {
+    ((ann, id), landlord, field) = (moved_in("ann"), signed_in("admin"), "Amount for late fees")
+    landlord.send(Server.decisions.record(id, sent(2_550, "02-20", for_fees: 30)))
+    tab = landlord.open_tab("/tenancies/{id}")
+    for step in ["Payments", "Open payment #1", "Correct"] { tab.click(step) }
+    expect tab.value(field) == "30.00"
+    tab.click("This includes money for late fees")
+    tab.type("Reason, which the tenant will see", "It was all rent")
+    tab.click("Confirm as corrected")
+    expect ann.send(Server.statements.statement(id)).balance.fees == 100
+
+    for step in ["Correct", "This includes money for late fees"] { tab.click(step) }
+    expect tab.value(field) == "100.00"
+  })
+}
+
+test "the preview follows the amount for fees" with scenarios, test_tabs {
+  play(() => {
+    (_, id) = moved_in("ann")
+    wait(7 * 24h)
+    tab = signed_in("admin").open_tab("/tenancies/{id}")
+    tab.click("Record a payment")
+    fill_in(tab, "2550", "02-20")
+    signed_in("admin").send(Server.decisions.record(id, sent(500, "03-01")))
+    tab.click("This includes money for late fees")
+    expect tab.texts(css(".fee-changes li")) == ["No late fee would change."]
+    tab.type("Amount for late fees", "50")
+    expect tab.texts(css(".fee-changes li")) == ["The $50.00 fee for March 2027 would be removed."]
   })
 }

@@ -86,6 +86,7 @@ test "a payment that's entered late removes a fee, and what was paid for it goes
 
 test "what's over when all the rent is paid goes to fees" {
   expect listed(settled("01-31", [paid(1, "01-10", 4_020)])[0].fee_parts) == "#1 20.00"
+  expect total(settled("01-31", [paid(1, "01-10", 4_050, for_fees: 25)])[0].fee_parts) == 50
 }
 
 test "a payment that's meant for one of two fees leaves the rest of itself for rent" {

@@ -1,6 +1,7 @@
 // A payment is the history of what has been said about one sum of money. Only the latest entry
 // counts, so a payment that's confirmed again still counts once.
 import time { Date }
+import server/store
 import ../share/money { Amount, Money }
 import ./ledger { Receipt }
 
@@ -11,7 +12,24 @@ pub type Reason = Text
 
 pub type Status = reported | withdrawn | confirmed | rejected
 
-pub data Transfer { amount: Amount, arrived_on: Date, includes_fees: Bool = false }
+pub type ForFees = Money where it > 0, "Enter at least 0.01 for late fees."
+
+// `for_fees` is how much of the amount is for late fees, and none if it's all rent.
+pub data Transfer { amount: Amount, arrived_on: Date, for_fees: ForFees? = none }
+  where (for_fees else 0) <= amount, "The amount for late fees can't be more than the payment."
+
+pub Transfer is store.Row {
+  version = 2
+
+  fn upgrade(take old: TransferV1) -> Transfer {
+    for_fees = if old.includes_fees { ForFees.of(old.amount) } else { none }
+    Transfer { amount: old.amount, arrived_on: old.arrived_on, for_fees }
+  }
+}
+
+data TransferV1 { amount: Amount, arrived_on: Date, includes_fees: Bool = false }
+pub TransferV1 is store.Row
+
 pub data Entry { status: Status, transfer: Transfer, note: Note, author_id: Text, at: Moment }
 pub data Payment { earlier: List<Entry> = [], latest: Entry }
 
@@ -22,12 +40,11 @@ pub fn Payment.then(self, take entry: Entry) -> Payment {
 }
 
 pub fn Payment.was_reported_as_rent(self) -> Bool {
-  @first().status is :reported and not @first().transfer.includes_fees
+  @first().status is :reported and @first().transfer.for_fees is none
 }
 
 pub fn Transfer.receipt(self, number: Int) -> Receipt {
-  for_fees: Money = if @includes_fees { @amount } else { 0 }
-  Receipt { number, arrived_on: @arrived_on, amount: @amount, for_fees }
+  Receipt { number, arrived_on: @arrived_on, amount: @amount, for_fees: @for_fees else 0 }
 }
 
 // A tenant and a bank can disagree by a few days. It's under a week, so weekly payments differ.

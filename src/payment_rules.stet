@@ -46,7 +46,7 @@ fn check_payments(before: State, after: State, edit tx: saved_state.Tx) {
 
   rent_stays_rent = after.payments.all_changes(before.payments, (_, _, now) => {
     payment = inside(now else return true)
-    not (payment.was_reported_as_rent() and payment.latest.transfer.includes_fees)
+    not (payment.was_reported_as_rent() and payment.latest.transfer.for_fees is not none)
   })
 
   tx.guard_rule("what was reported as rent isn't put toward fees", rent_stays_rent)

@@ -3,12 +3,13 @@ import server/scenarios { wait }
 import ../share/money { Amount }
 import ./account { signed_in }
 import ./main { play }
+import ./payment { ForFees }
 import ./statements { figures, in_month }
 import ./tenancies { moved_in }
 import ./tenancy { day }
 
-pub fn sent(amount: Amount, on: Str, includes_fees: Bool = false) -> Transfer {
-  Transfer { amount, arrived_on: day("2027-{on}"), includes_fees }
+pub fn sent(amount: Amount, on: Str, for_fees: ForFees? = none) -> Transfer {
+  Transfer { amount, arrived_on: day("2027-{on}"), for_fees }
 }
 
 pub fn seen(tenancy_id: Str, number: Int, revision: Int = 0) -> Seen<PaymentVersion> {
@@ -40,6 +41,19 @@ test "a payment can be dated today, but not tomorrow or in the wrong year" with 
     expect ann.send(Server.reports.report(id, last_year)) fails e
       and e.message.contains("Check the year")
     ann.send(Server.reports.report(id, sent(10, "03-01")))
+  })
+}
+
+test "the server refuses an amount for fees that the form would" with scenarios {
+  play(() => {
+    (ann, id) = moved_in("ann")
+    statuses = ["-1", "0", "550.01", "550"].map(for_fees => {
+      transfer = `{"amount":550,"arrived_on":"2027-02-20","for_fees":` + for_fees + "}"
+      ann.post("/_calls/reports/report", "\{\"tenancy_id\":\"{id}\",\"transfer\":{transfer}}")
+        .status()
+    })
+
+    expect statuses == [400, 400, 400, 200]
   })
 }
 
@@ -113,8 +127,53 @@ test "a report of just what's owed includes the fees, unless the tenant says not
     tab.type("Amount", "3100")
     if declines { tab.click(box) }
     tab.click("Send report")
-    expect ann.send(Server.statements.statement(id)).payments[0].latest.transfer.includes_fees
-      != declines
+    expect ann.send(Server.statements.statement(id)).payments[0].latest.transfer.for_fees
+      == if declines { none } else { some(100) }
+  })
+}
+
+test "the form suggests the unpaid fees or the whole payment, until a figure is typed"
+    with scenarios, test_tabs {
+  play(() => {
+    ((ann, id), field) = (moved_in("ann"), "Amount for late fees")
+    tab = ann.open_tab("/")
+    tab.click("Report a payment")
+    expect not tab.is_visible(field)
+    tab.click("This includes money for late fees")
+    expect tab.value(field) == "100.00"
+    tab.type("Amount", "70")
+    expect tab.value(field) == "70.00"
+
+    tab.type(field, "25")
+    tab.type("Amount", "550")
+    tab.click("Send report")
+    expect ann.send(Server.statements.statement(id)).payments[0].latest.transfer
+      == sent(550, "03-01", for_fees: 25)
+  })
+}
+
+test "the amount for fees is from a cent up to the whole payment" with scenarios, test_tabs {
+  play(() => {
+    (ann, id) = moved_in("ann")
+    tab = ann.open_tab("/")
+    tab.click("Report a payment")
+    fill_in(tab, "550", "02-20")
+    tab.click("This includes money for late fees")
+    for (typed, message) in [
+      ("0", "Enter at least 0.01 for late fees."),
+      ("550.01", "The amount for late fees can't be more than the payment."),
+      ("", "This is required."),
+    ] {
+      tab.type("Amount for late fees", typed)
+      tab.click("Send report")
+      expect tab.texts(css("form .field-error, form .form-error")) == [message]
+      expect ann.send(Server.statements.statement(id)).payments.is_empty()
+    }
+
+    allowed: ForFees = each(0.01, 550)
+    tab.type("Amount for late fees", "{allowed}")
+    tab.click("Send report")
+    expect ann.send(Server.statements.statement(id)).payments[0].latest.transfer.for_fees == allowed
   })
 }
 

@@ -103,11 +103,8 @@ test "no payment counts from a day in the future" {
 }
 
 test "what was reported as rent isn't put toward fees" {
-  expect broken_by_entry(
-    "lee",
-    each(1, 2),
-    entry(:confirmed, sent(1, "01-02", includes_fees: true)),
-  ) == "what was reported as rent isn't put toward fees"
+  expect broken_by_entry("lee", each(1, 2), entry(:confirmed, sent(1, "01-02", for_fees: 1)))
+    == "what was reported as rent isn't put toward fees"
 }
 
 test "a payment stays with its tenancy and its tenant" {

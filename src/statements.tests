@@ -9,11 +9,7 @@ import ./tenancies { moved_in }
 // January is 400 short. That takes 400 of February's payment, and a third one pays half a fee.
 pub fn fallen_behind(name: Str) -> (TestClient, Text) {
   ((tenant, id), landlord) = (moved_in(name), signed_in("admin"))
-  for transfer in [
-    sent(600, "01-03"),
-    sent(1_000, "02-01"),
-    sent(425, "02-10", includes_fees: true),
-  ] {
+  for transfer in [sent(600, "01-03"), sent(1_000, "02-01"), sent(425, "02-10", for_fees: 25)] {
     landlord.send(Server.decisions.record(id, transfer))
   }
 

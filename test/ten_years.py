@@ -35,10 +35,10 @@ def add_late_payer(name):
     tenancy = dict(name=name, email=f"{name}@example.com", home=name, terms=terms)
     tenancy_id = call("tenancies/add", tenancy=dict(tenancy, first_due=day_of(MONTHS, 1)))
     for months_ago in range(MONTHS, 0, -1):
-        transfer = dict(amount=1050, arrived_on=day_of(months_ago, 10), includes_fees=True)
+        transfer = dict(amount=1050, arrived_on=day_of(months_ago, 10), for_fees=50)
         call("decisions/record", tenancy_id=tenancy_id, transfer=transfer)
 
-    on_time = dict(amount=1025, arrived_on=day_of(0, 1), includes_fees=False)
+    on_time = dict(amount=1025, arrived_on=day_of(0, 1))
     call("decisions/record", tenancy_id=tenancy_id, transfer=on_time)
 
 

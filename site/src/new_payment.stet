@@ -62,6 +62,7 @@ pub view NewPayment(statement: Statement) {
         }}
         start={suggestion(statement)}
         offers_fees={statement.balance.fees > 0}
+        unpaid_fees={statement.balance.fees}
         owed_with_fees={statement.balance.owed}
         note_label="Reference or note (optional)"
         submit_label={if statement.is_landlord { "Record payment" } else { "Send report" }}

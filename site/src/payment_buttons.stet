@@ -2,6 +2,7 @@
 import calls
 import widgets/dialog
 import widgets/toasts
+import ../../share/money { Money }
 import ../../src/decisions
 import ../../src/payment { Reason }
 import ../../src/reports
@@ -12,7 +13,8 @@ import ./wording { amount_and_day }
 
 type Opened = nothing | correction | rejection
 
-pub view LandlordButtons(payment: PaymentLine, place: Place) {
+// A waiting report needs no `unpaid_fees`, since it either has a figure or can't be given one.
+pub view LandlordButtons(payment: PaymentLine, place: Place, unpaid_fees: Money = 0) {
   live decision = calls.deciding_on(payment.version)
   live latest = payment.latest
   live summary = amount_and_day(@latest.transfer, place.currency)
@@ -65,6 +67,7 @@ pub view LandlordButtons(payment: PaymentLine, place: Place) {
         place={place}
         start={@latest.transfer}
         offers_fees={payment.may_include_fees}
+        unpaid_fees={unpaid_fees}
         note_label="Reason, which the tenant will see"
         submit_label="Confirm as corrected"
         on.save={await confirm(value)}

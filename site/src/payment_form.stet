@@ -3,7 +3,7 @@ import calls { CallError }
 import time { Date }
 import widgets/dialog
 import ../../share/money { Amount, Currency, Money }
-import ../../src/payment { Note, Transfer }
+import ../../src/payment { ForFees, Note, Transfer }
 import ../../src/reckoning { FeeChange }
 import ../../src/statements
 import ./layout { Field }
@@ -18,6 +18,7 @@ pub view PaymentForm(
   place: Place,
   start: Transfer?,
   offers_fees: Bool,
+  unpaid_fees: Money,
   owed_with_fees: Money? = none,
   note_label: Str,
   submit_label: Str,
@@ -27,11 +28,21 @@ pub view PaymentForm(
   var amount: Money? = start?.amount
   var arrived_on: Date? = start?.arrived_on else place.today
   var ticked: Bool? = none
+  var for_fees: Money? = none
+  var has_typed_fees = false
 
   // Someone who pays just what they owe means to pay their fees too.
   live pays_all = offers_fees and owed_with_fees is not none and @amount == owed_with_fees
-  live includes_fees = @ticked else (@pays_all or start?.includes_fees == true)
-  live typed = transfer_of(@amount, @arrived_on, @includes_fees)
+  live includes_fees = @ticked else (@pays_all or start?.for_fees is not none)
+  live typed = transfer_of(@amount, @arrived_on, offers_fees and @includes_fees, @for_fees)
+
+  task suggest_fees {
+    run while not @has_typed_fees
+    restart on @amount, unpaid_fees
+
+    likely: Money = start?.for_fees else unpaid_fees
+    @for_fees = min(likely, @amount else likely)
+  }
 
   fn save(transfer: Transfer, note: Note) { await on.save(Entered { transfer, note }) }
 
@@ -70,6 +81,17 @@ pub view PaymentForm(
           "Rent that's due comes first. Without this, anything extra waits for the next rent."
         </small>
       </div>
+      if @includes_fees {
+        <Field
+          label="Amount for late fees"
+          hint="No more than this goes to fees, and the rest is rent."
+          name="for_fees"
+          inputmode="decimal"
+          required
+          value={edit @for_fees}
+          on.input={@has_typed_fees = true}
+        />
+      }
     }
     <Field label={note_label} name="note" autocomplete="off"/>
     if @typed is some(transfer) and transfer.arrived_on <= place.today {
@@ -82,8 +104,13 @@ pub view PaymentForm(
   </form>
 }
 
-fn transfer_of(amount: Money?, arrived_on: Date?, includes_fees: Bool) -> Transfer? {
-  Transfer { amount: try Amount.of(try amount), arrived_on: try arrived_on, includes_fees }
+fn transfer_of(amount: Money?, arrived_on: Date?, includes_fees: Bool, for_fees: Money?) -> Transfer? {
+  as_rent = Transfer { amount: try Amount.of(try amount), arrived_on: try arrived_on }
+  if not includes_fees { return as_rent }
+
+  said = try ForFees.of(try for_fees)
+  if said > as_rent.amount { return none }
+  Transfer { ..as_rent, for_fees: said }
 }
 
 // Says what the payment would do to the fees if it counted as `transfer`, or not at all.

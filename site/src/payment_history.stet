@@ -37,6 +37,7 @@ pub view PaymentHistory(payment: PaymentLine, statement: Statement, on.close) {
             today: statement.today,
             currency: statement.currency,
           }}
+          unpaid_fees={statement.balance.fees}
         />
       } else {
         <WithdrawButton payment={payment}/>
@@ -60,7 +61,7 @@ pub view RecentChanges(statement: Statement) {
 }
 
 fn describe(entry: HistoryLine, previous: HistoryLine?, currency: Currency) -> Text {
-  fees = if entry.transfer.includes_fees { ", including late fees" } else { "" }
+  fees = if entry.transfer.for_fees is not none { ", including late fees" } else { "" }
   money = "{amount_and_day(entry.transfer, currency)}{fees}"
   match (entry.status, previous) {
     (:reported, _) => "Reported as {money}"

@@ -53,7 +53,7 @@ view ReportText(report: WaitingReport, is_landlord: Bool, currency: Currency) {
         <a href="/tenancies/{@version.tenancy_id}">"{report.tenant}, {report.home}"</a>" · "
       }
       "Payment #{@version.number}, reported {short_date(@latest.day)}"
-      if @latest.transfer.includes_fees { " · includes late fees" }
+      if @latest.transfer.for_fees is not none { " · includes late fees" }
       if not @latest.note.is_blank() { " · “{@latest.note}”" }
     </small>
     if not report.fee_changes.is_empty() {

@@ -1,0 +1,115 @@
+import server/scenarios { TestClient, wait }
+import ./account { signed_in }
+import ./decisions
+import ./main { play }
+import ./reports { seen, sent }
+import ./statements { Statement }
+import ./tenancies { moved_in }
+import ./tenancy { day, month_of }
+import ./waivers
+
+// Returns Ann and her tenancy on March 8, once these payments have been recorded.
+fn having_paid(transfers: [Transfer]) -> (TestClient, Text) {
+  (ann, id) = moved_in("ann")
+  wait(7 * 24h)
+  landlord = signed_in("admin")
+  for transfer in transfers { landlord.send(Server.decisions.record(id, transfer)) }
+  (ann, id)
+}
+
+fn statement_after(transfers: [Transfer]) -> Statement {
+  (ann, id) = having_paid(transfers)
+  ann.send(Server.statements.statement(id))
+}
+
+// January and February are paid late, and half of March in time.
+fn two_late_months() -> List<Transfer> {
+  [sent(1_000, "01-10"), sent(1_000, "02-10"), sent(500, "03-01")]
+}
+
+fn unpaid_fees(statement: Statement) -> List<Money> {
+  statement.months[..3].map(it => it.fee_unpaid)
+}
+
+fn march_cover(statement: Statement) -> List<Money> {
+  statement.months[2].rent_parts.map(it => it.amount)
+}
+
+test "a payment pays just the fee that it said, and the rest keeps March on time" with scenarios {
+  play(() => {
+    statement = statement_after(two_late_months() + [sent(550, "02-20", for_fees: 50)])
+    expect unpaid_fees(statement) == [0, 50, 0] and statement.balance.owed == 50
+    expect statement.months[2].standing is :on_time and march_cover(statement) == [500, 500]
+  })
+}
+
+test "a correction that adds an older fee takes nothing more from March's rent" with scenarios {
+  play(() => {
+    (ann, id) = having_paid([
+      sent(1_000, "01-05"),
+      sent(1_000, "02-10"),
+      sent(550, "02-20", for_fees: 50),
+      sent(500, "03-01"),
+    ])
+
+    before = ann.send(Server.statements.statement(id))
+    expect before.months[..3].map(it => it.fee) == [0, 50, 0] and before.balance.owed == 0
+
+    signed_in("admin")
+      .send(Server.decisions.confirm(seen(id, 1), sent(1_000, "01-07"), note: "Slow"))
+    after = ann.send(Server.statements.statement(id))
+    expect after.months[0].fee == 50 and unpaid_fees(after) == [0, 50, 0]
+    expect after.months[2].standing is :on_time and after.balance.owed == 50
+  })
+}
+
+test "a payment that says enough for both fees, or was saved with just a tick, pays both"
+    with scenarios {
+  ticked = TransferV1 { amount: 550, arrived_on: day("2027-02-20"), includes_fees: true }
+  transfer = each(sent(550, "02-20", for_fees: 100), Transfer.upgrade(ticked))
+  play(() => {
+    statement = statement_after(two_late_months() + [transfer])
+    expect unpaid_fees(statement) == [0, 0, 50] and statement.months[2].shortfall == 50
+    expect statement.balance.owed == 100
+  })
+}
+
+test "a saved tick stands for the whole payment, and no tick for none of it" (saved: TransferV1) {
+  transfer = Transfer.upgrade(saved)
+  expect transfer.amount == saved.amount and transfer.arrived_on == saved.arrived_on
+  expect transfer.receipt(1).for_fees == if saved.includes_fees { saved.amount } else { 0 }
+}
+
+test "what was said to be for fees is rent once they're waived" with scenarios {
+  play(() => {
+    (ann, id) = having_paid(two_late_months() + [sent(550, "02-20", for_fees: 50)])
+    for n in [1, 2] {
+      signed_in("admin").send(Server.waivers.waive(id, month_of(n), "Ill"))
+    }
+
+    statement = ann.send(Server.statements.statement(id))
+    expect march_cover(statement) == [550, 450]
+    expect statement.balance.owed == 0 and statement.balance.ahead == 50
+  })
+}
+
+test "missing later months doesn't take back a fee that was paid" with scenarios {
+  play(() => {
+    statement = statement_after([sent(1_050, "01-10", for_fees: 50)])
+    expect unpaid_fees(statement) == [0, 50, 50] and statement.balance.owed == 2_100
+    expect statement.months[1..3].map(it => it.shortfall) == [1_000, 1_000]
+  })
+}
+
+test "a month that a payment can pay in full comes before the fee that it named" with scenarios {
+  play(() => {
+    statement = statement_after([
+      sent(1_000, "01-10"),
+      sent(1_000, "01-28", for_fees: 50),
+      sent(1_000, "03-01", for_fees: 50),
+    ])
+
+    expect statement.months[1..3].all(it => it.standing is :on_time)
+    expect unpaid_fees(statement) == [50, 0, 0] and statement.balance.owed == 50
+  })
+}
