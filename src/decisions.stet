@@ -85,6 +85,14 @@ fn check_can_confirm(payment: Payment, transfer: Transfer, note: Str) {
     fail calls.invalid("The tenant reported this as rent, so it can't go toward fees.")
   }
 
+  if payment.is_raised_above_report(transfer) {
+    reported = payment.first().transfer.fee_limit()
+    fail calls.invalid(
+      "The tenant reported {reported} for late fees, so you can't raise it above that.",
+      field: "for_fees",
+    )
+  }
+
   if transfer != latest.transfer and note.is_blank() {
     fail calls.invalid("Tell the tenant why you've changed it.", field: "note")
   }

@@ -43,8 +43,17 @@ pub fn Payment.was_reported_as_rent(self) -> Bool {
   @first().status is :reported and @first().transfer.for_fees is none
 }
 
+// Returns whether this correction would raise the amount for fees above the tenant's. An upgraded
+// payment can be above it already, if its whole amount was once corrected upward.
+pub fn Payment.is_raised_above_report(self, corrected: Transfer) -> Bool {
+  @first().status is :reported
+    and corrected.fee_limit() > max(@first().transfer.fee_limit(), @latest.transfer.fee_limit())
+}
+
+pub fn Transfer.fee_limit(self) -> Money { @for_fees else 0 }
+
 pub fn Transfer.receipt(self, number: Int) -> Receipt {
-  Receipt { number, arrived_on: @arrived_on, amount: @amount, for_fees: @for_fees else 0 }
+  Receipt { number, arrived_on: @arrived_on, amount: @amount, for_fees: @fee_limit() }
 }
 
 // A tenant and a bank can disagree by a few days. It's under a week, so weekly payments differ.

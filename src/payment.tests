@@ -113,3 +113,26 @@ test "a month that a payment can pay in full comes before the fee that it named"
     expect unpaid_fees(statement) == [50, 0, 0] and statement.balance.owed == 50
   })
 }
+
+test "a correction can lower the amount for fees, but not raise it above the report"
+    with scenarios {
+  play(() => {
+    ((ann, id), landlord) = (having_paid(two_late_months()), signed_in("admin"))
+    reported = sent(550, "02-20", for_fees: 50)
+    (higher, lower) = (sent(550, "02-20", for_fees: 100), sent(550, "02-20", for_fees: 25))
+    ann.send(Server.reports.report(id, reported))
+    expect landlord.send(Server.decisions.confirm(seen(id, 4), higher, note: "Both")) fails e
+      and e.message == "The tenant reported 50.00 for late fees, so you can't raise it above that."
+    expect ann.send(Server.statements.statement(id)).waiting.size == 1
+    expect landlord.send(Server.decisions.confirm(seen(id, 4), lower)) fails e
+      and e.message == "Tell the tenant why you've changed it."
+
+    landlord.send(Server.decisions.confirm(seen(id, 4), lower, note: "As we agreed"))
+    statement = ann.send(Server.statements.statement(id))
+    expect statement.months[2].standing is :on_time
+    expect statement.balance.fees == 75 and statement.balance.ahead == 25
+
+    landlord.send(Server.decisions.confirm(seen(id, 4, revision: 1), reported, note: "My mistake"))
+    expect ann.send(Server.statements.statement(id)).balance.fees == 50
+  })
+}

@@ -44,12 +44,14 @@ fn check_payments(before: State, after: State, edit tx: saved_state.Tx) {
   kept_not_ahead = tx.keeps_rule("no payment counts from a day in the future", not_ahead)
   proved require kept_not_ahead
 
-  rent_stays_rent = after.payments.all_changes(before.payments, (_, _, now) => {
+  rent_stays_rent = after.payments.all_changes(before.payments, (_, was, now) => {
     payment = inside(now else return true)
-    not (payment.was_reported_as_rent() and payment.latest.transfer.for_fees is not none)
+    (first, for_fees) = (payment.first(), payment.latest.transfer.fee_limit())
+    if first.status is not :reported or for_fees <= first.transfer.fee_limit() { return true }
+    was is some(row) and for_fees <= inside(row).latest.transfer.fee_limit()
   })
 
-  tx.guard_rule("what was reported as rent isn't put toward fees", rent_stays_rent)
+  tx.guard_rule("the amount for fees isn't raised above the tenant's report", rent_stays_rent)
 }
 
 fn inside<T>(row: Private<T>) -> read T {

@@ -5,12 +5,15 @@ import ./reports { sent }
 import ./tenancy { Terms, Waiver, day, flat, month_of, usual_terms }
 
 // Returns the rule that this edit breaks, starting from a State in which Ann rents the flat. Her
-// first payment is waiting and her second is confirmed. The user "lee" is a landlord.
+// first payment is waiting, her second is confirmed, and her third is waiting with 50 for fees.
+// The user "lee" is a landlord.
 fn broken_by(user_id: Str, make_edit: fn(edit State)) -> Text? {
   var before = State {}
   before.tenancies.insert("flat", Private("ann", flat()))
   before.payments.insert(("flat", 1), Private("ann", report()))
   before.payments.insert(("flat", 2), Private("ann", report().then(entry(:confirmed))))
+  with_fees = entry(:reported, sent(550, "02-20", for_fees: 50))
+  before.payments.insert(("flat", 3), Private("ann", Payment { latest: with_fees }))
   role: Role = if user_id == "lee" { :landlord } else { :tenant }
   var after = copy before
   var tx = saved_state.fake_tx(user_id, day("2027-03-01").start_of_day(), role.rank())
@@ -102,13 +105,39 @@ test "no payment counts from a day in the future" {
     == "no payment counts from a day in the future"
 }
 
-test "what was reported as rent isn't put toward fees" {
+test "the amount for fees isn't raised above the tenant's report" {
+  rule = "the amount for fees isn't raised above the tenant's report"
   expect broken_by_entry("lee", each(1, 2), entry(:confirmed, sent(1, "01-02", for_fees: 1)))
-    == "what was reported as rent isn't put toward fees"
+    == rule
+  expect broken_by_entry("lee", 3, entry(:confirmed, sent(550, "02-20", for_fees: 50))) is none
+  expect broken_by_entry("lee", 3, entry(:confirmed, sent(600, "02-20", for_fees: 50.01))) == rule
+
+  raised = report().then(entry(:confirmed, sent(1, "01-02", for_fees: 1)))
+  expect broken_by("lee", db => db.payments.put(("flat", 4), Private("ann", raised))) == rule
+}
+
+test "an upgraded payment that's above its report can still be rejected or corrected, but not raised" {
+  (reported, corrected) = (sent(550, "02-20", for_fees: 550), sent(600, "02-20", for_fees: 600))
+  upgraded = Payment { latest: entry(:reported, reported) }.then(entry(:confirmed, corrected))
+  (added, is_raised) = each(
+    (entry(:rejected, corrected), false),
+    (entry(:confirmed, sent(600, "02-21", for_fees: 580)), false),
+    (entry(:confirmed, sent(700, "02-20", for_fees: 600.01)), true),
+  )
+
+  var before = State {}
+  before.tenancies.insert("flat", Private("ann", flat()))
+  before.payments.insert(("flat", 1), Private("ann", upgraded))
+  var after = copy before
+  after.payments.put(("flat", 1), Private("ann", upgraded.then(added)))
+  var tx = saved_state.fake_tx("lee", day("2027-03-01").start_of_day(), Role.landlord.rank())
+  saved_state.run_rules(before, after, edit tx)
+  expect (tx.broken_rule is not none) == is_raised
+  expect upgraded.is_raised_above_report(added.transfer) == is_raised
 }
 
 test "a payment stays with its tenancy and its tenant" {
-  expect broken_by("bo", db => db.payments.put(("flat", 3), Private("bo", report())))
+  expect broken_by("bo", db => db.payments.put(("flat", 4), Private("bo", report())))
     == "a payment belongs to its tenancy's tenant"
   expect broken_by("lee", db => db.tenancies.remove("flat"))
     == "a tenancy that has payments isn't deleted"
