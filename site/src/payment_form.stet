@@ -104,7 +104,12 @@ pub view PaymentForm(
   </form>
 }
 
-fn transfer_of(amount: Money?, arrived_on: Date?, includes_fees: Bool, for_fees: Money?) -> Transfer? {
+fn transfer_of(
+  amount: Money?,
+  arrived_on: Date?,
+  includes_fees: Bool,
+  for_fees: Money?,
+) -> Transfer? {
   as_rent = Transfer { amount: try Amount.of(try amount), arrived_on: try arrived_on }
   if not includes_fees { return as_rent }
 

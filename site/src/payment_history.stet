@@ -6,7 +6,7 @@ import ../../share/money { Currency }
 import ../../src/statements { HistoryLine, PaymentLine, Statement }
 import ./payment_buttons { LandlordButtons, WithdrawButton }
 import ./payment_form { Place }
-import ./wording { amount_and_day }
+import ./wording { amount_and_day, cash }
 
 pub view PaymentHistory(payment: PaymentLine, statement: Statement, on.close) {
   live number = payment.version.number
@@ -61,7 +61,7 @@ pub view RecentChanges(statement: Statement) {
 }
 
 fn describe(entry: HistoryLine, previous: HistoryLine?, currency: Currency) -> Text {
-  fees = if entry.transfer.for_fees is not none { ", including late fees" } else { "" }
+  fees = entry.transfer.for_fees.map(it => ", including {cash(it, currency)} for late fees") else ""
   money = "{amount_and_day(entry.transfer, currency)}{fees}"
   match (entry.status, previous) {
     (:reported, _) => "Reported as {money}"

@@ -5,7 +5,7 @@ import ../../share/money { Currency }
 import ../../src/statements { WaitingReport }
 import ./payment_buttons { LandlordButtons, WithdrawButton }
 import ./payment_form { FeeChanges, Place }
-import ./wording { amount_and_day, short_date }
+import ./wording { amount_and_day, cash, short_date }
 
 pub view WaitingList(reports: [WaitingReport], is_landlord: Bool, today: Date, currency: Currency) {
   if not reports.is_empty() {
@@ -53,7 +53,9 @@ view ReportText(report: WaitingReport, is_landlord: Bool, currency: Currency) {
         <a href="/tenancies/{@version.tenancy_id}">"{report.tenant}, {report.home}"</a>" · "
       }
       "Payment #{@version.number}, reported {short_date(@latest.day)}"
-      if @latest.transfer.for_fees is not none { " · includes late fees" }
+      if @latest.transfer.for_fees is some(for_fees) {
+        " · includes {cash(for_fees, currency)} for late fees"
+      }
       if not @latest.note.is_blank() { " · “{@latest.note}”" }
     </small>
     if not report.fee_changes.is_empty() {
