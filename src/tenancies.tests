@@ -230,3 +230,14 @@ test "a landlord renames a tenancy, and then deletes it" with scenarios, test_ta
     expect tab.is_visible("No tenancies yet")
   })
 }
+
+test "money left after the last rent pays the rest of a fee, in one line"
+    with scenarios, test_tabs {
+  play(() => {
+    ((ann, id), landlord) = (moved_in("ann"), signed_in("admin"))
+    landlord.send(Server.tenancies.set_last_month(agreed(ann, id), month_of(1)))
+    landlord.send(Server.decisions.record(id, sent(1_050, "01-10", for_fees: 25)))
+    expect in_month(ann.open_tab("/"), "01", ".shortfall p")[2..]
+      == ["Payment #1 paid $50.00 of the fee on Jan 10, 2027."]
+  })
+}
