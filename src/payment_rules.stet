@@ -48,6 +48,8 @@ fn check_payments(before: State, after: State, edit tx: saved_state.Tx) {
     payment = inside(now else return true)
     (first, for_fees) = (payment.first(), payment.latest.transfer.fee_limit())
     if first.status is not :reported or for_fees <= first.transfer.fee_limit() { return true }
+
+    // An upgraded payment can be above its report already.
     was is some(row) and for_fees <= inside(row).latest.transfer.fee_limit()
   })
 
