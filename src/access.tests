@@ -65,11 +65,11 @@ fn set_up_users(name: Str) -> Customer {
   (leaver, leaver_id) = invited("left-{name}", :landlord)
   id = landlord.send(Server.tenancies.add(new_tenancy(name)))
   for on in ["01-02", "01-12", "01-22", "02-02"] {
-    tenant.send(Server.reports.report(id, sent(1_000, on), note: "From {name}"))
+    tenant.send(Server.reports.report(id, sent(1_000, on, for_fees: 50), note: "From {name}"))
   }
 
   tenant.send(Server.reports.withdraw(seen(id, 1)))
-  landlord.send(Server.decisions.confirm(seen(id, 2), sent(1_000, "01-12")))
+  landlord.send(Server.decisions.confirm(seen(id, 2), sent(1_000, "01-12", for_fees: 50)))
   landlord.send(Server.people.invite("new-{name}", "new-{name}@example.com", :tenant))
   newcomer_id = id_of(landlord, "new-{name}")
   landlord.send(Server.people.invite_again(newcomer_id, "new-{name}@example.com"))
