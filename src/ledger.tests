@@ -1,4 +1,4 @@
-import ./tenancy { day }
+import ./tenancy { GraceDays, day }
 
 // January to April cost 1,000 each. They're due on the 1st, and draw a fee of 50 after the 6th.
 fn four_bills() -> List<Bill> {
@@ -120,7 +120,27 @@ table Meant | notes: Int {
 fn Drawn.notes_for_fees(self) -> Int { min(@notes, @meant?.notes else 0) }
 
 fn nth_day(n: Int) -> Date {
-  day("2026-12-25").plus_days(n) else panic("that's a day in 2027")
+  day("2026-12-25").plus_days(n) else panic("that's a day in 2026 or 2027")
+}
+
+// Each month has its own terms, so a fee can be over the rent, and deadlines can be out of order.
+data Lease { first_due: FirstDue, months: LeaseMonths }
+data DrawnTerms { rent: Notes, grace_days: GraceDays, late_fee: FeeNotes }
+type FirstDue = Int where -90 <= it <= 37  // September 26 to January 31
+type LeaseMonths = List<DrawnTerms> where it.size <= 9
+type FeeNotes = Int where 0 <= it <= 4
+
+fn Lease.bills(self) -> List<Bill> {
+  List.filled_by(@months.size, i => {
+    due = nth_day(@first_due).plus_months(i) else panic("that's a day in 2026 or 2027")
+    Bill {
+      month: due.year_month(),
+      due,
+      deadline: due.plus_days(@months[i].grace_days) else panic("so is that"),
+      rent: Money(50) * @months[i].rent,
+      late_fee: Money(50) * @months[i].late_fee,
+    }
+  })
 }
 
 fn receipts_in(history: [Drawn]) -> List<Receipt> {
@@ -133,12 +153,18 @@ fn receipts_in(history: [Drawn]) -> List<Receipt> {
 }
 
 // In the model, each month has an envelope, which holds the payment's number for each note in it.
-data Envelope { rent: List<Int> = [], fee: List<Int> = [], notes_short: Int = 0 }
+data Envelope { bill: Bill, rent: List<Int> = [], fee: List<Int> = [], notes_short: Int = 0 }
+
+fn notes_in(money: Money) -> Int { money.units / 5_000 }
+
+fn Envelope.rent_wanted(self) -> Int { notes_in(@bill.rent) - @rent.size }
+
+fn Envelope.wants_fee(self) -> Bool { @notes_short > 0 and @fee.size < notes_in(@bill.late_fee) }
 
 // A slow model, which lives through each day and files one note at a time.
-fn file_by_hand(history: [Drawn]) -> List<Envelope> {
-  var envelopes = List.filled(4, Envelope {}), drawer = List<Int>()
-  for n in 0..=110 {
+fn file_by_hand(history: [Drawn], bills: [Bill]) -> List<Envelope> {
+  var envelopes = bills.map(bill => Envelope { bill }), drawer = List<Int>()
+  for n in -90..=110 {
     for includes_fees in [false, true] {
       for i, drawn in history {
         if drawn.on == n and (drawn.meant is not none) == includes_fees {
@@ -147,28 +173,25 @@ fn file_by_hand(history: [Drawn]) -> List<Envelope> {
       }
     }
 
-    for i, bill in four_bills() {
-      if bill.deadline == nth_day(n) { envelopes[i].notes_short = 20 - envelopes[i].rent.size }
+    for edit envelope in envelopes {
+      if envelope.bill.deadline == nth_day(n) { envelope.notes_short = envelope.rent_wanted() }
     }
   }
 
   for edit envelope in envelopes {
-    if envelope.notes_short > 0 and envelope.fee.is_empty() and not drawer.is_empty() {
-      envelope.fee.push(drawer.remove(0))
-    }
+    while envelope.wants_fee() and not drawer.is_empty() { envelope.fee.push(drawer.remove(0)) }
   }
 
   envelopes
 }
 
 fn file(edit envelopes: List<Envelope>, edit drawer: List<Int>, number: Int, drawn: Drawn) {
-  bills = four_bills()
   var left_for_fees = drawn.notes_for_fees()
   for in_hand in reverse 1..=drawn.notes {
-    open_rent = envelopes.find_where(it => it.rent.size < 20)
-    open_fee = envelopes.find_where(it => it.notes_short > 0 and it.fee.is_empty())
+    open_rent = envelopes.find_where(it => it.rent_wanted() > 0)
+    open_fee = envelopes.find_where(it => it.wants_fee())
     is_rent_first = open_rent is some(i)
-      and (bills[i].due <= nth_day(drawn.on) or envelopes[i].rent.size + in_hand >= 20)
+      and (envelopes[i].bill.due <= nth_day(drawn.on) or in_hand >= envelopes[i].rent_wanted())
     if left_for_fees > 0 and not is_rent_first and open_fee is some(i) {
       envelopes[i].fee.push(number)
       left_for_fees -= 1
@@ -181,51 +204,69 @@ fn file(edit envelopes: List<Envelope>, edit drawer: List<Int>, number: Int, dra
 }
 
 fn as_notes(parts: [Part]) -> List<Int> {
-  parts.flat_map(part => List.filled(part.amount.units / 5_000, part.number))
+  parts.flat_map(part => List.filled(notes_in(part.amount), part.number))
 }
 
 fn at_the_end(history: [Drawn], bills: [Bill]) -> List<Month> {
   settle(bills, receipts_in(history), nth_day(111))
 }
 
-fn expect_as_filed_by_hand(history: [Drawn]) {
-  envelopes = file_by_hand(history)
-  for i, month in at_the_end(history, four_bills()) {
+fn expect_as_filed_by_hand(history: [Drawn], bills: [Bill]) {
+  envelopes = file_by_hand(history, bills)
+  for i, month in at_the_end(history, bills) {
     expect as_notes(month.rent_parts) == envelopes[i].rent
     expect as_notes(month.fee_parts) == envelopes[i].fee
     expect month.shortfall == Money(50) * envelopes[i].notes_short
   }
 }
 
-test "the ledger agrees with filing each note by hand" (history: History) {
-  expect_as_filed_by_hand(history)
+test "the ledger agrees with filing each note by hand" (history: History, lease: Lease) {
+  for bills in [four_bills(), lease.bills()] { expect_as_filed_by_hand(history, bills) }
 }
 
 // Few drawn histories have spare money and several fees unpaid, which is when the figure matters.
-test "it agrees too once January and February have both been paid late" (history: History) {
-  both_rents = Drawn { on: 44, notes: 40, meant: none }  // February 7
-  expect_as_filed_by_hand([both_rents] + history.map(it => Drawn { ..it, on: 44 + it.on / 2 }))
+test "it agrees too once all the rent has been paid late, on February 7" (
+  history: History,
+  lease: Lease,
+) {
+  later = history.map(it => Drawn { ..it, on: 44 + it.on / 2 })
+  for bills in [four_bills(), lease.bills()] {
+    arrears = bills
+      .filter(bill => bill.due <= nth_day(44))
+      .map(bill => Drawn { on: 44, notes: notes_in(bill.rent), meant: none })
+    expect_as_filed_by_hand(arrears + later, bills)
+  }
 }
 
 test "a month's shortfall and the payments that were in time add up to its rent" (
   history: History,
+  lease: Lease,
 ) {
-  for month in at_the_end(history, four_bills()) {
-    in_time = month.rent_parts.filter(part => part.arrived_on <= month.bill.deadline)
-    expect total(in_time) + month.shortfall == month.bill.rent
+  for bills in [four_bills(), lease.bills()] {
+    for month in at_the_end(history, bills).filter(it => it.bill.deadline <= nth_day(110)) {
+      in_time = month.rent_parts.filter(part => part.arrived_on <= month.bill.deadline)
+      expect total(in_time) + month.shortfall == month.bill.rent
+    }
   }
 }
 
-test "confirming a new payment never adds a fee" (history: History, extra: Drawn) {
-  before = at_the_end(history, four_bills())
-  for i, month in at_the_end(history + [extra], four_bills()) {
-    expect month.shortfall <= before[i].shortfall
+test "confirming a new payment never adds a fee" (history: History, extra: Drawn, lease: Lease) {
+  for bills in [four_bills(), lease.bills()] {
+    before = at_the_end(history, bills)
+    for i, month in at_the_end(history + [extra], bills) {
+      expect month.shortfall <= before[i].shortfall
+    }
   }
 }
 
-test "the same months are late as if there were no fees, while none is paid" (history: History) {
+test "the same months are late as if there were no fees, while none is paid" (
+  history: History,
+  lease: Lease,
+) {
   rent_only = history.map(drawn => Drawn { ..drawn, meant: none })
-  without_fees = four_bills().map(bill => Bill { ..bill, late_fee: 0 })
-  expect at_the_end(rent_only, four_bills()).map(it => it.shortfall)
-    == at_the_end(rent_only, without_fees).map(it => it.shortfall)
+  for bills in [four_bills(), lease.bills()] {
+    without_fees = bills.map(bill => Bill { ..bill, late_fee: 0 })
+    expect at_the_end(rent_only, bills).map(it => it.shortfall)
+      == at_the_end(rent_only, without_fees).map(it => it.shortfall)
+  }
 }
