@@ -19,15 +19,38 @@ pub fn open<T>(user: User, stored: Private<T>) -> read T? {
   stored.read(private_rows.read_as(if is_landlord(user) { stored.owner } else { user.id }))
 }
 
+pub spec fn may_see(user: User, tenant_id: Str) -> Bool {
+  user.id == tenant_id or user.role >= Role.landlord.rank()
+}
+
+// The book has its tenancy and each of its payments just as they're saved, and no other payment.
+pub spec fn is_as_saved(db: State, book: RentBook) -> Bool {
+  db.holds_tenancy(book.id, book.tenant_id, book.tenancy)
+    and book.payments.size == db.payments.count_in(:under(book.id))
+    and (every number: Int {
+      db.payments.row((book.id, number)) is none or book.payments.has(number)
+    })
+    and every number, payment in book.payments { db.holds_payment(book.id, number, payment) }
+}
+
 // Another tenant's book gets the same answer as one that doesn't exist.
 pub fn book(db: State, user: User, id: Str) -> RentBook {
+  claim succeeds == (db.tenancies.row(id) is some(row) and may_see(user, row.owner))
+  claim if succeeds { result.id == id and is_as_saved(db, result) }
+
   missing = calls.not_found("We couldn't find that tenancy.")
   stored = db.tenancies.get(id) else fail missing
   tenancy = open(user, stored) else fail missing
   var payments = Map<Int, Payment>()
-  for row in db.payments.all().under(id) {
-    saved = row.value()
-    payments[row.key().1] = open(user, saved) else panic("a payment is its tenancy's tenant's")
+  keys = db.payments.keys_in(:under(id))
+  for at, key in keys {
+    invariant payments.keys() == keys[..at].map(it => it.1)
+    invariant every number, payment in payments { db.holds_payment(id, number, payment) }
+
+    prove every j in 0..at { keys[j].1 != key.1 }
+    prove not payments.has(key.1)
+    saved = db.payments.get(key) else panic("the table has just listed that key")
+    payments[key.1] = open(user, saved) else panic("a payment is its tenancy's tenant's")
   }
 
   RentBook { id, tenant_id: stored.owner, tenancy, payments }
@@ -35,6 +58,11 @@ pub fn book(db: State, user: User, id: Str) -> RentBook {
 
 // A book that the user may report a payment in.
 pub fn book_as_tenant(db: State, user: User, id: Str) -> RentBook {
+  claim succeeds == (db.tenancies.row(id)?.owner == user.id)
+  claim if succeeds {
+    result.id == id and result.tenant_id == user.id and is_as_saved(db, result)
+  }
+
   found = book(db, user, id)
   if found.tenant_id != user.id { fail calls.forbidden("Only the tenant can do that.") }
   found
@@ -42,6 +70,10 @@ pub fn book_as_tenant(db: State, user: User, id: Str) -> RentBook {
 
 // A book that the landlord may change.
 pub fn book_as_landlord(db: State, tx: Tx, landlord: Staff, id: Str) -> RentBook {
+  claim if succeeds {
+    result.id == id and result.tenant_id != tx.user_id and is_as_saved(db, result)
+  }
+
   found = book(db, User.of_staff(landlord), id)
   if found.tenant_id == tx.user_id { fail calls.forbidden("You can't manage your own tenancy.") }
   found

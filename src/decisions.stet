@@ -24,7 +24,8 @@ export mutation record(
   if not is_separate { book.check_is_new(number, transfer, [:reported, :confirmed]) }
 
   latest = Entry { status: :confirmed, transfer, note, author_id: landlord.id, at: tx.now }
-  save(edit db, edit tx, book, number, Payment { latest })
+  notices.queue(edit tx, book, number, Payment { latest })
+  db.payments.insert((book.id, number), Private(book.tenant_id, Payment { latest }))
 }
 
 // Makes a payment count as `transfer`. That confirms a report, or corrects it or an earlier
@@ -38,6 +39,18 @@ export mutation confirm(
   note: Note = "",
   is_separate: Bool = false,
 ) {
+  spec decision = Entry {
+    status: :confirmed,
+    transfer,
+    note,
+    author_id: landlord.id,
+    at: old tx.now,
+  }
+
+  claim if succeeds {
+    db.adds_entry(old db, seen.value.tenancy_id, seen.value.number, decision)
+  }
+
   book = access.book_as_landlord(db, tx, landlord, seen.value.tenancy_id)
   (number, payment) = (seen.value.number, book.payment_as(seen))
   check_can_confirm(payment, transfer, note)
@@ -45,7 +58,7 @@ export mutation confirm(
   if not is_separate { book.check_is_new(number, transfer, [:confirmed]) }
 
   entry = Entry { status: :confirmed, transfer, note, author_id: landlord.id, at: tx.now }
-  save(edit db, edit tx, book, number, payment.then(entry))
+  save(edit db, edit tx, book, number, payment, entry)
 }
 
 // For money that never came, or a confirmed payment that has bounced.
@@ -70,10 +83,12 @@ export mutation reject(
     at: tx.now,
   }
 
-  save(edit db, edit tx, book, seen.value.number, payment.then(entry))
+  save(edit db, edit tx, book, seen.value.number, payment, entry)
 }
 
 fn check_can_confirm(payment: Payment, transfer: Transfer, note: Str) {
+  claim if succeeds { not payment.is_raised_above_report(transfer) }
+
   latest = payment.latest
   if latest.status is :withdrawn { fail calls.invalid("The tenant has withdrawn that report.") }
 
@@ -98,7 +113,19 @@ fn check_can_confirm(payment: Payment, transfer: Transfer, note: Str) {
   }
 }
 
-fn save(edit db: State, edit tx: Tx, book: RentBook, number: Int, take payment: Payment) {
-  notices.queue(edit tx, book, number, payment)
-  db.payments.put((book.id, number), Private(book.tenant_id, payment))
+// Adds a decision to the history of a payment that's already saved.
+fn save(
+  edit db: State,
+  edit tx: Tx,
+  book: RentBook,
+  number: Int,
+  payment: Payment,
+  take decision: Entry,
+) {
+  proved require db.holds_payment(book.id, number, payment)
+  claim db.adds_entry(old db, book.id, number, decision)
+
+  decided = payment.then(decision)
+  notices.queue(edit tx, book, number, decided)
+  db.payments.put((book.id, number), Private(book.tenant_id, decided))
 }

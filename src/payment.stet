@@ -36,6 +36,9 @@ pub data Payment { earlier: List<Entry> = [], latest: Entry }
 pub fn Payment.first(self) -> read Entry { @earlier.first() else @latest }
 
 pub fn Payment.then(self, take entry: Entry) -> Payment {
+  claim result.earlier == @earlier + [@latest] and identical(result.latest, old entry)
+  claim identical(result.first(), @first())
+
   Payment { earlier: @earlier + [@latest], latest: entry }
 }
 

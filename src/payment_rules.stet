@@ -27,14 +27,17 @@ fn check_payments(before: State, after: State, edit tx: saved_state.Tx) {
     is_landlord or inside(row).latest.status is :reported
   })
 
-  tx.guard_rule("a tenant changes a payment only while it's waiting", decisions_stand)
+  kept_decisions_stand =
+    tx.keeps_rule("a tenant changes a payment only while it's waiting", decisions_stand)
+  proved require kept_decisions_stand
 
   history_grows = after.payments.all_changes(before.payments, (_, was, now) => {
     old_payment = inside(was else return true)
     now is some(row) and inside(row).earlier == old_payment.earlier + [old_payment.latest]
   })
 
-  tx.guard_rule("nothing is erased from a payment's history", history_grows)
+  kept_history_grows = tx.keeps_rule("nothing is erased from a payment's history", history_grows)
+  proved require kept_history_grows
 
   not_ahead = after.payments.all_changes(before.payments, (_, _, now) => {
     latest = inside(now else return true).latest
@@ -53,7 +56,9 @@ fn check_payments(before: State, after: State, edit tx: saved_state.Tx) {
     was is some(row) and for_fees <= inside(row).latest.transfer.fee_limit()
   })
 
-  tx.guard_rule("the amount for fees isn't raised above the tenant's report", rent_stays_rent)
+  kept_rent_stays_rent =
+    tx.keeps_rule("the amount for fees isn't raised above the tenant's report", rent_stays_rent)
+  proved require kept_rent_stays_rent
 }
 
 fn inside<T>(row: Private<T>) -> read T {

@@ -22,6 +22,9 @@ pub fn RentBook.version_of(self, number: Int, payment: Payment) -> PaymentVersio
 
 // Returns a payment, unless it has changed since it was seen.
 pub fn RentBook.payment_as(self, seen: calls.Seen<PaymentVersion>) -> Payment {
+  claim if succeeds { identical(@payments.get(seen.value.number), some(result)) }
+  claim if succeeds { result.earlier.size == seen.value.revision }
+
   number = seen.value.number
   found = @payments.get(number) else fail calls.not_found("We couldn't find that payment.")
   seen.check_unchanged(
@@ -32,6 +35,8 @@ pub fn RentBook.payment_as(self, seen: calls.Seen<PaymentVersion>) -> Payment {
 }
 
 pub fn RentBook.check_date(self, arrived_on: Date, today: Date) {
+  claim if succeeds { arrived_on <= today }
+
   if arrived_on > today {
     fail calls.invalid(
       "That day hasn't come yet. Enter a payment once it's made.",

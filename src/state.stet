@@ -1,5 +1,6 @@
 // What the server saves, and the rules that every change has to follow.
 part payment_rules
+part state_spec
 part tenancy_rules
 
 import time { Date }
@@ -9,7 +10,7 @@ import server/private_rows { Private }
 import server/saved_state
 import server/store
 import ../share/money { Currency }
-import ./payment { Payment }
+import ./payment { Entry, Payment }
 import ./roles { Role }
 import ./tenancy { Tenancy }
 
@@ -72,7 +73,9 @@ pub State is saved_state.Stored {
     is_landlord = tx.role >= Role.landlord.rank()
 
     only_own_name = names.all_changes(before.names, (member_id, _, _) => member_id == tx.user_id)
-    tx.guard_rule("only a landlord sets someone else's name", only_own_name or is_landlord)
+    kept_own_name =
+      tx.keeps_rule("only a landlord sets someone else's name", only_own_name or is_landlord)
+    proved require kept_own_name
 
     landlord_sets = is_landlord or settings == before.settings
     kept_landlord_sets = tx.keeps_rule("only a landlord changes the settings", landlord_sets)
@@ -89,12 +92,16 @@ pub State is saved_state.Stored {
       now is none or tenancies.get(key.0)?.owner == now?.owner
     })
 
-    checks.guard_rule("a payment belongs to its tenancy's tenant", is_filed_right)
+    kept_is_filed_right =
+      checks.keeps_rule("a payment belongs to its tenancy's tenant", is_filed_right)
+    proved require kept_is_filed_right
 
     none_orphaned = tenancies.all_changes(before.tenancies, (id, _, now) => {
       now is not none or payments.count_under(id) == 0
     })
 
-    checks.guard_rule("a tenancy that has payments isn't deleted", none_orphaned)
+    kept_none_orphaned =
+      checks.keeps_rule("a tenancy that has payments isn't deleted", none_orphaned)
+    proved require kept_none_orphaned
   }
 }

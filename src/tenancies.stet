@@ -61,6 +61,13 @@ export mutation set_terms(
   month: YearMonth,
   terms: Terms,
 ) {
+  claim if succeeds {
+    db.tenancy_edit(old db, seen.value.id) is some((was, now))
+      and identical(now, Tenancy { ..was, first_terms: now.first_terms, changes: now.changes })
+      and (db.payments.count_in(:under(seen.value.id)) == 0
+        or not now.is_harsher_than(was, db.settings.today(tx.now)))
+  }
+
   book = access.book_as_landlord(db, tx, landlord, seen.value.id)
   seen.check_unchanged(Agreement(book))
   today = db.settings.today(tx.now)
@@ -120,6 +127,11 @@ export mutation delete(landlord: Staff, edit db: State, edit tx: Tx, seen: Seen<
 }
 
 pub fn save(edit db: State, book: RentBook, take tenancy: Tenancy) {
+  proved require db.holds_tenancy(book.id, book.tenant_id, book.tenancy)
+  claim db.tenancy_edit(old db, book.id) is some((was, now))
+    and identical(was, book.tenancy)
+    and identical(now, tenancy)
+
   db.tenancies.put(book.id, Private(book.tenant_id, tenancy))
 }
 

@@ -25,12 +25,32 @@ pub data Tenancy {
 
 pub fn Tenancy.first_month(self) -> YearMonth { @first_due.year_month() }
 
+fn Tenancy.months_through(self, last: YearMonth) -> List<YearMonth> {
+  claim result.size == max(0, @first_month().months_until(last) + 1)
+  claim every i, month in result {
+    @first_month().months_until(month) == i and @first_month() <= month <= last
+  }
+
+  claim every month: YearMonth {
+    if @first_month() <= month <= last { result.has(month) }
+  }
+
+  months = @first_month().through(last)
+  prove every month: YearMonth {
+    if @first_month() <= month <= last { months[@first_month().months_until(month)] == month }
+  }
+
+  months
+}
+
 pub fn Tenancy.terms_in(self, month: YearMonth) -> Terms {
   @changes.last_where(it => it.month <= month)?.terms else @first_terms
 }
 
 // Sets the terms from `month` until the next change. Setting them back takes a change away.
 pub fn Tenancy.set_terms(edit self, month: YearMonth, terms: Terms) {
+  claim identical(self, Tenancy { ..old self, first_terms: @first_terms, changes: @changes })
+
   if month == @first_month() { @first_terms = terms }
   wanted = @changes.filter(it => it.month != month) + [TermsChange { month, terms }]
   @changes.clear()
@@ -39,9 +59,30 @@ pub fn Tenancy.set_terms(edit self, month: YearMonth, terms: Terms) {
   }
 }
 
+spec fn is_as_easy(terms: Terms, other: Terms) -> Bool {
+  terms.rent <= other.rent
+    and terms.late_fee <= other.late_fee
+    and terms.grace_days >= other.grace_days
+}
+
+spec fn Tenancy.has_harsher_month(self, before: Tenancy, today: Date) -> Bool {
+  opaque
+
+  any month: YearMonth {
+    month >= @first_month()
+      and @due_in(month) <= today
+      and not is_as_easy(@terms_in(month), before.terms_in(month))
+  }
+}
+
 // Returns whether a month that's already due has worse terms for the tenant than it had `before`.
 pub fn Tenancy.is_harsher_than(self, before: Tenancy, today: Date) -> Bool {
-  @first_month().through(today.year_month()).any(month => {
+  claim result == @has_harsher_month(before, today)
+  claim if identical(@first_terms, before.first_terms) and identical(@changes, before.changes) {
+    not result
+  }
+
+  @months_through(today.year_month()).any(month => {
     (was, now) = (before.terms_in(month), @terms_in(month))
     @due_in(month) <= today
       and (now.rent > was.rent or now.late_fee > was.late_fee or now.grace_days < was.grace_days)
@@ -54,7 +95,7 @@ const months_ahead = 24
 // The months that could be billed, if the tenancy didn't end.
 pub fn Tenancy.possible_months(self, today: Date) -> List<YearMonth> {
   horizon = today.year_month().plus_months(months_ahead) else panic("it's before the year 9997")
-  @first_month().through(horizon)
+  @months_through(horizon)
 }
 
 pub fn Tenancy.bills(self, today: Date) -> List<Bill> {

@@ -23,12 +23,14 @@ fn check_tenancies(before: State, after: State, edit tx: saved_state.Tx) {
         and not tenancy.is_harsher_than(old_tenancy, after.settings.today(tx.now)))
   })
 
-  tx.guard_rule("a month that's due never gets harsher terms", past_stands)
+  kept_past_stands = tx.keeps_rule("a month that's due never gets harsher terms", past_stands)
+  proved require kept_past_stands
 
   waivers_stand = after.tenancies.all_changes(before.tenancies, (_, was, now) => {
     tenancy = inside(now else return true)
     inside(was else return true).waivers.all(waiver => tenancy.waivers.has(waiver))
   })
 
-  tx.guard_rule("a waived fee stays waived", waivers_stand)
+  kept_waivers_stand = tx.keeps_rule("a waived fee stays waived", waivers_stand)
+  proved require kept_waivers_stand
 }

@@ -7,7 +7,7 @@ import ./payment { Reason }
 import ./reckoning
 import ./state { State }
 import ./tenancies
-import ./tenancy { Waiver }
+import ./tenancy { Tenancy, Waiver }
 
 // This can't be undone. Whatever had been paid for the fee moves on to rent, so bringing the fee
 // back could make a later month late.
@@ -19,6 +19,12 @@ export mutation waive(
   month: YearMonth,
   reason: Reason,
 ) {
+  claim if succeeds {
+    db.tenancy_edit(old db, id) is some((was, now))
+      and identical(now, Tenancy { ..was, waivers: now.waivers })
+      and now.waivers == was.waivers + [Waiver { month, reason }]
+  }
+
   book = access.book_as_landlord(db, tx, landlord, id)
   months = reckoning.months(book, db.settings.today(tx.now))
   if not months.any(line => line.month == month and line.fee > 0) {

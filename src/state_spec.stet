@@ -1,0 +1,30 @@
+// The words in which claims speak of what's saved, and of what a mutation has changed.
+part of state
+
+pub spec fn State.holds_tenancy(self, id: Text, tenant_id: Text, tenancy: Tenancy) -> Bool {
+  @tenancies.row(id) is some(row) and identical(row, Private(tenant_id, tenancy))
+}
+
+pub spec fn State.holds_payment(self, id: Text, number: Int, payment: Payment) -> Bool {
+  @payments.row((id, number)) is some(row) and identical(row, Private(row.owner, payment))
+}
+
+// All that has changed is that this payment has one more entry, which may be its first.
+pub spec fn State.adds_entry(self, before: State, id: Text, number: Int, entry: Entry) -> Bool {
+  row = @payments.row((id, number)) else return false
+  identical(self, State { ..before, payments: @payments })
+    and @payments.differs_only_at(before.payments, (id, number))
+    and identical(inside(row).latest, entry)
+    and match before.payments.row((id, number)) {
+      some(was) => inside(row).earlier == inside(was).earlier + [inside(was).latest]
+      none => inside(row).earlier.is_empty()
+    }
+}
+
+// Returns a tenancy as it was and as it is, unless its tenant or anything outside it has changed.
+pub spec fn State.tenancy_edit(self, before: State, id: Text) -> (Tenancy, Tenancy)? {
+  (was, now) = (try before.tenancies.row(id), try @tenancies.row(id))
+  is_all = identical(self, State { ..before, tenancies: @tenancies })
+    and @tenancies.differs_only_at(before.tenancies, id)
+  if is_all and was.owner == now.owner { (inside(was), inside(now)) } else { none }
+}
