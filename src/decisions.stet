@@ -18,6 +18,16 @@ export mutation record(
   note: Note = "",
   is_separate: Bool = false,
 ) {
+  claim if succeeds {
+    db.adds_entry(old db, tenancy_id, (old db).next_number(tenancy_id), Entry {
+      status: :confirmed,
+      transfer,
+      note,
+      author_id: landlord.id,
+      at: tx.now,
+    })
+  }
+
   book = access.book_as_landlord(db, tx, landlord, tenancy_id)
   number = book.next_number()
   book.check_date(transfer.arrived_on, db.settings.today(tx.now))
@@ -39,16 +49,26 @@ export mutation confirm(
   note: Note = "",
   is_separate: Bool = false,
 ) {
-  spec decision = Entry {
-    status: :confirmed,
-    transfer,
-    note,
-    author_id: landlord.id,
-    at: old tx.now,
+  claim if succeeds {
+    db.adds_entry(old db, seen.value.tenancy_id, seen.value.number, Entry {
+      status: :confirmed,
+      transfer,
+      note,
+      author_id: landlord.id,
+      at: tx.now,
+    })
   }
 
-  claim if succeeds {
-    db.adds_entry(old db, seen.value.tenancy_id, seen.value.number, decision)
+  // A waiting report can be confirmed as it stands, once it's said not to be a duplicate.
+  claim if access.book_as_landlord(old db, old tx, landlord, seen.value.tenancy_id) returns found
+      and found.payments.get(seen.value.number) is some(report)
+      and report.latest.status is :reported
+      and report.latest.transfer == transfer
+      and report.earlier.size == 0
+      and seen.value.revision == 0
+      and is_separate
+      and found.tenancy.first_due <= transfer.arrived_on <= db.settings.today(tx.now) {
+    succeeds
   }
 
   book = access.book_as_landlord(db, tx, landlord, seen.value.tenancy_id)
@@ -69,6 +89,17 @@ export mutation reject(
   seen: Seen<PaymentVersion>,
   reason: Reason,
 ) {
+  claim if succeeds {
+    (old db).latest_entry(seen.value.tenancy_id, seen.value.number) is some(was)
+      and db.adds_entry(old db, seen.value.tenancy_id, seen.value.number, Entry {
+        ..was,
+        status: :rejected,
+        note: reason,
+        author_id: landlord.id,
+        at: tx.now,
+      })
+  }
+
   book = access.book_as_landlord(db, tx, landlord, seen.value.tenancy_id)
   payment = book.payment_as(seen)
   if payment.latest.status is :withdrawn | :rejected {

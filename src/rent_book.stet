@@ -36,6 +36,7 @@ pub fn RentBook.payment_as(self, seen: calls.Seen<PaymentVersion>) -> Payment {
 
 pub fn RentBook.check_date(self, arrived_on: Date, today: Date) {
   claim if succeeds { arrived_on <= today }
+  claim if @tenancy.first_due <= arrived_on <= today { succeeds }
 
   if arrived_on > today {
     fail calls.invalid(

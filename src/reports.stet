@@ -20,6 +20,24 @@ export mutation report(
   note: Note = "",
   is_separate: Bool = false,
 ) {
+  claim if succeeds {
+    db.adds_entry(old db, tenancy_id, (old db).next_number(tenancy_id), Entry {
+      status: :reported,
+      transfer,
+      note,
+      author_id: user.id,
+      at: tx.now,
+    })
+  }
+
+  // A tenant whose reports have all been decided can make another.
+  claim if access.book_as_tenant(old db, user, tenancy_id) returns found
+      and (every _, payment in found.payments { payment.latest.status is :confirmed | :rejected })
+      and is_separate
+      and found.tenancy.first_due <= transfer.arrived_on <= db.settings.today(tx.now) {
+    succeeds
+  }
+
   book = access.book_as_tenant(db, user, tenancy_id)
   check_not_flooding(book, tx.now)
   number = book.next_number()
@@ -31,6 +49,18 @@ export mutation report(
 }
 
 export mutation withdraw(user: User, edit db: State, edit tx: Tx, seen: Seen<PaymentVersion>) {
+  claim if succeeds {
+    (old db).latest_entry(seen.value.tenancy_id, seen.value.number) is some(was)
+      and was.status is :reported
+      and db.adds_entry(old db, seen.value.tenancy_id, seen.value.number, Entry {
+        ..was,
+        status: :withdrawn,
+        note: "",
+        author_id: user.id,
+        at: tx.now,
+      })
+  }
+
   book = access.book_as_tenant(db, user, seen.value.tenancy_id)
   payment = book.payment_as(seen)
   if payment.latest.status is not :reported {

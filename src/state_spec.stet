@@ -9,6 +9,12 @@ pub spec fn State.holds_payment(self, id: Text, number: Int, payment: Payment) -
   @payments.row((id, number)) is some(row) and identical(row, Private(row.owner, payment))
 }
 
+pub spec fn State.next_number(self, id: Text) -> Int { @payments.count_in(:under(id)) + 1 }
+
+pub spec fn State.latest_entry(self, id: Text, number: Int) -> Entry? {
+  inside(try @payments.row((id, number))).latest
+}
+
 // All that has changed is that this payment has one more entry, which may be its first.
 pub spec fn State.adds_entry(self, before: State, id: Text, number: Int, entry: Entry) -> Bool {
   row = @payments.row((id, number)) else return false
