@@ -36,6 +36,18 @@ pub fn settle(bills: [Bill], receipts: [Receipt], today: Date) -> List<Month> {
     month.bill == bills[i] and month.fee == if month.shortfall > 0 { bills[i].late_fee } else { 0 }
   }
 
+  // A month is short by just what the payments had left of its rent unpaid, when its grace ended.
+  claim every i, month in result {
+    month.shortfall == missing(bills, i, kept_for_rent(bills, by_arrival(receipts)), today)
+  }
+
+  // That's its rent, less those of the payments listed under it that came in time.
+  claim every month in result {
+    if today > month.bill.deadline {
+      month.shortfall == month.bill.rent - worth_by(month.rent_parts, month.bill.deadline)
+    }
+  }
+
   // Nobody is late during their days of grace.
   claim every i, month in result {
     if today <= bills[i].deadline { month.shortfall == 0 }
@@ -78,43 +90,38 @@ pub fn settle(bills: [Bill], receipts: [Receipt], today: Date) -> List<Month> {
   claim result.sum(month => worth(month.rent_parts) + worth(month.fee_parts))
     <= receipts.sum(it => it.amount)
 
-  in_order = receipts.sorted_by(it => (it.arrived_on, it.for_fees > 0, it.number))
-  pots = divide(bills, in_order)
+  pots = divide(bills, by_arrival(receipts))
 
   // Once all the rent is paid, as when a tenancy has ended, what's over can't make a month late.
   fee_money = copy pots.fees + cut(pots.rent, rent_of(bills), total(pots.rent))
-  spec is_rent_left = worth(pots.rent) < billed(bills)
-  prove every number: Int {
-    if is_rent_left {
-      worth_from(fee_money, number) <= said_for_fees(receipts, number)
+  prove if worth(pots.rent) < billed(bills) {
+    every number: Int {
+      worth_from(fee_money, number) == worth_from(pots.fees, number)
     }
   }
+
+  pay_bills(bills, pots.rent, fee_money, today)
+}
+
+// Gives each month in turn its share of the money for rent, and of the money for fees.
+fn pay_bills(bills: [Bill], rent_money: [Part], fee_money: [Part], today: Date) -> List<Month> {
+  proved require is_by_day(rent_money)
+  claim result.size == bills.size
+  claim every i, month in result { is_charged(month, bills, i, rent_money, today) }
+  claim have_had_their_share(result, bills, rent_money, fee_money)
 
   var months = List<Month>()
   for i, bill in bills {
     invariant months.size == i
-    invariant every j, month in months {
-      month.shortfall == missing(bills, j, pots.rent, today)
-        and worth(month.rent_parts)
-          == min(bills[j].rent, max(0, worth(pots.rent) - billed(bills[..j])))
-    }
+    invariant every j, month in months { is_charged(month, bills, j, rent_money, today) }
+    invariant have_had_their_share(months, bills[..i], rent_money, fee_money)
 
-    invariant months.sum(month => worth(month.rent_parts) + worth(month.fee_parts))
-      == min(worth(pots.rent), billed(bills[..i]))
-        + min(worth(fee_money), months.sum(month => month.fee))
-
-    invariant is_rent_left or months.all(month => worth(month.rent_parts) == month.bill.rent)
-    invariant every number: Int {
-      months.sum(month => worth_from(month.fee_parts, number))
-        == share_of_first(fee_money, months.sum(month => month.fee), number)
-    }
-
-    fee = fee_for(bills, i, pots.rent, today)
+    fee = fee_for(bills, i, rent_money, today)
     months.push(Month {
       bill,
-      shortfall: shortfall(bills, i, pots.rent, today),
+      shortfall: shortfall(bills, i, rent_money, today),
       fee,
-      rent_parts: cut(pots.rent, rent_of(bills[..i]), bill.rent),
+      rent_parts: cut(rent_money, rent_of(bills[..i]), bill.rent),
       fee_parts: cut(fee_money, months.sum(month => month.fee), fee),
     })
   }
@@ -123,6 +130,12 @@ pub fn settle(bills: [Bill], receipts: [Receipt], today: Date) -> List<Month> {
 }
 
 pub fn total(parts: [Part]) -> Money { parts.sum(part => part.amount) }
+
+fn by_arrival(receipts: [Receipt]) -> List<Receipt> {
+  claim is_permutation(result, receipts) and is_in_order(result)
+
+  receipts.sorted_by(it => (it.arrived_on, it.for_fees > 0, it.number))
+}
 
 fn rent_of(bills: [Bill]) -> Money { bills.sum(bill => bill.rent) }
 
@@ -141,6 +154,7 @@ fn fee_for(bills: [Bill], i: Int, rent_money: [Part], today: Date) -> Money {
 }
 
 fn divide(bills: [Bill], receipts: [Receipt]) -> Pots {
+  claim result.rent == kept_for_rent(bills, receipts)
   claim worth(result.rent) + worth(result.fees) == receipts.sum(it => it.amount)
   claim worth(result.rent) >= sent_as_rent(receipts)
   claim every day: Date {
@@ -153,6 +167,7 @@ fn divide(bills: [Bill], receipts: [Receipt]) -> Pots {
 
   var pots = Pots {}
   for at, receipt in receipts {
+    invariant pots.rent == kept_for_rent(bills, receipts[..at])
     invariant worth(pots.rent) + worth(pots.fees) == receipts[..at].sum(it => it.amount)
     invariant every day: Date {
       sent_as_rent_by(receipts[..at], day)
@@ -175,12 +190,20 @@ fn divide(bills: [Bill], receipts: [Receipt]) -> Pots {
 
 // Spare money never goes to fees by itself, since that would leave rent that's paid early short.
 fn share_for_fees(bills: [Bill], earlier: Pots, receipt: Receipt) -> Money {
+  spec unpaid =
+    fees_drawn(bills, bills.size, earlier.rent, receipt.arrived_on) - worth(earlier.fees)
+  spec held = worth(earlier.rent) + receipt.amount
+  spec over = held - rent_before_fees(bills, held, receipt.arrived_on)
   claim 0 <= result <= receipt.for_fees
+  claim result == max(0, min(receipt.for_fees, min(unpaid, over)))
 
   if receipt.for_fees == 0 { return 0 }
 
   var unpaid_fees = -total(earlier.fees)
   for i in 0..bills.size {
+    invariant unpaid_fees
+      == fees_drawn(bills, i, earlier.rent, receipt.arrived_on) - worth(earlier.fees)
+
     unpaid_fees += fee_for(bills, i, earlier.rent, receipt.arrived_on)
   }
 
@@ -190,8 +213,13 @@ fn share_for_fees(bills: [Bill], earlier: Pots, receipt: Receipt) -> Money {
 
 // Rent comes before fees if it's due by that day, or if there's enough to pay it in full.
 fn left_after_rent(bills: [Bill], money: Money, day: Date) -> Money {
+  claim result == money - rent_before_fees(bills, money, day)
+
   var left = money
-  for bill in bills {
+  for at, bill in bills {
+    invariant left - rent_before_fees(bills[at..], left, day)
+      == money - rent_before_fees(bills, money, day)
+
     if bill.due > day and left < bill.rent { break }
     left -= bill.rent
   }
@@ -208,6 +236,12 @@ fn cut(money: [Part], spent: Money, wanted: Money) -> List<Part> {
       == share_of_first(money, spent + wanted, number) - share_of_first(money, spent, number)
   }
 
+  claim if is_by_day(money) {
+    every day: Date {
+      worth_by(result, day) == min(wanted, max(0, worth_by(money, day) - spent))
+    }
+  }
+
   var parts = List<Part>(), start = Money(0)
   for at, part in money {
     invariant start == worth(money[..at]) and worth(parts) == min(wanted, max(0, start - spent))
@@ -215,6 +249,18 @@ fn cut(money: [Part], spent: Money, wanted: Money) -> List<Part> {
       worth_from(parts, number)
         == share_of_first(money[..at], spent + wanted, number)
           - share_of_first(money[..at], spent, number)
+    }
+
+    invariant if is_by_day(money) {
+      every day: Date {
+        worth_by(parts, day) == min(wanted, max(0, worth_by(money[..at], day) - spent))
+      }
+    }
+
+    prove if is_by_day(money) {
+      every day: Date {
+        if part.arrived_on <= day { worth_by(money[..at], day) == start }
+      }
     }
 
     amount = min(start + part.amount, spent + wanted) - max(start, spent)

@@ -4,6 +4,8 @@ part of ledger
 
 spec fn billed(bills: [Bill]) -> Money { bills.sum(bill => bill.rent) }
 
+spec fn sent(receipts: [Receipt]) -> Money { receipts.sum(it => it.amount) }
+
 spec fn sent_by(receipts: [Receipt], day: Date) -> Money {
   receipts.sum(it => if it.arrived_on <= day { it.amount } else { 0 })
 }
@@ -43,4 +45,85 @@ spec fn missing(bills: [Bill], i: Int, rent_money: [Part], today: Date) -> Money
   bill = bills.get(i) else return 0
   behind = billed(bills[..i + 1]) - worth_by(rent_money, bill.deadline)
   if today > bill.deadline { min(bill.rent, max(0, behind)) } else { 0 }
+}
+
+// The fees that the first `count` bills have drawn by that day.
+spec fn fees_drawn(bills: [Bill], count: Int, rent_money: [Part], day: Date) -> Money {
+  claim result >= 0
+
+  bill = bills.get(count - 1) else return 0
+  fee = if missing(bills, count - 1, rent_money, day) > 0 { bill.late_fee } else { 0 }
+  fees_drawn(bills, count - 1, rent_money, day) + fee
+}
+
+// The rent that comes before fees: all that's due by that day, and each later month that `money`
+// can pay in full.
+spec fn rent_before_fees(bills: [Bill], money: Money, day: Date) -> Money {
+  claim result >= 0
+
+  bill = bills.first() else return 0
+  if bill.due > day and money < bill.rent { return 0 }
+  bill.rent + rent_before_fees(bills[1..], money - bill.rent, day)
+}
+
+// What each payment leaves for rent, taking them in order. Fees get the least of what it said, what
+// they're still owed on its day, and what the rent can spare.
+spec fn kept_for_rent(bills: [Bill], receipts: [Receipt]) -> [Part] {
+  claim result.size == receipts.size
+  claim every i, part in result { part.arrived_on == receipts[i].arrived_on }
+
+  Receipt { number, arrived_on, amount, for_fees } = receipts.last() else return []
+  earlier = receipts[..receipts.size - 1]
+  kept = kept_for_rent(bills, earlier)
+  unpaid = fees_drawn(bills, bills.size, kept, arrived_on) - (sent(earlier) - worth(kept))
+  held = worth(kept) + amount
+  spare = held - rent_before_fees(bills, held, arrived_on)
+  kept + [Part { number, arrived_on, amount: amount - max(0, min(for_fees, min(unpaid, spare))) }]
+}
+
+// Payments go by their days. Within a day, those that are all rent come first, and then by number.
+spec fn goes_before(a: Receipt, b: Receipt) -> Bool {
+  if a.arrived_on != b.arrived_on { return a.arrived_on < b.arrived_on }
+  if (a.for_fees == 0) != (b.for_fees == 0) { a.for_fees == 0 } else { a.number < b.number }
+}
+
+spec fn is_in_order(receipts: [Receipt]) -> Bool {
+  every j in 0..receipts.size {
+    every i in 0..j { not goes_before(receipts[j], receipts[i]) }
+  }
+}
+
+spec fn is_by_day(parts: [Part]) -> Bool {
+  every j in 0..parts.size {
+    every i in 0..j { parts[i].arrived_on <= parts[j].arrived_on }
+  }
+}
+
+// The month is bill `i`, with what the older bills have left it of the money for rent.
+spec fn is_charged(month: Month, bills: [Bill], i: Int, rent_money: [Part], today: Date) -> Bool {
+  bill = bills.get(i) else return false
+  month.bill == bill
+    and month.shortfall == missing(bills, i, rent_money, today)
+    and month.fee == (if month.shortfall > 0 { bill.late_fee } else { 0 })
+    and worth(month.rent_parts) == min(bill.rent, max(0, worth(rent_money) - billed(bills[..i])))
+    and (today <= bill.deadline
+      or month.shortfall == bill.rent - worth_by(month.rent_parts, bill.deadline))
+}
+
+// Between them, the months have had as much as they could take of each kind of money.
+spec fn have_had_their_share(
+  months: [Month],
+  bills: [Bill],
+  rent_money: [Part],
+  fee_money: [Part],
+) -> Bool {
+  fees = months.sum(month => month.fee)
+  months.sum(month => worth(month.rent_parts) + worth(month.fee_parts))
+      == min(worth(rent_money), billed(bills)) + min(worth(fee_money), fees)
+    and (worth(rent_money) < billed(bills)
+      or months.all(month => worth(month.rent_parts) == month.bill.rent))
+    and every number: Int {
+      months.sum(month => worth_from(month.fee_parts, number))
+        == share_of_first(fee_money, fees, number)
+    }
 }
