@@ -1,6 +1,7 @@
 // Applies payments to the oldest rent first, and works out which months were late. No fee is ever
 // saved. Each is worked out afresh from the days that the money arrived, which is why a payment
 // that's entered late removes a fee that wasn't deserved.
+part ledger_lemmas
 part ledger_spec
 
 import time { Date, YearMonth }
@@ -86,11 +87,47 @@ pub fn settle(bills: [Bill], receipts: [Receipt], today: Date) -> List<Month> {
     }
   }
 
-  // No money is counted twice.
+  // No fee gets more than its amount, or anything at all before each older one is paid in full.
+  claim every month in result { worth(month.fee_parts) <= month.fee }
+  claim every i, month in result {
+    every older in 0..i {
+      if worth(month.fee_parts) > 0 { worth(result[older].fee_parts) == result[older].fee }
+    }
+  }
+
+  // Each part is some of a real payment, and has that payment's day.
+  claim every month in result {
+    are_from(month.rent_parts, receipts) and are_from(month.fee_parts, receipts)
+  }
+
+  claim every month in result {
+    month.rent_parts.is_empty() == (worth(month.rent_parts) == 0)
+  }
+
+  // No money is counted twice, and no payment's parts come to more than it does.
+  claim every number: Int { used_from(result, number) <= sent_from(receipts, number) }
   claim result.sum(month => worth(month.rent_parts) + worth(month.fee_parts))
     <= receipts.sum(it => it.amount)
 
-  pots = divide(bills, by_arrival(receipts))
+  // No money is lost. All of it goes to rent or fees, until there's none of either left to pay.
+  claim if have_arrived(receipts, today) {
+    result.sum(month => worth(month.rent_parts) + worth(month.fee_parts))
+      == min(sent(receipts), billed(bills) + result.sum(month => month.fee))
+  }
+
+  // While there's rent left to pay, fees get from each payment just what it didn't leave for rent.
+  claim if have_arrived(receipts, today)
+      and result.any(month => worth(month.rent_parts) < month.bill.rent) {
+    every number: Int {
+      result.sum(month => worth_from(month.fee_parts, number))
+        == sent_from(receipts, number)
+          - worth_from(kept_for_rent(bills, by_arrival(receipts)), number)
+    }
+  }
+
+  in_order = by_arrival(receipts)
+  pots = divide(bills, in_order)
+  proof if have_arrived(receipts, today) { only_drawn_fees_are_paid(bills, in_order, today) }
 
   // Once all the rent is paid, as when a tenancy has ended, what's over can't make a month late.
   fee_money = copy pots.fees + cut(pots.rent, rent_of(bills), total(pots.rent))
@@ -98,6 +135,12 @@ pub fn settle(bills: [Bill], receipts: [Receipt], today: Date) -> List<Month> {
     every number: Int {
       worth_from(fee_money, number) == worth_from(pots.fees, number)
     }
+  }
+
+  prove are_from(fee_money, receipts) and are_from(pots.rent, receipts)
+  prove every number: Int {
+    share_of_first(pots.rent, billed(bills), number) + worth_from(fee_money, number)
+      == sent_from(receipts, number)
   }
 
   pay_bills(bills, pots.rent, fee_money, today)
@@ -109,12 +152,22 @@ fn pay_bills(bills: [Bill], rent_money: [Part], fee_money: [Part], today: Date) 
   claim result.size == bills.size
   claim every i, month in result { is_charged(month, bills, i, rent_money, today) }
   claim have_had_their_share(result, bills, rent_money, fee_money)
+  claim result.sum(month => month.fee) == fees_drawn(bills, bills.size, rent_money, today)
+  claim are_fees_paid_in_turn(result, worth(fee_money))
+  claim every month in result {
+    are_cut_from(month.rent_parts, rent_money) and are_cut_from(month.fee_parts, fee_money)
+  }
 
   var months = List<Month>()
   for i, bill in bills {
     invariant months.size == i
     invariant every j, month in months { is_charged(month, bills, j, rent_money, today) }
     invariant have_had_their_share(months, bills[..i], rent_money, fee_money)
+    invariant months.sum(month => month.fee) == fees_drawn(bills, i, rent_money, today)
+    invariant are_fees_paid_in_turn(months, worth(fee_money))
+    invariant every month in months {
+      are_cut_from(month.rent_parts, rent_money) and are_cut_from(month.fee_parts, fee_money)
+    }
 
     fee = fee_for(bills, i, rent_money, today)
     months.push(Month {
@@ -165,6 +218,12 @@ fn divide(bills: [Bill], receipts: [Receipt]) -> Pots {
     worth_from(result.fees, number) <= said_for_fees(receipts, number)
   }
 
+  claim every number: Int {
+    worth_from(result.rent, number) + worth_from(result.fees, number) == sent_from(receipts, number)
+  }
+
+  claim are_from(result.rent, receipts) and are_from(result.fees, receipts)
+
   var pots = Pots {}
   for at, receipt in receipts {
     invariant pots.rent == kept_for_rent(bills, receipts[..at])
@@ -178,6 +237,13 @@ fn divide(bills: [Bill], receipts: [Receipt]) -> Pots {
     invariant every number: Int {
       worth_from(pots.fees, number) <= said_for_fees(receipts[..at], number)
     }
+
+    invariant every number: Int {
+      worth_from(pots.rent, number) + worth_from(pots.fees, number)
+        == sent_from(receipts[..at], number)
+    }
+
+    invariant are_from(pots.rent, receipts) and are_from(pots.fees, receipts)
 
     Receipt { number, arrived_on, amount, .. } = receipt
     for_fees = share_for_fees(bills, pots, receipt)
@@ -230,6 +296,7 @@ fn left_after_rent(bills: [Bill], money: Money, day: Date) -> Money {
 // Returns up to `wanted` of the money, passing over the `spent` that older months have had.
 fn cut(money: [Part], spent: Money, wanted: Money) -> List<Part> {
   require spent >= 0 and wanted >= 0
+  claim are_cut_from(result, money)
   claim worth(result) == min(wanted, max(0, worth(money) - spent))
   claim every number: Int {
     worth_from(result, number)
@@ -244,6 +311,7 @@ fn cut(money: [Part], spent: Money, wanted: Money) -> List<Part> {
 
   var parts = List<Part>(), start = Money(0)
   for at, part in money {
+    invariant are_cut_from(parts, money)
     invariant start == worth(money[..at]) and worth(parts) == min(wanted, max(0, start - spent))
     invariant every number: Int {
       worth_from(parts, number)

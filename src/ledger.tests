@@ -102,6 +102,14 @@ test "a payment that's meant for one of two fees leaves the rest of itself for r
   expect listed(months[2].rent_parts) == "#3 500.00, #4 500.00"
 }
 
+// The claim that no money is lost leaves this out. A change of time zone can turn the day back.
+test "what tomorrow's payment gives a fee is held until that fee is drawn" {
+  tomorrows = [paid(1, "01-07", 1_050, for_fees: 50)]
+  months = settled("01-06", tomorrows)
+  expect months.map(it => total(it.rent_parts) + total(it.fee_parts)) == [1_000, 0, 0, 0]
+  expect listed(settled("01-07", tomorrows)[0].fee_parts) == "#1 50.00"
+}
+
 // ## Generated histories
 
 // A history is drawn in notes of 50, so that its sums often land exactly on a rent or a fee.

@@ -10,6 +10,14 @@ spec fn sent_by(receipts: [Receipt], day: Date) -> Money {
   receipts.sum(it => if it.arrived_on <= day { it.amount } else { 0 })
 }
 
+spec fn sent_from(receipts: [Receipt], number: Int) -> Money {
+  receipts.sum(it => if it.number == number { it.amount } else { 0 })
+}
+
+spec fn have_arrived(receipts: [Receipt], day: Date) -> Bool {
+  every receipt in receipts { receipt.arrived_on <= day }
+}
+
 spec fn sent_as_rent(receipts: [Receipt]) -> Money { receipts.sum(it => it.amount - it.for_fees) }
 
 spec fn sent_as_rent_by(receipts: [Receipt], day: Date) -> Money {
@@ -30,9 +38,23 @@ spec fn worth_from(parts: [Part], number: Int) -> Money {
   parts.sum(part => if part.number == number { part.amount } else { 0 })
 }
 
+spec fn used_from(months: [Month], number: Int) -> Money {
+  months.sum(month => worth_from(month.rent_parts, number))
+    + months.sum(month => worth_from(month.fee_parts, number))
+}
+
+spec fn are_from(parts: [Part], receipts: [Receipt]) -> Bool {
+  every part in parts {
+    any receipt in receipts {
+      receipt.number == part.number and receipt.arrived_on == part.arrived_on
+    }
+  }
+}
+
 // How much of the first `spent` of the money came from one payment.
 spec fn share_of_first(money: [Part], spent: Money, number: Int) -> Money {
   claim result <= worth_from(money, number) and (spent > 0 or result == 0)
+  claim if spent >= worth(money) { result == worth_from(money, number) }
 
   last = money.last() else return 0
   earlier = money[..money.size - 1]
@@ -124,6 +146,27 @@ spec fn have_had_their_share(
       or months.all(month => worth(month.rent_parts) == month.bill.rent))
     and every number: Int {
       months.sum(month => worth_from(month.fee_parts, number))
-        == share_of_first(fee_money, fees, number)
+          == share_of_first(fee_money, fees, number)
+        and months.sum(month => worth_from(month.rent_parts, number))
+          == share_of_first(rent_money, billed(bills), number)
     }
+}
+
+spec fn are_fees_paid_in_turn(months: [Month], money: Money) -> Bool {
+  (every month in months { worth(month.fee_parts) <= month.fee })
+    and (money <= months.sum(month => month.fee)
+      or every month in months { worth(month.fee_parts) == month.fee })
+    and every i, month in months {
+      every older in 0..i {
+        if worth(month.fee_parts) > 0 { worth(months[older].fee_parts) == months[older].fee }
+      }
+    }
+}
+
+spec fn are_cut_from(parts: [Part], money: [Part]) -> Bool {
+  every part in parts {
+    part.amount > 0 and any whole in money {
+      whole.number == part.number and whole.arrived_on == part.arrived_on
+    }
+  }
 }
