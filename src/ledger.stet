@@ -146,6 +146,29 @@ pub fn settle(bills: [Bill], receipts: [Receipt], today: Date) -> List<Month> {
   pay_bills(bills, pots.rent, fee_money, today)
 }
 
+// Whatever its day, and however much of it is said to be for fees.
+pub proof fn a_new_payment_adds_no_fee(
+  bills: [Bill],
+  fewer: [Receipt],
+  added: Receipt,
+  more: [Receipt],
+  today: Date,
+) {
+  require is_permutation(more, fewer + [added]), fewer.all_distinct(it => it.number)
+  claim if settle(bills, fewer, today) returns before and settle(bills, more, today) returns after {
+    every i in 0..bills.size {
+      after[i].shortfall <= before[i].shortfall and after[i].fee <= before[i].fee
+    }
+  }
+
+  in_order = by_arrival(more)
+  prove in_order.has(added)
+  if in_order.find(added) is some(at) {
+    there_is_one_order(in_order.without(at), by_arrival(fewer))
+    more_is_kept_for_rent(bills, in_order, at)
+  }
+}
+
 // Gives each month in turn its share of the money for rent, and of the money for fees.
 fn pay_bills(bills: [Bill], rent_money: [Part], fee_money: [Part], today: Date) -> List<Month> {
   proved require is_by_day(rent_money)

@@ -22,3 +22,83 @@ proof fn only_drawn_fees_are_paid(bills: [Bill], receipts: [Receipt], day: Date)
     fees_stay_drawn(bills, bills.size, kept_for_rent(bills, earlier), kept[earlier.size], day)
   }
 }
+
+proof fn there_is_one_order(a: [Receipt], b: [Receipt]) {
+  require is_permutation(a, b), is_in_order(a), is_in_order(b), b.all_distinct(it => it.number)
+  claim a == b
+
+  permutation_sorted(a, b, goes_before)
+}
+
+spec fn is_never_behind(more: [Part], less: [Part]) -> Bool {
+  worth(more) >= worth(less) and every day: Date { worth_by(more, day) >= worth_by(less, day) }
+}
+
+proof fn more_money_draws_no_more_fees(
+  bills: [Bill],
+  count: Int,
+  more: [Part],
+  less: [Part],
+  day: Date,
+) {
+  require is_never_behind(more, less)
+  claim fees_drawn(bills, count, more, day) <= fees_drawn(bills, count, less, day)
+
+  if count > 0 {
+    more_money_draws_no_more_fees(bills, count - 1, more, less, day)
+  }
+}
+
+proof fn more_money_reaches_more_rent(bills: [Bill], more: Money, less: Money, day: Date) {
+  require more >= less
+  claim rent_before_fees(bills, more, day) >= rent_before_fees(bills, less, day)
+
+  if bills.first() is some(bill) {
+    more_money_reaches_more_rent(bills[1..], more - bill.rent, less - bill.rent, day)
+  }
+}
+
+proof fn all_was_kept_by(bills: [Bill], receipts: [Receipt], last_day: Date) {
+  require have_arrived(receipts, last_day)
+
+  spec kept = kept_for_rent(bills, receipts)
+  claim every day: Date {
+    if day >= last_day { worth_by(kept, day) == worth(kept) }
+  }
+}
+
+// The next payment may give fees more in the history that's ahead, but never more than its lead.
+proof fn a_lead_lasts(bills: [Bill], more: [Receipt], fewer: [Receipt], next: Receipt) {
+  spec (ahead, behind) = (kept_for_rent(bills, more), kept_for_rent(bills, fewer))
+
+  require is_never_behind(ahead, behind), sent(more) >= sent(fewer)
+  require have_arrived(more, next.arrived_on), have_arrived(fewer, next.arrived_on)
+
+  claim is_never_behind(kept_for_rent(bills, more + [next]), kept_for_rent(bills, fewer + [next]))
+
+  day = next.arrived_on
+  more_money_draws_no_more_fees(bills, bills.size, ahead, behind, day)
+  more_money_reaches_more_rent(bills, worth(ahead) + next.amount, worth(behind) + next.amount, day)
+  prove worth(kept_for_rent(bills, more + [next])) >= worth(kept_for_rent(bills, fewer + [next]))
+  all_was_kept_by(bills, more + [next], day)
+  all_was_kept_by(bills, fewer + [next], day)
+}
+
+proof fn more_is_kept_for_rent(bills: [Bill], receipts: [Receipt], added_at: Int) {
+  require is_in_order(receipts), 0 <= added_at < receipts.size
+  claim sent(receipts) >= sent(receipts.without(added_at))
+  claim is_never_behind(
+    kept_for_rent(bills, receipts),
+    kept_for_rent(bills, receipts.without(added_at)),
+  )
+
+  (earlier, last) = (receipts[..receipts.size - 1], receipts[receipts.size - 1])
+  if added_at < earlier.size {
+    more_is_kept_for_rent(bills, earlier, added_at)
+    a_lead_lasts(bills, earlier, earlier.without(added_at), last)
+    prove receipts == earlier + [last]
+    prove receipts.without(added_at) == earlier.without(added_at) + [last]
+  } else {
+    prove receipts.without(added_at) == earlier
+  }
+}
