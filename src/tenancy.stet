@@ -1,4 +1,6 @@
 // What a landlord and a tenant have agreed.
+part tenancy_spec
+
 import time { Date, YearMonth }
 import ../share/money { Amount, FeeAmount }
 import ./ledger { Bill }
@@ -44,6 +46,8 @@ fn Tenancy.months_through(self, last: YearMonth) -> List<YearMonth> {
 }
 
 pub fn Tenancy.terms_in(self, month: YearMonth) -> Terms {
+  claim result == @agreed(month, @changes.size)
+
   @changes.last_where(it => it.month <= month)?.terms else @first_terms
 }
 
@@ -56,22 +60,6 @@ pub fn Tenancy.set_terms(edit self, month: YearMonth, terms: Terms) {
   @changes.clear()
   for change in wanted.sorted_by(it => it.month) {
     if change.terms != @terms_in(change.month) { @changes.push(change) }
-  }
-}
-
-spec fn is_as_easy(terms: Terms, other: Terms) -> Bool {
-  terms.rent <= other.rent
-    and terms.late_fee <= other.late_fee
-    and terms.grace_days >= other.grace_days
-}
-
-spec fn Tenancy.has_harsher_month(self, before: Tenancy, today: Date) -> Bool {
-  opaque
-
-  any month: YearMonth {
-    month >= @first_month()
-      and @due_in(month) <= today
-      and not is_as_easy(@terms_in(month), before.terms_in(month))
   }
 }
 
@@ -92,22 +80,36 @@ pub fn Tenancy.is_harsher_than(self, before: Tenancy, today: Date) -> Bool {
 // Bills run this far past today, so that rent which is paid early has months to go to.
 const months_ahead = 24
 
+fn horizon(today: Date) -> YearMonth {
+  claim today.year_month().months_until(result) == months_ahead
+
+  today.year_month().plus_months(months_ahead) else panic("it's before the year 9997")
+}
+
 // The months that could be billed, if the tenancy didn't end.
 pub fn Tenancy.possible_months(self, today: Date) -> List<YearMonth> {
-  horizon = today.year_month().plus_months(months_ahead) else panic("it's before the year 9997")
-  @months_through(horizon)
+  @months_through(horizon(today))
 }
 
 pub fn Tenancy.bills(self, today: Date) -> List<Bill> {
-  @possible_months(today)
-    .filter(month => month <= (@last_month else month))
-    .map(month => @bill(month))
+  claim result.size == @months_billed(today)
+  claim every i, bill in result { @is_bill(i, bill) }
+  claim every bill in result { bill.due <= bill.deadline }
+  claim every i, bill in result {
+    every older in 0..i { result[older].due < bill.due }
+  }
+
+  last = min(horizon(today), @last_month else horizon(today))
+  @months_through(last).map(month => @bill(month))
 }
 
 // In a month that's too short for the usual day, rent is due on its last.
 pub fn Tenancy.due_in(self, month: YearMonth) -> Date { month.first_day().with_day(@first_due.day) }
 
 fn Tenancy.bill(self, month: YearMonth) -> Bill {
+  claim result.month == month and @is_bill(@first_month().months_until(month), result)
+  claim result.due <= result.deadline
+
   Terms { rent, grace_days, late_fee } = @terms_in(month)
   due = @due_in(month)
   deadline = due.plus_days(grace_days) else panic("it's before the year 9999")

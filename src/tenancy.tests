@@ -26,3 +26,27 @@ test "new terms last until the next change, and setting them back takes a change
   expect tenancy.bills(day("2027-01-01")).map(it => it.rent) == [500, 500, 500, 1_100, 1_100]
   expect tenancy.changes.size == 1
 }
+
+// With only three rents, a change often sets an earlier one back.
+table Price | rent: Amount {
+  low       | 900
+  usual     | 1_000
+  high      | 1_100
+}
+
+test "setting terms agrees with rewriting a list of each month's rent" (
+  steps: [(time.Month, Price)],
+) {
+  var tenancy = Tenancy { ..flat(), last_month: month_of(12) }
+  var listed = List.filled(12, Price.usual)
+  for (month, price) in steps {
+    tenancy.set_terms(month_of(month), Terms { ..usual_terms, rent: price.rent })
+    replaced = listed[month - 1]
+    for i in month - 1..12 {
+      if listed[i] != replaced { break }
+      listed[i] = price
+    }
+
+    expect tenancy.bills(day("2027-01-01")).map(it => it.rent) == listed.map(it => it.rent)
+  }
+}

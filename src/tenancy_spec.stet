@@ -1,0 +1,49 @@
+// What a tenancy's claims are written in. These share no helper with the code that makes its bills.
+part of tenancy
+
+// The terms of the last of the first `count` changes that has begun by that month.
+spec fn Tenancy.agreed(self, month: YearMonth, count: Int) -> Terms {
+  change = @changes.get(count - 1) else return @first_terms
+  if change.month <= month { change.terms } else { @agreed(month, count - 1) }
+}
+
+// The bill is for the month that's `i` after the first, on the terms that were agreed for it.
+pub spec fn Tenancy.is_bill(self, i: Int, bill: Bill) -> Bool {
+  terms = @agreed(bill.month, @changes.size)
+  is_waived = any waiver in @waivers { waiver.month == bill.month }
+  @first_due.year_month().months_until(bill.month) == i
+    and bill.due.year_month() == bill.month
+    and bill.due.day == min(@first_due.day, bill.month.last_day().day)
+    and time.days_between(bill.due, bill.deadline) == terms.grace_days
+    and bill.rent == terms.rent
+    and bill.late_fee == if is_waived { 0 } else { terms.late_fee }
+}
+
+// Every month is billed until the last, up to 24 months after this one.
+pub spec fn Tenancy.months_billed(self, today: Date) -> Int {
+  first = @first_due.year_month()
+  in_reach = first.months_until(today.year_month()) + 24
+  last = if @last_month is some(month) {
+    min(first.months_until(month), in_reach)
+  } else {
+    in_reach
+  }
+
+  max(0, last + 1)
+}
+
+spec fn is_as_easy(terms: Terms, other: Terms) -> Bool {
+  terms.rent <= other.rent
+    and terms.late_fee <= other.late_fee
+    and terms.grace_days >= other.grace_days
+}
+
+spec fn Tenancy.has_harsher_month(self, before: Tenancy, today: Date) -> Bool {
+  opaque
+
+  any month: YearMonth {
+    month >= @first_month()
+      and @due_in(month) <= today
+      and not is_as_easy(@terms_in(month), before.terms_in(month))
+  }
+}
