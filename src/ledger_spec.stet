@@ -4,17 +4,17 @@ part of ledger
 
 spec fn billed(bills: [Bill]) -> Money { bills.sum(bill => bill.rent) }
 
-spec fn sent(receipts: [Receipt]) -> Money { receipts.sum(it => it.amount) }
+pub spec fn sent(receipts: [Receipt]) -> Money { receipts.sum(it => it.amount) }
 
 spec fn sent_by(receipts: [Receipt], day: Date) -> Money {
   receipts.sum(it => if it.arrived_on <= day { it.amount } else { 0 })
 }
 
-spec fn sent_from(receipts: [Receipt], number: Int) -> Money {
+pub spec fn sent_from(receipts: [Receipt], number: Int) -> Money {
   receipts.sum(it => if it.number == number { it.amount } else { 0 })
 }
 
-spec fn have_arrived(receipts: [Receipt], day: Date) -> Bool {
+pub spec fn have_arrived(receipts: [Receipt], day: Date) -> Bool {
   every receipt in receipts { receipt.arrived_on <= day }
 }
 
@@ -28,13 +28,13 @@ spec fn said_for_fees(receipts: [Receipt], number: Int) -> Money {
   receipts.sum(it => if it.number == number { it.for_fees } else { 0 })
 }
 
-spec fn worth(parts: [Part]) -> Money { parts.sum(part => part.amount) }
+pub spec fn worth(parts: [Part]) -> Money { parts.sum(part => part.amount) }
 
-spec fn worth_by(parts: [Part], day: Date) -> Money {
+pub spec fn worth_by(parts: [Part], day: Date) -> Money {
   parts.sum(part => if part.arrived_on <= day { part.amount } else { 0 })
 }
 
-spec fn worth_from(parts: [Part], number: Int) -> Money {
+pub spec fn worth_from(parts: [Part], number: Int) -> Money {
   parts.sum(part => if part.number == number { part.amount } else { 0 })
 }
 

@@ -1,7 +1,9 @@
 // Works out how a tenancy stands on a given day.
+part reckoning_spec
+
 import time { Date, YearMonth }
 import ../share/money { Money }
-import ./ledger { Bill, Month, Part, Receipt, total }
+import ./ledger { Bill, Month, Part, Receipt, total, worth, worth_from }
 import ./payment { Status, Transfer }
 import ./rent_book { RentBook }
 
@@ -109,8 +111,27 @@ pub fn fee_changes(
 }
 
 pub fn receipts(book: RentBook, statuses: [Status]) -> List<Receipt> {
+  // A payment counts once, as it was last corrected, and only while it has one of these statuses.
+  claim result.all_distinct(it => it.number)
+  claim every receipt in result { is_receipt(book, statuses, receipt) }
+  claim every number: Int {
+    ledger.sent_from(result, number) == (counted_as(book, statuses, number)?.amount else 0)
+  }
+
+  claim ledger.sent(result) == total_counted(book, statuses)
+
   var found = List<Receipt>()
   for number, payment in book.payments {
+    invariant found.all_distinct(it => it.number)
+    invariant every receipt in found {
+      is_receipt(book, statuses, receipt) and not _rest.has(receipt.number)
+    }
+
+    invariant every other: Int {
+      ledger.sent_from(found, other)
+        == if _rest.has(other) { 0 } else { counted_as(book, statuses, other)?.amount else 0 }
+    }
+
     if statuses.has(payment.latest.status) { found.push(payment.latest.transfer.receipt(number)) }
   }
 
