@@ -1,4 +1,5 @@
 // Works out how a tenancy stands on a given day.
+part reckoning_lemmas
 part reckoning_spec
 
 import time { Date, YearMonth }
@@ -31,13 +32,42 @@ pub data FeeChange { key month: YearMonth, fee: Money, is_removed: Bool }
 
 // Returns each month that's due or has been paid toward, and the next to fall due, oldest first.
 pub fn months(book: RentBook, today: Date) -> List<MonthLine> {
+  claim are_months_of(book, result, today)
+
   bills = book.tenancy.bills(today)
   actual = ledger.settle(bills, receipts(book, [:confirmed]), today)
   hoped = ledger.settle(bills, receipts(book, [:confirmed, :reported]), today)
   next = bills.count(bill => bill.due <= today)
+  proof due_bills_come_first(bills, today)
+  prove every month in actual { is_consistent(month, today) }
+  prove are_paid_in_turn(actual)
+  lines_through(book, actual, hoped, next, today)
+}
+
+// Returns the months up to `next`, and any after it that have been paid toward.
+fn lines_through(
+  book: RentBook,
+  actual: [Month],
+  hoped: [Month],
+  next: Int,
+  today: Date,
+) -> List<MonthLine> {
+  proved require every i, month in actual {
+    is_consistent(month, today) and (i < next or month.bill.due > today)
+  }
+
+  proved require are_paid_in_turn(actual)
+  claim shows_all(result, actual, today)
+  claim every shown in result { adds_up(shown, today) }
 
   var lines = List<MonthLine>()
   for i, month in actual {
+    invariant shows_all(lines, actual[..i], today)
+    invariant lines.size == i or lines.size > next
+    invariant every shown in lines { adds_up(shown, today) }
+
+    prove lines.size == i
+      or (actual[lines.size].rent_parts.is_empty() and month.rent_parts.is_empty())
     if i <= next or not month.rent_parts.is_empty() {
       lines.push(line(book, month, hoped[i].fee, today))
     }
@@ -47,6 +77,9 @@ pub fn months(book: RentBook, today: Date) -> List<MonthLine> {
 }
 
 fn line(book: RentBook, month: Month, hoped_fee: Money, today: Date) -> MonthLine {
+  proved require is_consistent(month, today)
+  claim shows(result, month) and adds_up(result, today)
+
   Month { bill, shortfall, fee, rent_parts, fee_parts } = month
   rent_unpaid = bill.rent - total(rent_parts)
   MonthLine {
