@@ -205,7 +205,11 @@ fn pay_bills(bills: [Bill], rent_money: [Part], fee_money: [Part], today: Date) 
   months
 }
 
-pub fn total(parts: [Part]) -> Money { parts.sum(part => part.amount) }
+pub fn total(parts: [Part]) -> Money {
+  claim result == worth(parts)
+
+  parts.sum(part => part.amount)
+}
 
 fn by_arrival(receipts: [Receipt]) -> List<Receipt> {
   claim is_permutation(result, receipts) and is_in_order(result)

@@ -2,7 +2,7 @@
 // change both.
 part of ledger
 
-spec fn billed(bills: [Bill]) -> Money { bills.sum(bill => bill.rent) }
+pub spec fn billed(bills: [Bill]) -> Money { bills.sum(bill => bill.rent) }
 
 pub spec fn sent(receipts: [Receipt]) -> Money { receipts.sum(it => it.amount) }
 
@@ -38,7 +38,7 @@ pub spec fn worth_from(parts: [Part], number: Int) -> Money {
   parts.sum(part => if part.number == number { part.amount } else { 0 })
 }
 
-spec fn used_from(months: [Month], number: Int) -> Money {
+pub spec fn used_from(months: [Month], number: Int) -> Money {
   months.sum(month => worth_from(month.rent_parts, number))
     + months.sum(month => worth_from(month.fee_parts, number))
 }

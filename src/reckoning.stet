@@ -33,15 +33,22 @@ pub data FeeChange { key month: YearMonth, fee: Money, is_removed: Bool }
 // Returns each month that's due or has been paid toward, and the next to fall due, oldest first.
 pub fn months(book: RentBook, today: Date) -> List<MonthLine> {
   claim are_months_of(book, result, today)
+  claim is_oldest_paid_first(result)
+  claim account_for(book, result, today)
 
   bills = book.tenancy.bills(today)
-  actual = ledger.settle(bills, receipts(book, [:confirmed]), today)
+  confirmed = receipts(book, [:confirmed])
+  actual = ledger.settle(bills, confirmed, today)
   hoped = ledger.settle(bills, receipts(book, [:confirmed, :reported]), today)
   next = bills.count(bill => bill.due <= today)
   proof due_bills_come_first(bills, today)
   prove every month in actual { is_consistent(month, today) }
   prove are_paid_in_turn(actual)
-  lines_through(book, actual, hoped, next, today)
+  lines = lines_through(book, actual, hoped, next, today)
+  proof lines_show_all_the_money(lines, actual, today)
+  proof unpaid_months_have_room(actual, bills)
+  prove if is_all_in(book, today) { ledger.have_arrived(confirmed, today) }
+  lines
 }
 
 // Returns the months up to `next`, and any after it that have been paid toward.
@@ -106,9 +113,16 @@ table standing(is_paid: Bool, was_short: Bool, is_due: Bool) -> Standing {
 }
 
 pub fn balance(book: RentBook, lines: [MonthLine], today: Date) -> Balance {
+  proved require every shown in lines { adds_up(shown, today) }
+  proved require account_for(book, lines, today) and is_oldest_paid_first(lines)
+  claim result.sums_up(book, lines, today)
+
   due = lines.filter(it => it.bill.due <= today)
   (rent, fees) = (due.sum(it => it.rent_unpaid), due.sum(it => it.fee_unpaid))
   spent = due.sum(it => total(it.rent_parts) + total(it.fee_parts))
+  prove spent == due.sum(paid_toward)
+  proof only_due_months_are_charged(lines, today)
+  proof the_rest_is_paid_ahead(lines, today)
   Balance {
     owed: rent + fees,
     rent,

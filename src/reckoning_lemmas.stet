@@ -36,3 +36,66 @@ proof fn due_bills_come_first(bills: [Bill], today: Date) {
     }
   }
 }
+
+spec fn has_room(month: Month) -> Bool {
+  worth(month.rent_parts) < month.bill.rent or worth(month.fee_parts) < month.fee
+}
+
+proof fn lines_show_all_the_money(lines: [MonthLine], settled: [Month], today: Date) {
+  require shows_all(lines, settled, today),
+    every month in settled { worth(month.fee_parts) <= month.fee }
+  claim lines.sum(paid_toward)
+    == settled.sum(month => worth(month.rent_parts) + worth(month.fee_parts))
+  claim every number: Int {
+    shown_from(lines, number) <= ledger.used_from(settled, number)
+  }
+
+  if settled.size > 0 {
+    last = settled.size - 1
+    lines_show_all_the_money(lines[..min(lines.size, last)], settled[..last], today)
+  }
+}
+
+proof fn unpaid_months_have_room(settled: [Month], bills: [Bill]) {
+  require settled.size == bills.size
+  require every i, month in settled {
+    month.bill == bills[i]
+      and worth(month.rent_parts) <= month.bill.rent
+      and worth(month.fee_parts) <= month.fee
+  }
+
+  spec room = ledger.billed(bills)
+    + settled.sum(month => month.fee)
+    - settled.sum(month => worth(month.rent_parts) + worth(month.fee_parts))
+  claim if settled.any(has_room) { room > 0 } else { room == 0 }
+
+  if bills.size > 0 {
+    unpaid_months_have_room(settled[..bills.size - 1], bills[..bills.size - 1])
+  }
+}
+
+proof fn only_due_months_are_charged(lines: [MonthLine], today: Date) {
+  require every shown in lines { adds_up(shown, today) }
+
+  spec due = lines.filter(it => it.bill.due <= today)
+  claim due.sum(it => it.rent_unpaid)
+    == lines.sum(it => if it.bill.due <= today { it.rent_unpaid } else { 0 })
+  claim due.sum(it => it.fee_unpaid) == lines.sum(it => it.fee_unpaid)
+  claim due.sum(it => it.rent_unpaid) + due.sum(it => it.fee_unpaid) + due.sum(paid_toward)
+    == lines.sum(it => it.fee + if it.bill.due <= today { it.bill.rent } else { 0 })
+  claim due.filter(it => it.standing is :overdue).sum(it => it.rent_unpaid)
+    == lines.sum(it => if it.bill.deadline < today { it.rent_unpaid } else { 0 })
+
+  if lines.size > 0 { only_due_months_are_charged(lines[..lines.size - 1], today) }
+}
+
+proof fn the_rest_is_paid_ahead(lines: [MonthLine], today: Date) {
+  spec due = lines.filter(it => it.bill.due <= today)
+  claim due.sum(paid_toward) <= lines.sum(paid_toward)
+  claim if lines.all(it => it.bill.due <= today or paid_toward(it) == 0) {
+    due.sum(paid_toward) == lines.sum(paid_toward)
+  }
+
+  claim due.sum(it => it.rent_unpaid) <= 0
+    or lines.any(it => it.bill.due <= today and it.rent_unpaid > 0)
+}

@@ -41,6 +41,7 @@ spec fn adds_up(shown: MonthLine, today: Date) -> Bool {
   MonthLine { bill, rent_parts, rent_unpaid, shortfall, fee, fee_parts, fee_unpaid, .. } = shown
   in_time = ledger.worth_by(rent_parts, bill.deadline)
   shown.month == bill.month
+    and bill.due <= bill.deadline
     and 0 <= rent_unpaid
     and rent_unpaid == bill.rent - worth(rent_parts)
     and shortfall == (if today > bill.deadline { bill.rent - in_time } else { 0 })
@@ -66,4 +67,50 @@ pub spec fn are_months_of(book: RentBook, lines: [MonthLine], today: Date) -> Bo
     and every i, shown in lines {
       book.tenancy.is_bill(i, shown.bill) and adds_up(shown, today)
     }
+}
+
+pub spec fn is_oldest_paid_first(lines: [MonthLine]) -> Bool {
+  every older in lines {
+    every newer in lines {
+      if older.bill.due < newer.bill.due and older.rent_unpaid > 0 { worth(newer.rent_parts) == 0 }
+    }
+  }
+}
+
+spec fn paid_toward(shown: MonthLine) -> Money {
+  claim result >= 0
+
+  worth(shown.rent_parts) + worth(shown.fee_parts)
+}
+
+spec fn shown_from(lines: [MonthLine], number: Int) -> Money {
+  lines.sum(it => worth_from(it.rent_parts, number) + worth_from(it.fee_parts, number))
+}
+
+// The store keeps this true, unless a change of time zone has just turned the day back.
+spec fn is_all_in(book: RentBook, today: Date) -> Bool {
+  every _, payment in book.payments {
+    payment.latest.status is not :confirmed or payment.latest.transfer.arrived_on <= today
+  }
+}
+
+// The lines show no more of a payment than is confirmed, and all the money while anything's unpaid.
+pub spec fn account_for(book: RentBook, lines: [MonthLine], today: Date) -> Bool {
+  is_any_unpaid = lines.any(it => it.rent_unpaid > 0 or it.fee_unpaid > 0)
+  unused = total_counted(book, [:confirmed]) - lines.sum(paid_toward)
+  (every number: Int {
+    shown_from(lines, number) <= (counted_as(book, [:confirmed], number)?.amount else 0)
+  }) and if is_any_unpaid and is_all_in(book, today) { unused == 0 } else { unused >= 0 }
+}
+
+// What's owed is the charges less the payments. Nobody is asked for rent while money is held ahead.
+pub spec fn Balance.sums_up(self, book: RentBook, lines: [MonthLine], today: Date) -> Bool {
+  charged = lines.sum(it => it.fee + if it.bill.due <= today { it.bill.rent } else { 0 })
+  @owed - @ahead == charged - total_counted(book, [:confirmed])
+    and @owed == @rent + @fees
+    and @rent == lines.sum(it => if it.bill.due <= today { it.rent_unpaid } else { 0 })
+    and @overdue_rent == lines.sum(it => if it.bill.deadline < today { it.rent_unpaid } else { 0 })
+    and @fees == lines.sum(it => it.fee_unpaid)
+    and @ahead >= 0
+    and (@rent == 0 or @ahead == 0 or not is_all_in(book, today))
 }
