@@ -81,6 +81,10 @@ pub fn book_as_landlord(db: State, tx: Tx, landlord: Staff, id: Str) -> RentBook
 
 // The books in which the user is the tenant, oldest first.
 pub fn own_books(db: State, user: User) -> List<RentBook> {
+  claim succeeds and every own in result {
+    own.tenant_id == user.id and identical(own, book(db, user, own.id))
+  }
+
   db.tenancies.all_with_key(it => it.tenant, user.id).keys().map(id => book(db, user, id))
 }
 

@@ -44,6 +44,8 @@ export query overview(user: User, now: Now, db: State) -> Overview? {
 }
 
 fn summarize(db: State, book: RentBook, today: Date) -> TenancySummary {
+  claim result.balance.sums_up(book, reckoning.months(book, today), today)
+
   months = reckoning.months(book, today)
   due = months.filter(line => line.bill.due <= today)
   this_month = months.first_where(line => line.month == today.year_month())

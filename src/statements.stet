@@ -43,17 +43,39 @@ pub data WaitingReport {
   fee_changes: List<FeeChange>,
 }
 
+spec fn Statement.is_true_to(self, book: RentBook, today: Date) -> Bool {
+  opaque
+
+  @today == today
+    and reckoning.are_months_of(book, @months, today)
+    and reckoning.is_oldest_paid_first(@months)
+    and reckoning.account_for(book, @months, today)
+    and @balance.sums_up(book, @months, today)
+}
+
 export query statement(user: User, now: Now, db: State, id: Text) -> Statement {
+  claim succeeds == (db.tenancies.row(id) is some(row) and access.may_see(user, row.owner))
+  claim if succeeds {
+    result.is_true_to(access.book(db, user, id), db.settings.today(now))
+  }
+
   statement_of(db, user, access.book(db, user, id), db.settings.today(now))
 }
 
 // A tenant's newest statement. A landlord has none.
 export query mine(user: User, now: Now, db: State) -> Statement? {
+  claim if succeeds and result is some(own) {
+    db.tenancies.row(own.id)?.owner == user.id
+      and own.is_true_to(access.book(db, user, own.id), db.settings.today(now))
+  }
+
   books = access.own_books(db, user)
   statement_of(db, user, try books.last(), db.settings.today(now))
 }
 
 fn statement_of(db: State, user: User, book: RentBook, today: Date) -> Statement {
+  claim result.id == book.id and result.is_true_to(book, today)
+
   months = reckoning.months(book, today)
   Statement {
     id: book.id,
