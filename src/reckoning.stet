@@ -132,6 +132,30 @@ pub fn balance(book: RentBook, lines: [MonthLine], today: Date) -> Balance {
   }
 }
 
+// The two books differ in one payment, which is confirmed only in the second.
+pub proof fn confirming_adds_no_fee(before: RentBook, after: RentBook, number: Int, today: Date) {
+  require identical(before.tenancy, after.tenancy)
+  require every other: Int {
+    other == number or identical(before.payments.get(other), after.payments.get(other))
+  }
+
+  require counted_as(before, [:confirmed], number) is none
+  require counted_as(after, [:confirmed], number) is not none
+  claim if months(before, today) returns was and months(after, today) returns now {
+    every i, shown in now { shown.fee <= (was.get(i)?.fee else 0) }
+  }
+
+  (fewer, more) = (receipts(before, [:confirmed]), receipts(after, [:confirmed]))
+  prove more.any(it => it.number == number)
+  if more.first_where(it => it.number == number) is some(added) {
+    prove every it in fewer { it.number != number }
+    prove every it in fewer { more.has(it) }
+    prove every it in more { it == added or fewer.has(it) }
+    same_receipts_are_a_permutation(more, fewer + [added])
+    ledger.a_new_payment_adds_no_fee(before.tenancy.bills(today), fewer, added, more, today)
+  }
+}
+
 // Returns how the fees would change if this payment counted as `transfer`, or didn't count at all.
 pub fn fee_changes(
   book: RentBook,
@@ -139,13 +163,23 @@ pub fn fee_changes(
   transfer: Transfer?,
   today: Date,
 ) -> List<FeeChange> {
+  claim if counted_as(book, [:confirmed], number) is none { result.all(it => it.is_removed) }
+
   (bills, counted) = (book.tenancy.bills(today), receipts(book, [:confirmed]))
   var proposed = counted.filter(it => it.number != number)
   if transfer is some(money) { proposed.push(money.receipt(number)) }
 
   after = ledger.settle(bills, proposed, today)
+  spec is_new = counted_as(book, [:confirmed], number) is none
+  prove if is_new { counted.filter(it => it.number != number) == counted }
+  proof if is_new and transfer is some(money) {
+    ledger.a_new_payment_adds_no_fee(bills, counted, money.receipt(number), proposed, today)
+  }
+
   var changes = List<FeeChange>()
   for i, before in ledger.settle(bills, counted, today) {
+    invariant if is_new { changes.all(it => it.is_removed) }
+
     if before.fee == after[i].fee { continue }
     changes.push(FeeChange {
       month: before.bill.month,
@@ -163,6 +197,10 @@ pub fn receipts(book: RentBook, statuses: [Status]) -> List<Receipt> {
   claim every receipt in result { is_receipt(book, statuses, receipt) }
   claim every number: Int {
     ledger.sent_from(result, number) == (counted_as(book, statuses, number)?.amount else 0)
+  }
+
+  claim every number: Int {
+    counted_as(book, statuses, number) is none or result.any(it => it.number == number)
   }
 
   claim ledger.sent(result) == total_counted(book, statuses)

@@ -99,3 +99,9 @@ proof fn the_rest_is_paid_ahead(lines: [MonthLine], today: Date) {
   claim due.sum(it => it.rent_unpaid) <= 0
     or lines.any(it => it.bill.due <= today and it.rent_unpaid > 0)
 }
+
+proof fn same_receipts_are_a_permutation(a: [Receipt], b: [Receipt]) {
+  require a.all_distinct(it => it.number), b.all_distinct(it => it.number)
+  require a.all(it => b.has(it)), b.all(it => a.has(it))
+  claim is_permutation(a, b)
+}
