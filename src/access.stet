@@ -33,14 +33,21 @@ pub spec fn is_as_saved(db: State, book: RentBook) -> Bool {
     and every number, payment in book.payments { db.holds_payment(book.id, number, payment) }
 }
 
+pub spec fn is_rising(numbers: [Int]) -> Bool {
+  every i in 1..numbers.size { numbers[i - 1] < numbers[i] }
+}
+
+fn missing() -> calls.CallError { calls.not_found("We couldn't find that tenancy.") }
+
 // Another tenant's book gets the same answer as one that doesn't exist.
 pub fn book(db: State, user: User, id: Str) -> RentBook {
   claim succeeds == (db.tenancies.row(id) is some(row) and may_see(user, row.owner))
   claim if succeeds { result.id == id and is_as_saved(db, result) }
+  claim if succeeds { is_rising(result.payments.keys()) }
+  claim if fails refusal { identical(refusal, missing()) }
 
-  missing = calls.not_found("We couldn't find that tenancy.")
-  stored = db.tenancies.get(id) else fail missing
-  tenancy = open(user, stored) else fail missing
+  stored = db.tenancies.get(id) else fail missing()
+  tenancy = open(user, stored) else fail missing()
   var payments = Map<Int, Payment>()
   keys = db.payments.keys_in(:under(id))
   for at, key in keys {
@@ -79,13 +86,21 @@ pub fn book_as_landlord(db: State, tx: Tx, landlord: Staff, id: Str) -> RentBook
   found
 }
 
-// The books in which the user is the tenant, oldest first.
+// The tenancies in which the user is the tenant, oldest first.
+pub fn own_ids(db: State, user: User) -> List<Text> {
+  claim every id: Text { result.has(id) == (db.tenancies.row(id)?.owner == user.id) }
+  claim every i in 1..result.size { result[i - 1] < result[i] }
+
+  db.tenancies.all_with_key(it => it.tenant, user.id).keys()
+}
+
 pub fn own_books(db: State, user: User) -> List<RentBook> {
-  claim succeeds and every own in result {
-    own.tenant_id == user.id and identical(own, book(db, user, own.id))
+  spec ids = own_ids(db, user)
+  claim succeeds and result.size == ids.size and every i, own in result {
+    own.id == ids[i] and own.tenant_id == user.id and identical(own, book(db, user, own.id))
   }
 
-  db.tenancies.all_with_key(it => it.tenant, user.id).keys().map(id => book(db, user, id))
+  own_ids(db, user).map(id => book(db, user, id))
 }
 
 // Every tenant's books, or none unless the user is a landlord.

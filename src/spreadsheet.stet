@@ -2,7 +2,7 @@
 import csv
 import time { Date }
 import server/backend { Now, User }
-import ../share/money { Money }
+import ../share/money { Currency, Money }
 import ./access
 import ./reckoning
 import ./rent_book { RentBook }
@@ -12,9 +12,13 @@ import ./state { State }
 data Line { day: Date, what: Text, amount: Money }
 
 export query as_csv(user: User, now: Now, db: State, id: Text) -> Text {
+  written(lines(access.book(db, user, id), db.settings.today(now)), db.settings.currency)
+}
+
+fn written(entries: [Line], currency: Currency) -> Text {
   var sheet = csv.Writer.for_people(',', [:general, :words]), balance = Money(0)
-  sheet.write_row(["Date", "Entry", "Amount ({db.settings.currency.code})", "Balance"])
-  for line in lines(access.book(db, user, id), db.settings.today(now)) {
+  sheet.write_row(["Date", "Entry", "Amount ({currency.code})", "Balance"])
+  for line in entries {
     balance += line.amount
     sheet.write_row(["{line.day}", line.what, "{line.amount}", "{balance}"])
   }
