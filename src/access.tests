@@ -1,13 +1,18 @@
+import calls { Seen }
+import json
 import server/access_test { Customer }
-import server/scenarios { anonymous }
+import server/scenarios { TestClient, anonymous }
 import server/two_worlds
 import ./account { joined, signed_in }
 import ./decisions
 import ./main { play }
 import ./people { id_of, invited }
 import ./reports { seen, sent }
+import ./spreadsheet
 import ./statements
-import ./tenancies { moved_in, new_tenancy }
+import ./tenancies { Agreement, moved_in, new_tenancy }
+import ./tenancy { Terms, TermsChange, day, month_of, usual_terms }
+import ./waivers
 
 // This finds each export by itself, and fails if a tenant can see or change what's another's, or
 // use what's only for a landlord.
@@ -24,13 +29,15 @@ test "each route keeps users apart" with scenarios {
 test "only a landlord can tell what a tenant's email address is" with scenarios {
   set_time_limit(5m)
   two_worlds.run(play, worlds => {
-    (admin, (bo, _)) = (signed_in("admin"), invited("bo"))
+    (admin, (bo, _), (cy, cys_id)) = (signed_in("admin"), invited("bo"), moved_in("cy"))
     _ = worlds.secretly_either(
       owner: admin,
-      outsiders: [bo, anonymous()],
+      outsiders: [bo, cy, anonymous()],
       () => admin.post_call(Server.people.invite("Ann", "ann@example.com", :tenant)),
       () => admin.post_call(Server.people.invite("Ann", "amy@example.com", :tenant)),
     )
+
+    for outsider in [bo, cy, anonymous()] { pry(outsider, cys_id) }
   })
 }
 
@@ -44,7 +51,49 @@ test "nothing that one tenant reads or does tells them what another has paid" wi
       () => landlord.post_call(Server.decisions.record(id, sent(2_000, "01-02"), note: "Early")),
       () => landlord.post_call(Server.decisions.record(id, sent(15, "02-20"), note: "Broke")),
     )
+
+    for outsider in [bo, anonymous()] { pry(outsider, id) }
   })
+}
+
+test "nothing tells a tenant that another has a tenancy, even the id of their own next one"
+    with scenarios {
+  set_time_limit(5m)
+  two_worlds.run(play, worlds => {
+    (ann, (bo, _), landlord) = (joined("ann"), moved_in("bo"), signed_in("admin"))
+    added = worlds.secretly(
+      owner: ann,
+      outsiders: [bo],
+      () => landlord.post_call(Server.tenancies.add(new_tenancy("ann"))),
+    )
+
+    pry(bo, json.decode<Text>(added.body))
+    _ = landlord.send(Server.tenancies.add(new_tenancy("bo")))
+  })
+}
+
+// Makes each call about a tenancy and its first payment, with arguments that fit them.
+fn pry(outsider: TestClient, id: Str) {
+  (payment, money) = (seen(id, 1), sent(2_000, "01-02"))
+  periods = [TermsChange { month: month_of(1), terms: usual_terms }]
+  agreement = Seen.of(Agreement { id, first_due: day("2027-01-01"), periods, last_month: none })
+  _ = outsider.post_call(Server.statements.statement(id))
+  _ = outsider.post_call(Server.statements.preview(id, 1, none))
+  _ = outsider.post_call(Server.statements.preview(id, none, money))
+  _ = outsider.post_call(Server.spreadsheet.as_csv(id))
+  for call in [
+    Server.reports.report(id, money),
+    Server.reports.withdraw(payment),
+    Server.decisions.record(id, money),
+    Server.decisions.confirm(payment, money),
+    Server.decisions.reject(payment, "No"),
+    Server.waivers.waive(id, month_of(1), "Ill"),
+    Server.tenancies.set_terms(agreement, month_of(1), Terms { ..usual_terms, rent: 1_001 }),
+    Server.tenancies.set_last_month(agreement, month_of(2)),
+    Server.tenancies.delete(agreement),
+  ] {
+    _ = outsider.post_call(call)
+  }
 }
 
 test "another tenant's statement is as good as missing" with scenarios {
@@ -68,6 +117,7 @@ fn set_up_users(name: Str) -> Customer {
     tenant.send(Server.reports.report(id, sent(1_000, on, for_fees: 50), note: "From {name}"))
   }
 
+  _ = tenant.send(Server.statements.preview(id, 1, sent(1_000, "01-02")))
   tenant.send(Server.reports.withdraw(seen(id, 1)))
   landlord.send(Server.decisions.confirm(seen(id, 2), sent(1_000, "01-12", for_fees: 50)))
   landlord.send(Server.people.invite("new-{name}", "new-{name}@example.com", :tenant))
