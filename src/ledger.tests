@@ -1,7 +1,7 @@
 import ./tenancy { GraceDays, day }
 
 // January to April cost 1,000 each. They're due on the 1st, and draw a fee of 50 after the 6th.
-fn four_bills() -> List<Bill> {
+pub fn four_bills() -> List<Bill> {
   [1, 2, 3, 4].map(n => Bill {
     month: day("2027-0{n}-01").year_month(),
     due: day("2027-0{n}-01"),
@@ -113,21 +113,21 @@ test "what tomorrow's payment gives a fee is held until that fee is drawn" {
 // ## Generated histories
 
 // A history is drawn in notes of 50, so that its sums often land exactly on a rent or a fee.
-type Notes = Int where 1 <= it <= 42
-type DayOfHistory = Int where 0 <= it <= 110
-data Drawn { on: DayOfHistory, notes: Notes, meant: Meant? }
+pub type Notes = Int where 1 <= it <= 42
+pub type DayOfHistory = Int where 0 <= it <= 110
+pub data Drawn { on: DayOfHistory, notes: Notes, meant: Meant? }
 type History = List<Drawn> where it.size <= 8
 
 // How much of a payment is meant for fees, if it's that large.
-table Meant | notes: Int {
+pub table Meant | notes: Int {
   one_fee   | 1
   two_fees  | 2
   all_of_it | 42
 }
 
-fn Drawn.notes_for_fees(self) -> Int { min(@notes, @meant?.notes else 0) }
+pub fn Drawn.notes_for_fees(self) -> Int { min(@notes, @meant?.notes else 0) }
 
-fn nth_day(n: Int) -> Date {
+pub fn nth_day(n: Int) -> Date {
   day("2026-12-25").plus_days(n) else panic("that's a day in 2026 or 2027")
 }
 
@@ -161,7 +161,7 @@ fn receipts_in(history: [Drawn]) -> List<Receipt> {
 }
 
 // In the model, each month has an envelope, which holds the payment's number for each note in it.
-data Envelope { bill: Bill, rent: List<Int> = [], fee: List<Int> = [], notes_short: Int = 0 }
+pub data Envelope { bill: Bill, rent: List<Int> = [], fee: List<Int> = [], notes_short: Int = 0 }
 
 fn notes_in(money: Money) -> Int { money.units / 5_000 }
 
@@ -170,7 +170,7 @@ fn Envelope.rent_wanted(self) -> Int { notes_in(@bill.rent) - @rent.size }
 fn Envelope.wants_fee(self) -> Bool { @notes_short > 0 and @fee.size < notes_in(@bill.late_fee) }
 
 // A slow model, which lives through each day and files one note at a time.
-fn file_by_hand(history: [Drawn], bills: [Bill]) -> List<Envelope> {
+pub fn file_by_hand(history: [Drawn], bills: [Bill]) -> List<Envelope> {
   var envelopes = bills.map(bill => Envelope { bill }), drawer = List<Int>()
   for n in -90..=110 {
     for includes_fees in [false, true] {
@@ -211,7 +211,7 @@ fn file(edit envelopes: List<Envelope>, edit drawer: List<Int>, number: Int, dra
   }
 }
 
-fn as_notes(parts: [Part]) -> List<Int> {
+pub fn as_notes(parts: [Part]) -> List<Int> {
   parts.flat_map(part => List.filled(notes_in(part.amount), part.number))
 }
 

@@ -1,0 +1,146 @@
+// Runs generated steps through the real server and through a plain list of payments. The proofs
+// stop at the exports, and mostly say what a call does if it succeeds. This says which ones must.
+import calls { Seen }
+import server/scenarios { TestClient, kill, start, wait }
+import ../share/money { Money }
+import ./account { signed_in }
+import ./ledger { Drawn, Envelope, as_notes, file_by_hand, four_bills, nth_day }
+import ./main { play }
+import ./payment { ForFees, Status, Transfer }
+import ./reports { seen }
+import ./tenancies { moved_in }
+import ./tenancy { month_of }
+
+// Steps pick among the first three payments, so that they often meet the same one.
+type Index = Int where 0 <= it <= 2
+
+type Step =
+  | report(Drawn)
+  | record(Drawn)
+  | withdraw(Index)
+  | confirm(Index)
+  | correct(Index, Drawn)
+  | reject(Index)
+  | waive(Index)
+  | restart
+
+type Steps = List<Step> where it.size <= 16
+
+data Listed { status: Status, money: Drawn, reported: Drawn? = none, revision: Int = 0 }
+data Model { payments: List<Listed> = [], bills: List<ledger.Bill> }
+
+fn as_transfer(money: Drawn) -> Transfer {
+  Transfer {
+    amount: Money(50) * money.notes,
+    arrived_on: nth_day(money.on),
+    for_fees: ForFees.of(Money(50) * money.notes_for_fees()),
+  }
+}
+
+fn Model.envelopes(self) -> List<Envelope> {
+  file_by_hand(@payments.filter(it => it.status is :confirmed).map(it => it.money), @bills)
+}
+
+fn Listed.may_become(self, status: Status, money: Drawn) -> Bool {
+  is_raised = @reported is some(report) and money.notes_for_fees() > report.notes_for_fees()
+  is_news = status != @status or as_transfer(money) != as_transfer(@money)
+  if status is :withdrawn {
+    @status is :reported
+  } else {
+    @status is not :withdrawn and is_news and not is_raised
+  }
+}
+
+// Gives a payment its next entry in both, and expects the server to refuse just what the model
+// does.
+fn Model.follow_up(
+  edit self,
+  i: Index,
+  status: Status,
+  corrected: Drawn?,
+  user: TestClient,
+  id: Str,
+) {
+  if i >= @payments.size { return }
+  listed = copy @payments[i]
+  (money, version) = (corrected else listed.money, seen(id, i + 1, revision: listed.revision))
+  call = match status {
+    :confirmed =>
+      Server.decisions.confirm(version, as_transfer(money), note: "Seen", is_separate: true)
+    :rejected => Server.decisions.reject(version, "Not seen")
+    else => Server.reports.withdraw(version)
+  }
+
+  if listed.may_become(status, money) {
+    user.send(call)
+    @payments[i] = Listed { ..listed, status, money, revision: listed.revision + 1 }
+  } else {
+    expect user.send(call) fails e and e.kind is :invalid
+  }
+}
+
+fn Model.take_step(edit self, step: Step, tenant: TestClient, landlord: TestClient, id: Str) {
+  match step {
+    :report(money) => {
+      tenant.send(Server.reports.report(id, as_transfer(money), is_separate: true))
+      @payments.push(Listed { status: :reported, money, reported: money })
+    }
+    :record(money) => {
+      landlord.send(Server.decisions.record(id, as_transfer(money), is_separate: true))
+      @payments.push(Listed { status: :confirmed, money })
+    }
+    :withdraw(i) => @follow_up(i, :withdrawn, none, tenant, id)
+    :confirm(i) => @follow_up(i, :confirmed, none, landlord, id)
+    :correct(i, money) => @follow_up(i, :confirmed, money, landlord, id)
+    :reject(i) => @follow_up(i, :rejected, none, landlord, id)
+    :waive(i) => {
+      waiving = Server.waivers.waive(id, month_of(i + 1), "Ill")
+      if @envelopes()[i].notes_short > 0 and @bills[i].late_fee > 0 {
+        landlord.send(waiving)
+        @bills[i].late_fee = 0
+      } else {
+        expect landlord.send(waiving) fails e and e.kind is :invalid
+      }
+    }
+    :restart => {
+      kill()
+      start([])
+    }
+  }
+}
+
+fn Model.expect_shown(self, statement: statements.Statement) {
+  expect statement.payments.map(it => (it.latest.status, it.latest.transfer, it.earlier.size))
+    == @payments.map(it => (it.status, as_transfer(it.money), it.revision))
+
+  // The envelopes count just the confirmed payments, from 1.
+  numbers =
+    List.filled_by(@payments.size, i => i + 1).filter(n => @payments[n - 1].status is :confirmed)
+  var owed = Money(0)
+  for i, envelope in @envelopes() {
+    (line, bill) = (statement.months[i], envelope.bill)
+    fee = if envelope.notes_short > 0 { bill.late_fee } else { 0 }
+    expect line.shortfall == Money(50) * envelope.notes_short and line.fee == fee
+    expect as_notes(line.rent_parts) == envelope.rent.map(n => numbers[n - 1])
+    expect as_notes(line.fee_parts) == envelope.fee.map(n => numbers[n - 1])
+    owed += bill.rent + fee - Money(50) * (envelope.rent.size + envelope.fee.size)
+  }
+
+  expect statement.balance.owed == owed
+}
+
+test "the server agrees with a plain list of payments" (first: Drawn, steps: Steps) with scenarios {
+  set_time_limit(2m)
+  play(() => {
+    wait(nth_day(111).start_of_day() - Clock.now())
+    ((ann, id), landlord) = (moved_in("ann"), signed_in("admin"))
+    agreement = Seen.of(ann.send(Server.statements.statement(id)).agreement)
+    landlord.send(Server.tenancies.set_last_month(agreement, month_of(4)))
+
+    var model = Model { bills: four_bills() }
+    for step in [Step.report(first)] + steps {
+      model.take_step(step, ann, landlord, id)
+      model.expect_shown(ann.send(Server.statements.statement(id)))
+    }
+  })
+}
