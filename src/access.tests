@@ -1,6 +1,7 @@
-import calls { Seen }
+import calls { Edit, Seen }
 import json
 import server/access_test { Customer }
+import server/request_search
 import server/scenarios { TestClient, anonymous }
 import server/two_worlds
 import ./account { joined, signed_in }
@@ -21,6 +22,16 @@ test "each route keeps users apart" with scenarios {
   access_test.run(play, set_up_users, [
     :shared("/_calls/account/join"),
     :shared("/_calls/reset/*"),
+  ])
+}
+
+// The proofs say nothing of a call that panics, so this sends generated ones and fails on a 500.
+// Each seed takes several seconds. Nobody can join, and a mailed link works only once.
+test "no request panics or breaks a rule" with scenarios {
+  set_time_limit(5m)
+  request_search.run(play, each(1, 2, 3, 4, 5, 6, 7, 8), set_up_users, except: [
+    "POST /_calls/account/join",
+    "POST /_calls/reset/set_password",
   ])
 }
 
@@ -119,11 +130,12 @@ fn set_up_users(name: Str) -> Customer {
 
   _ = tenant.send(Server.statements.preview(id, 1, sent(1_000, "01-02")))
   tenant.send(Server.reports.withdraw(seen(id, 1)))
-  landlord.send(Server.decisions.confirm(seen(id, 2), sent(1_000, "01-12", for_fees: 50)))
+  _ = landlord.send(Server.tenancies.rename(id, Edit.of("{name}'s flat", "{name}'s loft")))
   landlord.send(Server.people.invite("new-{name}", "new-{name}@example.com", :tenant))
   newcomer_id = id_of(landlord, "new-{name}")
   landlord.send(Server.people.invite_again(newcomer_id, "new-{name}@example.com"))
   landlord.send(Server.people.set_role(newcomer_id, :landlord))
+  landlord.send(Server.decisions.confirm(seen(id, 2), sent(1_000, "01-12", for_fees: 50)))
   Customer {
     people: [tenant],
     staff: [copy landlord],  // They may see every tenant's data.

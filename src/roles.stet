@@ -11,3 +11,6 @@ pub table Role.rank(self) -> Int {
 pub fn with_rank(rank: Int) -> Role {
   if rank >= Role.landlord.rank() { :landlord } else { :tenant }
 }
+
+// The claims about access compare ranks, so they'd say nothing if a tenant had a landlord's.
+claim every role: Role { with_rank(role.rank()) == role }
