@@ -75,6 +75,11 @@ pub fn settle(bills: [Bill], receipts: [Receipt], today: Date) -> List<Month> {
     }
   }
 
+  // A month lists the earliest money that the older months have left.
+  claim every i, month in result {
+    is_covered_in_turn(month, bills, i, kept_for_rent(bills, by_arrival(receipts)))
+  }
+
   // All that was sent as rent goes to rent, for as long as there's any to pay.
   claim every i, month in result {
     worth(month.rent_parts) >= min(bills[i].rent, sent_as_rent(receipts) - billed(bills[..i]))
@@ -174,6 +179,7 @@ fn pay_bills(bills: [Bill], rent_money: [Part], fee_money: [Part], today: Date) 
   proved require is_by_day(rent_money)
   claim result.size == bills.size
   claim every i, month in result { is_charged(month, bills, i, rent_money, today) }
+  claim every i, month in result { is_covered_in_turn(month, bills, i, rent_money) }
   claim have_had_their_share(result, bills, rent_money, fee_money)
   claim result.sum(month => month.fee) == fees_drawn(bills, bills.size, rent_money, today)
   claim are_fees_paid_in_turn(result, worth(fee_money))
@@ -185,6 +191,7 @@ fn pay_bills(bills: [Bill], rent_money: [Part], fee_money: [Part], today: Date) 
   for i, bill in bills {
     invariant months.size == i
     invariant every j, month in months { is_charged(month, bills, j, rent_money, today) }
+    invariant every j, month in months { is_covered_in_turn(month, bills, j, rent_money) }
     invariant have_had_their_share(months, bills[..i], rent_money, fee_money)
     invariant months.sum(month => month.fee) == fees_drawn(bills, i, rent_money, today)
     invariant are_fees_paid_in_turn(months, worth(fee_money))

@@ -120,9 +120,9 @@ type History = List<Drawn> where it.size <= 8
 
 // How much of a payment is meant for fees, if it's that large.
 pub table Meant | notes: Int {
-  one_fee   | 1
-  two_fees  | 2
-  all_of_it | 42
+  one_fee       | 1
+  two_fees      | 2
+  all_of_it     | 42
 }
 
 pub fn Drawn.notes_for_fees(self) -> Int { min(@notes, @meant?.notes else 0) }

@@ -62,6 +62,16 @@ spec fn share_of_first(money: [Part], spent: Money, number: Int) -> Money {
   share_of_first(earlier, spent, number) + if last.number == number { used } else { 0 }
 }
 
+spec fn is_covered_in_turn(month: Month, bills: [Bill], i: Int, rent_money: [Part]) -> Bool {
+  opaque
+
+  0 <= i < bills.size and every number: Int {
+    worth_from(month.rent_parts, number)
+      == share_of_first(rent_money, billed(bills[..i]) + bills[i].rent, number)
+        - share_of_first(rent_money, billed(bills[..i]), number)
+  }
+}
+
 // How much of a bill's rent was missing when its grace ended.
 spec fn missing(bills: [Bill], i: Int, rent_money: [Part], today: Date) -> Money {
   bill = bills.get(i) else return 0

@@ -64,6 +64,7 @@ export query statement(user: User, now: Now, db: State, id: Text) -> Statement {
 
 // A tenant's newest statement. A landlord has none.
 export query mine(user: User, now: Now, db: State) -> Statement? {
+  claim succeeds and (result is none) == access.own_ids(db, user).is_empty()
   claim if succeeds and result is some(own) {
     db.tenancies.row(own.id)?.owner == user.id
       and own.is_true_to(access.book(db, user, own.id), db.settings.today(now))
