@@ -151,7 +151,7 @@ pub fn settle(bills: [Bill], receipts: [Receipt], today: Date) -> List<Month> {
   pay_bills(bills, pots.rent, fee_money, today)
 }
 
-// Whatever its day, and however much of it is said to be for fees.
+// This holds whatever the payment's day is, and however much of it is said to be for fees.
 pub proof fn a_new_payment_adds_no_fee(
   bills: [Bill],
   fewer: [Receipt],

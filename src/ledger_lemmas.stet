@@ -1,6 +1,62 @@
 // What the ledger's proofs need along the way. No claim on `settle` is written in these words.
 part of ledger
 
+spec fn is_by_day(parts: [Part]) -> Bool {
+  every j in 0..parts.size {
+    every i in 0..j { parts[i].arrived_on <= parts[j].arrived_on }
+  }
+}
+
+// The month is bill `i`, with what the older bills have left it of the money for rent.
+spec fn is_charged(month: Month, bills: [Bill], i: Int, rent_money: [Part], today: Date) -> Bool {
+  bill = bills.get(i) else return false
+  month.bill == bill
+    and month.shortfall == missing(bills, i, rent_money, today)
+    and month.fee == (if month.shortfall > 0 { bill.late_fee } else { 0 })
+    and worth(month.rent_parts) == min(bill.rent, max(0, worth(rent_money) - billed(bills[..i])))
+    and (today <= bill.deadline
+      or month.shortfall == bill.rent - worth_by(month.rent_parts, bill.deadline))
+}
+
+// Between them, the months have had as much as they could take of each kind of money.
+spec fn have_had_their_share(
+  months: [Month],
+  bills: [Bill],
+  rent_money: [Part],
+  fee_money: [Part],
+) -> Bool {
+  fees = months.sum(month => month.fee)
+  months.sum(month => worth(month.rent_parts) + worth(month.fee_parts))
+      == min(worth(rent_money), billed(bills)) + min(worth(fee_money), fees)
+    and (worth(rent_money) < billed(bills)
+      or months.all(month => worth(month.rent_parts) == month.bill.rent))
+    and every number: Int {
+      months.sum(month => worth_from(month.fee_parts, number))
+          == share_of_first(fee_money, fees, number)
+        and months.sum(month => worth_from(month.rent_parts, number))
+          == share_of_first(rent_money, billed(bills), number)
+    }
+}
+
+spec fn are_fees_paid_in_turn(months: [Month], money: Money) -> Bool {
+  (every month in months { worth(month.fee_parts) <= month.fee })
+    and (money <= months.sum(month => month.fee)
+      or every month in months { worth(month.fee_parts) == month.fee })
+    and every i, month in months {
+      every older in 0..i {
+        if worth(month.fee_parts) > 0 { worth(months[older].fee_parts) == months[older].fee }
+      }
+    }
+}
+
+spec fn are_cut_from(parts: [Part], money: [Part]) -> Bool {
+  every part in parts {
+    part.amount > 0 and any whole in money {
+      whole.number == part.number and whole.arrived_on == part.arrived_on
+    }
+  }
+}
+
 // A fee that was drawn before a payment arrived is still there after it, and on any later day.
 proof fn fees_stay_drawn(bills: [Bill], count: Int, kept: [Part], part: Part, day: Date) {
   require part.arrived_on <= day

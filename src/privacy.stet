@@ -17,8 +17,7 @@ import ./state { State }
 import ./statements
 import ./tenancies
 
-// The user isn't a landlord, and the States differ only in tenancies and payments that aren't
-// theirs.
+// The user is a tenant, and the States differ only in other people's tenancies and payments.
 spec fn differ_only_in_others(user: User, a: State, b: State) -> Bool {
   user.role < Role.landlord.rank()
     and identical(a, State { ..b, tenancies: a.tenancies, payments: a.payments })

@@ -59,14 +59,10 @@ spec fn adds_up(shown: MonthLine, today: Date) -> Bool {
 
 // The lines are what the ledger makes of the tenancy's bills and its confirmed payments.
 pub spec fn are_months_of(book: RentBook, lines: [MonthLine], today: Date) -> Bool {
-  shows_all(
-    lines,
-    ledger.settle(book.tenancy.bills(today), receipts(book, [:confirmed]), today),
-    today,
-  )
-    and every i, shown in lines {
-      book.tenancy.is_bill(i, shown.bill) and adds_up(shown, today)
-    }
+  settled = ledger.settle(book.tenancy.bills(today), receipts(book, [:confirmed]), today)
+  shows_all(lines, settled, today) and every i, shown in lines {
+    book.tenancy.is_bill(i, shown.bill) and adds_up(shown, today)
+  }
 }
 
 pub spec fn is_oldest_paid_first(lines: [MonthLine]) -> Bool {
