@@ -2,6 +2,7 @@
 
 ## Open questions
 - **Does rent that's more than 24 months away count as rent to come?** It's taken not to, since it can't be paid yet. So once the next 24 months are paid, what's over pays fees, whatever the payments said.
+- **May a change of time zone make a month that's due not due yet?** It's taken not to, since the landlord could then raise that month's rent. So such a change has to wait until midnight in the new zone.
 
 ## Rules that always hold
 Who may see and do what:
@@ -34,6 +35,7 @@ Late fees:
 ## Other rules
 - Rent is due on the same day of each month as the first, or on a shorter month's last day. With 5 days of grace, rent that's due on the 1st is on time through the 6th. Grace is 0 to 30 days.
 - Days end at midnight in the landlord's time zone, which is UTC until they choose one. Changing the currency converts nothing.
+- A new time zone is refused, until midnight there, if it would turn the day back past a confirmed payment, or past a due date of a tenancy that has payments.
 - A fee stands while a report is waiting, and the statement says if confirming the report would remove it.
 - A payment that includes fees first pays the rent that was due when it arrived, and any later months that it can pay in full. Then it pays the oldest fees that had been drawn by that day, up to the amount that it said, and the rest is held for later rent.
 - The form ticks the box for fees by itself for a payment of just what's owed. It suggests the unpaid fees, or the whole payment if that's less, until another figure is typed. A correction starts from the payment's own figure, if it has one.

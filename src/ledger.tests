@@ -102,7 +102,7 @@ test "a payment that's meant for one of two fees leaves the rest of itself for r
   expect listed(months[2].rent_parts) == "#3 500.00, #4 500.00"
 }
 
-// The claim that no money is lost leaves this out. A change of time zone can turn the day back.
+// The claim that no money is lost leaves this out. It takes a clock that's been set back.
 test "what tomorrow's payment gives a fee is held until that fee is drawn" {
   tomorrows = [paid(1, "01-07", 1_050, for_fees: 50)]
   months = settled("01-06", tomorrows)

@@ -1,8 +1,11 @@
 // The landlord's settings, which apply to every tenancy.
 import calls { Edit }
+import time { Date }
 import tzdata
-import server/backend { Staff }
+import server/backend { Now, Staff, User }
 import ../share/money { Currency }
+import ./access
+import ./rent_book { RentBook }
 import ./state { Instructions, State }
 
 pub data Settings {
@@ -19,12 +22,37 @@ export query settings(_: Staff, db: State) -> Settings { Settings(db.settings) }
 
 export query time_zones(_: Staff) -> List<Text> { tzdata.names() }
 
-export mutation change_settings(_: Staff, edit db: State, change: Edit<Settings>) -> Settings {
+export mutation change_settings(
+  landlord: Staff,
+  now: Now,
+  edit db: State,
+  change: Edit<Settings>,
+) -> Settings {
   Settings { currency, time_zone, how_to_pay } = change.over(Settings(db.settings))
   if time_zone is some(name) and tzdata.load(name) is none {
     fail calls.invalid("Choose a time zone from the list.")
   }
 
-  db.settings = state.Settings { currency, time_zone, how_to_pay }
+  chosen = state.Settings { currency, time_zone, how_to_pay }
+  (today, today_there) = (db.settings.today(now), chosen.today(now))
+  if today_there < today {
+    books = access.all_books(db, User.of_staff(landlord)) else panic("staff are landlords")
+    if books.any(book => has_moved_past(book, today_there, today)) {
+      fail calls.invalid(
+        "It's still {today_there} there, and rent has fallen due or been paid since. Try again after midnight there."
+      )
+    }
+  }
+
+  db.settings = chosen
   Settings(db.settings)
+}
+
+// Going back to such a day would put a payment in the future, or let the terms of a month that's
+// already due be made harsher.
+fn has_moved_past(book: RentBook, day: Date, today: Date) -> Bool {
+  entries = book.payments.map((_, payment) => payment.latest)
+  was_paid = entries.any(it => it.status is :confirmed and it.transfer.arrived_on > day)
+  fell_due = book.tenancy.bills(today).any(bill => day < bill.due <= today)
+  was_paid or (fell_due and not entries.is_empty())
 }

@@ -1,9 +1,11 @@
 import test_tabs { role }
-import server/scenarios
+import server/scenarios { wait }
 import ./account { signed_in }
 import ./main { play }
+import ./reports { sent }
 import ./statements { figures }
 import ./tenancies { moved_in }
+import ./decisions
 
 test "a landlord chooses the settings" with scenarios, test_tabs {
   play(() => {
@@ -37,5 +39,25 @@ test "a statement goes by the landlord's currency and day, and says how to pay"
     expect figures(tab)[0] == "£2,100.00"  // It's still February there.
     tab.click("Terms")
     expect tab.is_visible("By transfer")
+  })
+}
+
+// A scene starts on March 1, when it's still February 28 in Honolulu for another hour.
+test "a time zone can't turn the day back past a due date or a confirmed payment" with scenarios {
+  (days_later, paid_on, is_refused) =
+    each((0, "02-28", true), (1, "03-02", true), (1, "03-01", false))
+  play(() => {
+    wait(24h * days_later)
+    ((_, id), landlord) = (moved_in("ann"), signed_in("admin"))
+    landlord.send(Server.decisions.record(id, sent(3_000, paid_on)))
+    moving = Server.office.change_settings(
+      Edit.of(Settings {}, Settings { time_zone: "Pacific/Honolulu" })
+    )
+    if is_refused {
+      expect landlord.send(moving) fails e and e.message.contains("after midnight there")
+      wait(1h)
+    }
+
+    expect landlord.send(moving).time_zone == "Pacific/Honolulu"
   })
 }

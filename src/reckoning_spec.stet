@@ -83,7 +83,7 @@ spec fn shown_from(lines: [MonthLine], number: Int) -> Money {
   lines.sum(it => worth_from(it.rent_parts, number) + worth_from(it.fee_parts, number))
 }
 
-// The store keeps this true, unless a change of time zone has just turned the day back.
+// The server keeps this true, unless its clock is set back.
 spec fn is_all_in(book: RentBook, today: Date) -> Bool {
   every _, payment in book.payments {
     payment.latest.status is not :confirmed or payment.latest.transfer.arrived_on <= today
