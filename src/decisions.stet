@@ -59,6 +59,10 @@ export mutation confirm(
     })
   }
 
+  claim if succeeds {
+    db.keeps_to_report(old db, seen.value.tenancy_id, seen.value.number)
+  }
+
   // A waiting report can be confirmed as it stands, once it's said not to be a duplicate.
   claim if access.book_as_landlord(old db, old tx, landlord, seen.value.tenancy_id) returns found
       and found.payments.get(seen.value.number) is some(report)
@@ -154,7 +158,9 @@ fn save(
   take decision: Entry,
 ) {
   proved require db.holds_payment(book.id, number, payment)
+  proved require not payment.is_raised_above_report(decision.transfer)
   claim db.adds_entry(old db, book.id, number, decision)
+  claim db.keeps_to_report(old db, book.id, number)
 
   decided = payment.then(decision)
   notices.queue(edit tx, book, number, decided)

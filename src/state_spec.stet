@@ -27,6 +27,17 @@ pub spec fn State.adds_entry(self, before: State, id: Text, number: Int, entry: 
     }
 }
 
+// A reported payment's amount for fees is no more than its report's, or than it was before.
+pub spec fn State.keeps_to_report(self, before: State, id: Text, number: Int) -> Bool {
+  old_row = before.payments.row((id, number)) else return false
+  row = @payments.row((id, number)) else return false
+  (was, now) = (inside(old_row), inside(row))
+  for_fees = now.latest.transfer.fee_limit()
+  now.first().status is not :reported
+    or for_fees <= now.first().transfer.fee_limit()
+    or for_fees <= was.latest.transfer.fee_limit()
+}
+
 // Returns a tenancy as it was and as it is, unless its tenant or anything outside it has changed.
 pub spec fn State.tenancy_edit(self, before: State, id: Text) -> (Tenancy, Tenancy)? {
   (was, now) = (try before.tenancies.row(id), try @tenancies.row(id))
