@@ -13,25 +13,37 @@ NOTES.md has the rules. src/ledger.stet works out the fees, src/state.stet is wh
 ## How sure is it?
 `stet prove --thorough` checks the proofs, and `stet test --thorough --scripts` runs the tests, which need Node 22.15 or later.
 
-**Proved of the ledger,** for any bills and payments:
-- A month draws its one flat fee if it was short, and otherwise none. It's never short during its days of grace, and money that arrives after them doesn't excuse it.
+**Proved of the statement that the server returns,** for any saved tenancy and payments:
+- Each month from the first to the last has one bill, up to 24 months ahead. It has that month's due date, rent, grace and fee, or no fee if that was waived. Every month that's due or has been paid toward is shown.
+- A payment counts once, only while it's confirmed, and as it was last corrected.
+- A month draws its one flat fee if it was short, and otherwise none. It's never short during its days of grace. After them, it's short by exactly its rent less the payments listed under it that came in time.
 - Whatever fees are unpaid, a month isn't late if its rent and all older rent arrived in time, not counting the amounts said to be for fees.
-- While any of those bills has rent left to pay, no payment gives fees more than it said.
-- Money that wasn't said to be for fees goes to rent for as long as any is unpaid. No month gets more than its rent, or any of it before each older month is paid in full.
-- The months never get more money than was paid.
+- The earliest money goes to the oldest rent. No rent gets more than its amount, or anything before each older rent is paid in full, and the same goes for fees.
+- While any bill has rent left to pay, no payment gives fees more than it said. It gives them exactly the least of that figure, the fees that were unpaid on its day, and what's left after the rent that comes first.\*
+- No money is made: a payment's parts never add up to more than it does. None is lost: all of it goes to rent or fees while any is unpaid.\*
+- What's owed, less what's paid ahead, is the rent that's due plus the fees, less the confirmed payments. Neither is negative, and nobody owes rent while money is held ahead.\* That's so of each balance in the landlord's overview too.
+- Confirming a new payment never adds a fee.
 
-Making the bills from a tenancy's terms and waivers, and picking out the confirmed payments as last corrected, are only tested. So is how much of the amount said to be for fees does go to them.
+\* The starred sentences suppose that no confirmed payment is dated after today.
 
-**Proved of every change that the server makes:**
-- Only a landlord confirms or rejects a payment, and never their own. Only the tenant reports or withdraws one.
-- No payment is confirmed for a day in the future. Which day it is in the landlord's time zone is only tested.
-- Only a landlord changes a tenancy or the settings, and a tenancy never passes to another tenant.
+Which day today is, in the landlord's time zone, is only tested. So are the statement's list of payments, its note that a waiting report would clear a fee, which fees a preview names, the rest of the overview, and the spreadsheet's rows.
 
-**Proved of reading:** the one function through which a query can open a saved tenancy or payment opens it just for its tenant or a landlord. That no reply gives one away by other means is only tested.
+**Proved of every change that the server makes,** and checked again before it's saved:
+- Only a landlord confirms or rejects a payment, and never their own. Only the tenant reports or withdraws one, and they change it only while it's waiting.
+- A payment's history only grows, and its amount for fees isn't raised above the tenant's report.
+- No payment is confirmed for a day in the future.
+- Only a landlord changes a tenancy, the settings or someone else's name. A tenancy never passes to another tenant, and its payments are that tenant's.
+- A waived fee stays waived. A tenancy with payments is neither deleted nor given harsher terms for a month that's due.
 
-**Checked on every change,** which isn't saved if it fails: a payment's history only grows, a tenant changes only a waiting report, the amount for fees isn't raised above the tenant's report, a waived fee stays waived, and a tenancy with payments is neither deleted nor given harsher terms for a month that's due.
+These go by the time zone at the time of the change. That a new zone can't turn the day back past a due date or a payment is only tested. They also say nothing of rows that an older release saved.
 
-**Only tested:** the rest of NOTES.md, such as that a payment counts once through races, lost replies and crashes, and all that the page and the mail show. The ledger is also compared with a slow model on generated histories.
+**Proved of single calls:** a report, a withdrawal, a decision or a waiver saves just what was asked, and changes no other payment or tenancy. A tenant whose reports have all been decided can make another, and a landlord can confirm a new report as it stands, if it's dated from the first rent through today and is said to be separate. When any other change is accepted is only tested, and so is which months new terms cover.
+
+**Proved of privacy,** in src/privacy.stet: no reply or refusal that a tenant gets from a statement, a preview, the spreadsheet, their list of tenancies, the overview, their profile, a report or a withdrawal depends on anyone else's tenancies or payments. That covers only the calls listed there, trusts the sign-in to say who is calling, and says nothing of timing or mail. For all other code, the one function that can open a saved tenancy or payment opens it just for its tenant or a landlord. The access test notes that the overview shows a tenant nothing of their own, which is as it should be. It still fails if the overview shows them another's.
+
+The proofs take Stet's store at its word, and cover only calls that don't panic.
+
+**Only tested:** the rest of NOTES.md, such as that a payment counts once through races, lost replies and crashes, that nobody is both a tenant and a landlord, and all that the page and the mail show. The ledger is also compared with a slow model on generated terms and payments, and the whole server on generated reports, decisions, waivers and restarts. Generated requests look for a panic.
 
 ## The page's parts
 Its tables are extra/data_table, and its dialogs, tabs, menu, toasts and time zone picker are Stet's widgets. The months and the waiting reports aren't data tables, since each holds sentences and a varying number of lines, and they have just one useful order. People is the starter's list.
