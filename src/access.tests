@@ -123,6 +123,7 @@ fn set_up_users(name: Str) -> Customer {
   (tenant, signed_out, landlord) = (joined(name), joined("old-{name}"), signed_in("admin"))
   expect signed_out.post("/_calls/sign_out", "").status() == 204
   (leaver, leaver_id) = invited("left-{name}", :landlord)
+  add_and_delete_tenancy(landlord, name)
   id = landlord.send(Server.tenancies.add(new_tenancy(name)))
   for on in ["01-02", "01-12", "01-22", "02-02"] {
     tenant.send(Server.reports.report(id, sent(1_000, on, for_fees: 50), note: "From {name}"))
@@ -148,4 +149,18 @@ fn set_up_users(name: Str) -> Customer {
     refused: [(signed_out, "/_calls/account/me")],
     leavers: [(leaver, landlord.new_call(Server.people.set_disabled(leaver_id, true)))],
   }
+}
+
+// The search seldom gets these calls to succeed unless it has an example of each.
+fn add_and_delete_tenancy(landlord: TestClient, name: Str) {
+  id = landlord.send(Server.tenancies.add(new_tenancy(name)))
+  cheaper = Terms { ..usual_terms, rent: 900 }
+  landlord.send(Server.tenancies.set_terms(agreed(landlord, id), month_of(2), cheaper))
+  landlord.send(Server.tenancies.set_last_month(agreed(landlord, id), month_of(6)))
+  landlord.send(Server.waivers.waive(id, month_of(1), "Ill"))
+  landlord.send(Server.tenancies.delete(agreed(landlord, id)))
+}
+
+fn agreed(landlord: TestClient, id: Str) -> Seen<Agreement> {
+  Seen.of(landlord.send(Server.statements.statement(id)).agreement)
 }
