@@ -77,6 +77,18 @@ test "a fee can be paid by itself, on the same day as the rent" {
   expect listed(months[0].fee_parts) == "#1 50.00"
 }
 
+test "two payments of one day that come to what's owed pay it, whichever is entered first" {
+  (small, large) = each((2, 3), (3, 2))
+  months = settled("02-28", [
+    paid(1, "01-10", 1_000),
+    paid(small, "02-10", 50, for_fees: 50),
+    paid(large, "02-10", 1_050, for_fees: 50),
+  ])
+
+  expect months.map(it => total(it.fee_parts)) == [50, 50, 0, 0]
+  expect months.map(it => total(it.rent_parts)) == [1_000, 1_000, 0, 0]
+}
+
 test "a payment that's entered late removes a fee, and what was paid for it goes to rent" {
   known = [paid(1, "01-02", 900), paid(2, "01-10", 150, for_fees: 150)]
   expect settled("01-31", known)[0].fee == 50
