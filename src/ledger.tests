@@ -245,16 +245,42 @@ test "the ledger agrees with filing each note by hand" (history: History, lease:
 }
 
 // Few drawn histories have spare money and several fees unpaid, which is when the figure matters.
+fn arrears_paid_on(on: DayOfHistory, bills: [Bill]) -> List<Drawn> {
+  bills
+    .filter(bill => bill.due <= nth_day(on))
+    .map(bill => Drawn { on, notes: notes_in(bill.rent), meant: none })
+}
+
 test "it agrees too once all the rent has been paid late, on February 7" (
   history: History,
   lease: Lease,
 ) {
   later = history.map(it => Drawn { ..it, on: 44 + it.on / 2 })
   for bills in [four_bills(), lease.bills()] {
-    arrears = bills
-      .filter(bill => bill.due <= nth_day(44))
-      .map(bill => Drawn { on: 44, notes: notes_in(bill.rent), meant: none })
-    expect_as_filed_by_hand(arrears + later, bills)
+    expect_as_filed_by_hand(arrears_paid_on(44, bills) + later, bills)
+  }
+}
+
+fn totals(months: [Month]) -> List<(Money, Money, Money, Money)> {
+  months.map(it => (it.shortfall, it.fee, total(it.rent_parts), total(it.fee_parts)))
+}
+
+// The payments fall on just two days, February 10 and March 2, so that they often share one.
+test "the order in which payments are entered changes no month's figures" (
+  history: History,
+  lease: Lease,
+) {
+  crowded = history.map(it => Drawn { ..it, on: 47 + it.on % 2 * 20 })
+  for bills in [four_bills(), lease.bills()] {
+    entered = arrears_paid_on(20, bills) + crowded
+    expected = totals(at_the_end(entered, bills))
+    for i in 1..entered.size {
+      var reordered = copy entered
+      reordered.swap(0, i)
+      expect totals(at_the_end(reordered, bills)) == expected
+    }
+
+    expect_as_filed_by_hand(entered, bills)
   }
 }
 
