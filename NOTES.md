@@ -17,6 +17,7 @@ Rent and payments:
 - Every month of a tenancy is charged in full, to its one tenant.
 - A payment counts only while it's confirmed, and it counts once, however often it's confirmed or corrected.
 - A payment counts from the day that the money arrived, whenever it was entered. That day is never in the future.
+- The order in which payments were entered changes no month's figures.
 - Money goes to the oldest rent first, and none is made or lost.
 - Nothing is ever erased from a payment's history.
 - A payment that includes fees says how much of it is for fees, from a cent up to the whole payment. The rest is rent.
@@ -38,6 +39,7 @@ Late fees:
 - A new time zone is refused, until midnight there, if it would turn the day back past a confirmed payment, or past a due date of a tenancy that has payments.
 - A fee stands while a report is waiting, and the statement says if confirming the report would remove it.
 - A payment that includes fees first pays the rent that was due when it arrived, and any later months that it can pay in full. Then it pays the oldest fees that had been drawn by that day, up to the amount that it said, and the rest is held for later rent.
+- Of one day's payments, those that are all rent count first. The rest go by which has more rent in it, and then less for fees.
 - The form ticks the box for fees by itself for a payment of just what's owed. It suggests the unpaid fees, or the whole payment if that's less, until another figure is typed. A correction starts from the payment's own figure, if it has one.
 - A payment that was saved as including fees, with no figure, counts and is shown as if its whole amount had been entered. If an old correction left that above the tenant's report, it can be kept or lowered, but not raised.
 - When a fee is removed or waived, what was paid for it goes to other fees or to rent. A month whose fee was waived still shows as late.

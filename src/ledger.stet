@@ -221,7 +221,14 @@ pub fn total(parts: [Part]) -> Money {
 fn by_arrival(receipts: [Receipt]) -> List<Receipt> {
   claim is_permutation(result, receipts) and is_in_order(result)
 
-  receipts.sorted_by(it => (it.arrived_on, it.for_fees > 0, it.number))
+  receipts.sorted_by(it => (it.arrived_on, turn_in_day(it), it.number))
+}
+
+// Rent goes first, so that it doesn't take what another payment of that day meant for fees. Only
+// payments that can swap without changing any month's figures have the same turn.
+fn turn_in_day(receipt: Receipt) -> (Bool, Money, Money) {
+  Receipt { amount, for_fees, .. } = receipt
+  if for_fees == 0 { (false, 0, 0) } else { (true, for_fees - amount, for_fees) }
 }
 
 fn rent_of(bills: [Bill]) -> Money { bills.sum(bill => bill.rent) }

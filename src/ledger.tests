@@ -184,13 +184,14 @@ fn Envelope.wants_fee(self) -> Bool { @notes_short > 0 and @fee.size < notes_in(
 // A slow model, which lives through each day and files one note at a time.
 pub fn file_by_hand(history: [Drawn], bills: [Bill]) -> List<Envelope> {
   var envelopes = bills.map(bill => Envelope { bill }), drawer = List<Int>()
+  numbered = List.filled_by(history.size, i => (i + 1, history[i]))
+  all_rent = numbered.filter(((_, it)) => it.meant is none)
+  with_fees = numbered
+    .filter(((_, it)) => it.meant is not none)
+    .sorted_by(((_, it)) => (it.notes_for_fees() - it.notes, it.notes))
   for n in -90..=110 {
-    for includes_fees in [false, true] {
-      for i, drawn in history {
-        if drawn.on == n and (drawn.meant is not none) == includes_fees {
-          file(edit envelopes, edit drawer, i + 1, drawn)
-        }
-      }
+    for (number, drawn) in all_rent + with_fees {
+      if drawn.on == n { file(edit envelopes, edit drawer, number, drawn) }
     }
 
     for edit envelope in envelopes {
