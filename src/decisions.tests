@@ -100,6 +100,22 @@ test "money that's entered twice is questioned before it counts twice" with scen
   })
 }
 
+test "money is still questioned once its first report has been corrected" with scenarios {
+  play(() => {
+    ((ann, id), landlord, money) = (moved_in("ann"), signed_in("admin"), sent(1_000, "01-02"))
+    ann.send(Server.reports.report(id, money))
+    corrected = each(sent(1_000, "01-09"), sent(985, "01-02"))
+    landlord.send(Server.decisions.confirm(seen(id, 1), corrected, note: "As the bank has it"))
+    expect ann.send(Server.reports.report(id, money)) fails e and e.code == "lookalike"
+    expect landlord.send(Server.decisions.record(id, money)) fails e and e.code == "lookalike"
+
+    ann.send(Server.reports.report(id, money, is_separate: true))
+    expect landlord.send(Server.decisions.confirm(seen(id, 2), money)) fails e
+      and e.message
+        == "Payment #1 is already confirmed. Before it was corrected, it was for the same amount on about the same day."
+  })
+}
+
 test "when two landlords and the tenant act on a report at once, just one of them does"
     with scenarios {
   set_time_limit(2m)
