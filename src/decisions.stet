@@ -28,6 +28,12 @@ export mutation record(
     })
   }
 
+  // Money that may be here already is saved only once it's said to be separate.
+  claim if succeeds
+      and access.book_as_landlord(old db, old tx, landlord, tenancy_id) returns found {
+    is_separate or not found.has_twin(found.next_number(), transfer, [:reported, :confirmed])
+  }
+
   book = access.book_as_landlord(db, tx, landlord, tenancy_id)
   number = book.next_number()
   book.check_date(transfer.arrived_on, db.settings.today(tx.now))
@@ -61,6 +67,12 @@ export mutation confirm(
 
   claim if succeeds {
     db.keeps_to_report(old db, seen.value.tenancy_id, seen.value.number)
+  }
+
+  // Money that may count already is counted again only once it's said to be separate.
+  claim if succeeds
+      and access.book_as_landlord(old db, old tx, landlord, seen.value.tenancy_id) returns found {
+    is_separate or not found.has_twin(seen.value.number, transfer, [:confirmed])
   }
 
   // A waiting report can be confirmed as it stands, once it's said not to be a duplicate.

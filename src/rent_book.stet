@@ -54,8 +54,22 @@ pub fn RentBook.check_date(self, arrived_on: Date, today: Date) {
   }
 }
 
+// Another payment has one of these statuses, and has at some time been said to be this money.
+pub spec fn RentBook.has_twin(self, number: Int, transfer: Transfer, among: [Status]) -> Bool {
+  any other, payment in @payments {
+    other != number
+      and among.has(payment.latest.status)
+      and any entry in payment.earlier + [payment.latest] {
+        entry.transfer.amount == transfer.amount
+          and -5 <= time.days_between(entry.transfer.arrived_on, transfer.arrived_on) <= 5
+      }
+  }
+}
+
 // Refuses money that seems to be here already. The page then asks whether it's a separate payment.
 pub fn RentBook.check_is_new(self, number: Int, transfer: Transfer, among: [Status]) {
+  claim fails == @has_twin(number, transfer, among)
+
   for other, payment in @payments {
     latest = payment.latest
     if other != number and among.has(latest.status) and latest.transfer.looks_like(transfer) {
