@@ -44,7 +44,7 @@ Late fees:
 - A payment that was saved as including fees, with no figure, counts and is shown as if its whole amount had been entered. If an old correction left that above the tenant's report, it can be kept or lowered, but not raised.
 - When a fee is removed or waived, what was paid for it goes to other fees or to rent. A month whose fee was waived still shows as late.
 - Rent can be paid up to 24 months ahead. Money beyond that, or beyond the last month, pays any fees and is then shown as paid ahead. There are no refunds or deposits.
-- A payment of the same amount as another, within five days of it, is saved or confirmed only once it's said to be separate.
+- A payment of the same amount as another on its statement, within five days of it, is saved or confirmed only once it's said to be separate. What the other was before any correction counts too.
 - A payment can't be dated more than 180 days before both today and the first rent.
 - A landlord can record a payment that wasn't reported, and can later correct it, reject it or confirm it again. Correcting, rejecting and waiving each need a reason, which the tenant sees.
 - A tenant who can sign in is mailed each decision on a payment. A correction or a rejection also stays at the top of their statement for 30 days.

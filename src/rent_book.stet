@@ -72,8 +72,13 @@ pub fn RentBook.check_is_new(self, number: Int, transfer: Transfer, among: [Stat
 
   for other, payment in @payments {
     latest = payment.latest
-    if other != number and among.has(latest.status) and latest.transfer.looks_like(transfer) {
-      message = "Payment #{other} is already {latest.status.name}, for the same amount on about the same day."
+    if other == number or not among.has(latest.status) { continue }
+
+    // Whoever enters it again may not know that it has been corrected.
+    is_alike = latest.transfer.looks_like(transfer)
+    if is_alike or payment.earlier.any(it => it.transfer.looks_like(transfer)) {
+      link = if is_alike { "," } else { ". Before it was corrected, it was" }
+      message = "Payment #{other} is already {latest.status.name}{link} for the same amount on about the same day."
       fail calls.invalid(message).with_code("lookalike")
     }
   }
