@@ -7,7 +7,8 @@ import ./main { play }
 import ./people { invited }
 import ./reports { fill_in, seen, sent }
 import ./statements { figures, in_month }
-import ./tenancies { moved_in }
+import ./tenancies { NewTenancy, moved_in, new_tenancy }
+import ./tenancy { day }
 
 // With nothing paid, that's three rents and two fees, or 3,100.
 pub fn owed(tenant: TestClient, id: Str) -> Money {
@@ -82,6 +83,29 @@ test "a landlord can't confirm the future, turn rent into fees or revive a withd
     ] {
       expect landlord.send(call) fails e and e.message.contains("withdrawn")
     }
+  })
+}
+
+test "rent that was sent long before a tenancy began keeps its day, however late it's confirmed"
+    with scenarios {
+  play(() => {
+    ((ann, _), money) = (moved_in("ann"), sent(1_000, "03-01"))
+    from_the_fall = NewTenancy { ..new_tenancy("ann"), first_due: day("2027-09-01") }
+    id = signed_in("admin").send(Server.tenancies.add(from_the_fall))
+    ann.send(Server.reports.report(id, money))
+    wait(191 * 24h)  // It's now September 8.
+
+    landlord = signed_in("admin")
+    expect owed(landlord, id) == 1_050
+    landlord.send(Server.decisions.confirm(seen(id, 1), money))
+    expect owed(landlord, id) == 0
+
+    (confirmed, mistyped) =
+      (seen(id, 1, revision: 1), Transfer { ..money, arrived_on: day("2026-03-01") })
+    expect landlord.send(Server.decisions.confirm(confirmed, mistyped, note: "Oops")) fails e
+      and e.message.contains("Check the year")
+    landlord.send(Server.decisions.confirm(confirmed, sent(900, "03-01"), note: "Less"))
+    expect owed(landlord, id) == 150
   })
 }
 
