@@ -75,15 +75,14 @@ export mutation confirm(
     is_separate or not found.has_twin(seen.value.number, transfer, [:confirmed])
   }
 
-  // A waiting report can be confirmed as it stands, once it's said not to be a duplicate.
+  // A waiting or rejected payment can be confirmed as it stands, however long ago it was entered.
   claim if access.book_as_landlord(old db, old tx, landlord, seen.value.tenancy_id) returns found
-      and found.payments.get(seen.value.number) is some(report)
-      and report.latest.status is :reported
-      and report.latest.transfer == transfer
-      and report.earlier.size == 0
-      and seen.value.revision == 0
-      and is_separate
-      and found.tenancy.first_due <= transfer.arrived_on <= db.settings.today(tx.now) {
+      and found.payments.get(seen.value.number) is some(uncounted)
+      and uncounted.latest.status is :reported | :rejected
+      and uncounted.latest.transfer == transfer
+      and uncounted.earlier.size == seen.value.revision
+      and (is_separate or not found.has_twin(seen.value.number, transfer, [:confirmed]))
+      and transfer.arrived_on <= db.settings.today(tx.now) {
     succeeds
   }
 
