@@ -45,7 +45,7 @@ Late fees:
 - When a fee is removed or waived, what was paid for it goes to other fees or to rent. A month whose fee was waived still shows as late.
 - Rent can be paid up to 24 months ahead. Money beyond that, or beyond the last month, pays any fees and is then shown as paid ahead. There are no refunds or deposits.
 - A payment of the same amount as another on its statement, within five days of it, is saved or confirmed only once it's said to be separate. What the other was before any correction counts too.
-- A payment can't be dated more than 180 days before both today and the first rent.
+- A payment can't be dated more than 180 days before both today and the first rent, though it can keep or go back to a day that it has had.
 - A landlord can record a payment that wasn't reported, and can later correct it, reject it or confirm it again. Correcting, rejecting and waiving each need a reason, which the tenant sees.
 - A tenant who can sign in is mailed each decision on a payment. A correction or a rejection also stays at the top of their statement for 30 days.
 - A tenant can't report while they have 24 reports waiting, or have withdrawn 10 in the last 24 hours.

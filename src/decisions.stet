@@ -89,7 +89,8 @@ export mutation confirm(
   book = access.book_as_landlord(db, tx, landlord, seen.value.tenancy_id)
   (number, payment) = (seen.value.number, book.payment_as(seen))
   check_can_confirm(payment, transfer, note)
-  book.check_date(transfer.arrived_on, db.settings.today(tx.now))
+  was_accepted = payment.has_been_dated(transfer.arrived_on)
+  book.check_date(transfer.arrived_on, db.settings.today(tx.now), was_accepted: was_accepted)
   if not is_separate { book.check_is_new(number, transfer, [:confirmed]) }
 
   entry = Entry { status: :confirmed, transfer, note, author_id: landlord.id, at: tx.now }
@@ -142,11 +143,11 @@ fn check_can_confirm(payment: Payment, transfer: Transfer, note: Str) {
     fail calls.invalid("That payment is already confirmed, with this amount and date.")
   }
 
-  if transfer.for_fees is not none and payment.was_reported_as_rent() {
-    fail calls.invalid("The tenant reported this as rent, so it can't go toward fees.")
-  }
-
   if payment.is_raised_above_report(transfer) {
+    if payment.was_reported_as_rent() {
+      fail calls.invalid("The tenant reported this as rent, so it can't go toward fees.")
+    }
+
     reported = payment.first().transfer.fee_limit()
     fail calls.invalid(
       "The tenant reported {reported} for late fees, so you can't raise it above that.",

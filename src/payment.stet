@@ -42,6 +42,10 @@ pub fn Payment.then(self, take entry: Entry) -> Payment {
   Payment { earlier: @earlier + [@latest], latest: entry }
 }
 
+pub fn Payment.has_been_dated(self, day: Date) -> Bool {
+  @latest.transfer.arrived_on == day or @earlier.any(it => it.transfer.arrived_on == day)
+}
+
 pub fn Payment.was_reported_as_rent(self) -> Bool {
   @first().status is :reported and @first().transfer.for_fees is none
 }

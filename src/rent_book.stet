@@ -34,9 +34,10 @@ pub fn RentBook.payment_as(self, seen: calls.Seen<PaymentVersion>) -> Payment {
   found
 }
 
-pub fn RentBook.check_date(self, arrived_on: Date, today: Date) {
+// A day that the payment has had before was accepted then, so it doesn't grow too old.
+pub fn RentBook.check_date(self, arrived_on: Date, today: Date, was_accepted: Bool = false) {
   claim if succeeds { arrived_on <= today }
-  claim if @tenancy.first_due <= arrived_on <= today { succeeds }
+  claim if arrived_on <= today and (was_accepted or @tenancy.first_due <= arrived_on) { succeeds }
 
   if arrived_on > today {
     fail calls.invalid(
@@ -45,7 +46,8 @@ pub fn RentBook.check_date(self, arrived_on: Date, today: Date) {
     )
   }
 
-  if time.days_between(arrived_on, @tenancy.first_due) > 180
+  if not was_accepted
+      and time.days_between(arrived_on, @tenancy.first_due) > 180
       and time.days_between(arrived_on, today) > 180 {
     fail calls.invalid(
       "That's long before this tenancy began. Check the year.",
