@@ -1,5 +1,5 @@
 import test_tabs { open_tab }
-import server/scenarios { TestClient, anonymous, checkpoint }
+import server/scenarios { TestClient, anonymous, checkpoint, start }
 import ./account { mailed_code, signed_in }
 import ./main { play }
 import ./people
@@ -75,5 +75,24 @@ test "an invitation to a mistyped address is put right, but only until it's acce
     expect landlord.send(
       Server.people.invite_again(id_of(landlord, "ann"), "me@example.com")
     ) fails e and e.message == "They've already accepted their invitation."
+  })
+}
+
+test "while mail can't be sent, nobody is invited, and an earlier link still works" with scenarios {
+  play(() => {
+    (landlord, since) = (signed_in("admin"), checkpoint())
+    _ = landlord.send(Server.tenancies.add(new_tenancy("ann")))
+    (code, refusal) = (mailed_code("ann", since), "This site can't send email yet.")
+    start(["MAIL_FROM=nobody"])
+
+    expect landlord.send(Server.tenancies.add(new_tenancy("bo"))) fails e and e.message == refusal
+    for call in [
+      Server.people.invite("cy", "cy@example.com", :landlord),
+      Server.people.invite_again(id_of(landlord, "ann"), "ann@example.com"),
+    ] {
+      expect landlord.send(call) fails e and e.message == refusal
+    }
+
+    anonymous().send(Server.reset.set_password(code, "a-password"))
   })
 }
