@@ -3,16 +3,27 @@
 import calls
 import logging
 import smtp
+import server/backend { Staff, Tx }
 import server/email_codes
 import server/jobs
 import server/mail
 import server/members
 import server/password_reset
 import ./mail_settings { Mailer }
+import ./state
+
+// Its field is private, so other modules can only get one from `check_can_send`.
+pub type CanSend { _checked: () }
 
 // Keeps someone from waiting for a mail that can't come.
-pub fn check_can_send() {
+pub fn check_can_send() -> ignorable CanSend {
   _ = read_settings() catch _ { fail calls.forbidden("This site can't send email yet.") }
+  CanSend { _checked: () }
+}
+
+// Adds a member if they're new, ends any earlier link of theirs, and mails them another.
+pub inline fn invite(_: CanSend, staff: Staff, edit tx: Tx, email: Str) -> members.Member {
+  password_reset.invite(edit tx, email, members.as_staff(staff), state.database)
 }
 
 pub fn read_settings() -> (Mailer, Href) { (mail_settings.mailer(), mail_settings.site_url()) }

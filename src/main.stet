@@ -10,9 +10,11 @@ import server/compression
 import server/config
 import server/earlier_pages
 import server/http
+import server/password_reset
 import server/private_rows
 import server/saved_state
 import ./access
+import ./account_mail
 import ./people
 import ./privacy
 import ./routes
@@ -20,6 +22,9 @@ import ./state { database }
 
 // Only access.open can look inside a saved tenancy or payment, apart from the store's rules.
 claim never uses private_rows.read_as except [access.open, state.State.rules]
+
+// Nobody is invited unless the mail settings have been checked.
+claim never uses password_reset.invite except [account_mail.invite]
 
 fn main() {
   system.private_file_modes()  // so that this machine's other users can't read what it saves

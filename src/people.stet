@@ -10,7 +10,7 @@ import server/members
 import server/password_reset
 import ./account
 import ./account { UserName }
-import ./account_mail
+import ./account_mail { CanSend }
 import ./roles
 import ./roles { Role }
 import ./state { database, State }
@@ -55,15 +55,14 @@ export query list(staff: Staff) -> List<Person> {
 // Checking the mail settings needs a port, which a transaction can't use. So this returns `After`,
 // and Invitation's `save` is the transaction.
 export mutation invite(_: Staff, name: UserName, email: Text, role: Role) -> After<Invitation, ()> {
-  account_mail.check_can_send()
-  After(Invitation { name, email, role })
+  After(Invitation { name, email, role, can_send: account_mail.check_can_send() })
 }
 
-data Invitation { name: UserName, email: Text, role: Role }
+data Invitation { name: UserName, email: Text, role: Role, can_send: CanSend }
 
 Invitation is backend.Change {
   fn save(self, staff: Staff, edit db: State, edit tx: Tx) {
-    member = password_reset.invite(edit tx, @email, members.as_staff(staff), database)
+    member = account_mail.invite(@can_send, staff, edit tx, @email)
     check_role(db, member.id, @role)
     members.set_role(edit tx, member.id, @role.rank(), members.as_staff(staff), database)
     db.names.put(member.id, @name)
@@ -91,13 +90,14 @@ pub fn find_or_invite_tenant(
   edit tx: Tx,
   name: UserName,
   email: Str,
+  can_send: CanSend,
 ) -> Text {
   if tx.members.by_name(email) is some(member) {
     check_is_meant(db, member, name)
     if not member.invited { return member.id }
   }
 
-  invited = password_reset.invite(edit tx, email, members.as_staff(staff), database)
+  invited = account_mail.invite(can_send, staff, edit tx, email)
   db.names.put(invited.id, name)
   invited.id
 }

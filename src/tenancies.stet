@@ -6,7 +6,7 @@ import server/backend { After, Staff, Tx, User }
 import server/private_rows { Private }
 import ./access
 import ./account { UserName }
-import ./account_mail
+import ./account_mail { CanSend }
 import ./people
 import ./rent_book { RentBook }
 import ./state { State }
@@ -37,17 +37,19 @@ export query mine(user: User, db: State) -> List<TenancyLink> {
 }
 
 // Adds a tenancy, invites its tenant if they're new, and returns its id.
-export mutation add(_: Staff, tenancy: NewTenancy) -> After<NewTenancy, Text> {
-  account_mail.check_can_send()
-  After(tenancy)
+export mutation add(_: Staff, tenancy: NewTenancy) -> After<Letting, Text> {
+  After(Letting { tenancy, can_send: account_mail.check_can_send() })
 }
 
-pub NewTenancy is backend.Change {
+data Letting { tenancy: NewTenancy, can_send: CanSend }
+
+Letting is backend.Change {
   fn save(self, landlord: Staff, edit db: State, edit tx: Tx) -> Text {
-    check_first_due(@first_due, db.settings.today(tx.now))
-    tenant_id = people.find_or_invite_tenant(landlord, edit db, edit tx, @name, "{@email}")
+    NewTenancy { name, email: address, home, first_due, terms } = @tenancy
+    check_first_due(first_due, db.settings.today(tx.now))
+    tenant_id = people.find_or_invite_tenant(landlord, edit db, edit tx, name, "{address}", @can_send)
     id = tx.new_id()
-    tenancy = Tenancy { home: @home, first_due: @first_due, first_terms: @terms }
+    tenancy = Tenancy { home, first_due, first_terms: terms }
     db.tenancies.insert(id, Private(tenant_id, tenancy))
     id
   }
