@@ -7,7 +7,6 @@ import calls
 import unicode
 import server/backend { After, Staff, Tx }
 import server/members
-import server/password_reset
 import ./account
 import ./account { UserName }
 import ./account_mail { CanSend }
@@ -70,17 +69,25 @@ Invitation is backend.Change {
 }
 
 // Sends a new link to someone whose invitation has expired, or went to a mistyped address.
-export mutation invite_again(staff: Staff, edit _db: State, edit tx: Tx, id: Text, email: Text) {
-  member = tx.members.get(id) else fail calls.not_found()
-  if not member.invited {
-    fail calls.invalid("They've already accepted their invitation.")
-  }
+export mutation invite_again(_: Staff, id: Text, email: Text) -> After<NewLink, ()> {
+  After(NewLink { id, email, can_send: account_mail.check_can_send() })
+}
 
-  if member.name != email {
-    members.set_name(edit tx, id, email, members.as_staff(staff), database)
-  }
+data NewLink { id: Text, email: Text, can_send: CanSend }
 
-  _ = password_reset.invite(edit tx, email, members.as_staff(staff), database)
+NewLink is backend.Change {
+  fn save(self, staff: Staff, edit _db: State, edit tx: Tx) {
+    member = tx.members.get(@id) else fail calls.not_found()
+    if not member.invited {
+      fail calls.invalid("They've already accepted their invitation.")
+    }
+
+    if member.name != @email {
+      members.set_name(edit tx, @id, @email, members.as_staff(staff), database)
+    }
+
+    _ = account_mail.invite(@can_send, staff, edit tx, @email)
+  }
 }
 
 // Returns the id of the tenant who has this address, and invites them if nobody has.

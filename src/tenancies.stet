@@ -47,7 +47,8 @@ Letting is backend.Change {
   fn save(self, landlord: Staff, edit db: State, edit tx: Tx) -> Text {
     NewTenancy { name, email: address, home, first_due, terms } = @tenancy
     check_first_due(first_due, db.settings.today(tx.now))
-    tenant_id = people.find_or_invite_tenant(landlord, edit db, edit tx, name, "{address}", @can_send)
+    tenant_id =
+      people.find_or_invite_tenant(landlord, edit db, edit tx, name, "{address}", @can_send)
     id = tx.new_id()
     tenancy = Tenancy { home, first_due, first_terms: terms }
     db.tenancies.insert(id, Private(tenant_id, tenancy))
