@@ -1,10 +1,12 @@
+import calls { Seen }
 import test_tabs { BrowserTab, css, role }
 import server/scenarios { TestClient, becomes_true, wait }
 import ./account { signed_in }
 import ./decisions
 import ./main { play }
 import ./reports { fill_in, seen, sent }
-import ./tenancies { moved_in }
+import ./tenancies { NewTenancy, moved_in, new_tenancy }
+import ./tenancy { GraceDays, Terms, month_of, usual_terms }
 
 // January is 400 short. That takes 400 of February's payment, and a third one pays half a fee.
 pub fn fallen_behind(name: Str) -> (TestClient, Text) {
@@ -86,6 +88,37 @@ test "a fee appears when the last day of grace ends, and not before" with scenar
     wait(15m)
     expect in_month(tab, "03", ".verdict span") == ["$1,000.00 short on Mar 6", "Late fee $50.00"]
     expect figures(tab)[..2] == ["$1,125.00", "$1,000.00 of rent is overdue"]
+  })
+}
+
+// Returns a tenancy whose January is paid, and whose grace changes from March.
+fn with_new_grace(
+  landlord: TestClient,
+  first_due: Str,
+  grace: GraceDays,
+  new_grace: GraceDays,
+) -> Text {
+  january = sent(1_000, first_due)
+  id = landlord.send(Server.tenancies.add(NewTenancy {
+    ..new_tenancy("ann"),
+    first_due: january.arrived_on,
+    terms: Terms { ..usual_terms, grace_days: grace },
+  }))
+
+  agreement = Seen.of(landlord.send(Server.statements.statement(id)).agreement)
+  new_terms = Terms { ..usual_terms, grace_days: new_grace }
+  landlord.send(Server.tenancies.set_terms(agreement, month_of(3), new_terms))
+  landlord.send(Server.decisions.record(id, january))
+  id
+}
+
+test "what's owed is on time only until March's grace ends, though February's runs longer"
+    with scenarios, test_tabs {
+  play(() => {
+    landlord = signed_in("admin")
+    id = with_new_grace(landlord, "01-01", 30, 0)
+    expect figures(landlord.open_tab("/tenancies/{id}"))[..2]
+      == ["$2,000.00", "On time until Mar 1"]
   })
 }
 
