@@ -122,6 +122,27 @@ test "what's owed is on time only until March's grace ends, though February's ru
   })
 }
 
+// Only February is short enough for its grace to outlast the next month's.
+test "rent is said to be on time until just the day before any is overdue"
+    with scenarios, test_tabs {
+  set_time_limit(2m)
+  (first_due, grace, new_grace) = (each("01-01", "01-04"), each(28, 29, 30), each(0, 1, 5))
+  play(() => {
+    landlord = signed_in("admin")
+    id = with_new_grace(landlord, first_due, grace, new_grace)
+    var promises = List<Text>()  // one for each day from March 1
+    while landlord.send(Server.statements.statement(id)).balance.overdue_rent == 0 {
+      tab = landlord.open_tab("/tenancies/{id}")
+      promises.push(figures(tab)[1])
+      tab.close()
+      wait(24h)
+    }
+
+    expect promises.size > 0
+    for promise in promises { expect promise == "On time until Mar {promises.size}" }
+  })
+}
+
 test "money that's paid ahead is shown against the next rent" with scenarios, test_tabs {
   play(() => {
     (ann, id) = moved_in("ann")
