@@ -6,9 +6,11 @@ import ./wording { cash, short_date }
 pub view Summary(statement: Statement) {
   live balance = statement.balance
   live currency = statement.currency
-  live in_grace = statement.months.first_where(it => it.standing is :in_grace)
   live next = statement.months.first_where(it => it.standing is :upcoming)
   live charged = statement.months.count(it => it.fee > 0)
+
+  // If the grace has been cut, a later month's can end before an older one's.
+  live deadline = statement.months.filter(it => it.rent_unpaid > 0).map(it => it.bill.deadline).min()
 
   <dl class="stats">
     <div>
@@ -16,8 +18,8 @@ pub view Summary(statement: Statement) {
       <dd>{cash(@balance.owed, @currency)}</dd>
       if @balance.overdue_rent > 0 {
         <dd class="danger">"{cash(@balance.overdue_rent, @currency)} of rent is overdue"</dd>
-      } else if @in_grace is some(month) {
-        <dd>"On time until {short_date(month.bill.deadline)}"</dd>
+      } else if @balance.rent > 0 and @deadline is some(deadline) {
+        <dd>"On time until {short_date(deadline)}"</dd>
       } else {
         <dd class="success">"Rent is up to date"</dd>
       }
