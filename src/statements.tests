@@ -214,6 +214,19 @@ test "a tenant is told of a correction, and can read the payment's history"
   })
 }
 
+test "a correction is still pointed out once its payment has been rejected and confirmed again"
+    with scenarios, test_tabs {
+  play(() => {
+    ((ann, id), landlord, less) = (moved_in("ann"), signed_in("admin"), sent(100, "01-02"))
+    ann.send(Server.reports.report(id, sent(1_000, "01-02")))
+    landlord.send(Server.decisions.confirm(seen(id, 1), less, note: "A zero too many"))
+    landlord.send(Server.decisions.reject(seen(id, 1, revision: 1), "It bounced"))
+    landlord.send(Server.decisions.confirm(seen(id, 1, revision: 2), less))
+    expect ann.open_tab("/").texts(css(".alert"))
+      == ["Payment #1: Corrected to $100.00 on Jan 2, 2027. “A zero too many”"]
+  })
+}
+
 test "both sides see the amount for fees on a waiting report and in its history"
     with scenarios, test_tabs {
   play(() => {
