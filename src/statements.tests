@@ -1,6 +1,7 @@
 import calls { Seen }
 import test_tabs { BrowserTab, css, role }
 import server/scenarios { TestClient, becomes_true, wait }
+import ../share/money { Money }
 import ./account { signed_in }
 import ./decisions
 import ./main { play }
@@ -224,6 +225,56 @@ test "a correction is still pointed out once its payment has been rejected and c
     landlord.send(Server.decisions.confirm(seen(id, 1, revision: 2), less))
     expect ann.open_tab("/").texts(css(".alert"))
       == ["Payment #1: Corrected to $100.00 on Jan 2, 2027. “A zero too many”"]
+  })
+}
+
+type Move = correct | reject | confirm | wait_15_days
+type Moves = List<Move> where it.size <= 8
+
+test "for 30 days, a tenant is warned of the rejection or the correction that stands" (moves: Moves)
+    with scenarios, test_tabs {
+  set_time_limit(2m)
+  play(() => {
+    (ann, id) = moved_in("ann")
+    var transfer = sent(1_000, "01-02")
+    ann.send(Server.reports.report(id, transfer))
+
+    // Each warning is kept as its reason and the day that it was given.
+    var today = 0, correction: (Text, Int)? = none, rejection: (Text, Int)? = none
+    for i, move in moves {
+      landlord = signed_in("admin")
+      payment = copy landlord.send(Server.statements.statement(id)).payments[0]
+      (version, reason) = (Seen.of(payment.version), "Move {i}")
+      match move {
+        :correct => {
+          transfer = Transfer { ..transfer, amount: transfer.amount - Money(1) }
+          landlord.send(Server.decisions.confirm(version, transfer, note: reason))
+          correction = (reason, today)
+          rejection = none
+        }
+        :reject => if payment.latest.status is not :rejected {
+          landlord.send(Server.decisions.reject(version, reason))
+          rejection = (reason, today)
+        }
+        :confirm => if payment.latest.status is not :confirmed {
+          landlord.send(Server.decisions.confirm(version, transfer))
+          rejection = none
+        }
+        :wait_15_days => {
+          wait(15 * 24h)
+          today += 15
+        }
+      }
+
+      tab = signed_in("ann").open_tab("/")
+      warnings = tab.texts(css(".alert"))
+      tab.close()
+      if (rejection else correction) is some((why, given_on)) and today - given_on <= 30 {
+        expect warnings.size == 1 and warnings[0].ends_with("“{why}”")
+      } else {
+        expect warnings.is_empty()
+      }
+    }
   })
 }
 
