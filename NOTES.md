@@ -48,7 +48,7 @@ Late fees:
 - A payment of the same amount as another on its statement, within five days of it, is saved or confirmed only once it's said to be separate. What the other was before any correction counts too.
 - A payment can't be dated more than 180 days before both today and the first rent, though it can keep or go back to a day that it has had.
 - A landlord can record a payment that wasn't reported, and can later correct it, reject it or confirm it again. Correcting, rejecting and waiving each need a reason, which the tenant sees.
-- A tenant who can sign in is mailed each decision on a payment. A correction or a rejection also stays at the top of their statement for 30 days.
+- A tenant who can sign in is mailed each decision on a payment. A payment's rejection while that stands, or else its last correction, also stays at the top of their statement for 30 days.
 - A tenant can't report while they have 24 reports waiting, or have withdrawn 10 in the last 24 hours.
 - A tenancy starts in the last ten years or the coming one, and its first due date can't be changed. It can be deleted only while it has no payments, counting reports of any kind.
 - New terms last until the next change. Setting them back takes that change away.

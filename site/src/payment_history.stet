@@ -50,14 +50,20 @@ pub view PaymentHistory(payment: PaymentLine, statement: Statement, on.close) {
 // Tells a tenant of each payment that was corrected or rejected in the last month.
 pub view RecentChanges(statement: Statement) {
   for payment in statement.payments key payment.version.number {
-    (latest, previous) = (payment.latest, payment.earlier.last() else continue)
-    is_changed = latest.status is :rejected or latest.transfer != previous.transfer
-    if is_changed and time.days_between(latest.day, statement.today) <= 30 {
+    (change, previous) = standing_change(payment) else continue
+    if time.days_between(change.day, statement.today) <= 30 {
       <p class="alert warning">
-        "Payment #{payment.version.number}: {describe(latest, previous, statement.currency)}. “{latest.note}”"
+        "Payment #{payment.version.number}: {describe(change, previous, statement.currency)}. “{change.note}”"
       </p>
     }
   }
+}
+
+// Returns the rejection that stands, or else the last correction, with the entry before it.
+fn standing_change(payment: PaymentLine) -> (HistoryLine, HistoryLine)? {
+  history = payment.earlier + [payment.latest]
+  at = try payment.earlier.find_last_where(it => payment.latest.status is :rejected or it.transfer != payment.latest.transfer)
+  (history[at + 1], history[at])
 }
 
 fn describe(entry: HistoryLine, previous: HistoryLine?, currency: Currency) -> Text {
