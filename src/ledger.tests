@@ -306,6 +306,30 @@ test "confirming a new payment never adds a fee" (history: History, extra: Drawn
   }
 }
 
+test "waiving a fee or easing a month's terms never leaves any month shorter" (
+  history: History,
+  lease: Lease,
+) {
+  for bills in [four_bills(), lease.bills()] {
+    entered = arrears_paid_on(20, bills) + history
+    before = at_the_end(entered, bills)
+    for at, bill in bills {
+      longer = bill.deadline.plus_days(10) else panic("that's a day in 2026 or 2027")
+      for eased in [
+        Bill { ..bill, late_fee: 0 },
+        Bill { ..bill, rent: bill.rent - 25 },
+        Bill { ..bill, deadline: longer },
+      ] {
+        var changed = copy bills
+        changed[at] = eased
+        for i, month in at_the_end(entered, changed) {
+          expect month.shortfall <= before[i].shortfall
+        }
+      }
+    }
+  }
+}
+
 test "the same months are late as if there were no fees, while none is paid" (
   history: History,
   lease: Lease,

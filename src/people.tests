@@ -1,3 +1,4 @@
+import tasks
 import test_tabs { open_tab }
 import server/scenarios { TestClient, anonymous, checkpoint, start }
 import ./account { mailed_code, signed_in }
@@ -54,6 +55,23 @@ test "a landlord can disable another, even the first, but not themselves" with s
     ann.send(Server.people.set_disabled(id_of(ann, "admin"), true))
     expect first.send(Server.people.list()) fails e and e.kind is :signed_out
     expect ann.send(Server.people.set_disabled(ann_id, true)) fails e and e.kind is :forbidden
+  })
+}
+
+test "when two landlords remove each other at once, one of them is left" with scenarios {
+  set_time_limit(2m)
+  play(() => {
+    ((ann, ann_id), first) = (invited("ann", :landlord), signed_in("admin"))
+    racers = [
+      ann.new_call(Server.people.set_role(id_of(ann, "admin"), :tenant)),
+      first.new_call(Server.people.set_disabled(ann_id, true)),
+    ]
+
+    simulate(only: [], () => {
+      won = tasks.map_index(racers.size, i => racers[i].send().status() == 200)
+      expect won.count(it => it) == 1
+      expect [ann, first].map(it => it.post_call(Server.people.list()).status() == 200) == won
+    })
   })
 }
 
