@@ -1,8 +1,13 @@
 # Notes
 
 ## Open questions
-- **Does rent that's more than 24 months away count as rent to come?** It's taken not to, since it can't be paid yet. So once the next 24 months are paid, what's over pays fees, whatever the payments said.
-- **May a change of time zone make a month that's due not due yet?** It's taken not to, since the landlord could then raise that month's rent. So such a change has to wait until midnight in the new zone.
+- **Should paying just what's owed always clear it?** It doesn't, since a later month that a payment can cover comes before fees. With rent of 100 and two fees of 50, each 100 that's sent for fees pays another month ahead, and the fees stay owed. So does 40 of a 50 fee, if next month lacks only 40. The alternative is to put fees first when a payment is all for fees, or is just what's owed.
+- **May moving a tenancy's last month charge fees for months that were never billed?** It does. If a tenancy ended with January and is reopened on March 1, February is overdue and has a fee at once, though the statement had said that nothing was owed. The alternative is to add past months without their fees, or to refuse them.
+- **May new terms make a month late that was already paid in full?** They can, until the day before it's due, and no mail tells the tenant. A cent more on a prepaid April draws the whole fee. The alternative is to treat a paid month like one that's due, or to require notice.
+- **Should a withdrawn report fix the terms?** It does. A tenant who reports a cent and withdraws it stops the landlord from raising a mistyped rent for the months that are due, or deleting the tenancy. The alternative is to count only payments that are waiting or were ever confirmed.
+- **Should a landlord's invitations end when they're disabled or demoted?** They don't. Someone whom they invited as a landlord can still accept, and see every statement, unless that invitation is deleted under People. The alternative is to end them together.
+- **Does rent that's more than 24 months away count as rent to come?** It's taken not to, so once the next 24 months are paid, what's over pays fees, whatever the payments said. Such a fee shows as paid, and then as owed again when the next month comes within reach. The alternative is to hold that money as paid ahead until the tenancy's last month is paid.
+- **May a change of time zone make a month that's due not due yet?** It's taken not to, since the landlord could then raise that month's rent. So such a change has to wait until midnight in the new zone. A change the other way is allowed, and can end a last day of grace early.
 
 ## Rules that always hold
 Who may see and do what:
@@ -49,9 +54,10 @@ Late fees:
 - A payment can't be dated more than 180 days before both today and the first rent, though it can keep or go back to a day that it has had.
 - A landlord can record a payment that wasn't reported, and can later correct it, reject it or confirm it again. Correcting, rejecting and waiving each need a reason, which the tenant sees.
 - A tenant who can sign in is mailed each decision on a payment. A payment's rejection while that stands, or else its last correction, also stays at the top of their statement for 30 days.
-- A tenant can't report while they have 24 reports waiting, or have withdrawn 10 in the last 24 hours.
+- A tenant can't report while they have 24 reports waiting on that statement, or have withdrawn 10 from it in the last 24 hours.
 - A tenancy starts in the last ten years or the coming one, and its first due date can't be changed. It can be deleted only while it has no payments, counting reports of any kind.
-- New terms last until the next change. Setting them back takes that change away.
+- New terms last until the next change. Setting them back takes that change away. Starting the next change's terms sooner moves that change, so setting those back then cancels it.
 - A tenancy's last month can be moved or cleared, and any months that this adds are charged as usual, even past ones.
 - A tenant can have several tenancies, each with its own statement. One that's added for a known address needs that account's name too.
+- Nobody can be invited, or invited again, while the mail settings are missing or invalid.
 - A landlord can correct someone's email address only until they've accepted their invitation.

@@ -15,7 +15,7 @@ NOTES.md has the rules. src/ledger.stet works out the fees, src/state.stet is wh
 
 **Proved of the statement that the server returns,** for any saved tenancy and payments:
 - Each month from the first to the last has one bill, up to 24 months ahead. It has that month's due date, rent, grace and fee, or no fee if that was waived. Every month that's due or has been paid toward is shown.
-- A payment counts once, only while it's confirmed, and as it was last corrected.
+- Each saved payment counts once, only while it's confirmed, and as it was last corrected.
 - A month draws its one flat fee if it was short, and otherwise none. It's never short during its days of grace. After them, it's short by exactly its rent less the payments listed under it that came in time.
 - Whatever fees are unpaid, a month isn't late if its rent and all older rent arrived in time, not counting the amounts said to be for fees.
 - The earliest money goes to the oldest rent. No rent gets more than its amount, or anything before each older rent is paid in full, and the same goes for fees.
@@ -26,18 +26,20 @@ NOTES.md has the rules. src/ledger.stet works out the fees, src/state.stet is wh
 
 \* The starred sentences suppose that no confirmed payment is dated after today.
 
-Which day today is, in the landlord's time zone, is only tested. So are the statement's list of payments, its note that a waiting report would clear a fee, which fees a preview names, the rest of the overview, and the spreadsheet's rows.
+Which day today is, in the landlord's time zone, is only tested. So is that the order of entry changes no month's figures, and that a waiver or easier terms never leave a month shorter. So are the statement's list of payments, its note that a waiting report would clear a fee, which fees a preview names, the rest of the overview, and the spreadsheet's rows.
 
 **Proved of every change that the server makes,** and checked again before it's saved:
 - Only a landlord confirms or rejects a payment, and never their own. Only the tenant reports or withdraws one, and they change it only while it's waiting.
 - A payment's history only grows, and its amount for fees isn't raised above the tenant's report.
 - No payment is confirmed for a day in the future.
 - Only a landlord changes a tenancy, the settings or someone else's name. A tenancy never passes to another tenant, and its payments are that tenant's.
-- A waived fee stays waived. A tenancy with payments is neither deleted nor given harsher terms for a month that's due.
+- A waived fee stays waived. A tenancy with payments is neither deleted nor given harsher terms for a month that's due. That doesn't stop a later last month from adding past months and their fees, or a rise in a month that's paid but not yet due.
 
 These go by the time zone at the time of the change. That a new zone can't turn the day back past a due date or a payment is only tested. They also say nothing of rows that an older release saved.
 
-**Proved of single calls:** a report, a withdrawal, a decision or a waiver saves just what was asked, and changes no other payment or tenancy. A tenant whose reports have all been decided can make another, and a landlord can confirm a new report as it stands, if it's dated from the first rent through today and is said to be separate. When any other change is accepted is only tested, and so is which months new terms cover.
+**Proved of single calls:** a report, a withdrawal, a decision or a waiver saves just what was asked, and changes no other payment or tenancy. A payment that's like a confirmed one on its statement isn't reported, recorded or confirmed until it's said to be separate, and nor is a new one that's like a waiting report. That means the same amount within five days, as the other stands or ever stood. Beyond that, only the landlord can tell that two payments are the same money.
+
+A tenant whose reports have all been decided can make another, if it's dated from the first rent through today and is said to be separate. A landlord can confirm any waiting or rejected payment as it stands, unless it's dated after today or has yet to be called separate. When any other change is accepted is only tested. So are which months new terms cover, and what adding, ending or renaming a tenancy saves.
 
 **Proved of privacy,** in src/privacy.stet: no reply or refusal that a tenant gets from a statement, a preview, the spreadsheet, their list of tenancies, the overview, their profile, a report or a withdrawal depends on anyone else's tenancies or payments. That covers only the calls listed there, trusts the sign-in to say who is calling, and says nothing of timing or mail. For all other code, the one function that can open a saved tenancy or payment opens it just for its tenant or a landlord. The access test notes that the overview shows a tenant nothing of their own, which is as it should be. It still fails if the overview shows them another's.
 
@@ -49,7 +51,7 @@ The proofs take Stet's store at its word, and cover only calls that don't panic.
 Its tables are extra/data_table, and its dialogs, tabs, menu, toasts and time zone picker are Stet's widgets. The months and the waiting reports aren't data tables, since each holds sentences and a varying number of lines, and they have just one useful order. People is the starter's list.
 
 ## Putting it online
-Stet's pages are experimental. `stet accept` records the saved types, so run it after they change. A release from before payments had an amount for fees can't read the payments that this one saves, so back up before you upgrade.
+Stet's pages are experimental. `stet accept` records the saved types, so run it after they change. A release from before payments had an amount for fees can't read the payments that this one saves, so back up before you upgrade. Earlier releases applied one day's payments with fees in the order that they were entered, so after an upgrade, check any statement that has two on one day. More of them may now go to fees, and leave a later month short.
 
 For a hosting service, run `stet release --verify --target x86_64-linux-gnu` and then `stet deploy docker`, which adds a Dockerfile and out/backup. Ship everything in out/, and give it these settings. `stet doc DEPLOY BACKUPS` has the rest.
 - HOST=0.0.0.0 serves other machines, and PORT is 8080 by default. HOSTS lists the names that people call it by, separated by commas, such as notes.example.com or a router's nas.lan or nas.fritz.box. The server refuses any other, apart from an address or a local name such as localhost.

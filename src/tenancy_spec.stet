@@ -1,4 +1,4 @@
-// What a tenancy's claims are written in. These share no helper with the code that makes its bills.
+// What a tenancy's claims are written in. Those about its bills share no helper with the code.
 part of tenancy
 
 // The terms of the last of the first `count` changes that has begun by that month.

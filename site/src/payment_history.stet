@@ -62,7 +62,9 @@ pub view RecentChanges(statement: Statement) {
 // Returns the rejection that stands, or else the last correction, with the entry before it.
 fn standing_change(payment: PaymentLine) -> (HistoryLine, HistoryLine)? {
   history = payment.earlier + [payment.latest]
-  at = try payment.earlier.find_last_where(it => payment.latest.status is :rejected or it.transfer != payment.latest.transfer)
+  at = try payment.earlier.find_last_where(
+    it => payment.latest.status is :rejected or it.transfer != payment.latest.transfer
+  )
   (history[at + 1], history[at])
 }
 

@@ -10,7 +10,8 @@ pub view Summary(statement: Statement) {
   live charged = statement.months.count(it => it.fee > 0)
 
   // If the grace has been cut, a later month's can end before an older one's.
-  live deadline = statement.months.filter(it => it.rent_unpaid > 0).map(it => it.bill.deadline).min()
+  live deadline =
+    statement.months.filter(it => it.rent_unpaid > 0).map(it => it.bill.deadline).min()
 
   <dl class="stats">
     <div>

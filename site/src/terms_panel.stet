@@ -65,7 +65,9 @@ view HowFeesWork() {
         "A month draws one fee if any of its rent is missing when its last day of grace ends."
       </li>
       <li>"An unpaid fee never makes another month late."</li>
-      <li>"To pay a fee, say how much of your payment is for late fees. Rent that's due still comes first, and so does any later month that the payment can cover."</li>
+      <li>
+        "To pay a fee, say how much of your payment is for late fees. Rent that's due still comes first, and so does any later month that the payment can cover."
+      </li>
     </ul>
   </div>
 }
