@@ -4,8 +4,8 @@ import ./decisions
 import ./main { play }
 import ./reports { seen, sent }
 import ./statements { Statement }
-import ./tenancies { moved_in }
-import ./tenancy { day, month_of }
+import ./tenancies { NewTenancy, moved_in, new_tenancy }
+import ./tenancy { Terms, day, month_of, usual_terms }
 import ./waivers
 
 // Returns Ann and her tenancy on March 8, once these payments have been recorded.
@@ -134,5 +134,43 @@ test "a correction can lower the amount for fees, but not raise it above the rep
 
     landlord.send(Server.decisions.confirm(seen(id, 4, revision: 1), reported, note: "My mistake"))
     expect ann.send(Server.statements.statement(id)).balance.fees == 50
+  })
+}
+
+// Returns the statement on March 1, once these payments have been recorded.
+fn on_march_1(transfers: [Transfer], rent: Amount = 1_000) -> Statement {
+  (landlord, terms) = (signed_in("admin"), Terms { ..usual_terms, rent })
+  id = landlord.send(Server.tenancies.add(NewTenancy { ..new_tenancy("ann"), terms }))
+  for transfer in transfers { landlord.send(Server.decisions.record(id, transfer)) }
+  landlord.send(Server.statements.statement(id))
+}
+
+test "paying just what's owed clears it, though the fees come to a month's rent" with scenarios {
+  transfers = each(
+    [sent(300, "02-20"), sent(100, "03-01", for_fees: 100)],
+    [sent(295, "02-20"), sent(105, "03-01", for_fees: 100)],
+  )
+
+  play(() => {
+    balance = on_march_1(transfers, rent: 100).balance
+    expect balance.owed == 0 and balance.ahead == 0
+  })
+}
+
+test "a payment that's all for fees pays them, though it could finish next month" with scenarios {
+  play(() => {
+    balance = on_march_1([sent(3_960, "01-10"), sent(50, "03-01", for_fees: 50)]).balance
+    expect balance.owed == 0 and balance.ahead == 960
+  })
+}
+
+test "the amount for fees goes to a later month only to finish what the payment's rent began"
+    with scenarios {
+  (amount, march_lacks, fee_owed): (Amount, Money, Money) =
+    each((1_000, 0, 50), (1_050, 0, 0), (500, 550, 0))
+  play(() => {
+    statement = on_march_1([sent(2_000, "01-10"), sent(amount, "02-25", for_fees: 50)])
+    expect statement.months[2].rent_unpaid == march_lacks and statement.balance.fees == fee_owed
+    expect statement.balance.owed == march_lacks + fee_owed
   })
 }
