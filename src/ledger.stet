@@ -174,6 +174,27 @@ pub proof fn a_new_payment_adds_no_fee(
   }
 }
 
+// `added` arrives today, and is just the rent that's due and the unpaid fees, with those as its
+// figure.
+pub proof fn paying_what_is_owed_clears_it(
+  bills: [Bill],
+  fewer: [Receipt],
+  added: Receipt,
+  more: [Receipt],
+  today: Date,
+) {
+  require are_by_due_date(bills), every bill in bills { bill.due <= bill.deadline }
+  require is_permutation(more, fewer + [added]), fewer.all_distinct(it => it.number)
+  require have_arrived(fewer, today), added.arrived_on == today
+  require every other in fewer { other.arrived_on < today or other.for_fees == 0 }
+  claim if settle(bills, fewer, today) returns before
+      and settle(bills, more, today) returns after
+      and added.for_fees == fees_owed(before)
+      and added.amount == rent_owed(before, today) + fees_owed(before) {
+    rent_owed(after, today) == 0 and fees_owed(after) == 0
+  }
+}
+
 // Gives each month in turn its share of the money for rent, and of the money for fees.
 fn pay_bills(bills: [Bill], rent_money: [Part], fee_money: [Part], today: Date) -> List<Month> {
   proved require is_by_day(rent_money)

@@ -306,6 +306,29 @@ test "confirming a new payment never adds a fee" (history: History, extra: Drawn
   }
 }
 
+fn owed_on(today: Date, bills: [Bill], receipts: [Receipt]) -> (Money, Money) {
+  due = settle(bills, receipts, today).filter(it => it.bill.due <= today)
+  (due.sum(it => it.bill.rent - total(it.rent_parts)), due.sum(it => it.fee - total(it.fee_parts)))
+}
+
+// The rent is paid late, up to some day that may be before today or after it.
+test "paying just what's owed leaves nothing owed" (
+  history: History,
+  lease: Lease,
+  paid_through: DayOfHistory,
+) {
+  today = nth_day(70)
+  earlier = history.filter(it => it.on < 70 or (it.on == 70 and it.meant is none))
+  for bills in [four_bills(), lease.bills()] {
+    arrears = arrears_paid_on(paid_through, bills).map(it => Drawn { ..it, on: 60 })
+    receipts = receipts_in(arrears + earlier)
+    (rent, for_fees) = owed_on(today, bills, receipts)
+    amount = Amount.of(rent + for_fees) else continue
+    paying = Receipt { number: receipts.size + 1, arrived_on: today, amount, for_fees }
+    expect owed_on(today, bills, receipts + [paying]) == (0, 0)
+  }
+}
+
 test "waiving a fee or easing a month's terms never leaves any month shorter" (
   history: History,
   lease: Lease,

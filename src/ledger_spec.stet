@@ -43,6 +43,18 @@ pub spec fn used_from(months: [Month], number: Int) -> Money {
     + months.sum(month => worth_from(month.fee_parts, number))
 }
 
+pub spec fn rent_owed(months: [Month], today: Date) -> Money {
+  months.sum(it => if it.bill.due <= today { it.bill.rent - worth(it.rent_parts) } else { 0 })
+}
+
+pub spec fn fees_owed(months: [Month]) -> Money { months.sum(it => it.fee - worth(it.fee_parts)) }
+
+pub spec fn are_by_due_date(bills: [Bill]) -> Bool {
+  every i, bill in bills {
+    every older in 0..i { bills[older].due < bill.due }
+  }
+}
+
 spec fn are_from(parts: [Part], receipts: [Receipt]) -> Bool {
   every part in parts {
     any receipt in receipts {
