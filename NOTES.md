@@ -1,7 +1,6 @@
 # Notes
 
 ## Open questions
-- **Should paying just what's owed always clear it?** It doesn't, since a later month that a payment can cover comes before fees. With rent of 100 and two fees of 50, each 100 that's sent for fees pays another month ahead, and the fees stay owed. So does 40 of a 50 fee, if next month lacks only 40. The alternative is to put fees first when a payment is all for fees, or is just what's owed.
 - **May moving a tenancy's last month charge fees for months that were never billed?** It does. If a tenancy ended with January and is reopened on March 1, February is overdue and has a fee at once, though the statement had said that nothing was owed. The alternative is to add past months without their fees, or to refuse them.
 - **May new terms make a month late that was already paid in full?** They can, until the day before it's due, and no mail tells the tenant. A cent more on a prepaid April draws the whole fee. The alternative is to treat a paid month like one that's due, or to require notice.
 - **Should a withdrawn report fix the terms?** It does. A tenant who reports a cent and withdraws it stops the landlord from raising a mistyped rent for the months that are due, or deleting the tenancy. The alternative is to count only payments that are waiting or were ever confirmed.
@@ -27,6 +26,7 @@ Rent and payments:
 - Nothing is ever erased from a payment's history.
 - A payment that includes fees says how much of it is for fees, from a cent up to the whole payment. The rest is rent.
 - While there's rent left to pay, no payment gives fees more than it said, whatever is later corrected, rejected or waived.
+- A payment today of just what's owed, with the unpaid fees as its figure, leaves nothing owed, if no other payment with fees arrived today.
 - A correction can't raise the amount for fees above what the tenant reported, which is nothing if they reported only rent.
 
 Late fees:
@@ -44,7 +44,7 @@ Late fees:
 - Days end at midnight in the landlord's time zone, which is UTC until they choose one. Changing the currency converts nothing.
 - A new time zone is refused, until midnight there, if it would turn the day back past a confirmed payment, or past a due date of a tenancy that has payments.
 - A fee stands while a report is waiting, and the statement says if confirming the report would remove it.
-- A payment that includes fees first pays the rent that was due when it arrived, and any later months that it can pay in full. Then it pays the oldest fees that had been drawn by that day, up to the amount that it said, and the rest is held for later rent.
+- A payment that includes fees first pays the rent that was due when it arrived. Its amount for fees goes next to a later month only if the payment's own rent pays part of that month, and that amount is enough to finish it. Then it pays the oldest fees that had been drawn by that day, up to the amount that it said, and the rest is held for later rent.
 - Of one day's payments, those that are all rent count first. The rest go by which has more rent in it, and then less for fees.
 - The form ticks the box for fees by itself for a payment of just what's owed. It suggests the unpaid fees, or the whole payment if that's less, until another figure is typed. A correction starts from the payment's own figure, if it has one.
 - A payment that was saved as including fees, with no figure, counts and is shown as if its whole amount had been entered. If an old correction left that above the tenant's report, it can be kept or lowered, but not raised.

@@ -23,6 +23,7 @@ NOTES.md has the rules. src/ledger.stet works out the fees, src/state.stet is wh
 - No money is made: a payment's parts never add up to more than it does. None is lost: all of it goes to rent or fees while any is unpaid.\*
 - What's owed, less what's paid ahead, is the rent that's due plus the fees, less the confirmed payments. Neither is negative, and nobody owes rent while money is held ahead.\* That's so of each balance in the landlord's overview too.
 - Confirming a new payment never adds a fee.
+- A payment today of just what's owed, with the unpaid fees as its figure, leaves nothing owed, if no other payment with fees arrived today.\*
 
 \* The starred sentences suppose that no confirmed payment is dated after today.
 
@@ -51,7 +52,11 @@ The proofs take Stet's store at its word, and cover only calls that don't panic.
 Its tables are extra/data_table, and its dialogs, tabs, menu, toasts and time zone picker are Stet's widgets. The months and the waiting reports aren't data tables, since each holds sentences and a varying number of lines, and they have just one useful order. People is the starter's list.
 
 ## Putting it online
-Stet's pages are experimental. `stet accept` records the saved types, so run it after they change. A release from before payments had an amount for fees can't read the payments that this one saves, so back up before you upgrade. Earlier releases applied one day's payments with fees in the order that they were entered, so after an upgrade, check any statement that has two on one day. More of them may now go to fees, and leave a later month short.
+Stet's pages are experimental. `stet accept` records the saved types, so run it after they change. A release from before payments had an amount for fees can't read the payments that this one saves, so back up before you upgrade.
+
+Saved payments follow today's rules, so more of one may now go to fees, leave a later month short, and draw a fee for it. To undo that, lower the payment's amount for fees by a correction, or waive the new fee. After an upgrade, check any statement that has:
+- A confirmed payment with fees that paid toward a month which wasn't due yet on its day. Earlier releases put any later month that it could pay in full before fees. Look first at those that are all for fees, as is any that was saved with just a tick and no figure.
+- Two payments with fees on one day, which earlier releases applied in the order that they were entered.
 
 For a hosting service, run `stet release --verify --target x86_64-linux-gnu` and then `stet deploy docker`, which adds a Dockerfile and out/backup. Ship everything in out/, and give it these settings. `stet doc DEPLOY BACKUPS` has the rest.
 - HOST=0.0.0.0 serves other machines, and PORT is 8080 by default. HOSTS lists the names that people call it by, separated by commas, such as notes.example.com or a router's nas.lan or nas.fritz.box. The server refuses any other, apart from an address or a local name such as localhost.

@@ -75,6 +75,9 @@ pub fn settle(bills: [Bill], receipts: [Receipt], today: Date) -> List<Month> {
     }
   }
 
+  // Each month gets all that the older months have left of the money for rent, up to its own.
+  claim has_paid_rent(result, bills, worth(kept_for_rent(bills, by_arrival(receipts))))
+
   // A month lists the earliest money that the older months have left.
   claim every i, month in result {
     is_covered_in_turn(month, bills, i, kept_for_rent(bills, by_arrival(receipts)))
@@ -192,6 +195,23 @@ pub proof fn paying_what_is_owed_clears_it(
       and added.for_fees == fees_owed(before)
       and added.amount == rent_owed(before, today) + fees_owed(before) {
     rent_owed(after, today) == 0 and fees_owed(after) == 0
+  }
+
+  (kept, kept_now) =
+    (kept_for_rent(bills, by_arrival(fewer)), kept_for_rent(bills, by_arrival(more)))
+  just_its_rent_is_kept(bills, fewer, added, more)
+  a_new_payment_adds_no_fee(bills, fewer, added, more, today)
+  prove have_arrived(more, today) and sent(more) == sent(fewer) + added.amount
+  if settle(bills, fewer, today) returns before and settle(bills, more, today) returns after {
+    what_is_owed(before, bills, worth(kept), today)
+    what_is_owed(after, bills, worth(kept_now), today)
+    fees_add_up(before, bills, kept, today)
+    prove after.sum(it => it.fee) <= before.sum(it => it.fee) and fees_owed(after) >= 0
+    if added.for_fees == fees_owed(before)
+        and added.amount == rent_owed(before, today) + fees_owed(before) {
+      prove worth(kept_now) == worth(kept) + rent_owed(before, today)
+      prove sent(more) >= min(worth(kept_now), billed(bills)) + after.sum(it => it.fee)
+    }
   }
 }
 
@@ -321,7 +341,7 @@ fn share_for_fees(bills: [Bill], earlier: Pots, receipt: Receipt) -> Money {
   spec unpaid =
     fees_drawn(bills, bills.size, earlier.rent, receipt.arrived_on) - worth(earlier.fees)
   spec held = worth(earlier.rent) + receipt.amount
-  spec over = held - rent_before_fees(bills, held, receipt.arrived_on)
+  spec over = held - rent_before_fees(bills, held, receipt)
   claim 0 <= result <= receipt.for_fees
   claim result == max(0, min(receipt.for_fees, min(unpaid, over)))
 
@@ -335,20 +355,22 @@ fn share_for_fees(bills: [Bill], earlier: Pots, receipt: Receipt) -> Money {
     unpaid_fees += fee_for(bills, i, earlier.rent, receipt.arrived_on)
   }
 
-  spare = left_after_rent(bills, total(earlier.rent) + receipt.amount, receipt.arrived_on)
+  spare = left_after_rent(bills, total(earlier.rent) + receipt.amount, receipt)
   min(spare, unpaid_fees).clamp(0, receipt.for_fees)
 }
 
-// Rent comes before fees if it's due by that day, or if there's enough to pay it in full.
-fn left_after_rent(bills: [Bill], money: Money, day: Date) -> Money {
-  claim result == money - rent_before_fees(bills, money, day)
+// Rent comes before a payment's fees if it's due by that day, or if the payment's own rent reaches
+// it and there's enough to pay it in full. `money` is the payment and all the rent paid before it.
+fn left_after_rent(bills: [Bill], money: Money, receipt: Receipt) -> Money {
+  claim result == money - rent_before_fees(bills, money, receipt)
 
   var left = money
   for at, bill in bills {
-    invariant left - rent_before_fees(bills[at..], left, day)
-      == money - rent_before_fees(bills, money, day)
+    invariant left - rent_before_fees(bills[at..], left, receipt)
+      == money - rent_before_fees(bills, money, receipt)
 
-    if bill.due > day and left < bill.rent { break }
+    is_reached = receipt.amount > receipt.for_fees and left > receipt.for_fees
+    if bill.due > receipt.arrived_on and not (is_reached and left >= bill.rent) { break }
     left -= bill.rent
   }
 

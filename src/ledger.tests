@@ -45,9 +45,20 @@ test "money goes to the oldest rent first, in the order that it arrived" {
 }
 
 test "an unpaid fee doesn't make the next month late, even if that's paid early" {
-  february = paid(2, each("01-28", "02-01", "02-06"), 1_000, for_fees: each(0, 50, 1_000))
-  months = settled("02-28", [paid(1, "01-10", 1_000), february])
-  expect months.map(it => it.fee) == [50, 0, 0, 0] and months[0].fee_parts.is_empty()
+  (on, for_fees): (Str, Money) = (each("01-28", "02-01", "02-06"), each(0, 50, 999.99, 1_000))
+  months = settled("02-28", [paid(1, "01-10", 1_000), paid(2, on, 1_000, for_fees: for_fees)])
+  if on == "01-28" and for_fees == 1_000 {
+    // None of this was sent as rent, and none was due, so it pays the fee that it named.
+    expect listed(months[0].fee_parts) == "#2 50.00" and months[1].shortfall == 50
+  } else {
+    expect months.map(it => it.fee) == [50, 0, 0, 0] and months[0].fee_parts.is_empty()
+  }
+}
+
+test "the amount for fees finishes one later month, but not a second" {
+  months = settled("01-31", [paid(1, "01-10", 1_000), paid(2, "01-20", 2_000, for_fees: 1_999)])
+  expect listed(months[0].fee_parts) == "#2 50.00"
+  expect months.map(it => total(it.rent_parts)) == [1_000, 1_000, 950, 0]
 }
 
 test "an unpaid fee takes nothing from rent that's paid early in halves" {
@@ -206,18 +217,21 @@ pub fn file_by_hand(history: [Drawn], bills: [Bill]) -> List<Envelope> {
   envelopes
 }
 
+// A payment's own rent is filed first, and then its notes for fees.
 fn file(edit envelopes: List<Envelope>, edit drawer: List<Int>, number: Int, drawn: Drawn) {
-  var left_for_fees = drawn.notes_for_fees()
+  var has_own_rent = Set<Int>()
   for in_hand in reverse 1..=drawn.notes {
+    is_for_fees = in_hand <= drawn.notes_for_fees()
     open_rent = envelopes.find_where(it => it.rent_wanted() > 0)
     open_fee = envelopes.find_where(it => it.wants_fee())
     is_rent_first = open_rent is some(i)
-      and (envelopes[i].bill.due <= nth_day(drawn.on) or in_hand >= envelopes[i].rent_wanted())
-    if left_for_fees > 0 and not is_rent_first and open_fee is some(i) {
+      and (envelopes[i].bill.due <= nth_day(drawn.on)
+        or (has_own_rent.has(i) and in_hand >= envelopes[i].rent_wanted()))
+    if is_for_fees and not is_rent_first and open_fee is some(i) {
       envelopes[i].fee.push(number)
-      left_for_fees -= 1
     } else if open_rent is some(i) {
       envelopes[i].rent.push(number)
+      if not is_for_fees { has_own_rent.add(i) }
     } else {
       drawer.push(number)
     }

@@ -105,12 +105,12 @@ proof fn more_money_draws_no_more_fees(
   }
 }
 
-proof fn more_money_reaches_more_rent(bills: [Bill], more: Money, less: Money, day: Date) {
+proof fn more_money_reaches_more_rent(bills: [Bill], more: Money, less: Money, next: Receipt) {
   require more >= less
-  claim rent_before_fees(bills, more, day) >= rent_before_fees(bills, less, day)
+  claim rent_before_fees(bills, more, next) >= rent_before_fees(bills, less, next)
 
   if bills.first() is some(bill) {
-    more_money_reaches_more_rent(bills[1..], more - bill.rent, less - bill.rent, day)
+    more_money_reaches_more_rent(bills[1..], more - bill.rent, less - bill.rent, next)
   }
 }
 
@@ -134,7 +134,7 @@ proof fn a_lead_lasts(bills: [Bill], more: [Receipt], fewer: [Receipt], next: Re
 
   day = next.arrived_on
   more_money_draws_no_more_fees(bills, bills.size, ahead, behind, day)
-  more_money_reaches_more_rent(bills, worth(ahead) + next.amount, worth(behind) + next.amount, day)
+  more_money_reaches_more_rent(bills, worth(ahead) + next.amount, worth(behind) + next.amount, next)
   prove worth(kept_for_rent(bills, more + [next])) >= worth(kept_for_rent(bills, fewer + [next]))
   all_was_kept_by(bills, more + [next], day)
   all_was_kept_by(bills, fewer + [next], day)
@@ -156,5 +156,102 @@ proof fn more_is_kept_for_rent(bills: [Bill], receipts: [Receipt], added_at: Int
     prove receipts.without(added_at) == earlier.without(added_at) + [last]
   } else {
     prove receipts.without(added_at) == earlier
+  }
+}
+
+spec fn rent_due(bills: [Bill], day: Date) -> Money {
+  bills.sum(bill => if bill.due <= day { bill.rent } else { 0 })
+}
+
+proof fn what_is_owed(months: [Month], bills: [Bill], money: Money, today: Date) {
+  require are_by_due_date(bills), has_paid_rent(months, bills, money), money >= 0
+  claim rent_due(bills, today) <= billed(bills)
+  claim rent_owed(months, today) == max(0, rent_due(bills, today) - money)
+  claim months.sum(it => worth(it.rent_parts) + worth(it.fee_parts))
+    == min(money, billed(bills)) + months.sum(it => it.fee) - fees_owed(months)
+
+  if bills.size > 0 {
+    last = bills.size - 1
+    what_is_owed(months[..last], bills[..last], money, today)
+    prove if bills[last].due <= today { rent_due(bills[..last], today) == billed(bills[..last]) }
+  }
+}
+
+proof fn fees_add_up(months: [Month], bills: [Bill], rent_money: [Part], today: Date) {
+  require months.size <= bills.size
+  require every i, month in months {
+    month.fee == if missing(bills, i, rent_money, today) > 0 { bills[i].late_fee } else { 0 }
+  }
+
+  claim months.sum(it => it.fee) == fees_drawn(bills, months.size, rent_money, today)
+
+  if months.size > 0 {
+    fees_add_up(months[..months.size - 1], bills, rent_money, today)
+  }
+}
+
+// A payment that's all rent, and is followed only by others like it, adds just itself to the rent.
+proof fn rent_is_all_kept(bills: [Bill], receipts: [Receipt], added_at: Int) {
+  require 0 <= added_at < receipts.size
+  require every i in added_at..receipts.size { receipts[i].for_fees == 0 }
+  claim worth(kept_for_rent(bills, receipts))
+    == worth(kept_for_rent(bills, receipts.without(added_at))) + receipts[added_at].amount
+
+  (earlier, last) = (receipts[..receipts.size - 1], receipts[receipts.size - 1])
+  if added_at < earlier.size {
+    rent_is_all_kept(bills, earlier, added_at)
+    prove receipts.without(added_at) == earlier.without(added_at) + [last]
+  } else {
+    prove receipts.without(added_at) == earlier
+  }
+}
+
+// No later month comes before the fees of a payment whose own rent goes no further than what's due.
+proof fn only_due_rent_comes_first(bills: [Bill], money: Money, receipt: Receipt) {
+  spec due = rent_due(bills, receipt.arrived_on)
+
+  require are_by_due_date(bills)
+  require receipt.amount == receipt.for_fees or money - receipt.for_fees <= due
+
+  claim rent_before_fees(bills, money, receipt) == due
+
+  if bills.first() is some(bill) {
+    if bill.due <= receipt.arrived_on {
+      only_due_rent_comes_first(bills[1..], money - bill.rent, receipt)
+    } else {
+      prove due == 0
+    }
+  }
+}
+
+// If its rent is just what's due, and there are fees enough, a payment is divided as it said.
+proof fn just_its_rent_is_kept(bills: [Bill], fewer: [Receipt], added: Receipt, more: [Receipt]) {
+  spec (today, own_rent) = (added.arrived_on, added.amount - added.for_fees)
+  spec kept = kept_for_rent(bills, by_arrival(fewer))
+
+  require are_by_due_date(bills)
+  require is_permutation(more, fewer + [added]), fewer.all_distinct(it => it.number)
+  require have_arrived(fewer, today)
+  require every other in fewer { other.arrived_on < today or other.for_fees == 0 }
+
+  claim if own_rent == max(0, rent_due(bills, today) - worth(kept))
+      and (added.for_fees == 0
+        or added.for_fees
+          <= fees_drawn(bills, bills.size, kept, today) - (sent(fewer) - worth(kept))) {
+    worth(kept_for_rent(bills, by_arrival(more))) == worth(kept) + own_rent
+  }
+
+  (was, now) = (by_arrival(fewer), by_arrival(more))
+  prove now.has(added)
+  if now.find(added) is some(at) {
+    there_is_one_order(now.without(at), was)
+    prove every i in at + 1..now.size { was[i - 1] == now[i] and fewer.has(now[i]) }
+    if added.for_fees == 0 {
+      rent_is_all_kept(bills, now, at)
+    } else if own_rent == max(0, rent_due(bills, today) - worth(kept)) {
+      prove at == now.size - 1
+      prove now[..at] == was and sent(was) == sent(fewer)
+      only_due_rent_comes_first(bills, worth(kept) + added.amount, added)
+    }
   }
 }

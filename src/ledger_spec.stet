@@ -84,6 +84,13 @@ spec fn is_covered_in_turn(month: Month, bills: [Bill], i: Int, rent_money: [Par
   }
 }
 
+spec fn has_paid_rent(months: [Month], bills: [Bill], money: Money) -> Bool {
+  months.size == bills.size and every i, month in months {
+    month.bill == bills[i]
+      and worth(month.rent_parts) == min(bills[i].rent, max(0, money - billed(bills[..i])))
+  }
+}
+
 // How much of a bill's rent was missing when its grace ended.
 spec fn missing(bills: [Bill], i: Int, rent_money: [Part], today: Date) -> Money {
   bill = bills.get(i) else return 0
@@ -100,14 +107,16 @@ spec fn fees_drawn(bills: [Bill], count: Int, rent_money: [Part], day: Date) -> 
   fees_drawn(bills, count - 1, rent_money, day) + fee
 }
 
-// The rent that comes before fees: all that's due by that day, and each later month that `money`
-// can pay in full.
-spec fn rent_before_fees(bills: [Bill], money: Money, day: Date) -> Money {
+// The rent that comes before a payment's fees: all that's due by its day, and each later month that
+// its own rent has reached and its amount for fees can finish. `money` ends with that payment.
+spec fn rent_before_fees(bills: [Bill], money: Money, receipt: Receipt) -> Money {
   claim result >= 0
 
   bill = bills.first() else return 0
-  if bill.due > day and money < bill.rent { return 0 }
-  bill.rent + rent_before_fees(bills[1..], money - bill.rent, day)
+  (own_rent, paid_as_rent) = (receipt.amount - receipt.for_fees, money - receipt.for_fees)
+  can_finish = own_rent > 0 and paid_as_rent > 0 and bill.rent - paid_as_rent <= receipt.for_fees
+  if bill.due > receipt.arrived_on and not can_finish { return 0 }
+  bill.rent + rent_before_fees(bills[1..], money - bill.rent, receipt)
 }
 
 // What each payment leaves for rent, taking them in order. Fees get the least of what it said, what
@@ -116,12 +125,13 @@ spec fn kept_for_rent(bills: [Bill], receipts: [Receipt]) -> [Part] {
   claim result.size == receipts.size
   claim every i, part in result { part.arrived_on == receipts[i].arrived_on }
 
-  Receipt { number, arrived_on, amount, for_fees } = receipts.last() else return []
+  receipt = receipts.last() else return []
+  Receipt { number, arrived_on, amount, for_fees } = receipt
   earlier = receipts[..receipts.size - 1]
   kept = kept_for_rent(bills, earlier)
   unpaid = fees_drawn(bills, bills.size, kept, arrived_on) - (sent(earlier) - worth(kept))
   held = worth(kept) + amount
-  spare = held - rent_before_fees(bills, held, arrived_on)
+  spare = held - rent_before_fees(bills, held, receipt)
   kept + [Part { number, arrived_on, amount: amount - max(0, min(for_fees, min(unpaid, spare))) }]
 }
 

@@ -132,27 +132,50 @@ pub fn balance(book: RentBook, lines: [MonthLine], today: Date) -> Balance {
   }
 }
 
-// The two books differ in one payment, which is confirmed only in the second.
 pub proof fn confirming_adds_no_fee(before: RentBook, after: RentBook, number: Int, today: Date) {
-  require identical(before.tenancy, after.tenancy)
-  require every other: Int {
-    other == number or identical(before.payments.get(other), after.payments.get(other))
-  }
-
-  require counted_as(before, [:confirmed], number) is none
-  require counted_as(after, [:confirmed], number) is not none
+  require is_newly_confirmed(before, after, number)
   claim if months(before, today) returns was and months(after, today) returns now {
     every i, shown in now { shown.fee <= (was.get(i)?.fee else 0) }
   }
 
   (fewer, more) = (receipts(before, [:confirmed]), receipts(after, [:confirmed]))
-  prove more.any(it => it.number == number)
-  if more.first_where(it => it.number == number) is some(added) {
-    prove every it in fewer { it.number != number }
-    prove every it in fewer { more.has(it) }
-    prove every it in more { it == added or fewer.has(it) }
-    same_receipts_are_a_permutation(more, fewer + [added])
+  if counted_as(after, [:confirmed], number) is some(transfer) {
+    added = transfer.receipt(number)
+    one_receipt_is_added(before, after, added)
     ledger.a_new_payment_adds_no_fee(before.tenancy.bills(today), fewer, added, more, today)
+  }
+}
+
+// A payment today of just what's owed, with the unpaid fees as its figure, leaves nothing owed.
+pub proof fn paying_the_balance_clears_it(
+  before: RentBook,
+  after: RentBook,
+  number: Int,
+  today: Date,
+) {
+  require is_newly_confirmed(before, after, number), is_all_in(before, today)
+  require every other: Int {
+    if counted_as(before, [:confirmed], other) is some(transfer) {
+      transfer.arrived_on != today or transfer.for_fees is none
+    }
+  }
+
+  claim if months(before, today) returns was
+      and months(after, today) returns now
+      and counted_as(after, [:confirmed], number) is some(paying)
+      and paying.arrived_on == today
+      and paying.amount == balance(before, was, today).owed
+      and (paying.for_fees else 0) == balance(before, was, today).fees {
+    balance(after, now, today).owed == 0
+  }
+
+  (fewer, more) = (receipts(before, [:confirmed]), receipts(after, [:confirmed]))
+  if counted_as(after, [:confirmed], number) is some(transfer) and transfer.arrived_on == today {
+    (bills, added) = (before.tenancy.bills(today), transfer.receipt(number))
+    one_receipt_is_added(before, after, added)
+    ledger.paying_what_is_owed_clears_it(bills, fewer, added, more, today)
+    lines_show_all_that_is_owed(months(before, today), ledger.settle(bills, fewer, today), today)
+    lines_show_all_that_is_owed(months(after, today), ledger.settle(bills, more, today), today)
   }
 }
 

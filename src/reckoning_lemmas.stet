@@ -105,3 +105,30 @@ proof fn same_receipts_are_a_permutation(a: [Receipt], b: [Receipt]) {
   require a.all(it => b.has(it)), b.all(it => a.has(it))
   claim is_permutation(a, b)
 }
+
+proof fn one_receipt_is_added(before: RentBook, after: RentBook, added: Receipt) {
+  spec (fewer, more) = (receipts(before, [:confirmed]), receipts(after, [:confirmed]))
+
+  require is_newly_confirmed(before, after, added.number), is_receipt(after, [:confirmed], added)
+
+  claim is_permutation(more, fewer + [added])
+
+  prove more.has(added)
+  prove every it in fewer { it.number != added.number }
+  prove every it in fewer { more.has(it) }
+  prove every it in more { it == added or fewer.has(it) }
+  same_receipts_are_a_permutation(more, fewer + [added])
+}
+
+proof fn lines_show_all_that_is_owed(lines: [MonthLine], settled: [Month], today: Date) {
+  require shows_all(lines, settled, today), every shown in lines { adds_up(shown, today) }
+  require every month in settled { worth(month.fee_parts) <= month.fee }
+  claim lines.sum(it => if it.bill.due <= today { it.rent_unpaid } else { 0 })
+    == ledger.rent_owed(settled, today)
+  claim lines.sum(it => it.fee_unpaid) == ledger.fees_owed(settled)
+
+  if settled.size > 0 {
+    last = settled.size - 1
+    lines_show_all_that_is_owed(lines[..min(lines.size, last)], settled[..last], today)
+  }
+}

@@ -19,6 +19,16 @@ spec fn is_receipt(book: RentBook, statuses: [Status], receipt: Receipt) -> Bool
     and receipt.for_fees == (transfer.for_fees else 0)
 }
 
+// The two books differ in one payment, which is confirmed only in the second.
+spec fn is_newly_confirmed(before: RentBook, after: RentBook, number: Int) -> Bool {
+  identical(before.tenancy, after.tenancy)
+    and counted_as(before, [:confirmed], number) is none
+    and counted_as(after, [:confirmed], number) is not none
+    and every other: Int {
+      other == number or identical(before.payments.get(other), after.payments.get(other))
+    }
+}
+
 // The lines are the ledger's months in order, and leave out only those with nothing to show.
 spec fn shows_all(lines: [MonthLine], settled: [Month], today: Date) -> Bool {
   lines.size <= settled.size

@@ -132,6 +132,21 @@ test "a report of just what's owed includes the fees, unless the tenant says not
   })
 }
 
+test "the form and the terms say when a later month comes before fees" with scenarios, test_tabs {
+  play(() => {
+    tab = moved_in("ann").0.open_tab("/")
+    tab.click("Terms")
+    expect tab.texts(css(".points li"))[4..] == [
+      "To pay a fee, say how much of your payment is for late fees. Rent that's due still comes first.",
+      "That amount goes to a later month ahead of fees only if the rest of the payment pays part of that month, and that amount is enough to finish it. So a payment that's all for fees never puts a later month first.",
+    ]
+    tab.click("Report a payment")
+    expect tab.texts(css("form .hint"))[0].contains(
+      "So does a later month, if the payment's rent pays part of it and the amount for fees can finish it."
+    )
+  })
+}
+
 test "the form suggests the unpaid fees or the whole payment, until a figure is typed"
     with scenarios, test_tabs {
   play(() => {

@@ -78,7 +78,7 @@ pub view PaymentForm(
           "This includes money for late fees"
         </label>
         <small class="hint">
-          "Rent that's due comes first, and so does any later month that the payment can cover. Without this, anything extra waits for the next rent."
+          "Rent that's due comes first. So does a later month, if the payment's rent pays part of it and the amount for fees can finish it. Without this, anything extra waits for the next rent."
         </small>
       </div>
       if @includes_fees {

@@ -66,7 +66,10 @@ view HowFeesWork() {
       </li>
       <li>"An unpaid fee never makes another month late."</li>
       <li>
-        "To pay a fee, say how much of your payment is for late fees. Rent that's due still comes first, and so does any later month that the payment can cover."
+        "To pay a fee, say how much of your payment is for late fees. Rent that's due still comes first."
+      </li>
+      <li>
+        "That amount goes to a later month ahead of fees only if the rest of the payment pays part of that month, and that amount is enough to finish it. So a payment that's all for fees never puts a later month first."
       </li>
     </ul>
   </div>
