@@ -114,3 +114,50 @@ test "while mail can't be sent, nobody is invited, and an earlier link still wor
     anonymous().send(Server.reset.set_password(code, "a-password"))
   })
 }
+
+fn accept(code: Str) {
+  anonymous().send(Server.reset.set_password(code, "a-password"))
+}
+
+test "removing a landlord ends each waiting invitation to be one, and no tenant's" with scenarios {
+  is_demoted = each(false, true)
+  play(() => {
+    (lee, (max, max_id), since) = (signed_in("admin"), invited("max", :landlord), checkpoint())
+    max.send(Server.people.invite("pat", "pat@example.com", :landlord))
+    _ = max.send(Server.tenancies.add(new_tenancy("ann")))
+    lee.send(Server.people.invite("sam", "sam@example.com", :landlord))
+    ended = [mailed_code("pat", since), mailed_code("sam", since)]
+    anns = mailed_code("ann", since)
+
+    for is_removed in [true, false] {
+      lee.send(
+        if is_demoted {
+          Server.people.set_role(max_id, if is_removed { :tenant } else { :landlord })
+        } else {
+          Server.people.set_disabled(max_id, is_removed)
+        }
+      )
+
+      for code in ended { expect accept(code) fails _ }
+    }
+
+    accept(anns)
+    expect invited("sam", :landlord).0.send(Server.account.me()).role is :landlord
+    expect accept(ended[1]) fails _
+  })
+}
+
+test "disabling a tenant, or a landlord who hasn't accepted, ends nobody else's invitation"
+    with scenarios {
+  play(() => {
+    (lee, (_, ann_id), since) = (signed_in("admin"), invited("ann"), checkpoint())
+    for name in ["pat", "sam"] {
+      lee.send(Server.people.invite(name, "{name}@example.com", :landlord))
+    }
+
+    code = mailed_code("sam", since)
+    for id in [ann_id, id_of(lee, "pat")] { lee.send(Server.people.set_disabled(id, true)) }
+    accept(code)
+    expect signed_in("sam").send(Server.account.me()).role is :landlord
+  })
+}
