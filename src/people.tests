@@ -1,6 +1,6 @@
 import tasks
 import test_tabs { open_tab }
-import server/scenarios { TestClient, anonymous, checkpoint, start }
+import server/scenarios { TestClient, anonymous, checkpoint, start, wait }
 import ./account { mailed_code, signed_in }
 import ./main { play }
 import ./people
@@ -159,5 +159,100 @@ test "disabling a tenant, or a landlord who hasn't accepted, ends nobody else's 
     for id in [ann_id, id_of(lee, "pat")] { lee.send(Server.people.set_disabled(id, true)) }
     accept(code)
     expect signed_in("sam").send(Server.account.me()).role is :landlord
+  })
+}
+
+// ## Generated changes to people
+
+type Who = max | pat | sam
+type Change = invite(Role) | invite_again | make(Role) | disable | enable | accept
+type Changes = List<(Who, Change)> where it.size <= 8
+
+// A link that was mailed, and whether a landlord has been removed since its invitation.
+data Link { who: Who, code: Text, is_from_before: Bool }
+
+fn listed(landlord: TestClient, who: Who) -> Person? {
+  landlord.send(Server.people.list()).first_where(it => it.name == who.name)
+}
+
+// Makes a call that may be refused, and returns the code that it mailed, if it did.
+fn code_mailed_by(who: Who, call: fn() -> scenarios.Reply) -> Text? {
+  since = checkpoint()
+  expect call().status() < 500
+  wait(10s)
+  if since.outgoing_calls("MAIL {who.name}@example.com").is_empty() { return none }
+  mailed_code(who.name, since)
+}
+
+// They try each link that they've had, and then ask for another.
+fn try_to_accept(landlord: TestClient, who: Who, links: [Link]) {
+  person = listed(landlord, who) else return
+  var own = links.filter(it => it.who == who)
+  if not person.is_invited { return }
+
+  var used = own.first_where(it => takes(it.code))
+  if used is none {
+    wait(11m)
+    asking = Server.reset.send_link(person.email)
+    if code_mailed_by(who, () => anonymous().post_call(asking)) is some(code) and takes(code) {
+      used = own.last()
+    }
+  }
+
+  expect (used is none) == person.is_disabled
+  if used is some(link) and person.role is :landlord { expect not link.is_from_before }
+}
+
+fn takes(code: Str) -> Bool {
+  anonymous().post_call(Server.reset.set_password(code, "a-password")).status() == 200
+}
+
+test "nobody becomes a landlord by an invitation from before a landlord was removed" (
+  pats_role: Role,
+  changes: Changes,
+  removal: Bool,
+  later: Changes,
+) with scenarios {
+  set_time_limit(2m)
+  play(() => {
+    (lee, _) = (signed_in("admin"), invited("max", :landlord))
+    first: List<(Who, Change)> = [(:pat, :invite(pats_role)), (:sam, :invite(:landlord))]
+    removing: List<(Who, Change)> = [(:max, if removal { :disable } else { :make(:tenant) })]
+    last: List<(Who, Change)> = [
+      (:pat, :enable), (:pat, :make(:landlord)), (:pat, :accept), (:sam, :enable), (:sam, :accept),
+    ]
+    var links = List<Link>()
+    for (who, change) in first + changes + removing + later + last {
+      (before, was) = (lee.send(Server.people.list()), listed(lee, who))
+      (id, email) = (was?.id else "nobody", "{who.name}@example.com")
+      call = match change {
+        :invite(role) => Server.people.invite(who.name, email, role)
+        :invite_again => Server.people.invite_again(id, email)
+        :make(role) => Server.people.set_role(id, role)
+        :disable => Server.people.set_disabled(id, true)
+        :enable => Server.people.set_disabled(id, false)
+        :accept => {
+          try_to_accept(lee, who, links)
+          continue
+        }
+      }
+
+      if code_mailed_by(who, () => lee.post_call(call)) is some(code) {
+        links.push(Link { who, code, is_from_before: false })
+      }
+
+      is_removal = was is some(person)
+        and person.role is :landlord
+        and not person.is_invited
+        and (change is :make(:tenant) or (change is :disable and not person.is_disabled))
+      if is_removal {
+        for edit link in links { link.is_from_before = true }
+      }
+
+      // Nothing else happens to anyone else.
+      stay = before.filter(it => not (is_removal and it.is_invited and it.role is :landlord))
+      expect lee.send(Server.people.list()).filter(it => it.email != email)
+        == stay.filter(it => it.email != email)
+    }
   })
 }
