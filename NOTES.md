@@ -4,7 +4,6 @@
 - **May moving a tenancy's last month charge fees for months that were never billed?** It does. If a tenancy ended with January and is reopened on March 1, February is overdue and has a fee at once, though the statement had said that nothing was owed. The alternative is to add past months without their fees, or to refuse them.
 - **May new terms make a month late that was already paid in full?** They can, until the day before it's due, and no mail tells the tenant. A cent more on a prepaid April draws the whole fee. The alternative is to treat a paid month like one that's due, or to require notice.
 - **Should a withdrawn report fix the terms?** It does. A tenant who reports a cent and withdraws it stops the landlord from raising a mistyped rent for the months that are due, or deleting the tenancy. The alternative is to count only payments that are waiting or were ever confirmed.
-- **Should a landlord's invitations end when they're disabled or demoted?** They don't. Someone whom they invited as a landlord can still accept, and see every statement, unless that invitation is deleted under People. The alternative is to end them together.
 - **Does rent that's more than 24 months away count as rent to come?** It's taken not to, so once the next 24 months are paid, what's over pays fees, whatever the payments said. Such a fee shows as paid, and then as owed again when the next month comes within reach. The alternative is to hold that money as paid ahead until the tenancy's last month is paid.
 - **May a change of time zone make a month that's due not due yet?** It's taken not to, since the landlord could then raise that month's rent. So such a change has to wait until midnight in the new zone. A change the other way is allowed, and can end a last day of grace early.
 
@@ -12,6 +11,7 @@
 Who may see and do what:
 - A server is one landlord's business. They can make a partner or an agent a landlord too, and all landlords share all tenancies.
 - A visitor sees only the sign-in form. Nobody joins without an invitation.
+- Nobody becomes a landlord by an invitation that was waiting when a landlord was disabled or demoted.
 - A landlord sees every statement. Only a landlord adds or changes a tenancy, or changes the settings.
 - A tenant sees their own statements, and never anyone else's. A tenancy never passes to another tenant, and nobody is both a tenant and a landlord.
 - Only the tenant reports a payment, and they can withdraw a report only while it's waiting.
@@ -59,5 +59,7 @@ Late fees:
 - New terms last until the next change. Setting them back takes that change away. Starting the next change's terms sooner moves that change, so setting those back then cancels it.
 - A tenancy's last month can be moved or cleared, and any months that this adds are charged as usual, even past ones.
 - A tenant can have several tenancies, each with its own statement. One that's added for a known address needs that account's name too.
+- Disabling or demoting a landlord who has accepted ends every unaccepted invitation to be a landlord, whoever sent it. The page names those people first. They leave the list, and can be invited afresh. Tenants' invitations stay.
+- Making someone a landlord before they've accepted ends their link and mails them a new one, so it's refused while they're disabled.
 - Nobody can be invited, or invited again, while the mail settings are missing or invalid.
 - A landlord can correct someone's email address only until they've accepted their invitation.

@@ -46,7 +46,7 @@ A tenant whose reports have all been decided can make another, if it's dated fro
 
 The proofs take Stet's store at its word, and cover only calls that don't panic.
 
-**Only tested:** the rest of NOTES.md, such as that a payment counts once through races, lost replies and crashes, that nobody is both a tenant and a landlord, and all that the page and the mail show. The ledger is also compared with a slow model on generated terms and payments, and the whole server on generated reports, decisions, waivers and restarts. Generated requests look for a panic.
+**Only tested:** the rest of NOTES.md, such as that a payment counts once through races, lost replies and crashes, that nobody is both a tenant and a landlord, that removing a landlord ends the invitations to be one, and all that the page and the mail show. The ledger is also compared with a slow model on generated terms and payments, and the whole server on generated reports, decisions, waivers and restarts, and on generated invitations and changes of role. Generated requests look for a panic.
 
 ## The page's parts
 Its tables are extra/data_table, and its dialogs, tabs, menu, toasts and time zone picker are Stet's widgets. The months and the waiting reports aren't data tables, since each holds sentences and a varying number of lines, and they have just one useful order. People is the starter's list.
@@ -57,6 +57,8 @@ Stet's pages are experimental. `stet accept` records the saved types, so run it 
 Saved payments follow today's rules, so more of one may now go to fees, leave a later month short, and draw a fee for it. To undo that, lower the payment's amount for fees by a correction, or waive the new fee. After an upgrade, check any statement that has:
 - A confirmed payment with fees that paid toward a month which wasn't due yet on its day. Earlier releases put any later month that it could pay in full before fees. Look first at those that are all for fees, as is any that was saved with just a tick and no figure.
 - Two payments with fees on one day, which earlier releases applied in the order that they were entered.
+
+If a landlord was removed in the week before the upgrade, look under People for invitations to be one, since earlier releases left those open.
 
 For a hosting service, run `stet release --verify --target x86_64-linux-gnu` and then `stet deploy docker`, which adds a Dockerfile and out/backup. Ship everything in out/, and give it these settings. `stet doc DEPLOY BACKUPS` has the rest.
 - HOST=0.0.0.0 serves other machines, and PORT is 8080 by default. HOSTS lists the names that people call it by, separated by commas, such as notes.example.com or a router's nas.lan or nas.fritz.box. The server refuses any other, apart from an address or a local name such as localhost.

@@ -110,7 +110,7 @@ pub fn find_or_invite_tenant(
 }
 
 fn check_is_meant(db: State, member: members.Member, name: Str) {
-  if roles.with_rank(member.role) is :landlord {
+  if is_landlord(member) {
     fail calls.invalid("That's a landlord's address. A tenant needs their own.", field: "email")
   }
 
@@ -140,26 +140,68 @@ export mutation withdraw(staff: Staff, edit db: State, edit tx: Tx, id: Text) {
     fail calls.invalid("They have a tenancy. Delete that first.")
   }
 
+  end_invitation(staff, edit db, edit tx, id)
+}
+
+fn end_invitation(staff: Staff, edit db: State, edit tx: Tx, id: Str) {
   members.withdraw_invitation(edit tx, id, members.as_staff(staff), database)
   db.names.remove(id)
 }
 
-export mutation set_role(staff: Staff, edit db: State, edit tx: Tx, id: Text, role: Role) {
-  check_role(db, id, role)
-  members.set_role(edit tx, id, role.rank(), members.as_staff(staff), database)
+// A landlord who's removed could have sent any of these, or have changed its address or its role.
+fn end_landlords_invitations(staff: Staff, edit db: State, edit tx: Tx) {
+  for member in tx.members.list().items {
+    if member.invited and is_landlord(member) { end_invitation(staff, edit db, edit tx, member.id) }
+  }
+}
+
+fn is_landlord(member: members.Member) -> Bool { roles.with_rank(member.role) is :landlord }
+
+// Someone who's made a landlord before they've accepted is sent a new link. Their earlier one was a
+// tenant's, so it may have outlasted a landlord who was removed.
+export mutation set_role(_: Staff, id: Text, role: Role) -> After<RoleChange, ()> {
+  may_need_link = role is :landlord and database.members().get(id)?.invited == true
+  can_send = if may_need_link { some(account_mail.check_can_send()) } else { none }
+  After(RoleChange { id, role, can_send })
+}
+
+data RoleChange { id: Text, role: Role, can_send: CanSend? }
+
+RoleChange is backend.Change {
+  fn save(self, staff: Staff, edit db: State, edit tx: Tx) {
+    member = tx.members.get(@id) else fail calls.not_found()
+    check_role(db, @id, @role)
+    if member.invited and not is_landlord(member) and @role is :landlord {
+      if member.disabled {
+        fail calls.invalid("They need a new link, so enable them first.")
+      }
+
+      can_send = @can_send else panic("nobody who has accepted goes back to being invited")
+      _ = account_mail.invite(can_send, staff, edit tx, member.name)
+    }
+
+    members.set_role(edit tx, @id, @role.rank(), members.as_staff(staff), database)
+    if not member.invited and is_landlord(member) and @role is not :landlord {
+      end_landlords_invitations(staff, edit db, edit tx)
+    }
+  }
 }
 
 // For someone who has left. They're signed out and can't sign in, and their rows stay.
 export mutation set_disabled(
   staff: Staff,
-  edit _db: State,
+  edit db: State,
   edit tx: Tx,
   id: Text,
   is_disabled: Bool,
 ) {
-  if is_disabled {
-    members.disable(edit tx, id, members.as_staff(staff), database)
-  } else {
-    members.enable(edit tx, id, members.as_staff(staff), database)
+  member = tx.members.get(id) else fail calls.not_found()
+  if not is_disabled {
+    return members.enable(edit tx, id, members.as_staff(staff), database)
+  }
+
+  members.disable(edit tx, id, members.as_staff(staff), database)
+  if not member.invited and is_landlord(member) and not member.disabled {
+    end_landlords_invitations(staff, edit db, edit tx)
   }
 }

@@ -1,5 +1,5 @@
 import tasks
-import test_tabs { open_tab }
+import test_tabs { css, open_tab }
 import server/scenarios { TestClient, anonymous, checkpoint, start, wait }
 import ./account { mailed_code, signed_in }
 import ./main { play }
@@ -100,6 +100,7 @@ test "while mail can't be sent, nobody is invited, and an earlier link still wor
   play(() => {
     (landlord, since) = (signed_in("admin"), checkpoint())
     _ = landlord.send(Server.tenancies.add(new_tenancy("ann")))
+    landlord.send(Server.people.invite("di", "di@example.com", :tenant))
     (code, refusal) = (mailed_code("ann", since), "This site can't send email yet.")
     start(["MAIL_FROM=nobody"])
 
@@ -107,6 +108,7 @@ test "while mail can't be sent, nobody is invited, and an earlier link still wor
     for call in [
       Server.people.invite("cy", "cy@example.com", :landlord),
       Server.people.invite_again(id_of(landlord, "ann"), "ann@example.com"),
+      Server.people.set_role(id_of(landlord, "di"), :landlord),
     ] {
       expect landlord.send(call) fails e and e.message == refusal
     }
@@ -162,14 +164,87 @@ test "disabling a tenant, or a landlord who hasn't accepted, ends nobody else's 
   })
 }
 
+test "the page names the people whose invitations would end, and asks first"
+    with scenarios, test_tabs {
+  (button, verb) =
+    each(("Disable max@example.com", "Disable"), ("Make max@example.com tenant", "Demote"))
+  play(() => {
+    (lee, (max, _), _) = (signed_in("admin"), invited("max", :landlord), invited("bo"))
+    max.send(Server.people.invite("Pat", "pat@example.com", :landlord))
+    _ = max.send(Server.tenancies.add(new_tenancy("ann")))
+    lee.send(Server.people.invite("Sam", "sam@example.com", :landlord))
+    tab = lee.open_tab("/people")
+    for name in ["bo", "sam"] { tab.click("Disable {name}@example.com") }
+    expect tab.count(css("dialog")) == 0
+
+    tab.click(button)
+    expect tab.is_visible("{verb} max?")
+      and tab.is_visible(
+        "This also ends every waiting invitation to be a landlord: Pat (pat@example.com), Sam (sam@example.com). Their links won't work again, but you can invite them afresh."
+      )
+    tab.click("Cancel")
+    expect max.send(Server.people.list()).size == 6
+
+    tab.click(button)
+    tab.click("{verb} and end invitations")
+    expect tab.texts(css(".list small")).map(it => Text(it.cut('@').0))
+      == ["admin", "max", "bo", "ann"]
+    expect max.send(Server.people.list()) fails _
+  })
+}
+
+test "someone who's made a landlord before they've accepted needs the new link" with scenarios {
+  play(() => {
+    (lee, at_first) = (signed_in("admin"), checkpoint())
+    lee.send(Server.people.invite("pat", "pat@example.com", :tenant))
+    (id, as_tenant, since) = (id_of(lee, "pat"), mailed_code("pat", at_first), checkpoint())
+    lee.send(Server.people.set_disabled(id, true))
+    expect lee.send(Server.people.set_role(id, :landlord)) fails e
+      and e.message == "They need a new link, so enable them first."
+    lee.send(Server.people.set_disabled(id, false))
+
+    lee.send(Server.people.set_role(id, :landlord))
+    expect accept(as_tenant) fails _
+    accept(mailed_code("pat", since))
+    expect signed_in("pat").send(Server.account.me()).role is :landlord
+  })
+}
+
+test "a landlord can be removed while mail can't be sent" with scenarios {
+  play(() => {
+    (lee, (max, id)) = (signed_in("admin"), invited("max", :landlord))
+    start(["MAIL_FROM=nobody"])
+    lee.send(each(Server.people.set_role(id, :tenant), Server.people.set_disabled(id, true)))
+    expect max.send(Server.people.list()) fails _
+  })
+}
+
+test "an invitation that's accepted as a landlord is removed is either used or ended"
+    with scenarios {
+  set_time_limit(2m)
+  play(() => {
+    (lee, (max, max_id), since) = (signed_in("admin"), invited("max", :landlord), checkpoint())
+    max.send(Server.people.invite("pat", "pat@example.com", :landlord))
+    racers = [
+      anonymous().new_call(Server.reset.set_password(mailed_code("pat", since), "a-password")),
+      lee.new_call(Server.people.set_disabled(max_id, true)),
+    ]
+
+    simulate(only: [], () => {
+      won = tasks.map_index(racers.size, i => racers[i].send().status() == 200)
+      expect won[1] and listed(lee, :pat)?.is_invited == if won[0] { some(false) } else { none }
+    })
+  })
+}
+
 // ## Generated changes to people
 
 type Who = max | pat | sam
 type Change = invite(Role) | invite_again | make(Role) | disable | enable | accept
 type Changes = List<(Who, Change)> where it.size <= 8
 
-// A link that was mailed, and whether a landlord has been removed since its invitation.
-data Link { who: Who, code: Text, is_from_before: Bool }
+// A mailed link, and whether a landlord has been removed since, or its owner disabled.
+data Link { who: Who, code: Text, is_from_before: Bool = false, was_disabled: Bool = false }
 
 fn listed(landlord: TestClient, who: Who) -> Person? {
   landlord.send(Server.people.list()).first_where(it => it.name == who.name)
@@ -187,7 +262,7 @@ fn code_mailed_by(who: Who, call: fn() -> scenarios.Reply) -> Text? {
 // They try each link that they've had, and then ask for another.
 fn try_to_accept(landlord: TestClient, who: Who, links: [Link]) {
   person = listed(landlord, who) else return
-  var own = links.filter(it => it.who == who)
+  own = links.filter(it => it.who == who)
   if not person.is_invited { return }
 
   var used = own.first_where(it => takes(it.code))
@@ -199,7 +274,7 @@ fn try_to_accept(landlord: TestClient, who: Who, links: [Link]) {
     }
   }
 
-  expect (used is none) == person.is_disabled
+  expect own.last()?.was_disabled == (used is none)
   if used is some(link) and person.role is :landlord { expect not link.is_from_before }
 }
 
@@ -238,15 +313,16 @@ test "nobody becomes a landlord by an invitation from before a landlord was remo
       }
 
       if code_mailed_by(who, () => lee.post_call(call)) is some(code) {
-        links.push(Link { who, code, is_from_before: false })
+        links.push(Link { who, code })
       }
 
       is_removal = was is some(person)
         and person.role is :landlord
         and not person.is_invited
         and (change is :make(:tenant) or (change is :disable and not person.is_disabled))
-      if is_removal {
-        for edit link in links { link.is_from_before = true }
+      for edit link in links {
+        if is_removal { link.is_from_before = true }
+        if change is :disable and link.who == who { link.was_disabled = true }
       }
 
       // Nothing else happens to anyone else.

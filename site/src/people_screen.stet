@@ -8,6 +8,7 @@ import ./layout { Field, Shell }
 
 view PeopleScreen() at "/people" in Shell {
   live everyone = await Server.people.list()
+  live invited_landlords = @everyone.filter(it => it.is_invited and it.role is :landlord)
 
   <title>"People"</title>
   <hgroup>
@@ -15,7 +16,7 @@ view PeopleScreen() at "/people" in Shell {
     <p>"Everyone who can sign in. A tenant is invited when you add their tenancy."</p>
   </hgroup>
   <ul class="list">
-    for person in @everyone { <PersonRow person={person}/> }
+    for person in @everyone { <PersonRow person={person} invited_landlords={@invited_landlords}/> }
   </ul>
   <form
     class="card form-card"
@@ -35,24 +36,37 @@ view PeopleScreen() at "/people" in Shell {
   </form>
 }
 
-view PersonRow(person: Person) {
+view PersonRow(person: Person, invited_landlords: [Person]) {
   <li tabindex="-1">
     <Avatar name={person.name}/>
     <div>{person.name}<small>{person.email}</small></div>
     if person.role is :landlord { <span class="badge primary">"Landlord"</span> }
     if person.is_invited { <span class="badge warning">"Invited"</span> }
     if person.is_disabled { <span class="badge">"Disabled"</span> }
-    if person.may_change { <PersonButtons person={person}/> }
+    if person.may_change { <PersonButtons person={person} invited_landlords={invited_landlords}/> }
   </li>
 }
 
-view PersonButtons(person: Person) {
+view PersonButtons(person: Person, invited_landlords: [Person]) {
+  // Removing a landlord ends every invitation to be one, so this names those people and asks first.
+  fn agrees_to(verb: Str) -> Bool {
+    if person.role is not :landlord or person.is_invited or invited_landlords.is_empty() { return true }
+
+    names = invited_landlords.map(it => "{it.name} ({it.email})").join(", ")
+    await dialog.confirm(
+      "{verb} {person.name}?",
+      detail: "This also ends every waiting invitation to be a landlord: {names}. Their links won't work again, but you can invite them afresh.",
+      accept: "{verb} and end invitations",
+      is_destructive: true,
+    )
+  }
+
   if person.is_invited and not person.is_disabled { <InviteAgain person={person}/> }
   for role in Role.all.filter(it => not person.has_tenancy and it != person.role) key role {
     <button
       class="small"
       aria-label="Make {person.email} {role.name}"
-      on.click={await Server.people.set_role(person.id, role)}
+      on.click={if await agrees_to("Demote") { await Server.people.set_role(person.id, role) }}
     >
       "Make {role.name}"
     </button>
@@ -63,7 +77,12 @@ view PersonButtons(person: Person) {
   <button
     class="small"
     aria-label="{verb} {person.email}"
-    on.click={await Server.people.set_disabled(person.id, not person.is_disabled)}
+    on.click={
+      is_disabling = not person.is_disabled
+      if not is_disabling or await agrees_to("Disable") {
+        await Server.people.set_disabled(person.id, is_disabling)
+      }
+    }
   >
     {verb}
   </button>
