@@ -1,5 +1,5 @@
 import test_tabs { BrowserTab, css, role }
-import server/scenarios { TestClient, anonymous, checkpoint }
+import server/scenarios { TestClient, anonymous, checkpoint, wait }
 import ./account { mailed_code, signed_in }
 import ./decisions { owed }
 import ./main { play }
@@ -138,6 +138,28 @@ test "a tenancy can't end before it began, or be deleted once it has a payment" 
       and e.message == "Choose one of this tenancy's months."
     expect landlord.send(Server.tenancies.delete(agreement)) fails e
       and e.message.contains("ended but not deleted")
+  })
+}
+
+fn end_with(id: Str, last_month: YearMonth?) {
+  landlord = signed_in("admin")
+  landlord.send(Server.tenancies.set_last_month(agreed(landlord, id), last_month))
+}
+
+test "reopening a tenancy charges rent for the months that are due, but never a fee"
+    with scenarios {
+  play(() => {
+    (ann, id) = moved_in("ann")
+    signed_in("admin").send(Server.decisions.record(id, sent(1_000, "01-01")))
+    end_with(id, month_of(1))
+    end_with(id, none)
+    expect owed(ann, id) == 2_000
+
+    wait(37 * 24h)
+    statement = signed_in("ann").send(Server.statements.statement(id))
+    expect statement.today == day("2027-04-07") and statement.balance.owed == 3_050
+    expect statement.months[1..4].map(it => (it.shortfall, it.fee))
+      == [(1_000, 0), (1_000, 0), (1_000, 50)]
   })
 }
 
