@@ -67,14 +67,25 @@ test "a month that's due never gets harsher terms" {
     == "a month that's due never gets harsher terms"
 }
 
+// Returns the rule that a landlord breaks by changing a tenancy on March 1.
+fn broken_by_change(was: Tenancy, now: Tenancy) -> Text? {
+  var before = State {}, after = State {}
+  before.tenancies.insert("flat", Private("ann", was))
+  after.tenancies.insert("flat", Private("ann", now))
+  var tx = saved_state.fake_tx("lee", day("2027-03-01").start_of_day(), Role.landlord.rank())
+  saved_state.run_rules(before, after, edit tx)
+  tx.broken_rule.map(rule => "{rule.text()}")
+}
+
+test "a month that's added when it's due draws no fee" {
+  expect broken_by_change(Tenancy { ..flat(), last_month: month_of(3) }, flat()) is none
+  expect broken_by_change(Tenancy { ..flat(), last_month: month_of(each(1, 2)) }, flat())
+    == "a month that's added when it's due draws no fee"
+}
+
 test "a waived fee stays waived" {
   waived = Tenancy { ..flat(), waivers: [Waiver { month: month_of(1), reason: "Ill" }] }
-  var before = State {}, after = State {}
-  before.tenancies.insert("flat", Private("ann", waived))
-  after.tenancies.insert("flat", Private("ann", flat()))
-  var tx = saved_state.fake_tx("lee", Moment.epoch(), Role.landlord.rank())
-  saved_state.run_rules(before, after, edit tx)
-  expect tx.broken_rule.map(rule => "{rule.text()}") == "a waived fee stays waived"
+  expect broken_by_change(waived, flat()) == "a waived fee stays waived"
 }
 
 test "only a landlord confirms or rejects a payment" {

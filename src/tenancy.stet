@@ -77,6 +77,14 @@ pub fn Tenancy.is_harsher_than(self, before: Tenancy, today: Date) -> Bool {
   })
 }
 
+// Returns whether a month that's already due could draw a fee, though it wasn't billed `before`.
+pub fn Tenancy.adds_fee_to(self, before: Tenancy, today: Date) -> Bool {
+  claim if @last_month == before.last_month { not result }
+
+  ended = before.last_month else return false
+  @bills(today).any(bill => bill.month > ended and bill.due <= today and bill.late_fee > 0)
+}
+
 // Bills run this far past today, so that rent which is paid early has months to go to.
 const months_ahead = 24
 
@@ -95,6 +103,7 @@ pub fn Tenancy.bills(self, today: Date) -> List<Bill> {
   claim result.size == @months_billed(today)
   claim every i, bill in result { @is_bill(i, bill) }
   claim every bill in result { bill.due <= bill.deadline }
+  claim every bill in result { bill.month <= (@last_month else bill.month) }
   claim every i, bill in result {
     every older in 0..i { result[older].due < bill.due }
   }

@@ -26,6 +26,14 @@ fn check_tenancies(before: State, after: State, edit tx: saved_state.Tx) {
   kept_past_stands = tx.keeps_rule("a month that's due never gets harsher terms", past_stands)
   proved require kept_past_stands
 
+  no_back_fees = after.tenancies.all_changes(before.tenancies, (_, was, now) => {
+    old_tenancy = inside(was else return true)
+    not inside(now else return true).adds_fee_to(old_tenancy, after.settings.today(tx.now))
+  })
+
+  kept_no_back_fees = tx.keeps_rule("a month that's added when it's due draws no fee", no_back_fees)
+  proved require kept_no_back_fees
+
   waivers_stand = after.tenancies.all_changes(before.tenancies, (_, was, now) => {
     tenancy = inside(now else return true)
     inside(was else return true).waivers.all(waiver => tenancy.waivers.has(waiver))
