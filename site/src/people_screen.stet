@@ -16,7 +16,9 @@ view PeopleScreen() at "/people" in Shell {
     <p>"Everyone who can sign in. A tenant is invited when you add their tenancy."</p>
   </hgroup>
   <ul class="list">
-    for person in @everyone { <PersonRow person={person} invited_landlords={@invited_landlords}/> }
+    for person in @everyone {
+      <PersonRow person={person} invited_landlords={@invited_landlords}/>
+    }
   </ul>
   <form
     class="card form-card"
@@ -43,14 +45,18 @@ view PersonRow(person: Person, invited_landlords: [Person]) {
     if person.role is :landlord { <span class="badge primary">"Landlord"</span> }
     if person.is_invited { <span class="badge warning">"Invited"</span> }
     if person.is_disabled { <span class="badge">"Disabled"</span> }
-    if person.may_change { <PersonButtons person={person} invited_landlords={invited_landlords}/> }
+    if person.may_change {
+      <PersonButtons person={person} invited_landlords={invited_landlords}/>
+    }
   </li>
 }
 
 view PersonButtons(person: Person, invited_landlords: [Person]) {
   // Removing a landlord ends every invitation to be one, so this names those people and asks first.
   fn agrees_to(verb: Str) -> Bool {
-    if person.role is not :landlord or person.is_invited or invited_landlords.is_empty() { return true }
+    if person.role is not :landlord or person.is_invited or invited_landlords.is_empty() {
+      return true
+    }
 
     names = invited_landlords.map(it => "{it.name} ({it.email})").join(", ")
     await dialog.confirm(
