@@ -1,7 +1,6 @@
 # Notes
 
 ## Open questions
-- **May moving a tenancy's last month charge fees for months that were never billed?** It does. If a tenancy ended with January and is reopened on March 1, February is overdue and has a fee at once, though the statement had said that nothing was owed. The alternative is to add past months without their fees, or to refuse them.
 - **May new terms make a month late that was already paid in full?** They can, until the day before it's due, and no mail tells the tenant. A cent more on a prepaid April draws the whole fee. The alternative is to treat a paid month like one that's due, or to require notice.
 - **Should a withdrawn report fix the terms?** It does. A tenant who reports a cent and withdraws it stops the landlord from raising a mistyped rent for the months that are due, or deleting the tenancy. The alternative is to count only payments that are waiting or were ever confirmed.
 - **Does rent that's more than 24 months away count as rent to come?** It's taken not to, so once the next 24 months are paid, what's over pays fees, whatever the payments said. Such a fee shows as paid, and then as owed again when the next month comes within reach. The alternative is to hold that money as paid ahead until the tenancy's last month is paid.
@@ -36,6 +35,7 @@ Late fees:
 - An unpaid fee never makes another month late.
 - Confirming a new payment never adds a fee.
 - A waived fee stays waived.
+- A month that's added to a tenancy on or after its due date never draws a fee, even if it had one before the tenancy was ended.
 - Once a tenancy has a payment, the terms of a month that's already due never get harsher.
 
 ## Other rules
@@ -57,7 +57,7 @@ Late fees:
 - A tenant can't report while they have 24 reports waiting on that statement, or have withdrawn 10 from it in the last 24 hours.
 - A tenancy starts in the last ten years or the coming one, and its first due date can't be changed. It can be deleted only while it has no payments, counting reports of any kind.
 - New terms last until the next change. Setting them back takes that change away. Starting the next change's terms sooner moves that change, so setting those back then cancels it.
-- A tenancy's last month can be moved or cleared, and any months that this adds are charged as usual, even past ones.
+- A tenancy's last month can be moved or cleared. Each month that this adds is charged its rent. The form first names those that are already due, and if one of them is short, the statement shows by how much and says why there's no fee. Months that aren't due yet are charged as usual, and so are any that an earlier release added.
 - A tenant can have several tenancies, each with its own statement. One that's added for a known address needs that account's name too.
 - Disabling or demoting a landlord who has accepted ends every unaccepted invitation to be a landlord, whoever sent it. The page names those people first. They leave the list, and can be invited afresh. Tenants' invitations stay.
 - Making someone a landlord before they've accepted ends their link and mails them a new one, so it's refused while they're disabled.

@@ -14,7 +14,7 @@ NOTES.md has the rules. src/ledger.stet works out the fees, src/state.stet is wh
 `stet prove --thorough` checks the proofs, and `stet test --thorough --scripts` runs the tests, which need Node 22.15 or later.
 
 **Proved of the statement that the server returns,** for any saved tenancy and payments:
-- Each month from the first to the last has one bill, up to 24 months ahead. It has that month's due date, rent, grace and fee, or no fee if that was waived. Every month that's due or has been paid toward is shown.
+- Each month from the first to the last has one bill, up to 24 months ahead. It has that month's due date, rent, grace and fee, or no fee if that was waived or the month was added when it was already due. Every month that's due or has been paid toward is shown.
 - Each saved payment counts once, only while it's confirmed, and as it was last corrected.
 - A month draws its one flat fee if it was short, and otherwise none. It's never short during its days of grace. After them, it's short by exactly its rent less the payments listed under it that came in time.
 - Whatever fees are unpaid, a month isn't late if its rent and all older rent arrived in time, not counting the amounts said to be for fees.
@@ -34,13 +34,14 @@ Which day today is, in the landlord's time zone, is only tested. So is that the 
 - A payment's history only grows, and its amount for fees isn't raised above the tenant's report.
 - No payment is confirmed for a day in the future.
 - Only a landlord changes a tenancy, the settings or someone else's name. A tenancy never passes to another tenant, and its payments are that tenant's.
-- A waived fee stays waived. A tenancy with payments is neither deleted nor given harsher terms for a month that's due. That doesn't stop a later last month from adding past months and their fees, or a rise in a month that's paid but not yet due.
+- A waived fee stays waived. A tenancy with payments is neither deleted nor given harsher terms for a month that's due. That doesn't stop a rise in a month that's paid but not yet due.
+- A month that a later last month adds when it's already due has no fee, then or later.
 
 These go by the time zone at the time of the change. That a new zone can't turn the day back past a due date or a payment is only tested. They also say nothing of rows that an older release saved.
 
-**Proved of single calls:** a report, a withdrawal, a decision or a waiver saves just what was asked, and changes no other payment or tenancy. A payment that's like a confirmed one on its statement isn't reported, recorded or confirmed until it's said to be separate, and nor is a new one that's like a waiting report. That means the same amount within five days, as the other stands or ever stood. Beyond that, only the landlord can tell that two payments are the same money.
+**Proved of single calls:** a report, a withdrawal, a decision or a waiver saves just what was asked, and changes no other payment or tenancy. So does moving the last month, which takes the fee from just the due months that it adds. A payment that's like a confirmed one on its statement isn't reported, recorded or confirmed until it's said to be separate, and nor is a new one that's like a waiting report. That means the same amount within five days, as the other stands or ever stood. Beyond that, only the landlord can tell that two payments are the same money.
 
-A tenant whose reports have all been decided can make another, if it's dated from the first rent through today and is said to be separate. A landlord can confirm any waiting or rejected payment as it stands, unless it's dated after today or has yet to be called separate. When any other change is accepted is only tested. So are which months new terms cover, and what adding, ending or renaming a tenancy saves.
+A tenant whose reports have all been decided can make another, if it's dated from the first rent through today and is said to be separate. A landlord can confirm any waiting or rejected payment as it stands, unless it's dated after today or has yet to be called separate. When any other change is accepted is only tested. So are which months new terms cover, and what adding or renaming a tenancy saves.
 
 **Proved of privacy,** in src/privacy.stet: no reply or refusal that a tenant gets from a statement, a preview, the spreadsheet, their list of tenancies, the overview, their profile, a report or a withdrawal depends on anyone else's tenancies or payments. That covers only the calls listed there, trusts the sign-in to say who is calling, and says nothing of timing or mail. For all other code, the one function that can open a saved tenancy or payment opens it just for its tenant or a landlord. The access test notes that the overview shows a tenant nothing of their own, which is as it should be. It still fails if the overview shows them another's.
 
@@ -52,7 +53,7 @@ The proofs take Stet's store at its word, and cover only calls that don't panic.
 Its tables are extra/data_table, and its dialogs, tabs, menu, toasts and time zone picker are Stet's widgets. The months and the waiting reports aren't data tables, since each holds sentences and a varying number of lines, and they have just one useful order. People is the starter's list.
 
 ## Putting it online
-Stet's pages are experimental. `stet accept` records the saved types, so run it after they change. A release from before payments had an amount for fees can't read the payments that this one saves, so back up before you upgrade.
+Stet's pages are experimental. `stet accept` records the saved types, so run it after they change. Earlier releases can't read all the tenancies and payments that this one saves, so back up before you upgrade.
 
 Saved payments follow today's rules, so more of one may now go to fees, leave a later month short, and draw a fee for it. To undo that, lower the payment's amount for fees by a correction, or waive the new fee. After an upgrade, check any statement that has:
 - A confirmed payment with fees that paid toward a month which wasn't due yet on its day. Earlier releases put any later month that it could pay in full before fees. Look first at those that are all for fees, as is any that was saved with just a tick and no figure.

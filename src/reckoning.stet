@@ -21,6 +21,7 @@ pub data MonthLine {
   fee_parts: List<Part>,
   fee_unpaid: Money,
   waived_because: Text?,
+  was_added_when_due: Bool,
   is_cleared_by_reports: Bool,  // The fee would go if the waiting reports were confirmed.
 }
 
@@ -100,6 +101,7 @@ fn line(book: RentBook, month: Month, hoped_fee: Money, today: Date) -> MonthLin
     fee_parts,
     fee_unpaid: fee - total(fee_parts),
     waived_because: book.tenancy.waivers.first_where(it => it.month == bill.month)?.reason,
+    was_added_when_due: book.tenancy.added_when_due.has(bill.month),
     is_cleared_by_reports: fee > hoped_fee,
   }
 }

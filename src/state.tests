@@ -81,6 +81,8 @@ test "a month that's added when it's due draws no fee" {
   expect broken_by_change(Tenancy { ..flat(), last_month: month_of(3) }, flat()) is none
   expect broken_by_change(Tenancy { ..flat(), last_month: month_of(each(1, 2)) }, flat())
     == "a month that's added when it's due draws no fee"
+  expect broken_by_change(Tenancy { ..flat(), added_when_due: [month_of(2)] }, flat())
+    == "a month that's added when it's due draws no fee"
 }
 
 test "a waived fee stays waived" {

@@ -1,5 +1,5 @@
 // A tenancy's statement. The tenant and the landlord are shown the same figures.
-import time { Date }
+import time { Date, YearMonth }
 import server/backend { Now, User }
 import ../share/money { Currency }
 import ./access
@@ -16,6 +16,7 @@ pub data Statement {
   home: Home,
   tenant: Text,
   agreement: Agreement,
+  unbilled: List<YearMonth>,  // the months after the last one that would be due by now
   how_to_pay: Text,
   is_landlord: Bool,
   today: Date,
@@ -83,6 +84,7 @@ fn statement_of(db: State, user: User, book: RentBook, today: Date) -> Statement
     home: book.tenancy.home,
     tenant: account.name_of(db, book.tenant_id),
     agreement: Agreement(book),
+    unbilled: book.tenancy.unbilled_months(today),
     how_to_pay: db.settings.how_to_pay,
     is_landlord: access.is_landlord(user),
     today,

@@ -95,14 +95,21 @@ export mutation set_last_month(
   seen: Seen<Agreement>,
   last_month: YearMonth?,
 ) {
+  claim if succeeds {
+    db.tenancy_edit(old db, seen.value.id) is some((was, now))
+      and now.is_moved_from(was, last_month, db.settings.today(tx.now))
+  }
+
   book = access.book_as_landlord(db, tx, landlord, seen.value.id)
   seen.check_unchanged(Agreement(book))
-  if last_month is some(month)
-      and not book.tenancy.possible_months(db.settings.today(tx.now)).has(month) {
+  today = db.settings.today(tx.now)
+  if last_month is some(month) and not book.tenancy.possible_months(today).has(month) {
     fail calls.invalid("Choose one of this tenancy's months.", field: "last_month")
   }
 
-  save(edit db, book, Tenancy { ..book.tenancy, last_month })
+  var tenancy = book.tenancy
+  tenancy.set_last_month(last_month, today)
+  save(edit db, book, tenancy)
 }
 
 export mutation rename(

@@ -1,5 +1,5 @@
 import test_tabs { BrowserTab, css, role }
-import server/scenarios { TestClient, anonymous, checkpoint, wait }
+import server/scenarios { TestClient, anonymous, checkpoint, kill, start, wait }
 import ./account { mailed_code, signed_in }
 import ./decisions { owed }
 import ./main { play }
@@ -163,6 +163,24 @@ test "reopening a tenancy charges rent for the months that are due, but never a 
   })
 }
 
+test "what was paid for a fee goes to rent, once its month has been ended and added again"
+    with scenarios {
+  play(() => {
+    ((ann, id), landlord) = (moved_in("ann"), signed_in("admin"))
+    for transfer in [sent(1_000, "01-01"), sent(1_050, "02-10", for_fees: 50)] {
+      landlord.send(Server.decisions.record(id, transfer))
+    }
+
+    expect owed(ann, id) == 1_000
+    end_with(id, month_of(1))
+    end_with(id, month_of(3))
+    kill()
+    start([])
+    months = ann.send(Server.statements.statement(id)).months
+    expect months.map(it => (it.fee, it.rent_unpaid)) == [(0, 0), (0, 0), (0, 950)]
+  })
+}
+
 test "a tenant can't change their own tenancy" with scenarios {
   play(() => {
     (ann, id) = moved_in("ann")
@@ -237,6 +255,33 @@ test "an ended tenancy is charged no more, and shows what was overpaid" with sce
     expect tab.is_visible("$200.00 is paid ahead") and not tab.is_visible("Next rent")
     tab.click("Overview")
     expect tab.texts(css("tbody .badge")) == ["Ended"]
+  })
+}
+
+test "the landlord is told which months would draw no fee, and the statement says why"
+    with scenarios, test_tabs {
+  play(() => {
+    (ann, id) = moved_in("ann")
+    end_with(id, month_of(1))
+    office = managing(id, "Set the last month")
+    told = "This adds rent that's already due, which will never draw a late fee:"
+    expect office.count(css("dialog .alert")) == 0
+    for (last, months) in [
+      ("February 2027", "February 2027"),
+      ("June 2027", "February 2027, March 2027"),
+      ("None, it runs on", "February 2027, March 2027"),
+    ] {
+      office.type("Last month", last)
+      expect office.texts(css("dialog .alert")) == ["{told} {months}."]
+    }
+
+    office.click("Save")
+    tab = ann.open_tab("/")
+    expect in_month(tab, "01", ".verdict span") == ["$1,000.00 short on Jan 6", "Late fee $50.00"]
+    expect in_month(tab, "02", ".verdict span") == ["$1,000.00 short on Feb 6", "No fee"]
+    expect in_month(tab, "02", ".shortfall p")[2..]
+      == ["This month was added to the tenancy when it was already due, so it draws no late fee."]
+    expect tab.texts(css(".month h2"))[0] == "April 2027" and figures(tab)[0] == "$3,050.00"
   })
 }
 

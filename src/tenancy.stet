@@ -23,6 +23,7 @@ pub data Tenancy {
   changes: List<TermsChange> = [],  // oldest first
   last_month: YearMonth? = none,
   waivers: List<Waiver> = [],
+  added_when_due: List<YearMonth> = [],  // These never draw a fee, since they came with no warning.
 }
 
 pub fn Tenancy.first_month(self) -> YearMonth { @first_due.year_month() }
@@ -61,6 +62,23 @@ pub fn Tenancy.set_terms(edit self, month: YearMonth, terms: Terms) {
   for change in wanted.sorted_by(it => it.month) {
     if change.terms != @terms_in(change.month) { @changes.push(change) }
   }
+}
+
+// The months after the last one that would be due by now.
+pub fn Tenancy.unbilled_months(self, today: Date) -> List<YearMonth> {
+  claim every month: YearMonth { result.has(month) == @is_due_but_unbilled(month, today) }
+
+  last = @last_month else return []
+  @months_through(today.year_month()).filter(it => it > last and @due_in(it) <= today)
+}
+
+pub fn Tenancy.set_last_month(edit self, last_month: YearMonth?, today: Date) {
+  claim @is_moved_from(old self, last_month, today)
+  claim not @adds_fee_to(old self, today)
+
+  added = @unbilled_months(today).filter(it => it <= (last_month else it))
+  @added_when_due += added.filter(it => not @added_when_due.has(it))
+  @last_month = last_month
 }
 
 // Returns whether a month that's already due has worse terms for the tenant than it had `before`.
@@ -122,6 +140,6 @@ fn Tenancy.bill(self, month: YearMonth) -> Bill {
   Terms { rent, grace_days, late_fee } = @terms_in(month)
   due = @due_in(month)
   deadline = due.plus_days(grace_days) else panic("it's before the year 9999")
-  is_waived = @waivers.any(it => it.month == month)
-  Bill { month, due, deadline, rent, late_fee: if is_waived { 0 } else { late_fee } }
+  is_spared = @waivers.any(it => it.month == month) or @added_when_due.has(month)
+  Bill { month, due, deadline, rent, late_fee: if is_spared { 0 } else { late_fee } }
 }

@@ -50,3 +50,23 @@ test "setting terms agrees with rewriting a list of each month's rent" (
     expect tenancy.bills(day("2027-01-01")).map(it => it.rent) == listed.map(it => it.rent)
   }
 }
+
+type Days = Int where 0 <= it <= 45
+
+// Rent is due on the 31st, so that it's often due on a shorter month's last day.
+test "a month can draw a fee unless it has been added when it was due" (
+  moves: [(Days, time.Month?)],
+) {
+  var tenancy = Tenancy { ..flat(), first_due: day("2027-01-31") }
+  var today = day("2027-01-01"), billed = 12, fees = List.filled(12, usual_terms.late_fee)
+  for (days, last) in moves {
+    today = today.plus_days(days) else panic("it's before the year 9999")
+    tenancy.set_last_month(last.map(month_of), today)
+    for n in billed + 1..=(last else 12) {
+      if month_of(n).last_day() <= today { fees[n - 1] = 0 }
+    }
+
+    billed = last else 12
+    expect tenancy.bills(today)[..billed].map(it => it.late_fee) == fees[..billed]
+  }
+}

@@ -28,7 +28,9 @@ fn check_tenancies(before: State, after: State, edit tx: saved_state.Tx) {
 
   no_back_fees = after.tenancies.all_changes(before.tenancies, (_, was, now) => {
     old_tenancy = inside(was else return true)
-    not inside(now else return true).adds_fee_to(old_tenancy, after.settings.today(tx.now))
+    tenancy = inside(now else return true)
+    not tenancy.adds_fee_to(old_tenancy, after.settings.today(tx.now))
+      and old_tenancy.added_when_due.all(month => tenancy.added_when_due.has(month))
   })
 
   kept_no_back_fees = tx.keeps_rule("a month that's added when it's due draws no fee", no_back_fees)

@@ -16,7 +16,8 @@ pub spec fn Tenancy.is_bill(self, i: Int, bill: Bill) -> Bool {
     and bill.due.day == min(@first_due.day, bill.month.last_day().day)
     and time.days_between(bill.due, bill.deadline) == terms.grace_days
     and bill.rent == terms.rent
-    and bill.late_fee == if is_waived { 0 } else { terms.late_fee }
+    and bill.late_fee
+      == if is_waived or @added_when_due.has(bill.month) { 0 } else { terms.late_fee }
 }
 
 // Every month is billed until the last, up to 24 months after this one.
@@ -30,6 +31,27 @@ pub spec fn Tenancy.months_billed(self, today: Date) -> Int {
   }
 
   max(0, last + 1)
+}
+
+spec fn Tenancy.is_due_but_unbilled(self, month: YearMonth, today: Date) -> Bool {
+  due_day = min(@first_due.day, month.last_day().day)
+  is_due = month < today.year_month() or (month == today.year_month() and due_day <= today.day)
+  is_due and month >= @first_due.year_month() and @last_month is some(last) and month > last
+}
+
+// The last month has moved, and just the months that this adds when they're due have lost their
+// fees.
+pub spec fn Tenancy.is_moved_from(
+  self,
+  before: Tenancy,
+  last_month: YearMonth?,
+  today: Date,
+) -> Bool {
+  identical(self, Tenancy { ..before, last_month, added_when_due: @added_when_due })
+    and every month: YearMonth {
+      is_added = before.is_due_but_unbilled(month, today) and month <= (last_month else month)
+      @added_when_due.has(month) == (before.added_when_due.has(month) or is_added)
+    }
 }
 
 spec fn is_as_easy(terms: Terms, other: Terms) -> Bool {

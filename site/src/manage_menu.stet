@@ -49,6 +49,7 @@ pub view ManageMenu(statement: Statement) {
         />
         :ending => <EndForm
           agreement={statement.agreement}
+          unbilled={statement.unbilled}
           today={statement.today}
           on.close={@opened = none}
         />

@@ -39,6 +39,9 @@ pub view Shortfall(line: MonthLine, statement: Statement) {
       </p>
     }
     if line.waived_because is some(reason) { <p>"The landlord waived the fee: “{reason}”"</p> }
+    if line.was_added_when_due {
+      <p>"This month was added to the tenancy when it was already due, so it draws no late fee."</p>
+    }
     if line.is_cleared_by_reports {
       <p class="hopeful">
         "This fee will go if the payments that are waiting are confirmed as reported."

@@ -57,8 +57,10 @@ pub view TermsForm(agreement: Agreement, today: Date, on.close) {
   </form>
 }
 
-pub view EndForm(agreement: Agreement, today: Date, on.close) {
+pub view EndForm(agreement: Agreement, unbilled: [YearMonth], today: Date, on.close) {
   live decision = calls.deciding_on(agreement)
+  var last_month = agreement.last_month
+  live added = unbilled.filter(it => it <= (@last_month else it))
 
   // allow(unchecked-edit): The call is sent with the agreement that was seen.
   <form
@@ -70,7 +72,7 @@ pub view EndForm(agreement: Agreement, today: Date, on.close) {
     <div>
       <label>
         "Last month"
-        <select name="last_month" value={agreement.last_month}>
+        <select name="last_month" value={edit @last_month}>
           <option value="">"None, it runs on"</option>
           <MonthOptions months={offered_months(agreement, today)}/>
         </select>
@@ -78,6 +80,13 @@ pub view EndForm(agreement: Agreement, today: Date, on.close) {
       <small class="hint">
         "No rent is charged after it. The tenant keeps their statement, and can pay what's left."
       </small>
+    </div>
+    <div role="status">
+      if not @added.is_empty() {
+        <p class="alert warning">
+          "This adds rent that's already due, which will never draw a late fee: {@added.map(month_title).join(", ")}."
+        </p>
+      }
     </div>
     <SaveOrCancel on.cancel={on.close()}/>
   </form>
