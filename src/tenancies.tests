@@ -1,5 +1,6 @@
 import test_tabs { BrowserTab, css, role }
 import server/scenarios { TestClient, anonymous, checkpoint, kill, start, wait }
+import ../share/money { Amount }
 import ./account { mailed_code, signed_in }
 import ./decisions { owed }
 import ./main { play }
@@ -141,6 +142,56 @@ test "a tenancy can't end before it began, or be deleted once it has a payment" 
   })
 }
 
+// Returns how many mails Ann is sent because of this.
+pub fn mails_from(change: fn()) -> Int {
+  wait(10s)
+  since = checkpoint()
+  change()
+  wait(10s)
+  since.outgoing_calls("MAIL ann@example.com").size
+}
+
+fn set_rent(id: Str, month: time.Month, rent: Amount) {
+  (landlord, terms) = (signed_in("admin"), Terms { ..usual_terms, rent })
+  landlord.send(Server.tenancies.set_terms(agreed(landlord, id), month_of(month), terms))
+}
+
+// Returns Ann's tenancy, once this much has arrived on January 1.
+pub fn prepaid(amount: Amount) -> Text {
+  (_, id) = moved_in("ann")
+  signed_in("admin").send(Server.decisions.record(id, sent(amount, "01-01")))
+  id
+}
+
+test "a rise can't leave a paid month short with 30 days to go" with scenarios {
+  play(() => {
+    id = prepaid(4_000)
+    wait(24h)
+    refusal = "The rent that's due on 2027-04-01 is paid in full, and these terms would leave some of it unpaid. That takes more than 30 days' notice."
+    expect mails_from(() => {
+      expect set_rent(id, 4, 1_000.01) fails e and e.message == refusal
+    }) == 0
+
+    expect agreed(signed_in("admin"), id).value.periods.size == 1
+  })
+}
+
+test "other new terms are accepted, and the tenant is mailed" with scenarios {
+  (paid, days_later, month, rent): (Amount, Int, time.Month, Amount) = each(
+    (4_000, 0, 4, 1_000.01),
+    (4_000, 1, 5, 1_000.01),
+    (4_000, 1, 4, 900),
+    (3_999, 1, 4, 1_000.01),
+    (4_000.01, 1, 4, 1_000.01),
+  )
+
+  play(() => {
+    id = prepaid(paid)
+    wait(days_later * 24h)
+    expect mails_from(() => set_rent(id, month, rent)) == 1
+  })
+}
+
 fn end_with(id: Str, last_month: YearMonth?) {
   landlord = signed_in("admin")
   landlord.send(Server.tenancies.set_last_month(agreed(landlord, id), last_month))
@@ -149,11 +200,10 @@ fn end_with(id: Str, last_month: YearMonth?) {
 test "reopening a tenancy charges rent for the months that are due, but never a fee"
     with scenarios {
   play(() => {
-    (ann, id) = moved_in("ann")
-    signed_in("admin").send(Server.decisions.record(id, sent(1_000, "01-01")))
+    id = prepaid(1_000)
     end_with(id, month_of(1))
-    end_with(id, none)
-    expect owed(ann, id) == 2_000
+    expect mails_from(() => end_with(id, none)) == 1
+    expect owed(signed_in("ann"), id) == 2_000
 
     wait(37 * 24h)
     statement = signed_in("ann").send(Server.statements.statement(id))
