@@ -1,9 +1,13 @@
+import calls { Edit, Seen }
 import server/scenarios { checkpoint, wait }
 import ./account { signed_in }
 import ./decisions
 import ./main { play }
 import ./reports { seen, sent }
-import ./tenancies { moved_in }
+import ./tenancies { mails_from, moved_in, prepaid }
+import ./tenancy { Terms, month_of, usual_terms }
+import ./waivers
+import ./statements
 
 test "the tenant, and nobody else, is mailed each decision" with scenarios {
   play(() => {
@@ -28,5 +32,49 @@ test "the tenant, and nobody else, is mailed each decision" with scenarios {
       "Payment #2 was recorded by your landlord.",
     ]
     expect since.outgoing_calls("MAIL bo@example.com").is_empty()
+  })
+}
+
+// There are few choices, so that a save often changes nothing.
+type Soon = Int where 1 <= it <= 6
+
+table Offer | terms: Terms {
+  usual     | usual_terms
+  cheaper   | Terms { ..usual_terms, rent: 900 }
+  dearer    | Terms { ..usual_terms, rent: 1_100 }
+  stricter  | Terms { ..usual_terms, grace_days: 0 }
+  milder    | Terms { ..usual_terms, late_fee: 10 }
+}
+
+type Change = terms(Soon, Offer) | last_month(Soon?) | rename | waive(Soon) | wait_a_day
+type Changes = List<Change> where it.size <= 8
+
+test "a tenant is mailed just when their terms or their last month have changed" (changes: Changes)
+    with scenarios {
+  set_time_limit(2m)
+  play(() => {
+    (id, landlord) = (prepaid(1_000), signed_in("admin"))
+    landlord.send(Server.decisions.record(id, sent(3_000, "02-10")))
+    for change in changes {
+      was = landlord.send(Server.statements.statement(id))
+      agreement = Seen.of(was.agreement)
+      mails = mails_from(() => {
+        reply = match change {
+          :terms(n, offer) =>
+            landlord.post_call(Server.tenancies.set_terms(agreement, month_of(n), offer.terms))
+          :last_month(n) => landlord.post_call(
+            Server.tenancies.set_last_month(agreement, n.map(it => month_of(it)))
+          )
+          :rename => landlord.post_call(Server.tenancies.rename(id, Edit.of(was.home, "The loft")))
+          :waive(n) => landlord.post_call(Server.waivers.waive(id, month_of(n), "Ill"))
+          :wait_a_day => return wait(24h)
+        }
+
+        expect reply.status() < 500
+      })
+
+      now = landlord.send(Server.statements.statement(id))
+      expect mails == if now.agreement == was.agreement { 0 } else { 1 }
+    }
   })
 }

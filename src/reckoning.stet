@@ -7,6 +7,7 @@ import ../share/money { Money }
 import ./ledger { Bill, Month, Part, Receipt, total, worth, worth_from }
 import ./payment { Status, Transfer }
 import ./rent_book { RentBook }
+import ./tenancy { Tenancy }
 
 pub type Standing = upcoming | in_grace | overdue | paid_late | on_time
 

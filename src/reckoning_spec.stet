@@ -75,6 +75,18 @@ pub spec fn are_months_of(book: RentBook, lines: [MonthLine], today: Date) -> Bo
   }
 }
 
+// Each month that's paid in full, and is due in 30 days or fewer, is still paid under `changed`.
+pub spec fn stays_paid(book: RentBook, changed: Tenancy, today: Date) -> Bool {
+  confirmed = receipts(book, [:confirmed])
+  now = ledger.settle(changed.bills(today), confirmed, today)
+  every i, month in ledger.settle(book.tenancy.bills(today), confirmed, today) {
+    if worth(month.rent_parts) == month.bill.rent
+        and time.days_between(today, month.bill.due) <= 30 {
+      now.get(i) is some(same) and worth(same.rent_parts) == same.bill.rent
+    }
+  }
+}
+
 pub spec fn is_oldest_paid_first(lines: [MonthLine]) -> Bool {
   every older in lines {
     every newer in lines {

@@ -8,6 +8,7 @@ import ./access
 import ./account { UserName }
 import ./account_mail { CanSend }
 import ./people
+import ./reckoning
 import ./rent_book { RentBook }
 import ./state { State }
 import ./tenancy { Home, Tenancy, Terms, TermsChange }
@@ -84,7 +85,7 @@ export mutation set_terms(
     fail calls.invalid("That month is already due, so its terms can only be eased.", field: "month")
   }
 
-  save(edit db, book, tenancy)
+  save(edit db, tx, book, tenancy)
 }
 
 // Sets the last month that's charged. With none, the tenancy runs on.
@@ -109,7 +110,7 @@ export mutation set_last_month(
 
   var tenancy = book.tenancy
   tenancy.set_last_month(last_month, today)
-  save(edit db, book, tenancy)
+  save(edit db, tx, book, tenancy)
 }
 
 export mutation rename(
@@ -121,7 +122,7 @@ export mutation rename(
 ) -> Home {
   book = access.book_as_landlord(db, tx, landlord, id)
   home = change.over(book.tenancy.home)
-  save(edit db, book, Tenancy { ..book.tenancy, home })
+  save(edit db, tx, book, Tenancy { ..book.tenancy, home })
   home
 }
 
@@ -136,8 +137,13 @@ export mutation delete(landlord: Staff, edit db: State, edit tx: Tx, seen: Seen<
   db.tenancies.remove(book.id)
 }
 
-pub fn save(edit db: State, book: RentBook, take tenancy: Tenancy) {
-  proved require db.holds_tenancy(book.id, book.tenant_id, book.tenancy)
+pub fn save(edit db: State, tx: Tx, book: RentBook, take tenancy: Tenancy) {
+  proved require access.is_as_saved(db, book)
+
+  // New terms leave no paid month short without notice.
+  proved require (identical(tenancy.first_terms, book.tenancy.first_terms)
+      and identical(tenancy.changes, book.tenancy.changes))
+    or reckoning.stays_paid(book, tenancy, db.settings.today(tx.now))
   claim db.tenancy_edit(old db, book.id) is some((was, now))
     and identical(was, book.tenancy)
     and identical(now, tenancy)
