@@ -1,7 +1,6 @@
 # Notes
 
 ## Open questions
-- **May new terms make a month late that was already paid in full?** They can, until the day before it's due, and no mail tells the tenant. A cent more on a prepaid April draws the whole fee. The alternative is to treat a paid month like one that's due, or to require notice.
 - **Should a withdrawn report fix the terms?** It does. A tenant who reports a cent and withdraws it stops the landlord from raising a mistyped rent for the months that are due, or deleting the tenancy. The alternative is to count only payments that are waiting or were ever confirmed.
 - **Does rent that's more than 24 months away count as rent to come?** It's taken not to, so once the next 24 months are paid, what's over pays fees, whatever the payments said. Such a fee shows as paid, and then as owed again when the next month comes within reach. The alternative is to hold that money as paid ahead until the tenancy's last month is paid.
 - **May a change of time zone make a month that's due not due yet?** It's taken not to, since the landlord could then raise that month's rent. So such a change has to wait until midnight in the new zone. A change the other way is allowed, and can end a last day of grace early.
@@ -37,6 +36,7 @@ Late fees:
 - A waived fee stays waived.
 - A month that's added to a tenancy on or after its due date never draws a fee, even if it had one before the tenancy was ended.
 - Once a tenancy has a payment, the terms of a month that's already due never get harsher.
+- New terms never leave unpaid any rent of a month that confirmed payments have paid in full and that's due in 30 days or fewer. They're refused, with the reason.
 
 ## Other rules
 - Rent is due on the same day of each month as the first, or on a shorter month's last day. With 5 days of grace, rent that's due on the 1st is on time through the 6th. Grace is 0 to 30 days.
@@ -54,6 +54,7 @@ Late fees:
 - A payment can't be dated more than 180 days before both today and the first rent, though it can keep or go back to a day that it has had.
 - A landlord can record a payment that wasn't reported, and can later correct it, reject it or confirm it again. Correcting, rejecting and waiving each need a reason, which the tenant sees.
 - A tenant who can sign in is mailed each decision on a payment. A payment's rejection while that stands, or else its last correction, also stays at the top of their statement for 30 days.
+- A tenant who can sign in is also mailed whenever their terms or their last month change, with a link to the statement and no amounts. A save that changes nothing sends nothing.
 - A tenant can't report while they have 24 reports waiting on that statement, or have withdrawn 10 from it in the last 24 hours.
 - A tenancy starts in the last ten years or the coming one, and its first due date can't be changed. It can be deleted only while it has no payments, counting reports of any kind.
 - New terms last until the next change. Setting them back takes that change away. Starting the next change's terms sooner moves that change, so setting those back then cancels it.

@@ -1,5 +1,5 @@
-// The mail that tells a tenant what their landlord has decided. It leaves the amounts to the
-// statement, which takes a sign-in.
+// The mail that tells a tenant what their landlord has decided or changed. It leaves the amounts to
+// the statement, which takes a sign-in.
 import error
 import json { Json }
 import smtp
@@ -11,6 +11,7 @@ import ./mail_settings { Mailer }
 import ./payment { Payment }
 import ./rent_book { RentBook }
 import ./state { database }
+import ./tenancy { Tenancy }
 
 type Outcome = recorded | confirmed | corrected | rejected
 Outcome is Json
@@ -43,27 +44,82 @@ fn outcome_of(payment: Payment) -> Outcome {
   if payment.latest.transfer == previous.transfer { :confirmed } else { :corrected }
 }
 
-// Sends the notices until the server stops.
-pub fn send_all() {
-  (mailer, site_url) = account_mail.read_settings() catch _ { return }  // `send_links` logs why.
-  Notices {}.run_calls(database, :one_peer, job => send(mailer, site_url, job))
+table Changed | title: Str {
+  terms       | "terms"
+  last_month  | "last month"
 }
 
-fn send(mailer: Mailer, site_url: Href, job: jobs.Job<Notice>) {
-  Notice { tenant_id, tenancy_id, number, outcome } = job.value
-  tenant = database.members().get(tenant_id) else return
+Changed is Json
+
+data ChangeNotice { tenant_id: Text, tenancy_id: Text, changed: Changed }
+ChangeNotice is Json { is_saved = true }
+
+data ChangeNotices {}
+
+ChangeNotices is jobs.Queue {
+  name = "change_notices"
+  Value = ChangeNotice
+}
+
+// Call this in the change that saves the book's tenancy as `now`.
+pub fn queue_changes(edit tx: Tx, book: RentBook, now: Tenancy) {
+  was = book.tenancy
+  if now.first_terms != was.first_terms or now.changes != was.changes {
+    queue_change(edit tx, book, :terms)
+  }
+
+  if now.last_month != was.last_month { queue_change(edit tx, book, :last_month) }
+}
+
+fn queue_change(edit tx: Tx, book: RentBook, changed: Changed) {
+  notice = ChangeNotice { tenant_id: book.tenant_id, tenancy_id: book.id, changed }
+  ChangeNotices {}.add(edit tx, book.tenant_id, notice)
+}
+
+// Sends the notices of decisions until the server stops.
+pub fn send_decisions() {
+  (mailer, site_url) = account_mail.read_settings() catch _ { return }  // `send_links` logs why.
+  Notices {}.run_calls(database, :one_peer, job => {
+    Notice { tenant_id, tenancy_id, number, outcome } = job.value
+    what = if outcome is :rejected { "marked as not received" } else { outcome.name }
+    send(mailer, site_url, job.idempotency_key, Letter {
+      tenant_id,
+      tenancy_id,
+      subject: "Your rent payment was {what}",
+      news: "Payment #{number} was {what} by your landlord.",
+    })
+  })
+}
+
+// Sends the notices of changes to a tenancy until the server stops.
+pub fn send_changes() {
+  (mailer, site_url) = account_mail.read_settings() catch _ { return }
+  ChangeNotices {}.run_calls(database, :one_peer, job => {
+    ChangeNotice { tenant_id, tenancy_id, changed } = job.value
+    send(mailer, site_url, job.idempotency_key, Letter {
+      tenant_id,
+      tenancy_id,
+      subject: "A change to your tenancy's {changed.title}",
+      news: "Your landlord has changed your tenancy's {changed.title}.",
+    })
+  })
+}
+
+data Letter { tenant_id: Text, tenancy_id: Text, subject: Text, news: Text }
+
+fn send(mailer: Mailer, site_url: Href, key: Str, letter: Letter) {
+  tenant = database.members().get(letter.tenant_id) else return
   if tenant.invited or tenant.disabled { return }  // They couldn't open the link.
 
   address =
     smtp.Address.parse_international(tenant.name) else fail jobs.give_up(error.other("bad address"))
-  what = if outcome is :rejected { "marked as not received" } else { outcome.name }
-  link: Href = "{site_url}/tenancies/{tenancy_id}"
+  link: Href = "{site_url}/tenancies/{letter.tenancy_id}"
   message = smtp.Mail {
     sender: smtp.Mailbox { name: "Rent Book", address: mailer.sender },
     to: [smtp.Mailbox { name: "", address }],
-    subject: "Your rent payment was {what}",
-    text: "Payment #{number} was {what} by your landlord.\n\nYour statement is at {link}\n",
+    subject: letter.subject,
+    text: "{letter.news}\n\nYour statement is at {link}\n",
   }
 
-  jobs.require_sent(mail.try_send_smtp(mailer.relay, job.idempotency_key, message))
+  jobs.require_sent(mail.try_send_smtp(mailer.relay, key, message))
 }

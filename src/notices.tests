@@ -3,8 +3,9 @@ import server/scenarios { checkpoint, wait }
 import ./account { signed_in }
 import ./decisions
 import ./main { play }
+import ./people { id_of }
 import ./reports { seen, sent }
-import ./tenancies { mails_from, moved_in, prepaid }
+import ./tenancies { end_with, mails_from, moved_in, new_tenancy, prepaid, set_rent }
 import ./tenancy { Terms, month_of, usual_terms }
 import ./waivers
 import ./statements
@@ -32,6 +33,53 @@ test "the tenant, and nobody else, is mailed each decision" with scenarios {
       "Payment #2 was recorded by your landlord.",
     ]
     expect since.outgoing_calls("MAIL bo@example.com").is_empty()
+  })
+}
+
+test "the mail about a change links to the statement, and has no amounts" with scenarios {
+  play(() => {
+    ((_, id), _) = (moved_in("ann"), moved_in("bo"))
+    since = checkpoint()
+    set_rent(id, 5, 1_234)
+    wait(10s)
+    end_with(id, month_of(6))
+    wait(10s)
+    link = "Your statement is at https://app.example/tenancies/{id}"
+    expect since.outgoing_calls("MAIL").map(it => it.body.lines().join("|")) == [
+      "Your landlord has changed your tenancy's terms.||{link}",
+      "Your landlord has changed your tenancy's last month.||{link}",
+    ]
+    expect since.outgoing_calls("MAIL ann@example.com").size == 2
+  })
+}
+
+test "a tenant who can't sign in isn't mailed about a change" with scenarios {
+  play(() => {
+    landlord = signed_in("admin")
+    has_accepted = each(false, true)
+    id = if has_accepted {
+      moved_in("ann").1
+    } else {
+      landlord.send(Server.tenancies.add(new_tenancy("ann")))
+    }
+
+    if has_accepted {
+      landlord.send(Server.people.set_disabled(id_of(landlord, "ann"), true))
+    }
+
+    expect mails_from(() => set_rent(id, 5, 900)) == 0
+    expect mails_from(() => end_with(id, month_of(6))) == 0
+  })
+}
+
+test "a save that changes nothing sends nothing" with scenarios {
+  play(() => {
+    (_, id) = moved_in("ann")
+    expect [1, 4].map(n => mails_from(() => set_rent(id, n, 1_000))) == [0, 0]
+    expect [4, 4, 5].map(n => mails_from(() => set_rent(id, n, 900))) == [1, 0, 0]
+    expect [none, some(month_of(6)), some(month_of(6))].map(
+      last => mails_from(() => end_with(id, last))
+    ) == [0, 1, 0]
   })
 }
 

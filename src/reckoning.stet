@@ -217,6 +217,26 @@ pub fn fee_changes(
   changes
 }
 
+// A month that's paid in full can be left short by new terms only with more notice than this.
+pub const days_of_notice = 30
+
+// Returns the first paid month that `changed` would leave short without that notice.
+pub fn first_left_short(book: RentBook, changed: Tenancy, today: Date) -> Bill? {
+  proved require changed.months_billed(today) == book.tenancy.months_billed(today)
+  claim (result is none) == stays_paid(book, changed, today)
+
+  confirmed = receipts(book, [:confirmed])
+  after = ledger.settle(changed.bills(today), confirmed, today)
+  for i, before in ledger.settle(book.tenancy.bills(today), confirmed, today) {
+    is_soon = time.days_between(today, before.bill.due) <= days_of_notice
+    if is_soon and is_paid(before) and not is_paid(after[i]) { return before.bill }
+  }
+
+  none
+}
+
+fn is_paid(month: Month) -> Bool { total(month.rent_parts) == month.bill.rent }
+
 pub fn receipts(book: RentBook, statuses: [Status]) -> List<Receipt> {
   // A payment counts once, as it was last corrected, and only while it has one of these statuses.
   claim result.all_distinct(it => it.number)

@@ -1,6 +1,6 @@
 import ./payment { Entry, Payment }
 import ./reports { sent }
-import ./tenancy { day, flat }
+import ./tenancy { Terms, TermsChange, day, flat, month_of, usual_terms }
 
 fn book_with(confirmed: [Transfer], others: List<(Status, Transfer)> = []) -> RentBook {
   var book = RentBook { id: "flat", tenant_id: "ann", tenancy: flat(), payments: Map() }
@@ -51,4 +51,21 @@ test "a preview names each fee that would come or go" {
   expect fee_changes(book, 2, sent(1_000, "02-07"), today) == []
   expect fee_changes(book, 1, each(none, some(sent(999, "01-02"))), today)
     == [FeeChange { month: january, fee: 50, is_removed: false }]
+}
+
+test "a rise in one month can't take what has paid the next, if that's due within 30 days too" {
+  changes = [
+    TermsChange { month: month_of(2), terms: Terms { ..usual_terms, rent: 1_001 } },
+    TermsChange { month: month_of(3), terms: usual_terms },
+  ]
+
+  (book, raised) = (book_with([sent(3_000, "01-01")]), Tenancy { ..flat(), changes })
+  expect first_left_short(book, raised, day("2027-01-29")) is none
+  expect first_left_short(book, raised, day("2027-01-30"))?.month == month_of(3)
+}
+
+test "a report that's waiting doesn't protect a month from a rise" {
+  book = book_with([], others: [(:reported, sent(1_000, "01-01"))])
+  raised = Tenancy { ..flat(), first_terms: Terms { ..usual_terms, rent: 1_001 } }
+  expect first_left_short(book, raised, day("2027-01-01")) is none
 }

@@ -39,7 +39,8 @@ pub fn add(edit router: backend.Router) {
   backend.add_sign_out(edit router, database)
   router.background(() => account_mail.send_codes(database))
   router.background(() => account_mail.send_links(database))
-  router.background(() => notices.send_all())
+  router.background(() => notices.send_decisions())
+  router.background(() => notices.send_changes())
 }
 
 // Says who sent each request.

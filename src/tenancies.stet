@@ -7,6 +7,7 @@ import server/private_rows { Private }
 import ./access
 import ./account { UserName }
 import ./account_mail { CanSend }
+import ./notices
 import ./people
 import ./reckoning
 import ./rent_book { RentBook }
@@ -85,7 +86,14 @@ export mutation set_terms(
     fail calls.invalid("That month is already due, so its terms can only be eased.", field: "month")
   }
 
-  save(edit db, tx, book, tenancy)
+  if reckoning.first_left_short(book, tenancy, today) is some(bill) {
+    fail calls.invalid(
+      "The rent that's due on {bill.due} is paid in full, and these terms would leave some of it unpaid. That takes more than {reckoning.days_of_notice} days' notice.",
+      field: "month",
+    )
+  }
+
+  save(edit db, edit tx, book, tenancy)
 }
 
 // Sets the last month that's charged. With none, the tenancy runs on.
@@ -110,7 +118,7 @@ export mutation set_last_month(
 
   var tenancy = book.tenancy
   tenancy.set_last_month(last_month, today)
-  save(edit db, tx, book, tenancy)
+  save(edit db, edit tx, book, tenancy)
 }
 
 export mutation rename(
@@ -122,7 +130,7 @@ export mutation rename(
 ) -> Home {
   book = access.book_as_landlord(db, tx, landlord, id)
   home = change.over(book.tenancy.home)
-  save(edit db, tx, book, Tenancy { ..book.tenancy, home })
+  save(edit db, edit tx, book, Tenancy { ..book.tenancy, home })
   home
 }
 
@@ -137,7 +145,7 @@ export mutation delete(landlord: Staff, edit db: State, edit tx: Tx, seen: Seen<
   db.tenancies.remove(book.id)
 }
 
-pub fn save(edit db: State, tx: Tx, book: RentBook, take tenancy: Tenancy) {
+pub fn save(edit db: State, edit tx: Tx, book: RentBook, take tenancy: Tenancy) {
   proved require access.is_as_saved(db, book)
 
   // New terms leave no paid month short without notice.
@@ -148,6 +156,7 @@ pub fn save(edit db: State, tx: Tx, book: RentBook, take tenancy: Tenancy) {
     and identical(was, book.tenancy)
     and identical(now, tenancy)
 
+  notices.queue_changes(edit tx, book, tenancy)
   db.tenancies.put(book.id, Private(book.tenant_id, tenancy))
 }
 

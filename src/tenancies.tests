@@ -151,7 +151,7 @@ pub fn mails_from(change: fn()) -> Int {
   since.outgoing_calls("MAIL ann@example.com").size
 }
 
-fn set_rent(id: Str, month: time.Month, rent: Amount) {
+pub fn set_rent(id: Str, month: time.Month, rent: Amount) {
   (landlord, terms) = (signed_in("admin"), Terms { ..usual_terms, rent })
   landlord.send(Server.tenancies.set_terms(agreed(landlord, id), month_of(month), terms))
 }
@@ -192,7 +192,7 @@ test "other new terms are accepted, and the tenant is mailed" with scenarios {
   })
 }
 
-fn end_with(id: Str, last_month: YearMonth?) {
+pub fn end_with(id: Str, last_month: YearMonth?) {
   landlord = signed_in("admin")
   landlord.send(Server.tenancies.set_last_month(agreed(landlord, id), last_month))
 }
@@ -291,6 +291,21 @@ test "a rise in the rent starts next month, and the tenant sees both terms"
     tab.click("Terms")
     expect tab.texts(css("tbody td")).join(" | ")
       == "January 2027 | $1,000.00 | 5 | $50.00 | April 2027 | $1,075.00 | 5 | $50.00"
+  })
+}
+
+test "the form says why a rise is refused" with scenarios, test_tabs {
+  play(() => {
+    id = prepaid(4_000)
+    wait(24h)
+    tab = managing(id, "Change the terms")
+    tab.type("Monthly rent", "1000.01")
+    tab.click("Save")
+    expect tab.texts(css(".field-error"))[0]
+      .starts_with("The rent that's due on 2027-04-01 is paid")
+    tab.type("From", "May 2027")
+    tab.click("Save")
+    expect tab.is_visible("Terms changed")
   })
 }
 

@@ -33,5 +33,5 @@ export mutation waive(
 
   var tenancy = book.tenancy
   tenancy.waivers.push(Waiver { month, reason })
-  tenancies.save(edit db, tx, book, tenancy)
+  tenancies.save(edit db, edit tx, book, tenancy)
 }

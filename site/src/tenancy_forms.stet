@@ -27,7 +27,7 @@ pub view TermsForm(agreement: Agreement, today: Date, on.close) {
         "From" <select name="month" value={edit @month}><MonthOptions months={@months}/></select>
       </label>
       <small class="hint">
-        "Once there are payments, a month that's already due can only be eased, and that can't be undone."
+        "Once there are payments, a month that's already due can only be eased, and that can't be undone. A paid month that's due within 30 days has to stay paid. The tenant is mailed about any change."
       </small>
     </div>
     <Field
