@@ -1,12 +1,12 @@
 import calls { Seen }
 import test_tabs { BrowserTab, css, role }
 import server/scenarios { TestClient, becomes_true, wait }
-import ../share/money { Money }
+import ../share/money { Amount, Money }
 import ./account { signed_in }
 import ./decisions
 import ./main { play }
 import ./reports { fill_in, seen, sent }
-import ./tenancies { NewTenancy, moved_in, new_tenancy }
+import ./tenancies { NewTenancy, end_with, moved_in, new_tenancy, prepaid }
 import ./tenancy { GraceDays, Terms, month_of, usual_terms }
 
 // January is 400 short. That takes 400 of February's payment, and a third one pays half a fee.
@@ -158,6 +158,27 @@ test "money that's paid ahead is shown against the next rent" with scenarios, te
       "$750.00",
       "Due Apr 1, 2027",
     ]
+  })
+}
+
+test "the next rent is the first that's still to pay, and the form suggests it"
+    with scenarios, test_tabs {
+  (paid, next): (Amount, Str) = each((4_000, "1,000.00"), (4_200, "800.00"))
+  play(() => {
+    _ = prepaid(paid)
+    tab = signed_in("ann").open_tab("/")
+    expect tab.is_visible("Next rent") and figures(tab)[6..] == ["${next}", "Due May 1, 2027"]
+    expect tab.texts(css(".month h2"))[..2] == ["May 2027", "April 2027"]
+    tab.click("Report a payment")
+    expect tab.value("Amount") == next.replace(",", "")
+  })
+}
+
+test "there's no next rent once the last month is paid" with scenarios, test_tabs {
+  play(() => {
+    end_with(prepaid(4_000), month_of(4))
+    tab = signed_in("ann").open_tab("/")
+    expect tab.is_visible("$1,000.00 is paid ahead") and not tab.is_visible("Next rent")
   })
 }
 
