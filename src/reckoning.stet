@@ -35,6 +35,7 @@ pub data FeeChange { key month: YearMonth, fee: Money, is_removed: Bool }
 // Returns each month that's due or has been paid toward, and the next to fall due, oldest first.
 pub fn months(book: RentBook, today: Date) -> List<MonthLine> {
   claim are_months_of(book, result, today)
+  claim reach_next_rent(book, result, today)
   claim is_oldest_paid_first(result)
   claim account_for(book, result, today)
 

@@ -75,6 +75,12 @@ pub spec fn are_months_of(book: RentBook, lines: [MonthLine], today: Date) -> Bo
   }
 }
 
+// The lines go as far as the first month that isn't due and has rent to pay, if there is one.
+pub spec fn reach_next_rent(book: RentBook, lines: [MonthLine], today: Date) -> Bool {
+  lines.size == book.tenancy.months_billed(today)
+    or any shown in lines { shown.bill.due > today and shown.rent_unpaid > 0 }
+}
+
 // Each month that's paid in full, and is due in 30 days or fewer, is still paid under `changed`.
 pub spec fn stays_paid(book: RentBook, changed: Tenancy, today: Date) -> Bool {
   confirmed = receipts(book, [:confirmed])

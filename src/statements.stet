@@ -49,6 +49,7 @@ spec fn Statement.is_true_to(self, book: RentBook, today: Date) -> Bool {
 
   @today == today
     and reckoning.are_months_of(book, @months, today)
+    and reckoning.reach_next_rent(book, @months, today)
     and reckoning.is_oldest_paid_first(@months)
     and reckoning.account_for(book, @months, today)
     and @balance.sums_up(book, @months, today)
