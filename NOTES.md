@@ -41,6 +41,7 @@ Late fees:
 ## Other rules
 - Rent is due on the same day of each month as the first, or on a shorter month's last day. With 5 days of grace, rent that's due on the 1st is on time through the 6th. Grace is 0 to 30 days.
 - While rent is owed and none is overdue, the statement says that it's on time until the first day that any unpaid month's grace ends.
+- "Next rent" is the first month that isn't due yet and still has rent to pay, and the list of months ends with it. It's missing only when no billed month is like that.
 - Days end at midnight in the landlord's time zone, which is UTC until they choose one. Changing the currency converts nothing.
 - A new time zone is refused, until midnight there, if it would turn the day back past a confirmed payment, or past a due date of a tenancy that has payments.
 - A fee stands while a report is waiting, and the statement says if confirming the report would remove it.

@@ -14,7 +14,7 @@ NOTES.md has the rules. src/ledger.stet works out the fees, src/state.stet is wh
 `stet prove --thorough` checks the proofs, and `stet test --thorough --scripts` runs the tests, which need Node 22.15 or later.
 
 **Proved of the statement that the server returns,** for any saved tenancy and payments:
-- Each month from the first to the last has one bill, up to 24 months ahead. It has that month's due date, rent, grace and fee, or no fee if that was waived or the month was added when it was already due. Every month that's due or has been paid toward is shown.
+- Each month from the first to the last has one bill, up to 24 months ahead. It has that month's due date, rent, grace and fee, or no fee if that was waived or the month was added when it was already due. Every month that's due or has been paid toward is shown, and so is the first that isn't due and has rent to pay.
 - Each saved payment counts once, only while it's confirmed, and as it was last corrected.
 - A month draws its one flat fee if it was short, and otherwise none. It's never short during its days of grace. After them, it's short by exactly its rent less the payments listed under it that came in time.
 - Whatever fees are unpaid, a month isn't late if its rent and all older rent arrived in time, not counting the amounts said to be for fees.

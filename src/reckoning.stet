@@ -32,7 +32,7 @@ pub data Balance { owed: Money, rent: Money, overdue_rent: Money, fees: Money, a
 // A fee that a payment would add or remove.
 pub data FeeChange { key month: YearMonth, fee: Money, is_removed: Bool }
 
-// Returns each month that's due or has been paid toward, and the next to fall due, oldest first.
+// Returns the months, oldest first, as far as the first that isn't due yet and has rent to pay.
 pub fn months(book: RentBook, today: Date) -> List<MonthLine> {
   claim are_months_of(book, result, today)
   claim reach_next_rent(book, result, today)
@@ -43,44 +43,35 @@ pub fn months(book: RentBook, today: Date) -> List<MonthLine> {
   confirmed = receipts(book, [:confirmed])
   actual = ledger.settle(bills, confirmed, today)
   hoped = ledger.settle(bills, receipts(book, [:confirmed, :reported]), today)
-  next = bills.count(bill => bill.due <= today)
-  proof due_bills_come_first(bills, today)
   prove every month in actual { is_consistent(month, today) }
   prove are_paid_in_turn(actual)
-  lines = lines_through(book, actual, hoped, next, today)
+  lines = lines_to_next_rent(book, actual, hoped, today)
   proof lines_show_all_the_money(lines, actual, today)
   proof unpaid_months_have_room(actual, bills)
   prove if is_all_in(book, today) { ledger.have_arrived(confirmed, today) }
   lines
 }
 
-// Returns the months up to `next`, and any after it that have been paid toward.
-fn lines_through(
+// No later month is due or has been paid toward, so the first that's upcoming is the last to show.
+fn lines_to_next_rent(
   book: RentBook,
   actual: [Month],
   hoped: [Month],
-  next: Int,
   today: Date,
 ) -> List<MonthLine> {
-  proved require every i, month in actual {
-    is_consistent(month, today) and (i < next or month.bill.due > today)
-  }
-
+  proved require every month in actual { is_consistent(month, today) }
   proved require are_paid_in_turn(actual)
   claim shows_all(result, actual, today)
   claim every shown in result { adds_up(shown, today) }
+  claim result.size == actual.size or result.last()?.standing == :upcoming
 
   var lines = List<MonthLine>()
   for i, month in actual {
-    invariant shows_all(lines, actual[..i], today)
-    invariant lines.size == i or lines.size > next
+    invariant lines.size == i and shows_all(lines, actual[..i], today)
     invariant every shown in lines { adds_up(shown, today) }
 
-    prove lines.size == i
-      or (actual[lines.size].rent_parts.is_empty() and month.rent_parts.is_empty())
-    if i <= next or not month.rent_parts.is_empty() {
-      lines.push(line(book, month, hoped[i].fee, today))
-    }
+    lines.push(line(book, month, hoped[i].fee, today))
+    if lines[i].standing is :upcoming { break }
   }
 
   lines

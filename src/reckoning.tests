@@ -1,3 +1,4 @@
+import ../share/money { Amount }
 import ./payment { Entry, Payment }
 import ./reports { sent }
 import ./tenancy { Terms, TermsChange, day, flat, month_of, usual_terms }
@@ -68,4 +69,16 @@ test "a report that's waiting doesn't protect a month from a rise" {
   book = book_with([], others: [(:reported, sent(1_000, "01-01"))])
   raised = Tenancy { ..flat(), first_terms: Terms { ..usual_terms, rent: 1_001 } }
   expect first_left_short(book, raised, day("2027-01-01")) is none
+}
+
+test "the months end with the next rent, or with the last that's billed" {
+  (paid, shown, unpaid): (Amount, Int, Money) = each(
+    (1_000, 2, 1_000),
+    (3_000, 4, 1_000),
+    (24_000, 25, 1_000),
+    (25_000, 25, 0),
+    (26_000, 25, 0),
+  )
+  lines = months(book_with([sent(paid, "01-01")]), day("2027-01-02"))
+  expect lines.size == shown and lines.last()?.rent_unpaid == unpaid
 }

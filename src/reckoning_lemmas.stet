@@ -14,25 +14,9 @@ spec fn is_consistent(month: Month, today: Date) -> Bool {
 spec fn are_paid_in_turn(settled: [Month]) -> Bool {
   every i, month in settled {
     every older in 0..i {
-      if settled[older].rent_parts.is_empty() { month.rent_parts.is_empty() }
-    }
-  }
-}
-
-proof fn due_bills_come_first(bills: [Bill], today: Date) {
-  require every i, bill in bills {
-    every older in 0..i { bills[older].due < bill.due }
-  }
-
-  claim every i, bill in bills {
-    (bill.due <= today) == (i < bills.count(it => it.due <= today))
-  }
-
-  if bills.size > 0 {
-    earlier = bills[..bills.size - 1]
-    due_bills_come_first(earlier, today)
-    prove if bills[earlier.size].due <= today {
-      earlier.count(it => it.due <= today) == earlier.size
+      settled[older].bill.due < month.bill.due
+        and (worth(settled[older].rent_parts) == settled[older].bill.rent
+          or month.rent_parts.is_empty())
     }
   }
 }
