@@ -1,9 +1,7 @@
 # Notes
 
 ## Open questions
-- **Should a withdrawn report fix the terms?** It does. A tenant who reports a cent and withdraws it stops the landlord from raising a mistyped rent for the months that are due, or deleting the tenancy. The alternative is to count only payments that are waiting or were ever confirmed.
-- **Does rent that's more than 24 months away count as rent to come?** It's taken not to, so once the next 24 months are paid, what's over pays fees, whatever the payments said. Such a fee shows as paid, and then as owed again when the next month comes within reach. The alternative is to hold that money as paid ahead until the tenancy's last month is paid.
-- **May a change of time zone make a month that's due not due yet?** It's taken not to, since the landlord could then raise that month's rent. So such a change has to wait until midnight in the new zone. A change the other way is allowed, and can end a last day of grace early.
+- **Should the 30 days' notice of a rise cover a month that's ended and then added again?** It doesn't, since the month isn't billed when the terms change. With February and March prepaid on January 30, a landlord can end the tenancy with February, raise the rent and reopen it, which leaves March short. That needs two due dates within 30 days, and the tenant is mailed at each step. The alternative is to refuse the reopening.
 
 ## Rules that always hold
 Who may see and do what:
@@ -43,14 +41,14 @@ Late fees:
 - While rent is owed and none is overdue, the statement says that it's on time until the first day that any unpaid month's grace ends.
 - "Next rent" is the first month that isn't due yet and still has rent to pay, and the list of months ends with it. It's missing only when no billed month is like that.
 - Days end at midnight in the landlord's time zone, which is UTC until they choose one. Changing the currency converts nothing.
-- A new time zone is refused, until midnight there, if it would turn the day back past a confirmed payment, or past a due date of a tenancy that has payments.
+- A new time zone is refused, until midnight there, if it would turn the day back past a confirmed payment, or past a due date of a tenancy that has payments. A change the other way is allowed, and can end a last day of grace early.
 - A fee stands while a report is waiting, and the statement says if confirming the report would remove it.
 - A payment that includes fees first pays the rent that was due when it arrived. Its amount for fees goes next to a later month only if the payment's own rent pays part of that month, and that amount is enough to finish it. Then it pays the oldest fees that had been drawn by that day, up to the amount that it said, and the rest is held for later rent.
 - Of one day's payments, those that are all rent count first. The rest go by which has more rent in it, and then less for fees.
 - The form ticks the box for fees by itself for a payment of just what's owed. It suggests the unpaid fees, or the whole payment if that's less, until another figure is typed. A correction starts from the payment's own figure, if it has one.
 - A payment that was saved as including fees, with no figure, counts and is shown as if its whole amount had been entered. If an old correction left that above the tenant's report, it can be kept or lowered, but not raised.
 - When a fee is removed or waived, what was paid for it goes to other fees or to rent. A month whose fee was waived still shows as late.
-- Rent can be paid up to 24 months ahead. Money beyond that, or beyond the last month, pays any fees and is then shown as paid ahead. There are no refunds or deposits.
+- Rent can be paid up to 24 months ahead. Rent that's further away isn't rent to come, so money beyond that, or beyond the last month, pays any fees and is then shown as paid ahead. A fee that's paid that way is owed again when another month comes to be billed and takes the money. There are no refunds or deposits.
 - A payment of the same amount as another on its statement, within five days of it, is saved or confirmed only once it's said to be separate. What the other was before any correction counts too.
 - A payment can't be dated more than 180 days before both today and the first rent, though it can keep or go back to a day that it has had.
 - A landlord can record a payment that wasn't reported, and can later correct it, reject it or confirm it again. Correcting, rejecting and waiving each need a reason, which the tenant sees.
@@ -58,6 +56,7 @@ Late fees:
 - A tenant who can sign in is also mailed whenever their terms or their last month change, with a link to the statement and no amounts. A save that changes nothing sends nothing.
 - A tenant can't report while they have 24 reports waiting on that statement, or have withdrawn 10 from it in the last 24 hours.
 - A tenancy starts in the last ten years or the coming one, and its first due date can't be changed. It can be deleted only while it has no payments, counting reports of any kind.
+- A report of any kind, even one that's withdrawn, counts as a payment in fixing the terms of the months that are due.
 - New terms last until the next change. Setting them back takes that change away. Starting the next change's terms sooner moves that change, so setting those back then cancels it.
 - A tenancy's last month can be moved or cleared. Each month that this adds is charged its rent. The form first names those that are already due, and if one of them is short, the statement shows by how much and says why there's no fee. Months that aren't due yet are charged as usual, and so are any that an earlier release added.
 - A tenant can have several tenancies, each with its own statement. One that's added for a known address needs that account's name too.
