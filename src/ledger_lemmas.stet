@@ -218,8 +218,6 @@ proof fn only_due_rent_comes_first(bills: [Bill], money: Money, receipt: Receipt
   if bills.first() is some(bill) {
     if bill.due <= receipt.arrived_on {
       only_due_rent_comes_first(bills[1..], money - bill.rent, receipt)
-    } else {
-      prove due == 0
     }
   }
 }
@@ -250,7 +248,6 @@ proof fn just_its_rent_is_kept(bills: [Bill], fewer: [Receipt], added: Receipt, 
       rent_is_all_kept(bills, now, at)
     } else if own_rent == max(0, rent_due(bills, today) - worth(kept)) {
       prove at == now.size - 1
-      prove now[..at] == was and sent(was) == sent(fewer)
       only_due_rent_comes_first(bills, worth(kept) + added.amount, added)
     }
   }

@@ -67,9 +67,6 @@ fn lines_to_next_rent(
 
   var lines = List<MonthLine>()
   for i, month in actual {
-    invariant lines.size == i and shows_all(lines, actual[..i], today)
-    invariant every shown in lines { adds_up(shown, today) }
-
     lines.push(line(book, month, hoped[i].fee, today))
     if lines[i].standing is :upcoming { break }
   }

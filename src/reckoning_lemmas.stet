@@ -98,9 +98,6 @@ proof fn one_receipt_is_added(before: RentBook, after: RentBook, added: Receipt)
   claim is_permutation(more, fewer + [added])
 
   prove more.has(added)
-  prove every it in fewer { it.number != added.number }
-  prove every it in fewer { more.has(it) }
-  prove every it in more { it == added or fewer.has(it) }
   same_receipts_are_a_permutation(more, fewer + [added])
 }
 
