@@ -34,7 +34,7 @@ Late fees:
 - A waived fee stays waived.
 - A month that's added to a tenancy on or after its due date never draws a fee, even if it had one before the tenancy was ended.
 - Once a tenancy has a payment, the terms of a month that's already due never get harsher.
-- New terms never leave unpaid any rent of a month that confirmed payments have paid in full and that's due in 30 days or fewer. They're refused, with the reason.
+- New terms never leave unpaid any rent of a billed month that confirmed payments have paid in full and that's due in 30 days or fewer. They're refused, with the reason.
 
 ## Other rules
 - Rent is due on the same day of each month as the first, or on a shorter month's last day. With 5 days of grace, rent that's due on the 1st is on time through the 6th. Grace is 0 to 30 days.

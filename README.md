@@ -35,11 +35,11 @@ Which day today is, in the landlord's time zone, is only tested. So is that the 
 - No payment is confirmed for a day in the future.
 - Only a landlord changes a tenancy, the settings or someone else's name. A tenancy never passes to another tenant, and its payments are that tenant's.
 - A waived fee stays waived. A tenancy with payments is neither deleted nor given harsher terms for a month that's due.
-- A month that a later last month adds when it's already due has no fee, then or later.
+- A month that's added to a tenancy when it's already due has no fee, and one that has lost its fee that way never gets it back.
 
 These go by the time zone at the time of the change. That a new zone can't turn the day back past a due date or a payment is only tested. They also say nothing of rows that an older release saved.
 
-**Proved of new terms:** none are saved that would leave unpaid any rent of a month that's paid in full and due in 30 days or fewer. That goes by the payments that are confirmed, and the months that are billed, at that moment. That the tenant is mailed is only tested.
+**Proved of new terms:** none are saved that would leave unpaid any rent of a month that's paid in full and due in 30 days or fewer. That goes by the payments that are confirmed, and the months that are billed, at that moment. That other terms are accepted, and that the tenant is mailed, are only tested.
 
 **Proved of single calls:** a report, a withdrawal, a decision or a waiver saves just what was asked, and changes no other payment or tenancy. So does moving the last month, which takes the fee from just the due months that it adds. A payment that's like a confirmed one on its statement isn't reported, recorded or confirmed until it's said to be separate, and nor is a new one that's like a waiting report. That means the same amount within five days, as the other stands or ever stood. Beyond that, only the landlord can tell that two payments are the same money.
 
