@@ -162,6 +162,10 @@ pub proof fn paying_the_balance_clears_it(
   }
 
   (fewer, more) = (receipts(before, [:confirmed]), receipts(after, [:confirmed]))
+
+  // Without these two, the proof takes a long search.
+  prove ledger.have_arrived(fewer, today)
+  prove every other in fewer { other.arrived_on < today or other.for_fees == 0 }
   if counted_as(after, [:confirmed], number) is some(transfer) and transfer.arrived_on == today {
     (bills, added) = (before.tenancy.bills(today), transfer.receipt(number))
     one_receipt_is_added(before, after, added)
