@@ -5,6 +5,7 @@ import server/request_search
 import server/scenarios { TestClient, anonymous }
 import server/two_worlds
 import ./account { joined, signed_in }
+import ./credits
 import ./decisions
 import ./main { play }
 import ./people { id_of, invited }
@@ -99,6 +100,7 @@ fn pry(outsider: TestClient, id: Str) {
     Server.decisions.confirm(payment, money),
     Server.decisions.reject(payment, "No"),
     Server.waivers.waive(id, month_of(1), "Ill"),
+    Server.credits.give(id, month_of(1), 120, "Repair"),
     Server.tenancies.set_terms(agreement, month_of(1), Terms { ..usual_terms, rent: 1_001 }),
     Server.tenancies.set_last_month(agreement, month_of(2)),
     Server.tenancies.delete(agreement),
@@ -137,6 +139,7 @@ fn set_up_users(name: Str) -> Customer {
   landlord.send(Server.people.invite_again(newcomer_id, "new-{name}@example.com"))
   landlord.send(Server.people.set_role(newcomer_id, :landlord))
   landlord.send(Server.decisions.confirm(seen(id, 2), sent(1_000, "01-12", for_fees: 50)))
+  landlord.send(Server.credits.give(id, month_of(2), 120, "A repair by {name}"))
   Customer {
     people: [tenant],
     staff: [copy landlord],  // They may see every tenant's data.
@@ -144,7 +147,7 @@ fn set_up_users(name: Str) -> Customer {
       "/_calls/decisions/*", "/_calls/office/*",
       "/_calls/people/*", "/_calls/tenancies/add", "/_calls/tenancies/delete",
       "/_calls/tenancies/rename", "/_calls/tenancies/set_last_month", "/_calls/tenancies/set_terms",
-      "/_calls/waivers/*",
+      "/_calls/waivers/*", "/_calls/credits/*",
     ],
     refused: [(signed_out, "/_calls/account/me")],
     leavers: [(leaver, landlord.new_call(Server.people.set_disabled(leaver_id, true)))],

@@ -7,8 +7,10 @@ part ledger_spec
 import time { Date, YearMonth }
 import ../share/money { Amount, FeeAmount, Money }
 
-// One month's rent. `deadline` is its last day of grace.
-pub data Bill { month: YearMonth, due: Date, deadline: Date, rent: Amount, late_fee: FeeAmount }
+// One month's rent, after its credits. `deadline` is its last day of grace.
+pub data Bill { month: YearMonth, due: Date, deadline: Date, rent: Rent, late_fee: FeeAmount }
+
+pub type Rent = Money where 0 <= it <= 1_000_000
 
 // A confirmed payment, with how much of it was said to be for fees.
 pub data Receipt { number: Int, arrived_on: Date, amount: Amount, for_fees: Money }

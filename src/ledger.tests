@@ -156,9 +156,10 @@ pub fn nth_day(n: Int) -> Date {
 
 // Each month has its own terms, so a fee can be over the rent, and deadlines can be out of order.
 data Lease { first_due: FirstDue, months: LeaseMonths }
-data DrawnTerms { rent: Notes, grace_days: GraceDays, late_fee: FeeNotes }
+data DrawnTerms { rent: RentNotes, grace_days: GraceDays, late_fee: FeeNotes }
 type FirstDue = Int where -90 <= it <= 37  // September 26 to January 31
 type LeaseMonths = List<DrawnTerms> where it.size <= 9
+type RentNotes = Int where 0 <= it <= 42  // A month that's credited in full has none.
 type FeeNotes = Int where 0 <= it <= 4
 
 fn Lease.bills(self) -> List<Bill> {
@@ -262,7 +263,7 @@ test "the ledger agrees with filing each note by hand" (history: History, lease:
 // Few drawn histories have spare money and several fees unpaid, which is when the figure matters.
 fn arrears_paid_on(on: DayOfHistory, bills: [Bill]) -> List<Drawn> {
   bills
-    .filter(bill => bill.due <= nth_day(on))
+    .filter(bill => bill.due <= nth_day(on) and bill.rent > 0)
     .map(bill => Drawn { on, notes: notes_in(bill.rent), meant: none })
 }
 
@@ -343,7 +344,7 @@ test "paying just what's owed leaves nothing owed" (
   }
 }
 
-test "waiving a fee or easing a month's terms never leaves any month shorter" (
+test "a waiver, a credit or easier terms never leave any month shorter" (
   history: History,
   lease: Lease,
 ) {
@@ -354,7 +355,8 @@ test "waiving a fee or easing a month's terms never leaves any month shorter" (
       longer = bill.deadline.plus_days(10) else panic("that's a day in 2026 or 2027")
       for eased in [
         Bill { ..bill, late_fee: 0 },
-        Bill { ..bill, rent: bill.rent - 25 },
+        Bill { ..bill, rent: max(0, bill.rent - 25) },
+        Bill { ..bill, rent: 0 },
         Bill { ..bill, deadline: longer },
       ] {
         var changed = copy bills

@@ -44,12 +44,20 @@ fn outcome_of(payment: Payment) -> Outcome {
   if payment.latest.transfer == previous.transfer { :confirmed } else { :corrected }
 }
 
-table Changed | title: Str {
-  terms       | "terms"
-  last_month  | "last month"
+type Changed = terms | last_month | credit
+Changed is Json
+
+table subject_of(changed: Changed) -> Str {
+  :terms      => "A change to your tenancy's terms"
+  :last_month => "A change to your tenancy's last month"
+  :credit     => "A credit on your statement"
 }
 
-Changed is Json
+table news_of(changed: Changed) -> Str {
+  :terms      => "Your landlord has changed your tenancy's terms."
+  :last_month => "Your landlord has changed your tenancy's last month."
+  :credit     => "Your landlord has given you a credit against your rent."
+}
 
 data ChangeNotice { tenant_id: Text, tenancy_id: Text, changed: Changed }
 ChangeNotice is Json { is_saved = true }
@@ -69,6 +77,7 @@ pub fn queue_changes(edit tx: Tx, book: RentBook, now: Tenancy) {
   }
 
   if now.last_month != was.last_month { queue_change(edit tx, book, :last_month) }
+  if now.credits.size > was.credits.size { queue_change(edit tx, book, :credit) }
 }
 
 fn queue_change(edit tx: Tx, book: RentBook, changed: Changed) {
@@ -99,8 +108,8 @@ pub fn send_changes() {
     send(mailer, site_url, job.idempotency_key, Letter {
       tenant_id,
       tenancy_id,
-      subject: "A change to your tenancy's {changed.title}",
-      news: "Your landlord has changed your tenancy's {changed.title}.",
+      subject: subject_of(changed),
+      news: news_of(changed),
     })
   })
 }

@@ -2,7 +2,7 @@
 // would notice if a rule were weakened or removed.
 import ./payment { Entry, Status, Transfer }
 import ./reports { sent }
-import ./tenancy { Terms, Waiver, day, flat, month_of, usual_terms }
+import ./tenancy { Credit, Terms, Waiver, day, flat, month_of, usual_terms }
 
 // Returns the rule that this edit breaks, starting from a State in which Ann rents the flat. Her
 // first payment is waiting, her second is confirmed, and her third is waiting with 50 for fees.
@@ -88,6 +88,14 @@ test "a month that's added when it's due draws no fee" {
 test "a waived fee stays waived" {
   waived = Tenancy { ..flat(), waivers: [Waiver { month: month_of(1), reason: "Ill" }] }
   expect broken_by_change(waived, flat()) == "a waived fee stays waived"
+}
+
+test "a credit is never taken back" {
+  given = Credit { month: month_of(1), amount: 120, reason: "Repair", given_on: day("2027-03-01") }
+  twice = Tenancy { ..flat(), credits: [given, given] }
+  expect broken_by_change(flat(), twice) is none
+  credits: List<Credit> = each([given], [given, Credit { ..given, amount: 119 }])
+  expect broken_by_change(twice, Tenancy { ..twice, credits }) == "a credit is never taken back"
 }
 
 test "only a landlord confirms or rejects a payment" {

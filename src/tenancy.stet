@@ -2,8 +2,8 @@
 part tenancy_spec
 
 import time { Date, YearMonth }
-import ../share/money { Amount, FeeAmount }
-import ./ledger { Bill }
+import ../share/money { Amount, FeeAmount, Money }
+import ./ledger { Bill, Rent }
 import ./payment { Reason }
 
 pub type Home = Text
@@ -15,6 +15,7 @@ pub data Terms { rent: Amount, grace_days: GraceDays, late_fee: FeeAmount }
 
 pub data TermsChange { month: YearMonth, terms: Terms }
 pub data Waiver { month: YearMonth, reason: Reason }
+pub data Credit { month: YearMonth, amount: Amount, reason: Reason, given_on: Date }
 
 pub data Tenancy {
   home: Home,
@@ -24,6 +25,7 @@ pub data Tenancy {
   last_month: YearMonth? = none,
   waivers: List<Waiver> = [],
   added_when_due: List<YearMonth> = [],  // These never draw a fee, since they came with no warning.
+  credits: List<Credit> = [],            // in the order that they were given
 }
 
 pub fn Tenancy.first_month(self) -> YearMonth { @first_due.year_month() }
@@ -133,12 +135,19 @@ pub fn Tenancy.bills(self, today: Date) -> List<Bill> {
 // In a month that's too short for the usual day, rent is due on its last.
 pub fn Tenancy.due_in(self, month: YearMonth) -> Date { month.first_day().with_day(@first_due.day) }
 
+// If the rent has been lowered below the month's credits, the excess goes nowhere.
+fn Tenancy.rent_in(self, month: YearMonth) -> Rent {
+  claim result == @rent_left(month)
+
+  max(0, @terms_in(month).rent - @credits.filter(it => it.month == month).sum(it => it.amount))
+}
+
 fn Tenancy.bill(self, month: YearMonth) -> Bill {
   claim result.month == month and @is_bill(@first_month().months_until(month), result)
   claim result.due <= result.deadline
 
-  Terms { rent, grace_days, late_fee } = @terms_in(month)
-  due = @due_in(month)
+  Terms { grace_days, late_fee, .. } = @terms_in(month)
+  (due, rent) = (@due_in(month), @rent_in(month))
   deadline = due.plus_days(grace_days) else panic("it's before the year 9999")
   is_spared = @waivers.any(it => it.month == month) or @added_when_due.has(month)
   Bill { month, due, deadline, rent, late_fee: if is_spared { 0 } else { late_fee } }

@@ -43,4 +43,12 @@ fn check_tenancies(before: State, after: State, edit tx: saved_state.Tx) {
 
   kept_waivers_stand = tx.keeps_rule("a waived fee stays waived", waivers_stand)
   proved require kept_waivers_stand
+
+  credits_stand = after.tenancies.all_changes(before.tenancies, (_, was, now) => {
+    (given, credits) = (inside(was else return true).credits, inside(now else return true).credits)
+    given.size <= credits.size and credits[..given.size] == given
+  })
+
+  kept_credits_stand = tx.keeps_rule("a credit is never taken back", credits_stand)
+  proved require kept_credits_stand
 }

@@ -7,6 +7,18 @@ spec fn Tenancy.agreed(self, month: YearMonth, count: Int) -> Terms {
   if change.month <= month { change.terms } else { @agreed(month, count - 1) }
 }
 
+// The rent that was agreed for a month, less its credits.
+spec fn Tenancy.rent_left(self, month: YearMonth) -> Money {
+  credited = @credits.sum(it => if it.month == month { it.amount } else { 0 })
+  max(0, @agreed(month, @changes.size).rent - credited)
+}
+
+// The month is billed, and a credit of this amount wouldn't take its credits past its rent.
+pub spec fn Tenancy.has_room_for(self, month: YearMonth, amount: Amount, today: Date) -> Bool {
+  0 <= @first_due.year_month().months_until(month) < @months_billed(today)
+    and amount <= @rent_left(month)
+}
+
 // The bill is for the month that's `i` after the first, on the terms that were agreed for it.
 pub spec fn Tenancy.is_bill(self, i: Int, bill: Bill) -> Bool {
   terms = @agreed(bill.month, @changes.size)
@@ -15,7 +27,7 @@ pub spec fn Tenancy.is_bill(self, i: Int, bill: Bill) -> Bool {
     and bill.due.year_month() == bill.month
     and bill.due.day == min(@first_due.day, bill.month.last_day().day)
     and time.days_between(bill.due, bill.deadline) == terms.grace_days
-    and bill.rent == terms.rent
+    and bill.rent == @rent_left(bill.month)
     and bill.late_fee
       == if is_waived or @added_when_due.has(bill.month) { 0 } else { terms.late_fee }
 }

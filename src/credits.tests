@@ -1,0 +1,203 @@
+import calls { Seen }
+import tasks
+import server/scenarios { checkpoint, kill, start, wait }
+import ../share/money { Money }
+import ./account { signed_in }
+import ./decisions { owed }
+import ./main { play }
+import ./payment { Transfer }
+import ./people { invited }
+import ./reports { sent }
+import ./statements { Statement }
+import ./tenancies { end_with, mails_from, moved_in, set_rent }
+import ./tenancy { day, month_of }
+
+// Returns Ann's tenancy on March 10, with these payments confirmed.
+pub fn on_march_10(transfers: [Transfer]) -> Text {
+  wait(9 * 24h)
+  (_, id) = moved_in("ann")
+  for transfer in transfers {
+    signed_in("admin").send(Server.decisions.record(id, transfer))
+  }
+
+  id
+}
+
+pub fn paid_up() -> Text {
+  on_march_10(["01-01", "02-01", "03-01"].map(on => sent(1_000, on)))
+}
+
+// January was 120 short, and so each month since has been.
+fn with_a_repair() -> Text {
+  on_march_10([sent(880, "01-01"), sent(1_000, "02-01"), sent(1_000, "03-01")])
+}
+
+pub fn credit(id: Str, month: time.Month, amount: Amount, reason: Reason = "Repair") {
+  signed_in("admin").send(Server.credits.give(id, month_of(month), amount, reason))
+}
+
+pub fn shown(id: Str) -> Statement { signed_in("ann").send(Server.statements.statement(id)) }
+
+pub fn owed_and_ahead(id: Str) -> (Money, Money) {
+  balance = shown(id).balance
+  (balance.owed, balance.ahead)
+}
+
+fn next_rent(id: Str) -> Text? {
+  next = try shown(id).months.first_where(it => it.standing is :upcoming)
+  "{next.rent_unpaid} on {next.bill.due}"
+}
+
+test "a credit removes fees only once it makes up the shortfall" with scenarios {
+  play(() => {
+    id = with_a_repair()
+    expect owed_and_ahead(id) == (270, 0)
+    credit(id, 1, 100)
+    expect shown(id).months[..3].all(it => it.shortfall == 20 and it.fee == 50)
+    expect owed_and_ahead(id) == (170, 0)
+    credit(id, 1, 20)
+    kill()
+    start([])
+    expect owed_and_ahead(id) == (0, 0)
+  })
+}
+
+test "a credit doesn't excuse an earlier month" with scenarios {
+  play(() => {
+    id = with_a_repair()
+    credit(id, 2, 120)
+    expect shown(id).months[..3].map(it => it.fee) == [50, 0, 0] and owed_and_ahead(id) == (50, 0)
+  })
+}
+
+fn with_a_repair_paid_for() -> Text {
+  on_march_10([sent(880, "01-01"), sent(1_170, "02-01", for_fees: 50), sent(1_000, "03-01")])
+}
+
+test "the money that a credit frees moves on, and the credit is no payment" with scenarios {
+  play(() => {
+    id = with_a_repair_paid_for()
+    expect owed_and_ahead(id) == (0, 0)
+    credit(id, 1, 120)
+    expect shown(id).months.all(it => it.fee == 0) and shown(id).payments.size == 3
+    expect owed_and_ahead(id) == (0, 170) and next_rent(id) == "830.00 on 2027-04-01"
+  })
+}
+
+test "a month that's credited in full takes no more, counts as paid, and isn't late"
+    with scenarios {
+  play(() => {
+    id = paid_up()
+    expect credit(id, 4, 1_000.01) fails e
+      and e.message == "That month has only 1000.00 of rent left to credit."
+    credit(id, 4, 1_000)
+    expect credit(id, 4, 0.01) fails e and e.message.contains("only 0.00 of rent left")
+    expect next_rent(id) == "1000.00 on 2027-05-01"
+
+    expect set_rent(id, 4, 1_100) fails e and e.message.contains("2027-04-01 is paid in full")
+    set_rent(id, 4, 900)
+    expect next_rent(id) == "900.00 on 2027-05-01"
+
+    wait(28 * 24h)
+    expect shown(id).today == day("2027-04-07") and owed_and_ahead(id) == (0, 0)
+    expect shown(id).months[3].standing is :on_time
+  })
+}
+
+test "a month that's credited in full isn't late, even among months that are" with scenarios {
+  play(() => {
+    id = on_march_10([])
+    credit(id, 2, 1_000)
+    expect shown(id).months.map(it => it.standing) == [:overdue, :on_time, :overdue, :upcoming]
+    expect owed_and_ahead(id) == (2_100, 0)
+  })
+}
+
+test "a credit is given, and counts, only while its month is billed" with scenarios {
+  play(() => {
+    id = paid_up()
+    for (year, month) in [(2026, time.Month(12)), (2029, 4)] {
+      giving = Server.credits.give(id, YearMonth { year, month }, 1, "Repair")
+      expect signed_in("admin").send(giving) fails e and e.kind is :invalid
+    }
+
+    end_with(id, month_of(3))
+    expect credit(id, 4, 1) fails e and e.message == "Choose one of this tenancy's months."
+    credit(id, 3, 700)
+    expect owed_and_ahead(id) == (0, 700)
+    end_with(id, month_of(2))
+    expect owed_and_ahead(id) == (0, 1_000)
+    end_with(id, month_of(3))
+    expect owed_and_ahead(id) == (0, 700)
+  })
+}
+
+test "a credit doesn't fix the terms or prevent deletion" with scenarios {
+  play(() => {
+    id = on_march_10([])
+    credit(id, 1, 120)
+    set_rent(id, 1, 1_200)
+    expect owed_and_ahead(id) == (3_630, 0)
+    signed_in("admin").send(Server.tenancies.delete(Seen.of(shown(id).agreement)))
+  })
+}
+
+// Sends an amount and a reason that the page's types can't hold, and then ones that they can.
+pub fn statuses_at_limits(export: Str, other_fields: Str) -> List<Int> {
+  entries: List<(Text, Text)> = [
+    ("0", "Why"),
+    ("1000000.01", "Why"),
+    ("1", " "),
+    ("1", "x".repeat(201)),
+    ("1000000", "x".repeat(200)),
+  ]
+
+  entries.map(((amount, reason)) => {
+    body = "\{{other_fields},\"amount\":{amount},\"reason\":\"{reason}\"}"
+    Int(signed_in("admin").post("/_calls/{export}", body).status())
+  })
+}
+
+test "a credit that's out of range, has no reason or is a tenant's is refused, and not mailed"
+    with scenarios {
+  play(() => {
+    id = on_march_10([])
+    set_rent(id, 1, 1_000_000)
+    expect mails_from(() => {
+      expect signed_in("ann").send(Server.credits.give(id, month_of(1), 1, "Mine")) fails e
+        and e.kind is :forbidden
+      expect statuses_at_limits("credits/give", "\"id\":\"{id}\",\"month\":\"2027-01\"")
+        == [400, 400, 400, 400, 200]
+    }) == 1
+  })
+}
+
+test "the tenant, and nobody else, is mailed each credit, with a link and no amounts"
+    with scenarios {
+  play(() => {
+    (id, _) = (paid_up(), moved_in("bo"))
+    since = checkpoint()
+    for _ in 0..2 { credit(id, 1, 120, reason: "The 120 repair") }
+    wait(10s)
+    mail = "Your landlord has given you a credit against your rent.||Your statement is at https://app.example/tenancies/{id}"
+    expect since.outgoing_calls("MAIL").map(it => it.body.lines().join("|")) == [mail, mail]
+    expect since.outgoing_calls("MAIL ann@example.com").size == 2
+  })
+}
+
+test "two landlords who credit a month at once don't take it past its rent" with scenarios {
+  set_time_limit(2m)
+  play(() => {
+    (id, lee, (max, _)) = (paid_up(), signed_in("admin"), invited("max", :landlord))
+    racers = [
+      lee.new_call(Server.credits.give(id, month_of(1), 600, "Repair")),
+      max.new_call(Server.credits.give(id, month_of(1), 700, "Repair")),
+    ]
+
+    simulate(only: [], () => {
+      won = tasks.map_index(racers.size, i => racers[i].send().status() == 200)
+      expect won.count(it => it) == 1
+      expect owed_and_ahead(id) == (0, if won[0] { 600 } else { 700 })
+    })
+  })
+}
