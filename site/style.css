@@ -42,10 +42,45 @@
 .sign-in-again::backdrop { background: var(--background) }
 fieldset[name=code] { display: contents }
 
+/* A statement's cards */
+.months { display: grid; gap: 0.75rem; margin: 0; padding: 0; list-style: none }
+
+.month {
+  display: grid;
+  grid-template-columns: 17rem minmax(0, 1fr);
+  gap: 0.75rem 2rem;
+  padding: 1.1rem 1.25rem;
+  border: 1px solid var(--border);
+  border-radius: var(--radius);
+  background: var(--card);
+  break-inside: avoid;
+}
+
+.heading { display: flex; flex-wrap: wrap; align-content: start; align-items: center; gap: 0.2rem 0.6rem }
+.heading :is(h2, h3) { margin: 0; font: 600 1.15rem var(--font-heading) }
+.heading small { flex-basis: 100% }
+
+.account { display: grid; align-content: start; gap: 0.45rem }
+.entry { display: flex; gap: 0.5rem; font-variant-numeric: tabular-nums }
+.entry svg { flex: none; margin-top: 0.2em }
+.entry > :last-child { margin-inline-start: auto; white-space: nowrap }
+.entry > div { display: flex; flex-wrap: wrap; align-items: baseline; gap: 0 0.75rem; overflow-wrap: anywhere }
+.details { color: var(--muted-foreground) }
+.details small + small::before { content: " · " }
+.rent { font-weight: 600 }
+
+@media (max-width: 50rem) {
+  .month { grid-template-columns: minmax(0, 1fr); padding: 1rem }
+}
+
 /* Forms */
 .pair { display: grid; grid-template-columns: repeat(auto-fit, minmax(9.5rem, 1fr)); align-items: start; gap: 1rem }
 .preview { min-height: 2.5rem; padding: 0.6rem 0.8rem; border-radius: var(--radius); background: var(--secondary) }
 .fee-changes { margin: 0; padding: 0; list-style: none }
+
+@media screen {
+  .print-only { display: none }
+}
 
 @media print {
   .actions, .buttons, [role=tablist] { display: none }

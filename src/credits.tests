@@ -1,5 +1,6 @@
 import calls { Seen }
 import tasks
+import test_tabs { BrowserTab, css }
 import server/scenarios { checkpoint, kill, start, wait }
 import ../share/money { Money }
 import ./account { signed_in }
@@ -8,7 +9,8 @@ import ./main { play }
 import ./payment { Transfer }
 import ./people { invited }
 import ./reports { sent }
-import ./statements { Statement }
+import ./spreadsheet
+import ./statements { Statement, figures, in_month }
 import ./tenancies { end_with, mails_from, moved_in, set_rent }
 import ./tenancy { day, month_of }
 
@@ -199,5 +201,109 @@ test "two landlords who credit a month at once don't take it past its rent" with
       expect won.count(it => it) == 1
       expect owed_and_ahead(id) == (0, if won[0] { 600 } else { 700 })
     })
+  })
+}
+
+// ## On the statement
+
+// The CSV writer is free to put quotes around any cell.
+pub fn sheet_rows(id: Str) -> List<Text> {
+  signed_in("ann")
+    .send(Server.spreadsheet.as_csv(id))
+    .replace(`"`, "")
+    .lines()[1..]
+    .map(it => Text(it))
+}
+
+test "the spreadsheet has a credit on its month's due date, once that has come" with scenarios {
+  play(() => {
+    id = with_a_repair_paid_for()
+    credit(id, 1, 120)
+    credit(id, 4, 30)
+    expect sheet_rows(id) == [
+      "2027-01-01,Rent for 2027-01,1000.00,1000.00",
+      "2027-01-01,Credit for 2027-01 (Repair),-120.00,880.00",
+      "2027-01-01,Payment #1,-880.00,0.00",
+      "2027-02-01,Rent for 2027-02,1000.00,1000.00",
+      "2027-02-01,Payment #2,-1170.00,-170.00",
+      "2027-03-01,Rent for 2027-03,1000.00,830.00",
+      "2027-03-01,Payment #3,-1000.00,-170.00",
+    ]
+  })
+}
+
+test "credits count only as far as a lowered rent, the earliest first" with scenarios, test_tabs {
+  play(() => {
+    id = paid_up()
+    credit(id, 3, 500, reason: "Boiler")
+    credit(id, 3, 300, reason: "Leak")
+    credit(id, 3, 100, reason: "Paint")
+    set_rent(id, 3, 600)
+    expect sheet_rows(id)[4..] == [
+      "2027-03-01,Rent for 2027-03,600.00,600.00",
+      "2027-03-01,Credit for 2027-03 (Boiler),-500.00,100.00",
+      "2027-03-01,Credit for 2027-03 (Leak),-100.00,0.00",
+      "2027-03-01,Payment #3,-1000.00,-1000.00",
+    ]
+    expect owed_and_ahead(id) == (0, 1_000) and next_rent(id) == "200.00 on 2027-05-01"
+    expect in_month(signed_in("ann").open_tab("/"), "03", ".details small") == [
+      "Only $100.00 counts, since the rent was lowered",
+      "Only $0.00 counts, since the rent was lowered",
+    ]
+  })
+}
+
+test "a credited month shows its agreed rent, its credits and the rent that remains"
+    with scenarios, test_tabs {
+  play(() => {
+    id = with_a_repair_paid_for()
+    credit(id, 1, 100)
+    wait(24h)
+    credit(id, 1, 20, reason: "Parts")
+    tab = signed_in("ann").open_tab("/")
+    expect in_month(tab, "01", ".entry > span").join(" | ")
+      == "Agreed rent | $1,000.00 | -$100.00 | -$20.00 | Rent after credits | $880.00 | $880.00"
+    expect in_month(tab, "01", ".credit")
+      == ["Credit given Mar 10, 2027: “Repair”", "Credit given Mar 11, 2027: “Parts”"]
+    expect figures(tab)[3..]
+      == ["$170.00 is paid ahead", "$0.00", "None charged", "$830.00", "Due Apr 1, 2027"]
+  })
+}
+
+test "every credit is listed and printed, even for a month that's far off or no longer billed"
+    with scenarios, test_tabs {
+  set_time_limit(2m)
+  play(() => {
+    id = paid_up()
+    expect not signed_in("ann").open_tab("/").is_visible("Credits and charges")
+    credit(id, 9, 40, reason: "Paint")
+    credit(id, 8, 300)
+    end_with(id, month_of(8))
+
+    tab = signed_in("ann").open_tab("/")
+    expect tab.texts(css("[data-credited]")).is_empty()
+    if each(false, true) { tab.set_printing(true) } else { tab.click("Credits and charges") }
+    expect tab.texts(css("[data-credited] :is(h3, .badge, .credit, small, .entry > span)")) == [
+      "September 2027",
+      "Not billed",
+      "Credit given Mar 10, 2027: “Paint”",
+      "It counts only while its month is billed",
+      "-$40.00",
+      "August 2027",
+      "Agreed rent",
+      "$1,000.00",
+      "Credit given Mar 10, 2027: “Repair”",
+      "-$300.00",
+      "Rent after credits",
+      "$700.00",
+    ]
+  })
+}
+
+test "the overview expects less rent of a credited month, and counts none as received"
+    with scenarios, test_tabs {
+  play(() => {
+    credit(on_march_10([sent(2_100, "01-01")]), 3, 300)
+    expect figures(signed_in("admin").open_tab("/"))[..3] == ["$100.00", "of $700.00", "$600.00"]
   })
 }

@@ -1,4 +1,5 @@
-// A statement as a spreadsheet: every charge and payment by date, with a running balance.
+// A statement as a spreadsheet: all that's charged, credited and paid, by date, with a running
+// balance.
 import csv
 import time { Date }
 import server/backend { Now, User }
@@ -7,8 +8,9 @@ import ./access
 import ./reckoning
 import ./rent_book { RentBook }
 import ./state { State }
+import ./tenancy { CreditedMonth }
 
-// A payment's amount is negative.
+// A payment's or a credit's amount is negative.
 data Line { day: Date, what: Text, amount: Money }
 
 export query as_csv(user: User, now: Now, db: State, id: Text) -> Text {
@@ -30,7 +32,7 @@ fn lines(book: RentBook, today: Date) -> List<Line> {
   var found = List<Line>()
   for month in reckoning.months(book, today).filter(it => it.bill.due <= today) {
     bill = month.bill
-    found.push(Line { day: bill.due, what: "Rent for {bill.month}", amount: bill.rent })
+    found += rent_lines(book.tenancy.credited(bill.month, today), bill.due)
     if month.fee == 0 { continue }
 
     day = bill.deadline.plus_days(1) else panic("a day has come since the deadline")
@@ -50,4 +52,14 @@ fn lines(book: RentBook, today: Date) -> List<Line> {
   }
 
   found.sorted_by(line => line.day)
+}
+
+// A month's agreed rent, and then each of its credits as far as it counts.
+fn rent_lines(month: CreditedMonth, due: Date) -> List<Line> {
+  rent = Line { day: due, what: "Rent for {month.month}", amount: month.agreed_rent }
+  [rent] + month.credits.filter(it => it.counted != 0).map(it => Line {
+    day: due,
+    what: "Credit for {month.month} ({it.credit.reason})",
+    amount: -it.counted,
+  })
 }

@@ -9,7 +9,7 @@ import ./reckoning { Balance, FeeChange, MonthLine }
 import ./rent_book { PaymentVersion, RentBook }
 import ./state { State }
 import ./tenancies { Agreement }
-import ./tenancy { Home }
+import ./tenancy { CreditedMonth, Home }
 
 pub data Statement {
   id: Text,
@@ -22,8 +22,9 @@ pub data Statement {
   today: Date,
   currency: Currency,
   balance: Balance,
-  months: List<MonthLine>,      // oldest first
-  payments: List<PaymentLine>,  // in the order that they were entered
+  months: List<MonthLine>,        // oldest first
+  credited: List<CreditedMonth>,  // oldest first
+  payments: List<PaymentLine>,    // in the order that they were entered
   waiting: List<WaitingReport>,
 }
 
@@ -92,6 +93,7 @@ fn statement_of(db: State, user: User, book: RentBook, today: Date) -> Statement
     currency: db.settings.currency,
     balance: reckoning.balance(book, months, today),
     months,
+    credited: book.tenancy.credited_months(today),
     payments: book.payments.map((number, payment) => payment_line(db, book, number, payment)),
     waiting: waiting_reports(db, book, today),
   }

@@ -17,6 +17,17 @@ pub data TermsChange { month: YearMonth, terms: Terms }
 pub data Waiver { month: YearMonth, reason: Reason }
 pub data Credit { month: YearMonth, amount: Amount, reason: Reason, given_on: Date }
 
+// `counted` is how much of the credit comes off the rent, while its month is billed.
+pub data CreditLine { credit: Credit, counted: Money }
+
+pub data CreditedMonth {
+  key month: YearMonth,
+  is_billed: Bool,
+  agreed_rent: Amount,
+  credits: List<CreditLine>,
+  rent: Rent,
+}
+
 pub data Tenancy {
   home: Home,
   first_due: Date,  // Each later rent is due on the same day of its month.
@@ -128,8 +139,35 @@ pub fn Tenancy.bills(self, today: Date) -> List<Bill> {
     every older in 0..i { result[older].due < bill.due }
   }
 
-  last = min(horizon(today), @last_month else horizon(today))
-  @months_through(last).map(month => @bill(month))
+  @months_through(@last_billed(today)).map(month => @bill(month))
+}
+
+fn Tenancy.last_billed(self, today: Date) -> YearMonth {
+  min(horizon(today), @last_month else horizon(today))
+}
+
+// The months that have credits, oldest first, whether or not they're still billed.
+pub fn Tenancy.credited_months(self, today: Date) -> List<CreditedMonth> {
+  months = Set.of(@credits.map(it => it.month)).keys()
+  months.sorted().map(month => @credited(month, today))
+}
+
+// If the rent is less than the month's credits, the earliest count first.
+pub fn Tenancy.credited(self, month: YearMonth, today: Date) -> CreditedMonth {
+  claim result.rent == @rent_left(month)
+  claim result.agreed_rent - result.credits.sum(it => it.counted) == result.rent
+
+  agreed_rent = @terms_in(month).rent
+  var credits = List<CreditLine>(), left: Money = agreed_rent
+  for credit in @credits {
+    if credit.month != month { continue }
+    counted = min(credit.amount, left)
+    credits.push(CreditLine { credit, counted })
+    left -= counted
+  }
+
+  is_billed = month <= @last_billed(today)
+  CreditedMonth { month, is_billed, agreed_rent, credits, rent: @rent_in(month) }
 }
 
 // In a month that's too short for the usual day, rent is due on its last.

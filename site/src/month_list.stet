@@ -5,6 +5,7 @@ import time
 import ../../src/ledger { Part }
 import ../../src/reckoning { MonthLine }
 import ../../src/statements { Statement }
+import ./credit_list { CreditedRent }
 import ./shortfall { Shortfall }
 import ./wording { cash, month_title, short_date, standing_label, standing_tone }
 
@@ -27,8 +28,12 @@ view MonthCard(line: MonthLine, statement: Statement) {
       </small>
     </div>
     <div class="account">
-      <p class="entry rent"><span>"Rent"</span><span>{cash(line.bill.rent, @currency)}</span></p>
-      <CoverBar line={line}/>
+      if statement.credited.first_where(it => it.month == line.month) is some(credited) {
+        <CreditedRent credited={credited} currency={@currency}/>
+      } else {
+        <p class="entry rent"><span>"Rent"</span><span>{cash(line.bill.rent, @currency)}</span></p>
+      }
+      if line.bill.rent > 0 { <CoverBar line={line}/> }
       for part in line.rent_parts key part.number {
         <PartEntry part={part} line={line} statement={statement}/>
       }

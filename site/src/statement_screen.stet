@@ -4,6 +4,7 @@ import locale
 import widgets/tabs
 import ../../src/spreadsheet
 import ../../src/statements { Statement }
+import ./credit_list { CreditList }
 import ./layout { Shell }
 import ./manage_menu { ManageMenu }
 import ./month_list { MonthList }
@@ -18,6 +19,7 @@ import ./wording { month_title }
 table Section | title: Str {
   months      | "Months"
   payments    | "Payments"
+  extras      | "Credits and charges"
   terms       | "Terms"
 }
 
@@ -29,6 +31,7 @@ view StatementScreen(id: Text) at "/tenancies/{id}" in Shell {
 
 pub view StatementView(statement: Statement) {
   var section = Section.months
+  live has_extras = not statement.credited.is_empty()
 
   <title>{statement.home}</title>
   <header>
@@ -54,7 +57,7 @@ pub view StatementView(statement: Statement) {
   <tabs.Tabs
     id="statement"
     aria-label="Statement"
-    items={Section.all}
+    items={Section.all.filter(it => it is not :extras or @has_extras)}
     selected={@section}
     on.select={@section = value}
   >
@@ -64,7 +67,14 @@ pub view StatementView(statement: Statement) {
     match @section {
       :months => <MonthList statement={statement}/>
       :payments => <PaymentTable statement={statement}/>
+      :extras => {}
       :terms => <TermsPanel statement={statement}/>
+    }
+    // These are printed under whichever section is open.
+    if @has_extras {
+      <div class="stack extras" class.print-only={@section is not :extras}>
+        <CreditList months={statement.credited} currency={statement.currency}/>
+      </div>
     }
   </tabs.Panel>
 }
