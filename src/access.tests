@@ -92,6 +92,7 @@ fn pry(outsider: TestClient, id: Str) {
   _ = outsider.post_call(Server.statements.statement(id))
   _ = outsider.post_call(Server.statements.preview(id, 1, none))
   _ = outsider.post_call(Server.statements.preview(id, none, money))
+  _ = outsider.post_call(Server.credits.preview(id, month_of(1), 120))
   _ = outsider.post_call(Server.spreadsheet.as_csv(id))
   for call in [
     Server.reports.report(id, money),
@@ -139,6 +140,7 @@ fn set_up_users(name: Str) -> Customer {
   landlord.send(Server.people.invite_again(newcomer_id, "new-{name}@example.com"))
   landlord.send(Server.people.set_role(newcomer_id, :landlord))
   landlord.send(Server.decisions.confirm(seen(id, 2), sent(1_000, "01-12", for_fees: 50)))
+  _ = landlord.send(Server.credits.preview(id, month_of(2), 120))
   landlord.send(Server.credits.give(id, month_of(2), 120, "A repair by {name}"))
   Customer {
     people: [tenant],

@@ -1,10 +1,11 @@
 // How a landlord takes something off one month's rent.
 import calls
-import time { YearMonth }
-import server/backend { Staff, Tx }
-import ../share/money { Amount }
+import time { Date, YearMonth }
+import server/backend { Now, Staff, Tx, User }
+import ../share/money { Amount, Money }
 import ./access
 import ./payment { Reason }
+import ./reckoning { FeeChange }
 import ./state { State }
 import ./tenancies
 import ./tenancy { Credit, Tenancy }
@@ -34,13 +35,38 @@ export mutation give(
 
   book = access.book_as_landlord(db, tx, landlord, id)
   today = db.settings.today(tx.now)
-  bill = book.tenancy.bills(today).first_where(it => it.month == month)
-    else fail calls.invalid("Choose one of this tenancy's months.", field: "month")
-  if amount > bill.rent {
-    fail calls.invalid("That month has only {bill.rent} of rent left to credit.", field: "amount")
+  left = rent_to_credit(book.tenancy, month, today)
+  if amount > left {
+    fail calls.invalid("That month has only {left} of rent left to credit.", field: "amount")
   }
 
   var tenancy = book.tenancy
   tenancy.credits.push(Credit { month, amount, reason, given_on: today })
   tenancies.save(edit db, edit tx, book, tenancy)
+}
+
+// The fees that a credit would remove, or else the rent that its month has left.
+pub type Outlook = accepted(List<FeeChange>) | too_much(Money)
+
+// Says what a credit would do, before it's given.
+export query preview(
+  landlord: Staff,
+  now: Now,
+  db: State,
+  id: Text,
+  month: YearMonth,
+  amount: Amount,
+) -> Outlook {
+  (book, today) = (access.book(db, User.of_staff(landlord), id), db.settings.today(now))
+  left = rent_to_credit(book.tenancy, month, today)
+  if amount > left { return :too_much(left) }
+
+  var tenancy = copy book.tenancy
+  tenancy.credits.push(Credit { month, amount, reason: "Preview", given_on: today })
+  :accepted(reckoning.fee_changes_under(book, tenancy, today))
+}
+
+fn rent_to_credit(tenancy: Tenancy, month: YearMonth, today: Date) -> Money {
+  tenancy.bills(today).first_where(it => it.month == month)?.rent
+    else fail calls.invalid("Choose one of this tenancy's months.", field: "month")
 }

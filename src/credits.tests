@@ -11,7 +11,7 @@ import ./people { invited }
 import ./reports { sent }
 import ./spreadsheet
 import ./statements { Statement, figures, in_month }
-import ./tenancies { end_with, mails_from, moved_in, set_rent }
+import ./tenancies { end_with, mails_from, managing, moved_in, set_rent }
 import ./tenancy { day, month_of }
 
 // Returns Ann's tenancy on March 10, with these payments confirmed.
@@ -305,5 +305,47 @@ test "the overview expects less rent of a credited month, and counts none as rec
   play(() => {
     credit(on_march_10([sent(2_100, "01-01")]), 3, 300)
     expect figures(signed_in("admin").open_tab("/"))[..3] == ["$100.00", "of $700.00", "$600.00"]
+  })
+}
+
+// ## The form
+
+test "the form names the fees that a credit would remove, and says that it's for good"
+    with scenarios, test_tabs {
+  play(() => {
+    id = with_a_repair()
+    tab = managing(id, "Give a credit")
+    expect tab.has_text(css("dialog"), "A credit can't be taken back")
+    months = tab.texts(css("dialog option"))
+    expect months.size == 27 and months.last() == "March 2029" and tab.value("Month") == "2027-03"
+
+    tab.type("Month", "January 2027")
+    tab.type("Amount", "100")
+    expect tab.texts(css(".preview")) == ["No late fee would change."]
+    credit(id, 1, 100)
+    tab.type("Amount", "900.01")
+    expect tab.texts(css(".preview")) == ["That month has only $900.00 of rent left to credit."]
+    tab.type("Amount", "20")
+    expect tab.texts(css(".preview li")) == ["January", "February", "March"].map(
+      it => "The $50.00 fee for {it} 2027 would be removed."
+    )
+    expect owed_and_ahead(id) == (170, 0)
+
+    tab.type("Reason, which the tenant will see", "Parts")
+    tab.click("Give credit")
+    expect figures(tab)[0] == "$0.00" and not tab.is_visible("Give credit")
+  })
+}
+
+test "a credit is given once, whatever the network does" with scenarios, test_tabs {
+  play(() => {
+    id = paid_up()
+    tab = managing(id, "Give a credit")
+    tab.type("Amount", "120")
+    tab.type("Reason, which the tenant will see", "Repair")
+    tab.set_network(each(:lost_request(1), :lost_reply(1), :repeat(5s)))
+    expect mails_from(() => tab.click("Give credit")) == 1
+    wait(45s)
+    expect owed_and_ahead(id) == (0, 120)
   })
 }

@@ -195,15 +195,31 @@ pub fn fee_changes(
     ledger.a_new_payment_adds_no_fee(bills, counted, money.receipt(number), proposed, today)
   }
 
-  var changes = List<FeeChange>()
-  for i, before in ledger.settle(bills, counted, today) {
-    invariant if is_new { changes.all(it => it.is_removed) }
+  changes_between(ledger.settle(bills, counted, today), after)
+}
 
-    if before.fee == after[i].fee { continue }
+// Returns how the fees would change if the tenancy became `changed`, which bills the same months.
+pub fn fee_changes_under(book: RentBook, changed: Tenancy, today: Date) -> List<FeeChange> {
+  confirmed = receipts(book, [:confirmed])
+  changes_between(
+    ledger.settle(book.tenancy.bills(today), confirmed, today),
+    ledger.settle(changed.bills(today), confirmed, today),
+  )
+}
+
+fn changes_between(before: [Month], after: [Month]) -> List<FeeChange> {
+  require before.size == after.size
+  claim if (every i, month in before { 0 <= after[i].fee <= month.fee }) {
+    result.all(it => it.is_removed)
+  }
+
+  var changes = List<FeeChange>()
+  for i, month in before {
+    if month.fee == after[i].fee { continue }
     changes.push(FeeChange {
-      month: before.bill.month,
-      fee: before.bill.late_fee,
-      is_removed: before.fee > 0,
+      month: month.bill.month,
+      fee: month.bill.late_fee,
+      is_removed: month.fee > 0,
     })
   }
 

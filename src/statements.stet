@@ -16,6 +16,7 @@ pub data Statement {
   home: Home,
   tenant: Text,
   agreement: Agreement,
+  billed: List<YearMonth>,
   unbilled: List<YearMonth>,  // the months after the last one that would be due by now
   how_to_pay: Text,
   is_landlord: Bool,
@@ -86,6 +87,7 @@ fn statement_of(db: State, user: User, book: RentBook, today: Date) -> Statement
     home: book.tenancy.home,
     tenant: account.name_of(db, book.tenant_id),
     agreement: Agreement(book),
+    billed: book.tenancy.billed_months(today),
     unbilled: book.tenancy.unbilled_months(today),
     how_to_pay: db.settings.how_to_pay,
     is_landlord: access.is_landlord(user),

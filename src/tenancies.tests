@@ -270,7 +270,7 @@ test "a landlord adds their first tenancy" with scenarios, test_tabs {
   })
 }
 
-fn managing(id: Str, change: Str) -> BrowserTab {
+pub fn managing(id: Str, change: Str) -> BrowserTab {
   tab = signed_in("admin").open_tab("/tenancies/{id}")
   tab.click("Manage")
   tab.click(change)

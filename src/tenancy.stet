@@ -139,7 +139,11 @@ pub fn Tenancy.bills(self, today: Date) -> List<Bill> {
     every older in 0..i { result[older].due < bill.due }
   }
 
-  @months_through(@last_billed(today)).map(month => @bill(month))
+  @billed_months(today).map(month => @bill(month))
+}
+
+pub fn Tenancy.billed_months(self, today: Date) -> List<YearMonth> {
+  @months_through(@last_billed(today))
 }
 
 fn Tenancy.last_billed(self, today: Date) -> YearMonth {

@@ -22,7 +22,9 @@ pub view CreditList(months: [CreditedMonth], currency: Currency) {
 // A month's agreed rent, its credits, and the rent that remains.
 pub view CreditedRent(credited: CreditedMonth, currency: Currency) {
   if credited.is_billed {
-    <p class="entry"><span>"Agreed rent"</span><span>{cash(credited.agreed_rent, currency)}</span></p>
+    <p class="entry">
+      <span>"Agreed rent"</span><span>{cash(credited.agreed_rent, currency)}</span>
+    </p>
   }
   for i, line in credited.credits key i {
     <div class="entry">

@@ -6,9 +6,11 @@ import widgets/dialog
 import widgets/menus
 import ../../src/statements { Statement }
 import ../../src/tenancies
+import ./credit_form { CreditForm }
 import ./tenancy_forms { EndForm, RenameForm, TermsForm }
 
 table Change | title: Str {
+  credit     | "Give a credit"
   terms      | "Change the terms"
   ending     | "Set the last month"
   name       | "Rename the home"
@@ -42,6 +44,7 @@ pub view ManageMenu(statement: Statement) {
     <dialog.Dialog aria-label={change.title} on.close={@opened = none}>
       <h2>{change.title}</h2>
       match change {
+        :credit => <CreditForm statement={statement} on.close={@opened = none}/>
         :terms => <TermsForm
           agreement={statement.agreement}
           today={statement.today}

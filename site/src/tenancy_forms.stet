@@ -113,7 +113,7 @@ fn offered_months(agreement: Agreement, today: Date) -> List<YearMonth> {
   agreement.first_due.year_month().through(YearMonth { year: today.year + 1, month: 12 })
 }
 
-view MonthOptions(months: [YearMonth]) {
+pub view MonthOptions(months: [YearMonth]) {
   for month in months key "{month}" { <option value="{month}">{month_title(month)}</option> }
 }
 
