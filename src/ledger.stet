@@ -12,7 +12,11 @@ pub data Bill { month: YearMonth, due: Date, deadline: Date, rent: Rent, late_fe
 
 pub type Rent = Money where 0 <= it <= 1_000_000
 
-// A confirmed payment, with how much of it was said to be for fees.
+// A one-off charge, whose amount is 0 once it's cancelled.
+pub data Debit { added_on: Date, amount: Money } where 0 <= amount <= 1_000_000
+
+// A confirmed payment, with how much of it was said to be for fees. Money for fees pays charges
+// too.
 pub data Receipt { number: Int, arrived_on: Date, amount: Amount, for_fees: Money }
   where 0 <= for_fees <= amount
 
@@ -27,42 +31,50 @@ pub data Month {
   fee_parts: List<Part>,
 }
 
+// `charges` has the payments that covered each debit.
+pub data Settled { months: List<Month>, charges: List<List<Part>> }
+
+// A fee or a charge, in the queue for the money that's for fees.
+data Debt { turn: Money, amount: Money } where amount >= 0
+
 // The money that's for rent and the money that's for fees, each in the order that it arrived.
 data Pots { rent: List<Part> = [], fees: List<Part> = [] }
 
-// Returns how each bill stands today. The bills come oldest first, and the receipts in any order.
-pub fn settle(bills: [Bill], receipts: [Receipt], today: Date) -> List<Month> {
-  claim result.size == bills.size
+// Returns how each bill and debit stands today. The bills come oldest first, the debits in the
+// order that they were added, and the receipts in any order.
+pub fn settle(bills: [Bill], debits: [Debit], receipts: [Receipt], today: Date) -> Settled {
+  claim result.months.size == bills.size and result.charges.size == debits.size
 
   // A month draws one flat fee if it was short, and otherwise none.
-  claim every i, month in result {
+  claim every i, month in result.months {
     month.bill == bills[i] and month.fee == if month.shortfall > 0 { bills[i].late_fee } else { 0 }
   }
 
   // A month is short by just what the payments had left of its rent unpaid, when its grace ended.
-  claim every i, month in result {
-    month.shortfall == missing(bills, i, kept_for_rent(bills, by_arrival(receipts)), today)
+  claim every i, month in result.months {
+    month.shortfall == missing(bills, i, kept_for_rent(bills, debits, by_arrival(receipts)), today)
   }
 
   // That's its rent, less those of the payments listed under it that came in time.
-  claim every month in result {
+  claim every month in result.months {
     if today > month.bill.deadline {
       month.shortfall == month.bill.rent - worth_by(month.rent_parts, month.bill.deadline)
     }
   }
 
   // Nobody is late during their days of grace.
-  claim every i, month in result {
+  claim every i, month in result.months {
     if today <= bills[i].deadline { month.shortfall == 0 }
   }
 
-  // Whatever fees are unpaid, a month is short by no more than the rent that wasn't sent in time.
-  claim every i, month in result {
+  // Whatever fees or charges are unpaid, a month is short by no more than the rent that wasn't sent
+  // in time.
+  claim every i, month in result.months {
     month.shortfall <= max(0, billed(bills[..i + 1]) - sent_as_rent_by(receipts, bills[i].deadline))
   }
 
   // Money that came after the deadline doesn't excuse a month.
-  claim every i, month in result {
+  claim every i, month in result.months {
     if today > bills[i].deadline {
       month.shortfall
         >= min(bills[i].rent, billed(bills[..i + 1]) - sent_by(receipts, bills[i].deadline))
@@ -70,74 +82,81 @@ pub fn settle(bills: [Bill], receipts: [Receipt], today: Date) -> List<Month> {
   }
 
   // No month gets more than its rent, or anything at all before each older one is paid in full.
-  claim every i, month in result { worth(month.rent_parts) <= bills[i].rent }
-  claim every i, month in result {
+  claim every i, month in result.months { worth(month.rent_parts) <= bills[i].rent }
+  claim every i, month in result.months {
     every older in 0..i {
-      if worth(month.rent_parts) > 0 { worth(result[older].rent_parts) == bills[older].rent }
+      if worth(month.rent_parts) > 0 { worth(result.months[older].rent_parts) == bills[older].rent }
     }
   }
 
   // Each month gets all that the older months have left of the money for rent, up to its own.
-  claim has_paid_rent(result, bills, worth(kept_for_rent(bills, by_arrival(receipts))))
+  claim has_paid_rent(
+    result.months,
+    bills,
+    worth(kept_for_rent(bills, debits, by_arrival(receipts))),
+  )
 
   // A month lists the earliest money that the older months have left.
-  claim every i, month in result {
-    is_covered_in_turn(month, bills, i, kept_for_rent(bills, by_arrival(receipts)))
+  claim every i, month in result.months {
+    is_covered_in_turn(month, bills, i, kept_for_rent(bills, debits, by_arrival(receipts)))
   }
 
   // All that was sent as rent goes to rent, for as long as there's any to pay.
-  claim every i, month in result {
+  claim every i, month in result.months {
     worth(month.rent_parts) >= min(bills[i].rent, sent_as_rent(receipts) - billed(bills[..i]))
   }
 
-  // While there's rent left to pay, no payment gives fees more than it said.
-  claim if result.any(month => worth(month.rent_parts) < month.bill.rent) {
+  // While there's rent left to pay, no payment gives fees and charges more than it said.
+  claim if result.months.any(month => worth(month.rent_parts) < month.bill.rent) {
     every number: Int {
-      result.sum(month => worth_from(month.fee_parts, number)) <= said_for_fees(receipts, number)
+      result.for_fees_from(number) <= said_for_fees(receipts, number)
     }
   }
 
-  // No fee gets more than its amount, or anything at all before each older one is paid in full.
-  claim every month in result { worth(month.fee_parts) <= month.fee }
-  claim every i, month in result {
-    every older in 0..i {
-      if worth(month.fee_parts) > 0 { worth(result[older].fee_parts) == result[older].fee }
-    }
-  }
+  // No fee or charge gets more than its amount, or anything before each older one is paid in full.
+  claim every month in result.months { worth(month.fee_parts) <= month.fee }
+  claim every i, parts in result.charges { worth(parts) <= debits[i].amount }
+  claim result.is_oldest_debt_paid_first(debits)
 
   // Each part is some of a real payment, and has that payment's day.
-  claim every month in result {
+  claim every month in result.months {
     are_from(month.rent_parts, receipts) and are_from(month.fee_parts, receipts)
   }
 
-  claim every month in result {
+  claim every parts in result.charges { are_from(parts, receipts) }
+
+  claim every month in result.months {
     month.rent_parts.is_empty() == (worth(month.rent_parts) == 0)
   }
 
   // No money is counted twice, and no payment's parts come to more than it does.
-  claim every number: Int { used_from(result, number) <= sent_from(receipts, number) }
-  claim result.sum(month => worth(month.rent_parts) + worth(month.fee_parts))
-    <= receipts.sum(it => it.amount)
+  claim every number: Int { result.used_from(number) <= sent_from(receipts, number) }
+  claim result.used() <= receipts.sum(it => it.amount)
 
-  // No money is lost. All of it goes to rent or fees, until there's none of either left to pay.
+  // No money is lost. All of it goes to rent, fees or charges, until there's none left to pay.
   claim if have_arrived(receipts, today) {
-    result.sum(month => worth(month.rent_parts) + worth(month.fee_parts))
-      == min(sent(receipts), billed(bills) + result.sum(month => month.fee))
+    result.used() == min(
+      sent(receipts),
+      billed(bills) + result.months.sum(month => month.fee) + debited(debits),
+    )
   }
 
-  // While there's rent left to pay, fees get from each payment just what it didn't leave for rent.
+  // While there's rent left to pay, fees and charges get just what each payment didn't leave for
+  // rent.
   claim if have_arrived(receipts, today)
-      and result.any(month => worth(month.rent_parts) < month.bill.rent) {
+      and result.months.any(month => worth(month.rent_parts) < month.bill.rent) {
     every number: Int {
-      result.sum(month => worth_from(month.fee_parts, number))
+      result.for_fees_from(number)
         == sent_from(receipts, number)
-          - worth_from(kept_for_rent(bills, by_arrival(receipts)), number)
+          - worth_from(kept_for_rent(bills, debits, by_arrival(receipts)), number)
     }
   }
 
   in_order = by_arrival(receipts)
-  pots = divide(bills, in_order)
-  proof if have_arrived(receipts, today) { only_drawn_fees_are_paid(bills, in_order, today) }
+  pots = divide(bills, debits, in_order)
+  proof if have_arrived(receipts, today) {
+    only_drawn_fees_are_paid(bills, debits, in_order, today)
+  }
 
   // Once all the rent is paid, as when a tenancy has ended, what's over can't make a month late.
   fee_money = copy pots.fees + cut(pots.rent, rent_of(bills), total(pots.rent))
@@ -153,36 +172,37 @@ pub fn settle(bills: [Bill], receipts: [Receipt], today: Date) -> List<Month> {
       == sent_from(receipts, number)
   }
 
-  pay_bills(bills, pots.rent, fee_money, today)
+  pay_debts(pay_rent(bills, pots.rent, today), debits, fee_money)
 }
 
 // This holds whatever the payment's day is, and however much of it is said to be for fees.
 pub proof fn a_new_payment_adds_no_fee(
   bills: [Bill],
+  debits: [Debit],
   fewer: [Receipt],
   added: Receipt,
   more: [Receipt],
   today: Date,
 ) {
   require is_permutation(more, fewer + [added]), fewer.all_distinct(it => it.number)
-  claim if settle(bills, fewer, today) returns before and settle(bills, more, today) returns after {
-    every i in 0..bills.size {
-      after[i].shortfall <= before[i].shortfall and after[i].fee <= before[i].fee
-    }
+  claim if settle(bills, debits, fewer, today) returns before
+      and settle(bills, debits, more, today) returns after {
+    after.is_no_worse_than(before)
   }
 
   in_order = by_arrival(more)
   prove in_order.has(added)
   if in_order.find(added) is some(at) {
     there_is_one_order(in_order.without(at), by_arrival(fewer))
-    more_is_kept_for_rent(bills, in_order, at)
+    more_is_kept_for_rent(bills, debits, in_order, at)
   }
 }
 
-// `added` arrives today, and is just the rent that's due and the unpaid fees, with those as its
-// figure.
+// `added` arrives today, and is just the rent that's due and the unpaid fees and charges, with
+// those as its figure.
 pub proof fn paying_what_is_owed_clears_it(
   bills: [Bill],
+  debits: [Debit],
   fewer: [Receipt],
   added: Receipt,
   more: [Receipt],
@@ -191,68 +211,88 @@ pub proof fn paying_what_is_owed_clears_it(
   require are_by_due_date(bills), every bill in bills { bill.due <= bill.deadline }
   require is_permutation(more, fewer + [added]), fewer.all_distinct(it => it.number)
   require have_arrived(fewer, today), added.arrived_on == today
+  require every debit in debits { debit.added_on <= today }
   require every other in fewer { other.arrived_on < today or other.for_fees == 0 }
-  claim if settle(bills, fewer, today) returns before
-      and settle(bills, more, today) returns after
-      and added.for_fees == fees_owed(before)
-      and added.amount == rent_owed(before, today) + fees_owed(before) {
-    rent_owed(after, today) == 0 and fees_owed(after) == 0
+  claim if settle(bills, debits, fewer, today) returns before
+      and settle(bills, debits, more, today) returns after
+      and added.for_fees == before.debts_owed(debits)
+      and added.amount == rent_owed(before.months, today) + before.debts_owed(debits) {
+    rent_owed(after.months, today) == 0 and after.debts_owed(debits) == 0
   }
 
-  (kept, kept_now) =
-    (kept_for_rent(bills, by_arrival(fewer)), kept_for_rent(bills, by_arrival(more)))
-  just_its_rent_is_kept(bills, fewer, added, more)
-  a_new_payment_adds_no_fee(bills, fewer, added, more, today)
+  (kept, kept_now) = (
+    kept_for_rent(bills, debits, by_arrival(fewer)),
+    kept_for_rent(bills, debits, by_arrival(more)),
+  )
+  just_its_rent_is_kept(bills, debits, fewer, added, more)
+  a_new_payment_adds_no_fee(bills, debits, fewer, added, more, today)
   prove have_arrived(more, today) and sent(more) == sent(fewer) + added.amount
-  if settle(bills, fewer, today) returns before and settle(bills, more, today) returns after {
-    what_is_owed(before, bills, worth(kept), today)
-    what_is_owed(after, bills, worth(kept_now), today)
-    fees_add_up(before, bills, kept, today)
-    prove after.sum(it => it.fee) <= before.sum(it => it.fee) and fees_owed(after) >= 0
-    if added.for_fees == fees_owed(before)
-        and added.amount == rent_owed(before, today) + fees_owed(before) {
-      prove worth(kept_now) == worth(kept) + rent_owed(before, today)
-      prove sent(more) >= min(worth(kept_now), billed(bills)) + after.sum(it => it.fee)
+  if settle(bills, debits, fewer, today) returns before
+      and settle(bills, debits, more, today) returns after {
+    what_is_owed(before.months, bills, worth(kept), today)
+    what_is_owed(after.months, bills, worth(kept_now), today)
+    fees_add_up(before.months, bills, kept, today)
+    prove after.months.sum(it => it.fee) <= before.months.sum(it => it.fee)
+      and after.debts_owed(debits) >= 0
+    if added.for_fees == before.debts_owed(debits)
+        and added.amount == rent_owed(before.months, today) + before.debts_owed(debits) {
+      prove worth(kept_now) == worth(kept) + rent_owed(before.months, today)
+      prove sent(more)
+        >= min(worth(kept_now), billed(bills)) + after.months.sum(it => it.fee) + debited(debits)
     }
   }
 }
 
-// Gives each month in turn its share of the money for rent, and of the money for fees.
-fn pay_bills(bills: [Bill], rent_money: [Part], fee_money: [Part], today: Date) -> List<Month> {
+// Gives each month in turn its share of the money for rent. Its fee is left unpaid.
+fn pay_rent(bills: [Bill], rent_money: [Part], today: Date) -> List<Month> {
   proved require is_by_day(rent_money)
   claim result.size == bills.size
   claim every i, month in result { is_charged(month, bills, i, rent_money, today) }
   claim every i, month in result { is_covered_in_turn(month, bills, i, rent_money) }
-  claim have_had_their_share(result, bills, rent_money, fee_money)
+  claim have_had_their_share(result, bills, rent_money)
   claim result.sum(month => month.fee) == fees_drawn(bills, bills.size, rent_money, today)
-  claim are_fees_paid_in_turn(result, worth(fee_money))
-  claim every month in result {
-    are_cut_from(month.rent_parts, rent_money) and are_cut_from(month.fee_parts, fee_money)
-  }
+  claim every month in result { are_cut_from(month.rent_parts, rent_money) }
 
   var months = List<Month>()
   for i, bill in bills {
     invariant months.size == i
     invariant every j, month in months { is_charged(month, bills, j, rent_money, today) }
     invariant every j, month in months { is_covered_in_turn(month, bills, j, rent_money) }
-    invariant have_had_their_share(months, bills[..i], rent_money, fee_money)
+    invariant have_had_their_share(months, bills[..i], rent_money)
     invariant months.sum(month => month.fee) == fees_drawn(bills, i, rent_money, today)
-    invariant are_fees_paid_in_turn(months, worth(fee_money))
-    invariant every month in months {
-      are_cut_from(month.rent_parts, rent_money) and are_cut_from(month.fee_parts, fee_money)
-    }
+    invariant every month in months { are_cut_from(month.rent_parts, rent_money) }
 
-    fee = fee_for(bills, i, rent_money, today)
     months.push(Month {
       bill,
       shortfall: shortfall(bills, i, rent_money, today),
-      fee,
+      fee: fee_for(bills, i, rent_money, today),
       rent_parts: cut(rent_money, rent_of(bills[..i]), bill.rent),
-      fee_parts: cut(fee_money, months.sum(month => month.fee), fee),
+      fee_parts: [],
     })
   }
 
   months
+}
+
+// Gives each fee and charge its share of the money for fees, oldest first.
+fn pay_debts(take months: List<Month>, debits: [Debit], fee_money: [Part]) -> Settled {
+  // A turn is all that had been charged by then. So a fee goes behind the charges that were added
+  // before its grace ended, and fees with no charge between them go by their months.
+  queue = debits.map(it => Debt { turn: charged_by(debits, it.added_on), amount: it.amount })
+    + months.map(it => Debt { turn: charged_by(debits, it.bill.deadline), amount: it.fee })
+  paid = pay_in_turn(queue, fee_money)
+  for i in 0..months.size { months[i].fee_parts = paid[debits.size + i] }
+  Settled { months, charges: paid[..debits.size] }
+}
+
+// Debts that have the same turn are paid in the order that they're listed.
+fn pay_in_turn(queue: [Debt], money: [Part]) -> List<List<Part>> {
+  List.filled_by(queue.size, i => {
+    Debt { turn, amount } = queue[i]
+    ahead = queue[..i].sum(it => if it.turn <= turn { it.amount } else { 0 })
+      + queue[i..].sum(it => if it.turn < turn { it.amount } else { 0 })
+    cut(money, ahead, amount)
+  })
 }
 
 pub fn total(parts: [Part]) -> Money {
@@ -276,6 +316,12 @@ fn turn_in_day(receipt: Receipt) -> (Bool, Money, Money) {
 
 fn rent_of(bills: [Bill]) -> Money { bills.sum(bill => bill.rent) }
 
+fn charged_by(debits: [Debit], day: Date) -> Money {
+  claim result == debited_by(debits, day)
+
+  debits.sum(debit => if debit.added_on <= day { debit.amount } else { 0 })
+}
+
 // Returns how much of a bill's rent hadn't arrived by its deadline, once older rent had been paid.
 fn shortfall(bills: [Bill], i: Int, rent_money: [Part], today: Date) -> Money {
   claim result == missing(bills, i, rent_money, today)
@@ -290,8 +336,8 @@ fn fee_for(bills: [Bill], i: Int, rent_money: [Part], today: Date) -> Money {
   if shortfall(bills, i, rent_money, today) > 0 { bills[i].late_fee } else { 0 }
 }
 
-fn divide(bills: [Bill], receipts: [Receipt]) -> Pots {
-  claim result.rent == kept_for_rent(bills, receipts)
+fn divide(bills: [Bill], debits: [Debit], receipts: [Receipt]) -> Pots {
+  claim result.rent == kept_for_rent(bills, debits, receipts)
   claim worth(result.rent) + worth(result.fees) == receipts.sum(it => it.amount)
   claim worth(result.rent) >= sent_as_rent(receipts)
   claim every day: Date {
@@ -310,7 +356,7 @@ fn divide(bills: [Bill], receipts: [Receipt]) -> Pots {
 
   var pots = Pots {}
   for at, receipt in receipts {
-    invariant pots.rent == kept_for_rent(bills, receipts[..at])
+    invariant pots.rent == kept_for_rent(bills, debits, receipts[..at])
     invariant worth(pots.rent) + worth(pots.fees) == receipts[..at].sum(it => it.amount)
     invariant every day: Date {
       sent_as_rent_by(receipts[..at], day)
@@ -330,7 +376,7 @@ fn divide(bills: [Bill], receipts: [Receipt]) -> Pots {
     invariant are_from(pots.rent, receipts) and are_from(pots.fees, receipts)
 
     Receipt { number, arrived_on, amount, .. } = receipt
-    for_fees = share_for_fees(bills, pots, receipt)
+    for_fees = share_for_fees(bills, debits, pots, receipt)
     pots.rent.push(Part { number, arrived_on, amount: amount - for_fees })
     pots.fees.push(Part { number, arrived_on, amount: for_fees })
   }
@@ -339,9 +385,10 @@ fn divide(bills: [Bill], receipts: [Receipt]) -> Pots {
 }
 
 // Spare money never goes to fees by itself, since that would leave rent that's paid early short.
-fn share_for_fees(bills: [Bill], earlier: Pots, receipt: Receipt) -> Money {
-  spec unpaid =
-    fees_drawn(bills, bills.size, earlier.rent, receipt.arrived_on) - worth(earlier.fees)
+fn share_for_fees(bills: [Bill], debits: [Debit], earlier: Pots, receipt: Receipt) -> Money {
+  spec unpaid = fees_drawn(bills, bills.size, earlier.rent, receipt.arrived_on)
+    + debited_by(debits, receipt.arrived_on)
+    - worth(earlier.fees)
   spec held = worth(earlier.rent) + receipt.amount
   spec over = held - rent_before_fees(bills, held, receipt)
   claim 0 <= result <= receipt.for_fees
@@ -349,10 +396,12 @@ fn share_for_fees(bills: [Bill], earlier: Pots, receipt: Receipt) -> Money {
 
   if receipt.for_fees == 0 { return 0 }
 
-  var unpaid_fees = -total(earlier.fees)
+  var unpaid_fees = charged_by(debits, receipt.arrived_on) - total(earlier.fees)
   for i in 0..bills.size {
     invariant unpaid_fees
-      == fees_drawn(bills, i, earlier.rent, receipt.arrived_on) - worth(earlier.fees)
+      == fees_drawn(bills, i, earlier.rent, receipt.arrived_on)
+        + debited_by(debits, receipt.arrived_on)
+        - worth(earlier.fees)
 
     unpaid_fees += fee_for(bills, i, earlier.rent, receipt.arrived_on)
   }

@@ -16,7 +16,7 @@ fn paid(number: Int, on: Str, amount: Amount, for_fees: Money = 0) -> Receipt {
 }
 
 fn settled(today: Str, receipts: [Receipt]) -> List<Month> {
-  settle(four_bills(), receipts, day("2027-{today}"))
+  settle(four_bills(), [], receipts, day("2027-{today}")).months
 }
 
 fn listed(parts: [Part]) -> Text { parts.map(part => "#{part.number} {part.amount}").join(", ") }
@@ -133,6 +133,43 @@ test "what tomorrow's payment gives a fee is held until that fee is drawn" {
   expect listed(settled("01-07", tomorrows)[0].fee_parts) == "#1 50.00"
 }
 
+// ## Charges
+
+fn charged(on: Str, amount: Money) -> Debit { Debit { added_on: day("2027-{on}"), amount } }
+
+// January's rent is paid late, so its fee dates from January 7.
+test "a fee goes before the charges of its own day, and those go in the order added" {
+  debits = [charged("01-07", 30), charged("01-07", 30), charged("01-06", 20)]
+  (for_fees, fee, charges): (Money, Money, List<Money>) =
+    each((25, 5, [0, 0, 20]), (75, 50, [5, 0, 20]), (105, 50, [30, 5, 20]))
+  receipts = [paid(1, "01-10", 1_000 + for_fees, for_fees: for_fees)]
+  found = settle(four_bills(), debits, receipts, day("2027-01-31"))
+  expect total(found.months[0].fee_parts) == fee and found.charges.map(it => total(it)) == charges
+}
+
+test "a charge takes what's sent for it on its day, and nothing from the day before" {
+  (on, covered): (Str, Str) = each(("01-14", ""), ("01-15", "#2 80.00"))
+  receipts = [paid(1, "01-01", 1_500), paid(2, on, 80, for_fees: 80)]
+  found = settle(four_bills(), [charged("01-15", 80)], receipts, day("2027-01-31"))
+  expect listed(found.charges[0]) == covered
+}
+
+// February's fee dates from March 4, and March's from March 2.
+test "fees go by their months, unless a charge comes between a later one's and an earlier one's" {
+  var bills = four_bills()
+  bills[1].deadline = day("2027-03-03")
+  bills[2].deadline = day("2027-03-01")
+  (debits, fees_paid): (List<Debit>, List<Money>) = each(
+    ([], [50, 10]),
+    ([charged("03-04", 80)], [50, 10]),
+    ([charged("03-03", 0)], [50, 10]),
+    ([charged("03-03", 80)], [0, 50]),
+  )
+  receipts = [paid(1, "01-01", 1_000), paid(2, "03-05", 2_060, for_fees: 60)]
+  months = settle(bills, debits, receipts, day("2027-03-10")).months
+  expect months[1..3].map(it => total(it.fee_parts)) == fees_paid
+}
+
 // ## Generated histories
 
 // A history is drawn in notes of 50, so that its sums often land exactly on a rent or a fee.
@@ -155,12 +192,14 @@ pub fn nth_day(n: Int) -> Date {
 }
 
 // Each month has its own terms, so a fee can be over the rent, and deadlines can be out of order.
-data Lease { first_due: FirstDue, months: LeaseMonths }
+data Lease { first_due: FirstDue, months: LeaseMonths, charges: LeaseCharges }
+pub data DrawnCharge { on: DayOfHistory, notes: FeeNotes }  // A cancelled one has no notes.
 data DrawnTerms { rent: RentNotes, grace_days: GraceDays, late_fee: FeeNotes }
 type FirstDue = Int where -90 <= it <= 37  // September 26 to January 31
 type LeaseMonths = List<DrawnTerms> where it.size <= 9
 type RentNotes = Int where 0 <= it <= 42  // A month that's credited in full has none.
-type FeeNotes = Int where 0 <= it <= 4
+type LeaseCharges = List<DrawnCharge> where it.size <= 4
+pub type FeeNotes = Int where 0 <= it <= 4
 
 fn Lease.bills(self) -> List<Bill> {
   List.filled_by(@months.size, i => {
@@ -173,6 +212,20 @@ fn Lease.bills(self) -> List<Bill> {
       late_fee: Money(50) * @months[i].late_fee,
     }
   })
+}
+
+fn Lease.debits(self) -> List<Debit> {
+  @charges.map(it => Debit { added_on: nth_day(it.on), amount: Money(50) * it.notes })
+}
+
+// Each history is tried on the usual bills and on the lease's, with its charges and without.
+data Case { bills: List<Bill>, debits: List<Debit> }
+
+fn Lease.cases(self) -> List<Case> {
+  [four_bills(), @bills()].flat_map(bills => [
+    Case { bills, debits: [] },
+    Case { bills, debits: @debits() },
+  ])
 }
 
 fn receipts_in(history: [Drawn]) -> List<Receipt> {
@@ -193,9 +246,17 @@ fn Envelope.rent_wanted(self) -> Int { notes_in(@bill.rent) - @rent.size }
 
 fn Envelope.wants_fee(self) -> Bool { @notes_short > 0 and @fee.size < notes_in(@bill.late_fee) }
 
+// A charge has an envelope too.
+pub data Slip { debit: Debit, notes: List<Int> = [] }
+pub data Desk { envelopes: List<Envelope>, slips: List<Slip>, drawer: List<Int> = [] }
+
 // A slow model, which lives through each day and files one note at a time.
-pub fn file_by_hand(history: [Drawn], bills: [Bill]) -> List<Envelope> {
-  var envelopes = bills.map(bill => Envelope { bill }), drawer = List<Int>()
+pub fn file_by_hand(history: [Drawn], bills: [Bill], debits: [Debit]) -> Desk {
+  var desk = Desk {
+    envelopes: bills.map(bill => Envelope { bill }),
+    slips: debits.map(debit => Slip { debit }),
+  }
+
   numbered = List.filled_by(history.size, i => (i + 1, history[i]))
   all_rent = numbered.filter(((_, it)) => it.meant is none)
   with_fees = numbered
@@ -203,61 +264,86 @@ pub fn file_by_hand(history: [Drawn], bills: [Bill]) -> List<Envelope> {
     .sorted_by(((_, it)) => (it.notes_for_fees() - it.notes, it.notes))
   for n in -90..=110 {
     for (number, drawn) in all_rent + with_fees {
-      if drawn.on == n { file(edit envelopes, edit drawer, number, drawn) }
+      if drawn.on == n { desk.file(number, drawn) }
     }
 
-    for edit envelope in envelopes {
+    for edit envelope in desk.envelopes {
       if envelope.bill.deadline == nth_day(n) { envelope.notes_short = envelope.rent_wanted() }
     }
   }
 
-  for edit envelope in envelopes {
-    while envelope.wants_fee() and not drawer.is_empty() { envelope.fee.push(drawer.remove(0)) }
-  }
-
-  envelopes
+  for number in copy desk.drawer { _ = desk.pay_oldest(number, nth_day(111)) }
+  desk
 }
 
 // A payment's own rent is filed first, and then its notes for fees.
-fn file(edit envelopes: List<Envelope>, edit drawer: List<Int>, number: Int, drawn: Drawn) {
+fn Desk.file(edit self, number: Int, drawn: Drawn) {
   var has_own_rent = Set<Int>()
   for in_hand in reverse 1..=drawn.notes {
     is_for_fees = in_hand <= drawn.notes_for_fees()
-    open_rent = envelopes.find_where(it => it.rent_wanted() > 0)
-    open_fee = envelopes.find_where(it => it.wants_fee())
+    open_rent = @envelopes.find_where(it => it.rent_wanted() > 0)
     is_rent_first = open_rent is some(i)
-      and (envelopes[i].bill.due <= nth_day(drawn.on)
-        or (has_own_rent.has(i) and in_hand >= envelopes[i].rent_wanted()))
-    if is_for_fees and not is_rent_first and open_fee is some(i) {
-      envelopes[i].fee.push(number)
-    } else if open_rent is some(i) {
-      envelopes[i].rent.push(number)
+      and (@envelopes[i].bill.due <= nth_day(drawn.on)
+        or (has_own_rent.has(i) and in_hand >= @envelopes[i].rent_wanted()))
+    if is_for_fees and not is_rent_first and @pay_oldest(number, nth_day(drawn.on)) { continue }
+
+    if open_rent is some(i) {
+      @envelopes[i].rent.push(number)
       if not is_for_fees { has_own_rent.add(i) }
     } else {
-      drawer.push(number)
+      @drawer.push(number)
     }
   }
+}
+
+// Files a note under the oldest fee or charge that's unpaid on that day, if there is one. It takes
+// the charges by their days, and before each, the fees whose grace had ended.
+fn Desk.pay_oldest(edit self, number: Int, today: Date) -> Bool {
+  charges = List
+    .filled_by(@slips.size, i => i)
+    .filter(i => @slips[i].debit.amount > 0 and @slips[i].debit.added_on <= today)
+    .sorted_by(i => @slips[i].debit.added_on)
+  for i in charges {
+    debit = copy @slips[i].debit
+    if @pay_fee(number, debit.added_on) { return true }
+    if @slips[i].notes.size < notes_in(debit.amount) {
+      @slips[i].notes.push(number)
+      return true
+    }
+  }
+
+  @pay_fee(number, today)
+}
+
+fn Desk.pay_fee(edit self, number: Int, drawn_by: Date) -> Bool {
+  i = @envelopes.find_where(it => it.wants_fee() and it.bill.deadline < drawn_by) else return false
+  @envelopes[i].fee.push(number)
+  true
 }
 
 pub fn as_notes(parts: [Part]) -> List<Int> {
   parts.flat_map(part => List.filled(notes_in(part.amount), part.number))
 }
 
-fn at_the_end(history: [Drawn], bills: [Bill]) -> List<Month> {
-  settle(bills, receipts_in(history), nth_day(111))
+fn Case.on(self, today: Int, history: [Drawn]) -> Settled {
+  settle(@bills, @debits, receipts_in(history), nth_day(today))
 }
 
-fn expect_as_filed_by_hand(history: [Drawn], bills: [Bill]) {
-  envelopes = file_by_hand(history, bills)
-  for i, month in at_the_end(history, bills) {
-    expect as_notes(month.rent_parts) == envelopes[i].rent
-    expect as_notes(month.fee_parts) == envelopes[i].fee
-    expect month.shortfall == Money(50) * envelopes[i].notes_short
+fn at_the_end(history: [Drawn], case: Case) -> List<Month> { case.on(111, history).months }
+
+fn expect_as_filed_by_hand(history: [Drawn], case: Case) {
+  (found, desk) = (case.on(111, history), file_by_hand(history, case.bills, case.debits))
+  for i, month in found.months {
+    expect as_notes(month.rent_parts) == desk.envelopes[i].rent
+    expect as_notes(month.fee_parts) == desk.envelopes[i].fee
+    expect month.shortfall == Money(50) * desk.envelopes[i].notes_short
   }
+
+  expect found.charges.map(it => as_notes(it)) == desk.slips.map(it => it.notes)
 }
 
 test "the ledger agrees with filing each note by hand" (history: History, lease: Lease) {
-  for bills in [four_bills(), lease.bills()] { expect_as_filed_by_hand(history, bills) }
+  for case in lease.cases() { expect_as_filed_by_hand(history, case) }
 }
 
 // Few drawn histories have spare money and several fees unpaid, which is when the figure matters.
@@ -272,8 +358,8 @@ test "it agrees too once all the rent has been paid late, on February 7" (
   lease: Lease,
 ) {
   later = history.map(it => Drawn { ..it, on: 44 + it.on / 2 })
-  for bills in [four_bills(), lease.bills()] {
-    expect_as_filed_by_hand(arrears_paid_on(44, bills) + later, bills)
+  for case in lease.cases() {
+    expect_as_filed_by_hand(arrears_paid_on(44, case.bills) + later, case)
   }
 }
 
@@ -287,16 +373,16 @@ test "the order in which payments are entered changes no month's figures" (
   lease: Lease,
 ) {
   crowded = history.map(it => Drawn { ..it, on: 47 + it.on % 2 * 20 })
-  for bills in [four_bills(), lease.bills()] {
-    entered = arrears_paid_on(20, bills) + crowded
-    expected = totals(at_the_end(entered, bills))
+  for case in lease.cases() {
+    entered = arrears_paid_on(20, case.bills) + crowded
+    expected = totals(at_the_end(entered, case))
     for i in 1..entered.size {
       var reordered = copy entered
       reordered.swap(0, i)
-      expect totals(at_the_end(reordered, bills)) == expected
+      expect totals(at_the_end(reordered, case)) == expected
     }
 
-    expect_as_filed_by_hand(entered, bills)
+    expect_as_filed_by_hand(entered, case)
   }
 }
 
@@ -304,8 +390,8 @@ test "a month's shortfall and the payments that were in time add up to its rent"
   history: History,
   lease: Lease,
 ) {
-  for bills in [four_bills(), lease.bills()] {
-    for month in at_the_end(history, bills).filter(it => it.bill.deadline <= nth_day(110)) {
+  for case in lease.cases() {
+    for month in at_the_end(history, case).filter(it => it.bill.deadline <= nth_day(110)) {
       in_time = month.rent_parts.filter(part => part.arrived_on <= month.bill.deadline)
       expect total(in_time) + month.shortfall == month.bill.rent
     }
@@ -313,17 +399,22 @@ test "a month's shortfall and the payments that were in time add up to its rent"
 }
 
 test "confirming a new payment never adds a fee" (history: History, extra: Drawn, lease: Lease) {
-  for bills in [four_bills(), lease.bills()] {
-    before = at_the_end(history, bills)
-    for i, month in at_the_end(history + [extra], bills) {
+  for case in lease.cases() {
+    before = at_the_end(history, case)
+    for i, month in at_the_end(history + [extra], case) {
       expect month.shortfall <= before[i].shortfall
     }
   }
 }
 
-fn owed_on(today: Date, bills: [Bill], receipts: [Receipt]) -> (Money, Money) {
-  due = settle(bills, receipts, today).filter(it => it.bill.due <= today)
-  (due.sum(it => it.bill.rent - total(it.rent_parts)), due.sum(it => it.fee - total(it.fee_parts)))
+fn owed_on(today: Date, case: Case, receipts: [Receipt]) -> (Money, Money) {
+  found = settle(case.bills, case.debits, receipts, today)
+  due = found.months.filter(it => it.bill.due <= today)
+  charges = case.debits.sum(it => it.amount) - found.charges.sum(it => total(it))
+  (
+    due.sum(it => it.bill.rent - total(it.rent_parts)),
+    due.sum(it => it.fee - total(it.fee_parts)) + charges,
+  )
 }
 
 // The rent is paid late, up to some day that may be before today or after it.
@@ -334,13 +425,13 @@ test "paying just what's owed leaves nothing owed" (
 ) {
   today = nth_day(70)
   earlier = history.filter(it => it.on < 70 or (it.on == 70 and it.meant is none))
-  for bills in [four_bills(), lease.bills()] {
-    arrears = arrears_paid_on(paid_through, bills).map(it => Drawn { ..it, on: 60 })
+  for case in Lease { ..lease, charges: lease.charges.filter(it => it.on <= 70) }.cases() {
+    arrears = arrears_paid_on(paid_through, case.bills).map(it => Drawn { ..it, on: 60 })
     receipts = receipts_in(arrears + earlier)
-    (rent, for_fees) = owed_on(today, bills, receipts)
+    (rent, for_fees) = owed_on(today, case, receipts)
     amount = Amount.of(rent + for_fees) else continue
     paying = Receipt { number: receipts.size + 1, arrived_on: today, amount, for_fees }
-    expect owed_on(today, bills, receipts + [paying]) == (0, 0)
+    expect owed_on(today, case, receipts + [paying]) == (0, 0)
   }
 }
 
@@ -348,10 +439,10 @@ test "a waiver, a credit or easier terms never leave any month shorter" (
   history: History,
   lease: Lease,
 ) {
-  for bills in [four_bills(), lease.bills()] {
-    entered = arrears_paid_on(20, bills) + history
-    before = at_the_end(entered, bills)
-    for at, bill in bills {
+  for case in lease.cases() {
+    entered = arrears_paid_on(20, case.bills) + history
+    before = at_the_end(entered, case)
+    for at, bill in case.bills {
       longer = bill.deadline.plus_days(10) else panic("that's a day in 2026 or 2027")
       for eased in [
         Bill { ..bill, late_fee: 0 },
@@ -359,8 +450,8 @@ test "a waiver, a credit or easier terms never leave any month shorter" (
         Bill { ..bill, rent: 0 },
         Bill { ..bill, deadline: longer },
       ] {
-        var changed = copy bills
-        changed[at] = eased
+        var changed = copy case
+        changed.bills[at] = eased
         for i, month in at_the_end(entered, changed) {
           expect month.shortfall <= before[i].shortfall
         }
@@ -369,14 +460,49 @@ test "a waiver, a credit or easier terms never leave any month shorter" (
   }
 }
 
-test "the same months are late as if there were no fees, while none is paid" (
+test "the same months are late as if there were no fees or charges, while none is paid" (
   history: History,
   lease: Lease,
 ) {
   rent_only = history.map(drawn => Drawn { ..drawn, meant: none })
-  for bills in [four_bills(), lease.bills()] {
-    without_fees = bills.map(bill => Bill { ..bill, late_fee: 0 })
-    expect at_the_end(rent_only, bills).map(it => it.shortfall)
+  for case in lease.cases() {
+    without_fees = Case { bills: case.bills.map(bill => Bill { ..bill, late_fee: 0 }), debits: [] }
+    expect at_the_end(rent_only, case).map(it => it.shortfall)
       == at_the_end(rent_only, without_fees).map(it => it.shortfall)
+  }
+}
+
+test "cancelling a charge leaves no month shorter, and changes none if it was unpaid" (
+  history: History,
+  lease: Lease,
+) {
+  for case in lease.cases() {
+    entered = arrears_paid_on(20, case.bills) + history
+    before = case.on(111, entered)
+    for at in 0..case.debits.size {
+      var cancelled = copy case
+      cancelled.debits[at].amount = 0
+      for i, month in at_the_end(entered, cancelled) {
+        expect month.shortfall <= before.months[i].shortfall
+        if before.charges[at].is_empty() { expect month.shortfall == before.months[i].shortfall }
+      }
+    }
+  }
+}
+
+test "adding a charge changes no month's shortfall or fee that day" (
+  history: History,
+  lease: Lease,
+  added: DrawnCharge,
+) {
+  for case in lease.cases() {
+    entered = (arrears_paid_on(20, case.bills) + history).map(it => Drawn {
+      ..it,
+      on: min(it.on, added.on),
+    })
+
+    more = Case { ..case, debits: case.debits + Lease { ..lease, charges: [added] }.debits() }
+    expect more.on(added.on, entered).months.map(it => (it.shortfall, it.fee))
+      == case.on(added.on, entered).months.map(it => (it.shortfall, it.fee))
   }
 }

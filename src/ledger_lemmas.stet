@@ -18,34 +18,14 @@ spec fn is_charged(month: Month, bills: [Bill], i: Int, rent_money: [Part], toda
       or month.shortfall == bill.rent - worth_by(month.rent_parts, bill.deadline))
 }
 
-// Between them, the months have had as much as they could take of each kind of money.
-spec fn have_had_their_share(
-  months: [Month],
-  bills: [Bill],
-  rent_money: [Part],
-  fee_money: [Part],
-) -> Bool {
-  fees = months.sum(month => month.fee)
-  months.sum(month => worth(month.rent_parts) + worth(month.fee_parts))
-      == min(worth(rent_money), billed(bills)) + min(worth(fee_money), fees)
+// Between them, the months have had as much as they could take of the money for rent.
+spec fn have_had_their_share(months: [Month], bills: [Bill], rent_money: [Part]) -> Bool {
+  months.sum(month => worth(month.rent_parts)) == min(worth(rent_money), billed(bills))
     and (worth(rent_money) < billed(bills)
       or months.all(month => worth(month.rent_parts) == month.bill.rent))
     and every number: Int {
-      months.sum(month => worth_from(month.fee_parts, number))
-          == share_of_first(fee_money, fees, number)
-        and months.sum(month => worth_from(month.rent_parts, number))
-          == share_of_first(rent_money, billed(bills), number)
-    }
-}
-
-spec fn are_fees_paid_in_turn(months: [Month], money: Money) -> Bool {
-  (every month in months { worth(month.fee_parts) <= month.fee })
-    and (money <= months.sum(month => month.fee)
-      or every month in months { worth(month.fee_parts) == month.fee })
-    and every i, month in months {
-      every older in 0..i {
-        if worth(month.fee_parts) > 0 { worth(months[older].fee_parts) == months[older].fee }
-      }
+      months.sum(month => worth_from(month.rent_parts, number))
+        == share_of_first(rent_money, billed(bills), number)
     }
 }
 
@@ -66,16 +46,23 @@ proof fn fees_stay_drawn(bills: [Bill], count: Int, kept: [Part], part: Part, da
   if count > 0 { fees_stay_drawn(bills, count - 1, kept, part, day) }
 }
 
-proof fn only_drawn_fees_are_paid(bills: [Bill], receipts: [Receipt], day: Date) {
+proof fn only_drawn_fees_are_paid(bills: [Bill], debits: [Debit], receipts: [Receipt], day: Date) {
   require is_in_order(receipts), have_arrived(receipts, day)
 
-  spec kept = kept_for_rent(bills, receipts)
-  claim sent(receipts) - worth(kept) <= fees_drawn(bills, bills.size, kept, day)
+  spec kept = kept_for_rent(bills, debits, receipts)
+  claim sent(receipts) - worth(kept)
+    <= fees_drawn(bills, bills.size, kept, day) + debited_by(debits, day)
 
   if receipts.last() is some(last) {
     earlier = receipts[..receipts.size - 1]
-    only_drawn_fees_are_paid(bills, earlier, last.arrived_on)
-    fees_stay_drawn(bills, bills.size, kept_for_rent(bills, earlier), kept[earlier.size], day)
+    only_drawn_fees_are_paid(bills, debits, earlier, last.arrived_on)
+    fees_stay_drawn(
+      bills,
+      bills.size,
+      kept_for_rent(bills, debits, earlier),
+      kept[earlier.size],
+      day,
+    )
   }
 }
 
@@ -114,44 +101,54 @@ proof fn more_money_reaches_more_rent(bills: [Bill], more: Money, less: Money, n
   }
 }
 
-proof fn all_was_kept_by(bills: [Bill], receipts: [Receipt], last_day: Date) {
+proof fn all_was_kept_by(bills: [Bill], debits: [Debit], receipts: [Receipt], last_day: Date) {
   require have_arrived(receipts, last_day)
 
-  spec kept = kept_for_rent(bills, receipts)
+  spec kept = kept_for_rent(bills, debits, receipts)
   claim every day: Date {
     if day >= last_day { worth_by(kept, day) == worth(kept) }
   }
 }
 
 // The next payment may give fees more in the history that's ahead, but never more than its lead.
-proof fn a_lead_lasts(bills: [Bill], more: [Receipt], fewer: [Receipt], next: Receipt) {
-  spec (ahead, behind) = (kept_for_rent(bills, more), kept_for_rent(bills, fewer))
+proof fn a_lead_lasts(
+  bills: [Bill],
+  debits: [Debit],
+  more: [Receipt],
+  fewer: [Receipt],
+  next: Receipt,
+) {
+  spec (ahead, behind) = (kept_for_rent(bills, debits, more), kept_for_rent(bills, debits, fewer))
 
   require is_never_behind(ahead, behind), sent(more) >= sent(fewer)
   require have_arrived(more, next.arrived_on), have_arrived(fewer, next.arrived_on)
 
-  claim is_never_behind(kept_for_rent(bills, more + [next]), kept_for_rent(bills, fewer + [next]))
+  claim is_never_behind(
+    kept_for_rent(bills, debits, more + [next]),
+    kept_for_rent(bills, debits, fewer + [next]),
+  )
 
   day = next.arrived_on
   more_money_draws_no_more_fees(bills, bills.size, ahead, behind, day)
   more_money_reaches_more_rent(bills, worth(ahead) + next.amount, worth(behind) + next.amount, next)
-  prove worth(kept_for_rent(bills, more + [next])) >= worth(kept_for_rent(bills, fewer + [next]))
-  all_was_kept_by(bills, more + [next], day)
-  all_was_kept_by(bills, fewer + [next], day)
+  prove worth(kept_for_rent(bills, debits, more + [next]))
+    >= worth(kept_for_rent(bills, debits, fewer + [next]))
+  all_was_kept_by(bills, debits, more + [next], day)
+  all_was_kept_by(bills, debits, fewer + [next], day)
 }
 
-proof fn more_is_kept_for_rent(bills: [Bill], receipts: [Receipt], added_at: Int) {
+proof fn more_is_kept_for_rent(bills: [Bill], debits: [Debit], receipts: [Receipt], added_at: Int) {
   require is_in_order(receipts), 0 <= added_at < receipts.size
   claim sent(receipts) >= sent(receipts.without(added_at))
   claim is_never_behind(
-    kept_for_rent(bills, receipts),
-    kept_for_rent(bills, receipts.without(added_at)),
+    kept_for_rent(bills, debits, receipts),
+    kept_for_rent(bills, debits, receipts.without(added_at)),
   )
 
   (earlier, last) = (receipts[..receipts.size - 1], receipts[receipts.size - 1])
   if added_at < earlier.size {
-    more_is_kept_for_rent(bills, earlier, added_at)
-    a_lead_lasts(bills, earlier, earlier.without(added_at), last)
+    more_is_kept_for_rent(bills, debits, earlier, added_at)
+    a_lead_lasts(bills, debits, earlier, earlier.without(added_at), last)
     prove receipts == earlier + [last]
     prove receipts.without(added_at) == earlier.without(added_at) + [last]
   } else {
@@ -191,15 +188,15 @@ proof fn fees_add_up(months: [Month], bills: [Bill], rent_money: [Part], today: 
 }
 
 // A payment that's all rent, and is followed only by others like it, adds just itself to the rent.
-proof fn rent_is_all_kept(bills: [Bill], receipts: [Receipt], added_at: Int) {
+proof fn rent_is_all_kept(bills: [Bill], debits: [Debit], receipts: [Receipt], added_at: Int) {
   require 0 <= added_at < receipts.size
   require every i in added_at..receipts.size { receipts[i].for_fees == 0 }
-  claim worth(kept_for_rent(bills, receipts))
-    == worth(kept_for_rent(bills, receipts.without(added_at))) + receipts[added_at].amount
+  claim worth(kept_for_rent(bills, debits, receipts))
+    == worth(kept_for_rent(bills, debits, receipts.without(added_at))) + receipts[added_at].amount
 
   (earlier, last) = (receipts[..receipts.size - 1], receipts[receipts.size - 1])
   if added_at < earlier.size {
-    rent_is_all_kept(bills, earlier, added_at)
+    rent_is_all_kept(bills, debits, earlier, added_at)
     prove receipts.without(added_at) == earlier.without(added_at) + [last]
   } else {
     prove receipts.without(added_at) == earlier
@@ -223,9 +220,15 @@ proof fn only_due_rent_comes_first(bills: [Bill], money: Money, receipt: Receipt
 }
 
 // If its rent is just what's due, and there are fees enough, a payment is divided as it said.
-proof fn just_its_rent_is_kept(bills: [Bill], fewer: [Receipt], added: Receipt, more: [Receipt]) {
+proof fn just_its_rent_is_kept(
+  bills: [Bill],
+  debits: [Debit],
+  fewer: [Receipt],
+  added: Receipt,
+  more: [Receipt],
+) {
   spec (today, own_rent) = (added.arrived_on, added.amount - added.for_fees)
-  spec kept = kept_for_rent(bills, by_arrival(fewer))
+  spec kept = kept_for_rent(bills, debits, by_arrival(fewer))
 
   require are_by_due_date(bills)
   require is_permutation(more, fewer + [added]), fewer.all_distinct(it => it.number)
@@ -235,8 +238,10 @@ proof fn just_its_rent_is_kept(bills: [Bill], fewer: [Receipt], added: Receipt, 
   claim if own_rent == max(0, rent_due(bills, today) - worth(kept))
       and (added.for_fees == 0
         or added.for_fees
-          <= fees_drawn(bills, bills.size, kept, today) - (sent(fewer) - worth(kept))) {
-    worth(kept_for_rent(bills, by_arrival(more))) == worth(kept) + own_rent
+          <= fees_drawn(bills, bills.size, kept, today)
+            + debited_by(debits, today)
+            - (sent(fewer) - worth(kept))) {
+    worth(kept_for_rent(bills, debits, by_arrival(more))) == worth(kept) + own_rent
   }
 
   (was, now) = (by_arrival(fewer), by_arrival(more))
@@ -245,7 +250,7 @@ proof fn just_its_rent_is_kept(bills: [Bill], fewer: [Receipt], added: Receipt, 
     there_is_one_order(now.without(at), was)
     prove every i in at + 1..now.size { was[i - 1] == now[i] and fewer.has(now[i]) }
     if added.for_fees == 0 {
-      rent_is_all_kept(bills, now, at)
+      rent_is_all_kept(bills, debits, now, at)
     } else if own_rent == max(0, rent_due(bills, today) - worth(kept)) {
       prove at == now.size - 1
       only_due_rent_comes_first(bills, worth(kept) + added.amount, added)

@@ -4,6 +4,12 @@ part of ledger
 
 pub spec fn billed(bills: [Bill]) -> Money { bills.sum(bill => bill.rent) }
 
+pub spec fn debited(debits: [Debit]) -> Money { debits.sum(it => it.amount) }
+
+spec fn debited_by(debits: [Debit], day: Date) -> Money {
+  debits.sum(it => if it.added_on <= day { it.amount } else { 0 })
+}
+
 pub spec fn sent(receipts: [Receipt]) -> Money { receipts.sum(it => it.amount) }
 
 spec fn sent_by(receipts: [Receipt], day: Date) -> Money {
@@ -38,9 +44,56 @@ pub spec fn worth_from(parts: [Part], number: Int) -> Money {
   parts.sum(part => if part.number == number { part.amount } else { 0 })
 }
 
-pub spec fn used_from(months: [Month], number: Int) -> Money {
-  months.sum(month => worth_from(month.rent_parts, number))
-    + months.sum(month => worth_from(month.fee_parts, number))
+pub spec fn Settled.used(self) -> Money {
+  @months.sum(month => worth(month.rent_parts) + worth(month.fee_parts))
+    + @charges.sum(parts => worth(parts))
+}
+
+pub spec fn Settled.for_fees_from(self, number: Int) -> Money {
+  @months.sum(month => worth_from(month.fee_parts, number))
+    + @charges.sum(parts => worth_from(parts, number))
+}
+
+pub spec fn Settled.used_from(self, number: Int) -> Money {
+  @months.sum(month => worth_from(month.rent_parts, number)) + @for_fees_from(number)
+}
+
+// No month is shorter than it was, or has more of a fee.
+pub spec fn Settled.is_no_worse_than(self, before: Settled) -> Bool {
+  @months.size == before.months.size and every i, month in @months {
+    month.shortfall <= before.months[i].shortfall and month.fee <= before.months[i].fee
+  }
+}
+
+// Nothing gets any money until all that's older is paid. A fee dates from the day after its
+// deadline, and goes before that day's charges. Fees go by their months, unless a later month's
+// grace ended first and a charge came between the two.
+spec fn Settled.is_oldest_debt_paid_first(self, debits: [Debit]) -> Bool {
+  @charges.size == debits.size
+    and (every i, month in @months {
+      every j, older in @months {
+        is_passed =
+          debited_by(debits, month.bill.deadline) < debited_by(debits, older.bill.deadline)
+        if j < i and not is_passed and worth(month.fee_parts) > 0 {
+          worth(older.fee_parts) == older.fee
+        }
+      }
+    })
+    and (every i, debit in debits {
+      every j, older in debits {
+        is_older = older.added_on < debit.added_on or (older.added_on == debit.added_on and j < i)
+        if is_older and worth(@charges[i]) > 0 { worth(@charges[j]) == older.amount }
+      }
+    })
+    and every i, debit in debits {
+      every month in @months {
+        if month.bill.deadline < debit.added_on {
+          worth(@charges[i]) == 0 or worth(month.fee_parts) == month.fee
+        } else {
+          worth(month.fee_parts) == 0 or worth(@charges[i]) == debit.amount
+        }
+      }
+    }
 }
 
 pub spec fn rent_owed(months: [Month], today: Date) -> Money {
@@ -48,6 +101,10 @@ pub spec fn rent_owed(months: [Month], today: Date) -> Money {
 }
 
 pub spec fn fees_owed(months: [Month]) -> Money { months.sum(it => it.fee - worth(it.fee_parts)) }
+
+pub spec fn Settled.debts_owed(self, debits: [Debit]) -> Money {
+  fees_owed(@months) + debited(debits) - @charges.sum(parts => worth(parts))
+}
 
 pub spec fn are_by_due_date(bills: [Bill]) -> Bool {
   every i, bill in bills {
@@ -119,17 +176,18 @@ spec fn rent_before_fees(bills: [Bill], money: Money, receipt: Receipt) -> Money
   bill.rent + rent_before_fees(bills[1..], money - bill.rent, receipt)
 }
 
-// What each payment leaves for rent, taking them in order. Fees get the least of what it said, what
-// they're still owed on its day, and what the rent can spare.
-spec fn kept_for_rent(bills: [Bill], receipts: [Receipt]) -> [Part] {
+// What each payment leaves for rent, taking them in order. Fees and charges get the least of what
+// it said, what they're still owed on its day, and what the rent can spare.
+spec fn kept_for_rent(bills: [Bill], debits: [Debit], receipts: [Receipt]) -> [Part] {
   claim result.size == receipts.size
   claim every i, part in result { part.arrived_on == receipts[i].arrived_on }
 
   receipt = receipts.last() else return []
   Receipt { number, arrived_on, amount, for_fees } = receipt
   earlier = receipts[..receipts.size - 1]
-  kept = kept_for_rent(bills, earlier)
-  unpaid = fees_drawn(bills, bills.size, kept, arrived_on) - (sent(earlier) - worth(kept))
+  kept = kept_for_rent(bills, debits, earlier)
+  drawn = fees_drawn(bills, bills.size, kept, arrived_on) + debited_by(debits, arrived_on)
+  unpaid = drawn - (sent(earlier) - worth(kept))
   held = worth(kept) + amount
   spare = held - rent_before_fees(bills, held, receipt)
   kept + [Part { number, arrived_on, amount: amount - max(0, min(for_fees, min(unpaid, spare))) }]

@@ -41,8 +41,8 @@ pub fn months(book: RentBook, today: Date) -> List<MonthLine> {
 
   bills = book.tenancy.bills(today)
   confirmed = receipts(book, [:confirmed])
-  actual = ledger.settle(bills, confirmed, today)
-  hoped = ledger.settle(bills, receipts(book, [:confirmed, :reported]), today)
+  actual = ledger.settle(bills, [], confirmed, today).months
+  hoped = ledger.settle(bills, [], receipts(book, [:confirmed, :reported]), today).months
   prove every month in actual { is_consistent(month, today) }
   prove are_paid_in_turn(actual)
   lines = lines_to_next_rent(book, actual, hoped, today)
@@ -134,7 +134,7 @@ pub proof fn confirming_adds_no_fee(before: RentBook, after: RentBook, number: I
   if counted_as(after, [:confirmed], number) is some(transfer) {
     added = transfer.receipt(number)
     one_receipt_is_added(before, after, added)
-    ledger.a_new_payment_adds_no_fee(before.tenancy.bills(today), fewer, added, more, today)
+    ledger.a_new_payment_adds_no_fee(before.tenancy.bills(today), [], fewer, added, more, today)
   }
 }
 
@@ -169,9 +169,17 @@ pub proof fn paying_the_balance_clears_it(
   if counted_as(after, [:confirmed], number) is some(transfer) and transfer.arrived_on == today {
     (bills, added) = (before.tenancy.bills(today), transfer.receipt(number))
     one_receipt_is_added(before, after, added)
-    ledger.paying_what_is_owed_clears_it(bills, fewer, added, more, today)
-    lines_show_all_that_is_owed(months(before, today), ledger.settle(bills, fewer, today), today)
-    lines_show_all_that_is_owed(months(after, today), ledger.settle(bills, more, today), today)
+    ledger.paying_what_is_owed_clears_it(bills, [], fewer, added, more, today)
+    lines_show_all_that_is_owed(
+      months(before, today),
+      ledger.settle(bills, [], fewer, today).months,
+      today,
+    )
+    lines_show_all_that_is_owed(
+      months(after, today),
+      ledger.settle(bills, [], more, today).months,
+      today,
+    )
   }
 }
 
@@ -188,22 +196,22 @@ pub fn fee_changes(
   var proposed = counted.filter(it => it.number != number)
   if transfer is some(money) { proposed.push(money.receipt(number)) }
 
-  after = ledger.settle(bills, proposed, today)
+  after = ledger.settle(bills, [], proposed, today).months
   spec is_new = counted_as(book, [:confirmed], number) is none
   prove if is_new { counted.filter(it => it.number != number) == counted }
   proof if is_new and transfer is some(money) {
-    ledger.a_new_payment_adds_no_fee(bills, counted, money.receipt(number), proposed, today)
+    ledger.a_new_payment_adds_no_fee(bills, [], counted, money.receipt(number), proposed, today)
   }
 
-  changes_between(ledger.settle(bills, counted, today), after)
+  changes_between(ledger.settle(bills, [], counted, today).months, after)
 }
 
 // Returns how the fees would change if the tenancy became `changed`, which bills the same months.
 pub fn fee_changes_under(book: RentBook, changed: Tenancy, today: Date) -> List<FeeChange> {
   confirmed = receipts(book, [:confirmed])
   changes_between(
-    ledger.settle(book.tenancy.bills(today), confirmed, today),
-    ledger.settle(changed.bills(today), confirmed, today),
+    ledger.settle(book.tenancy.bills(today), [], confirmed, today).months,
+    ledger.settle(changed.bills(today), [], confirmed, today).months,
   )
 }
 
@@ -235,8 +243,8 @@ pub fn first_left_short(book: RentBook, changed: Tenancy, today: Date) -> Bill? 
   claim (result is none) == stays_paid(book, changed, today)
 
   confirmed = receipts(book, [:confirmed])
-  after = ledger.settle(changed.bills(today), confirmed, today)
-  for i, before in ledger.settle(book.tenancy.bills(today), confirmed, today) {
+  after = ledger.settle(changed.bills(today), [], confirmed, today).months
+  for i, before in ledger.settle(book.tenancy.bills(today), [], confirmed, today).months {
     is_soon = time.days_between(today, before.bill.due) <= days_of_notice
     if is_soon and is_paid(before) and not is_paid(after[i]) { return before.bill }
   }

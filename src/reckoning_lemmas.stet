@@ -31,7 +31,9 @@ proof fn lines_show_all_the_money(lines: [MonthLine], settled: [Month], today: D
   claim lines.sum(paid_toward)
     == settled.sum(month => worth(month.rent_parts) + worth(month.fee_parts))
   claim every number: Int {
-    shown_from(lines, number) <= ledger.used_from(settled, number)
+    shown_from(lines, number)
+      <= settled.sum(it => worth_from(it.rent_parts, number))
+        + settled.sum(it => worth_from(it.fee_parts, number))
   }
 
   if settled.size > 0 {

@@ -69,7 +69,7 @@ spec fn adds_up(shown: MonthLine, today: Date) -> Bool {
 
 // The lines are what the ledger makes of the tenancy's bills and its confirmed payments.
 pub spec fn are_months_of(book: RentBook, lines: [MonthLine], today: Date) -> Bool {
-  settled = ledger.settle(book.tenancy.bills(today), receipts(book, [:confirmed]), today)
+  settled = ledger.settle(book.tenancy.bills(today), [], receipts(book, [:confirmed]), today).months
   shows_all(lines, settled, today) and every i, shown in lines {
     book.tenancy.is_bill(i, shown.bill) and adds_up(shown, today)
   }
@@ -84,8 +84,8 @@ pub spec fn reach_next_rent(book: RentBook, lines: [MonthLine], today: Date) -> 
 // Each month that's paid in full, and is due in 30 days or fewer, is still paid under `changed`.
 pub spec fn stays_paid(book: RentBook, changed: Tenancy, today: Date) -> Bool {
   confirmed = receipts(book, [:confirmed])
-  now = ledger.settle(changed.bills(today), confirmed, today)
-  every i, month in ledger.settle(book.tenancy.bills(today), confirmed, today) {
+  now = ledger.settle(changed.bills(today), [], confirmed, today).months
+  every i, month in ledger.settle(book.tenancy.bills(today), [], confirmed, today).months {
     if worth(month.rent_parts) == month.bill.rent
         and time.days_between(today, month.bill.due) <= 30 {
       now.get(i) is some(same) and worth(same.rent_parts) == same.bill.rent

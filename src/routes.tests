@@ -38,7 +38,11 @@ fn as_transfer(money: Drawn) -> Transfer {
 }
 
 fn Model.envelopes(self) -> List<Envelope> {
-  file_by_hand(@payments.filter(it => it.status is :confirmed).map(it => it.money), @bills)
+  file_by_hand(
+    @payments.filter(it => it.status is :confirmed).map(it => it.money),
+    @bills,
+    [],
+  ).envelopes
 }
 
 fn Listed.may_become(self, status: Status, money: Drawn) -> Bool {
