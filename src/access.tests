@@ -5,6 +5,7 @@ import server/request_search
 import server/scenarios { TestClient, anonymous }
 import server/two_worlds
 import ./account { joined, signed_in }
+import ./charges
 import ./credits
 import ./decisions
 import ./main { play }
@@ -102,6 +103,8 @@ fn pry(outsider: TestClient, id: Str) {
     Server.decisions.reject(payment, "No"),
     Server.waivers.waive(id, month_of(1), "Ill"),
     Server.credits.give(id, month_of(1), 120, "Repair"),
+    Server.charges.add(id, 80, "Water"),
+    Server.charges.cancel(id, 1, "Misread"),
     Server.tenancies.set_terms(agreement, month_of(1), Terms { ..usual_terms, rent: 1_001 }),
     Server.tenancies.set_last_month(agreement, month_of(2)),
     Server.tenancies.delete(agreement),
@@ -142,6 +145,11 @@ fn set_up_users(name: Str) -> Customer {
   landlord.send(Server.decisions.confirm(seen(id, 2), sent(1_000, "01-12", for_fees: 50)))
   _ = landlord.send(Server.credits.preview(id, month_of(2), 120))
   landlord.send(Server.credits.give(id, month_of(2), 120, "A repair by {name}"))
+  for _ in 0..3 {
+    landlord.send(Server.charges.add(id, 80, "Water for {name}"))
+  }
+
+  landlord.send(Server.charges.cancel(id, 1, "{name}'s meter was misread"))
   Customer {
     people: [tenant],
     staff: [copy landlord],  // They may see every tenant's data.
@@ -149,7 +157,7 @@ fn set_up_users(name: Str) -> Customer {
       "/_calls/decisions/*", "/_calls/office/*",
       "/_calls/people/*", "/_calls/tenancies/add", "/_calls/tenancies/delete",
       "/_calls/tenancies/rename", "/_calls/tenancies/set_last_month", "/_calls/tenancies/set_terms",
-      "/_calls/waivers/*", "/_calls/credits/*",
+      "/_calls/waivers/*", "/_calls/credits/*", "/_calls/charges/*",
     ],
     refused: [(signed_out, "/_calls/account/me")],
     leavers: [(leaver, landlord.new_call(Server.people.set_disabled(leaver_id, true)))],

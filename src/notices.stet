@@ -44,19 +44,23 @@ fn outcome_of(payment: Payment) -> Outcome {
   if payment.latest.transfer == previous.transfer { :confirmed } else { :corrected }
 }
 
-type Changed = terms | last_month | credit
+type Changed = terms | last_month | credit | charge | cancellation
 Changed is Json
 
 table subject_of(changed: Changed) -> Str {
-  :terms      => "A change to your tenancy's terms"
-  :last_month => "A change to your tenancy's last month"
-  :credit     => "A credit on your statement"
+  :terms        => "A change to your tenancy's terms"
+  :last_month   => "A change to your tenancy's last month"
+  :credit       => "A credit on your statement"
+  :charge       => "A charge on your statement"
+  :cancellation => "A charge was cancelled"
 }
 
 table news_of(changed: Changed) -> Str {
-  :terms      => "Your landlord has changed your tenancy's terms."
-  :last_month => "Your landlord has changed your tenancy's last month."
-  :credit     => "Your landlord has given you a credit against your rent."
+  :terms        => "Your landlord has changed your tenancy's terms."
+  :last_month   => "Your landlord has changed your tenancy's last month."
+  :credit       => "Your landlord has given you a credit against your rent."
+  :charge       => "Your landlord has added a charge to your statement."
+  :cancellation => "Your landlord has cancelled a charge on your statement."
 }
 
 data ChangeNotice { tenant_id: Text, tenancy_id: Text, changed: Changed }
@@ -78,6 +82,12 @@ pub fn queue_changes(edit tx: Tx, book: RentBook, now: Tenancy) {
 
   if now.last_month != was.last_month { queue_change(edit tx, book, :last_month) }
   if now.credits.size > was.credits.size { queue_change(edit tx, book, :credit) }
+  if now.charges.size > was.charges.size { queue_change(edit tx, book, :charge) }
+  if cancellations(now) > cancellations(was) { queue_change(edit tx, book, :cancellation) }
+}
+
+fn cancellations(tenancy: Tenancy) -> Int {
+  tenancy.charges.count(it => it.cancellation is not none)
 }
 
 fn queue_change(edit tx: Tx, book: RentBook, changed: Changed) {

@@ -39,7 +39,7 @@ export mutation change_settings(
     books = access.all_books(db, User.of_staff(landlord)) else panic("staff are landlords")
     if books.any(book => has_moved_past(book, today_there, today)) {
       fail calls.invalid(
-        "It's still {today_there} there, and rent has fallen due or been paid since. Try again after midnight there."
+        "It's still {today_there} there, and something has fallen due or been paid since. Try again after midnight there."
       )
     }
   }
@@ -48,11 +48,12 @@ export mutation change_settings(
   Settings(db.settings)
 }
 
-// Going back to such a day would put a payment in the future, or let the terms of a month that's
-// already due be made harsher.
+// Going back to such a day would put a payment or a charge in the future, or let the terms of a
+// month that's already due be made harsher.
 fn has_moved_past(book: RentBook, day: Date, today: Date) -> Bool {
   entries = book.payments.map((_, payment) => payment.latest)
   was_paid = entries.any(it => it.status is :confirmed and it.transfer.arrived_on > day)
   fell_due = book.tenancy.bills(today).any(bill => day < bill.due <= today)
-  was_paid or (fell_due and not entries.is_empty())
+  was_charged = book.tenancy.charges.any(it => it.cancellation is none and it.added_on > day)
+  was_paid or was_charged or (fell_due and not entries.is_empty())
 }

@@ -44,17 +44,17 @@ export query overview(user: User, now: Now, db: State) -> Overview? {
 }
 
 fn summarize(db: State, book: RentBook, today: Date) -> TenancySummary {
-  claim result.balance.sums_up(book, reckoning.months(book, today), today)
+  claim result.balance.sums_up(book, reckoning.reckon(book, today), today)
 
-  months = reckoning.months(book, today)
-  due = months.filter(line => line.bill.due <= today)
-  this_month = months.first_where(line => line.month == today.year_month())
+  lines = reckoning.reckon(book, today)
+  due = lines.months.filter(line => line.bill.due <= today)
+  this_month = lines.months.first_where(line => line.month == today.year_month())
   TenancySummary {
     id: book.id,
     home: book.tenancy.home,
     tenant: account.name_of(db, book.tenant_id),
     has_ended: book.tenancy.last_month is some(last) and last < today.year_month(),
-    balance: reckoning.balance(book, months, today),
+    balance: reckoning.balance(book, lines, today),
     rent_this_month: this_month?.bill.rent else 0,
     unpaid_this_month: this_month?.rent_unpaid else 0,
     recent: due[max(0, due.size - 12)..].map(line => RecentMonth {

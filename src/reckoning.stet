@@ -4,10 +4,10 @@ part reckoning_spec
 
 import time { Date, YearMonth }
 import ../share/money { Money }
-import ./ledger { Bill, Month, Part, Receipt, total, worth, worth_from }
+import ./ledger { Bill, Month, Part, Receipt, Settled, total, worth, worth_from }
 import ./payment { Status, Transfer }
 import ./rent_book { RentBook }
-import ./tenancy { Tenancy }
+import ./tenancy { Charge, Tenancy }
 
 pub type Standing = upcoming | in_grace | overdue | paid_late | on_time
 
@@ -26,30 +26,50 @@ pub data MonthLine {
   is_cleared_by_reports: Bool,  // The fee would go if the waiting reports were confirmed.
 }
 
+// Charges are numbered from 1, in the order that they were added.
+pub data ChargeLine { key number: Int, charge: Charge, parts: List<Part>, unpaid: Money }
+
+pub data Lines { months: List<MonthLine>, charges: List<ChargeLine> }
+
 // `ahead` is money that's held for rent which isn't due yet.
-pub data Balance { owed: Money, rent: Money, overdue_rent: Money, fees: Money, ahead: Money }
+pub data Balance {
+  owed: Money,
+  rent: Money,
+  overdue_rent: Money,
+  fees: Money,
+  charges: Money,
+  ahead: Money,
+}
 
 // A fee that a payment would add or remove.
 pub data FeeChange { key month: YearMonth, fee: Money, is_removed: Bool }
 
-// Returns the months, oldest first, as far as the first that isn't due yet and has rent to pay.
-pub fn months(book: RentBook, today: Date) -> List<MonthLine> {
-  claim are_months_of(book, result, today)
-  claim reach_next_rent(book, result, today)
-  claim is_oldest_paid_first(result)
+// Returns every charge, and the months as far as the first that isn't due yet and has rent to pay.
+pub fn reckon(book: RentBook, today: Date) -> Lines {
+  claim are_months_of(book, result.months, today)
+  claim are_charges_of(book, result.charges, today)
+  claim reach_next_rent(book, result.months, today)
+  claim is_oldest_paid_first(result.months)
   claim account_for(book, result, today)
 
-  bills = book.tenancy.bills(today)
+  (bills, debits) = (book.tenancy.bills(today), book.tenancy.debits())
   confirmed = receipts(book, [:confirmed])
-  actual = ledger.settle(bills, [], confirmed, today).months
-  hoped = ledger.settle(bills, [], receipts(book, [:confirmed, :reported]), today).months
-  prove every month in actual { is_consistent(month, today) }
-  prove are_paid_in_turn(actual)
-  lines = lines_to_next_rent(book, actual, hoped, today)
-  proof lines_show_all_the_money(lines, actual, today)
-  proof unpaid_months_have_room(actual, bills)
+  actual = ledger.settle(bills, debits, confirmed, today)
+  hoped = ledger.settle(bills, debits, receipts(book, [:confirmed, :reported]), today)
+  prove every month in actual.months { is_consistent(month, today) }
+  prove are_paid_in_turn(actual.months)
+  months = lines_to_next_rent(book, actual.months, hoped.months, today)
+  charges = List.filled_by(debits.size, i => ChargeLine {
+    number: i + 1,
+    charge: book.tenancy.charges[i],
+    parts: actual.charges[i],
+    unpaid: debits[i].amount - total(actual.charges[i]),
+  })
+
+  proof lines_show_all_the_money(months, actual.months, today)
+  proof unpaid_months_have_room(actual.months, bills)
   prove if is_all_in(book, today) { ledger.have_arrived(confirmed, today) }
-  lines
+  Lines { months, charges }
 }
 
 // No later month is due or has been paid toward, so the first that's upcoming is the last to show.
@@ -104,41 +124,54 @@ table standing(is_paid: Bool, was_short: Bool, is_due: Bool) -> Standing {
   false | false | false => :upcoming
 }
 
-pub fn balance(book: RentBook, lines: [MonthLine], today: Date) -> Balance {
-  proved require every shown in lines { adds_up(shown, today) }
-  proved require account_for(book, lines, today) and is_oldest_paid_first(lines)
+pub fn balance(book: RentBook, lines: Lines, today: Date) -> Balance {
+  proved require every shown in lines.months { adds_up(shown, today) }
+  proved require are_charges_of(book, lines.charges, today)
+  proved require account_for(book, lines, today) and is_oldest_paid_first(lines.months)
   claim result.sums_up(book, lines, today)
 
-  due = lines.filter(it => it.bill.due <= today)
+  due = lines.months.filter(it => it.bill.due <= today)
   (rent, fees) = (due.sum(it => it.rent_unpaid), due.sum(it => it.fee_unpaid))
+  charges = lines.charges.sum(it => it.unpaid)
   spent = due.sum(it => total(it.rent_parts) + total(it.fee_parts))
   prove spent == due.sum(paid_toward)
-  proof only_due_months_are_charged(lines, today)
-  proof the_rest_is_paid_ahead(lines, today)
+  proof only_due_months_are_charged(lines.months, today)
+  proof the_rest_is_paid_ahead(lines.months, today)
   Balance {
-    owed: rent + fees,
+    owed: rent + fees + charges,
     rent,
     overdue_rent: due.filter(it => it.standing is :overdue).sum(it => it.rent_unpaid),
     fees,
-    ahead: receipts(book, [:confirmed]).sum(it => it.amount) - spent,
+    charges,
+    ahead: receipts(book, [:confirmed]).sum(it => it.amount)
+      - spent
+      - lines.charges.sum(it => total(it.parts)),
   }
 }
 
 pub proof fn confirming_adds_no_fee(before: RentBook, after: RentBook, number: Int, today: Date) {
   require is_newly_confirmed(before, after, number)
-  claim if months(before, today) returns was and months(after, today) returns now {
-    every i, shown in now { shown.fee <= (was.get(i)?.fee else 0) }
+  claim if reckon(before, today) returns was and reckon(after, today) returns now {
+    every i, shown in now.months { shown.fee <= (was.months.get(i)?.fee else 0) }
   }
 
   (fewer, more) = (receipts(before, [:confirmed]), receipts(after, [:confirmed]))
   if counted_as(after, [:confirmed], number) is some(transfer) {
     added = transfer.receipt(number)
     one_receipt_is_added(before, after, added)
-    ledger.a_new_payment_adds_no_fee(before.tenancy.bills(today), [], fewer, added, more, today)
+    ledger.a_new_payment_adds_no_fee(
+      before.tenancy.bills(today),
+      before.tenancy.debits(),
+      fewer,
+      added,
+      more,
+      today,
+    )
   }
 }
 
-// A payment today of just what's owed, with the unpaid fees as its figure, leaves nothing owed.
+// A payment today of just what's owed, with the unpaid fees and charges as its figure, leaves
+// nothing owed.
 pub proof fn paying_the_balance_clears_it(
   before: RentBook,
   after: RentBook,
@@ -146,18 +179,23 @@ pub proof fn paying_the_balance_clears_it(
   today: Date,
 ) {
   require is_newly_confirmed(before, after, number), is_all_in(before, today)
+  require every charge in before.tenancy.charges {
+    charge.billed() == 0 or charge.added_on <= today
+  }
+
   require every other: Int {
     if counted_as(before, [:confirmed], other) is some(transfer) {
       transfer.arrived_on != today or transfer.for_fees is none
     }
   }
 
-  claim if months(before, today) returns was
-      and months(after, today) returns now
+  claim if reckon(before, today) returns was
+      and reckon(after, today) returns now
       and counted_as(after, [:confirmed], number) is some(paying)
       and paying.arrived_on == today
       and paying.amount == balance(before, was, today).owed
-      and (paying.for_fees else 0) == balance(before, was, today).fees {
+      and (paying.for_fees else 0)
+        == balance(before, was, today).fees + balance(before, was, today).charges {
     balance(after, now, today).owed == 0
   }
 
@@ -167,17 +205,18 @@ pub proof fn paying_the_balance_clears_it(
   prove ledger.have_arrived(fewer, today)
   prove every other in fewer { other.arrived_on < today or other.for_fees == 0 }
   if counted_as(after, [:confirmed], number) is some(transfer) and transfer.arrived_on == today {
-    (bills, added) = (before.tenancy.bills(today), transfer.receipt(number))
+    (bills, debits) = (before.tenancy.bills(today), before.tenancy.debits())
+    added = transfer.receipt(number)
     one_receipt_is_added(before, after, added)
-    ledger.paying_what_is_owed_clears_it(bills, [], fewer, added, more, today)
+    ledger.paying_what_is_owed_clears_it(bills, debits, fewer, added, more, today)
     lines_show_all_that_is_owed(
-      months(before, today),
-      ledger.settle(bills, [], fewer, today).months,
+      reckon(before, today).months,
+      ledger.settle(bills, debits, fewer, today).months,
       today,
     )
     lines_show_all_that_is_owed(
-      months(after, today),
-      ledger.settle(bills, [], more, today).months,
+      reckon(after, today).months,
+      ledger.settle(bills, debits, more, today).months,
       today,
     )
   }
@@ -192,26 +231,27 @@ pub fn fee_changes(
 ) -> List<FeeChange> {
   claim if counted_as(book, [:confirmed], number) is none { result.all(it => it.is_removed) }
 
-  (bills, counted) = (book.tenancy.bills(today), receipts(book, [:confirmed]))
+  (bills, debits) = (book.tenancy.bills(today), book.tenancy.debits())
+  counted = receipts(book, [:confirmed])
   var proposed = counted.filter(it => it.number != number)
   if transfer is some(money) { proposed.push(money.receipt(number)) }
 
-  after = ledger.settle(bills, [], proposed, today).months
+  after = ledger.settle(bills, debits, proposed, today).months
   spec is_new = counted_as(book, [:confirmed], number) is none
   prove if is_new { counted.filter(it => it.number != number) == counted }
   proof if is_new and transfer is some(money) {
-    ledger.a_new_payment_adds_no_fee(bills, [], counted, money.receipt(number), proposed, today)
+    ledger.a_new_payment_adds_no_fee(bills, debits, counted, money.receipt(number), proposed, today)
   }
 
-  changes_between(ledger.settle(bills, [], counted, today).months, after)
+  changes_between(ledger.settle(bills, debits, counted, today).months, after)
 }
 
 // Returns how the fees would change if the tenancy became `changed`, which bills the same months.
 pub fn fee_changes_under(book: RentBook, changed: Tenancy, today: Date) -> List<FeeChange> {
   confirmed = receipts(book, [:confirmed])
   changes_between(
-    ledger.settle(book.tenancy.bills(today), [], confirmed, today).months,
-    ledger.settle(changed.bills(today), [], confirmed, today).months,
+    ledger.settle(book.tenancy.bills(today), book.tenancy.debits(), confirmed, today).months,
+    ledger.settle(changed.bills(today), changed.debits(), confirmed, today).months,
   )
 }
 
@@ -243,8 +283,13 @@ pub fn first_left_short(book: RentBook, changed: Tenancy, today: Date) -> Bill? 
   claim (result is none) == stays_paid(book, changed, today)
 
   confirmed = receipts(book, [:confirmed])
-  after = ledger.settle(changed.bills(today), [], confirmed, today).months
-  for i, before in ledger.settle(book.tenancy.bills(today), [], confirmed, today).months {
+  after = ledger.settle(changed.bills(today), changed.debits(), confirmed, today).months
+  for i, before in ledger.settle(
+    book.tenancy.bills(today),
+    book.tenancy.debits(),
+    confirmed,
+    today,
+  ).months {
     is_soon = time.days_between(today, before.bill.due) <= days_of_notice
     if is_soon and is_paid(before) and not is_paid(after[i]) { return before.bill }
   }

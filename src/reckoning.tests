@@ -1,7 +1,7 @@
 import ../share/money { Amount }
 import ./payment { Entry, Payment }
 import ./reports { sent }
-import ./tenancy { Terms, TermsChange, day, flat, month_of, usual_terms }
+import ./tenancy { Cancellation, Terms, TermsChange, day, flat, month_of, usual_terms }
 
 fn book_with(confirmed: [Transfer], others: List<(Status, Transfer)> = []) -> RentBook {
   var book = RentBook { id: "flat", tenant_id: "ann", tenancy: flat(), payments: Map() }
@@ -14,8 +14,10 @@ fn book_with(confirmed: [Transfer], others: List<(Status, Transfer)> = []) -> Re
   book
 }
 
+fn months(book: RentBook, today: Date) -> List<MonthLine> { reckon(book, today).months }
+
 fn balance_on(today: Str, book: RentBook) -> Balance {
-  balance(book, months(book, day(today)), day(today))
+  balance(book, reckon(book, day(today)), day(today))
 }
 
 test "each month has its standing, up to the next that falls due" {
@@ -23,7 +25,7 @@ test "each month has its standing, up to the next that falls due" {
   expect months(book, day("2027-04-06")).map(it => it.standing)
     == [:on_time, :paid_late, :overdue, :in_grace, :upcoming]
   expect balance_on("2027-04-06", book)
-    == Balance { owed: 1_800, rent: 1_700, overdue_rent: 700, fees: 100, ahead: 0 }
+    == Balance { owed: 1_800, rent: 1_700, overdue_rent: 700, fees: 100, charges: 0, ahead: 0 }
 }
 
 test "before a tenancy begins, nothing is owed" {
@@ -81,4 +83,19 @@ test "the months end with the next rent, or with the last that's billed" {
   )
   lines = months(book_with([sent(paid, "01-01")]), day("2027-01-02"))
   expect lines.size == shown and lines.last()?.rent_unpaid == unpaid
+}
+
+test "a charge is paid between two fees, and what it had goes to the second once it's cancelled" {
+  late = [sent(1_000, "01-10"), sent(1_000, "02-01"), sent(1_000, "03-09")]
+  water = Charge { amount: 80, reason: "Water", added_on: day("2027-02-15") }
+  tenancy = Tenancy { ..flat(), charges: [water] }
+  expect balance_on("2027-03-10", RentBook { ..book_with(late), tenancy }).owed == 180
+
+  var book = RentBook { ..book_with(late + [sent(100, "03-10", for_fees: 100)]), tenancy }
+  lines = reckon(book, day("2027-03-10"))
+  expect lines.months[..3].map(it => it.fee_unpaid) == [0, 0, 50] and lines.charges[0].unpaid == 30
+
+  book.tenancy.charges[0].cancellation = Cancellation { reason: "Misread", day: day("2027-03-10") }
+  expect balance_on("2027-03-10", book)
+    == Balance { owed: 0, rent: 0, overdue_rent: 0, fees: 0, charges: 0, ahead: 0 }
 }

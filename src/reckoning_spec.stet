@@ -69,9 +69,28 @@ spec fn adds_up(shown: MonthLine, today: Date) -> Bool {
 
 // The lines are what the ledger makes of the tenancy's bills and its confirmed payments.
 pub spec fn are_months_of(book: RentBook, lines: [MonthLine], today: Date) -> Bool {
-  settled = ledger.settle(book.tenancy.bills(today), [], receipts(book, [:confirmed]), today).months
+  settled = ledger.settle(
+    book.tenancy.bills(today),
+    book.tenancy.debits(),
+    receipts(book, [:confirmed]),
+    today,
+  ).months
   shows_all(lines, settled, today) and every i, shown in lines {
     book.tenancy.is_bill(i, shown.bill) and adds_up(shown, today)
+  }
+}
+
+// Each charge is listed as it's saved, with the payments that the ledger gives it.
+pub spec fn are_charges_of(book: RentBook, lines: [ChargeLine], today: Date) -> Bool {
+  tenancy = book.tenancy
+  settled =
+    ledger.settle(tenancy.bills(today), tenancy.debits(), receipts(book, [:confirmed]), today)
+  lines.size == tenancy.charges.size and every i, shown in lines {
+    shown.number == i + 1
+      and identical(shown.charge, tenancy.charges[i])
+      and identical(settled.charges.get(i), some(shown.parts))
+      and 0 <= shown.unpaid
+      and shown.unpaid == shown.charge.billed() - worth(shown.parts)
   }
 }
 
@@ -84,8 +103,13 @@ pub spec fn reach_next_rent(book: RentBook, lines: [MonthLine], today: Date) -> 
 // Each month that's paid in full, and is due in 30 days or fewer, is still paid under `changed`.
 pub spec fn stays_paid(book: RentBook, changed: Tenancy, today: Date) -> Bool {
   confirmed = receipts(book, [:confirmed])
-  now = ledger.settle(changed.bills(today), [], confirmed, today).months
-  every i, month in ledger.settle(book.tenancy.bills(today), [], confirmed, today).months {
+  now = ledger.settle(changed.bills(today), changed.debits(), confirmed, today).months
+  every i, month in ledger.settle(
+    book.tenancy.bills(today),
+    book.tenancy.debits(),
+    confirmed,
+    today,
+  ).months {
     if worth(month.rent_parts) == month.bill.rent
         and time.days_between(today, month.bill.due) <= 30 {
       now.get(i) is some(same) and worth(same.rent_parts) == same.bill.rent
@@ -119,22 +143,34 @@ spec fn is_all_in(book: RentBook, today: Date) -> Bool {
 }
 
 // The lines show no more of a payment than is confirmed, and all the money while anything's unpaid.
-pub spec fn account_for(book: RentBook, lines: [MonthLine], today: Date) -> Bool {
-  is_any_unpaid = lines.any(it => it.rent_unpaid > 0 or it.fee_unpaid > 0)
-  unused = total_counted(book, [:confirmed]) - lines.sum(paid_toward)
+pub spec fn account_for(book: RentBook, lines: Lines, today: Date) -> Bool {
+  Lines { months, charges } = lines
+  is_any_unpaid =
+    months.any(it => it.rent_unpaid > 0 or it.fee_unpaid > 0) or charges.any(it => it.unpaid > 0)
+  used = months.sum(paid_toward) + charges.sum(it => worth(it.parts))
+  unused = total_counted(book, [:confirmed]) - used
   (every number: Int {
-    shown_from(lines, number) <= (counted_as(book, [:confirmed], number)?.amount else 0)
+    shown_from(months, number) + charges.sum(it => worth_from(it.parts, number))
+      <= (counted_as(book, [:confirmed], number)?.amount else 0)
   }) and if is_any_unpaid and is_all_in(book, today) { unused == 0 } else { unused >= 0 }
 }
 
-// What's owed is the charges less the payments. Nobody is asked for rent while money is held ahead.
-pub spec fn Balance.sums_up(self, book: RentBook, lines: [MonthLine], today: Date) -> Bool {
-  charged = lines.sum(it => it.fee + if it.bill.due <= today { it.bill.rent } else { 0 })
-  @owed - @ahead == charged - total_counted(book, [:confirmed])
-    and @owed == @rent + @fees
-    and @rent == lines.sum(it => if it.bill.due <= today { it.rent_unpaid } else { 0 })
-    and @overdue_rent == lines.sum(it => if it.bill.deadline < today { it.rent_unpaid } else { 0 })
-    and @fees == lines.sum(it => it.fee_unpaid)
+// The rent that's due after credits, plus fees and uncancelled charges, less confirmed payments.
+pub spec fn net_owed(book: RentBook, months: [MonthLine], today: Date) -> Money {
+  months.sum(it => it.fee + if it.bill.due <= today { it.bill.rent } else { 0 })
+    + book.tenancy.charges.sum(it => it.billed())
+    - total_counted(book, [:confirmed])
+}
+
+// That's what's owed, less what's paid ahead. Nobody is asked for rent while money is held ahead.
+pub spec fn Balance.sums_up(self, book: RentBook, lines: Lines, today: Date) -> Bool {
+  months = lines.months
+  @owed - @ahead == net_owed(book, months, today)
+    and @owed == @rent + @fees + @charges
+    and @rent == months.sum(it => if it.bill.due <= today { it.rent_unpaid } else { 0 })
+    and @overdue_rent == months.sum(it => if it.bill.deadline < today { it.rent_unpaid } else { 0 })
+    and @fees == months.sum(it => it.fee_unpaid)
+    and @charges == lines.charges.sum(it => it.unpaid)
     and @ahead >= 0
     and (@rent == 0 or @ahead == 0 or not is_all_in(book, today))
 }

@@ -3,6 +3,7 @@ import server/backend
 import server/http
 import ./account
 import ./account_mail
+import ./charges
 import ./credits
 import ./decisions
 import ./notices
@@ -27,6 +28,7 @@ pub fn config() -> http.Config {
 // A file's add_routes serves its queries and mutations.
 pub fn add(edit router: backend.Router) {
   account.add_routes(edit router)
+  charges.add_routes(edit router)
   credits.add_routes(edit router)
   decisions.add_routes(edit router)
   office.add_routes(edit router)

@@ -30,7 +30,7 @@ fn written(entries: [Line], currency: Currency) -> Text {
 
 fn lines(book: RentBook, today: Date) -> List<Line> {
   var found = List<Line>()
-  for month in reckoning.months(book, today).filter(it => it.bill.due <= today) {
+  for month in reckoning.reckon(book, today).months.filter(it => it.bill.due <= today) {
     bill = month.bill
     found += rent_lines(book.tenancy.credited(bill.month, today), bill.due)
     if month.fee == 0 { continue }

@@ -12,7 +12,7 @@ import server/store
 import ../share/money { Currency }
 import ./payment { Entry, Payment }
 import ./roles { Role }
-import ./tenancy { Tenancy }
+import ./tenancy { Charge, Tenancy }
 
 pub type UserName = Text
   where not it.is_blank() and it.char_count() <= 100, "Enter a name of up to 100 characters."
@@ -82,6 +82,7 @@ pub State is saved_state.Stored {
     proved require kept_landlord_sets
 
     check_tenancies(before, after, edit tx)
+    check_charges(before, after, edit tx)
     check_payments(before, after, edit tx)
   }
 

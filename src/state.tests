@@ -2,7 +2,7 @@
 // would notice if a rule were weakened or removed.
 import ./payment { Entry, Status, Transfer }
 import ./reports { sent }
-import ./tenancy { Credit, Terms, Waiver, day, flat, month_of, usual_terms }
+import ./tenancy { Cancellation, Credit, Terms, Waiver, day, flat, month_of, usual_terms }
 
 // Returns the rule that this edit breaks, starting from a State in which Ann rents the flat. Her
 // first payment is waiting, her second is confirmed, and her third is waiting with 50 for fees.
@@ -96,6 +96,35 @@ test "a credit is never taken back" {
   expect broken_by_change(flat(), twice) is none
   credits: List<Credit> = each([given], [given, Credit { ..given, amount: 119 }])
   expect broken_by_change(twice, Tenancy { ..twice, credits }) == "a credit is never taken back"
+}
+
+const water = Charge { amount: 80, reason: "Water", added_on: day("2027-03-01") }
+
+fn cancelled(charge: Charge, reason: Str = "Misread") -> Charge {
+  Charge { ..charge, cancellation: Cancellation { reason, day: day("2027-03-01") } }
+}
+
+fn broken_by_charges(was: List<Charge>, now: List<Charge>) -> Text? {
+  broken_by_change(Tenancy { ..flat(), charges: was }, Tenancy { ..flat(), charges: now })
+}
+
+test "a charge is never edited, restored or removed" {
+  expect broken_by_charges([water], [cancelled(water)]) is none
+  (was, now): (Charge, List<Charge>) = each(
+    (water, []),
+    (water, [Charge { ..water, amount: 81 }]),
+    (water, [cancelled(Charge { ..water, reason: "Gas" })]),
+    (cancelled(water), [water]),
+    (cancelled(water), [cancelled(water, reason: "Again")]),
+  )
+  expect broken_by_charges([was], now) == "a charge is never edited, restored or removed"
+}
+
+test "a charge is dated the day that it's added" {
+  misdated = Charge { ..water, added_on: day(each("2027-02-28", "2027-03-02")) }
+  expect broken_by_charges([misdated], [misdated, water]) is none
+  expect broken_by_charges([water], [water, misdated])
+    == "a charge is dated the day that it's added"
 }
 
 test "only a landlord confirms or rejects a payment" {

@@ -5,7 +5,7 @@ import ../share/money { Currency }
 import ./access
 import ./account
 import ./payment { Entry, Payment, Status, Transfer }
-import ./reckoning { Balance, FeeChange, MonthLine }
+import ./reckoning { Balance, ChargeLine, FeeChange, Lines, MonthLine }
 import ./rent_book { PaymentVersion, RentBook }
 import ./state { State }
 import ./tenancies { Agreement }
@@ -25,6 +25,7 @@ pub data Statement {
   balance: Balance,
   months: List<MonthLine>,        // oldest first
   credited: List<CreditedMonth>,  // oldest first
+  charges: List<ChargeLine>,      // oldest first
   payments: List<PaymentLine>,    // in the order that they were entered
   waiting: List<WaitingReport>,
 }
@@ -49,12 +50,14 @@ pub data WaitingReport {
 spec fn Statement.is_true_to(self, book: RentBook, today: Date) -> Bool {
   opaque
 
+  lines = Lines { months: @months, charges: @charges }
   @today == today
     and reckoning.are_months_of(book, @months, today)
+    and reckoning.are_charges_of(book, @charges, today)
     and reckoning.reach_next_rent(book, @months, today)
     and reckoning.is_oldest_paid_first(@months)
-    and reckoning.account_for(book, @months, today)
-    and @balance.sums_up(book, @months, today)
+    and reckoning.account_for(book, lines, today)
+    and @balance.sums_up(book, lines, today)
 }
 
 export query statement(user: User, now: Now, db: State, id: Text) -> Statement {
@@ -81,7 +84,7 @@ export query mine(user: User, now: Now, db: State) -> Statement? {
 fn statement_of(db: State, user: User, book: RentBook, today: Date) -> Statement {
   claim result.id == book.id and result.is_true_to(book, today)
 
-  months = reckoning.months(book, today)
+  lines = reckoning.reckon(book, today)
   Statement {
     id: book.id,
     home: book.tenancy.home,
@@ -93,8 +96,9 @@ fn statement_of(db: State, user: User, book: RentBook, today: Date) -> Statement
     is_landlord: access.is_landlord(user),
     today,
     currency: db.settings.currency,
-    balance: reckoning.balance(book, months, today),
-    months,
+    balance: reckoning.balance(book, lines, today),
+    months: lines.months,
+    charges: lines.charges,
     credited: book.tenancy.credited_months(today),
     payments: book.payments.map((number, payment) => payment_line(db, book, number, payment)),
     waiting: waiting_reports(db, book, today),

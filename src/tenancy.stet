@@ -3,7 +3,7 @@ part tenancy_spec
 
 import time { Date, YearMonth }
 import ../share/money { Amount, FeeAmount, Money }
-import ./ledger { Bill, Rent }
+import ./ledger { Bill, Debit, Rent }
 import ./payment { Reason }
 
 pub type Home = Text
@@ -16,6 +16,15 @@ pub data Terms { rent: Amount, grace_days: GraceDays, late_fee: FeeAmount }
 pub data TermsChange { month: YearMonth, terms: Terms }
 pub data Waiver { month: YearMonth, reason: Reason }
 pub data Credit { month: YearMonth, amount: Amount, reason: Reason, given_on: Date }
+
+pub data Charge {
+  amount: Amount,
+  reason: Reason,
+  added_on: Date,
+  cancellation: Cancellation? = none,
+}
+
+pub data Cancellation { reason: Reason, day: Date }
 
 // `counted` is how much of the credit comes off the rent, while its month is billed.
 pub data CreditLine { credit: Credit, counted: Money }
@@ -37,6 +46,7 @@ pub data Tenancy {
   waivers: List<Waiver> = [],
   added_when_due: List<YearMonth> = [],  // These never draw a fee, since they came with no warning.
   credits: List<Credit> = [],            // in the order that they were given
+  charges: List<Charge> = [],            // in the order that they were added
 }
 
 pub fn Tenancy.first_month(self) -> YearMonth { @first_due.year_month() }
@@ -172,6 +182,17 @@ pub fn Tenancy.credited(self, month: YearMonth, today: Date) -> CreditedMonth {
 
   is_billed = month <= @last_billed(today)
   CreditedMonth { month, is_billed, agreed_rent, credits, rent: @rent_in(month) }
+}
+
+pub fn Tenancy.debits(self) -> List<Debit> {
+  claim result.size == @charges.size and every i, debit in result {
+    debit.added_on == @charges[i].added_on and debit.amount == @charges[i].billed()
+  }
+
+  @charges.map(it => Debit {
+    added_on: it.added_on,
+    amount: if it.cancellation is none { it.amount } else { 0 },
+  })
 }
 
 // In a month that's too short for the usual day, rent is due on its last.

@@ -52,3 +52,24 @@ fn check_tenancies(before: State, after: State, edit tx: saved_state.Tx) {
   kept_credits_stand = tx.keeps_rule("a credit is never taken back", credits_stand)
   proved require kept_credits_stand
 }
+
+fn check_charges(before: State, after: State, edit tx: saved_state.Tx) {
+  charges_stand = after.tenancies.all_changes(before.tenancies, (_, was, now) => {
+    (listed, charges) = (inside(was else return true).charges, inside(now else return true).charges)
+    listed.size <= charges.size and every i in 0..listed.size {
+      charges[i] == listed[i] or Charge { ..charges[i], cancellation: none } == listed[i]
+    }
+  })
+
+  kept_charges_stand = tx.keeps_rule("a charge is never edited, restored or removed", charges_stand)
+  proved require kept_charges_stand
+
+  dated_today = after.tenancies.all_changes(before.tenancies, (_, was, now) => {
+    charges = inside(now else return true).charges
+    known = if was is some(row) { inside(row).charges.size } else { 0 }
+    every i in known..charges.size { charges[i].added_on == after.settings.today(tx.now) }
+  })
+
+  kept_dated_today = tx.keeps_rule("a charge is dated the day that it's added", dated_today)
+  proved require kept_dated_today
+}

@@ -32,6 +32,25 @@ pub spec fn Tenancy.is_bill(self, i: Int, bill: Bill) -> Bool {
       == if is_waived or @added_when_due.has(bill.month) { 0 } else { terms.late_fee }
 }
 
+pub spec fn Charge.billed(self) -> Money {
+  if @cancellation is not none { 0 } else { @amount }
+}
+
+// All that has changed is that the charge with this number is cancelled.
+pub spec fn Tenancy.cancels(
+  self,
+  before: Tenancy,
+  number: Int,
+  cancellation: Cancellation,
+) -> Bool {
+  identical(self, Tenancy { ..before, charges: @charges })
+    and @charges.size == before.charges.size
+    and 1 <= number <= @charges.size
+    and every i, was in before.charges {
+      @charges[i] == if i + 1 == number { Charge { ..was, cancellation } } else { was }
+    }
+}
+
 // Every month is billed until the last, up to 24 months after this one.
 pub spec fn Tenancy.months_billed(self, today: Date) -> Int {
   first = @first_due.year_month()

@@ -26,7 +26,7 @@ export mutation waive(
   }
 
   book = access.book_as_landlord(db, tx, landlord, id)
-  months = reckoning.months(book, db.settings.today(tx.now))
+  months = reckoning.reckon(book, db.settings.today(tx.now)).months
   if not months.any(line => line.month == month and line.fee > 0) {
     fail calls.invalid("That month has no fee to waive.")
   }

@@ -1,0 +1,183 @@
+import calls { Edit, Seen }
+import tasks
+import server/scenarios { checkpoint, kill, start, wait }
+import ../share/money { Money }
+import ./account { signed_in }
+import ./credits { credit, on_march_10, owed_and_ahead, paid_up, shown, statuses_at_limits }
+import ./decisions
+import ./main { play }
+import ./office { Settings }
+import ./payment { ForFees, Transfer }
+import ./people { invited }
+import ./reports { sent }
+import ./tenancies { end_with, mails_from, moved_in, set_rent }
+import ./tenancy { day, month_of }
+
+pub fn charge(id: Str, amount: Amount, reason: Reason = "Water") {
+  signed_in("admin").send(Server.charges.add(id, amount, reason))
+}
+
+fn cancel_charge(id: Str, number: Int) {
+  signed_in("admin").send(Server.charges.cancel(id, number, "Misread"))
+}
+
+fn record(id: Str, transfer: Transfer) {
+  signed_in("admin").send(Server.decisions.record(id, transfer, is_separate: true))
+}
+
+test "a charge is owed at once, and paid only by what's sent for it beyond the rent"
+    with scenarios {
+  (amount, for_fees, left): (Amount, ForFees?, Money) =
+    each((1_080, some(80), 0), (1_000, some(80), 80), (1_000, none, 80))
+  play(() => {
+    id = paid_up()
+    expect mails_from(() => charge(id, 80)) == 1 and owed_and_ahead(id) == (80, 0)
+    wait(28 * 24h)
+    record(id, sent(amount, "04-01", for_fees: for_fees))
+    statement = shown(id)
+    expect statement.today == day("2027-04-07") and statement.months[3].standing is :on_time
+    expect statement.balance.fees == 0 and statement.balance.charges == left
+    expect owed_and_ahead(id) == (left, 0)
+  })
+}
+
+test "a charge takes nothing that was paid ahead before its day" with scenarios {
+  for_fees: ForFees? = each(none, some(80))
+  play(() => {
+    id = paid_up()
+    record(id, sent(1_000, "03-05", for_fees: for_fees))
+    charge(id, 80)
+    expect owed_and_ahead(id) == (80, 1_000)
+  })
+}
+
+// A scene can't start in February, so this is the ticket's fifth case a month later. February and
+// April are late, 80 was charged on March 15, and on April 10 100 arrives for fees and charges.
+fn partly_paid() -> Text {
+  id = on_march_10([sent(1_000, "01-01"), sent(1_000, "02-10"), sent(1_000, "03-01")])
+  wait(5 * 24h)
+  charge(id, 80)
+  wait(26 * 24h)
+  record(id, sent(1_000, "04-09"))
+  expect owed_and_ahead(id) == (180, 0)
+  record(id, sent(100, "04-10", for_fees: 100))
+  id
+}
+
+test "what was paid for a cancelled charge moves on, and it's cancelled only once" with scenarios {
+  play(() => {
+    id = partly_paid()
+    expect shown(id).months[..4].map(it => it.fee_unpaid) == [0, 0, 0, 50]
+    expect shown(id).charges.map(it => it.unpaid) == [30]
+
+    cancel_charge(id, 1)
+    kill()
+    start([])
+    expect owed_and_ahead(id) == (0, 0)
+      and shown(id).charges.map(it => it.charge) == [
+        Charge {
+          amount: 80,
+          reason: "Water",
+          added_on: day("2027-03-15"),
+          cancellation: Cancellation { reason: "Misread", day: day("2027-04-10") },
+        },
+      ]
+    expect cancel_charge(id, 1) fails e and e.message == "That charge has already been cancelled."
+    expect cancel_charge(id, each(Int.min_value(), 0, 2)) fails e and e.kind is :not_found
+  })
+}
+
+test "money beyond the last month pays a charge at once" with scenarios {
+  play(() => {
+    id = paid_up()
+    end_with(id, month_of(3))
+    credit(id, 3, 700, reason: "Left early")
+    charge(id, 250, reason: "Damage")
+    expect owed_and_ahead(id) == (0, 450)
+    end_with(id, month_of(2))
+    expect owed_and_ahead(id) == (0, 750)
+    charge(id, 800, reason: "More damage")
+    expect owed_and_ahead(id) == (50, 0)
+  })
+}
+
+test "a charge doesn't fix the terms or prevent deletion" with scenarios {
+  play(() => {
+    id = on_march_10([])
+    charge(id, 80)
+    set_rent(id, 1, 1_200)
+    expect owed_and_ahead(id) == (3_830, 0)
+    signed_in("admin").send(Server.tenancies.delete(Seen.of(shown(id).agreement)))
+  })
+}
+
+test "a charge that's out of range, has no reason or is a tenant's is refused, and not mailed"
+    with scenarios {
+  play(() => {
+    id = paid_up()
+    expect mails_from(() => {
+      expect statuses_at_limits("charges/add", "\"id\":\"{id}\"") == [400, 400, 400, 400, 200]
+      for call in [Server.charges.add(id, 1, "Mine"), Server.charges.cancel(id, 1, "Mine")] {
+        expect signed_in("ann").send(call) fails e and e.kind is :forbidden
+      }
+
+      unexplained = "\{\"id\":\"{id}\",\"number\":1,\"reason\":\" \"}"
+      expect signed_in("admin").post("/_calls/charges/cancel", unexplained).status() == 400
+    }) == 1
+
+    expect owed_and_ahead(id) == (1_000_000, 0)
+  })
+}
+
+test "the tenant, and nobody else, is mailed each charge and cancellation, with no amounts"
+    with scenarios {
+  play(() => {
+    (id, _) = (paid_up(), moved_in("bo"))
+    since = checkpoint()
+    charge(id, 80, reason: "80 for water")
+    wait(10s)
+    cancel_charge(id, 1)
+    wait(10s)
+    link = "Your statement is at https://app.example/tenancies/{id}"
+    expect since.outgoing_calls("MAIL").map(it => it.body.lines().join("|")) == [
+      "Your landlord has added a charge to your statement.||{link}",
+      "Your landlord has cancelled a charge on your statement.||{link}",
+    ]
+    expect since.outgoing_calls("MAIL ann@example.com").size == 2
+  })
+}
+
+// It's still March 9 in Honolulu for another hour, and a payment there couldn't pay the charge.
+test "a time zone can't turn the day back past a charge, unless that's cancelled" with scenarios {
+  play(() => {
+    id = paid_up()
+    charge(id, 80)
+    moving = Server.office.change_settings(
+      Edit.of(Settings {}, Settings { time_zone: "Pacific/Honolulu" })
+    )
+    expect signed_in("admin").send(moving) fails e and e.message.contains("after midnight there")
+    if each(false, true) { cancel_charge(id, 1) } else { wait(1h) }
+    expect signed_in("admin").send(moving).time_zone == "Pacific/Honolulu"
+  })
+}
+
+test "of two landlords who cancel a charge at once just one does, and a new charge is kept"
+    with scenarios {
+  set_time_limit(2m)
+  play(() => {
+    (id, lee, (max, _)) = (paid_up(), signed_in("admin"), invited("max", :landlord))
+    charge(id, 80)
+    racers = [
+      lee.new_call(Server.charges.cancel(id, 1, "Lee's")),
+      max.new_call(Server.charges.cancel(id, 1, "Max's")),
+      max.new_call(Server.charges.add(id, 25, "Keys")),
+    ]
+
+    simulate(only: [], () => {
+      won = tasks.map_index(racers.size, i => racers[i].send().status() == 200)
+      expect won[0] != won[1] and won[2] and owed_and_ahead(id) == (25, 0)
+      expect shown(id).charges[0].charge.cancellation?.reason
+        == if won[0] { "Lee's" } else { "Max's" }
+    })
+  })
+}
