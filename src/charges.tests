@@ -1,16 +1,20 @@
 import calls { Edit, Seen }
 import tasks
+import test_tabs { BrowserTab, css }
 import server/scenarios { checkpoint, kill, start, wait }
 import ../share/money { Money }
 import ./account { signed_in }
-import ./credits { credit, on_march_10, owed_and_ahead, paid_up, shown, statuses_at_limits }
+import ./credits {
+  credit, on_march_10, owed_and_ahead, paid_up, sheet_rows, shown, statuses_at_limits,
+}
 import ./decisions
 import ./main { play }
 import ./office { Settings }
 import ./payment { ForFees, Transfer }
 import ./people { invited }
 import ./reports { sent }
-import ./tenancies { end_with, mails_from, moved_in, set_rent }
+import ./statements { figures }
+import ./tenancies { end_with, mails_from, managing, moved_in, set_rent }
 import ./tenancy { day, month_of }
 
 pub fn charge(id: Str, amount: Amount, reason: Reason = "Water") {
@@ -179,5 +183,81 @@ test "of two landlords who cancel a charge at once just one does, and a new char
       expect shown(id).charges[0].charge.cancellation?.reason
         == if won[0] { "Lee's" } else { "Max's" }
     })
+  })
+}
+
+// ## On the statement
+
+test "the spreadsheet has each charge that isn't cancelled, on its day" with scenarios {
+  play(() => {
+    id = partly_paid()
+    charge(id, 25, reason: "Keys")
+    charge(id, 10, reason: "Bins")
+    cancel_charge(id, 2)
+    expect sheet_rows(id)[7..] == [
+      "2027-03-15,Charge #1 (Water),80.00,130.00",
+      "2027-04-01,Rent for 2027-04,1000.00,1130.00",
+      "2027-04-07,Late fee for 2027-04 (1000.00 short),50.00,1180.00",
+      "2027-04-09,Payment #4,-1000.00,180.00",
+      "2027-04-10,Charge #3 (Bins),10.00,190.00",
+      "2027-04-10,Payment #5,-100.00,90.00",
+    ]
+    expect owed_and_ahead(id) == (90, 0)
+  })
+}
+
+fn charge_card(tab: BrowserTab) -> Text {
+  tab.texts(css("[data-charge] :is(.heading > *, .entry > div, .entry > span, .as-typed)"))
+    .join(" | ")
+}
+
+test "a charge is shown apart from fees, with its payments, and then as cancelled"
+    with scenarios, test_tabs {
+  play(() => {
+    id = partly_paid()
+    (office, home) =
+      (signed_in("admin").open_tab("/tenancies/{id}"), signed_in("ann").open_tab("/"))
+    expect figures(home)[..7].join(" | ")
+      == "$80.00 | Rent is up to date | $0.00 | $50.00 | 2 fees charged in all | $30.00 | 1 charge to pay"
+    home.click("Payments")
+    expect home.texts(css("tbody td"))[2] == "Feb 2027 fee, Charge #1"
+    for tab in [office, home] { tab.click("Credits and charges") }
+    expect charge_card(home)
+      == "Charge #1 | Owed | Added Mar 15, 2027 | Water | $80.00 | Payment #5, arrived Apr 10, 2027 | $50.00 | Still to pay | $30.00"
+    expect not home.is_visible("Cancel charge #1") and not home.is_visible("Manage")
+
+    office.click("Cancel charge #1")
+    office.type("Reason, which the tenant will see", "Misread")
+    office.click("Cancel it")
+    wait(3s)
+    expect charge_card(home)
+      == "Charge #1 | Cancelled | Added Mar 15, 2027 | Water | $80.00 | Cancelled Apr 10, 2027: “Misread”"
+    expect figures(home)[0] == "$0.00" and office.count(css("[data-charge] button")) == 0
+  })
+}
+
+test "a charge is added once, whatever the network does" with scenarios, test_tabs {
+  play(() => {
+    id = paid_up()
+    tab = managing(id, "Add a charge")
+    tab.type("Amount", "80")
+    tab.type("Reason, which the tenant will see", "Water")
+    tab.set_network(each(:lost_request(1), :lost_reply(1), :repeat(5s)))
+    expect mails_from(() => tab.click("Add charge")) == 1
+    wait(45s)
+    expect shown(id).charges.size == 1 and figures(tab)[0] == "$80.00"
+  })
+}
+
+test "the overview shows unpaid charges apart from fees, even once a tenancy has ended"
+    with scenarios, test_tabs {
+  play(() => {
+    id = on_march_10([sent(2_000, "01-01")])
+    end_with(id, month_of(2))
+    charge(id, 250, reason: "Damage")
+    tab = signed_in("admin").open_tab("/")
+    expect tab.texts(css(".stats dt"))[2..4] == ["Unpaid late fees", "Unpaid charges"]
+    expect figures(tab)[4..8] == ["$0.00", "0 tenancies", "$250.00", "1 tenancy"]
+    expect tab.texts(css("tbody td"))[3..] == ["Owes charges", "$0.00", "$250.00"]
   })
 }

@@ -43,6 +43,15 @@ fn lines(book: RentBook, today: Date) -> List<Line> {
     })
   }
 
+  for i, charge in book.tenancy.charges {
+    if charge.cancellation is not none { continue }
+    found.push(Line {
+      day: charge.added_on,
+      what: "Charge #{i + 1} ({charge.reason})",
+      amount: charge.amount,
+    })
+  }
+
   for receipt in reckoning.receipts(book, [:confirmed]) {
     found.push(Line {
       day: receipt.arrived_on,

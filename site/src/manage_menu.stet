@@ -6,11 +6,13 @@ import widgets/dialog
 import widgets/menus
 import ../../src/statements { Statement }
 import ../../src/tenancies
+import ./charge_forms { ChargeForm }
 import ./credit_form { CreditForm }
 import ./tenancy_forms { EndForm, RenameForm, TermsForm }
 
 table Change | title: Str {
   credit     | "Give a credit"
+  charge     | "Add a charge"
   terms      | "Change the terms"
   ending     | "Set the last month"
   name       | "Rename the home"
@@ -45,6 +47,7 @@ pub view ManageMenu(statement: Statement) {
       <h2>{change.title}</h2>
       match change {
         :credit => <CreditForm statement={statement} on.close={@opened = none}/>
+        :charge => <ChargeForm tenancy_id={statement.id} on.close={@opened = none}/>
         :terms => <TermsForm
           agreement={statement.agreement}
           today={statement.today}

@@ -62,6 +62,13 @@ view Totals(overview: Overview) {
       <dd>{cash(@all.sum(it => it.balance.fees), @currency)}</dd>
       <dd>{@all.count(it => it.balance.fees > 0).with_noun("tenancy", "tenancies")}</dd>
     </div>
+    if @all.any(it => it.balance.charges > 0) {
+      <div>
+        <dt>"Unpaid charges"</dt>
+        <dd>{cash(@all.sum(it => it.balance.charges), @currency)}</dd>
+        <dd>{@all.count(it => it.balance.charges > 0).with_noun("tenancy", "tenancies")}</dd>
+      </div>
+    }
     <div>
       <dt>"To confirm"</dt>
       <dd>{cash(overview.waiting.sum(it => it.payment.latest.transfer.amount), @currency)}</dd>

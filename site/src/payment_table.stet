@@ -25,6 +25,10 @@ fn row_for(payment: PaymentLine, statement: Statement) -> PaymentRow {
     }
   }
 
+  for line in statement.charges {
+    if line.parts.any(part => part.number == number) { covered.push("Charge #{line.number}") }
+  }
+
   PaymentRow {
     number,
     arrived_on: transfer.arrived_on,

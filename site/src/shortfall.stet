@@ -5,7 +5,7 @@ import ../../share/money { Money }
 import ../../src/reckoning { MonthLine }
 import ../../src/statements { Statement }
 import ./waive_button { WaiveButton }
-import ./wording { cash, short_date }
+import ./wording { by_payment, cash, short_date }
 
 pub view Shortfall(line: MonthLine, statement: Statement) {
   live currency = statement.currency
@@ -30,12 +30,9 @@ pub view Shortfall(line: MonthLine, statement: Statement) {
       diverted = spent_on_older_rent(line, statement.months)
       if diverted > 0 { " Older rent had taken {cash(diverted, @currency)} first." }
     </p>
-    for i, part in line.fee_parts key i {
-      // A payment can have two parts here: what it said was for fees, and what rent left over.
-      if line.fee_parts[..i].any(it => it.number == part.number) { continue }
-      paid = line.fee_parts.filter(it => it.number == part.number).sum(it => it.amount)
+    for part in by_payment(line.fee_parts) key part.number {
       <p>
-        "Payment #{part.number} paid {cash(paid, @currency)} of the fee on {locale.date(part.arrived_on)}."
+        "Payment #{part.number} paid {cash(part.amount, @currency)} of the fee on {locale.date(part.arrived_on)}."
       </p>
     }
     if line.waived_because is some(reason) { <p>"The landlord waived the fee: “{reason}”"</p> }

@@ -4,6 +4,7 @@ import locale
 import widgets/tabs
 import ../../src/spreadsheet
 import ../../src/statements { Statement }
+import ./charge_list { ChargeList }
 import ./credit_list { CreditList }
 import ./layout { Shell }
 import ./manage_menu { ManageMenu }
@@ -31,7 +32,7 @@ view StatementScreen(id: Text) at "/tenancies/{id}" in Shell {
 
 pub view StatementView(statement: Statement) {
   var section = Section.months
-  live has_extras = not statement.credited.is_empty()
+  live has_extras = not statement.credited.is_empty() or not statement.charges.is_empty()
 
   <title>{statement.home}</title>
   <header>
@@ -73,7 +74,10 @@ pub view StatementView(statement: Statement) {
     // These are printed under whichever section is open.
     if @has_extras {
       <div class="stack extras" class.print-only={@section is not :extras}>
-        <CreditList months={statement.credited} currency={statement.currency}/>
+        if not statement.charges.is_empty() { <ChargeList statement={statement}/> }
+        if not statement.credited.is_empty() {
+          <CreditList months={statement.credited} currency={statement.currency}/>
+        }
       </div>
     }
   </tabs.Panel>

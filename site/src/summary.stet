@@ -41,6 +41,15 @@ pub view Summary(statement: Statement) {
         }
       </dd>
     </div>
+    if not statement.charges.is_empty() {
+      <div>
+        <dt>"Unpaid charges"</dt>
+        <dd>{cash(@balance.charges, @currency)}</dd>
+        <dd>
+          "{statement.charges.count(it => it.unpaid > 0).with_noun("charge", "charges")} to pay"
+        </dd>
+      </div>
+    }
     if @next is some(month) {
       <div>
         <dt>"Next rent"</dt>

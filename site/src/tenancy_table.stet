@@ -7,12 +7,13 @@ import ../../src/reckoning { Standing }
 import ./wording { cash, month_title, standing_label, standing_tone }
 
 // These are in the order of how much they need the landlord's attention.
-table Position | label: Str  | tone: Literal {
-  overdue      | "Overdue"   | "danger"
-  owes_fees    | "Owes fees" | "warning"
-  due          | "Rent due"  | "primary"
-  paid_up      | "Paid up"   | "success"
-  ended        | "Ended"     | ""
+table Position | label: Str     | tone: Literal {
+  overdue      | "Overdue"      | "danger"
+  owes_fees    | "Owes fees"    | "warning"
+  owes_charges | "Owes charges" | "warning"
+  due          | "Rent due"     | "primary"
+  paid_up      | "Paid up"      | "success"
+  ended        | "Ended"        | ""
 }
 
 Position is fields.Fields
@@ -23,6 +24,7 @@ TenancyRow is fields.Fields
 fn position_of(summary: TenancySummary) -> Position {
   if summary.balance.overdue_rent > 0 { return :overdue }
   if summary.balance.fees > 0 { return :owes_fees }
+  if summary.balance.charges > 0 { return :owes_charges }
   if summary.balance.rent > 0 { return :due }
   if summary.has_ended { :ended } else { :paid_up }
 }

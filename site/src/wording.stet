@@ -2,6 +2,7 @@
 import locale
 import time { Date, YearMonth }
 import ../../share/money { Currency, Money }
+import ../../src/ledger { Part }
 import ../../src/payment { Status, Transfer }
 import ../../src/reckoning { Standing }
 
@@ -17,6 +18,17 @@ pub fn short_month(month: YearMonth) -> Text {
 
 pub fn amount_and_day(transfer: Transfer, currency: Currency) -> Text {
   "{cash(transfer.amount, currency)} on {locale.date(transfer.arrived_on)}"
+}
+
+// A payment can give a fee or a charge two parts: what it said was for fees, and what rent left
+// over. They're shown as one.
+pub fn by_payment(parts: [Part]) -> List<Part> {
+  var joined = Map<Int, Part>()
+  for part in parts {
+    joined.get_or_insert(part.number, Part { ..part, amount: 0 }).amount += part.amount
+  }
+
+  joined.values()
 }
 
 pub table standing_label(standing: Standing) -> Str {
