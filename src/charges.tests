@@ -261,3 +261,30 @@ test "the overview shows unpaid charges apart from fees, even once a tenancy has
     expect tab.texts(css("tbody td"))[3..] == ["Owes charges", "$0.00", "$250.00"]
   })
 }
+
+test "a payment of just what's owed is ticked for fees and charges, and clears them"
+    with scenarios, test_tabs {
+  (march_paid_on, unpaid): (Str, Str) = each(("03-01", "80.00"), ("03-09", "130.00"))
+  play(() => {
+    id = on_march_10([sent(2_000, "01-01"), sent(1_000, march_paid_on)])
+    charge(id, 80)
+    tab = signed_in("admin").open_tab("/tenancies/{id}")
+    tab.click("Record a payment")
+    expect not tab.is_checked("This includes money for fees and charges")
+    tab.type("Amount", unpaid)
+    expect tab.value("Amount for fees and charges") == unpaid
+    tab.click("Record payment")
+    expect owed_and_ahead(id) == (0, 0)
+  })
+}
+
+test "a correction suggests the unpaid charges too" with scenarios, test_tabs {
+  play(() => {
+    id = paid_up()
+    charge(id, 80)
+    tab = signed_in("admin").open_tab("/tenancies/{id}")
+    for step in ["Payments", "Open payment #3", "Correct"] { tab.click(step) }
+    tab.click("This includes money for fees and charges")
+    expect tab.value("Amount for fees and charges") == "80.00"
+  })
+}

@@ -145,12 +145,14 @@ fn check_can_confirm(payment: Payment, transfer: Transfer, note: Str) {
 
   if payment.is_raised_above_report(transfer) {
     if payment.was_reported_as_rent() {
-      fail calls.invalid("The tenant reported this as rent, so it can't go toward fees.")
+      fail calls.invalid(
+        "The tenant reported this as rent, so it can't go toward fees and charges."
+      )
     }
 
     reported = payment.first().transfer.fee_limit()
     fail calls.invalid(
-      "The tenant reported {reported} for late fees, so you can't raise it above that.",
+      "The tenant reported {reported} for fees and charges, so you can't raise it above that.",
       field: "for_fees",
     )
   }

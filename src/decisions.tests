@@ -284,17 +284,18 @@ test "a correction doesn't silently replace one that was made while it was typed
 test "a correction starts from the payment's own amount for fees, or else the unpaid fees"
     with scenarios, test_tabs {
   play(() => {
-    ((ann, id), landlord, field) = (moved_in("ann"), signed_in("admin"), "Amount for late fees")
+    ((ann, id), landlord, field) =
+      (moved_in("ann"), signed_in("admin"), "Amount for fees and charges")
     landlord.send(Server.decisions.record(id, sent(2_550, "02-20", for_fees: 30)))
     tab = landlord.open_tab("/tenancies/{id}")
     for step in ["Payments", "Open payment #1", "Correct"] { tab.click(step) }
     expect tab.value(field) == "30.00"
-    tab.click("This includes money for late fees")
+    tab.click("This includes money for fees and charges")
     tab.type("Reason, which the tenant will see", "It was all rent")
     tab.click("Confirm as corrected")
     expect ann.send(Server.statements.statement(id)).balance.fees == 100
 
-    for step in ["Correct", "This includes money for late fees"] { tab.click(step) }
+    for step in ["Correct", "This includes money for fees and charges"] { tab.click(step) }
     expect tab.value(field) == "100.00"
   })
 }
@@ -307,9 +308,9 @@ test "the preview follows the amount for fees" with scenarios, test_tabs {
     tab.click("Record a payment")
     fill_in(tab, "2550", "02-20")
     signed_in("admin").send(Server.decisions.record(id, sent(500, "03-01")))
-    tab.click("This includes money for late fees")
+    tab.click("This includes money for fees and charges")
     expect tab.texts(css(".fee-changes li")) == ["No late fee would change."]
-    tab.type("Amount for late fees", "50")
+    tab.type("Amount for fees and charges", "50")
     expect tab.texts(css(".fee-changes li")) == ["The $50.00 fee for March 2027 would be removed."]
   })
 }

@@ -12,11 +12,12 @@ pub type Reason = Text
 
 pub type Status = reported | withdrawn | confirmed | rejected
 
-pub type ForFees = Money where it > 0, "Enter at least 0.01 for late fees."
+pub type ForFees = Money where it > 0, "Enter at least 0.01 for fees and charges."
 
-// `for_fees` is how much of the amount is for late fees, and none if it's all rent.
+// `for_fees` is how much of the amount is for fees and charges, and none if it's all rent.
 pub data Transfer { amount: Amount, arrived_on: Date, for_fees: ForFees? = none }
-  where (for_fees else 0) <= amount, "The amount for late fees can't be more than the payment."
+  where (for_fees else 0) <= amount,
+    "The amount for fees and charges can't be more than the payment."
 
 pub Transfer is store.Row {
   version = 2

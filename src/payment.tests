@@ -122,7 +122,8 @@ test "a correction can lower the amount for fees, but not raise it above the rep
     (higher, lower) = (sent(550, "02-20", for_fees: 100), sent(550, "02-20", for_fees: 25))
     ann.send(Server.reports.report(id, reported))
     expect landlord.send(Server.decisions.confirm(seen(id, 4), higher, note: "Both")) fails e
-      and e.message == "The tenant reported 50.00 for late fees, so you can't raise it above that."
+      and e.message
+        == "The tenant reported 50.00 for fees and charges, so you can't raise it above that."
     expect ann.send(Server.statements.statement(id)).waiting.size == 1
     expect landlord.send(Server.decisions.confirm(seen(id, 4), lower)) fails e
       and e.message == "Tell the tenant why you've changed it."

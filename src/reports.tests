@@ -120,7 +120,7 @@ test "a report of just what's owed includes the fees, unless the tenant says not
     with scenarios, test_tabs {
   play(() => {
     ((ann, id), box, declines) =
-      (moved_in("ann"), "This includes money for late fees", each(false, true))
+      (moved_in("ann"), "This includes money for fees and charges", each(false, true))
     tab = ann.open_tab("/")
     tab.click("Report a payment")
     expect not tab.is_checked(box)
@@ -137,12 +137,14 @@ test "the form and the terms say when a later month comes before fees" with scen
     tab = moved_in("ann").0.open_tab("/")
     tab.click("Terms")
     expect tab.texts(css(".points li"))[4..] == [
-      "To pay a fee, say how much of your payment is for late fees. Rent that's due still comes first.",
-      "That amount goes to a later month ahead of fees only if the rest of the payment pays part of that month, and that amount is enough to finish it. So a payment that's all for fees never puts a later month first.",
+      "To pay a fee or a charge, say how much of your payment is for fees and charges. Rent that's due still comes first.",
+      "That amount goes to a later month ahead of fees and charges only if the rest of the payment pays part of that month, and that amount is enough to finish it. So a payment that's all for fees and charges never puts a later month first.",
+      "Fees and charges are paid oldest first. A charge never draws a fee.",
+      "A credit counts as if its month's rent had always been that much lower.",
     ]
     tab.click("Report a payment")
     expect tab.texts(css("form .hint"))[0].contains(
-      "So does a later month, if the payment's rent pays part of it and the amount for fees can finish it."
+      "So does a later month, if the payment's rent pays part of it and the amount for fees and charges can finish it."
     )
   })
 }
@@ -150,11 +152,11 @@ test "the form and the terms say when a later month comes before fees" with scen
 test "the form suggests the unpaid fees or the whole payment, until a figure is typed"
     with scenarios, test_tabs {
   play(() => {
-    ((ann, id), field) = (moved_in("ann"), "Amount for late fees")
+    ((ann, id), field) = (moved_in("ann"), "Amount for fees and charges")
     tab = ann.open_tab("/")
     tab.click("Report a payment")
     expect not tab.is_visible(field)
-    tab.click("This includes money for late fees")
+    tab.click("This includes money for fees and charges")
     expect tab.value(field) == "100.00"
     tab.type("Amount", "70")
     expect tab.value(field) == "70.00"
@@ -173,20 +175,20 @@ test "the amount for fees is from a cent up to the whole payment" with scenarios
     tab = ann.open_tab("/")
     tab.click("Report a payment")
     fill_in(tab, "550", "02-20")
-    tab.click("This includes money for late fees")
+    tab.click("This includes money for fees and charges")
     for (typed, message) in [
-      ("0", "Enter at least 0.01 for late fees."),
-      ("550.01", "The amount for late fees can't be more than the payment."),
+      ("0", "Enter at least 0.01 for fees and charges."),
+      ("550.01", "The amount for fees and charges can't be more than the payment."),
       ("", "This is required."),
     ] {
-      tab.type("Amount for late fees", typed)
+      tab.type("Amount for fees and charges", typed)
       tab.click("Send report")
       expect tab.texts(css("form .field-error, form .form-error")) == [message]
       expect ann.send(Server.statements.statement(id)).payments.is_empty()
     }
 
     allowed: ForFees = each(0.01, 550)
-    tab.type("Amount for late fees", "{allowed}")
+    tab.type("Amount for fees and charges", "{allowed}")
     tab.click("Send report")
     expect ann.send(Server.statements.statement(id)).payments[0].latest.transfer.for_fees == allowed
   })
@@ -224,7 +226,7 @@ test "a payment that looks like another is saved only if it's said to be separat
     tab = signed_in("admin").open_tab("/tenancies/{id}")
     tab.click("Record a payment")
     fill_in(tab, "3050", "03-01")
-    tab.click("This includes money for late fees")
+    tab.click("This includes money for fees and charges")
     tab.click("Record payment")
     tab.click("Go back")
     expect ann.send(Server.statements.statement(id)).payments.size == 1

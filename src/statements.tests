@@ -306,24 +306,24 @@ test "both sides see the amount for fees on a waiting report and in its history"
     ann.send(Server.reports.report(id, sent(550, "02-20", for_fees: 50)))
     (office, home) = (signed_in("admin").open_tab("/tenancies/{id}"), ann.open_tab("/"))
     for tab in [office, home] {
-      expect tab.texts(css(".report small"))[0].ends_with(" · includes $50.00 for late fees")
+      expect tab.texts(css(".report small"))[0].ends_with(" · includes $50.00 for fees and charges")
     }
 
     office.click("Correct")
     office.type("Reason, which the tenant will see", "As we agreed")
-    office.type("Amount for late fees", "100")
+    office.type("Amount for fees and charges", "100")
     office.click("Confirm as corrected")
     expect office.texts(css(".field-error"))
-      == ["The tenant reported 50.00 for late fees, so you can't raise it above that."]
-    office.type("Amount for late fees", "25")
+      == ["The tenant reported 50.00 for fees and charges, so you can't raise it above that."]
+    office.type("Amount for fees and charges", "25")
     office.click("Confirm as corrected")
     wait(3s)
     for tab in [office, home] {
       tab.click("Payments")
       tab.click("Open payment #1")
       expect tab.texts(css(".history p")) == [
-        "Reported as $550.00 on Feb 20, 2027, including $50.00 for late fees",
-        "Corrected to $550.00 on Feb 20, 2027, including $25.00 for late fees",
+        "Reported as $550.00 on Feb 20, 2027, including $50.00 for fees and charges",
+        "Corrected to $550.00 on Feb 20, 2027, including $25.00 for fees and charges",
       ]
     }
   })

@@ -12,6 +12,7 @@ import ./payment_form { Entered, PaymentForm, Place, send_unless_duplicate }
 pub view NewPayment(statement: Statement) {
   var is_open = false
   live title = if statement.is_landlord { "Record a payment" } else { "Report a payment" }
+  live unpaid = statement.balance.fees + statement.balance.charges
 
   fn save(entered: Entered) {
     (id, is_landlord) = (copy statement.id, statement.is_landlord)
@@ -61,8 +62,8 @@ pub view NewPayment(statement: Statement) {
           currency: statement.currency,
         }}
         start={suggestion(statement)}
-        offers_fees={statement.balance.fees > 0}
-        unpaid_fees={statement.balance.fees}
+        offers_fees={@unpaid > 0}
+        unpaid_fees={@unpaid}
         owed_with_fees={statement.balance.owed}
         note_label="Reference or note (optional)"
         submit_label={if statement.is_landlord { "Record payment" } else { "Send report" }}

@@ -14,6 +14,7 @@ pub data Place { tenancy_id: Text, number: Int?, today: Date, currency: Currency
 
 pub data Entered { transfer: Transfer, note: Note }
 
+// Here, as in a payment, fees include one-off charges.
 pub view PaymentForm(
   place: Place,
   start: Transfer?,
@@ -75,16 +76,16 @@ pub view PaymentForm(
             checked={@includes_fees}
             on.change={@ticked = checked}
           />
-          "This includes money for late fees"
+          "This includes money for fees and charges"
         </label>
         <small class="hint">
-          "Rent that's due comes first. So does a later month, if the payment's rent pays part of it and the amount for fees can finish it. Without this, anything extra waits for the next rent."
+          "Rent that's due comes first. So does a later month, if the payment's rent pays part of it and the amount for fees and charges can finish it. Without this, anything extra waits for the next rent."
         </small>
       </div>
       if @includes_fees {
         <Field
-          label="Amount for late fees"
-          hint="No more than this goes to fees, and the rest is rent."
+          label="Amount for fees and charges"
+          hint="No more than this goes to fees and charges, and the rest is rent."
           name="for_fees"
           inputmode="decimal"
           required

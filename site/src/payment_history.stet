@@ -37,7 +37,7 @@ pub view PaymentHistory(payment: PaymentLine, statement: Statement, on.close) {
             today: statement.today,
             currency: statement.currency,
           }}
-          unpaid_fees={statement.balance.fees}
+          unpaid_fees={statement.balance.fees + statement.balance.charges}
         />
       } else {
         <WithdrawButton payment={payment}/>
@@ -69,7 +69,8 @@ fn standing_change(payment: PaymentLine) -> (HistoryLine, HistoryLine)? {
 }
 
 fn describe(entry: HistoryLine, previous: HistoryLine?, currency: Currency) -> Text {
-  fees = entry.transfer.for_fees.map(it => ", including {cash(it, currency)} for late fees") else ""
+  fees = entry.transfer.for_fees.map(it => ", including {cash(it, currency)} for fees and charges")
+    else ""
   money = "{amount_and_day(entry.transfer, currency)}{fees}"
   match (entry.status, previous) {
     (:reported, _) => "Reported as {money}"

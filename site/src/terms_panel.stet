@@ -64,13 +64,15 @@ view HowFeesWork() {
       <li>
         "A month draws one fee if any of its rent is missing when its last day of grace ends."
       </li>
-      <li>"An unpaid fee never makes another month late."</li>
+      <li>"An unpaid fee or charge never makes another month late."</li>
       <li>
-        "To pay a fee, say how much of your payment is for late fees. Rent that's due still comes first."
+        "To pay a fee or a charge, say how much of your payment is for fees and charges. Rent that's due still comes first."
       </li>
       <li>
-        "That amount goes to a later month ahead of fees only if the rest of the payment pays part of that month, and that amount is enough to finish it. So a payment that's all for fees never puts a later month first."
+        "That amount goes to a later month ahead of fees and charges only if the rest of the payment pays part of that month, and that amount is enough to finish it. So a payment that's all for fees and charges never puts a later month first."
       </li>
+      <li>"Fees and charges are paid oldest first. A charge never draws a fee."</li>
+      <li>"A credit counts as if its month's rent had always been that much lower."</li>
     </ul>
   </div>
 }

@@ -54,7 +54,7 @@ view ReportText(report: WaitingReport, is_landlord: Bool, currency: Currency) {
       }
       "Payment #{@version.number}, reported {short_date(@latest.day)}"
       if @latest.transfer.for_fees is some(for_fees) {
-        " · includes {cash(for_fees, currency)} for late fees"
+        " · includes {cash(for_fees, currency)} for fees and charges"
       }
       if not @latest.note.is_blank() { " · “{@latest.note}”" }
     </small>

@@ -17,7 +17,9 @@ pub view WaiveButton(tenancy_id: Text, month: YearMonth) {
     <dialog.Dialog aria-label="Waive a fee" on.close={@is_open = false}>
       <hgroup>
         <h2>"{@title}?"</h2>
-        <p>"This can't be undone. Anything that was paid for it goes to other fees, or to rent."</p>
+        <p>
+          "This can't be undone. Anything that was paid for it goes to other fees and charges, or to rent."
+        </p>
       </hgroup>
       // allow(unchecked-edit): The reason starts blank, and replaces nothing.
       <form
