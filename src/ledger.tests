@@ -193,13 +193,13 @@ pub fn nth_day(n: Int) -> Date {
 
 // Each month has its own terms, so a fee can be over the rent, and deadlines can be out of order.
 data Lease { first_due: FirstDue, months: LeaseMonths, charges: LeaseCharges }
-pub data DrawnCharge { on: DayOfHistory, notes: FeeNotes }  // A cancelled one has no notes.
+data DrawnCharge { on: DayOfHistory, notes: FeeNotes }  // A cancelled one has no notes.
 data DrawnTerms { rent: RentNotes, grace_days: GraceDays, late_fee: FeeNotes }
 type FirstDue = Int where -90 <= it <= 37  // September 26 to January 31
 type LeaseMonths = List<DrawnTerms> where it.size <= 9
 type RentNotes = Int where 0 <= it <= 42  // A month that's credited in full has none.
 type LeaseCharges = List<DrawnCharge> where it.size <= 4
-pub type FeeNotes = Int where 0 <= it <= 4
+type FeeNotes = Int where 0 <= it <= 4
 
 fn Lease.bills(self) -> List<Bill> {
   List.filled_by(@months.size, i => {

@@ -1,10 +1,13 @@
 // Runs generated steps through the real server and through a plain list of payments. The proofs
 // stop at the exports, and mostly say what a call does if it succeeds. This says which ones must.
 import calls { Seen }
+import time
 import server/scenarios { TestClient, kill, start, wait }
 import ../share/money { Money }
 import ./account { signed_in }
-import ./ledger { Drawn, Envelope, as_notes, file_by_hand, four_bills, nth_day }
+import ./charges
+import ./credits { sheet_rows }
+import ./ledger { Debit, Desk, Drawn, Notes, as_notes, file_by_hand, four_bills, nth_day }
 import ./main { play }
 import ./payment { ForFees, Status, Transfer }
 import ./reports { seen }
@@ -22,12 +25,15 @@ type Step =
   | correct(Index, Drawn)
   | reject(Index)
   | waive(Index)
+  | credit(Index, Notes)
+  | charge(Notes)
+  | cancel(Index)
   | restart
 
 type Steps = List<Step> where it.size <= 16
 
 data Listed { status: Status, money: Drawn, reported: Drawn? = none, revision: Int = 0 }
-data Model { payments: List<Listed> = [], bills: List<ledger.Bill> }
+data Model { payments: List<Listed> = [], bills: List<ledger.Bill>, debits: List<Debit> = [] }
 
 fn as_transfer(money: Drawn) -> Transfer {
   Transfer {
@@ -37,12 +43,9 @@ fn as_transfer(money: Drawn) -> Transfer {
   }
 }
 
-fn Model.envelopes(self) -> List<Envelope> {
-  file_by_hand(
-    @payments.filter(it => it.status is :confirmed).map(it => it.money),
-    @bills,
-    [],
-  ).envelopes
+fn Model.desk(self) -> Desk {
+  confirmed = @payments.filter(it => it.status is :confirmed)
+  file_by_hand(confirmed.map(it => it.money), @bills, @debits)
 }
 
 fn Listed.may_become(self, status: Status, money: Drawn) -> Bool {
@@ -99,11 +102,33 @@ fn Model.take_step(edit self, step: Step, tenant: TestClient, landlord: TestClie
     :reject(i) => @follow_up(i, :rejected, none, landlord, id)
     :waive(i) => {
       waiving = Server.waivers.waive(id, month_of(i + 1), "Ill")
-      if @envelopes()[i].notes_short > 0 and @bills[i].late_fee > 0 {
+      if @desk().envelopes[i].notes_short > 0 and @bills[i].late_fee > 0 {
         landlord.send(waiving)
         @bills[i].late_fee = 0
       } else {
         expect landlord.send(waiving) fails e and e.kind is :invalid
+      }
+    }
+    :credit(i, notes) => {
+      giving = Server.credits.give(id, month_of(i + 1), Money(50) * notes, "Repair")
+      if Money(50) * notes <= @bills[i].rent {
+        landlord.send(giving)
+        @bills[i].rent -= Money(50) * notes
+      } else {
+        expect landlord.send(giving) fails e and e.kind is :invalid
+      }
+    }
+    :charge(notes) => {
+      landlord.send(Server.charges.add(id, Money(50) * notes, "Water"))
+      @debits.push(Debit { added_on: time.date(Clock.now()), amount: Money(50) * notes })
+    }
+    :cancel(i) => if i < @debits.size {
+      cancelling = Server.charges.cancel(id, i + 1, "Misread")
+      if @debits[i].amount > 0 {
+        landlord.send(cancelling)
+        @debits[i].amount = 0
+      } else {
+        expect landlord.send(cancelling) fails e and e.kind is :invalid
       }
     }
     :restart => {
@@ -120,28 +145,48 @@ fn Model.expect_shown(self, statement: statements.Statement) {
   // The envelopes count just the confirmed payments, from 1.
   numbers =
     List.filled_by(@payments.size, i => i + 1).filter(n => @payments[n - 1].status is :confirmed)
-  var owed = Money(0)
-  for i, envelope in @envelopes() {
+  desk = @desk()
+  var owed = Money(0), billed = Money(0)
+  for i, envelope in desk.envelopes {
     (line, bill) = (statement.months[i], envelope.bill)
     fee = if envelope.notes_short > 0 { bill.late_fee } else { 0 }
     expect line.shortfall == Money(50) * envelope.notes_short and line.fee == fee
     expect as_notes(line.rent_parts) == envelope.rent.map(n => numbers[n - 1])
     expect as_notes(line.fee_parts) == envelope.fee.map(n => numbers[n - 1])
     owed += bill.rent + fee - Money(50) * (envelope.rent.size + envelope.fee.size)
+    billed += bill.rent + fee
   }
 
-  expect statement.balance.owed == owed
+  expect statement.charges.size == @debits.size
+  for i, slip in desk.slips {
+    expect as_notes(statement.charges[i].parts) == slip.notes.map(n => numbers[n - 1])
+    owed += slip.debit.amount - Money(50) * slip.notes.size
+    billed += slip.debit.amount
+  }
+
+  net = billed - numbers.sum(n => Money(50) * @payments[n - 1].money.notes)
+  expect statement.balance.owed == owed and owed - statement.balance.ahead == net
+  expect sheet_rows(statement.id).last()?.ends_with(",{net}") == true
 }
 
-test "the server agrees with a plain list of payments" (first: Drawn, steps: Steps) with scenarios {
+test "the server agrees with a plain list of payments" (
+  first: Drawn,
+  steps: Steps,
+  early_charge: Notes?,
+) with scenarios {
   set_time_limit(2m)
   play(() => {
+    (_, id) = moved_in("ann")
+    var model = Model { bills: four_bills() }
+    if early_charge is some(notes) {  // It's March 1, so this comes between two fees.
+      model.take_step(:charge(notes), signed_in("ann"), signed_in("admin"), id)
+    }
+
     wait(nth_day(111).start_of_day() - Clock.now())
-    ((ann, id), landlord) = (moved_in("ann"), signed_in("admin"))
+    (ann, landlord) = (signed_in("ann"), signed_in("admin"))
     agreement = Seen.of(ann.send(Server.statements.statement(id)).agreement)
     landlord.send(Server.tenancies.set_last_month(agreement, month_of(4)))
 
-    var model = Model { bills: four_bills() }
     for step in [Step.report(first)] + steps {
       model.take_step(step, ann, landlord, id)
       model.expect_shown(ann.send(Server.statements.statement(id)))
