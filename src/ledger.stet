@@ -34,8 +34,8 @@ pub data Month {
 // `charges` has the payments that covered each debit.
 pub data Settled { months: List<Month>, charges: List<List<Part>> }
 
-// A fee or a charge, in the queue for the money that's for fees.
-data Debt { turn: Money, amount: Money } where amount >= 0
+// A fee or a charge, in the queue for the money that's for fees. Its place breaks a tie of turns.
+data Debt { turn: Money, place: Int, amount: Money } where amount >= 0
 
 // The money that's for rent and the money that's for fees, each in the order that it arrived.
 data Pots { rent: List<Part> = [], fees: List<Part> = [] }
@@ -172,7 +172,15 @@ pub fn settle(bills: [Bill], debits: [Debit], receipts: [Receipt], today: Date) 
       == sent_from(receipts, number)
   }
 
-  pay_debts(pay_rent(bills, pots.rent, today), debits, fee_money)
+  months = pay_rent(bills, pots.rent, today)
+  settled = pay_debts(months, debits, fee_money)
+  spec owed = months.sum(it => it.fee) + debited(debits)
+  prove settled.months.sum(it => it.fee) == months.sum(it => it.fee)
+  prove settled.months.sum(it => worth(it.rent_parts)) == months.sum(it => worth(it.rent_parts))
+  prove settled.used() == min(worth(pots.rent), billed(bills)) + min(worth(fee_money), owed)
+  prove debited_by(debits, today) <= debited(debits)
+  prove if have_arrived(receipts, today) { worth(pots.fees) <= owed }
+  settled
 }
 
 // This holds whatever the payment's day is, and however much of it is said to be for fees.
@@ -275,24 +283,87 @@ fn pay_rent(bills: [Bill], rent_money: [Part], today: Date) -> List<Month> {
 }
 
 // Gives each fee and charge its share of the money for fees, oldest first.
-fn pay_debts(take months: List<Month>, debits: [Debit], fee_money: [Part]) -> Settled {
-  // A turn is all that had been charged by then. So a fee goes behind the charges that were added
-  // before its grace ended, and fees with no charge between them go by their months.
-  queue = debits.map(it => Debt { turn: charged_by(debits, it.added_on), amount: it.amount })
-    + months.map(it => Debt { turn: charged_by(debits, it.bill.deadline), amount: it.fee })
+fn pay_debts(months: [Month], debits: [Debit], fee_money: [Part]) -> Settled {
+  proved require every month in months { month.fee >= 0 }
+  spec owed = months.sum(it => it.fee) + debited(debits)
+  claim result.months.size == months.size and result.charges.size == debits.size
+  claim every i, month in result.months {
+    identical(month, Month { ..months[i], fee_parts: month.fee_parts })
+      and worth(month.fee_parts) <= month.fee
+      and are_cut_from(month.fee_parts, fee_money)
+  }
+
+  claim every i, parts in result.charges {
+    worth(parts) <= debits[i].amount and are_cut_from(parts, fee_money)
+  }
+
+  claim result.is_oldest_debt_paid_first(debits)
+  claim result.months.sum(it => worth(it.fee_parts)) + result.charges.sum(parts => worth(parts))
+    == min(worth(fee_money), owed)
+  claim every number: Int {
+    result.for_fees_from(number) == share_of_first(fee_money, owed, number)
+  }
+
+  queue = queue_of(months, debits)
   paid = pay_in_turn(queue, fee_money)
-  for i in 0..months.size { months[i].fee_parts = paid[debits.size + i] }
-  Settled { months, charges: paid[..debits.size] }
+  (for_charges, for_fees) = (paid[..debits.size], paid[debits.size..])
+  Settled {
+    months: List.filled_by(months.size, i => Month { ..months[i], fee_parts: for_fees[i] }),
+    charges: for_charges,
+  }
 }
 
-// Debts that have the same turn are paid in the order that they're listed.
+// A turn is all that had been charged by then. So a fee goes behind the charges that were added
+// before its grace ended, and fees with no charge between them go by their months.
+fn queue_of(months: [Month], debits: [Debit]) -> List<Debt> {
+  proved require every month in months { month.fee >= 0 }
+  claim is_queue_of(result, months, debits)
+  claim result.sum(it => it.amount) == months.sum(it => it.fee) + debited(debits)
+
+  var queue = List<Debt>()
+  for debit in debits {
+    turn = charged_by(debits, debit.added_on)
+    queue.push(Debt { turn, place: queue.size, amount: debit.amount })
+  }
+
+  for month in months {
+    turn = charged_by(debits, month.bill.deadline)
+    queue.push(Debt { turn, place: queue.size, amount: month.fee })
+  }
+
+  queue
+}
+
+// Gives each debt what those ahead of it leave of the money.
 fn pay_in_turn(queue: [Debt], money: [Part]) -> List<List<Part>> {
-  List.filled_by(queue.size, i => {
-    Debt { turn, amount } = queue[i]
-    ahead = queue[..i].sum(it => if it.turn <= turn { it.amount } else { 0 })
-      + queue[i..].sum(it => if it.turn < turn { it.amount } else { 0 })
-    cut(money, ahead, amount)
+  proved require queue.all_distinct(it => it.place)
+  claim result.size == queue.size
+  claim every i, parts in result {
+    worth(parts) <= queue[i].amount and are_cut_from(parts, money)
+  }
+
+  claim are_paid_in_turn(result, queue)
+  claim is_all_shared(result, money, queue.sum(it => it.amount))
+
+  paid = queue.map(debt => {
+    ahead =
+      queue.sum(it => if (it.turn, it.place) < (debt.turn, debt.place) { it.amount } else { 0 })
+    prove ahead == ahead_of(queue, debt)
+    cut(money, ahead, debt.amount)
   })
+
+  proof shares_add_up(queue, paid, money)
+  prove every debt in queue {
+    every j, other in queue {
+      if goes_first(other, debt) {
+        ahead_of(queue, other) + other.amount <= ahead_of(queue, debt)
+      }
+    }
+  } by {
+    waits_for_those_ahead(queue, j, debt)
+  }
+
+  paid
 }
 
 pub fn total(parts: [Part]) -> Money {

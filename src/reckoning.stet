@@ -47,7 +47,8 @@ pub data FeeChange { key month: YearMonth, fee: Money, is_removed: Bool }
 // Returns every charge, and the months as far as the first that isn't due yet and has rent to pay.
 pub fn reckon(book: RentBook, today: Date) -> Lines {
   claim are_months_of(book, result.months, today)
-  claim are_charges_of(book, result.charges, today)
+  claim list_charges(result.charges, book.tenancy.charges)
+  claim are_charges_covered(book, result.charges, today)
   claim reach_next_rent(book, result.months, today)
   claim is_oldest_paid_first(result.months)
   claim account_for(book, result, today)
@@ -59,17 +60,26 @@ pub fn reckon(book: RentBook, today: Date) -> Lines {
   prove every month in actual.months { is_consistent(month, today) }
   prove are_paid_in_turn(actual.months)
   months = lines_to_next_rent(book, actual.months, hoped.months, today)
-  charges = List.filled_by(debits.size, i => ChargeLine {
-    number: i + 1,
-    charge: book.tenancy.charges[i],
-    parts: actual.charges[i],
-    unpaid: debits[i].amount - total(actual.charges[i]),
-  })
-
+  charges = charge_lines(book.tenancy, actual.charges)
   proof lines_show_all_the_money(months, actual.months, today)
+  proof charge_lines_add_up(charges, book.tenancy, actual.charges)
   proof unpaid_months_have_room(actual.months, bills)
   prove if is_all_in(book, today) { ledger.have_arrived(confirmed, today) }
   Lines { months, charges }
+}
+
+fn charge_lines(tenancy: Tenancy, paid: [List<Part>]) -> List<ChargeLine> {
+  proved require paid.size == tenancy.charges.size
+  proved require every i, parts in paid { worth(parts) <= tenancy.charges[i].billed() }
+  claim list_charges(result, tenancy.charges) and show_parts(result, paid)
+
+  debits = tenancy.debits()
+  List.filled_by(paid.size, i => ChargeLine {
+    number: i + 1,
+    charge: tenancy.charges[i],
+    parts: paid[i],
+    unpaid: debits[i].amount - total(paid[i]),
+  })
 }
 
 // No later month is due or has been paid toward, so the first that's upcoming is the last to show.
@@ -126,7 +136,7 @@ table standing(is_paid: Bool, was_short: Bool, is_due: Bool) -> Standing {
 
 pub fn balance(book: RentBook, lines: Lines, today: Date) -> Balance {
   proved require every shown in lines.months { adds_up(shown, today) }
-  proved require are_charges_of(book, lines.charges, today)
+  proved require list_charges(lines.charges, book.tenancy.charges)
   proved require account_for(book, lines, today) and is_oldest_paid_first(lines.months)
   claim result.sums_up(book, lines, today)
 
@@ -134,7 +144,10 @@ pub fn balance(book: RentBook, lines: Lines, today: Date) -> Balance {
   (rent, fees) = (due.sum(it => it.rent_unpaid), due.sum(it => it.fee_unpaid))
   charges = lines.charges.sum(it => it.unpaid)
   spent = due.sum(it => total(it.rent_parts) + total(it.fee_parts))
+  spent_on_charges = lines.charges.sum(it => total(it.parts))
   prove spent == due.sum(paid_toward)
+  prove spent_on_charges == lines.charges.sum(it => worth(it.parts))
+  proof charges_are_paid_or_unpaid(lines.charges, book.tenancy.charges)
   proof only_due_months_are_charged(lines.months, today)
   proof the_rest_is_paid_ahead(lines.months, today)
   Balance {
@@ -143,9 +156,7 @@ pub fn balance(book: RentBook, lines: Lines, today: Date) -> Balance {
     overdue_rent: due.filter(it => it.standing is :overdue).sum(it => it.rent_unpaid),
     fees,
     charges,
-    ahead: receipts(book, [:confirmed]).sum(it => it.amount)
-      - spent
-      - lines.charges.sum(it => total(it.parts)),
+    ahead: receipts(book, [:confirmed]).sum(it => it.amount) - spent - spent_on_charges,
   }
 }
 
@@ -209,6 +220,16 @@ pub proof fn paying_the_balance_clears_it(
     added = transfer.receipt(number)
     one_receipt_is_added(before, after, added)
     ledger.paying_what_is_owed_clears_it(bills, debits, fewer, added, more, today)
+    charge_lines_add_up(
+      reckon(before, today).charges,
+      before.tenancy,
+      ledger.settle(bills, debits, fewer, today).charges,
+    )
+    charge_lines_add_up(
+      reckon(after, today).charges,
+      after.tenancy,
+      ledger.settle(bills, debits, more, today).charges,
+    )
     lines_show_all_that_is_owed(
       reckon(before, today).months,
       ledger.settle(bills, debits, fewer, today).months,

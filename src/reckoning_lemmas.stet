@@ -115,3 +115,30 @@ proof fn lines_show_all_that_is_owed(lines: [MonthLine], settled: [Month], today
     lines_show_all_that_is_owed(lines[..min(lines.size, last)], settled[..last], today)
   }
 }
+
+proof fn charges_are_paid_or_unpaid(lines: [ChargeLine], charges: [Charge]) {
+  require list_charges(lines, charges)
+  claim lines.sum(it => it.unpaid) + lines.sum(it => worth(it.parts))
+    == charges.sum(it => it.billed())
+
+  if lines.size > 0 {
+    charges_are_paid_or_unpaid(lines[..lines.size - 1], charges[..lines.size - 1])
+  }
+}
+
+proof fn charge_lines_add_up(lines: [ChargeLine], tenancy: Tenancy, paid: [List<Part>]) {
+  spec unpaid = lines.sum(it => it.unpaid)
+
+  require list_charges(lines, tenancy.charges), show_parts(lines, paid)
+
+  claim lines.sum(it => worth(it.parts)) == paid.sum(parts => worth(parts))
+  claim every number: Int {
+    lines.sum(it => worth_from(it.parts, number)) == paid.sum(parts => worth_from(parts, number))
+  }
+
+  claim unpaid == ledger.debited(tenancy.debits()) - paid.sum(parts => worth(parts))
+  claim if lines.any(it => it.unpaid > 0) { unpaid > 0 } else { unpaid == 0 }
+
+  charges_are_paid_or_unpaid(lines, tenancy.charges)
+  prove ledger.debited(tenancy.debits()) == tenancy.charges.sum(it => it.billed())
+}

@@ -80,18 +80,24 @@ pub spec fn are_months_of(book: RentBook, lines: [MonthLine], today: Date) -> Bo
   }
 }
 
-// Each charge is listed as it's saved, with the payments that the ledger gives it.
-pub spec fn are_charges_of(book: RentBook, lines: [ChargeLine], today: Date) -> Bool {
-  tenancy = book.tenancy
-  settled =
-    ledger.settle(tenancy.bills(today), tenancy.debits(), receipts(book, [:confirmed]), today)
-  lines.size == tenancy.charges.size and every i, shown in lines {
+// Each charge is listed as it's saved, and is owed less its parts. A cancelled one has no parts.
+pub spec fn list_charges(lines: [ChargeLine], charges: [Charge]) -> Bool {
+  lines.size == charges.size and every i, shown in lines {
     shown.number == i + 1
-      and identical(shown.charge, tenancy.charges[i])
-      and identical(settled.charges.get(i), some(shown.parts))
+      and identical(shown.charge, charges[i])
       and 0 <= shown.unpaid
-      and shown.unpaid == shown.charge.billed() - worth(shown.parts)
+      and shown.unpaid == charges[i].billed() - worth(shown.parts)
   }
+}
+
+// Each charge has the payments that the ledger gives it.
+pub spec fn are_charges_covered(book: RentBook, lines: [ChargeLine], today: Date) -> Bool {
+  (bills, debits) = (book.tenancy.bills(today), book.tenancy.debits())
+  show_parts(lines, ledger.settle(bills, debits, receipts(book, [:confirmed]), today).charges)
+}
+
+spec fn show_parts(lines: [ChargeLine], paid: [List<Part>]) -> Bool {
+  lines.size == paid.size and every i, shown in lines { identical(shown.parts, paid[i]) }
 }
 
 // The lines go as far as the first month that isn't due and has rent to pay, if there is one.

@@ -53,7 +53,8 @@ spec fn Statement.is_true_to(self, book: RentBook, today: Date) -> Bool {
   lines = Lines { months: @months, charges: @charges }
   @today == today
     and reckoning.are_months_of(book, @months, today)
-    and reckoning.are_charges_of(book, @charges, today)
+    and reckoning.list_charges(@charges, book.tenancy.charges)
+    and reckoning.are_charges_covered(book, @charges, today)
     and reckoning.reach_next_rent(book, @months, today)
     and reckoning.is_oldest_paid_first(@months)
     and reckoning.account_for(book, lines, today)

@@ -173,7 +173,10 @@ pub fn Tenancy.credited(self, month: YearMonth, today: Date) -> CreditedMonth {
 
   agreed_rent = @terms_in(month).rent
   var credits = List<CreditLine>(), left: Money = agreed_rent
-  for credit in @credits {
+  for at, credit in @credits {
+    invariant credits.sum(it => it.counted) == agreed_rent - left
+    invariant left == max(0, agreed_rent - credited_in(@credits[..at], month))
+
     if credit.month != month { continue }
     counted = min(credit.amount, left)
     credits.push(CreditLine { credit, counted })

@@ -67,7 +67,7 @@ fn check_charges(before: State, after: State, edit tx: saved_state.Tx) {
   dated_today = after.tenancies.all_changes(before.tenancies, (_, was, now) => {
     charges = inside(now else return true).charges
     known = if was is some(row) { inside(row).charges.size } else { 0 }
-    every i in known..charges.size { charges[i].added_on == after.settings.today(tx.now) }
+    charges.size <= known or charges[known..].all(it => it.added_on == after.settings.today(tx.now))
   })
 
   kept_dated_today = tx.keeps_rule("a charge is dated the day that it's added", dated_today)

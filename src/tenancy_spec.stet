@@ -7,10 +7,13 @@ spec fn Tenancy.agreed(self, month: YearMonth, count: Int) -> Terms {
   if change.month <= month { change.terms } else { @agreed(month, count - 1) }
 }
 
+spec fn credited_in(credits: [Credit], month: YearMonth) -> Money {
+  credits.sum(it => if it.month == month { it.amount } else { 0 })
+}
+
 // The rent that was agreed for a month, less its credits.
 spec fn Tenancy.rent_left(self, month: YearMonth) -> Money {
-  credited = @credits.sum(it => if it.month == month { it.amount } else { 0 })
-  max(0, @agreed(month, @changes.size).rent - credited)
+  max(0, @agreed(month, @changes.size).rent - credited_in(@credits, month))
 }
 
 // The month is billed, and a credit of this amount wouldn't take its credits past its rent.
