@@ -19,9 +19,7 @@ export mutation add(
 ) {
   claim if succeeds {
     db.tenancy_edit(old db, id) is some((was, now))
-      and identical(now, Tenancy { ..was, charges: now.charges })
-      and now.charges
-        == was.charges + [Charge { amount, reason, added_on: db.settings.today(tx.now) }]
+      and now.adds_charge(was, Charge { amount, reason, added_on: db.settings.today(tx.now) })
   }
 
   // Any tenancy can be charged, even one that has ended.

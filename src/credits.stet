@@ -22,10 +22,12 @@ export mutation give(
   reason: Reason,
 ) {
   claim if succeeds {
-    db.tenancy_edit(old db, id) is some((was, now))
-      and identical(now, Tenancy { ..was, credits: now.credits })
-      and now.credits
-        == was.credits + [Credit { month, amount, reason, given_on: db.settings.today(tx.now) }]
+    db.tenancy_edit(old db, id) is some((was, now)) and now.adds_credit(was, Credit {
+      month,
+      amount,
+      reason,
+      given_on: db.settings.today(tx.now),
+    })
   }
 
   // It's accepted just when its month is billed, and has that much rent left after its credits.

@@ -1,6 +1,7 @@
 // Applies payments to the oldest rent first, and works out which months were late. No fee is ever
 // saved. Each is worked out afresh from the days that the money arrived, which is why a payment
 // that's entered late removes a fee that wasn't deserved.
+part easing_lemmas
 part ledger_lemmas
 part ledger_spec
 
@@ -249,6 +250,49 @@ pub proof fn paying_what_is_owed_clears_it(
         >= min(worth(kept_now), billed(bills)) + after.months.sum(it => it.fee) + debited(debits)
     }
   }
+}
+
+// Neither less rent for one month nor less in charges leaves any month shorter, or adds a fee.
+pub proof fn asking_less_harms_no_month(
+  eased: [Bill],
+  bills: [Bill],
+  at: Int,
+  by: Money,
+  fewer: [Debit],
+  debits: [Debit],
+  receipts: [Receipt],
+  today: Date,
+) {
+  require is_lowered(eased, bills, at, by), are_no_higher(fewer, debits)
+  claim if settle(bills, debits, receipts, today) returns before
+      and settle(eased, fewer, receipts, today) returns after {
+    after.is_no_worse_than(before)
+  }
+
+  in_order = by_arrival(receipts)
+  (now, was) = (kept_for_rent(eased, fewer, in_order), kept_for_rent(bills, debits, in_order))
+  rent_keeps_up(eased, bills, at, by, fewer, debits, in_order)
+  prove every i in 0..bills.size {
+    missing(eased, i, now, today) <= missing(bills, i, was, today)
+  } by {
+    no_more_is_missing(eased, bills, at, by, now, was, i, today)
+  }
+}
+
+pub proof fn a_new_charge_changes_no_month(
+  bills: [Bill],
+  debits: [Debit],
+  added: Debit,
+  more: [Debit],
+  receipts: [Receipt],
+) {
+  require more == debits + [added]
+  claim if settle(bills, debits, receipts, added.added_on) returns before
+      and settle(bills, more, receipts, added.added_on) returns after {
+    after.is_no_worse_than(before) and before.is_no_worse_than(after)
+  }
+
+  earlier_rent_is_kept(bills, debits, more, by_arrival(receipts), added.added_on)
 }
 
 // Gives each month in turn its share of the money for rent. Its fee is left unpaid.

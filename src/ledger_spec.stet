@@ -106,6 +106,20 @@ pub spec fn Settled.debts_owed(self, debits: [Debit]) -> Money {
   fees_owed(@months) + debited(debits) - @charges.sum(parts => worth(parts))
 }
 
+// The bills differ only in that the rent of one is lower by that much.
+pub spec fn is_lowered(eased: [Bill], bills: [Bill], at: Int, by: Money) -> Bool {
+  eased.size == bills.size and 0 <= at < bills.size and by >= 0 and every i, bill in eased {
+    bill == Bill { ..bills[i], rent: bill.rent }
+      and bill.rent == bills[i].rent - if i == at { by } else { 0 }
+  }
+}
+
+pub spec fn are_no_higher(fewer: [Debit], debits: [Debit]) -> Bool {
+  fewer.size == debits.size and every i, debit in fewer {
+    debit.added_on == debits[i].added_on and debit.amount <= debits[i].amount
+  }
+}
+
 pub spec fn are_by_due_date(bills: [Bill]) -> Bool {
   every i, bill in bills {
     every older in 0..i { bills[older].due < bill.due }

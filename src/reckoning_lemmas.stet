@@ -142,3 +142,24 @@ proof fn charge_lines_add_up(lines: [ChargeLine], tenancy: Tenancy, paid: [List<
   charges_are_paid_or_unpaid(lines, tenancy.charges)
   prove ledger.debited(tenancy.debits()) == tenancy.charges.sum(it => it.billed())
 }
+
+// The lines show what the ledger found, and a month that they leave out isn't short.
+proof fn lines_are_no_worse(now: RentBook, was: RentBook, today: Date) {
+  claim if reckon(was, today) returns old_lines
+      and reckon(now, today) returns lines
+      and ledger.settle(
+        was.tenancy.bills(today),
+        was.tenancy.debits(),
+        receipts(was, [:confirmed]),
+        today,
+      ) returns before
+      and ledger.settle(
+        now.tenancy.bills(today),
+        now.tenancy.debits(),
+        receipts(now, [:confirmed]),
+        today,
+      ) returns after
+      and after.is_no_worse_than(before) {
+    is_no_worse(lines.months, old_lines.months)
+  }
+}

@@ -123,6 +123,14 @@ pub spec fn stays_paid(book: RentBook, changed: Tenancy, today: Date) -> Bool {
   }
 }
 
+// No month is shorter than it was, or has more of a fee. One that wasn't shown had neither.
+spec fn is_no_worse(lines: [MonthLine], before: [MonthLine]) -> Bool {
+  every i, shown in lines {
+    shown.shortfall <= (before.get(i)?.shortfall else 0)
+      and shown.fee <= (before.get(i)?.fee else 0)
+  }
+}
+
 pub spec fn is_oldest_paid_first(lines: [MonthLine]) -> Bool {
   every older in lines {
     every newer in lines {

@@ -1,4 +1,5 @@
 // What a landlord and a tenant have agreed.
+part tenancy_lemmas
 part tenancy_spec
 
 import time { Date, YearMonth }

@@ -39,6 +39,14 @@ pub spec fn Charge.billed(self) -> Money {
   if @cancellation is not none { 0 } else { @amount }
 }
 
+pub spec fn Tenancy.adds_credit(self, before: Tenancy, credit: Credit) -> Bool {
+  identical(self, Tenancy { ..before, credits: @credits }) and @credits == before.credits + [credit]
+}
+
+pub spec fn Tenancy.adds_charge(self, before: Tenancy, charge: Charge) -> Bool {
+  identical(self, Tenancy { ..before, charges: @charges }) and @charges == before.charges + [charge]
+}
+
 // All that has changed is that the charge with this number is cancelled.
 pub spec fn Tenancy.cancels(
   self,
