@@ -119,6 +119,15 @@ pub fn settle(bills: [Bill], debits: [Debit], receipts: [Receipt], today: Date) 
   claim every i, parts in result.charges { worth(parts) <= debits[i].amount }
   claim result.is_oldest_debt_paid_first(debits)
 
+  // While there's rent left to pay, a charge takes nothing that arrived before its day.
+  claim if result.months.any(month => worth(month.rent_parts) < month.bill.rent) {
+    every i, debit in debits {
+      every day: Date {
+        if day < debit.added_on <= today { worth_by(result.charges[i], day) == 0 }
+      }
+    }
+  }
+
   // Each part is some of a real payment, and has that payment's day.
   claim every month in result.months {
     are_from(month.rent_parts, receipts) and are_from(month.fee_parts, receipts)
@@ -181,6 +190,14 @@ pub fn settle(bills: [Bill], debits: [Debit], receipts: [Receipt], today: Date) 
   prove settled.used() == min(worth(pots.rent), billed(bills)) + min(worth(fee_money), owed)
   prove debited_by(debits, today) <= debited(debits)
   prove if have_arrived(receipts, today) { worth(pots.fees) <= owed }
+  prove if worth(pots.rent) < billed(bills) { fee_money == pots.fees }
+  prove every day: Date {
+    if day <= today { worth_by(pots.fees, day) <= drawn_by(months, debits, day) }
+  } by {
+    fees_are_paid_once_drawn(bills, debits, in_order, day)
+    fees_add_up_by(months, bills, pots.rent, today, day)
+  }
+
   settled
 }
 
@@ -341,6 +358,16 @@ fn pay_debts(months: [Month], debits: [Debit], fee_money: [Part]) -> Settled {
     worth(parts) <= debits[i].amount and are_cut_from(parts, fee_money)
   }
 
+  claim if is_by_day(fee_money) {
+    every i, debit in debits {
+      every day: Date {
+        if day < debit.added_on and worth_by(fee_money, day) <= drawn_by(months, debits, day) {
+          worth_by(result.charges[i], day) == 0
+        }
+      }
+    }
+  }
+
   claim result.is_oldest_debt_paid_first(debits)
   claim result.months.sum(it => worth(it.fee_parts)) + result.charges.sum(parts => worth(parts))
     == min(worth(fee_money), owed)
@@ -350,6 +377,16 @@ fn pay_debts(months: [Month], debits: [Debit], fee_money: [Part]) -> Settled {
 
   queue = queue_of(months, debits)
   paid = pay_in_turn(queue, fee_money)
+  prove every i, debit in debits {
+    every day: Date {
+      if day < debit.added_on and debit.amount > 0 {
+        drawn_by(months, debits, day) <= ahead_of(queue, queue[i])
+      }
+    }
+  } by {
+    older_debts_are_ahead(queue, months, debits, i, day)
+  }
+
   (for_charges, for_fees) = (paid[..debits.size], paid[debits.size..])
   Settled {
     months: List.filled_by(months.size, i => Month { ..months[i], fee_parts: for_fees[i] }),
@@ -387,6 +424,15 @@ fn pay_in_turn(queue: [Debt], money: [Part]) -> List<List<Part>> {
   }
 
   claim are_paid_in_turn(result, queue)
+  claim if is_by_day(money) {
+    every i, debt in queue {
+      every day: Date {
+        worth_by(result[i], day)
+          == min(debt.amount, max(0, worth_by(money, day) - ahead_of(queue, debt)))
+      }
+    }
+  }
+
   claim is_all_shared(result, money, queue.sum(it => it.amount))
 
   paid = queue.map(debt => {
@@ -468,6 +514,12 @@ fn divide(bills: [Bill], debits: [Debit], receipts: [Receipt]) -> Pots {
   }
 
   claim are_from(result.rent, receipts) and are_from(result.fees, receipts)
+  claim every day: Date {
+    worth_by(result.rent, day) + worth_by(result.fees, day) == sent_by(receipts, day)
+  }
+
+  claim result.fees.size == receipts.size
+    and every i, part in result.fees { part.arrived_on == receipts[i].arrived_on }
 
   var pots = Pots {}
   for at, receipt in receipts {
@@ -489,6 +541,12 @@ fn divide(bills: [Bill], debits: [Debit], receipts: [Receipt]) -> Pots {
     }
 
     invariant are_from(pots.rent, receipts) and are_from(pots.fees, receipts)
+    invariant every day: Date {
+      worth_by(pots.rent, day) + worth_by(pots.fees, day) == sent_by(receipts[..at], day)
+    }
+
+    invariant pots.fees.size == at
+      and every i, part in pots.fees { part.arrived_on == receipts[i].arrived_on }
 
     Receipt { number, arrived_on, amount, .. } = receipt
     for_fees = share_for_fees(bills, debits, pots, receipt)

@@ -338,3 +338,84 @@ proof fn waits_for_those_ahead(queue: [Debt], at: Int, debt: Debt) {
   rest = queue.without(at)
   prove if goes_first(queue[at], debt) { ahead_of(rest, queue[at]) <= ahead_of(rest, debt) }
 }
+
+// The fees and charges that date from that day or earlier.
+spec fn drawn_by(months: [Month], debits: [Debit], day: Date) -> Money {
+  months.sum(it => if it.bill.deadline < day { it.fee } else { 0 }) + debited_by(debits, day)
+}
+
+proof fn older_debts_are_ahead(
+  queue: [Debt],
+  months: [Month],
+  debits: [Debit],
+  at: Int,
+  day: Date,
+) {
+  require is_queue_of(queue, months, debits), 0 <= at < debits.size
+  claim if day < debits[at].added_on and debits[at].amount > 0 {
+    drawn_by(months, debits, day) <= ahead_of(queue, queue[at])
+  }
+
+  if day < debits[at].added_on and debits[at].amount > 0 {
+    (charges, fees) = (queue[..debits.size], queue[debits.size..])
+    prove every earlier: Date {
+      earlier > day or debited_by(debits, earlier) < queue[at].turn
+    }
+
+    prove debited_by(debits, day) <= ahead_of(charges, queue[at])
+    prove months.sum(it => if it.bill.deadline < day { it.fee } else { 0 })
+      <= ahead_of(fees, queue[at])
+    prove queue == charges + fees
+  }
+}
+
+proof fn fees_add_up_by(
+  months: [Month],
+  bills: [Bill],
+  rent_money: [Part],
+  today: Date,
+  day: Date,
+) {
+  require months.size <= bills.size
+  require every i, month in months { is_charged(month, bills, i, rent_money, today) }
+  claim if day <= today {
+    months.sum(it => if it.bill.deadline < day { it.fee } else { 0 })
+      == fees_drawn(bills, months.size, rent_money, day)
+  }
+
+  if months.size > 0 {
+    fees_add_up_by(months[..months.size - 1], bills, rent_money, today, day)
+  }
+}
+
+// A payment that arrives later changes none of the fees that had been drawn by that day.
+proof fn fees_were_drawn(bills: [Bill], count: Int, kept: [Part], part: Part, day: Date) {
+  require day < part.arrived_on
+  claim fees_drawn(bills, count, kept + [part], day) == fees_drawn(bills, count, kept, day)
+
+  if count > 0 { fees_were_drawn(bills, count - 1, kept, part, day) }
+}
+
+proof fn fees_are_paid_once_drawn(bills: [Bill], debits: [Debit], receipts: [Receipt], day: Date) {
+  spec kept = kept_for_rent(bills, debits, receipts)
+
+  require is_in_order(receipts)
+
+  claim sent_by(receipts, day) - worth_by(kept, day)
+    <= fees_drawn(bills, bills.size, kept, day) + debited_by(debits, day)
+
+  if receipts.last() is some(last) and day < last.arrived_on {
+    earlier = receipts[..receipts.size - 1]
+    fees_are_paid_once_drawn(bills, debits, earlier, day)
+    fees_were_drawn(
+      bills,
+      bills.size,
+      kept_for_rent(bills, debits, earlier),
+      kept[earlier.size],
+      day,
+    )
+  } else {
+    only_drawn_fees_are_paid(bills, debits, receipts, day)
+    all_was_kept_by(bills, debits, receipts, day)
+  }
+}
