@@ -169,9 +169,13 @@ pub spec fn account_for(book: RentBook, lines: Lines, today: Date) -> Bool {
   }) and if is_any_unpaid and is_all_in(book, today) { unused == 0 } else { unused >= 0 }
 }
 
+pub spec fn rent_and_fees(months: [MonthLine], today: Date) -> Money {
+  months.sum(it => it.fee + if it.bill.due <= today { it.bill.rent } else { 0 })
+}
+
 // The rent that's due after credits, plus fees and uncancelled charges, less confirmed payments.
 pub spec fn net_owed(book: RentBook, months: [MonthLine], today: Date) -> Money {
-  months.sum(it => it.fee + if it.bill.due <= today { it.bill.rent } else { 0 })
+  rent_and_fees(months, today)
     + book.tenancy.charges.sum(it => it.billed())
     - total_counted(book, [:confirmed])
 }

@@ -5,10 +5,11 @@ import time { Date }
 import server/backend { Now, User }
 import ../share/money { Currency, Money }
 import ./access
-import ./reckoning
+import ./ledger { Receipt }
+import ./reckoning { MonthLine }
 import ./rent_book { RentBook }
 import ./state { State }
-import ./tenancy { CreditedMonth }
+import ./tenancy { Charge, CreditedMonth, Tenancy }
 
 // A payment's or a credit's amount is negative.
 data Line { day: Date, what: Text, amount: Money }
@@ -29,10 +30,33 @@ fn written(entries: [Line], currency: Currency) -> Text {
 }
 
 fn lines(book: RentBook, today: Date) -> List<Line> {
+  // They come to what's owed, less what's paid ahead.
+  claim if reckoning.reckon(book, today) returns shown {
+    result.sum(it => it.amount) == reckoning.net_owed(book, shown.months, today)
+  }
+
+  months = reckoning.reckon(book, today).months
+  found = month_lines(book.tenancy, months, today)
+    + charge_lines(book.tenancy.charges)
+    + payment_lines(reckoning.receipts(book, [:confirmed]))
+  prove found.sum(it => it.amount) == reckoning.net_owed(book, months, today)
+  found.sorted_by(line => line.day)
+}
+
+fn month_lines(tenancy: Tenancy, months: [MonthLine], today: Date) -> List<Line> {
+  proved require every i, month in months {
+    tenancy.is_bill(i, month.bill) and (month.bill.due <= today or month.fee == 0)
+  }
+
+  claim result.sum(it => it.amount) == reckoning.rent_and_fees(months, today)
+
   var found = List<Line>()
-  for month in reckoning.reckon(book, today).months.filter(it => it.bill.due <= today) {
+  for at, month in months {
+    invariant found.sum(it => it.amount) == reckoning.rent_and_fees(months[..at], today)
+
     bill = month.bill
-    found += rent_lines(book.tenancy.credited(bill.month, today), bill.due)
+    if bill.due > today { continue }
+    found += rent_lines(tenancy.credited(bill.month, today), bill.due)
     if month.fee == 0 { continue }
 
     day = bill.deadline.plus_days(1) else panic("a day has come since the deadline")
@@ -43,7 +67,26 @@ fn lines(book: RentBook, today: Date) -> List<Line> {
     })
   }
 
-  for i, charge in book.tenancy.charges {
+  found
+}
+
+// A month's agreed rent, and then each of its credits as far as it counts.
+fn rent_lines(month: CreditedMonth, due: Date) -> List<Line> {
+  claim result.sum(it => it.amount) == month.agreed_rent - month.credits.sum(it => it.counted)
+
+  rent = Line { day: due, what: "Rent for {month.month}", amount: month.agreed_rent }
+  [rent] + month.credits.filter(it => it.counted != 0).map(it => Line {
+    day: due,
+    what: "Credit for {month.month} ({it.credit.reason})",
+    amount: -it.counted,
+  })
+}
+
+fn charge_lines(charges: [Charge]) -> List<Line> {
+  claim result.sum(it => it.amount) == charges.sum(it => it.billed())
+
+  var found = List<Line>()
+  for i, charge in charges {
     if charge.cancellation is not none { continue }
     found.push(Line {
       day: charge.added_on,
@@ -52,7 +95,16 @@ fn lines(book: RentBook, today: Date) -> List<Line> {
     })
   }
 
-  for receipt in reckoning.receipts(book, [:confirmed]) {
+  found
+}
+
+fn payment_lines(receipts: [Receipt]) -> List<Line> {
+  claim result.sum(it => it.amount) == -ledger.sent(receipts)
+
+  var found = List<Line>()
+  for at, receipt in receipts {
+    invariant found.sum(it => it.amount) == -ledger.sent(receipts[..at])
+
     found.push(Line {
       day: receipt.arrived_on,
       what: "Payment #{receipt.number}",
@@ -60,15 +112,5 @@ fn lines(book: RentBook, today: Date) -> List<Line> {
     })
   }
 
-  found.sorted_by(line => line.day)
-}
-
-// A month's agreed rent, and then each of its credits as far as it counts.
-fn rent_lines(month: CreditedMonth, due: Date) -> List<Line> {
-  rent = Line { day: due, what: "Rent for {month.month}", amount: month.agreed_rent }
-  [rent] + month.credits.filter(it => it.counted != 0).map(it => Line {
-    day: due,
-    what: "Credit for {month.month} ({it.credit.reason})",
-    amount: -it.counted,
-  })
+  found
 }
