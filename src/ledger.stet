@@ -258,6 +258,8 @@ pub proof fn paying_what_is_owed_clears_it(
     what_is_owed(before.months, bills, worth(kept), today)
     what_is_owed(after.months, bills, worth(kept_now), today)
     fees_add_up(before.months, bills, kept, today)
+    prove fees_owed(after.months) >= 0
+    prove after.charges.sum(parts => worth(parts)) <= debited(debits)
     prove after.months.sum(it => it.fee) <= before.months.sum(it => it.fee)
       and after.debts_owed(debits) >= 0
     if added.for_fees == before.debts_owed(debits)
@@ -388,10 +390,13 @@ fn pay_debts(months: [Month], debits: [Debit], fee_money: [Part]) -> Settled {
   }
 
   (for_charges, for_fees) = (paid[..debits.size], paid[debits.size..])
-  Settled {
+  settled = Settled {
     months: List.filled_by(months.size, i => Month { ..months[i], fee_parts: for_fees[i] }),
     charges: for_charges,
   }
+
+  proof the_queue_is_oldest_first(queue, paid, settled, debits)
+  settled
 }
 
 // A turn is all that had been charged by then. So a fee goes behind the charges that were added

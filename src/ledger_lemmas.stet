@@ -419,3 +419,55 @@ proof fn fees_are_paid_once_drawn(bills: [Bill], debits: [Debit], receipts: [Rec
     all_was_kept_by(bills, debits, receipts, day)
   }
 }
+
+proof fn a_charge_raises_the_total(debits: [Debit], at: Int, day: Date) {
+  require 0 <= at < debits.size
+
+  spec (total_by, total_then) = (debited_by(debits, day), debited_by(debits, debits[at].added_on))
+  claim if day < debits[at].added_on {
+    total_by + debits[at].amount <= total_then
+  } else {
+    total_then <= total_by
+  }
+
+  rest = debits.without(at)
+  prove if day < debits[at].added_on {
+    debited_by(rest, day) <= debited_by(rest, debits[at].added_on)
+  }
+}
+
+proof fn the_queue_is_oldest_first(
+  queue: [Debt],
+  paid: [List<Part>],
+  settled: Settled,
+  debits: [Debit],
+) {
+  require is_queue_of(queue, settled.months, debits), are_paid_in_turn(paid, queue)
+  require settled.charges.size == debits.size
+  require every i, parts in settled.charges { worth(parts) == worth(paid[i]) <= debits[i].amount }
+  require every i, month in settled.months {
+    worth(month.fee_parts) == worth(paid[debits.size + i])
+  }
+
+  claim settled.is_oldest_debt_paid_first(debits)
+
+  prove every i, debit in debits {
+    every j, month in settled.months {
+      if month.bill.deadline < debit.added_on {
+        debit.amount == 0 or goes_first(queue[debits.size + j], queue[i])
+      } else {
+        goes_first(queue[i], queue[debits.size + j])
+      }
+    }
+  } by {
+    a_charge_raises_the_total(debits, i, month.bill.deadline)
+  }
+
+  prove every i, debit in debits {
+    every j, older in debits {
+      if older.added_on < debit.added_on { debit.amount == 0 or goes_first(queue[j], queue[i]) }
+    }
+  } by {
+    a_charge_raises_the_total(debits, i, older.added_on)
+  }
+}
