@@ -30,10 +30,7 @@ proof fn no_more_is_missing(
   require is_lowered(eased, bills, at, by), keeps_up(now, was, billed(eased[..at + 1]), by)
   claim missing(eased, i, now, day) <= missing(bills, i, was, day)
 
-  if 0 <= i < bills.size {
-    totals_are_lowered(eased, bills, at, by, i + 1)
-    prove if i < at { billed(eased[..i + 1]) <= billed(eased[..at + 1]) }
-  }
+  if 0 <= i < bills.size { totals_are_lowered(eased, bills, at, by, i + 1) }
 }
 
 proof fn no_more_fees_are_drawn(
@@ -74,10 +71,8 @@ proof fn the_same_months_come_first(
 
   (left_now, left) = (now - eased[0].rent, was - bills[0].rent)
   if at == 0 {
-    prove eased[1..] == bills[1..]
     more_money_reaches_more_rent(bills[1..], left_now + next.amount, left + next.amount, next)
   } else {
-    prove floor == eased[0].rent + billed(eased[1..][..at])
     the_same_months_come_first(eased[1..], bills[1..], at - 1, by, left_now, left, next)
   }
 }

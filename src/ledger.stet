@@ -443,7 +443,6 @@ fn pay_in_turn(queue: [Debt], money: [Part]) -> List<List<Part>> {
   paid = queue.map(debt => {
     ahead =
       queue.sum(it => if (it.turn, it.place) < (debt.turn, debt.place) { it.amount } else { 0 })
-    prove ahead == ahead_of(queue, debt)
     cut(money, ahead, debt.amount)
   })
 

@@ -170,7 +170,6 @@ proof fn what_is_owed(months: [Month], bills: [Bill], money: Money, today: Date)
   if bills.size > 0 {
     last = bills.size - 1
     what_is_owed(months[..last], bills[..last], money, today)
-    prove if bills[last].due <= today { rent_due(bills[..last], today) == billed(bills[..last]) }
   }
 }
 
@@ -321,7 +320,8 @@ proof fn shares_add_up(queue: [Debt], paid: [List<Part>], money: [Part]) {
   if queue.size > 0 {
     last = last_in_turn(queue)
     rest = queue.without(last)
-    prove every debt in rest { goes_first(debt, queue[last]) }
+
+    // Taking it out of the queue leaves every other debt's share as it was.
     prove every debt in rest { ahead_of(rest, debt) == ahead_of(queue, debt) }
     prove ahead_of(rest, queue[last]) == rest.sum(it => it.amount)
     prove ahead_of(queue, queue[last]) == rest.sum(it => it.amount)
@@ -334,9 +334,6 @@ proof fn waits_for_those_ahead(queue: [Debt], at: Int, debt: Debt) {
   claim if goes_first(queue[at], debt) {
     ahead_of(queue, queue[at]) + queue[at].amount <= ahead_of(queue, debt)
   }
-
-  rest = queue.without(at)
-  prove if goes_first(queue[at], debt) { ahead_of(rest, queue[at]) <= ahead_of(rest, debt) }
 }
 
 // The fees and charges that date from that day or earlier.
@@ -357,15 +354,11 @@ proof fn older_debts_are_ahead(
   }
 
   if day < debits[at].added_on and debits[at].amount > 0 {
-    (charges, fees) = (queue[..debits.size], queue[debits.size..])
     prove every earlier: Date {
       earlier > day or debited_by(debits, earlier) < queue[at].turn
     }
 
-    prove debited_by(debits, day) <= ahead_of(charges, queue[at])
-    prove months.sum(it => if it.bill.deadline < day { it.fee } else { 0 })
-      <= ahead_of(fees, queue[at])
-    prove queue == charges + fees
+    prove debited_by(debits, day) <= ahead_of(queue[..debits.size], queue[at])
   }
 }
 
@@ -420,22 +413,6 @@ proof fn fees_are_paid_once_drawn(bills: [Bill], debits: [Debit], receipts: [Rec
   }
 }
 
-proof fn a_charge_raises_the_total(debits: [Debit], at: Int, day: Date) {
-  require 0 <= at < debits.size
-
-  spec (total_by, total_then) = (debited_by(debits, day), debited_by(debits, debits[at].added_on))
-  claim if day < debits[at].added_on {
-    total_by + debits[at].amount <= total_then
-  } else {
-    total_then <= total_by
-  }
-
-  rest = debits.without(at)
-  prove if day < debits[at].added_on {
-    debited_by(rest, day) <= debited_by(rest, debits[at].added_on)
-  }
-}
-
 proof fn the_queue_is_oldest_first(
   queue: [Debt],
   paid: [List<Part>],
@@ -459,15 +436,5 @@ proof fn the_queue_is_oldest_first(
         goes_first(queue[i], queue[debits.size + j])
       }
     }
-  } by {
-    a_charge_raises_the_total(debits, i, month.bill.deadline)
-  }
-
-  prove every i, debit in debits {
-    every j, older in debits {
-      if older.added_on < debit.added_on { debit.amount == 0 or goes_first(queue[j], queue[i]) }
-    }
-  } by {
-    a_charge_raises_the_total(debits, i, older.added_on)
   }
 }

@@ -170,6 +170,7 @@ pub proof fn confirming_adds_no_fee(before: RentBook, after: RentBook, number: I
   if counted_as(after, [:confirmed], number) is some(transfer) {
     added = transfer.receipt(number)
     one_receipt_is_added(before, after, added)
+    lines_are_no_worse(after, before, today)
     ledger.a_new_payment_adds_no_fee(
       before.tenancy.bills(today),
       before.tenancy.debits(),
@@ -317,7 +318,6 @@ pub proof fn a_charge_changes_no_month(before: RentBook, after: RentBook, charge
 
   if was.bills(today) returns bills and now.bills(today) returns same {
     (confirmed, more) = (receipts(before, [:confirmed]), now.debits())
-    tenancy.bills_go_by_terms(was, now, today)
     lines_are_no_worse(after, before, today)
     lines_are_no_worse(before, after, today)
     prove identical(receipts(after, [:confirmed]), confirmed) and identical(same, bills)

@@ -138,9 +138,6 @@ proof fn charge_lines_add_up(lines: [ChargeLine], tenancy: Tenancy, paid: [List<
 
   claim unpaid == ledger.debited(tenancy.debits()) - paid.sum(parts => worth(parts))
   claim if lines.any(it => it.unpaid > 0) { unpaid > 0 } else { unpaid == 0 }
-
-  charges_are_paid_or_unpaid(lines, tenancy.charges)
-  prove ledger.debited(tenancy.debits()) == tenancy.charges.sum(it => it.billed())
 }
 
 // The lines show what the ledger found, and a month that they leave out isn't short.

@@ -102,9 +102,7 @@ fn payment_lines(receipts: [Receipt]) -> List<Line> {
   claim result.sum(it => it.amount) == -ledger.sent(receipts)
 
   var found = List<Line>()
-  for at, receipt in receipts {
-    invariant found.sum(it => it.amount) == -ledger.sent(receipts[..at])
-
+  for receipt in receipts {
     found.push(Line {
       day: receipt.arrived_on,
       what: "Payment #{receipt.number}",

@@ -13,19 +13,6 @@ pub proof fn bills_go_by_terms(was: Tenancy, now: Tenancy, today: Date) {
         )
     }
   }
-
-  prove every month: YearMonth {
-    now.agreed(month, now.changes.size) == was.agreed(month, was.changes.size)
-  } by {
-    terms_are_the_same(was, now, month, was.changes.size)
-  }
-}
-
-proof fn terms_are_the_same(was: Tenancy, now: Tenancy, month: YearMonth, count: Int) {
-  require identical(now.first_terms, was.first_terms), identical(now.changes, was.changes)
-  claim now.agreed(month, count) == was.agreed(month, count)
-
-  if count > 0 { terms_are_the_same(was, now, month, count - 1) }
 }
 
 pub proof fn a_credit_lowers_one_bill(was: Tenancy, now: Tenancy, credit: Credit, today: Date) {
@@ -38,12 +25,4 @@ pub proof fn a_credit_lowers_one_bill(was: Tenancy, now: Tenancy, credit: Credit
   }
 
   bills_go_by_terms(was, now, today)
-  prove every month: YearMonth {
-    credited_in(now.credits, month)
-      == credited_in(was.credits, month) + if month == credit.month { credit.amount } else { 0 }
-  }
-
-  if was.bills(today) returns before {
-    prove every i, bill in before { (bill.month == credit.month) == (i == at) }
-  }
 }
