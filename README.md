@@ -2,7 +2,9 @@
 
 A rent statement whose late fees follow the day that the money really arrived. A landlord sets each tenancy's rent, days of grace and late fee. Tenants report their payments, and the landlord confirms or corrects them. Both see every month, the payments that covered it, and the shortfall behind any fee. No fee is ever saved, so a payment that's entered late removes one that wasn't deserved.
 
-A payment that includes late fees says how much of it is for them, and the rest is rent. A correction can't raise that figure above what the tenant reported. On a payment that a landlord records, the app takes the landlord's word for it.
+A landlord can also credit an amount against one month's rent, or add a one-off charge, as for water or damage. Both are under Manage on a statement, which lists them in a tab of their own. A credit counts as if that month's rent had always been lower, and a charge is paid just as a late fee is.
+
+A payment that includes fees or charges says how much of it is for them, and the rest is rent. A correction can't raise that figure above what the tenant reported. On a payment that a landlord records, the app takes the landlord's word for it.
 
     ADMIN_EMAIL=you@example.com ADMIN_PASSWORD=a-long-password stet run
 
@@ -14,20 +16,22 @@ NOTES.md has the rules. src/ledger.stet works out the fees, src/state.stet is wh
 `stet prove --thorough` checks the proofs, and `stet test --thorough --scripts` runs the tests, which need Node 22.15 or later.
 
 **Proved of the statement that the server returns,** for any saved tenancy and payments:
-- Each month from the first to the last has one bill, up to 24 months ahead. It has that month's due date, rent, grace and fee, or no fee if that was waived or the month was added when it was already due. Every month that's due or has been paid toward is shown, and so is the first that isn't due and has rent to pay.
+- Each month from the first to the last has one bill, up to 24 months ahead. It has that month's due date and grace, its rent less its credits (but never below nothing), and its fee, or no fee if that was waived or the month was added when it was already due. Every month that's due or has been paid toward is shown, and so is the first that isn't due and has rent to pay.
+- Each charge is listed as it was saved, and is owed less the payments listed under it. A cancelled one takes no money and isn't owed.
 - Each saved payment counts once, only while it's confirmed, and as it was last corrected.
 - A month draws its one flat fee if it was short, and otherwise none. It's never short during its days of grace. After them, it's short by exactly its rent less the payments listed under it that came in time.
-- Whatever fees are unpaid, a month isn't late if its rent and all older rent arrived in time, not counting the amounts said to be for fees.
-- The earliest money goes to the oldest rent. No rent gets more than its amount, or anything before each older rent is paid in full, and the same goes for fees.
-- While any bill has rent left to pay, no payment gives fees more than it said. It gives them exactly the least of that figure, the fees that were unpaid on its day, and what's left after the rent that comes first.\*
-- No money is made: a payment's parts never add up to more than it does. None is lost: all of it goes to rent or fees while any is unpaid.\*
-- What's owed, less what's paid ahead, is the rent that's due plus the fees, less the confirmed payments. Neither is negative, and nobody owes rent while money is held ahead.\* That's so of each balance in the landlord's overview too.
+- Whatever fees or charges are unpaid, a month isn't late if its rent and all older rent arrived in time, not counting the amounts said to be for fees and charges.
+- The earliest money goes to the oldest rent. No rent gets more than its amount, or anything before each older rent is paid in full. The same goes for fees and charges, in the order that NOTES.md gives.
+- While any bill has rent left to pay, no payment gives fees and charges more than it said, and no charge takes money that arrived before its day. A payment gives them exactly the least of its figure, what they were owed on its day, and what's left after the rent that comes first.\*
+- No money is made: a payment's parts never add up to more than it does. None is lost: all of it goes to rent, fees or charges while any is unpaid.\*
+- What's owed, less what's paid ahead, is the rent that's due after credits, plus the fees and uncancelled charges, less the confirmed payments. Neither is negative, and nobody owes rent while money is held ahead.\* That's so of each balance in the landlord's overview too, and the spreadsheet's rows add up to that figure.
 - Confirming a new payment never adds a fee.
-- A payment today of just what's owed, with the unpaid fees as its figure, leaves nothing owed, if no other payment with fees arrived today.\*
+- Giving a credit or cancelling a charge never adds a fee or leaves any month shorter. Adding a charge changes no month's shortfall or fee that day.
+- A payment today of just what's owed, with the unpaid fees and charges as its figure, leaves nothing owed, if no other payment with fees arrived today.\*
 
-\* The starred sentences suppose that no confirmed payment is dated after today.
+\* The starred sentences suppose that no confirmed payment or uncancelled charge is dated after today.
 
-Which day today is, in the landlord's time zone, is only tested. So is that the order of entry changes no month's figures, and that a waiver or easier terms never leave a month shorter. So are the statement's list of payments, its note that a waiting report would clear a fee, which fees a preview names, the rest of the overview, and the spreadsheet's rows.
+Which day today is, in the landlord's time zone, is only tested. So is that the order of entry changes no month's figures, and that a waiver or easier terms never leave a month shorter, and that a charge which has had no money changes no month's shortfall on any day. So are the statement's lists of payments and of credits, its note that a waiting report would clear a fee, which fees a preview names, the rest of the overview, and the spreadsheet's separate rows and its running balance.
 
 **Proved of every change that the server makes,** and checked again before it's saved:
 - Only a landlord confirms or rejects a payment, and never their own. Only the tenant reports or withdraws one, and they change it only while it's waiting.
@@ -35,24 +39,25 @@ Which day today is, in the landlord's time zone, is only tested. So is that the 
 - No payment is confirmed for a day in the future.
 - Only a landlord changes a tenancy, the settings or someone else's name. A tenancy never passes to another tenant, and its payments are that tenant's.
 - A waived fee stays waived. A tenancy with payments is neither deleted nor given harsher terms for a month that's due.
+- A credit is never changed or taken back. A charge is dated the day that it's added, and never changes except to be cancelled, once. Both go only if their whole tenancy is deleted.
 - A month that's added to a tenancy when it's already due has no fee, and one that has lost its fee that way never gets it back.
 
-These go by the time zone at the time of the change. That a new zone can't turn the day back past a due date or a payment is only tested. They also say nothing of rows that an older release saved.
+These go by the time zone at the time of the change. That a new zone can't turn the day back past a due date, a payment or a charge is only tested. They also say nothing of rows that an older release saved.
 
-**Proved of new terms:** none are saved that would leave unpaid any rent of a month that's paid in full and due in 30 days or fewer. That goes by the payments that are confirmed, and the months that are billed, at that moment. That other terms are accepted, and that the tenant is mailed, are only tested.
+**Proved of new terms:** none are saved that would leave unpaid any rent of a month that's paid in full and due in 30 days or fewer. That goes by the credits, the payments that are confirmed and the months that are billed, at that moment. That other terms are accepted, and that the tenant is mailed, are only tested.
 
-**Proved of single calls:** a report, a withdrawal, a decision or a waiver saves just what was asked, and changes no other payment or tenancy. So does moving the last month, which takes the fee from just the due months that it adds. A payment that's like a confirmed one on its statement isn't reported, recorded or confirmed until it's said to be separate, and nor is a new one that's like a waiting report. That means the same amount within five days, as the other stands or ever stood. Beyond that, only the landlord can tell that two payments are the same money.
+**Proved of single calls:** a report, a withdrawal, a decision, a waiver, a credit, a charge or a cancellation saves just what was asked, and changes no other payment or tenancy. So does moving the last month, which takes the fee from just the due months that it adds. A payment that's like a confirmed one on its statement isn't reported, recorded or confirmed until it's said to be separate, and nor is a new one that's like a waiting report. That means the same amount within five days, as the other stands or ever stood. Beyond that, only the landlord can tell that two payments are the same money.
 
-A tenant whose reports have all been decided can make another, if it's dated from the first rent through today and is said to be separate. A landlord can confirm any waiting or rejected payment as it stands, unless it's dated after today or has yet to be called separate. When any other change is accepted is only tested. So are which months new terms cover, and what adding or renaming a tenancy saves.
+A tenant whose reports have all been decided can make another, if it's dated from the first rent through today and is said to be separate. A landlord can confirm any waiting or rejected payment as it stands, unless it's dated after today or has yet to be called separate. A landlord's credit is accepted just when its month is billed and has that much rent left, a charge always, and a cancellation just when that charge exists and isn't cancelled. When any other change is accepted is only tested. So are which months new terms cover, and what adding or renaming a tenancy saves.
 
 **Proved of privacy,** in src/privacy.stet: no reply or refusal that a tenant gets from a statement, a preview, the spreadsheet, their list of tenancies, the overview, their profile, a report or a withdrawal depends on anyone else's tenancies or payments. That covers only the calls listed there, trusts the sign-in to say who is calling, and says nothing of timing or mail. For all other code, the one function that can open a saved tenancy or payment opens it just for its tenant or a landlord. The access test notes that the overview shows a tenant nothing of their own, which is as it should be. It still fails if the overview shows them another's.
 
 The proofs take Stet's store at its word, and cover only calls that don't panic.
 
-**Only tested:** the rest of NOTES.md, such as that a payment counts once through races, lost replies and crashes, that nobody is both a tenant and a landlord, that removing a landlord ends the invitations to be one, and all that the page and the mail show. The ledger is also compared with a slow model on generated terms and payments, and the whole server on generated reports, decisions, waivers and restarts, and on generated invitations and changes of role. Generated requests look for a panic.
+**Only tested:** the rest of NOTES.md, such as that a payment counts once through races, lost replies and crashes, that a credit or a charge whose reply is lost is saved once, that nobody is both a tenant and a landlord, that removing a landlord ends the invitations to be one, and all that the page and the mail show. The ledger is also compared with a slow model on generated terms, charges and payments, and the whole server on generated reports, decisions, waivers, credits, charges, cancellations and restarts, and on generated invitations and changes of role. Generated requests look for a panic.
 
 ## The page's parts
-Its tables are extra/data_table, and its dialogs, tabs, menu, toasts and time zone picker are Stet's widgets. The months and the waiting reports aren't data tables, since each holds sentences and a varying number of lines, and they have just one useful order. People is the starter's list.
+Its tables are extra/data_table, and its dialogs, tabs, menu, toasts and time zone picker are Stet's widgets. The months, the credits, the charges and the waiting reports aren't data tables, since each holds sentences and a varying number of lines, and they have just one useful order. Every credit and charge has to be printed too, where a data table would print one page of them. People is the starter's list.
 
 ## Putting it online
 Stet's pages are experimental. `stet accept` records the saved types, so run it after they change. Earlier releases can't read all the tenancies and payments that this one saves, so back up before you upgrade.
