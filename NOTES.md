@@ -1,7 +1,7 @@
 # Notes
 
 ## Open questions
-- **When February's grace outlasts March's, which of their two fees is paid first?** By its day March's is the older, but statements have always paid February's first, and those without credits or charges have to keep their figures. So February's still goes first, unless a charge is dated between the two. It changes only which fee shows as paid.
+- **When a payment moves between two different tenants, may each see the other's part of it?** A move brings every name and note, and names the other home, but tenants never see each other's statements. That rule is kept. The move goes ahead and a landlord sees all of it, while each tenant sees just what was said on their own statements, and the move's day, author and reason. The other home and its number show as "another tenant's statement".
 
 ## Rules that always hold
 Who may see and do what:
@@ -9,9 +9,9 @@ Who may see and do what:
 - A visitor sees only the sign-in form. Nobody joins without an invitation.
 - Nobody becomes a landlord by an invitation that was waiting when a landlord was disabled or demoted.
 - A landlord sees every statement. Only a landlord adds or changes a tenancy, or changes the settings.
-- A tenant sees their own statements, and never anyone else's. A tenancy never passes to another tenant, and nobody is both a tenant and a landlord.
+- A tenant sees their own statements, and never anyone else's, even through a payment that has moved between them. A tenancy never passes to another tenant, and nobody is both a tenant and a landlord.
 - Only the tenant reports a payment, and they can withdraw a report only while it's waiting.
-- Only a landlord confirms, corrects or rejects a payment.
+- Only a landlord confirms, corrects, rejects or moves a payment.
 - Only a landlord gives a credit, or adds or cancels a charge.
 
 Rent and payments:
@@ -19,13 +19,14 @@ Rent and payments:
 - What's owed, less what's paid ahead, is the rent that's due after credits, plus fees and uncancelled charges, less confirmed payments. The spreadsheet ends on that figure.
 - A payment counts only while it's confirmed, and it counts once, however often it's confirmed or corrected.
 - A payment counts from the day that the money arrived, whenever it was entered. That day is never in the future.
+- However it's moved, a payment counts on one statement at most, from the day that it arrived. A move happens on both statements or on neither.
 - The order in which payments were entered changes no month's figures.
 - Money goes to the oldest rent first, and none is made or lost.
 - Nothing is ever erased from a payment's history.
 - A payment that includes fees or charges says how much of it is for "fees and charges", from a cent up to the whole payment. The rest is rent. These notes call that its amount for fees.
 - While there's rent left to pay, no payment gives fees and charges more than it said, whatever is later corrected, rejected or waived.
 - A payment today of just what's owed, with the unpaid fees and charges as its figure, leaves nothing owed, if no other payment with fees arrived today.
-- A correction can't raise the amount for fees above what the tenant reported, which is nothing if they reported only rent.
+- A correction can't raise the amount for fees above what the tenant reported, which is nothing if they reported only rent. Moving the payment doesn't lift that limit.
 
 Late fees:
 - A month is late only if some of its rent hadn't arrived by the end of its last day of grace.
@@ -33,6 +34,7 @@ Late fees:
 - A month draws at most one late fee.
 - An unpaid fee never makes another month late.
 - Confirming a new payment never adds a fee.
+- A move never adds a fee to the statement that receives the payment.
 - A waived fee stays waived.
 - A month that's added to a tenancy on or after its due date never draws a fee, even if it had one before the tenancy was ended.
 - Once a tenancy has a payment, the terms of a month that's already due never get harsher.
@@ -54,16 +56,20 @@ Credits and charges:
 - A new time zone is refused, until midnight there, if it would turn the day back past a confirmed payment or an uncancelled charge, or past a due date of a tenancy that has payments. A change the other way is allowed, and can end a last day of grace early.
 - A fee stands while a report is waiting, and the statement says if confirming the report would remove it.
 - A payment that includes fees first pays the rent that was due when it arrived. Its amount for fees goes next to a later month only if the payment's own rent pays part of that month, and that amount is enough to finish it. Then it pays the oldest fees and charges that date from that day or earlier, up to the amount that it said, and the rest is held for later rent.
-- A fee dates from the day after its grace ended, and goes before that day's charges, which go in the order added. Fees with no uncancelled charge between them go by their months.
+- A fee dates from the day after its grace ended, and goes before that day's charges, which go in the order added. Fees go by their months, unless an uncancelled charge is dated between them, even when February's grace outlasts March's.
 - Of one day's payments, those that are all rent count first. The rest go by which has more rent in it, and then less for fees.
 - The form ticks the box for fees by itself for a payment of just what's owed. It suggests the unpaid fees and charges, or the whole payment if that's less, until another figure is typed. A correction starts from the payment's own figure, if it has one.
 - A payment that was saved as including fees, with no figure, counts and is shown as if its whole amount had been entered. If an old correction left that above the tenant's report, it can be kept or lowered, but not raised.
 - When a fee is removed or waived, or a charge is cancelled, what was paid for it goes to other fees and charges or to rent. A month whose fee was waived still shows as late.
 - Rent can be paid up to 24 months ahead. Rent that's further away isn't rent to come, so money beyond that, or beyond the last month, pays any fees and charges and is then shown as paid ahead. One that's paid that way is owed again when another month comes to be billed and takes the money. There are no refunds or deposits.
-- A payment of the same amount as another on its statement, within five days of it, is saved or confirmed only once it's said to be separate. What the other was before any correction counts too.
-- A payment can't be dated more than 180 days before both today and the first rent, though it can keep or go back to a day that it has had.
+- A payment of the same amount as another on its statement, within five days of it, is saved or confirmed only once it's said to be separate. What the other was before any correction counts too, even before a move, if the person who is asked may see that.
+- A payment can't be dated more than 180 days before both today and the first rent, though it can keep or go back to a day that it has had. That exception doesn't cover a move, even a move back.
 - A landlord can record a payment that wasn't reported, and can later correct it, reject it or confirm it again. Correcting, rejecting and waiving each need a reason, which the tenant sees.
-- A tenant who can sign in is mailed each decision on a payment. A payment's rejection while that stands, or else its last correction, also stays at the top of their statement for 30 days.
+- A landlord can move a confirmed payment to any other tenancy, with a reason like a correction's. The form first names the fees that would come or go on each statement, and says so if two tenants will read the reason.
+- A moved payment becomes the next one there, confirmed, with the same amount, day and amount for fees. The limit on its day, and the question whether it's separate, apply as if it were being recorded. It's then like any other, and can be moved on or back. Its history starts from its first statement.
+- The old statement lists it as "Moved", with its history up to the move. It no longer counts there, and can't be confirmed, corrected, rejected or moved there again.
+- On both statements, a move shows its day, its reason, the other home as it's now called, and the payment's number there.
+- A tenant who can sign in is mailed each decision on a payment, and a move once for each of their statements that it touches, with a link and no amounts. A payment's move away or its rejection while that stands, or else its last correction, also stays at the top of their statement for 30 days.
 - A tenant who can sign in is also mailed whenever their terms or their last month change, with a link to the statement and no amounts. A save that changes nothing sends nothing.
 - A tenant who can sign in is mailed each credit, charge and cancellation too, with a link and no amounts or reasons.
 - A credit can be given for any billed month, and its form first names the fees that would go. It counts only while its month is billed. If the rent is lowered below a month's credits, the earliest count first, and the excess goes nowhere unless the rent is raised again.
@@ -71,8 +77,8 @@ Credits and charges:
 - A statement lists every credit and charge, with its day and reason, and is printed with them. That includes cancelled charges, and credits that don't count or whose month is beyond the list of months. Unpaid charges are shown apart from late fees, there and in the overview.
 - The spreadsheet has each month's agreed rent, and on the same due date each of its credits, as far as that counts. It has each uncancelled charge on its day.
 - A tenant can't report while they have 24 reports waiting on that statement, or have withdrawn 10 from it in the last 24 hours.
-- A tenancy starts in the last ten years or the coming one, and its first due date can't be changed. It can be deleted only while it has no payments, counting reports of any kind.
-- A report of any kind, even one that's withdrawn, counts as a payment in fixing the terms of the months that are due. A credit or a charge doesn't, and doesn't prevent deletion. But a month that's credited in full is a paid month, so the 30 days' notice covers it even on a tenancy with no payments.
+- A tenancy starts in the last ten years or the coming one, and its first due date can't be changed. It can be deleted only while it has no payments, counting reports of any kind and payments that have moved away.
+- A report of any kind, even one that's withdrawn, counts as a payment in fixing the terms of the months that are due, and so does a payment that has moved away. A credit or a charge doesn't, and doesn't prevent deletion. But a month that's credited in full is a paid month, so the 30 days' notice covers it even on a tenancy with no payments.
 - New terms last until the next change. Setting them back takes that change away. Starting the next change's terms sooner moves that change, so setting those back then cancels it.
 - A tenancy's last month can be moved or cleared. Each month that this adds is charged its rent. The form first names those that are already due, and if one of them is short, the statement shows by how much and says why there's no fee. Months that aren't due yet are charged as usual, and so are any that an earlier release added.
 - A tenant can have several tenancies, each with its own statement. One that's added for a known address needs that account's name too.
