@@ -10,7 +10,7 @@ pub type Note = Text where it.char_count() <= 200, "Keep this to 200 characters.
 pub type Reason = Text
   where not it.is_blank() and it.char_count() <= 200, "Give a reason, in up to 200 characters."
 
-pub type Status = reported | withdrawn | confirmed | rejected
+pub type Status = reported | withdrawn | confirmed | rejected | moved
 
 pub type ForFees = Money where it > 0, "Enter at least 0.01 for fees and charges."
 
@@ -32,15 +32,25 @@ data TransferV1 { amount: Amount, arrived_on: Date, includes_fees: Bool = false 
 pub TransferV1 is store.Row
 
 pub data Entry { status: Status, transfer: Transfer, note: Note, author_id: Text, at: Moment }
-pub data Payment { earlier: List<Entry> = [], latest: Entry }
+pub data PaymentId { tenancy_id: Text, number: Int }
+
+// A payment that moves is saved once on each statement, with just what was said there. So nothing
+// of one tenant's is ever copied into another's rows.
+pub data Payment {
+  earlier: List<Entry> = [],
+  latest: Entry,
+  moved_from: List<PaymentId> = [],  // everywhere that it has been, oldest first
+  moved_to: PaymentId? = none,
+}
 
 pub fn Payment.first(self) -> read Entry { @earlier.first() else @latest }
 
 pub fn Payment.then(self, take entry: Entry) -> Payment {
   claim result.earlier == @earlier + [@latest] and identical(result.latest, old entry)
   claim identical(result.first(), @first())
+  claim identical(result.moved_from, @moved_from) and identical(result.moved_to, @moved_to)
 
-  Payment { earlier: @earlier + [@latest], latest: entry }
+  Payment { ..self, earlier: @earlier + [@latest], latest: entry }
 }
 
 pub fn Payment.has_been_dated(self, day: Date) -> Bool {

@@ -10,7 +10,7 @@ import server/private_rows { Private }
 import server/saved_state
 import server/store
 import ../share/money { Currency }
-import ./payment { Entry, Payment }
+import ./payment { Entry, Payment, PaymentId }
 import ./roles { Role }
 import ./tenancy { Charge, Tenancy }
 
@@ -84,6 +84,7 @@ pub State is saved_state.Stored {
     check_tenancies(before, after, edit tx)
     check_charges(before, after, edit tx)
     check_payments(before, after, edit tx)
+    check_moves(before, after, edit tx)
   }
 
   fn invariants(before: State, after: State, edit checks: saved_state.Checks) {

@@ -127,11 +127,12 @@ test "a charge is dated the day that it's added" {
     == "a charge is dated the day that it's added"
 }
 
-test "only a landlord confirms or rejects a payment" {
-  decision = entry(each(:confirmed, :rejected))
+test "only a landlord confirms, rejects or moves a payment" {
+  rule = "only a landlord confirms, rejects or moves a payment"
+  (decision, tenant) = (entry(each(:confirmed, :rejected)), each("ann", "bo"))
   expect broken_by_entry("lee", 1, decision) is none
-  expect broken_by_entry(each("ann", "bo"), 1, decision)
-    == "only a landlord confirms or rejects a payment"
+  expect broken_by_entry(tenant, 1, decision) == rule
+  expect broken_by(tenant, db => db.payments.put(("flat", 2), Private("ann", departure()))) == rule
 }
 
 test "only the tenant withdraws a report, and only while it's waiting" {
@@ -184,6 +185,74 @@ test "an upgraded payment that's above its report can still be rejected or corre
   saved_state.run_rules(before, after, edit tx)
   expect (tx.broken_rule is not none) == is_raised
   expect upgraded.is_raised_above_report(added.transfer) == is_raised
+}
+
+const flat_2 = PaymentId { tenancy_id: "flat", number: 2 }
+const garage_1 = PaymentId { tenancy_id: "garage", number: 1 }
+
+// These are the two ends of a move of Ann's confirmed payment, from the flat to her garage.
+fn departure() -> Payment {
+  Payment { ..report().then(entry(:confirmed)).then(entry(:moved)), moved_to: garage_1 }
+}
+
+fn arrival() -> Payment { Payment { latest: entry(:confirmed), moved_from: [flat_2] } }
+
+fn put_all(edit db: State, payments: [(Str, Int, Payment)]) {
+  db.tenancies.put("garage", Private("ann", flat()))
+  for (id, number, payment) in payments { db.payments.put((id, number), Private("ann", payment)) }
+}
+
+test "a move happens on both statements or on neither" {
+  left: (Str, Int, Payment) = ("flat", 2, departure())
+  arrived: (Str, Int, Payment) = ("garage", 1, arrival())
+  expect broken_by("lee", db => put_all(edit db, [left, arrived])) is none
+
+  (flat_1, flat_4) = (PaymentId { ..flat_2, number: 1 }, PaymentId { ..flat_2, number: 4 })
+  saved: List<(Str, Int, Payment)> = each(
+    [left],
+    [arrived],
+    [("flat", 2, Payment { ..departure(), moved_to: none })],
+    [left, arrived, ("garage", 2, arrival())],
+    [left, ("garage", 1, Payment { ..arrival(), moved_from: [] })],
+    [left, ("garage", 1, Payment { ..arrival(), latest: entry(:rejected) })],
+    [left, ("garage", 1, Payment { ..arrival(), latest: entry(:confirmed, sent(1_000, "01-03")) })],
+    [("flat", 2, Payment { ..departure(), latest: entry(:confirmed) }), arrived],
+    [("flat", 2, Payment { ..departure(), moved_to: flat_4 }), ("flat", 4, arrival())],
+    [
+      ("flat", 1, Payment { ..report().then(entry(:moved)), moved_to: garage_1 }),
+      ("garage", 1, Payment { ..arrival(), moved_from: [flat_1] }),
+    ],
+  )
+
+  expect broken_by("lee", db => put_all(edit db, saved))
+    == "a move happens on both statements or on neither"
+}
+
+// Returns the rule that a landlord breaks by saving this payment once that move has been made.
+fn broken_after_move(id: Str, number: Int, payment: Payment) -> Text? {
+  var before = State {}
+  before.tenancies.insert("flat", Private("ann", flat()))
+  put_all(edit before, [("flat", 2, departure()), ("garage", 1, arrival())])
+  var after = copy before
+  put_all(edit after, [(id, number, payment)])
+  var tx = saved_state.fake_tx("lee", day("2027-03-01").start_of_day(), Role.landlord.rank())
+  saved_state.run_rules(before, after, edit tx)
+  tx.broken_rule.map(rule => "{rule.text()}")
+}
+
+test "a move that has been made never changes" {
+  (rule, rejected) = ("a move that has been made never changes", arrival().then(entry(:rejected)))
+  expect broken_after_move("garage", 1, rejected) is none
+  expect broken_after_move("garage", 1, Payment { ..rejected, moved_from: [] }) == rule
+
+  revived = Payment { ..departure().then(entry(:confirmed)), moved_to: none }
+  expect broken_after_move("flat", 2, revived) == rule
+}
+
+test "a move doesn't free the amount for fees from the tenant's report" {
+  raised = arrival().then(entry(:confirmed, sent(1_000, "01-02", for_fees: 1)))
+  expect broken_after_move("garage", 1, raised)
+    == "the amount for fees isn't raised above the tenant's report"
 }
 
 test "a payment stays with its tenancy and its tenant" {

@@ -76,6 +76,7 @@ fn describe(entry: HistoryLine, previous: HistoryLine?, currency: Currency) -> T
     (:reported, _) => "Reported as {money}"
     (:withdrawn, _) => "Withdrawn"
     (:rejected, _) => "Marked as not received"
+    (:moved, _) => "Moved"
     (:confirmed, none) => "Recorded as {money}"
     (:confirmed, some(was)) if was.transfer != entry.transfer => "Corrected to {money}"
     (:confirmed, _) => "Confirmed"

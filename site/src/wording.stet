@@ -52,6 +52,7 @@ pub table status_label(status: Status) -> Str {
   :withdrawn => "Withdrawn"
   :confirmed => "Confirmed"
   :rejected  => "Not received"
+  :moved     => "Moved"
 }
 
 pub table status_tone(status: Status) -> Literal {
@@ -59,4 +60,5 @@ pub table status_tone(status: Status) -> Literal {
   :withdrawn => ""
   :confirmed => "success"
   :rejected  => "danger"
+  :moved     => ""
 }
