@@ -9,6 +9,7 @@ import ./charges
 import ./credits
 import ./decisions
 import ./main { play }
+import ./moves
 import ./people { id_of, invited }
 import ./reports { seen, sent }
 import ./spreadsheet
@@ -101,6 +102,7 @@ fn pry(outsider: TestClient, id: Str) {
     Server.decisions.record(id, money),
     Server.decisions.confirm(payment, money),
     Server.decisions.reject(payment, "No"),
+    Server.moves.move(payment, id, "Mine"),
     Server.waivers.waive(id, month_of(1), "Ill"),
     Server.credits.give(id, month_of(1), 120, "Repair"),
     Server.charges.add(id, 80, "Water"),
@@ -143,6 +145,9 @@ fn set_up_users(name: Str) -> Customer {
   landlord.send(Server.people.invite_again(newcomer_id, "new-{name}@example.com"))
   landlord.send(Server.people.set_role(newcomer_id, :landlord))
   landlord.send(Server.decisions.confirm(seen(id, 2), sent(1_000, "01-12", for_fees: 50)))
+  second_id = landlord.send(Server.tenancies.add(new_tenancy(name)))
+  landlord.send(Server.decisions.record(second_id, sent(100, "01-05"), note: "Cash from {name}"))
+  landlord.send(Server.moves.move(seen(second_id, 1), id, "Meant for {name}'s loft"))
   _ = landlord.send(Server.credits.preview(id, month_of(2), 120))
   landlord.send(Server.credits.give(id, month_of(2), 120, "A repair by {name}"))
   for _ in 0..3 {
@@ -157,7 +162,7 @@ fn set_up_users(name: Str) -> Customer {
       "/_calls/decisions/*", "/_calls/office/*",
       "/_calls/people/*", "/_calls/tenancies/add", "/_calls/tenancies/delete",
       "/_calls/tenancies/rename", "/_calls/tenancies/set_last_month", "/_calls/tenancies/set_terms",
-      "/_calls/waivers/*", "/_calls/credits/*", "/_calls/charges/*",
+      "/_calls/waivers/*", "/_calls/credits/*", "/_calls/charges/*", "/_calls/moves/*",
     ],
     refused: [(signed_out, "/_calls/account/me")],
     leavers: [(leaver, landlord.new_call(Server.people.set_disabled(leaver_id, true)))],

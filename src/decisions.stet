@@ -118,7 +118,7 @@ export mutation reject(
 
   book = access.book_as_landlord(db, tx, landlord, seen.value.tenancy_id)
   payment = book.payment_as(seen)
-  if payment.latest.status is :withdrawn | :rejected {
+  if payment.latest.status is :withdrawn | :rejected | :moved {
     fail calls.invalid("That payment has already been {payment.latest.status.name}.")
   }
 
@@ -138,6 +138,7 @@ fn check_can_confirm(payment: Payment, transfer: Transfer, note: Str) {
 
   latest = payment.latest
   if latest.status is :withdrawn { fail calls.invalid("The tenant has withdrawn that report.") }
+  if latest.status is :moved { fail calls.invalid("That payment has already been moved.") }
 
   if latest.status is :confirmed and transfer == latest.transfer {
     fail calls.invalid("That payment is already confirmed, with this amount and date.")

@@ -6,6 +6,7 @@ import ./account_mail
 import ./charges
 import ./credits
 import ./decisions
+import ./moves
 import ./notices
 import ./office
 import ./overview
@@ -31,6 +32,7 @@ pub fn add(edit router: backend.Router) {
   charges.add_routes(edit router)
   credits.add_routes(edit router)
   decisions.add_routes(edit router)
+  moves.add_routes(edit router)
   office.add_routes(edit router)
   overview.add_routes(edit router)
   people.add_routes(edit router)
