@@ -3,8 +3,8 @@
 import calls
 import server/backend { Staff, Tx, User }
 import server/private_rows { Private }
-import ./payment { Payment }
-import ./rent_book { RentBook }
+import ./payment { Payment, PaymentId }
+import ./rent_book { RentBook, Stay }
 import ./roles { Role }
 import ./state { State }
 
@@ -60,7 +60,33 @@ pub fn book(db: State, user: User, id: Str) -> RentBook {
     payments[key.1] = open(user, saved) else panic("a payment is its tenancy's tenant's")
   }
 
-  RentBook { id, tenant_id: stored.owner, tenancy, payments }
+  RentBook { id, tenant_id: stored.owner, tenancy, elsewhere: stays(db, user, payments), payments }
+}
+
+// Follows the payments' moves to each statement that the user may see.
+fn stays(db: State, user: User, payments: Map<Int, Payment>) -> Map<PaymentId, Stay> {
+  var found = Map<PaymentId, Stay>()
+  for id in links(payments) {
+    if stay(db, user, id) is some(seen) { found[id] = seen }
+  }
+
+  found
+}
+
+fn links(payments: Map<Int, Payment>) -> List<PaymentId> {
+  var ids = Set<PaymentId>()
+  for _, payment in payments {
+    for id in payment.moved_from { ids.add(id) }
+    if payment.moved_to is some(id) { ids.add(id) }
+  }
+
+  ids.keys()
+}
+
+fn stay(db: State, user: User, id: PaymentId) -> Stay? {
+  tenancy = try db.tenancies.get(id.tenancy_id)
+  payment = try db.payments.get((id.tenancy_id, id.number))
+  Stay { home: (try open(user, tenancy)).home, payment: try open(user, payment) }
 }
 
 // A book that the user may report a payment in.

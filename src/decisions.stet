@@ -88,8 +88,9 @@ export mutation confirm(
 
   book = access.book_as_landlord(db, tx, landlord, seen.value.tenancy_id)
   (number, payment) = (seen.value.number, book.payment_as(seen))
-  check_can_confirm(payment, transfer, note)
-  was_accepted = payment.has_been_dated(transfer.arrived_on)
+  in_full = book.in_full(payment)
+  check_can_confirm(in_full, transfer, note)
+  was_accepted = in_full.has_been_dated(transfer.arrived_on)
   book.check_date(transfer.arrived_on, db.settings.today(tx.now), was_accepted: was_accepted)
   if not is_separate { book.check_is_new(number, transfer, [:confirmed]) }
 
@@ -173,7 +174,7 @@ fn save(
   take decision: Entry,
 ) {
   proved require db.holds_payment(book.id, number, payment)
-  proved require not payment.is_raised_above_report(decision.transfer)
+  proved require not book.in_full(payment).is_raised_above_report(decision.transfer)
   claim db.adds_entry(old db, book.id, number, decision)
   claim db.keeps_to_report(old db, book.id, number)
 

@@ -8,7 +8,7 @@ import ./main { play }
 import ./payment { Status }
 import ./people { invited }
 import ./reports { seen, sent }
-import ./tenancies { NewTenancy, mails_from, new_tenancy }
+import ./tenancies { NewTenancy, mails_from, moved_in, new_tenancy }
 import ./tenancy { Terms, day, usual_terms }
 import ./statements
 
@@ -39,6 +39,10 @@ fn current(id: Str, number: Int) -> Seen<PaymentVersion> {
 
 fn move_to(to: Str, from: Str, number: Int, reason: Reason = "Meant for the flat") {
   signed_in("admin").send(Server.moves.move(current(from, number), to, reason))
+}
+
+fn correct(id: Str, number: Int, transfer: Transfer, note: Str = "As the bank has it") {
+  signed_in("admin").send(Server.decisions.confirm(current(id, number), transfer, note: note))
 }
 
 fn statuses(id: Str) -> List<Status> { shown(id).payments.map(it => it.latest.status) }
@@ -112,6 +116,47 @@ test "money that seems to be there already is moved only once it's said to be se
 
     landlord.send(Server.moves.move(current(garage, 2), flat, "Both", is_separate: true))
     expect owed_and_ahead(flat) == (0, if is_waiting { 0 } else { 1_000 }) and is_settled(garage)
+  })
+}
+
+test "wherever a payment is moved, its amount for fees can't be raised above the report"
+    with scenarios {
+  play(() => {
+    ((flat, garage), (_, bos)) = (misfiled(sent(1_050, "02-10", for_fees: 50)), moved_in("bo"))
+    move_to(bos, garage, 2)
+    move_to(flat, bos, 1)
+    correct(flat, 3, sent(1_050, "02-10", for_fees: 20))
+    expect correct(flat, 3, sent(1_050, "02-10", for_fees: 50.01)) fails e
+      and e.message.starts_with("The tenant reported 50.00")
+    correct(flat, 3, sent(1_050, "02-10", for_fees: 50))
+  })
+}
+
+test "a moved payment may be given an amount for fees only if it wasn't reported as rent"
+    with scenarios {
+  play(() => {
+    (flat, garage) = misfiled()
+    for number in [2, 1] { move_to(flat, garage, number) }
+    expect shown(flat).payments[2..].map(it => it.may_include_fees) == [false, true]
+    expect correct(flat, 3, sent(1_000, "02-01", for_fees: 1)) fails e
+      and e.message.contains("reported this as rent")
+    correct(flat, 4, sent(300, "01-01", for_fees: 1))
+  })
+}
+
+test "what a payment was before a move still raises the question, for those who may see it"
+    with scenarios {
+  play(() => {
+    ((flat, garage), (bo, bos), first) = (misfiled(), moved_in("bo"), sent(1_000, "02-01"))
+    correct(garage, 2, sent(985, "02-01"))
+    move_to(flat, garage, 2)
+    expect signed_in("ann").send(Server.reports.report(flat, first)) fails e
+      and e.code == "lookalike"
+
+    move_to(bos, flat, 3)
+    bo.send(Server.reports.report(bos, first))
+    expect signed_in("admin").send(Server.decisions.confirm(seen(bos, 2), first)) fails e
+      and e.code == "lookalike"
   })
 }
 

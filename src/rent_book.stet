@@ -1,15 +1,21 @@
 // All that's saved about one tenancy. Only access.stet reads one from the store.
 import calls
 import time { Date }
-import ./payment { Payment, Status, Transfer }
-import ./tenancy { Tenancy }
+import ./payment { Payment, PaymentId, Status, Transfer }
+import ./tenancy { Home, Tenancy }
 
 pub data RentBook {
   id: Text,
   tenant_id: Text,
   tenancy: Tenancy,
   payments: Map<Int, Payment>,  // They're numbered from 1, in the order that they were entered.
+
+  // Where they've moved from or to, leaving out the statements that the reader may not see.
+  elsewhere: Map<PaymentId, Stay> = Map(),
 }
+
+// A payment as one statement has it.
+pub data Stay { home: Home, payment: Payment }
 
 // A payment as someone saw it. The revision goes up with each entry in its history.
 pub data PaymentVersion { tenancy_id: Text, number: Int, revision: Int }
@@ -18,6 +24,17 @@ pub fn RentBook.next_number(self) -> Int { @payments.size + 1 }
 
 pub fn RentBook.version_of(self, number: Int, payment: Payment) -> PaymentVersion {
   PaymentVersion { tenancy_id: @id, number, revision: payment.earlier.size }
+}
+
+// A payment as it was left on each earlier statement that the reader may see, oldest first.
+pub fn RentBook.earlier_stays(self, payment: Payment) -> List<Payment> {
+  payment.moved_from.filter_map(id => @elsewhere.get(id)?.payment)
+}
+
+// A payment with those statements' entries before its own, to be judged by and never saved.
+pub fn RentBook.in_full(self, payment: Payment) -> Payment {
+  brought = @earlier_stays(payment).flat_map(it => it.earlier + [it.latest])
+  Payment { ..payment, earlier: brought + payment.earlier }
 }
 
 // Returns a payment, unless it has changed since it was seen.
@@ -61,10 +78,16 @@ pub spec fn RentBook.has_twin(self, number: Int, transfer: Transfer, among: [Sta
   any other, payment in @payments {
     other != number
       and among.has(payment.latest.status)
-      and any entry in payment.earlier + [payment.latest] {
-        entry.transfer.amount == transfer.amount
-          and -5 <= time.days_between(entry.transfer.arrived_on, transfer.arrived_on) <= 5
-      }
+      and (has_stood_as(payment, transfer) or any id in payment.moved_from {
+        @elsewhere.get(id) is some(stay) and has_stood_as(stay.payment, transfer)
+      })
+  }
+}
+
+spec fn has_stood_as(payment: Payment, transfer: Transfer) -> Bool {
+  any entry in payment.earlier + [payment.latest] {
+    entry.transfer.amount == transfer.amount
+      and -5 <= time.days_between(entry.transfer.arrived_on, transfer.arrived_on) <= 5
   }
 }
 
@@ -78,7 +101,7 @@ pub fn RentBook.check_is_new(self, number: Int, transfer: Transfer, among: [Stat
 
     // Whoever enters it again may not know that it has been corrected.
     is_alike = latest.transfer.looks_like(transfer)
-    if is_alike or payment.earlier.any(it => it.transfer.looks_like(transfer)) {
+    if is_alike or @in_full(payment).earlier.any(it => it.transfer.looks_like(transfer)) {
       link = if is_alike { "," } else { ". Before it was corrected, it was" }
       message = "Payment #{other} is already {latest.status.name}{link} for the same amount on about the same day."
       fail calls.invalid(message).with_code("lookalike")

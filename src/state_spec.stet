@@ -33,8 +33,9 @@ pub spec fn State.keeps_to_report(self, before: State, id: Text, number: Int) ->
   row = @payments.row((id, number)) else return false
   (was, now) = (inside(old_row), inside(row))
   for_fees = now.latest.transfer.fee_limit()
-  now.first().status is not :reported
-    or for_fees <= now.first().transfer.fee_limit()
+  first = before.first_entry(now)
+  first.status is not :reported
+    or for_fees <= first.transfer.fee_limit()
     or for_fees <= was.latest.transfer.fee_limit()
 }
 

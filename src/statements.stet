@@ -140,7 +140,7 @@ fn payment_line(db: State, book: RentBook, number: Int, payment: Payment) -> Pay
     version: book.version_of(number, payment),
     earlier: payment.earlier.map(entry => history_line(db, entry)),
     latest: history_line(db, payment.latest),
-    may_include_fees: not payment.was_reported_as_rent(),
+    may_include_fees: not book.in_full(payment).was_reported_as_rent(),
   }
 }
 
