@@ -70,6 +70,34 @@ test "nothing that one tenant reads or does tells them what another has paid" wi
   })
 }
 
+// The two worlds differ in its number there, its history, and whether its tenant reported it.
+test "a payment that's moved from one tenant to another tells nothing of the statement it left"
+    with scenarios {
+  set_time_limit(5m)
+  two_worlds.run(play, worlds => {
+    ((ann, id), (bo, bos_id), landlord) = (moved_in("ann"), moved_in("bo"), signed_in("admin"))
+    (money, other) = (sent(900, "01-20"), sent(2_000, "01-02"))
+    _ = worlds.secretly_either(
+      owner: ann,
+      outsiders: [bo],
+      () => {
+        ann.send(Server.reports.report(id, other, note: "Check 41"))
+        landlord.send(Server.decisions.confirm(seen(id, 1), money, note: "Short again"))
+        landlord.post_call(Server.decisions.record(id, sent(15, "02-20")))
+      },
+      () => {
+        landlord.send(Server.decisions.record(id, sent(15, "02-20")))
+        landlord.post_call(Server.decisions.record(id, money, note: "Cash"))
+      },
+    )
+
+    listed = landlord.send(Server.statements.statement(id)).payments
+    misfiled = listed.first_where(it => it.latest.transfer == money) else panic("both have it")
+    landlord.send(Server.moves.move(Seen.of(misfiled.version), bos_id, "Wrong line"))
+    pry(bo, bos_id)
+  })
+}
+
 test "nothing tells a tenant that another has a tenancy, even the id of their own next one"
     with scenarios {
   set_time_limit(5m)

@@ -1,4 +1,6 @@
+import calls { Edit }
 import tasks
+import test_tabs { BrowserTab, css }
 import server/scenarios { kill, start, wait }
 import ../share/money { Money }
 import ./account { signed_in }
@@ -254,5 +256,116 @@ test "when one landlord moves a payment as another rejects or moves it, just one
       expect statuses(garage)[1] == if won[1] { :rejected } else { :moved }
       expect owed_and_ahead(flat) == (if won[1] { 1_100 } else { 0 }, 0)
     })
+  })
+}
+
+// ## On the statements
+
+fn payments_of(name: Str, id: Str) -> BrowserTab {
+  tab = signed_in(name).open_tab("/tenancies/{id}")
+  tab.click("Payments")
+  tab
+}
+
+fn opened(name: Str, id: Str, number: Int) -> BrowserTab {
+  tab = payments_of(name, id)
+  tab.click("Open payment #{number}")
+  tab
+}
+
+fn story(name: Str, id: Str, number: Int) -> List<Text> {
+  lines = opened(name, id, number).texts(css(".history p, .history small"))
+  lines.chunks(2).list().map(it => it.join(" | "))
+}
+
+fn warnings(id: Str) -> List<Text> {
+  tab = signed_in("ann").open_tab("/tenancies/{id}")
+  found = tab.texts(css(".alert"))
+  tab.close()  // An open page would poll for as long as the test waits.
+  found
+}
+
+const reported = "Reported as $1,000.00 on Feb 1, 2027 | ann, Mar 10, 2027 · “February”"
+const confirmed = "Confirmed | Landlord, Mar 10, 2027"
+
+test "a moved payment can be followed from the start, and its old statement says where it went"
+    with scenarios, test_tabs {
+  play(() => {
+    (flat, garage) = misfiled()
+    move_to(flat, garage, 2)
+    (reader, why) = (each("ann", "admin"), "Landlord, Mar 10, 2027 · “Meant for the flat”")
+    expect story(reader, flat, 3) == [
+      reported,
+      confirmed,
+      "Moved from Garage (payment #2), as $1,000.00 on Feb 1, 2027 | {why}",
+    ]
+    expect story(reader, garage, 2)
+      == [reported, confirmed, "Moved to ann's flat (payment #3) | {why}"]
+    expect payments_of(reader, garage).texts(css("tbody td"))[..5]
+      == ["Feb 1, 2027", "Moved", "ann's flat (payment #3)", "#2", "$1,000.00"]
+    expect opened(reader, garage, 2).texts(css("dialog button")) == ["Close"]
+  })
+}
+
+test "a payment that's moved back has each move once, by the names that the homes have now"
+    with scenarios, test_tabs {
+  play(() => {
+    (flat, garage) = misfiled()
+    move_to(flat, garage, 2)
+    correct(flat, 3, sent(985, "02-01"))
+    move_to(garage, flat, 3)
+    _ = signed_in("admin").send(Server.tenancies.rename(garage, Edit.of("Garage", "Shed")))
+    expect opened("ann", garage, 3).texts(css(".history p"))[2..] == [
+      "Moved from Shed (payment #2), as $1,000.00 on Feb 1, 2027",
+      "Corrected to $985.00 on Feb 1, 2027",
+      "Moved from ann's flat (payment #3), as $985.00 on Feb 1, 2027",
+    ]
+    expect story("ann", garage, 2).size == 3
+  })
+}
+
+test "a move stays at the top of the old statement for 30 days" with scenarios, test_tabs {
+  play(() => {
+    (flat, garage) = misfiled()
+    move_to(flat, garage, 2)
+    expect warnings(flat).is_empty()
+    wait(30 * 24h)
+    expect warnings(garage)
+      == ["Payment #2: Moved to ann's flat (payment #3). “Meant for the flat”"]
+    wait(24h)
+    expect warnings(garage).is_empty()
+  })
+}
+
+test "of a payment that moves between two tenants, each sees their own part and a landlord all"
+    with scenarios, test_tabs {
+  play(() => {
+    ((flat, garage), (_, bos)) = (misfiled(), moved_in("bo"))
+    move_to(bos, garage, 2, reason: "Wrong line")
+    correct(bos, 1, sent(1_000, "02-02"), note: "Your bank was slow")
+    move_to(flat, bos, 1, reason: "Wrong again")
+
+    (by, hidden) = ("Landlord, Mar 10, 2027", "another tenant's statement")
+    expect story("bo", bos, 1) == [
+      "Moved from {hidden}, as $1,000.00 on Feb 1, 2027 | {by} · “Wrong line”",
+      "Corrected to $1,000.00 on Feb 2, 2027 | {by} · “Your bank was slow”",
+      "Moved to {hidden} | {by} · “Wrong again”",
+    ]
+    expect story("ann", flat, 3) == [
+      reported,
+      confirmed,
+      "Moved to {hidden} | {by} · “Wrong line”",
+      "Moved from {hidden}, as $1,000.00 on Feb 2, 2027 | {by} · “Wrong again”",
+    ]
+    expect story("admin", flat, 3) == [
+      reported,
+      confirmed,
+      "Moved from Garage (payment #2), as $1,000.00 on Feb 1, 2027 | {by} · “Wrong line”",
+      "Corrected to $1,000.00 on Feb 2, 2027 | {by} · “Your bank was slow”",
+      "Moved from bo's flat (payment #1), as $1,000.00 on Feb 2, 2027 | {by} · “Wrong again”",
+    ]
+
+    sent_to_bo = payments_of("bo", bos).received_text()
+    expect not [flat, garage, "Garage", "ann's flat", `"ann"`].any(it => sent_to_bo.contains(it))
   })
 }

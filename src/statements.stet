@@ -4,7 +4,7 @@ import server/backend { Now, User }
 import ../share/money { Currency }
 import ./access
 import ./account
-import ./payment { Entry, Payment, Status, Transfer }
+import ./payment { Entry, Payment, PaymentId, Status, Transfer }
 import ./reckoning { Balance, ChargeLine, FeeChange, Lines, MonthLine }
 import ./rent_book { PaymentVersion, RentBook }
 import ./state { State }
@@ -30,7 +30,16 @@ pub data Statement {
   waiting: List<WaitingReport>,
 }
 
-pub data HistoryLine { status: Status, transfer: Transfer, note: Text, author: Text, day: Date }
+pub data HistoryLine {
+  status: Status,
+  transfer: Transfer,
+  note: Text,
+  author: Text,
+  day: Date,
+  move: OtherEnd? = none,  // where it went if the status is `moved`, and else where it came from
+}
+
+pub type OtherEnd = known(home: Text, number: Int) | another_tenants
 
 pub data PaymentLine {
   version: PaymentVersion,
@@ -136,12 +145,38 @@ pub fn waiting_reports(db: State, book: RentBook, today: Date) -> List<WaitingRe
 }
 
 fn payment_line(db: State, book: RentBook, number: Int, payment: Payment) -> PaymentLine {
+  var earlier = history(db, book, payment)
+  latest = earlier.pop() else panic("a payment has an entry")
   PaymentLine {
     version: book.version_of(number, payment),
-    earlier: payment.earlier.map(entry => history_line(db, entry)),
-    latest: history_line(db, payment.latest),
+    earlier,
+    latest,
     may_include_fees: not book.in_full(payment).was_reported_as_rent(),
   }
+}
+
+// All that the reader may see of what's been said about a payment, from its first statement on.
+fn history(db: State, book: RentBook, payment: Payment) -> List<HistoryLine> {
+  var lines = List<HistoryLine>()
+  for stay in book.earlier_stays(payment) + [payment] {
+    var said = (stay.earlier + [stay.latest]).map(entry => history_line(db, entry))
+    if stay.moved_to is some(to) { said[said.size - 1].move = other_end(book, to) }
+    if stay.moved_from.last() is some(from) {
+      said[0].move = other_end(book, from)
+
+      // That was the same move, from its other end.
+      if book.elsewhere.has(from) { _ = lines.pop() }
+    }
+
+    lines += said
+  }
+
+  lines
+}
+
+fn other_end(book: RentBook, id: PaymentId) -> OtherEnd {
+  stay = book.elsewhere.get(id) else return :another_tenants
+  :known(stay.home, id.number)
 }
 
 fn history_line(db: State, entry: Entry) -> HistoryLine {

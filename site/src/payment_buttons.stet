@@ -51,7 +51,7 @@ pub view LandlordButtons(payment: PaymentLine, place: Place, unpaid_fees: Money 
       "Confirm"
     </button>
   }
-  if @latest.status is not :withdrawn {
+  if @latest.status is :reported | :confirmed | :rejected {
     <button on.click={@opened = :correction}>"Correct"</button>
   }
   if @latest.status is :reported | :confirmed {

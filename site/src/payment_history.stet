@@ -6,7 +6,7 @@ import ../../share/money { Currency }
 import ../../src/statements { HistoryLine, PaymentLine, Statement }
 import ./payment_buttons { LandlordButtons, WithdrawButton }
 import ./payment_form { Place }
-import ./wording { amount_and_day, cash }
+import ./wording { amount_and_day, cash, whereabouts }
 
 pub view PaymentHistory(payment: PaymentLine, statement: Statement, on.close) {
   live number = payment.version.number
@@ -47,7 +47,7 @@ pub view PaymentHistory(payment: PaymentLine, statement: Statement, on.close) {
   </dialog.Dialog>
 }
 
-// Tells a tenant of each payment that was corrected or rejected in the last month.
+// Tells a tenant of each payment that was corrected, rejected or moved away in the last month.
 pub view RecentChanges(statement: Statement) {
   for payment in statement.payments key payment.version.number {
     (change, previous) = standing_change(payment) else continue
@@ -59,11 +59,11 @@ pub view RecentChanges(statement: Statement) {
   }
 }
 
-// Returns the rejection that stands, or else the last correction, with the entry before it.
+// Returns the move away or the rejection that stands, or else the last correction, with the entry before it.
 fn standing_change(payment: PaymentLine) -> (HistoryLine, HistoryLine)? {
   history = payment.earlier + [payment.latest]
   at = try payment.earlier.find_last_where(
-    it => payment.latest.status is :rejected or it.transfer != payment.latest.transfer
+    it => payment.latest.status is :rejected | :moved or it.transfer != payment.latest.transfer
   )
   (history[at + 1], history[at])
 }
@@ -72,6 +72,10 @@ fn describe(entry: HistoryLine, previous: HistoryLine?, currency: Currency) -> T
   fees = entry.transfer.for_fees.map(it => ", including {cash(it, currency)} for fees and charges")
     else ""
   money = "{amount_and_day(entry.transfer, currency)}{fees}"
+  if entry.move.map(whereabouts) is some(other) {
+    return if entry.status is :moved { "Moved to {other}" } else { "Moved from {other}, as {money}" }
+  }
+
   match (entry.status, previous) {
     (:reported, _) => "Reported as {money}"
     (:withdrawn, _) => "Withdrawn"

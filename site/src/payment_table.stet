@@ -7,7 +7,7 @@ import ../../share/money { Money }
 import ../../src/payment { Status }
 import ../../src/statements { PaymentLine, Statement }
 import ./payment_history { PaymentHistory }
-import ./wording { cash, short_month, status_label, status_tone }
+import ./wording { cash, short_month, status_label, status_tone, whereabouts }
 
 data PaymentRow { number: Int, arrived_on: Date, amount: Money, status: Status, covered: Text }
 PaymentRow is fields.Fields
@@ -27,6 +27,10 @@ fn row_for(payment: PaymentLine, statement: Statement) -> PaymentRow {
 
   for line in statement.charges {
     if line.parts.any(part => part.number == number) { covered.push("Charge #{line.number}") }
+  }
+
+  if payment.latest.status is :moved and payment.latest.move is some(end) {
+    covered.push(whereabouts(end))
   }
 
   PaymentRow {

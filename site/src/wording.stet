@@ -5,6 +5,7 @@ import ../../share/money { Currency, Money }
 import ../../src/ledger { Part }
 import ../../src/payment { Status, Transfer }
 import ../../src/reckoning { Standing }
+import ../../src/statements { OtherEnd }
 
 pub fn cash(amount: Money, currency: Currency) -> Text { locale.money(amount, currency.code) }
 
@@ -18,6 +19,13 @@ pub fn short_month(month: YearMonth) -> Text {
 
 pub fn amount_and_day(transfer: Transfer, currency: Currency) -> Text {
   "{cash(transfer.amount, currency)} on {locale.date(transfer.arrived_on)}"
+}
+
+pub fn whereabouts(end: OtherEnd) -> Text {
+  match end {
+    :known(home, number) => "{home} (payment #{number})"
+    :another_tenants => "another tenant's statement"
+  }
 }
 
 // A payment can give a fee or a charge two parts: what it said was for fees, and what rent left
