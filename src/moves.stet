@@ -4,6 +4,7 @@ import time { Date }
 import server/backend { Staff, Tx }
 import server/private_rows { Private }
 import ./access
+import ./notices
 import ./payment { Entry, Payment, PaymentId, Reason, Transfer }
 import ./rent_book { PaymentVersion, RentBook }
 import ./state { State }
@@ -33,6 +34,8 @@ export mutation move(
   entry = Entry { ..payment.latest, note: reason, author_id: landlord.id, at: tx.now }
   left = Payment { ..payment.then(Entry { ..entry, status: :moved }), moved_to: to }
   arrived = Payment { latest: entry, moved_from: payment.moved_from + [from], moved_to: none }
+  notices.queue(edit tx, source, from.number, left)
+  notices.queue(edit tx, destination, to.number, arrived)
   db.payments.put((source.id, from.number), Private(source.tenant_id, left))
   db.payments.insert((destination.id, to.number), Private(destination.tenant_id, arrived))
 }

@@ -1,14 +1,14 @@
 import calls { Edit }
 import tasks
 import test_tabs { BrowserTab, css }
-import server/scenarios { kill, start, wait }
+import server/scenarios { checkpoint, kill, start, wait }
 import ../share/money { Money }
 import ./account { signed_in }
 import ./credits { on_march_10, owed_and_ahead, sheet_rows, shown }
 import ./decisions
 import ./main { play }
 import ./payment { Status }
-import ./people { invited }
+import ./people { id_of, invited }
 import ./reports { seen, sent }
 import ./tenancies { NewTenancy, mails_from, moved_in, new_tenancy }
 import ./tenancy { Terms, day, usual_terms }
@@ -256,6 +256,42 @@ test "when one landlord moves a payment as another rejects or moves it, just one
       expect statuses(garage)[1] == if won[1] { :rejected } else { :moved }
       expect owed_and_ahead(flat) == (if won[1] { 1_100 } else { 0 }, 0)
     })
+  })
+}
+
+test "the tenant of each statement is mailed a move, with a link and no amounts" with scenarios {
+  play(() => {
+    ((flat, garage), (_, bos)) = (misfiled(), moved_in("bo"))
+    (to, tenant, number): (Text, Str, Int) = each((flat, "ann", 3), (bos, "bo", 1))
+    wait(10s)
+    since = checkpoint()
+    move_to(to, garage, 2, reason: "The 1000 was misfiled")
+    wait(10s)
+    link = "by your landlord.||Your statement is at https://app.example/tenancies"
+    mails = ["ann", "bo"].flat_map(name => {
+      since.outgoing_calls("MAIL {name}@example.com")
+        .map(it => "{name}: {it.body.lines().join("|")}")
+    })
+
+    expect since.outgoing_calls("MAIL").size == 2
+      and mails.sorted() == [
+        "ann: Payment #2 was moved to another statement {link}/{garage}",
+        "{tenant}: Payment #{number} was moved from another statement {link}/{to}",
+      ]
+  })
+}
+
+test "a tenant who can't sign in isn't mailed a move, though the other is" with scenarios {
+  play(() => {
+    ((_, garage), (_, bos), landlord) = (misfiled(), moved_in("bo"), signed_in("admin"))
+    (disabled, other) = each(("ann", "bo"), ("bo", "ann"))
+    landlord.send(Server.people.set_disabled(id_of(landlord, disabled), true))
+    wait(10s)
+    since = checkpoint()
+    move_to(bos, garage, 2)
+    wait(10s)
+    expect since.outgoing_calls("MAIL").size == 1
+    expect since.outgoing_calls("MAIL {other}@example.com").size == 1
   })
 }
 

@@ -13,8 +13,17 @@ import ./rent_book { RentBook }
 import ./state { database }
 import ./tenancy { Tenancy }
 
-type Outcome = recorded | confirmed | corrected | rejected
+type Outcome = recorded | confirmed | corrected | rejected | moved_away | moved_here
 Outcome is Json
+
+table words_for(outcome: Outcome) -> Str {
+  :recorded   => "recorded"
+  :confirmed  => "confirmed"
+  :corrected  => "corrected"
+  :rejected   => "marked as not received"
+  :moved_away => "moved to another statement"
+  :moved_here => "moved from another statement"
+}
 
 data Notice { tenant_id: Text, tenancy_id: Text, number: Int, outcome: Outcome }
 Notice is Json { is_saved = true }
@@ -39,7 +48,11 @@ pub fn queue(edit tx: Tx, book: RentBook, number: Int, payment: Payment) {
 }
 
 fn outcome_of(payment: Payment) -> Outcome {
-  previous = payment.earlier.last() else return :recorded
+  previous = payment.earlier.last() else {
+    return if payment.moved_from.is_empty() { :recorded } else { :moved_here }
+  }
+
+  if payment.latest.status is :moved { return :moved_away }
   if payment.latest.status is :rejected { return :rejected }
   if payment.latest.transfer == previous.transfer { :confirmed } else { :corrected }
 }
@@ -100,7 +113,7 @@ pub fn send_decisions() {
   (mailer, site_url) = account_mail.read_settings() catch _ { return }  // `send_links` logs why.
   Notices {}.run_calls(database, :one_peer, job => {
     Notice { tenant_id, tenancy_id, number, outcome } = job.value
-    what = if outcome is :rejected { "marked as not received" } else { outcome.name }
+    what = words_for(outcome)
     send(mailer, site_url, job.idempotency_key, Letter {
       tenant_id,
       tenancy_id,
