@@ -16,7 +16,7 @@
 .list small { white-space: normal; overflow-wrap: anywhere }
 .screen:has(> .form-card) { max-width: 48rem }
 .form-card { max-width: none }
-#time-zone { width: 100%; margin-top: 0.35rem }
+#time-zone, #destination { width: 100%; margin-top: 0.35rem }
 .as-typed { white-space: pre-line; overflow-wrap: anywhere }
 .points { display: grid; gap: 0.4rem; margin: 0; padding-inline-start: 1.2rem; list-style: disc }
 .hint { display: block; margin-top: 0.3rem; color: var(--muted-foreground) }
@@ -76,6 +76,9 @@ fieldset[name=code] { display: contents }
 /* Forms */
 .pair { display: grid; grid-template-columns: repeat(auto-fit, minmax(9.5rem, 1fr)); align-items: start; gap: 1rem }
 .preview { min-height: 2.5rem; padding: 0.6rem 0.8rem; border-radius: var(--radius); background: var(--secondary) }
+.outlook { display: grid; gap: 0.35rem }
+.outlook h3 { margin: 0; font: 600 1em var(--font-sans); overflow-wrap: anywhere }
+.outlook .preview + h3 { margin-top: 0.5rem }
 .fee-changes { margin: 0; padding: 0; list-style: none }
 
 @media screen {

@@ -123,6 +123,7 @@ fn pry(outsider: TestClient, id: Str) {
   _ = outsider.post_call(Server.statements.preview(id, 1, none))
   _ = outsider.post_call(Server.statements.preview(id, none, money))
   _ = outsider.post_call(Server.credits.preview(id, month_of(1), 120))
+  _ = outsider.post_call(Server.moves.destinations(id))
   _ = outsider.post_call(Server.spreadsheet.as_csv(id))
   for call in [
     Server.reports.report(id, money),
@@ -175,6 +176,7 @@ fn set_up_users(name: Str) -> Customer {
   landlord.send(Server.decisions.confirm(seen(id, 2), sent(1_000, "01-12", for_fees: 50)))
   second_id = landlord.send(Server.tenancies.add(new_tenancy(name)))
   landlord.send(Server.decisions.record(second_id, sent(100, "01-05"), note: "Cash from {name}"))
+  _ = landlord.send(Server.moves.destinations(second_id))
   landlord.send(Server.moves.move(seen(second_id, 1), id, "Meant for {name}'s loft"))
   _ = landlord.send(Server.credits.preview(id, month_of(2), 120))
   landlord.send(Server.credits.give(id, month_of(2), 120, "A repair by {name}"))

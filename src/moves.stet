@@ -1,13 +1,38 @@
 // How a landlord moves a payment to the statement that it was meant for.
 import calls { CallError, Seen }
 import time { Date }
-import server/backend { Staff, Tx }
+import server/backend { Staff, Tx, User }
 import server/private_rows { Private }
 import ./access
+import ./account
 import ./notices
 import ./payment { Entry, Payment, PaymentId, Reason, Transfer }
 import ./rent_book { PaymentVersion, RentBook }
 import ./state { State }
+
+pub data Destination {
+  key id: Text,
+  home: Text,
+  tenant: Text,
+  first_due: Date,
+  is_same_tenant: Bool,
+}
+
+// Every tenancy but this one, with its tenant's others first.
+export query destinations(landlord: Staff, db: State, id: Text) -> List<Destination> {
+  user = User.of_staff(landlord)
+  source = access.book(db, user, id)
+  books = access.all_books(db, user) else panic("staff are landlords")
+  others = books.filter(it => it.id != id).map(book => Destination {
+    id: book.id,
+    home: book.tenancy.home,
+    tenant: account.name_of(db, book.tenant_id),
+    first_due: book.tenancy.first_due,
+    is_same_tenant: book.tenant_id == source.tenant_id,
+  })
+
+  others.sorted_by(it => (not it.is_same_tenant, it.home[..]))
+}
 
 // Both statements are saved in this one change, so neither is kept without the other.
 export mutation move(

@@ -405,3 +405,131 @@ test "of a payment that moves between two tenants, each sees their own part and 
     expect not [flat, garage, "Garage", "ann's flat", `"ann"`].any(it => sent_to_bo.contains(it))
   })
 }
+
+// ## In the form
+
+const the_flat = "ann's flat · ann · since Jan 2027"
+
+// Returns the landlord's page, with the form filled in.
+fn moving(id: Str, number: Int, to: Str) -> BrowserTab {
+  tab = opened("admin", id, number)
+  tab.click("Move")
+  tab.type("Move it to", to.cut(' ').0)
+  tab.click(css("[role=option]", text: to))
+  tab.type("Reason, which the tenant will see", "Meant for the flat")
+  tab
+}
+
+fn outlook(tab: BrowserTab) -> List<Text> { tab.texts(css(".outlook h3, .outlook li")) }
+
+test "the form names the fees that would go, and moves the payment once though its reply is lost"
+    with scenarios, test_tabs {
+  play(() => {
+    (flat, garage) = misfiled()
+    tab = moving(garage, 2, the_flat)
+    expect outlook(tab) == [
+      "On this statement",
+      "No late fee would change.",
+      "On ann's flat",
+      "The $50.00 fee for February 2027 would be removed.",
+      "The $50.00 fee for March 2027 would be removed.",
+    ]
+    expect is_as_it_began(flat, garage) and tab.count(css("form .alert")) == 0
+
+    expect mails_from(() => {
+      tab.set_network(each(:ok, :lost_reply(1), :repeat(5s)))
+      tab.click("Move payment")
+      wait(20s)
+    }) == 2
+
+    expect is_settled(flat) and is_settled(garage) and statuses(flat).size == 3
+    expect tab.texts(css("dialog button")) == ["Close"]
+  })
+}
+
+test "the form names the fees that would return if a payment moved back" with scenarios, test_tabs {
+  play(() => {
+    (flat, garage) = misfiled()
+    move_to(flat, garage, 2)
+    tab = moving(flat, 3, "Garage · ann · since Jan 2027")
+    expect outlook(tab) == [
+      "On this statement",
+      "February 2027 would draw a $50.00 fee.",
+      "March 2027 would draw a $50.00 fee.",
+      "On Garage",
+      "No late fee would change.",
+    ]
+    tab.click("Move payment")
+    expect is_as_it_began(flat, garage)
+  })
+}
+
+test "the form names only March's fee for a payment that came too late for February"
+    with scenarios, test_tabs {
+  play(() => {
+    (_, garage) = misfiled(february: sent(1_050, "02-10", for_fees: 50))
+    expect outlook(moving(garage, 2, the_flat))[2..]
+      == ["On ann's flat", "The $50.00 fee for March 2027 would be removed."]
+  })
+}
+
+test "the form asks whether it's a separate payment, and waits for a yes"
+    with scenarios, test_tabs {
+  play(() => {
+    (flat, garage) = misfiled()
+    signed_in("admin").send(Server.decisions.record(flat, sent(1_000, "02-03")))
+    tab = moving(garage, 2, the_flat)
+    tab.click("Move payment")
+    expect tab.is_visible(
+      "ann's flat: Payment #3 is already confirmed, for the same amount on about the same day."
+    )
+    tab.click("Go back")
+    expect owed_and_ahead(flat) == (0, 0) and owed_and_ahead(garage) == (0, 1_000)
+
+    for step in ["Move payment", "Yes, it's separate"] { tab.click(step) }
+    expect owed_and_ahead(flat) == (0, 1_000) and owed_and_ahead(garage) == (0, 0)
+  })
+}
+
+test "the form offers every other tenancy, and says when another tenant will read the reason"
+    with scenarios, test_tabs {
+  play(() => {
+    ((flat, _), (_, bos)) = (misfiled(), moved_in("bo"))
+    _ = signed_in("admin").send(Server.tenancies.rename(bos, Edit.of("bo's flat", "Attic")))
+    tab = moving(flat, 1, "Attic · bo · since Jan 2027")
+    expect tab.texts(css("form .alert"))[0].starts_with("That's bo's statement, so two tenants")
+
+    tab.type("Move it to", "since")
+    expect tab.texts(css("[role=option]"))
+      == ["Garage · ann · since Jan 2027", "Attic · bo · since Jan 2027"]
+    expect outlook(tab).is_empty()
+    tab.press("escape")  // This closes the list.
+    tab.click("Move payment")
+    expect tab.is_visible("Choose a tenancy from the list.")
+    expect statuses(flat) == [:confirmed, :confirmed]
+  })
+}
+
+test "the form moves nothing to a tenancy that's deleted while it's open"
+    with scenarios, test_tabs {
+  play(() => {
+    ((flat, garage), doomed) = (misfiled(), add_garage(first_due: "2027-02-01"))
+    tab = moving(garage, 2, "Garage · ann · since Feb 2027")
+    signed_in("admin").send(Server.tenancies.delete(Seen.of(shown(doomed).agreement)))
+    wait(3s)
+    tab.click("Move payment")
+    expect is_as_it_began(flat, garage) and tab.is_visible("Choose a tenancy from the list.")
+  })
+}
+
+test "only a landlord is offered a move, and only of a confirmed payment"
+    with scenarios, test_tabs {
+  play(() => {
+    (_, garage) = misfiled()
+    signed_in("ann").send(Server.reports.report(garage, sent(10, "03-05")))
+    expect opened("admin", garage, 2).texts(css("dialog button"))
+      == ["Correct", "Move", "Not received", "Close"]
+    expect not opened("admin", garage, 3).is_visible("Move")
+    expect not opened("ann", garage, 2).is_visible("Move")
+  })
+}

@@ -4,14 +4,16 @@ import widgets/dialog
 import widgets/toasts
 import ../../share/money { Money }
 import ../../src/decisions
+import ../../src/moves
 import ../../src/payment { Reason }
 import ../../src/reports
 import ../../src/statements { PaymentLine }
 import ./layout { Field }
+import ./move_form { MoveForm, Request }
 import ./payment_form { Entered, PaymentForm, Place, Preview, send_unless_duplicate }
 import ./wording { amount_and_day }
 
-type Opened = nothing | correction | rejection
+type Opened = nothing | correction | move | rejection
 
 // A waiting report needs no `unpaid_fees`, since it either has a figure or can't be given one.
 pub view LandlordButtons(payment: PaymentLine, place: Place, unpaid_fees: Money = 0) {
@@ -37,6 +39,23 @@ pub view LandlordButtons(payment: PaymentLine, place: Place, unpaid_fees: Money 
     @opened = :nothing
   }
 
+  fn move(request: Request) {
+    seen = copy @decision.seen
+    is_saved = await send_unless_duplicate(is_separate => {
+      await Server.moves.move(
+        seen,
+        request.destination_id,
+        request.reason,
+        is_separate: is_separate,
+      )
+    })
+
+    if not is_saved { return }
+
+    toasts.show("Payment moved", kind: :success)
+    @opened = :nothing
+  }
+
   fn reject(reason: Reason) {
     await Server.decisions.reject(@decision.seen, reason)
     toasts.show("Marked as not received")
@@ -54,6 +73,7 @@ pub view LandlordButtons(payment: PaymentLine, place: Place, unpaid_fees: Money 
   if @latest.status is :reported | :confirmed | :rejected {
     <button on.click={@opened = :correction}>"Correct"</button>
   }
+  if @latest.status is :confirmed { <button on.click={@opened = :move}>"Move"</button> }
   if @latest.status is :reported | :confirmed {
     <button class="ghost" on.click={@opened = :rejection}>"Not received"</button>
   }
@@ -71,6 +91,20 @@ pub view LandlordButtons(payment: PaymentLine, place: Place, unpaid_fees: Money 
         note_label="Reason, which the tenant will see"
         submit_label="Confirm as corrected"
         on.save={await confirm(value)}
+        on.cancel={@opened = :nothing}
+      />
+    </dialog.Dialog>
+  }
+  if @opened is :move {
+    <dialog.Dialog aria-label="Move a payment" on.close={@opened = :nothing}>
+      <hgroup>
+        <h2>"Move payment #{payment.version.number}"</h2>
+        <p>"The {@summary} will count on another statement, and no longer on this one."</p>
+      </hgroup>
+      <MoveForm
+        place={place}
+        transfer={@latest.transfer}
+        on.save={await move(value)}
         on.cancel={@opened = :nothing}
       />
     </dialog.Dialog>

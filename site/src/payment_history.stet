@@ -59,7 +59,8 @@ pub view RecentChanges(statement: Statement) {
   }
 }
 
-// Returns the move away or the rejection that stands, or else the last correction, with the entry before it.
+// Returns the move away or the rejection that stands, or else the last correction, with the entry
+// before it.
 fn standing_change(payment: PaymentLine) -> (HistoryLine, HistoryLine)? {
   history = payment.earlier + [payment.latest]
   at = try payment.earlier.find_last_where(
@@ -73,7 +74,11 @@ fn describe(entry: HistoryLine, previous: HistoryLine?, currency: Currency) -> T
     else ""
   money = "{amount_and_day(entry.transfer, currency)}{fees}"
   if entry.move.map(whereabouts) is some(other) {
-    return if entry.status is :moved { "Moved to {other}" } else { "Moved from {other}, as {money}" }
+    return if entry.status is :moved {
+      "Moved to {other}"
+    } else {
+      "Moved from {other}, as {money}"
+    }
   }
 
   match (entry.status, previous) {
