@@ -9,9 +9,10 @@ import ./charges
 import ./credits { sheet_rows }
 import ./ledger { Debit, Desk, Drawn, Notes, as_notes, file_by_hand, four_bills, nth_day }
 import ./main { play }
+import ./moves
 import ./payment { ForFees, Status, Transfer }
 import ./reports { seen }
-import ./tenancies { moved_in }
+import ./tenancies { moved_in, new_tenancy }
 import ./tenancy { month_of }
 
 // Steps pick among the first three payments, so that they often meet the same one.
@@ -28,12 +29,26 @@ type Step =
   | credit(Index, Notes)
   | charge(Notes)
   | cancel(Index)
+  | move(Index)
+  | turn  // The later steps are on the other statement, as they are after a move.
   | restart
 
 type Steps = List<Step> where it.size <= 16
 
-data Listed { status: Status, money: Drawn, reported: Drawn? = none, revision: Int = 0 }
-data Model { payments: List<Listed> = [], bills: List<ledger.Bill>, debits: List<Debit> = [] }
+data Listed {
+  status: Status,
+  money: Drawn,
+  reported: Drawn? = none,
+  revision: Int = 0,
+  brought: Int = 0,  // how many entries it has from earlier statements
+}
+
+data Model {
+  id: Text,
+  payments: List<Listed> = [],
+  bills: List<ledger.Bill>,
+  debits: List<Debit> = [],
+}
 
 fn as_transfer(money: Drawn) -> Transfer {
   Transfer {
@@ -54,7 +69,7 @@ fn Listed.may_become(self, status: Status, money: Drawn) -> Bool {
   if status is :withdrawn {
     @status is :reported
   } else {
-    @status is not :withdrawn and is_news and not is_raised
+    @status is not :withdrawn | :moved and is_news and not is_raised
   }
 }
 
@@ -86,7 +101,37 @@ fn Model.follow_up(
   }
 }
 
-fn Model.take_step(edit self, step: Step, tenant: TestClient, landlord: TestClient, id: Str) {
+// Returns whether the payment has moved.
+fn Model.move(edit self, i: Index, edit other: Model, landlord: TestClient) -> Bool {
+  listed = copy (@payments.get(i) else return false)
+  version = seen(@id, i + 1, revision: listed.revision)
+  moving = Server.moves.move(version, other.id, "Misfiled", is_separate: true)
+  if listed.status is not :confirmed {
+    expect landlord.send(moving) fails e and e.kind is :invalid
+    return false
+  }
+
+  landlord.send(moving)
+  @payments[i] = Listed { ..listed, status: :moved, revision: listed.revision + 1 }
+  other.payments.push(Listed {
+    ..listed,
+    revision: 0,
+    brought: listed.brought + listed.revision + 1,
+  })
+
+  true
+}
+
+fn Model.turn(edit self, edit other: Model) { other = replace(edit self, copy other) }
+
+fn Model.take_step(
+  edit self,
+  step: Step,
+  edit other: Model,
+  tenant: TestClient,
+  landlord: TestClient,
+) {
+  id = copy @id
   match step {
     :report(money) => {
       tenant.send(Server.reports.report(id, as_transfer(money), is_separate: true))
@@ -131,6 +176,11 @@ fn Model.take_step(edit self, step: Step, tenant: TestClient, landlord: TestClie
         expect landlord.send(cancelling) fails e and e.kind is :invalid
       }
     }
+    :move(i) => if @move(i, edit other, landlord) {
+      @expect_shown(tenant.send(Server.statements.statement(id)))
+      @turn(edit other)
+    }
+    :turn => @turn(edit other)
     :restart => {
       kill()
       start([])
@@ -140,7 +190,7 @@ fn Model.take_step(edit self, step: Step, tenant: TestClient, landlord: TestClie
 
 fn Model.expect_shown(self, statement: statements.Statement) {
   expect statement.payments.map(it => (it.latest.status, it.latest.transfer, it.earlier.size))
-    == @payments.map(it => (it.status, as_transfer(it.money), it.revision))
+    == @payments.map(it => (it.status, as_transfer(it.money), it.brought + it.revision))
 
   // The envelopes count just the confirmed payments, from 1.
   numbers =
@@ -173,23 +223,35 @@ test "the server agrees with a plain list of payments" (
   first: Drawn,
   steps: Steps,
   early_charge: Notes?,
+  starts_with_move: Bool,
 ) with scenarios {
   set_time_limit(2m)
   play(() => {
     (_, id) = moved_in("ann")
-    var model = Model { bills: four_bills() }
+    var model = Model { id, bills: four_bills() }
+    var other = Model {
+      ..model,
+      id: signed_in("admin").send(Server.tenancies.add(new_tenancy("ann"))),
+    }
+
     if early_charge is some(notes) {  // It's March 1, so this comes between two fees.
-      model.take_step(:charge(notes), signed_in("ann"), signed_in("admin"), id)
+      model.take_step(:charge(notes), edit other, signed_in("ann"), signed_in("admin"))
     }
 
     wait(nth_day(111).start_of_day() - Clock.now())
     (ann, landlord) = (signed_in("ann"), signed_in("admin"))
-    agreement = Seen.of(ann.send(Server.statements.statement(id)).agreement)
-    landlord.send(Server.tenancies.set_last_month(agreement, month_of(4)))
-
-    for step in [Step.report(first)] + steps {
-      model.take_step(step, ann, landlord, id)
-      model.expect_shown(ann.send(Server.statements.statement(id)))
+    for each_id in [id, other.id] {
+      agreement = Seen.of(ann.send(Server.statements.statement(each_id)).agreement)
+      landlord.send(Server.tenancies.set_last_month(agreement, month_of(4)))
     }
+
+    // Few generated steps would otherwise meet a payment that has moved.
+    opening: List<Step> = if starts_with_move { [:confirm(0), :move(0)] } else { [] }
+    for step in [Step.report(first)] + opening + steps {
+      model.take_step(step, edit other, ann, landlord)
+      model.expect_shown(ann.send(Server.statements.statement(model.id)))
+    }
+
+    other.expect_shown(ann.send(Server.statements.statement(other.id)))
   })
 }
