@@ -33,6 +33,29 @@ pub spec fn is_as_saved(db: State, book: RentBook) -> Bool {
     and every number, payment in book.payments { db.holds_payment(book.id, number, payment) }
 }
 
+// A payment as it's saved, with its home, if the user may see that statement.
+pub spec fn saved_stay(db: State, user: User, id: PaymentId) -> Stay? {
+  tenancy = try open(user, try db.tenancies.row(id.tenancy_id))
+  payment = try open(user, try db.payments.row((id.tenancy_id, id.number)))
+  Stay { home: tenancy.home, payment }
+}
+
+// Of other statements, the book has just what its payments link to and the user may see.
+pub spec fn has_stays_for(db: State, user: User, book: RentBook) -> Bool {
+  ids = links(book.payments)
+  identical(book.elsewhere, by_id(ids, ids.map(id => saved_stay(db, user, id))))
+}
+
+// The book has each payment that has moved as it's saved on its first statement.
+pub spec fn has_origins(db: State, book: RentBook) -> Bool {
+  every _, payment in book.payments {
+    if payment.moved_from.first() is some(id) {
+      book.elsewhere.get(id) is some(origin)
+        and db.holds_payment(id.tenancy_id, id.number, origin.payment)
+    }
+  }
+}
+
 pub spec fn is_rising(numbers: [Int]) -> Bool {
   every i in 1..numbers.size { numbers[i - 1] < numbers[i] }
 }
@@ -44,6 +67,8 @@ pub fn book(db: State, user: User, id: Str) -> RentBook {
   claim succeeds == (db.tenancies.row(id) is some(row) and may_see(user, row.owner))
   claim if succeeds { result.id == id and is_as_saved(db, result) }
   claim if succeeds { is_rising(result.payments.keys()) }
+  claim if succeeds { has_stays_for(db, user, result) }
+  claim if succeeds and is_landlord(user) { has_origins(db, result) }
   claim if fails refusal { identical(refusal, missing()) }
 
   stored = db.tenancies.get(id) else fail missing()
@@ -60,33 +85,78 @@ pub fn book(db: State, user: User, id: Str) -> RentBook {
     payments[key.1] = open(user, saved) else panic("a payment is its tenancy's tenant's")
   }
 
-  RentBook { id, tenant_id: stored.owner, tenancy, elsewhere: stays(db, user, payments), payments }
+  ids = links(payments)
+  RentBook {
+    id,
+    tenant_id: stored.owner,
+    tenancy,
+    payments,
+    elsewhere: by_id(ids, stays(db, user, ids)),
+  }
 }
 
-// Follows the payments' moves to each statement that the user may see.
-fn stays(db: State, user: User, payments: Map<Int, Payment>) -> Map<PaymentId, Stay> {
-  var found = Map<PaymentId, Stay>()
-  for id in links(payments) {
-    if stay(db, user, id) is some(seen) { found[id] = seen }
+// Everywhere that these payments have moved from or to, each once.
+pub fn links(payments: Map<Int, Payment>) -> List<PaymentId> {
+  claim every _, payment in payments {
+    every id in payment.moved_from { result.has(id) }
   }
 
-  found
-}
-
-fn links(payments: Map<Int, Payment>) -> List<PaymentId> {
   var ids = Set<PaymentId>()
   for _, payment in payments {
-    for id in payment.moved_from { ids.add(id) }
+    invariant every number, done in payments {
+      _rest.has(number) or every id in done.moved_from { ids.has(id) }
+    }
+
+    spec known = ids
+    for at, id in payment.moved_from {
+      invariant every other: PaymentId {
+        if known.has(other) or payment.moved_from[..at].has(other) { ids.has(other) }
+      }
+
+      ids.add(id)
+    }
+
     if payment.moved_to is some(id) { ids.add(id) }
   }
 
   ids.keys()
 }
 
+fn stays(db: State, user: User, ids: [PaymentId]) -> List<Stay?> {
+  claim identical(result, ids.map(id => saved_stay(db, user, id)))
+  claim if is_landlord(user) {
+    every i, id in ids {
+      result[i] is some(found) and db.holds_payment(id.tenancy_id, id.number, found.payment)
+    }
+  }
+
+  ids.map(id => stay(db, user, id))
+}
+
 fn stay(db: State, user: User, id: PaymentId) -> Stay? {
-  tenancy = try db.tenancies.get(id.tenancy_id)
-  payment = try db.payments.get((id.tenancy_id, id.number))
+  claim identical(result, saved_stay(db, user, id))
+  claim if is_landlord(user) {
+    result is some(found) and db.holds_payment(id.tenancy_id, id.number, found.payment)
+  }
+
+  tenancy = db.tenancies.get(id.tenancy_id) else panic("a tenancy with payments isn't deleted")
+  payment = db.payments.get((id.tenancy_id, id.number)) else panic("no payment is ever removed")
   Stay { home: (try open(user, tenancy)).home, payment: try open(user, payment) }
+}
+
+pub fn by_id(ids: [PaymentId], found: [Stay?]) -> Map<PaymentId, Stay> {
+  proved require ids.size == found.size
+  claim every i, id in ids { found[i] is none or result.has(id) }
+  claim every id, kept in result {
+    any i in 0..ids.size { ids[i] == id and identical(found[i], some(kept)) }
+  }
+
+  var map = Map<PaymentId, Stay>()
+  for i, id in ids {
+    if found[i] is some(seen) { map[id] = seen }
+  }
+
+  map
 }
 
 // A book that the user may report a payment in.
@@ -107,7 +177,11 @@ pub fn book_as_landlord(db: State, tx: Tx, landlord: Staff, id: Str) -> RentBook
     result.id == id and result.tenant_id != tx.user_id and is_as_saved(db, result)
   }
 
-  found = book(db, User.of_staff(landlord), id)
+  claim if succeeds { has_origins(db, result) }
+
+  user = User.of_staff(landlord)
+  if not is_landlord(user) { panic("staff are landlords") }
+  found = book(db, user, id)
   if found.tenant_id == tx.user_id { fail calls.forbidden("You can't manage your own tenancy.") }
   found
 }

@@ -66,6 +66,10 @@ export mutation confirm(
   }
 
   claim if succeeds {
+    (old db).latest_entry(seen.value.tenancy_id, seen.value.number)?.status != :moved
+  }
+
+  claim if succeeds {
     db.keeps_to_report(old db, seen.value.tenancy_id, seen.value.number)
   }
 
@@ -136,6 +140,7 @@ export mutation reject(
 
 fn check_can_confirm(payment: Payment, transfer: Transfer, note: Str) {
   claim if succeeds { not payment.is_raised_above_report(transfer) }
+  claim if succeeds { payment.latest.status is not :moved }
 
   latest = payment.latest
   if latest.status is :withdrawn { fail calls.invalid("The tenant has withdrawn that report.") }
@@ -174,7 +179,7 @@ fn save(
   take decision: Entry,
 ) {
   proved require db.holds_payment(book.id, number, payment)
-  proved require not book.in_full(payment).is_raised_above_report(decision.transfer)
+  proved require db.is_within_report(payment, decision.transfer)
   claim db.adds_entry(old db, book.id, number, decision)
   claim db.keeps_to_report(old db, book.id, number)
 

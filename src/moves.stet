@@ -7,6 +7,7 @@ import ./access
 import ./account
 import ./notices
 import ./payment { Entry, Payment, PaymentId, Reason, Transfer }
+import ./reckoning
 import ./rent_book { PaymentVersion, RentBook }
 import ./state { State }
 
@@ -44,6 +45,48 @@ export mutation move(
   reason: Reason,
   is_separate: Bool = false,
 ) {
+  spec moving = PaymentId { tenancy_id: seen.value.tenancy_id, number: seen.value.number }
+
+  claim if succeeds {
+    (old db).latest_entry(moving.tenancy_id, moving.number) is some(was)
+      and db.moves(old db, moving, destination_id, Entry {
+        status: :confirmed,
+        transfer: was.transfer,
+        note: reason,
+        author_id: landlord.id,
+        at: tx.now,
+      })
+  }
+
+  // It counts from the day that it arrived, so that isn't in the future.
+  claim if succeeds and (old db).latest_entry(moving.tenancy_id, moving.number) is some(was) {
+    was.transfer.arrived_on <= db.settings.today(tx.now)
+  }
+
+  // No money is counted twice, and none is lost.
+  claim if succeeds { db.cents_added(old db) == 0 }
+
+  // Money that may be there already is moved only once it's said to be separate.
+  claim if succeeds
+      and (old db).latest_entry(moving.tenancy_id, moving.number) is some(was)
+      and access.book_as_landlord(old db, old tx, landlord, destination_id) returns there {
+    is_separate or not there.has_twin(there.next_number(), was.transfer, [:reported, :confirmed])
+  }
+
+  // A confirmed payment can go to any other tenancy that had begun when it arrived.
+  claim if access.book_as_landlord(old db, old tx, landlord, moving.tenancy_id) returns here
+      and access.book_as_landlord(old db, old tx, landlord, destination_id) returns there
+      and here.id != there.id
+      and here.payments.get(moving.number) is some(found)
+      and found.latest.status is :confirmed
+      and found.earlier.size == seen.value.revision
+      and there.tenancy.first_due <= found.latest.transfer.arrived_on <= db.settings.today(tx.now)
+      and (is_separate or not there.has_twin(there.next_number(), found.latest.transfer, [
+        :reported, :confirmed,
+      ])) {
+    succeeds
+  }
+
   source = access.book_as_landlord(db, tx, landlord, seen.value.tenancy_id)
   payment = source.payment_as(seen)
   if payment.latest.status is not :confirmed {
@@ -54,20 +97,90 @@ export mutation move(
   destination = access.book_as_landlord(db, tx, landlord, destination_id)
   check_can_take(destination, payment.latest.transfer, db.settings.today(tx.now), is_separate)
 
-  from = PaymentId { tenancy_id: source.id, number: seen.value.number }
-  to = PaymentId { tenancy_id: destination.id, number: destination.next_number() }
   entry = Entry { ..payment.latest, note: reason, author_id: landlord.id, at: tx.now }
+  save(edit db, edit tx, source, seen.value.number, payment, destination, entry)
+}
+
+fn save(
+  edit db: State,
+  edit tx: Tx,
+  source: RentBook,
+  number: Int,
+  payment: Payment,
+  destination: RentBook,
+  entry: Entry,
+) {
+  proved require db.holds_payment(source.id, number, payment) and source.id != destination.id
+  proved require payment.latest.status is :confirmed and entry.status is :confirmed
+  proved require entry.transfer == payment.latest.transfer
+  proved require destination.payments.size + 1 == db.next_number(destination.id)
+  claim db.moves(old db, PaymentId { tenancy_id: source.id, number }, destination.id, entry)
+  claim db.cents_added(old db) == 0
+
+  from = PaymentId { tenancy_id: source.id, number }
+  to = PaymentId { tenancy_id: destination.id, number: destination.next_number() }
   left = Payment { ..payment.then(Entry { ..entry, status: :moved }), moved_to: to }
   arrived = Payment { latest: entry, moved_from: payment.moved_from + [from], moved_to: none }
   notices.queue(edit tx, source, from.number, left)
   notices.queue(edit tx, destination, to.number, arrived)
-  db.payments.put((source.id, from.number), Private(source.tenant_id, left))
-  db.payments.insert((destination.id, to.number), Private(destination.tenant_id, arrived))
+  db.payments.put((from.tenancy_id, from.number), Private(source.tenant_id, left))
+  db.payments.insert((to.tenancy_id, to.number), Private(destination.tenant_id, arrived))
+}
+
+// `after` is what `move` saves.
+pub proof fn a_move_adds_no_fee(
+  before: State,
+  after: State,
+  from: PaymentId,
+  to_id: Text,
+  entry: Entry,
+  reader: User,
+  today: Date,
+) {
+  require after.moves(before, from, to_id, entry), entry.status is :confirmed
+  claim if access.book(before, reader, to_id) returns old_book
+      and access.book(after, reader, to_id) returns book
+      and reckoning.reckon(old_book, today) returns was
+      and reckoning.reckon(book, today) returns now {
+    every i, shown in now.months { shown.fee <= (was.months.get(i)?.fee else 0) }
+  }
+
+  if access.book(before, reader, to_id) returns old_book
+      and access.book(after, reader, to_id) returns book {
+    number = before.next_number(to_id)
+    prove book.payments.has(number) and not old_book.payments.has(number)
+    prove book.payments.get(number) is some(arrived) and after.holds_payment(to_id, number, arrived)
+    prove every other: Int {
+      other == number
+        or identical(after.payments.row((to_id, other)), before.payments.row((to_id, other)))
+    }
+
+    prove every other, payment in old_book.payments {
+      other != number and after.holds_payment(to_id, other, payment)
+    }
+
+    prove every other, _ in old_book.payments { book.payments.has(other) }
+    prove every other, _ in old_book.payments {
+      book.payments.get(other) is some(same) and after.holds_payment(to_id, other, same)
+    }
+
+    prove every other, payment in old_book.payments {
+      identical(book.payments.get(other), some(payment))
+    }
+
+    prove every other, _ in book.payments { other == number or old_book.payments.has(other) }
+    reckoning.confirming_adds_no_fee(old_book, book, number, today)
+  }
 }
 
 // These are the checks on a payment that's recorded. The landlord is looking at another statement,
 // so a refusal says which one it's about.
 fn check_can_take(book: RentBook, transfer: Transfer, today: Date, is_separate: Bool) {
+  spec is_new =
+    is_separate or not book.has_twin(book.next_number(), transfer, [:reported, :confirmed])
+  claim if succeeds { is_new and transfer.arrived_on <= today }
+  claim if is_new and book.tenancy.first_due <= transfer.arrived_on <= today { succeeds }
+
   {
     book.check_date(transfer.arrived_on, today)
     if not is_separate {

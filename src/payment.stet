@@ -41,7 +41,7 @@ pub data Payment {
   latest: Entry,
   moved_from: List<PaymentId> = [],  // everywhere that it has been, oldest first
   moved_to: PaymentId? = none,
-}
+} where moved_to is none or latest.status is :moved
 
 pub fn Payment.first(self) -> read Entry { @earlier.first() else @latest }
 

@@ -49,7 +49,8 @@ fn check_payments(before: State, after: State, edit tx: saved_state.Tx) {
 
   rent_stays_rent = after.payments.all_changes(before.payments, (_, was, now) => {
     payment = inside(now else return true)
-    (first, for_fees) = (before.first_entry(payment), payment.latest.transfer.fee_limit())
+    first = before.first_entry(payment) else panic("no payment is ever removed")
+    for_fees = payment.latest.transfer.fee_limit()
     if first.status is not :reported or for_fees <= first.transfer.fee_limit() { return true }
 
     // An upgraded payment can be above its report already. A move keeps it so, by `check_moves`.
@@ -101,13 +102,12 @@ fn State.has_moved(self, before: State, from: PaymentId, to: PaymentId) -> Bool 
     and arrived.latest.status is :confirmed
     and arrived.latest.transfer == was.latest.transfer
     and arrived.moved_from == was.moved_from + [from]
-    and arrived.moved_to is none
 }
 
 // What was first said of a payment, on the statement where it began.
-fn State.first_entry(self, payment: Payment) -> Entry {
+fn State.first_entry(self, payment: Payment) -> Entry? {
   origin = payment.moved_from.first() else return payment.first()
-  (@payment(origin) else panic("no payment is ever removed")).first()
+  (try @payment(origin)).first()
 }
 
 fn State.payment(self, id: PaymentId) -> Payment? {

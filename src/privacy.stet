@@ -8,7 +8,7 @@ import server/backend { Now, Tx, User }
 import ./access
 import ./account
 import ./overview
-import ./payment { Note, Payment, Transfer }
+import ./payment { Note, Payment, PaymentId, Transfer }
 import ./rent_book { PaymentVersion, RentBook }
 import ./reports
 import ./roles { Role }

@@ -20,10 +20,19 @@ proof fn same_payments(x: Map<Int, Payment>, y: Map<Int, Payment>) {
   prove identical(x.entry_list(), y.entry_list())
 }
 
+proof fn same_stays(user: User, a: State, b: State, ids: [PaymentId]) {
+  require differ_only_in_others(user, a, b)
+  claim identical(
+    ids.map(id => access.saved_stay(a, user, id)),
+    ids.map(id => access.saved_stay(b, user, id)),
+  )
+}
+
 proof fn same_contents(user: User, a: State, b: State, x: RentBook, y: RentBook) {
   require differ_only_in_others(user, a, b), x.id == y.id, x.tenant_id == user.id
   require access.is_as_saved(a, x), access.is_rising(x.payments.keys())
   require access.is_as_saved(b, y), access.is_rising(y.payments.keys())
+  require access.has_stays_for(a, user, x), access.has_stays_for(b, user, y)
   claim identical(x, y)
 
   prove every number: Int {
@@ -39,6 +48,7 @@ proof fn same_contents(user: User, a: State, b: State, x: RentBook, y: RentBook)
   }
 
   same_payments(x.payments, y.payments)
+  same_stays(user, a, b, access.links(x.payments))
 }
 
 proof fn same_book(user: User, a: State, b: State, id: Text) {

@@ -1,7 +1,7 @@
 // All that's saved about one tenancy. Only access.stet reads one from the store.
 import calls
 import time { Date }
-import ./payment { Payment, PaymentId, Status, Transfer }
+import ./payment { Entry, Payment, PaymentId, Status, Transfer }
 import ./tenancy { Home, Tenancy }
 
 pub data RentBook {
@@ -26,14 +26,36 @@ pub fn RentBook.version_of(self, number: Int, payment: Payment) -> PaymentVersio
   PaymentVersion { tenancy_id: @id, number, revision: payment.earlier.size }
 }
 
-// A payment as it was left on each earlier statement that the reader may see, oldest first.
-pub fn RentBook.earlier_stays(self, payment: Payment) -> List<Payment> {
-  payment.moved_from.filter_map(id => @elsewhere.get(id)?.payment)
-}
-
-// A payment with those statements' entries before its own, to be judged by and never saved.
+// A payment with the entries from its earlier statements too, to be judged by and never saved.
 pub fn RentBook.in_full(self, payment: Payment) -> Payment {
-  brought = @earlier_stays(payment).flat_map(it => it.earlier + [it.latest])
+  claim identical(result.latest, payment.latest)
+  claim if payment.moved_from.is_empty() { identical(result.first(), payment.first()) }
+  claim if payment.moved_from.first() is some(id) and @elsewhere.get(id) is some(origin) {
+    identical(result.first(), origin.payment.first())
+  }
+
+  claim every transfer: Transfer {
+    has_stood_as(result, transfer)
+      == (has_stood_as(payment, transfer) or @stood_elsewhere_as(payment.moved_from, transfer))
+  }
+
+  var brought = List<Entry>()
+  for at, id in payment.moved_from {
+    invariant if at == 0 {
+      brought.is_empty()
+    } else if @elsewhere.get(payment.moved_from[0]) is some(origin) {
+      identical(brought.first(), some(origin.payment.first()))
+    }
+
+    invariant every transfer: Transfer {
+      brought.any(it => is_like(it, transfer))
+        == @stood_elsewhere_as(payment.moved_from[..at], transfer)
+    }
+
+    stay = @elsewhere.get(id) else continue
+    brought += stay.payment.earlier + [stay.payment.latest]
+  }
+
   Payment { ..payment, earlier: brought + payment.earlier }
 }
 
@@ -78,17 +100,23 @@ pub spec fn RentBook.has_twin(self, number: Int, transfer: Transfer, among: [Sta
   any other, payment in @payments {
     other != number
       and among.has(payment.latest.status)
-      and (has_stood_as(payment, transfer) or any id in payment.moved_from {
-        @elsewhere.get(id) is some(stay) and has_stood_as(stay.payment, transfer)
-      })
+      and (has_stood_as(payment, transfer) or @stood_elsewhere_as(payment.moved_from, transfer))
+  }
+}
+
+spec fn RentBook.stood_elsewhere_as(self, ids: [PaymentId], transfer: Transfer) -> Bool {
+  any id in ids {
+    @elsewhere.get(id) is some(stay) and has_stood_as(stay.payment, transfer)
   }
 }
 
 spec fn has_stood_as(payment: Payment, transfer: Transfer) -> Bool {
-  any entry in payment.earlier + [payment.latest] {
-    entry.transfer.amount == transfer.amount
-      and -5 <= time.days_between(entry.transfer.arrived_on, transfer.arrived_on) <= 5
-  }
+  any entry in payment.earlier + [payment.latest] { is_like(entry, transfer) }
+}
+
+spec fn is_like(entry: Entry, transfer: Transfer) -> Bool {
+  entry.transfer.amount == transfer.amount
+    and -5 <= time.days_between(entry.transfer.arrived_on, transfer.arrived_on) <= 5
 }
 
 // Refuses money that seems to be here already. The page then asks whether it's a separate payment.

@@ -10,7 +10,7 @@ import server/private_rows { Private }
 import server/saved_state
 import server/store
 import ../share/money { Currency }
-import ./payment { Entry, Payment, PaymentId }
+import ./payment { Entry, Payment, PaymentId, Transfer }
 import ./roles { Role }
 import ./tenancy { Charge, Tenancy }
 

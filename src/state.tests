@@ -1,6 +1,6 @@
 // These tests break each rule in `State.rules` on purpose. The mutations never do, so nothing else
 // would notice if a rule were weakened or removed.
-import ./payment { Entry, Status, Transfer }
+import ./payment { Entry, Status }
 import ./reports { sent }
 import ./tenancy { Cancellation, Credit, Terms, Waiver, day, flat, month_of, usual_terms }
 
@@ -216,7 +216,7 @@ test "a move happens on both statements or on neither" {
     [left, ("garage", 1, Payment { ..arrival(), moved_from: [] })],
     [left, ("garage", 1, Payment { ..arrival(), latest: entry(:rejected) })],
     [left, ("garage", 1, Payment { ..arrival(), latest: entry(:confirmed, sent(1_000, "01-03")) })],
-    [("flat", 2, Payment { ..departure(), latest: entry(:confirmed) }), arrived],
+    [("flat", 2, Payment { ..departure(), latest: entry(:confirmed), moved_to: none }), arrived],
     [("flat", 2, Payment { ..departure(), moved_to: flat_4 }), ("flat", 4, arrival())],
     [
       ("flat", 1, Payment { ..report().then(entry(:moved)), moved_to: garage_1 }),
@@ -245,7 +245,7 @@ test "a move that has been made never changes" {
   expect broken_after_move("garage", 1, rejected) is none
   expect broken_after_move("garage", 1, Payment { ..rejected, moved_from: [] }) == rule
 
-  revived = Payment { ..departure().then(entry(:confirmed)), moved_to: none }
+  revived = Payment { ..departure(), moved_to: none }.then(entry(:confirmed))
   expect broken_after_move("flat", 2, revived) == rule
 }
 

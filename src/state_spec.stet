@@ -23,8 +23,46 @@ pub spec fn State.adds_entry(self, before: State, id: Text, number: Int, entry: 
     and identical(inside(row).latest, entry)
     and match before.payments.row((id, number)) {
       some(was) => inside(row).earlier == inside(was).earlier + [inside(was).latest]
-      none => inside(row).earlier.is_empty()
+        and inside(row).moved_from == inside(was).moved_from
+      none => inside(row).earlier.is_empty() and inside(row).moved_from.is_empty()
     }
+}
+
+// All that has changed is that a confirmed payment is marked as moved, and is the next on another
+// statement. `entry` is what's said there.
+pub spec fn State.moves(self, before: State, from: PaymentId, to_id: Text, entry: Entry) -> Bool {
+  (here, there) = ((from.tenancy_id, from.number), (to_id, before.next_number(to_id)))
+  old_row = before.payments.row(here) else return false
+  left_row = @payments.row(here) else return false
+  new_row = @payments.row(there) else return false
+  (was, left, arrived) = (inside(old_row), inside(left_row), inside(new_row))
+  identical(self, State { ..before, payments: @payments })
+    and (every id: Text {
+      every number: Int {
+        (id, number) == here
+          or (id, number) == there
+          or identical(@payments.row((id, number)), before.payments.row((id, number)))
+      }
+    })
+    and to_id != from.tenancy_id
+    and before.payments.row(there) is none
+    and was.latest.status is :confirmed
+    and left.earlier == was.earlier + [was.latest]
+    and identical(left.latest, Entry { ..entry, status: :moved })
+    and left.moved_from == was.moved_from
+    and left.moved_to is some(to)
+    and (to.tenancy_id, to.number) == there
+    and arrived.earlier.is_empty()
+    and identical(arrived.latest, entry)
+    and arrived.moved_from == was.moved_from + [from]
+}
+
+// By how many cents the confirmed payments of all the statements have grown.
+pub spec fn State.cents_added(self, before: State) -> Int? {
+  @payments.sum_change(before.payments, row => {
+    latest = inside(row).latest
+    if latest.status is :confirmed { latest.transfer.amount.units } else { 0 }
+  })
 }
 
 // A reported payment's amount for fees is no more than its report's, or than it was before.
@@ -33,10 +71,18 @@ pub spec fn State.keeps_to_report(self, before: State, id: Text, number: Int) ->
   row = @payments.row((id, number)) else return false
   (was, now) = (inside(old_row), inside(row))
   for_fees = now.latest.transfer.fee_limit()
-  first = before.first_entry(now)
+  first = before.first_entry(now) else return false
   first.status is not :reported
     or for_fees <= first.transfer.fee_limit()
     or for_fees <= was.latest.transfer.fee_limit()
+}
+
+// The same, of a decision that has yet to be saved.
+pub spec fn State.is_within_report(self, payment: Payment, decided: Transfer) -> Bool {
+  first = @first_entry(payment) else return false
+  first.status is not :reported
+    or decided.fee_limit() <= first.transfer.fee_limit()
+    or decided.fee_limit() <= payment.latest.transfer.fee_limit()
 }
 
 // Returns a tenancy as it was and as it is, unless its tenant or anything outside it has changed.

@@ -158,7 +158,7 @@ fn payment_line(db: State, book: RentBook, number: Int, payment: Payment) -> Pay
 // All that the reader may see of what's been said about a payment, from its first statement on.
 fn history(db: State, book: RentBook, payment: Payment) -> List<HistoryLine> {
   var lines = List<HistoryLine>()
-  for stay in book.earlier_stays(payment) + [payment] {
+  for stay in payment.moved_from.filter_map(id => book.elsewhere.get(id)?.payment) + [payment] {
     var said = (stay.earlier + [stay.latest]).map(entry => history_line(db, entry))
     if stay.moved_to is some(to) { said[said.size - 1].move = other_end(book, to) }
     if stay.moved_from.last() is some(from) {
