@@ -1,6 +1,7 @@
 #!/usr/bin/env python3
 """Gives the built server 40 tenancies, each paid late for ten years, and reads the overview.
-Then it gives one of them a credit and a charge for each of those months."""
+Then it gives one of them a credit and a charge for each of those months, and moves all of
+another's payments away and back."""
 import datetime, http.cookiejar, json, os, subprocess, time, urllib.error, urllib.request, uuid
 
 URL = os.environ["URL"]
@@ -58,6 +59,28 @@ def check_credits_and_charges(tenancy_id):
     assert float(last_row.split(",")[-1].strip('"')) == owed - ahead, last_row
 
 
+def move_all(from_id, to_id, numbers):
+    for number in numbers:
+        seen = dict(tenancy_id=from_id, number=number, revision=0)
+        call("moves/move", seen=seen, destination_id=to_id, reason="r" * 200, is_separate=True)
+
+
+def check_moves(home_id, other_id):
+    def figures(tenancy_id):
+        balance = call("statements/statement", id=tenancy_id)["balance"]
+        return float(balance["owed"]), float(balance["ahead"])
+
+    count = MONTHS + 1
+    assert len(call("moves/destinations", id=home_id)) == TENANCIES - 1
+    move_all(home_id, other_id, range(1, count + 1))
+    owed, ahead = figures(home_id)
+    assert owed >= 1050 * MONTHS + 1000 and ahead == 0, (owed, ahead)
+    move_all(other_id, home_id, range(count + 1, 2 * count + 1))
+    assert figures(home_id) == figures(other_id) == (0, 25)
+    payments = call("statements/statement", id=home_id)["payments"]
+    assert [len(it["earlier"]) for it in payments] == [1] * count + [2] * count
+
+
 settings = dict(os.environ, ADMIN_EMAIL="lee@example.com", ADMIN_PASSWORD="a-password", SMTP="log")
 server = subprocess.Popen([os.environ["PROGRAM"]], env=settings, stderr=subprocess.DEVNULL)
 try:
@@ -70,6 +93,7 @@ try:
     print(f"The overview took {time.monotonic() - started:.2f} s.")
     assert [(float(it["owed"]), float(it["ahead"])) for it in balances] == [(0, 25)] * TENANCIES
     check_credits_and_charges(ids[0])
+    check_moves(ids[1], ids[2])
 finally:
     server.terminate()
     server.wait()
