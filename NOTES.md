@@ -69,7 +69,7 @@ Credits and charges:
 - A moved payment becomes the next one there, confirmed, with the same amount, day and amount for fees. The limit on its day, and the question whether it's separate, apply as if it were being recorded. It's then like any other, and can be moved on or back. Its history starts from its first statement.
 - The old statement lists it as "Moved", with its history up to the move. It no longer counts there, and can't be confirmed, corrected, rejected or moved there again.
 - On both statements, a move shows its day, its reason, the other home as it's now called, and the payment's number there.
-- A tenant who can sign in is mailed each decision on a payment, and a move once for each of their statements that it touches, with a link and no amounts. A payment's move away or its rejection while that stands, or else its last correction, also stays at the top of their statement for 30 days.
+- A tenant who can sign in is mailed each decision on a payment, and a move once for each of their statements that it touches, with a link and no amounts. A payment's move away or its rejection while that stands, or else its last correction, even one from before it moved there, also stays at the top of their statement for 30 days.
 - A tenant who can sign in is also mailed whenever their terms or their last month change, with a link to the statement and no amounts. A save that changes nothing sends nothing.
 - A tenant who can sign in is mailed each credit, charge and cancellation too, with a link and no amounts or reasons.
 - A credit can be given for any billed month, and its form first names the fees that would go. It counts only while its month is billed. If the rent is lowered below a month's credits, the earliest count first, and the excess goes nowhere unless the rent is raised again.

@@ -4,6 +4,8 @@ A rent statement whose late fees follow the day that the money really arrived. A
 
 A landlord can also credit an amount against one month's rent, or add a one-off charge, as for water or damage. Both are under Manage on a statement, which lists them in a tab of their own. A credit counts as if that month's rent had always been lower, and a charge is paid just as a late fee is.
 
+A confirmed payment that's on the wrong statement can be moved, with its history: open it under Payments, and press Move. If the two statements are different tenants', a landlord sees the whole story, and each tenant just their own part and the move's reason.
+
 A payment that includes fees or charges says how much of it is for them, and the rest is rent. A correction can't raise that figure above what the tenant reported. On a payment that a landlord records, the app takes the landlord's word for it.
 
     ADMIN_EMAIL=you@example.com ADMIN_PASSWORD=a-long-password stet run
@@ -25,17 +27,18 @@ NOTES.md has the rules. src/ledger.stet works out the fees, src/state.stet is wh
 - While any bill has rent left to pay, no payment gives fees and charges more than it said, and no charge takes money that arrived before its day. A payment gives them exactly the least of its figure, what they were owed on its day, and what's left after the rent that comes first.\*
 - No money is made: a payment's parts never add up to more than it does. None is lost: all of it goes to rent, fees or charges while any is unpaid.\*
 - What's owed, less what's paid ahead, is the rent that's due after credits, plus the fees and uncancelled charges, less the confirmed payments. Neither is negative, and nobody owes rent while money is held ahead.\* That's so of each balance in the landlord's overview too, and the spreadsheet's rows add up to that figure.
-- Confirming a new payment never adds a fee.
+- Confirming a new payment never adds a fee, and nor does a move, on the statement that receives it.
 - Giving a credit or cancelling a charge never adds a fee or leaves any month shorter. Adding a charge changes no month's shortfall or fee that day.
 - A payment today of just what's owed, with the unpaid fees and charges as its figure, leaves nothing owed, if no other payment with fees arrived today.\*
 
 \* The starred sentences suppose that no confirmed payment or uncancelled charge is dated after today.
 
-Which day today is, in the landlord's time zone, is only tested. So is that the order of entry changes no month's figures, and that a waiver or easier terms never leave a month shorter, and that a charge which has had no money changes no month's shortfall on any day. So are the statement's lists of payments and of credits, its note that a waiting report would clear a fee, which fees a preview names, the rest of the overview, and the spreadsheet's separate rows and its running balance.
+Which day today is, in the landlord's time zone, is only tested. So is that the order of entry changes no month's figures, and that a waiver or easier terms never leave a month shorter, and that a charge which has had no money changes no month's shortfall on any day. So are the statement's lists of payments and of credits, the history that it shows of a moved payment, its note that a waiting report would clear a fee, which fees a preview names, the rest of the overview, and the spreadsheet's separate rows and its running balance.
 
 **Proved of every change that the server makes,** and checked again before it's saved:
-- Only a landlord confirms or rejects a payment, and never their own. Only the tenant reports or withdraws one, and they change it only while it's waiting.
-- A payment's history only grows, and its amount for fees isn't raised above the tenant's report.
+- Only a landlord confirms, rejects or moves a payment, and never their own. Only the tenant reports or withdraws one, and they change it only while it's waiting.
+- A payment's history only grows, and its amount for fees isn't raised above the tenant's report, even after a move.
+- A move happens on both statements or on neither. The payment was confirmed, and arrives as one new confirmed payment with the same amount, day and amount for fees. Where it left, it's marked as moved and never changes again, so it counts on one statement at most.
 - No payment is confirmed for a day in the future.
 - Only a landlord changes a tenancy, the settings or someone else's name. A tenancy never passes to another tenant, and its payments are that tenant's.
 - A waived fee stays waived. A tenancy with payments is neither deleted nor given harsher terms for a month that's due.
@@ -46,18 +49,18 @@ These go by the time zone at the time of the change. That a new zone can't turn 
 
 **Proved of new terms:** none are saved that would leave unpaid any rent of a month that's paid in full and due in 30 days or fewer. That goes by the credits, the payments that are confirmed and the months that are billed, at that moment. That other terms are accepted, and that the tenant is mailed, are only tested.
 
-**Proved of single calls:** a report, a withdrawal, a decision, a waiver, a credit, a charge or a cancellation saves just what was asked, and changes no other payment or tenancy. So does moving the last month, which takes the fee from just the due months that it adds. A payment that's like a confirmed one on its statement isn't reported, recorded or confirmed until it's said to be separate, and nor is a new one that's like a waiting report. That means the same amount within five days, as the other stands or ever stood. Beyond that, only the landlord can tell that two payments are the same money.
+**Proved of single calls:** a report, a withdrawal, a decision, a waiver, a credit, a charge or a cancellation saves just what was asked, and changes no other payment or tenancy. So does moving the last month, which takes the fee from just the due months that it adds. Moving a payment changes just its two ends, gives it the next number, and leaves the total of all confirmed payments as it was. A payment that's like a confirmed one on its statement isn't reported, recorded, confirmed or moved there until it's said to be separate, and nor is a new or a moved one that's like a waiting report. That means the same amount within five days, as the other stands or ever stood on a statement that the caller may see. Beyond that, only the landlord can tell that two payments are the same money.
 
-A tenant whose reports have all been decided can make another, if it's dated from the first rent through today and is said to be separate. A landlord can confirm any waiting or rejected payment as it stands, unless it's dated after today or has yet to be called separate. A landlord's credit is accepted just when its month is billed and has that much rent left, a charge always, and a cancellation just when that charge exists and isn't cancelled. When any other change is accepted is only tested. So are which months new terms cover, and what adding or renaming a tenancy saves.
+A tenant whose reports have all been decided can make another, if it's dated from the first rent through today and is said to be separate. A landlord can confirm any waiting or rejected payment as it stands, unless it's dated after today or has yet to be called separate. They can move a confirmed one to any other tenancy whose first rent was due by its day, with the same two exceptions. A landlord's credit is accepted just when its month is billed and has that much rent left, a charge always, and a cancellation just when that charge exists and isn't cancelled. When any other change is accepted is only tested. So are how old a payment may be, which months new terms cover, and what adding or renaming a tenancy saves.
 
-**Proved of privacy,** in src/privacy.stet: no reply or refusal that a tenant gets from a statement, a preview, the spreadsheet, their list of tenancies, the overview, their profile, a report or a withdrawal depends on anyone else's tenancies or payments. That covers only the calls listed there, trusts the sign-in to say who is calling, and says nothing of timing or mail. For all other code, the one function that can open a saved tenancy or payment opens it just for its tenant or a landlord. The access test notes that the overview shows a tenant nothing of their own, which is as it should be. It still fails if the overview shows them another's.
+**Proved of privacy,** in src/privacy.stet: no reply or refusal that a tenant gets from a statement, a preview, the spreadsheet, their list of tenancies, the overview, their profile, a report or a withdrawal depends on anyone else's tenancies or payments, even one that has moved to or from theirs. Their own end of such a move does hold the other tenancy's id and the payment's number there, and that they're never sent those is only tested. The proof covers only the calls listed there, trusts the sign-in to say who is calling, and says nothing of timing or mail. For all other code, the one function that can open a saved tenancy or payment opens it just for its tenant or a landlord. The access test notes that the overview shows a tenant nothing of their own, which is as it should be. It still fails if the overview shows them another's.
 
 The proofs take Stet's store at its word, and cover only calls that don't panic.
 
-**Only tested:** the rest of NOTES.md, such as that a payment counts once through races, lost replies and crashes, that a credit or a charge whose reply is lost is saved once, that nobody is both a tenant and a landlord, that removing a landlord ends the invitations to be one, and all that the page and the mail show. The ledger is also compared with a slow model on generated terms, charges and payments, and the whole server on generated reports, decisions, waivers, credits, charges, cancellations and restarts, and on generated invitations and changes of role. Generated requests look for a panic.
+**Only tested:** the rest of NOTES.md, such as that a payment counts once through races, lost replies and crashes, that a credit, a charge or a move whose reply is lost is saved once, that nobody is both a tenant and a landlord, that removing a landlord ends the invitations to be one, and all that the page and the mail show. The ledger is also compared with a slow model on generated terms, charges and payments, and the whole server on generated reports, decisions, waivers, credits, charges, cancellations, moves and restarts, and on generated invitations and changes of role. Generated requests look for a panic.
 
 ## The page's parts
-Its tables are extra/data_table, and its dialogs, tabs, menu, toasts and time zone picker are Stet's widgets. The months, the credits, the charges and the waiting reports aren't data tables, since each holds sentences and a varying number of lines, and they have just one useful order. Every credit and charge has to be printed too, where a data table would print one page of them. People is the starter's list.
+Its tables are extra/data_table, and its dialogs, tabs, menu, toasts, and pickers of a time zone and a tenancy are Stet's widgets. The months, the credits, the charges and the waiting reports aren't data tables, since each holds sentences and a varying number of lines, and they have just one useful order. Every credit and charge has to be printed too, where a data table would print one page of them. People is the starter's list. The picker of a tenancy is a Combobox and not a SearchableSelect, since the form has to know the choice to name its fees.
 
 ## Putting it online
 Stet's pages are experimental. `stet accept` records the saved types, so run it after they change. Earlier releases can't read all the tenancies and payments that this one saves, so back up before you upgrade.
