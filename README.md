@@ -17,47 +17,76 @@ NOTES.md has the rules. src/ledger.stet works out the fees, src/state.stet is wh
 ## How sure is it?
 `stet prove --thorough` checks the proofs, and `stet test --thorough --scripts` runs the tests, which need Node 22.15 or later.
 
-**Proved of the statement that the server returns,** for any saved tenancy and payments:
-- Each month from the first to the last has one bill, up to 24 months ahead. It has that month's due date and grace, its rent less its credits (but never below nothing), and its fee, or no fee if that was waived or the month was added when it was already due. Every month that's due or has been paid toward is shown, and so is the first that isn't due and has rent to pay.
-- Each charge is listed as it was saved, and is owed less the payments listed under it. A cancelled one takes no money and isn't owed.
+The proofs are about the server. They trust Stet's store and its sign-in, and cover only calls that don't panic. Everything that the page and the mail show is only tested.
+
+### The figures on a statement
+These are proved for any saved tenancy and payments. Here, a payment's "amount for fees" is the part that was said to be for fees and charges.
+- Each month of a tenancy is billed once, up to 24 months ahead, on its agreed terms. Its rent is lowered by its credits, but never below nothing.
+- The statement shows every month that's due or has been paid toward, and the next one that has rent to pay.
 - Each saved payment counts once, only while it's confirmed, and as it was last corrected.
-- A month draws its one flat fee if it was short, and otherwise none. It's never short during its days of grace. After them, it's short by exactly its rent less the payments listed under it that came in time.
-- Whatever fees or charges are unpaid, a month isn't late if its rent and all older rent arrived in time, not counting the amounts said to be for fees and charges.
-- The earliest money goes to the oldest rent. No rent gets more than its amount, or anything before each older rent is paid in full. The same goes for fees and charges, in the order that NOTES.md gives.
-- While any bill has rent left to pay, no payment gives fees and charges more than it said, and no charge takes money that arrived before its day. A payment gives them exactly the least of its figure, what they were owed on its day, and what's left after the rent that comes first.\*
+- A month is never short during its days of grace. After them, it's short by exactly its rent less the payments listed under it that came in time.
+- A month that was short draws its one flat fee, unless that's waived or the month was added when it was already due. No other month draws one.
+- Whatever fees or charges are unpaid, a month isn't late if its rent and all older rent arrived in time, not counting amounts for fees.
+- The earliest money goes to the oldest rent.
+- No rent, fee or charge gets more than its amount. Rent gets nothing until older rent is paid in full, and fees and charges wait their turn in the order that NOTES.md gives.
+- Each charge is listed as it was saved, and is owed less the payments listed under it. A cancelled one takes no money and isn't owed.
+- While any billed month has rent left to pay, fees and charges get no more of a payment than its amount for fees, and no charge takes money that arrived before its day. Within that limit, they get what they were owed on the payment's day, as far as the rent that comes first leaves enough.\*
 - No money is made: a payment's parts never add up to more than it does. None is lost: all of it goes to rent, fees or charges while any is unpaid.\*
-- What's owed, less what's paid ahead, is the rent that's due after credits, plus the fees and uncancelled charges, less the confirmed payments. Neither is negative, and nobody owes rent while money is held ahead.\* That's so of each balance in the landlord's overview too, and the spreadsheet's rows add up to that figure.
-- Confirming a new payment never adds a fee, and nor does a move, on the statement that receives it.
-- Giving a credit or cancelling a charge never adds a fee or leaves any month shorter. Adding a charge changes no month's shortfall or fee that day.
-- A payment today of just what's owed, with the unpaid fees and charges as its figure, leaves nothing owed, if no other payment with fees arrived today.\*
+- What's owed, less what's paid ahead, is the rent that's due, plus fees and uncancelled charges, less confirmed payments. Neither figure is negative, and nobody owes rent while money is paid ahead.\* The balances in the landlord's overview follow the same rule, and the spreadsheet's rows add up to the same sum.
+- Confirming a new payment never adds a fee. Nor does a move, on the statement that receives it.
+- Giving a credit or cancelling a charge never adds a fee or leaves a month shorter. Adding a charge changes no month's shortfall or fee that day.
+- Paying just what's owed clears it, if the payment arrives today, its amount for fees is the unpaid fees and charges, and it's today's only payment with fees.\*
 
 \* The starred sentences suppose that no confirmed payment or uncancelled charge is dated after today.
 
-Which day today is, in the landlord's time zone, is only tested. So is that the order of entry changes no month's figures, and that a waiver or easier terms never leave a month shorter, and that a charge which has had no money changes no month's shortfall on any day. So are the statement's lists of payments and of credits, the history that it shows of a moved payment, its note that a waiting report would clear a fee, which fees a preview names, the rest of the overview, and the spreadsheet's separate rows and its running balance.
+Only tested:
+- Which day today is, in the landlord's time zone.
+- That the order of entry changes no month's figures, that a waiver or easier terms never leave a month shorter, and that a charge which has had no money changes no shortfall on a later day.
+- The lists of payments, credits and terms, each payment's history as it's shown, and the note that a waiting report would clear a fee.
+- Which fees a form says would come or go, the rest of the overview, and the spreadsheet's separate rows and running balance.
 
-**Proved of every change that the server makes,** and checked again before it's saved:
-- Only a landlord confirms, rejects or moves a payment, and never their own. Only the tenant reports or withdraws one, and they change it only while it's waiting.
-- A payment's history only grows, and its amount for fees isn't raised above the tenant's report, even after a move.
-- A move happens on both statements or on neither. The payment was confirmed, and arrives as one new confirmed payment with the same amount, day and amount for fees. Where it left, it's marked as moved and never changes again, so it counts on one statement at most.
+### What can be saved
+These are proved of every change that the server makes, and checked again before it's saved:
+- Only a landlord confirms, rejects or moves a payment, and never their own. Only the tenant reports one, and they can withdraw it only while it's waiting.
+- A payment's history only grows, and its amount for fees isn't raised above the tenant's report, even after a move. A landlord can still reject it and record a new one with any amount for fees.
+- A move happens on both statements or on neither. The payment arrives confirmed, with the same amount, day and amount for fees. On the old statement it's marked as moved, and never counts or changes again.
 - No payment is confirmed for a day in the future.
 - Only a landlord changes a tenancy, the settings or someone else's name. A tenancy never passes to another tenant, and its payments are that tenant's.
 - A waived fee stays waived. A tenancy with payments is neither deleted nor given harsher terms for a month that's due.
 - A credit is never changed or taken back. A charge is dated the day that it's added, and never changes except to be cancelled, once. Both go only if their whole tenancy is deleted.
-- A month that's added to a tenancy when it's already due has no fee, and one that has lost its fee that way never gets it back.
+- When a tenancy is extended or reopened, the months that this adds never draw a fee if they're already due. A new tenancy that starts in the past does draw fees for its past months.
 
-These go by the time zone at the time of the change. That a new zone can't turn the day back past a due date, a payment or a charge is only tested. They also say nothing of rows that an older release saved.
+Those go by the time zone at the time of the change, and say nothing of what an older release saved. That a new zone can't turn the day back past a due date, a payment or a charge is only tested.
 
-**Proved of new terms:** none are saved that would leave unpaid any rent of a month that's paid in full and due in 30 days or fewer. That goes by the credits, the payments that are confirmed and the months that are billed, at that moment. That other terms are accepted, and that the tenant is mailed, are only tested.
+These are proved of each action:
+- A report, a withdrawal, a landlord's decision, a waiver, a credit, a charge, a cancellation or a new last month saves just what was asked, and changes no other payment or tenancy.
+- A move changes just that payment on its two statements, gives it the next number on the new one, and leaves the total of all confirmed payments as it was.
+- New terms never leave unpaid any rent of a month that's paid in full and due in 30 days or fewer. That goes by the payments that are confirmed and the months that are billed at that moment.
+- A payment that looks like a confirmed one on its statement isn't reported, recorded, confirmed or moved there until it's said to be separate. Nor is a new or moved one that looks like a waiting report. "Looks like" means the same amount within five days, as the other payment stands or ever stood on that statement. Comparing with what it was on an earlier statement is only tested.
 
-**Proved of single calls:** a report, a withdrawal, a decision, a waiver, a credit, a charge or a cancellation saves just what was asked, and changes no other payment or tenancy. So does moving the last month, which takes the fee from just the due months that it adds. Moving a payment changes just its two ends, gives it the next number, and leaves the total of all confirmed payments as it was. A payment that's like a confirmed one on its statement isn't reported, recorded, confirmed or moved there until it's said to be separate, and nor is a new or a moved one that's like a waiting report. That means the same amount within five days, as the other stands or ever stood on a statement that the caller may see. Beyond that, only the landlord can tell that two payments are the same money.
+Beyond that, only the landlord can tell that two payments are the same money. Nobody is asked about a payment that has moved away, so entering it again on its old statement counts it twice.
 
-A tenant whose reports have all been decided can make another, if it's dated from the first rent through today and is said to be separate. A landlord can confirm any waiting or rejected payment as it stands, unless it's dated after today or has yet to be called separate. They can move a confirmed one to any other tenancy whose first rent was due by its day, with the same two exceptions. A landlord's credit is accepted just when its month is billed and has that much rent left, a charge always, and a cancellation just when that charge exists and isn't cancelled. When any other change is accepted is only tested. So are how old a payment may be, which months new terms cover, and what adding or renaming a tenancy saves.
+### What's accepted
+- A tenant can report a payment that's dated from the first rent through today, if they say that it's separate. That's proved only while every payment on the statement is confirmed or rejected, and is only tested once one is waiting, withdrawn or moved away.
+- A landlord can confirm any waiting or rejected payment as it stands. They can move a confirmed one to any other tenancy whose first rent was due by the payment's day. Both are refused if it's dated after today, or looks like another and hasn't been called separate.
+- A credit is accepted just when its month is billed and has that much rent left. A charge is always accepted, and a cancellation just when that charge exists and isn't cancelled.
 
-**Proved of privacy,** in src/privacy.stet: no reply or refusal that a tenant gets from a statement, a preview, the spreadsheet, their list of tenancies, the overview, their profile, a report or a withdrawal depends on anyone else's tenancies or payments, even one that has moved to or from theirs. Their own end of such a move does hold the other tenancy's id and the payment's number there, and that they're never sent those is only tested. The proof covers only the calls listed there, trusts the sign-in to say who is calling, and says nothing of timing or mail. For all other code, the one function that can open a saved tenancy or payment opens it just for its tenant or a landlord. The access test notes that the overview shows a tenant nothing of their own, which is as it should be. It still fails if the overview shows them another's.
+The last two rules are proved only for a tenancy that the landlord is allowed to change. That they're allowed to change every tenancy, even one that has ended, is only tested. So is when any other change is accepted, how old a payment may be, which months new terms cover, and what adding or renaming a tenancy saves.
 
-The proofs take Stet's store at its word, and cover only calls that don't panic.
+### Privacy
+- What a tenant is sent never depends on anyone else's tenancies or payments. That's proved, in src/privacy.stet, of the replies and refusals for a statement, a preview, the spreadsheet, their list of tenancies, the overview, their profile, a report and a withdrawal.
+- All other code, apart from the store's own rules, has to open a saved tenancy or payment through one function. That's proved to open it only for its tenant or a landlord.
 
-**Only tested:** the rest of NOTES.md, such as that a payment counts once through races, lost replies and crashes, that a credit, a charge or a move whose reply is lost is saved once, that nobody is both a tenant and a landlord, that removing a landlord ends the invitations to be one, and all that the page and the mail show. The ledger is also compared with a slow model on generated terms, charges and payments, and the whole server on generated reports, decisions, waivers, credits, charges, cancellations, moves and restarts, and on generated invitations and changes of role. Generated requests look for a panic.
+When a payment moves between two tenants, its amount, day and amount for fees, and the move's day, author and reason, are on both statements. That neither tenant is sent the other tenancy's id or the payment's number there is only tested. The proof also leaves out other people's names, mail, and how long a reply takes.
+
+### Only tested
+The rest of NOTES.md is only tested. That includes:
+- A payment counts once through races, lost replies and crashes. A credit, a charge or a move whose reply is lost is saved once.
+- Nobody is both a tenant and a landlord, and removing a landlord ends the invitations to be one.
+
+The ledger is compared with a slow model on generated terms, charges and payments. So is the whole server, on generated reports, decisions, waivers, credits, charges, cancellations, moves and restarts, and on generated invitations and changes of role. Generated requests look for a panic.
+
+The access test prints a note that the overview shows a tenant nothing of their own. That's intended, and the test still fails if it shows them another's.
 
 ## The page's parts
 Its tables are extra/data_table, and its dialogs, tabs, menu, toasts, and pickers of a time zone and a tenancy are Stet's widgets. The months, the credits, the charges and the waiting reports aren't data tables, since each holds sentences and a varying number of lines, and they have just one useful order. Every credit and charge has to be printed too, where a data table would print one page of them. People is the starter's list. The picker of a tenancy is a Combobox and not a SearchableSelect, since the form has to know the choice to name its fees.
