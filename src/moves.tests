@@ -9,7 +9,7 @@ import ./decisions
 import ./main { play }
 import ./payment { Status }
 import ./people { id_of, invited }
-import ./reports { seen, sent }
+import ./reports { fill_in, seen, sent }
 import ./tenancies { NewTenancy, mails_from, moved_in, new_tenancy }
 import ./tenancy { Terms, day, usual_terms }
 import ./statements
@@ -292,6 +292,109 @@ test "a tenant who can't sign in isn't mailed a move, though the other is" with 
     wait(10s)
     expect since.outgoing_calls("MAIL").size == 1
     expect since.outgoing_calls("MAIL {other}@example.com").size == 1
+  })
+}
+
+// ## Money that has moved away
+
+// Returns why the caller is asked whether it's a separate payment, or none if the call is saved.
+fn question(call: fn() fails CallError) -> Text? {
+  call() catch refusal {
+    expect refusal.code == "lookalike"
+    return refusal.message
+  }
+
+  none
+}
+
+const was_moved =
+  "Payment #2 was moved to another statement. It was for the same amount on about the same day."
+
+test "money that has moved away counts on its old statement only once both say it's separate"
+    with scenarios, test_tabs {
+  play(() => {
+    (flat, garage) = misfiled()
+    move_to(flat, garage, 2)
+    home = signed_in("ann").open_tab("/tenancies/{garage}")
+    home.click("Report a payment")
+    fill_in(home, "1000", "02-01")
+    home.click("Send report")
+    expect home.is_visible("Is this a separate payment?") and home.is_visible(was_moved)
+    home.click("Go back")
+    expect statuses(garage) == [:confirmed, :moved]
+    for step in ["Send report", "Yes, it's separate"] { home.click(step) }
+
+    office = signed_in("admin").open_tab("/tenancies/{garage}")
+    office.click("Confirm")
+    expect office.is_visible(was_moved) and is_settled(garage)
+    office.click("Yes, it's separate")
+    expect owed_and_ahead(garage) == (0, 1_000) and is_settled(flat)
+  })
+}
+
+test "a landlord is asked too, about the same amount within five days" with scenarios {
+  (transfer, is_asked) =
+    each((sent(1_000, "02-06"), true), (sent(1_000, "02-07"), false), (sent(999, "02-01"), false))
+
+  play(() => {
+    (flat, garage) = misfiled()
+    move_to(flat, garage, 2)
+    expect question(() => signed_in("admin").send(Server.decisions.record(garage, transfer)))
+      == if is_asked { some(was_moved) } else { none }
+  })
+}
+
+test "a payment that's moved to where one like it has left is questioned" with scenarios {
+  play(() => {
+    ((flat, garage), (_, bos)) = (misfiled(), moved_in("bo"))
+    move_to(flat, garage, 2)
+    signed_in("admin").send(Server.decisions.record(bos, sent(1_000, "02-03")))
+    expect question(() => move_to(garage, bos, 1)) == "Garage: {was_moved}"
+  })
+}
+
+test "a payment isn't taken for a repeat of itself, however often it moves" with scenarios {
+  play(() => {
+    (flat, garage) = misfiled()
+    move_to(flat, garage, 2)
+    move_to(garage, flat, 3)
+    correct(garage, 3, sent(1_000, "02-02"))
+    expect question(
+      () => signed_in("ann").send(Server.reports.report(garage, sent(1_000, "02-01")))
+    ) == "Payment #3 is already confirmed, for the same amount on about the same day."
+
+    move_to(flat, garage, 3)
+    move_to(garage, flat, 4)
+    expect is_as_it_began(flat, garage)
+  })
+}
+
+test "what a payment was before a correction is still questioned once it has left" with scenarios {
+  play(() => {
+    (flat, garage) = misfiled()
+    correct(garage, 2, sent(985, "02-01"))
+    move_to(flat, garage, 2)
+    expect question(
+      () => signed_in("ann").send(Server.reports.report(garage, sent(1_000, "02-01")))
+    )
+      == "Payment #2 was moved to another statement. Before it was corrected, it was for the same amount on about the same day."
+  })
+}
+
+test "the question is the same whatever has become of the payment on another tenant's statement"
+    with scenarios {
+  play(() => {
+    ((_, garage), (_, bos), ann) = (misfiled(), moved_in("bo"), signed_in("ann"))
+    move_to(bos, garage, 2)
+    fate = each("stands", "corrected", "rejected")
+    if fate == "corrected" { correct(bos, 1, sent(900, "02-01")) }
+    if fate == "rejected" {
+      signed_in("admin").send(Server.decisions.reject(seen(bos, 1), "It bounced"))
+    }
+
+    expect question(() => ann.send(Server.reports.report(garage, sent(1_000, "02-01"))))
+      == was_moved
+    ann.send(Server.reports.report(garage, sent(900, "02-01")))
   })
 }
 
