@@ -31,7 +31,7 @@ export mutation record(
   // Money that may be here already is saved only once it's said to be separate.
   claim if succeeds
       and access.book_as_landlord(old db, old tx, landlord, tenancy_id) returns found {
-    is_separate or not found.has_twin(found.next_number(), transfer, [:reported, :confirmed])
+    is_separate or not found.has_twin(found.next_number(), [], transfer, [:reported, :confirmed])
   }
 
   book = access.book_as_landlord(db, tx, landlord, tenancy_id)
@@ -76,7 +76,7 @@ export mutation confirm(
   // Money that may count already is counted again only once it's said to be separate.
   claim if succeeds
       and access.book_as_landlord(old db, old tx, landlord, seen.value.tenancy_id) returns found {
-    is_separate or not found.has_twin(seen.value.number, transfer, [:confirmed])
+    found.payments.get(seen.value.number) is some(was) and (is_separate or not found.has_twin(seen.value.number, was.moved_from, transfer, [:confirmed]))
   }
 
   // A waiting or rejected payment can be confirmed as it stands, however long ago it was entered.
@@ -85,7 +85,7 @@ export mutation confirm(
       and uncounted.latest.status is :reported | :rejected
       and uncounted.latest.transfer == transfer
       and uncounted.earlier.size == seen.value.revision
-      and (is_separate or not found.has_twin(seen.value.number, transfer, [:confirmed]))
+      and (is_separate or not found.has_twin(seen.value.number, uncounted.moved_from, transfer, [:confirmed]))
       and transfer.arrived_on <= db.settings.today(tx.now) {
     succeeds
   }

@@ -68,9 +68,9 @@ export mutation move(
 
   // Money that may be there already is moved only once it's said to be separate.
   claim if succeeds
-      and (old db).latest_entry(moving.tenancy_id, moving.number) is some(was)
+      and access.book_as_landlord(old db, old tx, landlord, moving.tenancy_id) returns here
       and access.book_as_landlord(old db, old tx, landlord, destination_id) returns there {
-    is_separate or not there.has_twin(there.next_number(), was.transfer, [:reported, :confirmed])
+    here.payments.get(moving.number) is some(found) and (is_separate or is_new_to(there, found))
   }
 
   // A confirmed payment can go to any other tenancy that had begun when it arrived.
@@ -81,9 +81,7 @@ export mutation move(
       and found.latest.status is :confirmed
       and found.earlier.size == seen.value.revision
       and there.tenancy.first_due <= found.latest.transfer.arrived_on <= db.settings.today(tx.now)
-      and (is_separate or not there.has_twin(there.next_number(), found.latest.transfer, [
-        :reported, :confirmed,
-      ])) {
+      and (is_separate or is_new_to(there, found)) {
     succeeds
   }
 
@@ -99,6 +97,10 @@ export mutation move(
 
   entry = Entry { ..payment.latest, note: reason, author_id: landlord.id, at: tx.now }
   save(edit db, edit tx, source, seen.value.number, payment, destination, entry)
+}
+
+spec fn is_new_to(book: RentBook, payment: Payment) -> Bool {
+  not book.has_twin(book.next_number(), payment.moved_from, payment.latest.transfer, [:reported, :confirmed])
 }
 
 fn save(
@@ -177,7 +179,7 @@ pub proof fn a_move_adds_no_fee(
 // so a refusal says which one it's about.
 fn check_can_take(book: RentBook, transfer: Transfer, today: Date, is_separate: Bool) {
   spec is_new =
-    is_separate or not book.has_twin(book.next_number(), transfer, [:reported, :confirmed])
+    is_separate or not book.has_twin(book.next_number(), [], transfer, [:reported, :confirmed])
   claim if succeeds { is_new and transfer.arrived_on <= today }
   claim if is_new and book.tenancy.first_due <= transfer.arrived_on <= today { succeeds }
 

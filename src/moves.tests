@@ -14,7 +14,7 @@ import ./tenancies { NewTenancy, mails_from, moved_in, new_tenancy }
 import ./tenancy { Terms, day, usual_terms }
 import ./statements
 
-fn add_garage(first_due: Str = "2027-01-01") -> Text {
+pub fn add_garage(first_due: Str = "2027-01-01") -> Text {
   signed_in("admin").send(Server.tenancies.add(NewTenancy {
     ..new_tenancy("ann"),
     home: "Garage",
@@ -35,7 +35,7 @@ fn misfiled(february: Transfer = sent(1_000, "02-01")) -> (Text, Text) {
 }
 
 // A payment as it stands now.
-fn current(id: Str, number: Int) -> Seen<PaymentVersion> {
+pub fn current(id: Str, number: Int) -> Seen<PaymentVersion> {
   Seen.of(signed_in("admin").send(Server.statements.statement(id)).payments[number - 1].version)
 }
 
@@ -298,7 +298,7 @@ test "a tenant who can't sign in isn't mailed a move, though the other is" with 
 // ## Money that has moved away
 
 // Returns why the caller is asked whether it's a separate payment, or none if the call is saved.
-fn question(call: fn() fails CallError) -> Text? {
+pub fn question(call: fn() fails CallError) -> Text? {
   call() catch refusal {
     expect refusal.code == "lookalike"
     return refusal.message

@@ -95,11 +95,19 @@ pub fn RentBook.check_date(self, arrived_on: Date, today: Date, was_accepted: Bo
   }
 }
 
-// Another payment has one of these statuses, and has at some time been said to be this money.
-pub spec fn RentBook.has_twin(self, number: Int, transfer: Transfer, among: [Status]) -> Bool {
+// Another payment has moved away or has one of these statuses, and has at some time been said to be
+// this money. What this payment left behind when it moved isn't another.
+pub spec fn RentBook.has_twin(
+  self,
+  number: Int,
+  moved_from: [PaymentId],
+  transfer: Transfer,
+  among: [Status],
+) -> Bool {
   any other, payment in @payments {
     other != number
-      and among.has(payment.latest.status)
+      and (every id in moved_from { id.tenancy_id != @id or id.number != other })
+      and (payment.latest.status is :moved or among.has(payment.latest.status))
       and (has_stood_as(payment, transfer) or @stood_elsewhere_as(payment.moved_from, transfer))
   }
 }
@@ -121,7 +129,7 @@ spec fn is_like(entry: Entry, transfer: Transfer) -> Bool {
 
 // Refuses money that seems to be here already. The page then asks whether it's a separate payment.
 pub fn RentBook.check_is_new(self, number: Int, transfer: Transfer, among: [Status]) {
-  claim fails == @has_twin(number, transfer, among)
+  claim fails == @has_twin(number, [], transfer, among)
 
   for other, payment in @payments {
     latest = payment.latest

@@ -32,7 +32,7 @@ export mutation report(
 
   // Money that may be here already is saved only once it's said to be separate.
   claim if succeeds and access.book_as_tenant(old db, user, tenancy_id) returns found {
-    is_separate or not found.has_twin(found.next_number(), transfer, [:reported, :confirmed])
+    is_separate or not found.has_twin(found.next_number(), [], transfer, [:reported, :confirmed])
   }
 
   // A tenant whose reports have all been decided can make another.
