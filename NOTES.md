@@ -1,7 +1,7 @@
 # Notes
 
 ## Open questions
-- **When a payment moves between two different tenants, may each see the other's part of it?** A move brings every name and note, and names the other home, but tenants never see each other's statements. That rule is kept. The move goes ahead and a landlord sees all of it, while each tenant sees just what was said on their own statements, and the move's day, author and reason. The other home and its number show as "another tenant's statement".
+None.
 
 ## Rules that always hold
 Who may see and do what:
@@ -20,6 +20,7 @@ Rent and payments:
 - A payment counts only while it's confirmed, and it counts once, however often it's confirmed or corrected.
 - A payment counts from the day that the money arrived, whenever it was entered. That day is never in the future.
 - However it's moved, a payment counts on one statement at most, from the day that it arrived. A move happens on both statements or on neither.
+- Money that looks like a payment which has moved away counts on the old statement only once it's said to be separate. That question tells a tenant nothing of another's statement.
 - The order in which payments were entered changes no month's figures.
 - Money goes to the oldest rent first, and none is made or lost.
 - Nothing is ever erased from a payment's history.
@@ -63,12 +64,14 @@ Credits and charges:
 - When a fee is removed or waived, or a charge is cancelled, what was paid for it goes to other fees and charges or to rent. A month whose fee was waived still shows as late.
 - Rent can be paid up to 24 months ahead. Rent that's further away isn't rent to come, so money beyond that, or beyond the last month, pays any fees and charges and is then shown as paid ahead. One that's paid that way is owed again when another month comes to be billed and takes the money. There are no refunds or deposits.
 - A payment of the same amount as another on its statement, within five days of it, is saved or confirmed only once it's said to be separate. What the other was before any correction counts too, even before a move, if the person who is asked may see that.
+- A payment that has moved away raises that question on its old statement as it did before it left, whatever has become of it since. The question says that it was moved, unless it can name a payment that's still there. A payment is never taken for a repeat of itself, as when it's moved back.
 - A payment can't be dated more than 180 days before both today and the first rent, though it can keep or go back to a day that it has had. That exception doesn't cover a move, even a move back.
 - A landlord can record a payment that wasn't reported, and can later correct it, reject it or confirm it again. Correcting, rejecting and waiving each need a reason, which the tenant sees.
 - A landlord can move a confirmed payment to any other tenancy, with a reason like a correction's. The form first names the fees that would come or go on each statement, and says so if two tenants will read the reason.
 - A moved payment becomes the next one there, confirmed, with the same amount, day and amount for fees. The limit on its day, and the question whether it's separate, apply as if it were being recorded. It's then like any other, and can be moved on or back. Its history starts from its first statement.
 - The old statement lists it as "Moved", with its history up to the move. It no longer counts there, and can't be confirmed, corrected, rejected or moved there again.
 - On both statements, a move shows its day, its reason, the other home as it's now called, and the payment's number there.
+- When a payment moves between two tenants, a landlord sees all of it. Each tenant sees just what was said on their own statements, and the move's day, author and reason. The other home and its number show as "another tenant's statement".
 - A tenant who can sign in is mailed each decision on a payment, and a move once for each of their statements that it touches, with a link and no amounts. A payment's move away or its rejection while that stands, or else its last correction, even one from before it moved there, also stays at the top of their statement for 30 days.
 - A tenant who can sign in is also mailed whenever their terms or their last month change, with a link to the statement and no amounts. A save that changes nothing sends nothing.
 - A tenant who can sign in is mailed each credit, charge and cancellation too, with a link and no amounts or reasons.

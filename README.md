@@ -62,13 +62,13 @@ These are proved of each action:
 - A report, a withdrawal, a landlord's decision, a waiver, a credit, a charge, a cancellation or a new last month saves just what was asked, and changes no other payment or tenancy.
 - A move changes just that payment on its two statements, gives it the next number on the new one, and leaves the total of all confirmed payments as it was.
 - New terms never leave unpaid any rent of a month that's paid in full and due in 30 days or fewer. That goes by the payments that are confirmed and the months that are billed at that moment.
-- A payment that looks like a confirmed one on its statement isn't reported, recorded, confirmed or moved there until it's said to be separate. Nor is a new or moved one that looks like a waiting report. "Looks like" means the same amount within five days, as the other payment stands or ever stood on that statement. Comparing with what it was on an earlier statement is only tested.
+- A payment that looks like a confirmed one on its statement, or like another that has moved away from it, isn't reported, recorded, confirmed or moved there until it's said to be separate. Nor is a new or moved one that looks like a waiting report. "Looks like" means the same amount within five days, as the other payment stands or ever stood on that statement. Comparing with what it was on an earlier statement is only tested.
 
-Beyond that, only the landlord can tell that two payments are the same money. Nobody is asked about a payment that has moved away, so entering it again on its old statement counts it twice.
+Beyond that, only the landlord can tell that two payments are the same money.
 
 ### What's accepted
 - A tenant can report a payment that's dated from the first rent through today, if they say that it's separate. That's proved only while every payment on the statement is confirmed or rejected, and is only tested once one is waiting, withdrawn or moved away.
-- A landlord can confirm any waiting or rejected payment as it stands. They can move a confirmed one to any other tenancy whose first rent was due by the payment's day. Both are refused if it's dated after today, or looks like another and hasn't been called separate.
+- A landlord can confirm any waiting or rejected payment as it stands. They can move a confirmed one to any other tenancy whose first rent was due by the payment's day. Both are refused if it's dated after today, or looks like another and hasn't been called separate. A payment that's moved back isn't taken for another.
 - A credit is accepted just when its month is billed and has that much rent left. A charge is always accepted, and a cancellation just when that charge exists and isn't cancelled.
 
 The last two rules are proved only for a tenancy that the landlord is allowed to change. That they're allowed to change every tenancy, even one that has ended, is only tested. So is when any other change is accepted, how old a payment may be, which months new terms cover, and what adding or renaming a tenancy saves.

@@ -37,7 +37,9 @@ export mutation record(
   book = access.book_as_landlord(db, tx, landlord, tenancy_id)
   number = book.next_number()
   book.check_date(transfer.arrived_on, db.settings.today(tx.now))
-  if not is_separate { book.check_is_new(number, transfer, [:reported, :confirmed]) }
+  if not is_separate {
+    book.check_is_new(number, [], transfer, [:reported, :confirmed])
+  }
 
   latest = Entry { status: :confirmed, transfer, note, author_id: landlord.id, at: tx.now }
   notices.queue(edit tx, book, number, Payment { latest })
@@ -76,7 +78,9 @@ export mutation confirm(
   // Money that may count already is counted again only once it's said to be separate.
   claim if succeeds
       and access.book_as_landlord(old db, old tx, landlord, seen.value.tenancy_id) returns found {
-    found.payments.get(seen.value.number) is some(was) and (is_separate or not found.has_twin(seen.value.number, was.moved_from, transfer, [:confirmed]))
+    found.payments.get(seen.value.number) is some(was)
+      and (is_separate
+        or not found.has_twin(seen.value.number, was.moved_from, transfer, [:confirmed]))
   }
 
   // A waiting or rejected payment can be confirmed as it stands, however long ago it was entered.
@@ -85,7 +89,8 @@ export mutation confirm(
       and uncounted.latest.status is :reported | :rejected
       and uncounted.latest.transfer == transfer
       and uncounted.earlier.size == seen.value.revision
-      and (is_separate or not found.has_twin(seen.value.number, uncounted.moved_from, transfer, [:confirmed]))
+      and (is_separate
+        or not found.has_twin(seen.value.number, uncounted.moved_from, transfer, [:confirmed]))
       and transfer.arrived_on <= db.settings.today(tx.now) {
     succeeds
   }
@@ -96,7 +101,9 @@ export mutation confirm(
   check_can_confirm(in_full, transfer, note)
   was_accepted = in_full.has_been_dated(transfer.arrived_on)
   book.check_date(transfer.arrived_on, db.settings.today(tx.now), was_accepted: was_accepted)
-  if not is_separate { book.check_is_new(number, transfer, [:confirmed]) }
+  if not is_separate {
+    book.check_is_new(number, payment.moved_from, transfer, [:confirmed])
+  }
 
   entry = Entry { status: :confirmed, transfer, note, author_id: landlord.id, at: tx.now }
   save(edit db, edit tx, book, number, payment, entry)

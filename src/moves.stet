@@ -93,14 +93,16 @@ export mutation move(
 
   if destination_id == source.id { fail calls.invalid("Choose another tenancy.") }
   destination = access.book_as_landlord(db, tx, landlord, destination_id)
-  check_can_take(destination, payment.latest.transfer, db.settings.today(tx.now), is_separate)
+  check_can_take(destination, payment, db.settings.today(tx.now), is_separate)
 
   entry = Entry { ..payment.latest, note: reason, author_id: landlord.id, at: tx.now }
   save(edit db, edit tx, source, seen.value.number, payment, destination, entry)
 }
 
 spec fn is_new_to(book: RentBook, payment: Payment) -> Bool {
-  not book.has_twin(book.next_number(), payment.moved_from, payment.latest.transfer, [:reported, :confirmed])
+  not book.has_twin(book.next_number(), payment.moved_from, payment.latest.transfer, [
+    :reported, :confirmed,
+  ])
 }
 
 fn save(
@@ -177,16 +179,17 @@ pub proof fn a_move_adds_no_fee(
 
 // These are the checks on a payment that's recorded. The landlord is looking at another statement,
 // so a refusal says which one it's about.
-fn check_can_take(book: RentBook, transfer: Transfer, today: Date, is_separate: Bool) {
-  spec is_new =
-    is_separate or not book.has_twin(book.next_number(), [], transfer, [:reported, :confirmed])
-  claim if succeeds { is_new and transfer.arrived_on <= today }
-  claim if is_new and book.tenancy.first_due <= transfer.arrived_on <= today { succeeds }
+fn check_can_take(book: RentBook, payment: Payment, today: Date, is_separate: Bool) {
+  spec is_new = is_separate or is_new_to(book, payment)
+  spec arrived_on = payment.latest.transfer.arrived_on
+  claim if succeeds { is_new and arrived_on <= today }
+  claim if is_new and book.tenancy.first_due <= arrived_on <= today { succeeds }
 
+  transfer = payment.latest.transfer
   {
     book.check_date(transfer.arrived_on, today)
     if not is_separate {
-      book.check_is_new(book.next_number(), transfer, [:reported, :confirmed])
+      book.check_is_new(book.next_number(), payment.moved_from, transfer, [:reported, :confirmed])
     }
   } catch refusal {
     fail CallError { ..refusal, message: "{book.tenancy.home}: {refusal.message}", field: none }

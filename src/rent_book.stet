@@ -96,8 +96,20 @@ pub fn RentBook.check_date(self, arrived_on: Date, today: Date, was_accepted: Bo
 }
 
 // Another payment has moved away or has one of these statuses, and has at some time been said to be
-// this money. What this payment left behind when it moved isn't another.
+// this money.
 pub spec fn RentBook.has_twin(
+  self,
+  number: Int,
+  moved_from: [PaymentId],
+  transfer: Transfer,
+  among: [Status],
+) -> Bool {
+  @has_twin_among(number, moved_from, transfer, among)
+    or @has_twin_among(number, moved_from, transfer, [:moved])
+}
+
+// What this payment left behind when it moved isn't another payment.
+spec fn RentBook.has_twin_among(
   self,
   number: Int,
   moved_from: [PaymentId],
@@ -107,7 +119,7 @@ pub spec fn RentBook.has_twin(
   any other, payment in @payments {
     other != number
       and (every id in moved_from { id.tenancy_id != @id or id.number != other })
-      and (payment.latest.status is :moved or among.has(payment.latest.status))
+      and among.has(payment.latest.status)
       and (has_stood_as(payment, transfer) or @stood_elsewhere_as(payment.moved_from, transfer))
   }
 }
@@ -127,20 +139,49 @@ spec fn is_like(entry: Entry, transfer: Transfer) -> Bool {
     and -5 <= time.days_between(entry.transfer.arrived_on, transfer.arrived_on) <= 5
 }
 
-// Refuses money that seems to be here already. The page then asks whether it's a separate payment.
-pub fn RentBook.check_is_new(self, number: Int, transfer: Transfer, among: [Status]) {
-  claim fails == @has_twin(number, [], transfer, among)
+// Refuses money that seems to be here already, or to have moved away from here. The page then asks
+// whether it's a separate payment.
+pub fn RentBook.check_is_new(
+  self,
+  number: Int,
+  moved_from: [PaymentId],
+  transfer: Transfer,
+  among: [Status],
+) {
+  claim fails == @has_twin(number, moved_from, transfer, among)
+
+  // One that has come back is named as it stands now.
+  @check_against(number, moved_from, transfer, among)
+  @check_against(number, moved_from, transfer, [:moved])
+}
+
+fn RentBook.check_against(
+  self,
+  number: Int,
+  moved_from: [PaymentId],
+  transfer: Transfer,
+  among: [Status],
+) {
+  claim fails == @has_twin_among(number, moved_from, transfer, among)
 
   for other, payment in @payments {
     latest = payment.latest
     if other == number or not among.has(latest.status) { continue }
+    if moved_from.any(id => id.tenancy_id == @id and id.number == other) { continue }
 
     // Whoever enters it again may not know that it has been corrected.
     is_alike = latest.transfer.looks_like(transfer)
     if is_alike or @in_full(payment).earlier.any(it => it.transfer.looks_like(transfer)) {
-      link = if is_alike { "," } else { ". Before it was corrected, it was" }
-      message = "Payment #{other} is already {latest.status.name}{link} for the same amount on about the same day."
+      message = "Payment #{other} {likeness(latest.status, is_alike)} for the same amount on about the same day."
       fail calls.invalid(message).with_code("lookalike")
     }
   }
+}
+
+// This doesn't say where a payment went, since that may be another tenant's statement.
+table likeness(status: Status, is_alike: Bool) -> Text {
+  :moved | true  => "was moved to another statement. It was"
+  :moved | false => "was moved to another statement. Before it was corrected, it was"
+  _      | true  => "is already {status.name},"
+  _      | false => "is already {status.name}. Before it was corrected, it was"
 }

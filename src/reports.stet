@@ -47,7 +47,9 @@ export mutation report(
   check_not_flooding(book, tx.now)
   number = book.next_number()
   book.check_date(transfer.arrived_on, db.settings.today(tx.now))
-  if not is_separate { book.check_is_new(number, transfer, [:reported, :confirmed]) }
+  if not is_separate {
+    book.check_is_new(number, [], transfer, [:reported, :confirmed])
+  }
 
   latest = Entry { status: :reported, transfer, note, author_id: user.id, at: tx.now }
   db.payments.insert((book.id, number), Private(book.tenant_id, Payment { latest }))
