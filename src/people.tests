@@ -96,6 +96,31 @@ test "an invitation to a mistyped address is put right, but only until it's acce
   })
 }
 
+test "an invited landlord's address is put right too, but not to someone else's"
+    with scenarios, test_tabs {
+  play(() => {
+    (_, landlord, at_first) = (invited("ann"), signed_in("admin"), checkpoint())
+    landlord.send(Server.people.invite("Pat", "pta@example.com", :landlord))
+    (strangers_code, before) = (mailed_code("pta", at_first), landlord.send(Server.people.list()))
+    since = checkpoint()
+    expect landlord.send(
+      Server.people.invite_again(id_of(landlord, "pta"), "ann@example.com")
+    ) fails e and e.code == "taken"
+    expect landlord.send(Server.people.list()) == before
+
+    tab = landlord.open_tab("/people")
+    tab.click("Invite Pat again")
+    tab.type("Email", "pat@example.com")
+    tab.click("Send invitation")
+    expect tab.is_visible("Invitation sent")
+    wait(10s)
+    expect since.outgoing_calls("MAIL").size == 1
+    expect accept(strangers_code) fails _
+    accept(mailed_code("pat", since))
+    expect signed_in("pat").send(Server.account.me()).role is :landlord
+  })
+}
+
 test "while mail can't be sent, nobody is invited, and an earlier link still works" with scenarios {
   play(() => {
     (landlord, since) = (signed_in("admin"), checkpoint())
