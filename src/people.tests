@@ -1,6 +1,6 @@
 import tasks
 import test_tabs { css, open_tab }
-import server/scenarios { TestClient, anonymous, checkpoint, start, wait }
+import server/scenarios { Checkpoint, TestClient, anonymous, checkpoint, start, wait }
 import ./account { mailed_code, signed_in }
 import ./main { play }
 import ./people
@@ -355,5 +355,59 @@ test "nobody becomes a landlord by an invitation from before a landlord was remo
       expect lee.send(Server.people.list()).filter(it => it.email != email)
         == stay.filter(it => it.email != email)
     }
+  })
+}
+
+// Ann has accepted, and Bo is still invited, so their addresses are taken.
+type Mailbox = pta | pat | ann | bo
+type Readdressing = send_to(Mailbox) | make(Role) | ask_for_link
+type Readdressings = List<Readdressing> where it.size <= 5
+
+fn codes_in(mailbox: Mailbox, since: Checkpoint) -> List<Text> {
+  since.outgoing_calls("MAIL {mailbox.name}@example.com").map(mail => {
+    Text(mail.body.lines()[0].cut('#').1 else panic("it starts with a link"))
+  })
+}
+
+test "an invitation can be sent to any free address, and no link at the old one works" (
+  first_role: Role,
+  changes: Readdressings,
+) with scenarios {
+  set_time_limit(2m)
+  play(() => {
+    (lee, _, at_first) = (signed_in("admin"), invited("ann"), checkpoint())
+    lee.send(Server.people.invite("bo", "bo@example.com", :tenant))
+    lee.send(Server.people.invite("pat", "pta@example.com", first_role))
+    id = id_of(lee, "pta")
+    var mailbox = Mailbox.pta, role = first_role
+    for change in changes + [:send_to(:pat)] {
+      wait(11m)
+      since = checkpoint()
+      match change {
+        :send_to(typed) => {
+          sending = Server.people.invite_again(id, "{typed.name}@example.com")
+          is_free = typed is :pta | :pat
+          expect (lee.post_call(sending).status() == 200) == is_free
+          wait(10s)
+          expect since.outgoing_calls("MAIL").size == if is_free { 1 } else { 0 }
+          if is_free and typed != mailbox {
+            expect not codes_in(mailbox, at_first).any(code => takes(code))
+            mailbox = typed
+          }
+        }
+        :make(given) => {
+          lee.send(Server.people.set_role(id, given))
+          role = given
+        }
+        :ask_for_link => anonymous().send(Server.reset.send_link("{mailbox.name}@example.com"))
+      }
+
+      expect listed(lee, :pat) is some(person)
+        and (person.email, person.role) == ("{mailbox.name}@example.com", role)
+        and person.is_invited
+    }
+
+    accept(mailed_code("pat", at_first))
+    expect signed_in("pat").send(Server.account.me()).role == role
   })
 }
