@@ -8,6 +8,7 @@ Who may see and do what:
 - A server is one landlord's business. They can make a partner or an agent a landlord too, and all landlords share all tenancies.
 - A visitor sees only the sign-in form. Nobody joins without an invitation.
 - Nobody becomes a landlord by an invitation that was waiting when a landlord was disabled or demoted.
+- Once an invitation's address is corrected, no link that went to the old address works.
 - A landlord sees every statement. Only a landlord adds or changes a tenancy, or changes the settings.
 - A tenant sees their own statements, and never anyone else's, even through a payment that has moved between them. A tenancy never passes to another tenant, and nobody is both a tenant and a landlord.
 - Only the tenant reports a payment, and they can withdraw a report only while it's waiting.
@@ -88,4 +89,4 @@ Credits and charges:
 - Disabling or demoting a landlord who has accepted ends every unaccepted invitation to be a landlord, whoever sent it. The page names those people first. They leave the list, and can be invited afresh. Tenants' invitations stay.
 - Making someone a landlord before they've accepted ends their link and mails them a new one, so it's refused while they're disabled.
 - Nobody can be invited, or invited again, while the mail settings are missing or invalid.
-- A landlord can correct someone's email address only until they've accepted their invitation.
+- A landlord can correct the email address of a tenant or another landlord, but only until they've accepted their invitation. They keep their role, and the new address gets a link. An address that someone else has is refused.

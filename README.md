@@ -83,8 +83,9 @@ When a payment moves between two tenants, its amount, day and amount for fees, a
 The rest of NOTES.md is only tested. That includes:
 - A payment counts once through races, lost replies and crashes. A credit, a charge or a move whose reply is lost is saved once.
 - Nobody is both a tenant and a landlord, and removing a landlord ends the invitations to be one.
+- Correcting an invitation's address ends every link that went to the old one, and is refused once it has been accepted.
 
-The ledger is compared with a slow model on generated terms, charges and payments. So is the whole server, on generated reports, decisions, waivers, credits, charges, cancellations, moves and restarts, and on generated invitations and changes of role. Generated requests look for a panic.
+The ledger is compared with a slow model on generated terms, charges and payments. So is the whole server, on generated reports, decisions, waivers, credits, charges, cancellations, moves and restarts, and on generated invitations, corrected addresses and changes of role. Generated requests look for a panic.
 
 The access test prints a note that the overview shows a tenant nothing of their own. That's intended, and the test still fails if it shows them another's.
 

@@ -82,8 +82,10 @@ NewLink is backend.Change {
       fail calls.invalid("They've already accepted their invitation.")
     }
 
+    // `as_staff` can't change another landlord's address, which would take over their account. But
+    // nobody has used this one yet.
     if member.name != @email {
-      members.set_name(edit tx, @id, @email, members.as_staff(staff), database)
+      members.set_name(edit tx, @id, @email, members.allowed_by_app(), database)
     }
 
     _ = account_mail.invite(@can_send, staff, edit tx, @email)

@@ -118,6 +118,9 @@ test "an invited landlord's address is put right too, but not to someone else's"
     expect accept(strangers_code) fails _
     accept(mailed_code("pat", since))
     expect signed_in("pat").send(Server.account.me()).role is :landlord
+    expect landlord.send(
+      Server.people.invite_again(id_of(landlord, "pat"), "me@example.com")
+    ) fails e and e.message == "They've already accepted their invitation."
   })
 }
 
