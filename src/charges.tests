@@ -262,6 +262,8 @@ test "the overview shows unpaid charges apart from fees, even once a tenancy has
   })
 }
 
+const fees_box = "This includes money for fees and charges"
+
 test "a payment of just what's owed is ticked for fees and charges, and clears them"
     with scenarios, test_tabs {
   (march_paid_on, unpaid): (Str, Str) = each(("03-01", "80.00"), ("03-09", "130.00"))
@@ -270,7 +272,7 @@ test "a payment of just what's owed is ticked for fees and charges, and clears t
     charge(id, 80)
     tab = signed_in("admin").open_tab("/tenancies/{id}")
     tab.click("Record a payment")
-    expect not tab.is_checked("This includes money for fees and charges")
+    expect not tab.is_checked(fees_box)
     tab.type("Amount", unpaid)
     expect tab.value("Amount for fees and charges") == unpaid
     tab.click("Record payment")
@@ -284,7 +286,36 @@ test "a correction suggests the unpaid charges too" with scenarios, test_tabs {
     charge(id, 80)
     tab = signed_in("admin").open_tab("/tenancies/{id}")
     for step in ["Payments", "Open payment #3", "Correct"] { tab.click(step) }
-    tab.click("This includes money for fees and charges")
+    tab.click(fees_box)
     expect tab.value("Amount for fees and charges") == "80.00"
+  })
+}
+
+test "next month's rent isn't marked as for charges just because that's what's owed"
+    with scenarios, test_tabs {
+  ticks_it = each(false, true)
+  play(() => {
+    id = paid_up()
+    charge(id, 1_000)
+    wait(20 * 24h)
+    (office, home) =
+      (signed_in("admin").open_tab("/tenancies/{id}"), signed_in("ann").open_tab("/"))
+    office.click("Record a payment")
+    home.click("Report a payment")
+    for tab in [office, home] {
+      expect tab.value("Amount") == "1000.00" and not tab.is_checked(fees_box)
+    }
+
+    office.click("Cancel")
+    if ticks_it { home.click(fees_box) }
+    home.click("Send report")
+    wait(3s)
+    office.click("Confirm")
+    for tab in [office, home] { tab.close() }
+    wait(8 * 24h)
+    statement = shown(id)
+    expect statement.today == day("2027-04-07")
+    expect (statement.months[3].standing, statement.balance.charges, statement.balance.owed)
+      == if ticks_it { (:overdue, 0, 1_050) } else { (:on_time, 1_000, 1_000) }
   })
 }
