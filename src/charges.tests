@@ -319,3 +319,30 @@ test "next month's rent isn't marked as for charges just because that's what's o
       == if ticks_it { (:overdue, 0, 1_050) } else { (:on_time, 1_000, 1_000) }
   })
 }
+
+// These are in quarters of a month's rent, so that what's owed is often just the next rent.
+type QuartersPaid = Int where 8 <= it <= 17
+type QuartersOwed = Int where 1 <= it <= 5
+
+test "the box ticks itself just for what's owed, and never for a sum that may be the next rent" (
+  paid: QuartersPaid,
+  debts: QuartersOwed,
+  has_fee: Bool,
+  is_landlord: Bool,
+) with scenarios, test_tabs {
+  set_time_limit(2m)
+  play(() => {
+    (_, id) = moved_in("ann")
+    record(id, sent(Money(250) * paid, if has_fee { "01-10" } else { "01-01" }))
+    charge(id, Money(250) * debts - if has_fee { 50 } else { 0 })
+    (owed, next_rent) = (max(0, 12 - paid) + debts, 4 - max(0, paid - 12) % 4)
+
+    tab = signed_in(if is_landlord { "admin" } else { "ann" }).open_tab("/tenancies/{id}")
+    tab.click(if is_landlord { "Record a payment" } else { "Report a payment" })
+    expect not tab.is_checked(fees_box)  // What's suggested is always rent.
+    for typed in [debts, owed, next_rent] {
+      tab.type("Amount", "{250 * typed}")
+      expect tab.is_checked(fees_box) == (typed == owed and typed != next_rent)
+    }
+  })
+}
