@@ -60,7 +60,7 @@ Credits and charges:
 - A payment that includes fees first pays the rent that was due when it arrived. Its amount for fees goes next to a later month only if the payment's own rent pays part of that month, and that amount is enough to finish it. Then it pays the oldest fees and charges that date from that day or earlier, up to the amount that it said, and the rest is held for later rent.
 - A fee dates from the day after its grace ended, and goes before that day's charges, which go in the order added. Fees go by their months, unless an uncancelled charge is dated between them, even when February's grace outlasts March's.
 - Of one day's payments, those that are all rent count first. The rest go by which has more rent in it, and then less for fees.
-- The form ticks the box for fees by itself for a payment of just what's owed. It suggests the unpaid fees and charges, or the whole payment if that's less, until another figure is typed. A correction starts from the payment's own figure, if it has one.
+- The form ticks the box for fees by itself for a payment of just what's owed, unless that's also what's left of the next rent. It suggests the unpaid fees and charges, or the whole payment if that's less, until another figure is typed. A correction starts from the payment's own figure, if it has one.
 - A payment that was saved as including fees, with no figure, counts and is shown as if its whole amount had been entered. If an old correction left that above the tenant's report, it can be kept or lowered, but not raised.
 - When a fee is removed or waived, or a charge is cancelled, what was paid for it goes to other fees and charges or to rent. A month whose fee was waived still shows as late.
 - Rent can be paid up to 24 months ahead. Rent that's further away isn't rent to come, so money beyond that, or beyond the last month, pays any fees and charges and is then shown as paid ahead. One that's paid that way is owed again when another month comes to be billed and takes the money. There are no refunds or deposits.

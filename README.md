@@ -8,6 +8,8 @@ A confirmed payment that's on the wrong statement can be moved, with its history
 
 A payment that includes fees or charges says how much of it is for them, and the rest is rent. A correction can't raise that figure above what the tenant reported. On a payment that a landlord records, the app takes the landlord's word for it.
 
+The form ticks its box for fees and charges by itself for a payment of just what's owed. But when that's also what's left of the next rent, it can't know which is meant. For that amount, suggested or typed, the box stays clear until someone ticks it, and without the tick it's all rent.
+
     ADMIN_EMAIL=you@example.com ADMIN_PASSWORD=a-long-password stet run
 
 Open http://127.0.0.1:8080 and sign in with those, as the landlord. Adding a tenancy invites its tenant by email, and `stet run` prints that mail with its link. Without the two settings the server still starts, but a new one has nobody who can sign in. A landlord can invite other landlords, and any of them can demote or disable the rest.

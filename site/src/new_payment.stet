@@ -2,7 +2,7 @@
 import icons { Icon }
 import widgets/dialog
 import widgets/toasts
-import ../../share/money { Amount }
+import ../../share/money { Amount, Money }
 import ../../src/decisions
 import ../../src/payment { Transfer }
 import ../../src/reports
@@ -64,7 +64,7 @@ pub view NewPayment(statement: Statement) {
         start={suggestion(statement)}
         offers_fees={@unpaid > 0}
         unpaid_fees={@unpaid}
-        owed_with_fees={statement.balance.owed}
+        owed_with_fees={owed_with_fees(statement)}
         note_label="Reference or note (optional)"
         submit_label={if statement.is_landlord { "Record payment" } else { "Send report" }}
         on.save={await save(value)}
@@ -78,4 +78,10 @@ pub view NewPayment(statement: Statement) {
 fn suggestion(statement: Statement) -> Transfer? {
   oldest = try statement.months.first_where(it => it.rent_unpaid > 0)
   Transfer { amount: try Amount.of(oldest.rent_unpaid), arrived_on: statement.today }
+}
+
+// What's owed, unless a payment of that much could just as well be meant for the next rent.
+fn owed_with_fees(statement: Statement) -> Money? {
+  next = statement.months.first_where(it => it.standing is :upcoming)
+  if next?.rent_unpaid == statement.balance.owed { none } else { statement.balance.owed }
 }
