@@ -175,3 +175,41 @@ test "the amount for fees goes to a later month only to finish what the payment'
     expect statement.balance.owed == march_lacks + fee_owed
   })
 }
+
+// The tenancy starts with February, and both months are late. Returns what's owed and what's paid
+// ahead on March 10, after each of that day's payments.
+fn balances_after(rent_on_march_7: Amount, todays: [Transfer]) -> List<(Money, Money)> {
+  wait(9 * 24h)
+  landlord = signed_in("admin")
+  tenancy = NewTenancy { ..new_tenancy("ann"), first_due: day("2027-02-01") }
+  id = landlord.send(Server.tenancies.add(tenancy))
+  landlord.send(Server.decisions.record(id, sent(rent_on_march_7, "03-07")))
+  todays.map(transfer => {
+    landlord.send(Server.decisions.record(id, transfer))
+    balance = landlord.send(Server.statements.statement(id)).balance
+    (balance.owed, balance.ahead)
+  })
+}
+
+fn today(amount: Amount, for_fees: ForFees) -> Transfer {
+  sent(amount, "03-10", for_fees: for_fees)
+}
+
+test "paying just what's owed clears it after other payments with fees that day" with scenarios {
+  (todays, owed): (List<Transfer>, List<Money>) = each(
+    ([today(500, 50), today(600, 100)], [600, 0]),
+    ([today(600, 100), today(500, 50)], [500, 0]),
+    ([today(300, 20), today(40, 40), today(760, 100)], [800, 760, 0]),
+    ([today(760, 100), today(40, 40), today(300, 20)], [340, 300, 0]),
+  )
+
+  play(() => {
+    expect balances_after(1_000, todays) == owed.map(it => (it, Money(0)))
+  })
+}
+
+test "two amounts for fees on one day aren't added up to finish a later month" with scenarios {
+  play(() => {
+    expect balances_after(2_000, [today(960, 50), today(50, 50)]) == [(50, 910), (0, 910)]
+  })
+}
