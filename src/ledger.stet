@@ -238,7 +238,6 @@ pub proof fn paying_what_is_owed_clears_it(
   require is_permutation(more, fewer + [added]), fewer.all_distinct(it => it.number)
   require have_arrived(fewer, today), added.arrived_on == today
   require every debit in debits { debit.amount == 0 or debit.added_on <= today }
-  require every other in fewer { other.arrived_on < today or other.for_fees == 0 }
   claim if settle(bills, debits, fewer, today) returns before
       and settle(bills, debits, more, today) returns after
       and added.for_fees == before.debts_owed(debits)

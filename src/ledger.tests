@@ -418,13 +418,14 @@ fn owed_on(today: Date, case: Case, receipts: [Receipt]) -> (Money, Money) {
 }
 
 // The rent is paid late, up to some day that may be before today or after it.
-test "paying just what's owed leaves nothing owed" (
+test "paying just what's owed leaves nothing owed, whatever else arrived that day" (
   history: History,
   lease: Lease,
   paid_through: DayOfHistory,
+  todays: History,
 ) {
   today = nth_day(70)
-  earlier = history.filter(it => it.on < 70 or (it.on == 70 and it.meant is none))
+  earlier = history.filter(it => it.on <= 70) + todays.map(it => Drawn { ..it, on: 70 })
   for case in Lease { ..lease, charges: lease.charges.filter(it => it.on <= 70) }.cases() {
     arrears = arrears_paid_on(paid_through, case.bills).map(it => Drawn { ..it, on: 60 })
     receipts = receipts_in(arrears + earlier)

@@ -183,7 +183,7 @@ pub proof fn confirming_adds_no_fee(before: RentBook, after: RentBook, number: I
 }
 
 // A payment today of just what's owed, with the unpaid fees and charges as its figure, leaves
-// nothing owed.
+// nothing owed, whatever else arrived today.
 pub proof fn paying_the_balance_clears_it(
   before: RentBook,
   after: RentBook,
@@ -193,12 +193,6 @@ pub proof fn paying_the_balance_clears_it(
   require is_newly_confirmed(before, after, number), is_all_in(before, today)
   require every charge in before.tenancy.charges {
     charge.billed() == 0 or charge.added_on <= today
-  }
-
-  require every other: Int {
-    if counted_as(before, [:confirmed], other) is some(transfer) {
-      transfer.arrived_on != today or transfer.for_fees is none
-    }
   }
 
   claim if reckon(before, today) returns was
@@ -213,9 +207,8 @@ pub proof fn paying_the_balance_clears_it(
 
   (fewer, more) = (receipts(before, [:confirmed]), receipts(after, [:confirmed]))
 
-  // Without these two, the proof takes a long search.
+  // Without this, the proof takes a long search.
   prove ledger.have_arrived(fewer, today)
-  prove every other in fewer { other.arrived_on < today or other.for_fees == 0 }
   if counted_as(after, [:confirmed], number) is some(transfer) and transfer.arrived_on == today {
     (bills, debits) = (before.tenancy.bills(today), before.tenancy.debits())
     added = transfer.receipt(number)
