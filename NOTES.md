@@ -27,7 +27,7 @@ Rent and payments:
 - Nothing is ever erased from a payment's history.
 - A payment that includes fees or charges says how much of it is for "fees and charges", from a cent up to the whole payment. The rest is rent. These notes call that its amount for fees.
 - While there's rent left to pay, no payment gives fees and charges more than it said, whatever is later corrected, rejected or waived.
-- A payment today of just what's owed, with the unpaid fees and charges as its figure, leaves nothing owed, if no other payment with fees arrived today.
+- A payment today of just what's owed, with the unpaid fees and charges as its figure, leaves nothing owed, whatever else arrived today.
 - A correction can't raise the amount for fees above what the tenant reported, which is nothing if they reported only rent. Moving the payment doesn't lift that limit.
 
 Late fees:
@@ -59,7 +59,7 @@ Credits and charges:
 - A fee stands while a report is waiting, and the statement says if confirming the report would remove it.
 - A payment that includes fees first pays the rent that was due when it arrived. Its amount for fees goes next to a later month only if the payment's own rent pays part of that month, and that amount is enough to finish it. Then it pays the oldest fees and charges that date from that day or earlier, up to the amount that it said, and the rest is held for later rent.
 - A fee dates from the day after its grace ended, and goes before that day's charges, which go in the order added. Fees go by their months, unless an uncancelled charge is dated between them, even when February's grace outlasts March's.
-- Of one day's payments, those that are all rent count first. The rest go by which has more rent in it, and then less for fees.
+- Of one day's payments, those that are all rent count first, and those that are all for fees last. Otherwise they go by which has less for fees, and then more rent.
 - The form ticks the box for fees by itself for a payment of just what's owed, unless that's also what's left of the next rent. It suggests the unpaid fees and charges, or the whole payment if that's less, until another figure is typed. A correction starts from the payment's own figure, if it has one.
 - A payment that was saved as including fees, with no figure, counts and is shown as if its whole amount had been entered. If an old correction left that above the tenant's report, it can be kept or lowered, but not raised.
 - When a fee is removed or waived, or a charge is cancelled, what was paid for it goes to other fees and charges or to rent. A month whose fee was waived still shows as late.

@@ -37,7 +37,7 @@ These are proved for any saved tenancy and payments. Here, a payment's "amount f
 - What's owed, less what's paid ahead, is the rent that's due, plus fees and uncancelled charges, less confirmed payments. Neither figure is negative, and nobody owes rent while money is paid ahead.\* The balances in the landlord's overview follow the same rule, and the spreadsheet's rows add up to the same sum.
 - Confirming a new payment never adds a fee. Nor does a move, on the statement that receives it.
 - Giving a credit or cancelling a charge never adds a fee or leaves a month shorter. Adding a charge changes no month's shortfall or fee that day.
-- Paying just what's owed clears it, if the payment arrives today, its amount for fees is the unpaid fees and charges, and it's today's only payment with fees.\*
+- Paying just what's owed clears it, whatever else arrived that day, if the payment arrives today and its amount for fees is the unpaid fees and charges.\*
 
 \* The starred sentences suppose that no confirmed payment or uncancelled charge is dated after today.
 
@@ -99,7 +99,7 @@ Stet's pages are experimental. `stet accept` records the saved types, so run it 
 
 Saved payments follow today's rules, so more of one may now go to fees, leave a later month short, and draw a fee for it. To undo that, lower the payment's amount for fees by a correction, or waive the new fee. After an upgrade, check any statement that has:
 - A confirmed payment with fees that paid toward a month which wasn't due yet on its day. Earlier releases put any later month that it could pay in full before fees. Look first at those that are all for fees, as is any that was saved with just a tick and no figure.
-- Two payments with fees on one day, which earlier releases applied in the order that they were entered.
+- Two payments with fees on one day, which earlier releases applied by which had more rent in it, or in the order that they were entered.
 
 If a landlord was removed in the week before the upgrade, look under People for invitations to be one, since earlier releases left those open.
 

@@ -471,11 +471,12 @@ fn by_arrival(receipts: [Receipt]) -> List<Receipt> {
   receipts.sorted_by(it => (it.arrived_on, turn_in_day(it), it.number))
 }
 
-// Rent goes first, so that it doesn't take what another payment of that day meant for fees. Only
-// payments that can swap without changing any month's figures have the same turn.
+// Rent that's due takes all of the first payments of a day, so those with the most for fees wait,
+// and one that's all for fees waits longest. Only payments that can swap without changing any
+// month's figures have the same turn.
 fn turn_in_day(receipt: Receipt) -> (Bool, Money, Money) {
   Receipt { amount, for_fees, .. } = receipt
-  if for_fees == 0 { (false, 0, 0) } else { (true, for_fees - amount, for_fees) }
+  if for_fees == 0 { (false, 0, 0) } else { (for_fees == amount, for_fees, -amount) }
 }
 
 fn rent_of(bills: [Bill]) -> Money { bills.sum(bill => bill.rent) }

@@ -261,9 +261,11 @@ pub fn file_by_hand(history: [Drawn], bills: [Bill], debits: [Debit]) -> Desk {
   all_rent = numbered.filter(((_, it)) => it.meant is none)
   with_fees = numbered
     .filter(((_, it)) => it.meant is not none)
-    .sorted_by(((_, it)) => (it.notes_for_fees() - it.notes, it.notes))
+    .sorted_by(((_, it)) => (it.notes_for_fees(), -it.notes))
+  mixed = with_fees.filter(((_, it)) => it.notes_for_fees() < it.notes)
+  all_fees = with_fees.filter(((_, it)) => it.notes_for_fees() == it.notes)
   for n in -90..=110 {
-    for (number, drawn) in all_rent + with_fees {
+    for (number, drawn) in all_rent + mixed + all_fees {
       if drawn.on == n { desk.file(number, drawn) }
     }
 

@@ -186,30 +186,16 @@ proof fn fees_add_up(months: [Month], bills: [Bill], rent_money: [Part], today: 
   }
 }
 
-// A payment that's all rent, and is followed only by others like it, adds just itself to the rent.
-proof fn rent_is_all_kept(bills: [Bill], debits: [Debit], receipts: [Receipt], added_at: Int) {
-  require 0 <= added_at < receipts.size
-  require every i in added_at..receipts.size { receipts[i].for_fees == 0 }
-  claim worth(kept_for_rent(bills, debits, receipts))
-    == worth(kept_for_rent(bills, debits, receipts.without(added_at))) + receipts[added_at].amount
-
-  (earlier, last) = (receipts[..receipts.size - 1], receipts[receipts.size - 1])
-  if added_at < earlier.size {
-    rent_is_all_kept(bills, debits, earlier, added_at)
-    prove receipts.without(added_at) == earlier.without(added_at) + [last]
-  } else {
-    prove receipts.without(added_at) == earlier
-  }
-}
-
 // No later month comes before the fees of a payment whose own rent goes no further than what's due.
 proof fn only_due_rent_comes_first(bills: [Bill], money: Money, receipt: Receipt) {
   spec due = rent_due(bills, receipt.arrived_on)
 
   require are_by_due_date(bills)
-  require receipt.amount == receipt.for_fees or money - receipt.for_fees <= due
 
-  claim rent_before_fees(bills, money, receipt) == due
+  claim rent_before_fees(bills, money, receipt) >= due
+  claim if receipt.amount == receipt.for_fees or money - receipt.for_fees <= due {
+    rent_before_fees(bills, money, receipt) == due
+  }
 
   if bills.first() is some(bill) {
     if bill.due <= receipt.arrived_on {
@@ -218,7 +204,77 @@ proof fn only_due_rent_comes_first(bills: [Bill], money: Money, receipt: Receipt
   }
 }
 
-// If its rent is just what's due, and there are fees enough, a payment is divided as it said.
+// The payments from `at` on arrive today. They pay the rent that's due first, and change no fee.
+proof fn todays_pay_due_rent(
+  bills: [Bill],
+  debits: [Debit],
+  receipts: [Receipt],
+  at: Int,
+  today: Date,
+) {
+  require are_by_due_date(bills), 0 <= at <= receipts.size
+  require every i in at..receipts.size { receipts[i].arrived_on == today }
+
+  spec (start, kept) =
+    (kept_for_rent(bills, debits, receipts[..at]), kept_for_rent(bills, debits, receipts))
+  spec held = worth(start) + sent(receipts) - sent(receipts[..at])
+  claim worth(start) <= worth(kept) <= held and worth(kept) >= min(held, rent_due(bills, today))
+  claim fees_drawn(bills, bills.size, kept, today) == fees_drawn(bills, bills.size, start, today)
+
+  if at < receipts.size {
+    (earlier, last) = (receipts[..receipts.size - 1], receipts[receipts.size - 1])
+    had = kept_for_rent(bills, debits, earlier)
+    todays_pay_due_rent(bills, debits, earlier, at, today)
+    prove earlier[..at] == receipts[..at]
+    only_due_rent_comes_first(bills, worth(had) + last.amount, last)
+    fees_were_drawn(bills, bills.size, had, kept[earlier.size], today)
+  } else {
+    prove receipts[..at] == receipts
+  }
+}
+
+// They leave no more than `limit` for rent, if fees and charges have room for the rest, and each of
+// them has either no rent or enough for fees to cover all that's beyond the rent that's due.
+proof fn todays_pay_fees(
+  bills: [Bill],
+  debits: [Debit],
+  receipts: [Receipt],
+  at: Int,
+  today: Date,
+  limit: Money,
+) {
+  require are_by_due_date(bills), 0 <= at <= receipts.size
+
+  spec (start, due) = (kept_for_rent(bills, debits, receipts[..at]), rent_due(bills, today))
+  spec held = worth(start) + sent(receipts) - sent(receipts[..at])
+
+  require due <= limit, worth(start) <= limit
+  require sent(receipts) - limit
+    <= fees_drawn(bills, bills.size, start, today) + debited_by(debits, today)
+  require every i in at..receipts.size {
+    receipts[i].arrived_on == today
+      and (receipts[i].for_fees == receipts[i].amount or receipts[i].for_fees >= held - due)
+  }
+
+  claim worth(kept_for_rent(bills, debits, receipts)) <= limit
+
+  if at < receipts.size {
+    (earlier, last) = (receipts[..receipts.size - 1], receipts[receipts.size - 1])
+    prove earlier[..at] == receipts[..at]
+    prove sent(receipts) == sent(earlier) + last.amount
+    todays_pay_fees(bills, debits, earlier, at, today, limit)
+    todays_pay_due_rent(bills, debits, earlier, at, today)
+    only_due_rent_comes_first(
+      bills,
+      worth(kept_for_rent(bills, debits, earlier)) + last.amount,
+      last,
+    )
+  } else {
+    prove receipts[..at] == receipts
+  }
+}
+
+// If its rent is just what's due, and there are fees enough, a payment adds just that to the rent.
 proof fn just_its_rent_is_kept(
   bills: [Bill],
   debits: [Debit],
@@ -228,31 +284,39 @@ proof fn just_its_rent_is_kept(
 ) {
   spec (today, own_rent) = (added.arrived_on, added.amount - added.for_fees)
   spec kept = kept_for_rent(bills, debits, by_arrival(fewer))
+  spec unpaid = fees_drawn(bills, bills.size, kept, today)
+    + debited_by(debits, today)
+    - (sent(fewer) - worth(kept))
+  spec is_just_owed = own_rent == max(0, rent_due(bills, today) - worth(kept))
+    and (added.for_fees == 0 or added.for_fees <= unpaid)
 
   require are_by_due_date(bills)
   require is_permutation(more, fewer + [added]), fewer.all_distinct(it => it.number)
   require have_arrived(fewer, today)
-  require every other in fewer { other.arrived_on < today or other.for_fees == 0 }
 
-  claim if own_rent == max(0, rent_due(bills, today) - worth(kept))
-      and (added.for_fees == 0
-        or added.for_fees
-          <= fees_drawn(bills, bills.size, kept, today)
-            + debited_by(debits, today)
-            - (sent(fewer) - worth(kept))) {
+  claim if is_just_owed {
     worth(kept_for_rent(bills, debits, by_arrival(more))) == worth(kept) + own_rent
   }
 
   (was, now) = (by_arrival(fewer), by_arrival(more))
   prove now.has(added)
-  if now.find(added) is some(at) {
+  if is_just_owed and now.find(added) is some(at) {
     there_is_one_order(now.without(at), was)
     prove every i in at + 1..now.size { was[i - 1] == now[i] and fewer.has(now[i]) }
-    if added.for_fees == 0 {
-      rent_is_all_kept(bills, debits, now, at)
-    } else if own_rent == max(0, rent_due(bills, today) - worth(kept)) {
-      prove at == now.size - 1
-      only_due_rent_comes_first(bills, worth(kept) + added.amount, added)
+    prove every i in at..now.size { now[i].arrived_on == today }
+    prove every i in at..was.size { was[i] == now[i + 1] }
+    prove was[..at] == now[..at]
+    prove sent(was) == sent(fewer) and sent(now) == sent(fewer) + added.amount
+    todays_pay_due_rent(bills, debits, was, at, today)
+    todays_pay_due_rent(bills, debits, now, at, today)
+    more_is_kept_for_rent(bills, debits, now, at)
+    if added.for_fees > 0 {
+      // Whatever comes after it has no rent, or at least as much for fees.
+      prove every i in at..now.size {
+        now[i].for_fees == now[i].amount or (own_rent > 0 and now[i].for_fees >= added.for_fees)
+      }
+
+      todays_pay_fees(bills, debits, now, at, today, worth(kept) + own_rent)
     }
   }
 }
@@ -381,9 +445,9 @@ proof fn fees_add_up_by(
   }
 }
 
-// A payment that arrives later changes none of the fees that had been drawn by that day.
+// A payment that arrives that day or later changes none of the fees that had been drawn by then.
 proof fn fees_were_drawn(bills: [Bill], count: Int, kept: [Part], part: Part, day: Date) {
-  require day < part.arrived_on
+  require day <= part.arrived_on
   claim fees_drawn(bills, count, kept + [part], day) == fees_drawn(bills, count, kept, day)
 
   if count > 0 { fees_were_drawn(bills, count - 1, kept, part, day) }

@@ -207,14 +207,15 @@ spec fn kept_for_rent(bills: [Bill], debits: [Debit], receipts: [Receipt]) -> [P
   kept + [Part { number, arrived_on, amount: amount - max(0, min(for_fees, min(unpaid, spare))) }]
 }
 
-// Payments go by their days. Within a day, those that are all rent come first. The rest go by which
-// has more rent, and then less for fees. Their numbers break any tie.
+// Payments go by their days. Within a day, those that are all for fees come last. Apart from that,
+// they go by which has less for fees, and then, if they have any, more rent. Their numbers break
+// any tie.
 spec fn goes_before(a: Receipt, b: Receipt) -> Bool {
   if a.arrived_on != b.arrived_on { return a.arrived_on < b.arrived_on }
-  if (a.for_fees == 0) != (b.for_fees == 0) { return a.for_fees == 0 }
-  more_rent = (a.amount - a.for_fees) - (b.amount - b.for_fees)
-  if a.for_fees > 0 and more_rent != 0 { return more_rent > 0 }
-  if a.for_fees != b.for_fees { a.for_fees < b.for_fees } else { a.number < b.number }
+  (a_rent, b_rent) = (a.amount - a.for_fees, b.amount - b.for_fees)
+  if (a_rent == 0) != (b_rent == 0) { return b_rent == 0 }
+  if a.for_fees != b.for_fees { return a.for_fees < b.for_fees }
+  if a.for_fees > 0 and a_rent != b_rent { a_rent > b_rent } else { a.number < b.number }
 }
 
 spec fn is_in_order(receipts: [Receipt]) -> Bool {
