@@ -82,6 +82,6 @@ fn suggestion(statement: Statement) -> Transfer? {
 
 // What's owed, unless a payment of that much could just as well be meant for the next rent.
 fn owed_with_fees(statement: Statement) -> Money? {
-  next = statement.months.first_where(it => it.standing is :upcoming)
-  if next?.rent_unpaid == statement.balance.owed { none } else { statement.balance.owed }
+  next_rent = statement.months.first_where(it => it.standing is :upcoming)?.rent_unpaid
+  if next_rent == statement.balance.owed { none } else { statement.balance.owed }
 }
