@@ -1,6 +1,6 @@
 import test_tabs { BrowserTab, css, role }
 import server/scenarios { TestClient, anonymous, checkpoint, kill, start, wait }
-import ../share/money { Amount }
+import ../share/money { Amount, Money }
 import ./account { mailed_code, signed_in }
 import ./decisions { owed }
 import ./main { play }
@@ -291,6 +291,36 @@ test "a rise in the rent starts next month, and the tenant sees both terms"
     tab.click("Terms")
     expect tab.texts(css("tbody td")).join(" | ")
       == "January 2027 | $1,000.00 | 5 | $50.00 | April 2027 | $1,075.00 | 5 | $50.00"
+  })
+}
+
+// The rent is 1,000 in the first month, and rises by 1 in each of the next.
+fn rising_monthly(first_due: Date, sets: Int) -> Text {
+  (_, landlord) = (moved_in("ann"), signed_in("admin"))
+  id = landlord.send(Server.tenancies.add(NewTenancy { ..new_tenancy("ann"), first_due }))
+  for n in 1..sets {
+    month = (first_due.plus_months(n) else panic("that's this century")).year_month()
+    terms = Terms { ..usual_terms, rent: Money(1) * (1_000 + n) }
+    landlord.send(Server.tenancies.set_terms(agreed(landlord, id), month, terms))
+  }
+
+  id
+}
+
+fn terms_shown(name: Str, id: Str) -> List<Text> {
+  tab = signed_in(name).open_tab("/tenancies/{id}")
+  tab.click("Terms")
+  tab.texts(css("tbody td")).chunks(4).list().map(it => it.join(" | "))
+}
+
+test "the Terms tab goes on past 25 sets, to the newest" with scenarios, test_tabs {
+  play(() => {
+    id = rising_monthly(day("2027-01-01"), 27)
+    for reader in ["ann", "admin"] {
+      rows = terms_shown(reader, id)
+      expect rows.size == 27 and rows[0] == "January 2027 | $1,000.00 | 5 | $50.00"
+      expect rows[26] == "March 2029 | $1,026.00 | 5 | $50.00"
+    }
   })
 }
 
