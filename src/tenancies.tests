@@ -324,6 +324,35 @@ test "the Terms tab goes on past 25 sets, to the newest" with scenarios, test_ta
   })
 }
 
+// The most is every month of the last ten years, and of the two that are billed ahead.
+test "the Terms tab has every set in order, however many there are" with scenarios, test_tabs {
+  set_time_limit(2m)
+  sets = each(1, 25, 26, 101, 144)
+  play(() => {
+    rents = terms_shown("ann", rising_monthly(day("2017-04-01"), sets))
+      .map(it => Text(it.split('|').list()[1].trim()))
+    expect rents == List.filled_by(sets, n => "${(1_000 + n).with_commas()}.00")
+  })
+}
+
+test "the tables that are in pages lead on to their last row" with scenarios, test_tabs {
+  play(() => {
+    landlord = signed_in("admin")
+    ids = List.filled_by(26, n => landlord.send(Server.tenancies.add(new_tenancy("t{n}"))))
+    for _ in 0..26 {
+      landlord.send(Server.decisions.record(ids[0], sent(1, "01-02"), is_separate: true))
+    }
+
+    (tenancies, payments) = (landlord.open_tab("/"), landlord.open_tab("/tenancies/{ids[0]}"))
+    payments.click("Payments")
+    for tab in [tenancies, payments] {
+      first_page = tab.texts(css("tbody tr"))
+      tab.click("Next page")
+      expect Set.of(first_page + tab.texts(css("tbody tr"))).size == 26
+    }
+  })
+}
+
 test "the form says why a rise is refused" with scenarios, test_tabs {
   play(() => {
     id = prepaid(4_000)
