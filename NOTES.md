@@ -84,6 +84,7 @@ Credits and charges:
 - A tenancy starts in the last ten years or the coming one, and its first due date can't be changed. It can be deleted only while it has no payments, counting reports of any kind and payments that have moved away.
 - A report of any kind, even one that's withdrawn, counts as a payment in fixing the terms of the months that are due, and so does a payment that has moved away. A credit or a charge doesn't, and doesn't prevent deletion. But a month that's credited in full is a paid month, so the 30 days' notice covers it even on a tenancy with no payments.
 - New terms last until the next change. Setting them back takes that change away. Starting the next change's terms sooner moves that change, so setting those back then cancels it.
+- The Terms tab shows every set of terms, oldest first, with no pages.
 - A tenancy's last month can be moved or cleared. Each month that this adds is charged its rent. The form first names those that are already due, and if one of them is short, the statement shows by how much and says why there's no fee. Months that aren't due yet are charged as usual, and so are any that an earlier release added.
 - A tenant can have several tenancies, each with its own statement. One that's added for a known address needs that account's name too.
 - Disabling or demoting a landlord who has accepted ends every unaccepted invitation to be a landlord, whoever sent it. The page names those people first. They leave the list, and can be invited afresh. Tenants' invitations stay.

@@ -321,6 +321,10 @@ test "the Terms tab goes on past 25 sets, to the newest" with scenarios, test_ta
       expect rows.size == 27 and rows[0] == "January 2027 | $1,000.00 | 5 | $50.00"
       expect rows[26] == "March 2029 | $1,026.00 | 5 | $50.00"
     }
+
+    tab = signed_in("ann").open_tab("/tenancies/{id}")
+    for step in ["Terms", "From", "From"] { tab.click(step) }
+    expect tab.count(css("tbody tr")) == 27 and tab.texts(css("tbody td"))[0] == "March 2029"
   })
 }
 

@@ -29,7 +29,12 @@ pub view TermsPanel(statement: Statement) {
     data_table.column("grace_days", "Days of grace"),
     data_table.column("late_fee", "Late fee"),
   ]
-  live table = data_table.table(@agreement.periods.map(row_for), row => "{row.start}", @columns)
+  live rows = @agreement.periods.map(row_for)
+
+  // One page holds them all. A table with no pages would draw, and print, just the rows in view.
+  var sort = ""
+  live query = data_table.Query { sort: @sort, page_size: @rows.size }
+  live table = data_table.table(@rows, row => "{row.start}", @columns, @query, on.query: @sort = value.sort)
 
   <data_table.Table table={@table} label="Terms">
     view cell(row, field) {
