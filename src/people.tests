@@ -265,6 +265,27 @@ test "an invitation that's accepted as a landlord is removed is either used or e
   })
 }
 
+test "an invitation that's accepted as its address is corrected is either used or corrected"
+    with scenarios {
+  set_time_limit(2m)
+  play(() => {
+    (lee, since) = (signed_in("admin"), checkpoint())
+    lee.send(Server.people.invite("pat", "pta@example.com", :landlord))
+    racers = [
+      anonymous().new_call(Server.reset.set_password(mailed_code("pta", since), "a-password")),
+      lee.new_call(Server.people.invite_again(id_of(lee, "pta"), "pat@example.com")),
+    ]
+
+    simulate(only: [], () => {
+      won = tasks.map_index(racers.size, i => racers[i].send().status() == 200)
+      expect won[0] != won[1]
+        and listed(lee, :pat) is some(person)
+        and person.is_invited == won[1]
+        and person.email == if won[1] { "pat@example.com" } else { "pta@example.com" }
+    })
+  })
+}
+
 // ## Generated changes to people
 
 type Who = max | pat | sam
