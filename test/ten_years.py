@@ -59,10 +59,10 @@ def check_credits_and_charges(tenancy_id):
     assert float(last_row.split(",")[-1].strip('"')) == owed - ahead, last_row
 
 
-def move_all(from_id, to_id, numbers):
+def move_all(from_id, to_id, numbers, is_separate):
     for number in numbers:
         seen = dict(tenancy_id=from_id, number=number, revision=0)
-        call("moves/move", seen=seen, destination_id=to_id, reason="r" * 200, is_separate=True)
+        call("moves/move", seen=seen, destination_id=to_id, reason="r" * 200, is_separate=is_separate)
 
 
 def check_moves(home_id, other_id):
@@ -72,10 +72,12 @@ def check_moves(home_id, other_id):
 
     count = MONTHS + 1
     assert len(call("moves/destinations", id=home_id)) == TENANCIES - 1
-    move_all(home_id, other_id, range(1, count + 1))
+    move_all(home_id, other_id, range(1, count + 1), is_separate=True)
     owed, ahead = figures(home_id)
     assert owed >= 1050 * MONTHS + 1000 and ahead == 0, (owed, ahead)
-    move_all(other_id, home_id, range(count + 1, 2 * count + 1))
+
+    # None of them is taken for a repeat of itself.
+    move_all(other_id, home_id, range(count + 1, 2 * count + 1), is_separate=False)
     assert figures(home_id) == figures(other_id) == (0, 25)
     payments = call("statements/statement", id=home_id)["payments"]
     assert [len(it["earlier"]) for it in payments] == [1] * count + [2] * count
