@@ -10,6 +10,7 @@ import server/compression
 import server/config
 import server/earlier_pages
 import server/http
+import server/members
 import server/password_reset
 import server/private_rows
 import server/saved_state
@@ -25,6 +26,9 @@ claim never uses private_rows.read_as except [access.open, state.State.rules]
 
 // Nobody is invited unless the mail settings have been checked.
 claim never uses password_reset.invite except [account_mail.invite]
+
+// Only the correction of an invitation's address goes beyond what a landlord may do to an account.
+claim never uses members.allowed_by_app except [people.NewLink.save]
 
 fn main() {
   system.private_file_modes()  // so that this machine's other users can't read what it saves
