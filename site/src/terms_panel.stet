@@ -34,7 +34,8 @@ pub view TermsPanel(statement: Statement) {
   // One page holds them all. A table with no pages would draw, and print, just the rows in view.
   var sort = ""
   live query = data_table.Query { sort: @sort, page_size: @rows.size }
-  live table = data_table.table(@rows, row => "{row.start}", @columns, @query, on.query: @sort = value.sort)
+  live table =
+    data_table.table(@rows, row => "{row.start}", @columns, @query, on.query: @sort = value.sort)
 
   <data_table.Table table={@table} label="Terms">
     view cell(row, field) {
