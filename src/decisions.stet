@@ -36,6 +36,7 @@ export mutation record(
 
   book = access.book_as_landlord(db, tx, landlord, tenancy_id)
   number = book.next_number()
+  prove number == db.next_number(tenancy_id) and book.id == tenancy_id
   book.check_date(transfer.arrived_on, db.settings.today(tx.now))
   if not is_separate {
     book.check_is_new(number, [], transfer, [:reported, :confirmed])
