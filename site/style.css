@@ -40,7 +40,6 @@
 .sign-in-again[open] { display: grid; gap: 1rem }
 .sign-in-again > .row { order: -1 }
 .sign-in-again::backdrop { background: var(--background) }
-fieldset[name=code] { display: contents }
 
 /* A statement's cards */
 .months { display: grid; gap: 0.75rem; margin: 0; padding: 0; list-style: none }

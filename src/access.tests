@@ -4,7 +4,7 @@ import server/access_test { Customer }
 import server/request_search
 import server/scenarios { TestClient, anonymous }
 import server/two_worlds
-import ./account { joined, signed_in }
+import ./account { signed_in }
 import ./charges
 import ./credits
 import ./decisions
@@ -102,7 +102,7 @@ test "nothing tells a tenant that another has a tenancy, even the id of their ow
     with scenarios {
   set_time_limit(5m)
   two_worlds.run(play, worlds => {
-    (ann, (bo, _), landlord) = (joined("ann"), moved_in("bo"), signed_in("admin"))
+    (ann, (bo, _), landlord) = (invited("ann").0, moved_in("bo"), signed_in("admin"))
     added = worlds.secretly(
       owner: ann,
       outsiders: [bo],
@@ -157,7 +157,7 @@ test "another tenant's statement is as good as missing" with scenarios {
 // This is called for each of two users, on one server. If the test can't make an export work, it
 // prints a line to add here, and a release waits for that.
 fn set_up_users(name: Str) -> Customer {
-  (tenant, signed_out, landlord) = (joined(name), joined("old-{name}"), signed_in("admin"))
+  (tenant, signed_out, landlord) = (invited(name).0, invited("old-{name}").0, signed_in("admin"))
   expect signed_out.post("/_calls/sign_out", "").status() == 204
   (leaver, leaver_id) = invited("left-{name}", :landlord)
   add_and_delete_tenancy(landlord, name)

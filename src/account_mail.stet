@@ -1,11 +1,7 @@
-// The mail that shows that an address is someone's: a code to join, and a link to choose a
-// password.
+// The mail that shows that an address is someone's: a link to choose a password.
 import calls
 import logging
-import smtp
 import server/backend { Staff, Tx }
-import server/email_codes
-import server/jobs
 import server/mail
 import server/members
 import server/password_reset
@@ -28,28 +24,10 @@ pub inline fn invite(_: CanSend, staff: Staff, edit tx: Tx, email: Str) -> membe
 
 pub fn read_settings() -> (Mailer, Href) { (mail_settings.mailer(), mail_settings.site_url()) }
 
-// Sends the codes to join until the server stops. `send_links` logs what's wrong with the settings.
-pub fn send_codes<D: email_codes.Database>(database: D) {
-  (mailer, _) = read_settings() catch _ { return }
-  email_codes.send_codes(database, (address, code) => send_code(mailer, address, code))
-}
-
-// If this fails, it's called again later.
-fn send_code(mailer: Mailer, address: smtp.Address, code: Str) {
-  message = smtp.Mail {
-    sender: smtp.Mailbox { name: "", address: mailer.sender },
-    to: [smtp.Mailbox { name: "", address }],
-    subject: "Your code to join",
-    text: "{code}\n\nEnter that code within an hour. {closing}",
-  }
-
-  with mail.Transport = mailer.relay { jobs.require_sent(mail.try_send("", message)) }
-}
-
 // Sends the links to choose a password until the server stops.
 pub fn send_links<D: members.Database>(database: D) {
   (mailer, site_url) = read_settings() catch e {
-    logging.warn("nobody can join, be invited or reset a password, since mail can't be sent: {e}")
+    logging.warn("nobody can be invited or reset a password, since mail can't be sent: {e}")
     return
   }
 
@@ -68,7 +46,5 @@ pub fn send_links<D: members.Database>(database: D) {
 // A browser doesn't send what follows the # to any server, so the code stays out of access logs.
 fn link_text(site_url: Href, code: Str, limit: Str) -> Text {
   link: Href = "{site_url}/reset#{code}"
-  "{link}\n\nTo choose a password, open that link within {limit}. {closing}"
+  "{link}\n\nTo choose a password, open that link within {limit}. If you didn't expect this email, ignore it.\n"
 }
-
-const closing = "If you didn't expect this email, ignore it.\n"

@@ -1,8 +1,9 @@
 import test_tabs { BrowserTab, css }
 import server/scenarios { wait }
-import ./account { joined, signed_in }
+import ./account { signed_in }
 import ./decisions
 import ./main { play }
+import ./people { invited }
 import ./reports { sent }
 import ./statements { fallen_behind, figures }
 import ./tenancies { NewTenancy, moved_in, new_tenancy }
@@ -46,7 +47,7 @@ test "a landlord confirms a report from the overview" with scenarios, test_tabs 
 
 test "someone with no tenancy is told so, and gets no overview" with scenarios, test_tabs {
   play(() => {
-    (_, bo) = (moved_in("ann"), joined("bo"))
+    (_, bo) = (moved_in("ann"), invited("bo").0)
     expect bo.open_tab("/").is_visible("You have no tenancy yet")
     expect bo.send(Server.overview.overview()) is none
   })
