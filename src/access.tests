@@ -4,18 +4,20 @@ import server/access_test { Customer }
 import server/request_search
 import server/scenarios { TestClient, anonymous }
 import server/two_worlds
-import ./account { signed_in }
 import ./charges
 import ./credits
 import ./decisions
+import ./helpers {
+  agreed, day, id_of, invited, month_of, moved_in, new_tenancy, seen, sent, signed_in, usual_terms,
+}
 import ./main { play }
 import ./moves
-import ./people { id_of, invited }
-import ./reports { seen, sent }
+import ./people
+import ./reports
 import ./spreadsheet
 import ./statements
-import ./tenancies { Agreement, moved_in, new_tenancy }
-import ./tenancy { Terms, TermsChange, day, month_of, usual_terms }
+import ./tenancies { Agreement }
+import ./tenancy { Terms, TermsChange }
 import ./waivers
 
 // This finds each export by itself, and fails if a tenant can see or change what's another's, or
@@ -207,8 +209,4 @@ fn add_and_delete_tenancy(landlord: TestClient, name: Str) {
   landlord.send(Server.tenancies.set_last_month(agreed(landlord, id), month_of(6)))
   landlord.send(Server.waivers.waive(id, month_of(1), "Ill"))
   landlord.send(Server.tenancies.delete(agreed(landlord, id)))
-}
-
-fn agreed(landlord: TestClient, id: Str) -> Seen<Agreement> {
-  Seen.of(landlord.send(Server.statements.statement(id)).agreement)
 }

@@ -3,23 +3,16 @@ import tasks
 import test_tabs { BrowserTab, css }
 import server/scenarios { checkpoint, kill, start, wait }
 import ../share/money { Money }
-import ./account { signed_in }
-import ./credits {
-  credit, on_march_10, owed_and_ahead, paid_up, sheet_rows, shown, statuses_at_limits,
-}
 import ./decisions
+import ./helpers {
+  charge, credit, day, end_with, figures, invited, mails_from, managing, month_of, moved_in,
+  on_march_10, owed_and_ahead, paid_up, sent, set_rent, sheet_rows, shown, signed_in,
+  statuses_at_limits,
+}
 import ./main { play }
 import ./office { Settings }
 import ./payment { ForFees, Transfer }
-import ./people { invited }
-import ./reports { sent }
-import ./statements { figures }
-import ./tenancies { end_with, mails_from, managing, moved_in, set_rent }
-import ./tenancy { day, month_of }
-
-pub fn charge(id: Str, amount: Amount, reason: Reason = "Water") {
-  signed_in("admin").send(Server.charges.add(id, amount, reason))
-}
+import ./tenancies
 
 fn cancel_charge(id: Str, number: Int) {
   signed_in("admin").send(Server.charges.cancel(id, number, "Misread"))

@@ -1,48 +1,18 @@
 import calls { Seen }
 import tasks
-import test_tabs { BrowserTab, css }
+import test_tabs { css }
 import server/scenarios { checkpoint, kill, start, wait }
-import ../share/money { Money }
-import ./account { signed_in }
-import ./decisions { owed }
+import ./helpers {
+  credit, day, end_with, figures, in_month, invited, mails_from, managing, month_of, moved_in,
+  on_march_10, owed_and_ahead, paid_up, sent, set_rent, sheet_rows, shown, signed_in,
+  statuses_at_limits,
+}
 import ./main { play }
-import ./payment { Transfer }
-import ./people { invited }
-import ./reports { sent }
-import ./spreadsheet
-import ./statements { Statement, figures, in_month }
-import ./tenancies { end_with, mails_from, managing, moved_in, set_rent }
-import ./tenancy { day, month_of }
-
-// Returns Ann's tenancy on March 10, with these payments confirmed.
-pub fn on_march_10(transfers: [Transfer]) -> Text {
-  wait(9 * 24h)
-  (_, id) = moved_in("ann")
-  for transfer in transfers {
-    signed_in("admin").send(Server.decisions.record(id, transfer))
-  }
-
-  id
-}
-
-pub fn paid_up() -> Text {
-  on_march_10(["01-01", "02-01", "03-01"].map(on => sent(1_000, on)))
-}
+import ./tenancies
 
 // January was 120 short, and so each month since has been.
 fn with_a_repair() -> Text {
   on_march_10([sent(880, "01-01"), sent(1_000, "02-01"), sent(1_000, "03-01")])
-}
-
-pub fn credit(id: Str, month: time.Month, amount: Amount, reason: Reason = "Repair") {
-  signed_in("admin").send(Server.credits.give(id, month_of(month), amount, reason))
-}
-
-pub fn shown(id: Str) -> Statement { signed_in("ann").send(Server.statements.statement(id)) }
-
-pub fn owed_and_ahead(id: Str) -> (Money, Money) {
-  balance = shown(id).balance
-  (balance.owed, balance.ahead)
 }
 
 fn next_rent(id: Str) -> Text? {
@@ -144,22 +114,6 @@ test "a credit doesn't fix the terms or prevent deletion" with scenarios {
   })
 }
 
-// Sends an amount and a reason that the page's types can't hold, and then ones that they can.
-pub fn statuses_at_limits(export: Str, other_fields: Str) -> List<Int> {
-  entries: List<(Text, Text)> = [
-    ("0", "Why"),
-    ("1000000.01", "Why"),
-    ("1", " "),
-    ("1", "x".repeat(201)),
-    ("1000000", "x".repeat(200)),
-  ]
-
-  entries.map(((amount, reason)) => {
-    body = "\{{other_fields},\"amount\":{amount},\"reason\":\"{reason}\"}"
-    Int(signed_in("admin").post("/_calls/{export}", body).status())
-  })
-}
-
 test "a credit that's out of range, has no reason or is a tenant's is refused, and not mailed"
     with scenarios {
   play(() => {
@@ -205,15 +159,6 @@ test "two landlords who credit a month at once don't take it past its rent" with
 }
 
 // ## On the statement
-
-// The CSV writer is free to put quotes around any cell.
-pub fn sheet_rows(id: Str) -> List<Text> {
-  signed_in("ann")
-    .send(Server.spreadsheet.as_csv(id))
-    .replace(`"`, "")
-    .lines()[1..]
-    .map(it => Text(it))
-}
 
 test "the spreadsheet has a credit on its month's due date, once that has come" with scenarios {
   play(() => {

@@ -1,19 +1,13 @@
 import tasks
 import test_tabs { BrowserTab, css, role }
-import server/scenarios { TestClient, anonymous, becomes_true, kill, start, wait }
-import ../share/money { Money }
-import ./account { signed_in }
-import ./main { play }
-import ./people { invited }
-import ./reports { fill_in, seen, sent }
-import ./statements { figures, in_month }
-import ./tenancies { NewTenancy, moved_in, new_tenancy }
-import ./tenancy { day }
-
-// With nothing paid, that's three rents and two fees, or 3,100.
-pub fn owed(tenant: TestClient, id: Str) -> Money {
-  tenant.send(Server.statements.statement(id)).balance.owed
+import server/scenarios { anonymous, becomes_true, kill, start, wait }
+import ./helpers {
+  day, figures, fill_in, in_month, invited, moved_in, new_tenancy, owed, seen, sent, signed_in,
 }
+import ./main { play }
+import ./reports
+import ./statements
+import ./tenancies { NewTenancy }
 
 test "a report counts once it's confirmed, and from the day that the money arrived" with scenarios {
   play(() => {

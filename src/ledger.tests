@@ -1,4 +1,5 @@
-import ./tenancy { GraceDays, day }
+import ./helpers { day }
+import ./tenancy { GraceDays }
 
 // January to April cost 1,000 each. They're due on the 1st, and draw a fee of 50 after the 6th.
 pub fn four_bills() -> List<Bill> {

@@ -3,25 +3,16 @@ import tasks
 import test_tabs { BrowserTab, css }
 import server/scenarios { checkpoint, kill, start, wait }
 import ../share/money { Money }
-import ./account { signed_in }
-import ./credits { on_march_10, owed_and_ahead, sheet_rows, shown }
 import ./decisions
+import ./helpers {
+  add_garage, current, day, fill_in, id_of, invited, mails_from, moved_in, on_march_10,
+  owed_and_ahead, question, seen, sent, sheet_rows, shown, signed_in,
+}
 import ./main { play }
 import ./payment { Status }
-import ./people { id_of, invited }
-import ./reports { fill_in, seen, sent }
-import ./tenancies { NewTenancy, mails_from, moved_in, new_tenancy }
-import ./tenancy { Terms, day, usual_terms }
-import ./statements
-
-pub fn add_garage(first_due: Str = "2027-01-01") -> Text {
-  signed_in("admin").send(Server.tenancies.add(NewTenancy {
-    ..new_tenancy("ann"),
-    home: "Garage",
-    first_due: day(first_due),
-    terms: Terms { ..usual_terms, rent: 100, late_fee: 10 },
-  }))
-}
+import ./people
+import ./reports
+import ./tenancies
 
 // It's March 10. Ann has reported the flat's February rent on her garage, where it's confirmed as
 // payment #2. Returns the flat and the garage.
@@ -32,11 +23,6 @@ fn misfiled(february: Transfer = sent(1_000, "02-01")) -> (Text, Text) {
   signed_in("ann").send(Server.reports.report(garage, february, note: "February"))
   landlord.send(Server.decisions.confirm(seen(garage, 2), february))
   (flat, garage)
-}
-
-// A payment as it stands now.
-pub fn current(id: Str, number: Int) -> Seen<PaymentVersion> {
-  Seen.of(signed_in("admin").send(Server.statements.statement(id)).payments[number - 1].version)
 }
 
 fn move_to(to: Str, from: Str, number: Int, reason: Reason = "Meant for the flat") {
@@ -296,16 +282,6 @@ test "a tenant who can't sign in isn't mailed a move, though the other is" with 
 }
 
 // ## Money that has moved away
-
-// Returns why the caller is asked whether it's a separate payment, or none if the call is saved.
-pub fn question(call: fn() fails CallError) -> Text? {
-  call() catch refusal {
-    expect refusal.code == "lookalike"
-    return refusal.message
-  }
-
-  none
-}
 
 const was_moved =
   "Payment #2 was moved to another statement. It was for the same amount on about the same day."

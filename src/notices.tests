@@ -1,12 +1,15 @@
 import calls { Edit, Seen }
 import server/scenarios { checkpoint, wait }
-import ./account { signed_in }
 import ./decisions
+import ./helpers {
+  end_with, id_of, mails_from, month_of, moved_in, new_tenancy, prepaid, seen, sent, set_rent,
+  signed_in, usual_terms,
+}
 import ./main { play }
-import ./people { id_of }
-import ./reports { seen, sent }
-import ./tenancies { end_with, mails_from, moved_in, new_tenancy, prepaid, set_rent }
-import ./tenancy { Terms, month_of, usual_terms }
+import ./people
+import ./reports
+import ./tenancies
+import ./tenancy { Terms }
 import ./waivers
 import ./statements
 

@@ -1,10 +1,7 @@
 import test_tabs { role }
 import server/scenarios { wait }
-import ./account { signed_in }
+import ./helpers { figures, moved_in, sent, signed_in }
 import ./main { play }
-import ./reports { sent }
-import ./statements { figures }
-import ./tenancies { moved_in }
 import ./decisions
 
 test "a landlord chooses the settings" with scenarios, test_tabs {

@@ -1,13 +1,10 @@
 import test_tabs { BrowserTab, css }
 import server/scenarios { wait }
-import ./account { signed_in }
 import ./decisions
+import ./helpers { day, fallen_behind, figures, invited, moved_in, new_tenancy, sent, signed_in }
 import ./main { play }
-import ./people { invited }
-import ./reports { sent }
-import ./statements { fallen_behind, figures }
-import ./tenancies { NewTenancy, moved_in, new_tenancy }
-import ./tenancy { day }
+import ./reports
+import ./tenancies { NewTenancy }
 
 // Ann owes March and fees, Bo has paid April too, and Cy has only reported January.
 fn three_tenancies() -> BrowserTab {

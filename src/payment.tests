@@ -1,11 +1,11 @@
 import server/scenarios { TestClient, wait }
-import ./account { signed_in }
 import ./decisions
+import ./helpers { day, month_of, moved_in, new_tenancy, seen, sent, signed_in, usual_terms }
 import ./main { play }
-import ./reports { seen, sent }
+import ./reports
 import ./statements { Statement }
-import ./tenancies { NewTenancy, moved_in, new_tenancy }
-import ./tenancy { Terms, day, month_of, usual_terms }
+import ./tenancies { NewTenancy }
+import ./tenancy { Terms }
 import ./waivers
 
 // Returns Ann and her tenancy on March 8, once these payments have been recorded.

@@ -1,25 +1,13 @@
 import tasks
-import test_tabs { css, open_tab }
+import test_tabs { css }
 import server/scenarios { Checkpoint, TestClient, anonymous, checkpoint, start, wait }
-import ./account { mailed_code, signed_in }
+import ./account
+import ./helpers { accept, id_of, invited, mailed_code, new_tenancy, signed_in }
 import ./main { play }
 import ./people
 import ./reset
 import ./roles { Role }
-import ./tenancies { NewTenancy, new_tenancy }
-
-// Returns someone whom the landlord has invited, and their account's id.
-pub fn invited(name: Str, role: Role = :tenant) -> (TestClient, Text) {
-  (admin, since) = (signed_in("admin"), checkpoint())
-  admin.send(Server.people.invite(name, "{name}@example.com", role))
-  anonymous().send(Server.reset.set_password(mailed_code(name, since), "a-password"))
-  (signed_in(name), id_of(admin, name))
-}
-
-pub fn id_of(staff: TestClient, name: Str) -> Text {
-  everyone = staff.send(Server.people.list())
-  copy (everyone.first_where(it => it.email == "{name}@example.com") else panic("not listed")).id
-}
+import ./tenancies { NewTenancy }
 
 test "a landlord invites another, demotes them, and disables them" with scenarios, test_tabs {
   play(() => {
@@ -28,7 +16,7 @@ test "a landlord invites another, demotes them, and disables them" with scenario
     office.type("Their name", "ann")
     office.type("Their email", "ann@example.com")
     office.click("Invite")
-    anonymous().send(Server.reset.set_password(mailed_code("ann", since), "a-password"))
+    accept(mailed_code("ann", since))
 
     ann = signed_in("ann")
     expect ann.send(Server.people.list()).size == 2
@@ -86,8 +74,8 @@ test "an invitation to a mistyped address is put right, but only until it's acce
     tab.type("Email", "ann@example.com")
     tab.click("Send invitation")
 
-    expect anonymous().send(Server.reset.set_password(strangers_code, "a-password")) fails _
-    anonymous().send(Server.reset.set_password(mailed_code("ann", since), "a-password"))
+    expect accept(strangers_code) fails _
+    accept(mailed_code("ann", since))
     _ = landlord.send(Server.tenancies.add(NewTenancy { ..new_tenancy("ann"), name: "anne" }))
     expect signed_in("ann").send(Server.tenancies.mine()).size == 2
     expect landlord.send(
@@ -141,12 +129,8 @@ test "while mail can't be sent, nobody is invited, and an earlier link still wor
       expect landlord.send(call) fails e and e.message == refusal
     }
 
-    anonymous().send(Server.reset.set_password(code, "a-password"))
+    accept(code)
   })
-}
-
-fn accept(code: Str) {
-  anonymous().send(Server.reset.set_password(code, "a-password"))
 }
 
 test "removing a landlord ends each waiting invitation to be one, and no tenant's" with scenarios {

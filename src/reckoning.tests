@@ -1,7 +1,7 @@
 import ../share/money { Amount }
+import ./helpers { day, flat, month_of, sent, usual_terms }
 import ./payment { Entry, Payment }
-import ./reports { sent }
-import ./tenancy { Cancellation, Terms, TermsChange, day, flat, month_of, usual_terms }
+import ./tenancy { Cancellation, Terms, TermsChange }
 
 fn book_with(confirmed: [Transfer], others: List<(Status, Transfer)> = []) -> RentBook {
   var book = RentBook { id: "flat", tenant_id: "ann", tenancy: flat(), payments: Map() }

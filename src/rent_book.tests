@@ -2,12 +2,11 @@
 // someone is asked whether a payment is separate.
 import server/scenarios
 import ../share/money { Money }
-import ./account { signed_in }
 import ./decisions
+import ./helpers { add_garage, current, moved_in, question, sent, signed_in }
 import ./main { play }
-import ./moves { add_garage, current, question }
-import ./reports { sent }
-import ./tenancies { moved_in }
+import ./moves
+import ./reports
 
 table Place | tenant: Str {
   flat      | "ann"

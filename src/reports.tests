@@ -1,20 +1,9 @@
-import test_tabs { BrowserTab, css }
+import test_tabs { css }
 import server/scenarios { wait }
-import ../share/money { Amount }
-import ./account { signed_in }
+import ./helpers { day, figures, fill_in, in_month, moved_in, seen, sent, signed_in }
 import ./main { play }
 import ./payment { ForFees }
-import ./statements { figures, in_month }
-import ./tenancies { moved_in }
-import ./tenancy { day }
-
-pub fn sent(amount: Amount, on: Str, for_fees: ForFees? = none) -> Transfer {
-  Transfer { amount, arrived_on: day("2027-{on}"), for_fees }
-}
-
-pub fn seen(tenancy_id: Str, number: Int, revision: Int = 0) -> Seen<PaymentVersion> {
-  Seen.of(PaymentVersion { tenancy_id, number, revision })
-}
+import ./statements
 
 test "only the tenant can report or withdraw a payment" with scenarios {
   play(() => {
@@ -95,11 +84,6 @@ test "a tenant who keeps reporting and withdrawing has to wait a day" with scena
 }
 
 // ## Through the page
-
-pub fn fill_in(tab: BrowserTab, amount: Str, on: Str) {
-  tab.type("Amount", amount)
-  tab.type("Day the money arrived", "2027-{on}")
-}
 
 test "a tenant is told which fee a report would clear, and still owes it for now"
     with scenarios, test_tabs {

@@ -1,8 +1,8 @@
 import test_tabs { open_tab }
 import server/scenarios { anonymous, checkpoint }
-import ./account { mailed_code, sign_in_by_form }
+import ./account
+import ./helpers { invited, mailed_code, sign_in_by_form }
 import ./main { play }
-import ./people { invited }
 
 test "a mailed link replaces a forgotten password, and works once" with scenarios, test_tabs {
   play(() => {

@@ -4,16 +4,15 @@ import calls { Seen }
 import time
 import server/scenarios { TestClient, kill, start, wait }
 import ../share/money { Money }
-import ./account { signed_in }
 import ./charges
-import ./credits { sheet_rows }
+import ./credits
+import ./helpers { charge, credit, month_of, moved_in, new_tenancy, seen, sheet_rows, signed_in }
 import ./ledger { Debit, Desk, Drawn, Notes, as_notes, file_by_hand, four_bills, nth_day }
 import ./main { play }
 import ./moves
 import ./payment { ForFees, Status, Transfer }
-import ./reports { seen }
-import ./tenancies { moved_in, new_tenancy }
-import ./tenancy { month_of }
+import ./reports
+import ./tenancies
 
 // Steps pick among the first three payments, so that they often meet the same one.
 type Index = Int where 0 <= it <= 2

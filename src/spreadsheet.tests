@@ -1,9 +1,8 @@
 import test_tabs
 import server/scenarios
+import ./helpers { fallen_behind, moved_in, sent }
 import ./main { play }
-import ./reports { sent }
-import ./statements { fallen_behind }
-import ./tenancies { moved_in }
+import ./reports
 
 test "a tenant downloads their statement, and no other tenant can" with scenarios, test_tabs {
   play(() => {

@@ -1,8 +1,8 @@
 // These tests break each rule in `State.rules` on purpose. The mutations never do, so nothing else
 // would notice if a rule were weakened or removed.
+import ./helpers { day, flat, month_of, sent, usual_terms }
 import ./payment { Entry, Status }
-import ./reports { sent }
-import ./tenancy { Cancellation, Credit, Terms, Waiver, day, flat, month_of, usual_terms }
+import ./tenancy { Cancellation, Credit, Terms, Waiver }
 
 // Returns the rule that this edit breaks, starting from a State in which Ann rents the flat. Her
 // first payment is waiting, her second is confirmed, and her third is waiting with 50 for fees.

@@ -1,30 +1,16 @@
 import calls { Seen }
-import test_tabs { BrowserTab, css, role }
-import server/scenarios { TestClient, becomes_true, wait }
+import test_tabs { css }
+import server/scenarios { TestClient, wait }
 import ../share/money { Amount, Money }
-import ./account { signed_in }
 import ./decisions
+import ./helpers {
+  end_with, fallen_behind, figures, fill_in, in_month, month_of, moved_in, new_tenancy, prepaid,
+  seen, sent, signed_in, usual_terms,
+}
 import ./main { play }
-import ./reports { fill_in, seen, sent }
-import ./tenancies { NewTenancy, end_with, moved_in, new_tenancy, prepaid }
-import ./tenancy { GraceDays, Terms, month_of, usual_terms }
-
-// January is 400 short. That takes 400 of February's payment, and a third one pays half a fee.
-pub fn fallen_behind(name: Str) -> (TestClient, Text) {
-  ((tenant, id), landlord) = (moved_in(name), signed_in("admin"))
-  for transfer in [sent(600, "01-03"), sent(1_000, "02-01"), sent(425, "02-10", for_fees: 25)] {
-    landlord.send(Server.decisions.record(id, transfer))
-  }
-
-  (tenant, id)
-}
-
-// Returns the texts of what matches `selector` in one month of 2027.
-pub fn in_month(tab: BrowserTab, month: Str, selector: Str) -> List<Text> {
-  tab.texts(css("[data-month='2027-{month}'] {selector}"))
-}
-
-pub fn figures(tab: BrowserTab) -> List<Text> { tab.texts(css(".stats dd")) }
+import ./reports
+import ./tenancies { NewTenancy }
+import ./tenancy { GraceDays, Terms }
 
 test "a tenant sees what's owed, and each month with the payments that covered it"
     with scenarios, test_tabs {

@@ -1,34 +1,16 @@
-import test_tabs { BrowserTab, css, role }
-import server/scenarios { TestClient, anonymous, checkpoint, kill, start, wait }
+import test_tabs { css }
+import server/scenarios { kill, start, wait }
 import ../share/money { Amount, Money }
-import ./account { mailed_code, signed_in }
-import ./decisions { owed }
+import ./account
+import ./decisions
+import ./helpers {
+  agreed, day, end_with, figures, id_of, in_month, mails_from, managing, month_of, moved_in,
+  new_tenancy, owed, prepaid, sent, set_rent, signed_in, usual_terms,
+}
 import ./main { play }
-import ./people { id_of }
-import ./reports { sent }
-import ./reset
-import ./statements { figures, in_month }
-import ./tenancy { day, month_of, usual_terms }
-
-// The rent is 1,000 from January 1, with five days of grace and a fee of 50. A scene starts on
-// March 1, so until something is paid, January and February are late and March is due.
-pub fn new_tenancy(name: Str) -> NewTenancy {
-  NewTenancy {
-    name,
-    email: Email.read("{name}@example.com") else panic("that's an address"),
-    home: "{name}'s flat",
-    first_due: day("2027-01-01"),
-    terms: usual_terms,
-  }
-}
-
-// Returns a tenant who has accepted their invitation, and their tenancy's id.
-pub fn moved_in(name: Str) -> (TestClient, Text) {
-  since = checkpoint()
-  id = signed_in("admin").send(Server.tenancies.add(new_tenancy(name)))
-  anonymous().send(Server.reset.set_password(mailed_code(name, since), "a-password"))
-  (signed_in(name), id)
-}
+import ./people
+import ./reports
+import ./statements
 
 test "a tenant is invited with their first tenancy, and keeps their account for a second"
     with scenarios, test_tabs {
@@ -85,10 +67,6 @@ test "a tenancy that starts in a mistyped year is refused, and invites nobody" w
   })
 }
 
-fn agreed(client: TestClient, id: Str) -> Seen<Agreement> {
-  Seen.of(client.send(Server.statements.statement(id)).agreement)
-}
-
 test "once there's a payment, the terms of a month that's due can only be eased" with scenarios {
   play(() => {
     ((ann, id), landlord) = (moved_in("ann"), signed_in("admin"))
@@ -142,27 +120,6 @@ test "a tenancy can't end before it began, or be deleted once it has a payment" 
   })
 }
 
-// Returns how many mails Ann is sent because of this.
-pub fn mails_from(change: fn()) -> Int {
-  wait(10s)
-  since = checkpoint()
-  change()
-  wait(10s)
-  since.outgoing_calls("MAIL ann@example.com").size
-}
-
-pub fn set_rent(id: Str, month: time.Month, rent: Amount) {
-  (landlord, terms) = (signed_in("admin"), Terms { ..usual_terms, rent })
-  landlord.send(Server.tenancies.set_terms(agreed(landlord, id), month_of(month), terms))
-}
-
-// Returns Ann's tenancy, once this much has arrived on January 1.
-pub fn prepaid(amount: Amount) -> Text {
-  (_, id) = moved_in("ann")
-  signed_in("admin").send(Server.decisions.record(id, sent(amount, "01-01")))
-  id
-}
-
 test "a rise can't leave a paid month short with 30 days to go" with scenarios {
   play(() => {
     id = prepaid(4_000)
@@ -190,11 +147,6 @@ test "other new terms are accepted, and the tenant is mailed" with scenarios {
     wait(days_later * 24h)
     expect mails_from(() => set_rent(id, month, rent)) == 1
   })
-}
-
-pub fn end_with(id: Str, last_month: YearMonth?) {
-  landlord = signed_in("admin")
-  landlord.send(Server.tenancies.set_last_month(agreed(landlord, id), last_month))
 }
 
 test "reopening a tenancy charges rent for the months that are due, but never a fee"
@@ -268,13 +220,6 @@ test "a landlord adds their first tenancy" with scenarios, test_tabs {
     expect figures(tab)[0] == "$910.50"
     expect in_month(tab, "02", ".verdict span") == ["$875.50 short on Feb 18", "Late fee $35.00"]
   })
-}
-
-pub fn managing(id: Str, change: Str) -> BrowserTab {
-  tab = signed_in("admin").open_tab("/tenancies/{id}")
-  tab.click("Manage")
-  tab.click(change)
-  tab
 }
 
 test "a rise in the rent starts next month, and the tenant sees both terms"

@@ -1,12 +1,4 @@
-pub fn day(text: Str) -> Date { Date.parse(text) else panic("that isn't a date") }
-
-pub fn month_of(number: time.Month) -> YearMonth { YearMonth { year: 2027, month: number } }
-
-pub const usual_terms = Terms { rent: 1_000, grace_days: 5, late_fee: 50 }
-
-pub fn flat() -> Tenancy {
-  Tenancy { home: "The flat", first_due: day("2027-01-01"), first_terms: usual_terms }
-}
+import ./helpers { day, flat, month_of, usual_terms }
 
 test "rent that's due on the 31st is due on a short month's last day, and grace runs on from that" {
   bills = Tenancy { ..flat(), first_due: day("2027-12-31") }.bills(day("2028-01-01"))[..4]

@@ -1,9 +1,7 @@
 import test_tabs
 import server/scenarios
-import ./account { signed_in }
+import ./helpers { fallen_behind, figures, in_month, month_of, signed_in }
 import ./main { play }
-import ./statements { fallen_behind, figures, in_month }
-import ./tenancy { month_of }
 
 test "a waived fee is no longer owed, and what was paid for it moves on" with scenarios, test_tabs {
   play(() => {

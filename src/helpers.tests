@@ -1,0 +1,257 @@
+// The helpers that tests of several subjects share. One that serves a single subject stays beside
+// its tests, and `play` is in main.tests.
+import calls { CallError, Seen }
+import email { Email }
+import test_tabs { BrowserTab, css }
+import time { Date, YearMonth }
+import server/scenarios {
+  Checkpoint, TestClient, anonymous, as_user, becomes_true, checkpoint, last_as_reply, wait,
+}
+import ../share/money { Amount, Money }
+import ./account
+import ./charges
+import ./credits
+import ./decisions
+import ./payment { ForFees, Reason, Transfer }
+import ./people
+import ./rent_book { PaymentVersion }
+import ./reset
+import ./roles { Role }
+import ./spreadsheet
+import ./statements { Statement }
+import ./tenancies { Agreement, NewTenancy }
+import ./tenancy { Tenancy, Terms }
+
+// ## Plain values
+
+pub fn day(text: Str) -> Date { Date.parse(text) else panic("that isn't a date") }
+
+pub fn month_of(number: time.Month) -> YearMonth { YearMonth { year: 2027, month: number } }
+
+pub const usual_terms = Terms { rent: 1_000, grace_days: 5, late_fee: 50 }
+
+pub fn flat() -> Tenancy {
+  Tenancy { home: "The flat", first_due: day("2027-01-01"), first_terms: usual_terms }
+}
+
+pub fn sent(amount: Amount, on: Str, for_fees: ForFees? = none) -> Transfer {
+  Transfer { amount, arrived_on: day("2027-{on}"), for_fees }
+}
+
+pub fn seen(tenancy_id: Str, number: Int, revision: Int = 0) -> Seen<PaymentVersion> {
+  Seen.of(PaymentVersion { tenancy_id, number, revision })
+}
+
+// ## People and their mail
+
+// `Server.FILE.NAME(…)` makes the call that the page would. A client's `send` sends it and returns
+// the result, or fails as it would on the page. `post_call` returns the whole reply.
+
+// The settings in `play` add a landlord, who is `signed_in("admin")`.
+pub fn signed_in(name: Str) -> TestClient {
+  signing_in = Server.account.sign_in("{name}@example.com", "a-password")
+  as_user(name).with_login(anonymous().post_call(signing_in))
+}
+
+// Returns someone whom the landlord has invited, and their account's id.
+pub fn invited(name: Str, role: Role = :tenant) -> (TestClient, Text) {
+  (admin, since) = (signed_in("admin"), checkpoint())
+  admin.send(Server.people.invite(name, "{name}@example.com", role))
+  accept(mailed_code(name, since))
+  (signed_in(name), id_of(admin, name))
+}
+
+pub fn id_of(staff: TestClient, name: Str) -> Text {
+  everyone = staff.send(Server.people.list())
+  copy (everyone.first_where(it => it.email == "{name}@example.com") else panic("not listed")).id
+}
+
+// Uses an invitation's link.
+pub fn accept(code: Str) {
+  anonymous().send(Server.reset.set_password(code, "a-password"))
+}
+
+// Returns the code that ends the link in the newest mail to them.
+pub fn mailed_code(name: Str, since: Checkpoint) -> Text {
+  to_them: Text = "MAIL {name.lower_ascii()}@example.com"
+  expect becomes_true(20s, () => not since.outgoing_calls(to_them).is_empty())
+  line = copy last_as_reply(since.outgoing_calls(to_them)).body.lines()[0]
+  Text(line.cut('#').1 else panic("it starts with a link"))
+}
+
+// Returns how many mails Ann is sent because of this.
+pub fn mails_from(change: fn()) -> Int {
+  wait(10s)
+  since = checkpoint()
+  change()
+  wait(10s)
+  since.outgoing_calls("MAIL ann@example.com").size
+}
+
+// ## Tenancies to start from
+
+// The rent is 1,000 from January 1, with five days of grace and a fee of 50. A scene starts on
+// March 1, so until something is paid, January and February are late and March is due.
+pub fn new_tenancy(name: Str) -> NewTenancy {
+  NewTenancy {
+    name,
+    email: Email.read("{name}@example.com") else panic("that's an address"),
+    home: "{name}'s flat",
+    first_due: day("2027-01-01"),
+    terms: usual_terms,
+  }
+}
+
+// Returns a tenant who has accepted their invitation, and their tenancy's id.
+pub fn moved_in(name: Str) -> (TestClient, Text) {
+  since = checkpoint()
+  id = signed_in("admin").send(Server.tenancies.add(new_tenancy(name)))
+  accept(mailed_code(name, since))
+  (signed_in(name), id)
+}
+
+// Returns Ann's tenancy, once this much has arrived on January 1.
+pub fn prepaid(amount: Amount) -> Text {
+  (_, id) = moved_in("ann")
+  signed_in("admin").send(Server.decisions.record(id, sent(amount, "01-01")))
+  id
+}
+
+// Returns Ann's tenancy on March 10, with these payments confirmed.
+pub fn on_march_10(transfers: [Transfer]) -> Text {
+  wait(9 * 24h)
+  (_, id) = moved_in("ann")
+  for transfer in transfers {
+    signed_in("admin").send(Server.decisions.record(id, transfer))
+  }
+
+  id
+}
+
+pub fn paid_up() -> Text {
+  on_march_10(["01-01", "02-01", "03-01"].map(on => sent(1_000, on)))
+}
+
+// January is 400 short. That takes 400 of February's payment, and a third one pays half a fee.
+pub fn fallen_behind(name: Str) -> (TestClient, Text) {
+  ((tenant, id), landlord) = (moved_in(name), signed_in("admin"))
+  for transfer in [sent(600, "01-03"), sent(1_000, "02-01"), sent(425, "02-10", for_fees: 25)] {
+    landlord.send(Server.decisions.record(id, transfer))
+  }
+
+  (tenant, id)
+}
+
+pub fn add_garage(first_due: Str = "2027-01-01") -> Text {
+  signed_in("admin").send(Server.tenancies.add(NewTenancy {
+    ..new_tenancy("ann"),
+    home: "Garage",
+    first_due: day(first_due),
+    terms: Terms { ..usual_terms, rent: 100, late_fee: 10 },
+  }))
+}
+
+// ## What a landlord does
+
+pub fn credit(id: Str, month: time.Month, amount: Amount, reason: Reason = "Repair") {
+  signed_in("admin").send(Server.credits.give(id, month_of(month), amount, reason))
+}
+
+pub fn charge(id: Str, amount: Amount, reason: Reason = "Water") {
+  signed_in("admin").send(Server.charges.add(id, amount, reason))
+}
+
+pub fn set_rent(id: Str, month: time.Month, rent: Amount) {
+  (landlord, terms) = (signed_in("admin"), Terms { ..usual_terms, rent })
+  landlord.send(Server.tenancies.set_terms(agreed(landlord, id), month_of(month), terms))
+}
+
+pub fn end_with(id: Str, last_month: YearMonth?) {
+  landlord = signed_in("admin")
+  landlord.send(Server.tenancies.set_last_month(agreed(landlord, id), last_month))
+}
+
+// Sends an amount and a reason that the page's types can't hold, and then ones that they can.
+pub fn statuses_at_limits(export: Str, other_fields: Str) -> List<Int> {
+  entries: List<(Text, Text)> = [
+    ("0", "Why"),
+    ("1000000.01", "Why"),
+    ("1", " "),
+    ("1", "x".repeat(201)),
+    ("1000000", "x".repeat(200)),
+  ]
+
+  entries.map(((amount, reason)) => {
+    body = "\{{other_fields},\"amount\":{amount},\"reason\":\"{reason}\"}"
+    Int(signed_in("admin").post("/_calls/{export}", body).status())
+  })
+}
+
+// Returns why the caller is asked whether it's a separate payment, or none if the call is saved.
+pub fn question(call: fn() fails CallError) -> Text? {
+  call() catch refusal {
+    expect refusal.code == "lookalike"
+    return refusal.message
+  }
+
+  none
+}
+
+// ## Reading a statement
+
+pub fn shown(id: Str) -> Statement { signed_in("ann").send(Server.statements.statement(id)) }
+
+// With nothing paid, that's three rents and two fees, or 3,100.
+pub fn owed(tenant: TestClient, id: Str) -> Money {
+  tenant.send(Server.statements.statement(id)).balance.owed
+}
+
+pub fn owed_and_ahead(id: Str) -> (Money, Money) {
+  balance = shown(id).balance
+  (balance.owed, balance.ahead)
+}
+
+pub fn agreed(client: TestClient, id: Str) -> Seen<Agreement> {
+  Seen.of(client.send(Server.statements.statement(id)).agreement)
+}
+
+// A payment as it stands now.
+pub fn current(id: Str, number: Int) -> Seen<PaymentVersion> {
+  Seen.of(signed_in("admin").send(Server.statements.statement(id)).payments[number - 1].version)
+}
+
+// The CSV writer is free to put quotes around any cell.
+pub fn sheet_rows(id: Str) -> List<Text> {
+  signed_in("ann")
+    .send(Server.spreadsheet.as_csv(id))
+    .replace(`"`, "")
+    .lines()[1..]
+    .map(it => Text(it))
+}
+
+// ## On the page
+
+pub fn sign_in_by_form(tab: BrowserTab, name: Str, password: Str) {
+  tab.type("Email", "{name}@example.com")
+  tab.type("Password", password)
+  tab.click("Sign in")
+}
+
+pub fn managing(id: Str, change: Str) -> BrowserTab {
+  tab = signed_in("admin").open_tab("/tenancies/{id}")
+  tab.click("Manage")
+  tab.click(change)
+  tab
+}
+
+pub fn fill_in(tab: BrowserTab, amount: Str, on: Str) {
+  tab.type("Amount", amount)
+  tab.type("Day the money arrived", "2027-{on}")
+}
+
+pub fn figures(tab: BrowserTab) -> List<Text> { tab.texts(css(".stats dd")) }
+
+// Returns the texts of what matches `selector` in one month of 2027.
+pub fn in_month(tab: BrowserTab, month: Str, selector: Str) -> List<Text> {
+  tab.texts(css("[data-month='2027-{month}'] {selector}"))
+}
