@@ -3,23 +3,18 @@ import tasks
 import test_tabs { BrowserTab, css }
 import server/scenarios { checkpoint, kill, start, wait }
 import ../share/money { Money }
-import ./decisions
 import ./helpers {
-  charge, credit, day, end_with, figures, invited, mails_from, managing, month_of, moved_in,
-  on_march_10, owed_and_ahead, paid_up, sent, set_rent, sheet_rows, shown, signed_in,
+  charge, credit, day, end_with, figures, having_paid, invited, mails_from, managing, month_of,
+  moved_in, owed_and_ahead, paid_up, record, sent, set_rent, sheet_rows, shown, signed_in,
   statuses_at_limits,
 }
 import ./main { play }
 import ./office { Settings }
-import ./payment { ForFees, Transfer }
+import ./payment { ForFees }
 import ./tenancies
 
 fn cancel_charge(id: Str, number: Int) {
   signed_in("admin").send(Server.charges.cancel(id, number, "Misread"))
-}
-
-fn record(id: Str, transfer: Transfer) {
-  signed_in("admin").send(Server.decisions.record(id, transfer, is_separate: true))
 }
 
 test "a charge is owed at once, and paid only by what's sent for it beyond the rent"
@@ -42,16 +37,19 @@ test "a charge takes nothing that was paid ahead before its day" with scenarios 
   for_fees: ForFees? = each(none, some(80))
   play(() => {
     id = paid_up()
-    record(id, sent(1_000, "03-05", for_fees: for_fees))
+    record(id, sent(1_000, "03-05", for_fees: for_fees), is_separate: true)
     charge(id, 80)
     expect owed_and_ahead(id) == (80, 1_000)
   })
 }
 
-// A scene can't start in February, so this is the ticket's fifth case a month later. February and
-// April are late, 80 was charged on March 15, and on April 10 100 arrives for fees and charges.
+// February and April are late, and 80 was charged between them, on March 15. It's April 10, and 100
+// has arrived for fees and charges.
 fn partly_paid() -> Text {
-  id = on_march_10([sent(1_000, "01-01"), sent(1_000, "02-10"), sent(1_000, "03-01")])
+  id = having_paid(
+    [sent(1_000, "01-01"), sent(1_000, "02-10"), sent(1_000, "03-01")],
+    today: "03-10",
+  )
   wait(5 * 24h)
   charge(id, 80)
   wait(26 * 24h)
@@ -100,7 +98,7 @@ test "money beyond the last month pays a charge at once" with scenarios {
 
 test "a charge doesn't fix the terms or prevent deletion" with scenarios {
   play(() => {
-    id = on_march_10([])
+    id = having_paid([], today: "03-10")
     charge(id, 80)
     set_rent(id, 1, 1_200)
     expect owed_and_ahead(id) == (3_830, 0)
@@ -245,7 +243,7 @@ test "a charge is added once, whatever the network does" with scenarios, test_ta
 test "the overview shows unpaid charges apart from fees, even once a tenancy has ended"
     with scenarios, test_tabs {
   play(() => {
-    id = on_march_10([sent(2_000, "01-01")])
+    id = having_paid([sent(2_000, "01-01")], today: "03-10")
     end_with(id, month_of(2))
     charge(id, 250, reason: "Damage")
     tab = signed_in("admin").open_tab("/")
@@ -261,7 +259,7 @@ test "a payment of just what's owed is ticked for fees and charges, and clears t
     with scenarios, test_tabs {
   (march_paid_on, unpaid): (Str, Str) = each(("03-01", "80.00"), ("03-09", "130.00"))
   play(() => {
-    id = on_march_10([sent(2_000, "01-01"), sent(1_000, march_paid_on)])
+    id = having_paid([sent(2_000, "01-01"), sent(1_000, march_paid_on)], today: "03-10")
     charge(id, 80)
     tab = signed_in("admin").open_tab("/tenancies/{id}")
     tab.click("Record a payment")

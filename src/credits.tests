@@ -3,8 +3,8 @@ import tasks
 import test_tabs { css }
 import server/scenarios { checkpoint, kill, start, wait }
 import ./helpers {
-  credit, day, end_with, figures, in_month, invited, mails_from, managing, month_of, moved_in,
-  on_march_10, owed_and_ahead, paid_up, sent, set_rent, sheet_rows, shown, signed_in,
+  credit, day, end_with, figures, having_paid, in_month, invited, mails_from, managing, month_of,
+  moved_in, owed_and_ahead, paid_up, sent, set_rent, sheet_rows, shown, signed_in,
   statuses_at_limits,
 }
 import ./main { play }
@@ -12,7 +12,7 @@ import ./tenancies
 
 // January was 120 short, and so each month since has been.
 fn with_a_repair() -> Text {
-  on_march_10([sent(880, "01-01"), sent(1_000, "02-01"), sent(1_000, "03-01")])
+  having_paid([sent(880, "01-01"), sent(1_000, "02-01"), sent(1_000, "03-01")], today: "03-10")
 }
 
 fn next_rent(id: Str) -> Text? {
@@ -43,7 +43,10 @@ test "a credit doesn't excuse an earlier month" with scenarios {
 }
 
 fn with_a_repair_paid_for() -> Text {
-  on_march_10([sent(880, "01-01"), sent(1_170, "02-01", for_fees: 50), sent(1_000, "03-01")])
+  having_paid(
+    [sent(880, "01-01"), sent(1_170, "02-01", for_fees: 50), sent(1_000, "03-01")],
+    today: "03-10",
+  )
 }
 
 test "the money that a credit frees moves on, and the credit is no payment" with scenarios {
@@ -78,7 +81,7 @@ test "a month that's credited in full takes no more, counts as paid, and isn't l
 
 test "a month that's credited in full isn't late, even among months that are" with scenarios {
   play(() => {
-    id = on_march_10([])
+    id = having_paid([], today: "03-10")
     credit(id, 2, 1_000)
     expect shown(id).months.map(it => it.standing) == [:overdue, :on_time, :overdue, :upcoming]
     expect owed_and_ahead(id) == (2_100, 0)
@@ -106,7 +109,7 @@ test "a credit is given, and counts, only while its month is billed" with scenar
 
 test "a credit doesn't fix the terms or prevent deletion" with scenarios {
   play(() => {
-    id = on_march_10([])
+    id = having_paid([], today: "03-10")
     credit(id, 1, 120)
     set_rent(id, 1, 1_200)
     expect owed_and_ahead(id) == (3_630, 0)
@@ -117,7 +120,7 @@ test "a credit doesn't fix the terms or prevent deletion" with scenarios {
 test "a credit that's out of range, has no reason or is a tenant's is refused, and not mailed"
     with scenarios {
   play(() => {
-    id = on_march_10([])
+    id = having_paid([], today: "03-10")
     set_rent(id, 1, 1_000_000)
     expect mails_from(() => {
       expect signed_in("ann").send(Server.credits.give(id, month_of(1), 1, "Mine")) fails e
@@ -248,7 +251,7 @@ test "every credit is listed and printed, even for a month that's far off or no 
 test "the overview expects less rent of a credited month, and counts none as received"
     with scenarios, test_tabs {
   play(() => {
-    credit(on_march_10([sent(2_100, "01-01")]), 3, 300)
+    credit(having_paid([sent(2_100, "01-01")], today: "03-10"), 3, 300)
     expect figures(signed_in("admin").open_tab("/"))[..3] == ["$100.00", "of $700.00", "$600.00"]
   })
 }

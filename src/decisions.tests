@@ -2,7 +2,8 @@ import tasks
 import test_tabs { BrowserTab, css, role }
 import server/scenarios { anonymous, becomes_true, kill, start, wait }
 import ./helpers {
-  day, figures, fill_in, in_month, invited, moved_in, new_tenancy, owed, seen, sent, signed_in,
+  day, figures, fill_in, in_month, invited, moved_in, new_tenancy, owed, record, seen, sent,
+  signed_in,
 }
 import ./main { play }
 import ./reports
@@ -301,7 +302,7 @@ test "the preview follows the amount for fees" with scenarios, test_tabs {
     tab = signed_in("admin").open_tab("/tenancies/{id}")
     tab.click("Record a payment")
     fill_in(tab, "2550", "02-20")
-    signed_in("admin").send(Server.decisions.record(id, sent(500, "03-01")))
+    record(id, sent(500, "03-01"))
     tab.click("This includes money for fees and charges")
     expect tab.texts(css(".fee-changes li")) == ["No late fee would change."]
     tab.type("Amount for fees and charges", "50")

@@ -103,45 +103,44 @@ pub fn new_tenancy(name: Str) -> NewTenancy {
 }
 
 // Returns a tenant who has accepted their invitation, and their tenancy's id.
-pub fn moved_in(name: Str) -> (TestClient, Text) {
+pub fn moved_in(
+  name: Str,
+  first_due: Str = "01-01",
+  terms: Terms = usual_terms,
+) -> (TestClient, Text) {
+  tenancy = NewTenancy { ..new_tenancy(name), first_due: day("2027-{first_due}"), terms }
   since = checkpoint()
-  id = signed_in("admin").send(Server.tenancies.add(new_tenancy(name)))
+  id = signed_in("admin").send(Server.tenancies.add(tenancy))
   accept(mailed_code(name, since))
   (signed_in(name), id)
 }
 
-// Returns Ann's tenancy, once this much has arrived on January 1.
-pub fn prepaid(amount: Amount) -> Text {
-  (_, id) = moved_in("ann")
-  signed_in("admin").send(Server.decisions.record(id, sent(amount, "01-01")))
+// Begins a scene. It waits for that day of 2027, moves Ann in and records these payments, and
+// returns her tenancy's id.
+pub fn having_paid(
+  transfers: [Transfer],
+  today: Str = "03-01",
+  first_due: Str = "01-01",
+  terms: Terms = usual_terms,
+) -> Text {
+  wait(time.days_between(day("2027-03-01"), day("2027-{today}")) * 24h)
+  (_, id) = moved_in("ann", first_due: first_due, terms: terms)
+  for transfer in transfers { record(id, transfer) }
   id
 }
 
-// Returns Ann's tenancy on March 10, with these payments confirmed.
-pub fn on_march_10(transfers: [Transfer]) -> Text {
-  wait(9 * 24h)
-  (_, id) = moved_in("ann")
-  for transfer in transfers {
-    signed_in("admin").send(Server.decisions.record(id, transfer))
-  }
-
-  id
-}
-
+// It's March 10, and each month has been paid on its due date.
 pub fn paid_up() -> Text {
-  on_march_10(["01-01", "02-01", "03-01"].map(on => sent(1_000, on)))
+  having_paid(["01-01", "02-01", "03-01"].map(on => sent(1_000, on)), today: "03-10")
 }
 
 // January is 400 short. That takes 400 of February's payment, and a third one pays half a fee.
-pub fn fallen_behind(name: Str) -> (TestClient, Text) {
-  ((tenant, id), landlord) = (moved_in(name), signed_in("admin"))
-  for transfer in [sent(600, "01-03"), sent(1_000, "02-01"), sent(425, "02-10", for_fees: 25)] {
-    landlord.send(Server.decisions.record(id, transfer))
-  }
-
-  (tenant, id)
+pub fn fallen_behind() -> (TestClient, Text) {
+  id = having_paid([sent(600, "01-03"), sent(1_000, "02-01"), sent(425, "02-10", for_fees: 25)])
+  (signed_in("ann"), id)
 }
 
+// Adds a second tenancy for Ann.
 pub fn add_garage(first_due: Str = "2027-01-01") -> Text {
   signed_in("admin").send(Server.tenancies.add(NewTenancy {
     ..new_tenancy("ann"),
@@ -152,6 +151,10 @@ pub fn add_garage(first_due: Str = "2027-01-01") -> Text {
 }
 
 // ## What a landlord does
+
+pub fn record(id: Str, transfer: Transfer, is_separate: Bool = false) {
+  signed_in("admin").send(Server.decisions.record(id, transfer, is_separate: is_separate))
+}
 
 pub fn credit(id: Str, month: time.Month, amount: Amount, reason: Reason = "Repair") {
   signed_in("admin").send(Server.credits.give(id, month_of(month), amount, reason))

@@ -5,8 +5,8 @@ import server/scenarios { checkpoint, kill, start, wait }
 import ../share/money { Money }
 import ./decisions
 import ./helpers {
-  add_garage, current, day, fill_in, id_of, invited, mails_from, moved_in, on_march_10,
-  owed_and_ahead, question, seen, sent, sheet_rows, shown, signed_in,
+  add_garage, current, day, fill_in, having_paid, id_of, invited, mails_from, moved_in,
+  owed_and_ahead, question, record, seen, sent, sheet_rows, shown, signed_in,
 }
 import ./main { play }
 import ./payment { Status }
@@ -17,7 +17,8 @@ import ./tenancies
 // It's March 10. Ann has reported the flat's February rent on her garage, where it's confirmed as
 // payment #2. Returns the flat and the garage.
 fn misfiled(february: Transfer = sent(1_000, "02-01")) -> (Text, Text) {
-  (flat, garage) = (on_march_10([sent(1_000, "01-01"), sent(1_000, "03-01")]), add_garage())
+  (flat, garage) =
+    (having_paid([sent(1_000, "01-01"), sent(1_000, "03-01")], today: "03-10"), add_garage())
   landlord = signed_in("admin")
   landlord.send(Server.decisions.record(garage, sent(300, "01-01")))
   signed_in("ann").send(Server.reports.report(garage, february, note: "February"))
@@ -315,8 +316,7 @@ test "a landlord is asked too, about the same amount within five days" with scen
   play(() => {
     (flat, garage) = misfiled()
     move_to(flat, garage, 2)
-    expect question(() => signed_in("admin").send(Server.decisions.record(garage, transfer)))
-      == if is_asked { some(was_moved) } else { none }
+    expect question(() => record(garage, transfer)) == if is_asked { some(was_moved) } else { none }
   })
 }
 
@@ -324,7 +324,7 @@ test "a payment that's moved to where one like it has left is questioned" with s
   play(() => {
     ((flat, garage), (_, bos)) = (misfiled(), moved_in("bo"))
     move_to(flat, garage, 2)
-    signed_in("admin").send(Server.decisions.record(bos, sent(1_000, "02-03")))
+    record(bos, sent(1_000, "02-03"))
     expect question(() => move_to(garage, bos, 1)) == "Garage: {was_moved}"
   })
 }
@@ -556,7 +556,7 @@ test "the form asks whether it's a separate payment, and waits for a yes"
     with scenarios, test_tabs {
   play(() => {
     (flat, garage) = misfiled()
-    signed_in("admin").send(Server.decisions.record(flat, sent(1_000, "02-03")))
+    record(flat, sent(1_000, "02-03"))
     tab = moving(garage, 2, the_flat)
     tab.click("Move payment")
     expect tab.is_visible(

@@ -2,7 +2,7 @@ import calls { Edit, Seen }
 import server/scenarios { checkpoint, wait }
 import ./decisions
 import ./helpers {
-  end_with, id_of, mails_from, month_of, moved_in, new_tenancy, prepaid, seen, sent, set_rent,
+  end_with, having_paid, id_of, mails_from, month_of, moved_in, new_tenancy, seen, sent, set_rent,
   signed_in, usual_terms,
 }
 import ./main { play }
@@ -104,7 +104,7 @@ test "a tenant is mailed just when their terms or their last month have changed"
     with scenarios {
   set_time_limit(2m)
   play(() => {
-    (id, landlord) = (prepaid(1_000), signed_in("admin"))
+    (id, landlord) = (having_paid([sent(1_000, "01-01")]), signed_in("admin"))
     landlord.send(Server.decisions.record(id, sent(3_000, "02-10")))
     for change in changes {
       was = landlord.send(Server.statements.statement(id))

@@ -8,7 +8,7 @@ import ./tenancies { NewTenancy }
 
 // Ann owes March and fees, Bo has paid April too, and Cy has only reported January.
 fn three_tenancies() -> BrowserTab {
-  (_, (_, bo_id), (cy, cy_id)) = (fallen_behind("ann"), moved_in("bo"), moved_in("cy"))
+  (_, (_, bo_id), (cy, cy_id)) = (fallen_behind(), moved_in("bo"), moved_in("cy"))
   landlord = signed_in("admin")
   landlord.send(Server.decisions.record(bo_id, sent(4_000, "01-01")))
   cy.send(Server.reports.report(cy_id, sent(1_200, "01-05")))

@@ -1,26 +1,13 @@
-import server/scenarios { TestClient, wait }
+import server/scenarios
 import ./decisions
-import ./helpers { day, month_of, moved_in, new_tenancy, seen, sent, signed_in, usual_terms }
+import ./helpers {
+  day, having_paid, month_of, owed_and_ahead, record, seen, sent, shown, signed_in, usual_terms,
+}
 import ./main { play }
 import ./reports
 import ./statements { Statement }
-import ./tenancies { NewTenancy }
 import ./tenancy { Terms }
 import ./waivers
-
-// Returns Ann and her tenancy on March 8, once these payments have been recorded.
-fn having_paid(transfers: [Transfer]) -> (TestClient, Text) {
-  (ann, id) = moved_in("ann")
-  wait(7 * 24h)
-  landlord = signed_in("admin")
-  for transfer in transfers { landlord.send(Server.decisions.record(id, transfer)) }
-  (ann, id)
-}
-
-fn statement_after(transfers: [Transfer]) -> Statement {
-  (ann, id) = having_paid(transfers)
-  ann.send(Server.statements.statement(id))
-}
 
 // January and February are paid late, and half of March in time.
 fn two_late_months() -> List<Transfer> {
@@ -37,7 +24,8 @@ fn march_cover(statement: Statement) -> List<Money> {
 
 test "a payment pays just the fee that it said, and the rest keeps March on time" with scenarios {
   play(() => {
-    statement = statement_after(two_late_months() + [sent(550, "02-20", for_fees: 50)])
+    statement =
+      shown(having_paid(two_late_months() + [sent(550, "02-20", for_fees: 50)], today: "03-08"))
     expect unpaid_fees(statement) == [0, 50, 0] and statement.balance.owed == 50
     expect statement.months[2].standing is :on_time and march_cover(statement) == [500, 500]
   })
@@ -45,19 +33,20 @@ test "a payment pays just the fee that it said, and the rest keeps March on time
 
 test "a correction that adds an older fee takes nothing more from March's rent" with scenarios {
   play(() => {
-    (ann, id) = having_paid([
+    transfers = [
       sent(1_000, "01-05"),
       sent(1_000, "02-10"),
       sent(550, "02-20", for_fees: 50),
       sent(500, "03-01"),
-    ])
+    ]
 
-    before = ann.send(Server.statements.statement(id))
+    id = having_paid(transfers, today: "03-08")
+    before = shown(id)
     expect before.months[..3].map(it => it.fee) == [0, 50, 0] and before.balance.owed == 0
 
     signed_in("admin")
       .send(Server.decisions.confirm(seen(id, 1), sent(1_000, "01-07"), note: "Slow"))
-    after = ann.send(Server.statements.statement(id))
+    after = shown(id)
     expect after.months[0].fee == 50 and unpaid_fees(after) == [0, 50, 0]
     expect after.months[2].standing is :on_time and after.balance.owed == 50
   })
@@ -68,7 +57,7 @@ test "a payment that says enough for both fees, or was saved with just a tick, p
   ticked = TransferV1 { amount: 550, arrived_on: day("2027-02-20"), includes_fees: true }
   transfer = each(sent(550, "02-20", for_fees: 100), Transfer.upgrade(ticked))
   play(() => {
-    statement = statement_after(two_late_months() + [transfer])
+    statement = shown(having_paid(two_late_months() + [transfer], today: "03-08"))
     expect unpaid_fees(statement) == [0, 0, 50] and statement.months[2].shortfall == 50
     expect statement.balance.owed == 100
   })
@@ -82,12 +71,12 @@ test "a saved tick stands for the whole payment, and no tick for none of it" (sa
 
 test "what was said to be for fees is rent once they're waived" with scenarios {
   play(() => {
-    (ann, id) = having_paid(two_late_months() + [sent(550, "02-20", for_fees: 50)])
+    id = having_paid(two_late_months() + [sent(550, "02-20", for_fees: 50)], today: "03-08")
     for n in [1, 2] {
       signed_in("admin").send(Server.waivers.waive(id, month_of(n), "Ill"))
     }
 
-    statement = ann.send(Server.statements.statement(id))
+    statement = shown(id)
     expect march_cover(statement) == [550, 450]
     expect statement.balance.owed == 0 and statement.balance.ahead == 50
   })
@@ -95,7 +84,7 @@ test "what was said to be for fees is rent once they're waived" with scenarios {
 
 test "missing later months doesn't take back a fee that was paid" with scenarios {
   play(() => {
-    statement = statement_after([sent(1_050, "01-10", for_fees: 50)])
+    statement = shown(having_paid([sent(1_050, "01-10", for_fees: 50)], today: "03-08"))
     expect unpaid_fees(statement) == [0, 50, 50] and statement.balance.owed == 2_100
     expect statement.months[1..3].map(it => it.shortfall) == [1_000, 1_000]
   })
@@ -103,12 +92,13 @@ test "missing later months doesn't take back a fee that was paid" with scenarios
 
 test "a month that a payment can pay in full comes before the fee that it named" with scenarios {
   play(() => {
-    statement = statement_after([
+    transfers = [
       sent(1_000, "01-10"),
       sent(1_000, "01-28", for_fees: 50),
       sent(1_000, "03-01", for_fees: 50),
-    ])
+    ]
 
+    statement = shown(having_paid(transfers, today: "03-08"))
     expect statement.months[1..3].all(it => it.standing is :on_time)
     expect unpaid_fees(statement) == [50, 0, 0] and statement.balance.owed == 50
   })
@@ -117,33 +107,25 @@ test "a month that a payment can pay in full comes before the fee that it named"
 test "a correction can lower the amount for fees, but not raise it above the report"
     with scenarios {
   play(() => {
-    ((ann, id), landlord) = (having_paid(two_late_months()), signed_in("admin"))
+    (id, landlord) = (having_paid(two_late_months(), today: "03-08"), signed_in("admin"))
     reported = sent(550, "02-20", for_fees: 50)
     (higher, lower) = (sent(550, "02-20", for_fees: 100), sent(550, "02-20", for_fees: 25))
-    ann.send(Server.reports.report(id, reported))
+    signed_in("ann").send(Server.reports.report(id, reported))
     expect landlord.send(Server.decisions.confirm(seen(id, 4), higher, note: "Both")) fails e
       and e.message
         == "The tenant reported 50.00 for fees and charges, so you can't raise it above that."
-    expect ann.send(Server.statements.statement(id)).waiting.size == 1
+    expect shown(id).waiting.size == 1
     expect landlord.send(Server.decisions.confirm(seen(id, 4), lower)) fails e
       and e.message == "Tell the tenant why you've changed it."
 
     landlord.send(Server.decisions.confirm(seen(id, 4), lower, note: "As we agreed"))
-    statement = ann.send(Server.statements.statement(id))
+    statement = shown(id)
     expect statement.months[2].standing is :on_time
     expect statement.balance.fees == 75 and statement.balance.ahead == 25
 
     landlord.send(Server.decisions.confirm(seen(id, 4, revision: 1), reported, note: "My mistake"))
-    expect ann.send(Server.statements.statement(id)).balance.fees == 50
+    expect shown(id).balance.fees == 50
   })
-}
-
-// Returns the statement on March 1, once these payments have been recorded.
-fn on_march_1(transfers: [Transfer], rent: Amount = 1_000) -> Statement {
-  (landlord, terms) = (signed_in("admin"), Terms { ..usual_terms, rent })
-  id = landlord.send(Server.tenancies.add(NewTenancy { ..new_tenancy("ann"), terms }))
-  for transfer in transfers { landlord.send(Server.decisions.record(id, transfer)) }
-  landlord.send(Server.statements.statement(id))
 }
 
 test "paying just what's owed clears it, though the fees come to a month's rent" with scenarios {
@@ -153,14 +135,14 @@ test "paying just what's owed clears it, though the fees come to a month's rent"
   )
 
   play(() => {
-    balance = on_march_1(transfers, rent: 100).balance
+    balance = shown(having_paid(transfers, terms: Terms { ..usual_terms, rent: 100 })).balance
     expect balance.owed == 0 and balance.ahead == 0
   })
 }
 
 test "a payment that's all for fees pays them, though it could finish next month" with scenarios {
   play(() => {
-    balance = on_march_1([sent(3_960, "01-10"), sent(50, "03-01", for_fees: 50)]).balance
+    balance = shown(having_paid([sent(3_960, "01-10"), sent(50, "03-01", for_fees: 50)])).balance
     expect balance.owed == 0 and balance.ahead == 960
   })
 }
@@ -170,24 +152,9 @@ test "the amount for fees goes to a later month only to finish what the payment'
   (amount, march_lacks, fee_owed): (Amount, Money, Money) =
     each((1_000, 0, 50), (1_050, 0, 0), (500, 550, 0))
   play(() => {
-    statement = on_march_1([sent(2_000, "01-10"), sent(amount, "02-25", for_fees: 50)])
+    statement = shown(having_paid([sent(2_000, "01-10"), sent(amount, "02-25", for_fees: 50)]))
     expect statement.months[2].rent_unpaid == march_lacks and statement.balance.fees == fee_owed
     expect statement.balance.owed == march_lacks + fee_owed
-  })
-}
-
-// The tenancy starts with February, and both months are late. Returns what's owed and what's paid
-// ahead on March 10, after each of that day's payments.
-fn balances_after(rent_on_march_7: Amount, todays: [Transfer]) -> List<(Money, Money)> {
-  wait(9 * 24h)
-  landlord = signed_in("admin")
-  tenancy = NewTenancy { ..new_tenancy("ann"), first_due: day("2027-02-01") }
-  id = landlord.send(Server.tenancies.add(tenancy))
-  landlord.send(Server.decisions.record(id, sent(rent_on_march_7, "03-07")))
-  todays.map(transfer => {
-    landlord.send(Server.decisions.record(id, transfer))
-    balance = landlord.send(Server.statements.statement(id)).balance
-    (balance.owed, balance.ahead)
   })
 }
 
@@ -195,6 +162,7 @@ fn today(amount: Amount, for_fees: ForFees) -> Transfer {
   sent(amount, "03-10", for_fees: for_fees)
 }
 
+// In this test and the next, the tenancy starts with February, and both its months are late.
 test "paying just what's owed clears it after other payments with fees that day" with scenarios {
   (todays, owed): (List<Transfer>, List<Money>) = each(
     ([today(500, 50), today(600, 100)], [600, 0]),
@@ -204,12 +172,20 @@ test "paying just what's owed clears it after other payments with fees that day"
   )
 
   play(() => {
-    expect balances_after(1_000, todays) == owed.map(it => (it, Money(0)))
+    id = having_paid([sent(1_000, "03-07")], today: "03-10", first_due: "02-01")
+    for i, transfer in todays {
+      record(id, transfer)
+      expect owed_and_ahead(id) == (owed[i], 0)
+    }
   })
 }
 
 test "two amounts for fees on one day aren't added up to finish a later month" with scenarios {
   play(() => {
-    expect balances_after(2_000, [today(960, 50), today(50, 50)]) == [(50, 910), (0, 910)]
+    id = having_paid([sent(2_000, "03-07")], today: "03-10", first_due: "02-01")
+    record(id, today(960, 50))
+    expect owed_and_ahead(id) == (50, 910)
+    record(id, today(50, 50))
+    expect owed_and_ahead(id) == (0, 910)
   })
 }

@@ -6,7 +6,7 @@ import server/scenarios { TestClient, kill, start, wait }
 import ../share/money { Money }
 import ./charges
 import ./credits
-import ./helpers { charge, credit, month_of, moved_in, new_tenancy, seen, sheet_rows, signed_in }
+import ./helpers { month_of, moved_in, new_tenancy, seen, sheet_rows, signed_in }
 import ./ledger { Debit, Desk, Drawn, Notes, as_notes, file_by_hand, four_bills, nth_day }
 import ./main { play }
 import ./moves

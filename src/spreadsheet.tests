@@ -6,7 +6,7 @@ import ./reports
 
 test "a tenant downloads their statement, and no other tenant can" with scenarios, test_tabs {
   play(() => {
-    (ann, id) = fallen_behind("ann")
+    (ann, id) = fallen_behind()
     ann.send(Server.reports.report(id, sent(70, "01-20")))
     tab = ann.open_tab("/")
     tab.click("Download")

@@ -4,8 +4,8 @@ import server/scenarios { TestClient, wait }
 import ../share/money { Amount, Money }
 import ./decisions
 import ./helpers {
-  end_with, fallen_behind, figures, fill_in, in_month, month_of, moved_in, new_tenancy, prepaid,
-  seen, sent, signed_in, usual_terms,
+  end_with, fallen_behind, figures, fill_in, having_paid, in_month, month_of, moved_in, new_tenancy,
+  record, seen, sent, signed_in, usual_terms,
 }
 import ./main { play }
 import ./reports
@@ -15,7 +15,7 @@ import ./tenancy { GraceDays, Terms }
 test "a tenant sees what's owed, and each month with the payments that covered it"
     with scenarios, test_tabs {
   play(() => {
-    tab = fallen_behind("ann").0.open_tab("/")
+    tab = fallen_behind().0.open_tab("/")
     expect figures(tab) == [
       "$1,075.00",
       "On time until Mar 6",
@@ -42,7 +42,7 @@ test "a tenant sees what's owed, and each month with the payments that covered i
 
 test "each fee shows the shortfall behind it" with scenarios, test_tabs {
   play(() => {
-    tab = fallen_behind("ann").0.open_tab("/")
+    tab = fallen_behind().0.open_tab("/")
     expect in_month(tab, "01", ".verdict span") == ["$400.00 short on Jan 6", "Late fee $50.00"]
     expect in_month(tab, "01", ".shortfall p")[1..] == [
       "By the end of that day, $600.00 of this month's $1,000.00 had arrived.",
@@ -68,7 +68,7 @@ test "a payment on the last day of grace is drawn as in time" with scenarios, te
 
 test "a fee appears when the last day of grace ends, and not before" with scenarios, test_tabs {
   play(() => {
-    (ann, _) = fallen_behind("ann")
+    (ann, _) = fallen_behind()
     wait(134h + 50m)  // It's now about 23:50 on March 6.
     tab = ann.open_tab("/")
     expect in_month(tab, "03", ".badge") == ["Due"]
@@ -133,7 +133,7 @@ test "rent is said to be on time until just the day before any is overdue"
 test "money that's paid ahead is shown against the next rent" with scenarios, test_tabs {
   play(() => {
     (ann, id) = moved_in("ann")
-    signed_in("admin").send(Server.decisions.record(id, sent(3_250, "01-01")))
+    record(id, sent(3_250, "01-01"))
     expect figures(ann.open_tab("/")) == [
       "$0.00",
       "Rent is up to date",
@@ -151,7 +151,7 @@ test "the next rent is the first that's still to pay, and the form suggests it"
     with scenarios, test_tabs {
   (paid, next): (Amount, Str) = each((4_000, "1,000.00"), (4_200, "800.00"))
   play(() => {
-    _ = prepaid(paid)
+    _ = having_paid([sent(paid, "01-01")])
     tab = signed_in("ann").open_tab("/")
     expect tab.is_visible("Next rent") and figures(tab)[6..] == ["${next}", "Due May 1, 2027"]
     expect tab.texts(css(".month h2"))[..2] == ["May 2027", "April 2027"]
@@ -162,7 +162,7 @@ test "the next rent is the first that's still to pay, and the form suggests it"
 
 test "there's no next rent once the last month is paid" with scenarios, test_tabs {
   play(() => {
-    end_with(prepaid(4_000), month_of(4))
+    end_with(having_paid([sent(4_000, "01-01")]), month_of(4))
     tab = signed_in("ann").open_tab("/")
     expect tab.is_visible("$1,000.00 is paid ahead") and not tab.is_visible("Next rent")
   })
@@ -170,7 +170,7 @@ test "there's no next rent once the last month is paid" with scenarios, test_tab
 
 test "a link to another tenant's statement shows nothing of it" with scenarios, test_tabs {
   play(() => {
-    (_, id) = fallen_behind("ann")
+    (_, id) = fallen_behind()
     tab = moved_in("bo").0.open_tab("/tenancies/{id}")
     expect tab.is_visible("We couldn't find that tenancy.")
       and not tab.received_text().contains("ann's flat")
@@ -179,7 +179,7 @@ test "a link to another tenant's statement shows nothing of it" with scenarios, 
 
 test "the payments are listed newest first, with where each one went" with scenarios, test_tabs {
   play(() => {
-    (ann, id) = fallen_behind("ann")
+    (ann, id) = fallen_behind()
     ann.send(Server.reports.report(id, sent(70, "01-20")))
     tab = ann.open_tab("/")
     tab.click("Payments")

@@ -4,8 +4,8 @@ import ../share/money { Amount, Money }
 import ./account
 import ./decisions
 import ./helpers {
-  agreed, day, end_with, figures, id_of, in_month, mails_from, managing, month_of, moved_in,
-  new_tenancy, owed, prepaid, sent, set_rent, signed_in, usual_terms,
+  agreed, day, end_with, figures, having_paid, id_of, in_month, mails_from, managing, month_of,
+  moved_in, new_tenancy, owed, record, sent, set_rent, signed_in, usual_terms,
 }
 import ./main { play }
 import ./people
@@ -122,7 +122,7 @@ test "a tenancy can't end before it began, or be deleted once it has a payment" 
 
 test "a rise can't leave a paid month short with 30 days to go" with scenarios {
   play(() => {
-    id = prepaid(4_000)
+    id = having_paid([sent(4_000, "01-01")])
     wait(24h)
     refusal = "The rent that's due on 2027-04-01 is paid in full, and these terms would leave some of it unpaid. That takes more than 30 days' notice."
     expect mails_from(() => {
@@ -143,7 +143,7 @@ test "other new terms are accepted, and the tenant is mailed" with scenarios {
   )
 
   play(() => {
-    id = prepaid(paid)
+    id = having_paid([sent(paid, "01-01")])
     wait(days_later * 24h)
     expect mails_from(() => set_rent(id, month, rent)) == 1
   })
@@ -152,7 +152,7 @@ test "other new terms are accepted, and the tenant is mailed" with scenarios {
 test "reopening a tenancy charges rent for the months that are due, but never a fee"
     with scenarios {
   play(() => {
-    id = prepaid(1_000)
+    id = having_paid([sent(1_000, "01-01")])
     end_with(id, month_of(1))
     expect mails_from(() => end_with(id, none)) == 1
     expect owed(signed_in("ann"), id) == 2_000
@@ -304,7 +304,7 @@ test "the tables that are in pages lead on to their last row" with scenarios, te
 
 test "the form says why a rise is refused" with scenarios, test_tabs {
   play(() => {
-    id = prepaid(4_000)
+    id = having_paid([sent(4_000, "01-01")])
     wait(24h)
     tab = managing(id, "Change the terms")
     tab.type("Monthly rent", "1000.01")
@@ -320,7 +320,7 @@ test "the form says why a rise is refused" with scenarios, test_tabs {
 test "an ended tenancy is charged no more, and shows what was overpaid" with scenarios, test_tabs {
   play(() => {
     (_, id) = moved_in("ann")
-    signed_in("admin").send(Server.decisions.record(id, sent(2_200, "01-01")))
+    record(id, sent(2_200, "01-01"))
     tab = managing(id, "Set the last month")
     tab.type("Last month", "February 2027")
     tab.click("Save")

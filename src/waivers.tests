@@ -5,7 +5,7 @@ import ./main { play }
 
 test "a waived fee is no longer owed, and what was paid for it moves on" with scenarios, test_tabs {
   play(() => {
-    (ann, id) = fallen_behind("ann")
+    (ann, id) = fallen_behind()
     office = signed_in("admin").open_tab("/tenancies/{id}")
     office.click("Waive the fee for January 2027")
     office.type("Reason, which the tenant will see", "First time")
@@ -21,7 +21,7 @@ test "a waived fee is no longer owed, and what was paid for it moves on" with sc
 
 test "only a landlord waives a fee, and only one that's charged" with scenarios {
   play(() => {
-    ((ann, id), landlord) = (fallen_behind("ann"), signed_in("admin"))
+    ((ann, id), landlord) = (fallen_behind(), signed_in("admin"))
     waiving = Server.waivers.waive(id, month_of(1), "Just this once")
     expect ann.send(waiving) fails e and e.kind is :forbidden
     landlord.send(waiving)
