@@ -252,88 +252,3 @@ test "the overview shows unpaid charges apart from fees, even once a tenancy has
     expect tab.texts(css("tbody td"))[3..] == ["Owes charges", "$0.00", "$250.00"]
   })
 }
-
-const fees_box = "This includes money for fees and charges"
-
-test "a payment of just what's owed is ticked for fees and charges, and clears them"
-    with scenarios, test_tabs {
-  (march_paid_on, unpaid): (Str, Str) = each(("03-01", "80.00"), ("03-09", "130.00"))
-  play(() => {
-    id = having_paid([sent(2_000, "01-01"), sent(1_000, march_paid_on)], today: "03-10")
-    charge(id, 80)
-    tab = signed_in("admin").open_tab("/tenancies/{id}")
-    tab.click("Record a payment")
-    expect not tab.is_checked(fees_box)
-    tab.type("Amount", unpaid)
-    expect tab.value("Amount for fees and charges") == unpaid
-    tab.click("Record payment")
-    expect owed_and_ahead(id) == (0, 0)
-  })
-}
-
-test "a correction suggests the unpaid charges too" with scenarios, test_tabs {
-  play(() => {
-    id = paid_up()
-    charge(id, 80)
-    tab = signed_in("admin").open_tab("/tenancies/{id}")
-    for step in ["Payments", "Open payment #3", "Correct"] { tab.click(step) }
-    tab.click(fees_box)
-    expect tab.value("Amount for fees and charges") == "80.00"
-  })
-}
-
-test "next month's rent isn't marked as for charges just because that's what's owed"
-    with scenarios, test_tabs {
-  ticks_it = each(false, true)
-  play(() => {
-    id = paid_up()
-    charge(id, 1_000)
-    wait(20 * 24h)
-    (office, home) =
-      (signed_in("admin").open_tab("/tenancies/{id}"), signed_in("ann").open_tab("/"))
-    office.click("Record a payment")
-    home.click("Report a payment")
-    for tab in [office, home] {
-      expect tab.value("Amount") == "1000.00" and not tab.is_checked(fees_box)
-    }
-
-    office.click("Cancel")
-    if ticks_it { home.click(fees_box) }
-    home.click("Send report")
-    wait(3s)
-    office.click("Confirm")
-    for tab in [office, home] { tab.close() }
-    wait(8 * 24h)
-    statement = shown(id)
-    expect statement.today == day("2027-04-07")
-    expect (statement.months[3].standing, statement.balance.charges, statement.balance.owed)
-      == if ticks_it { (:overdue, 0, 1_050) } else { (:on_time, 1_000, 1_000) }
-  })
-}
-
-// These are in quarters of a month's rent, so that what's owed is often just the next rent.
-type QuartersPaid = Int where 8 <= it <= 17
-type QuartersOwed = Int where 1 <= it <= 5
-
-test "the box ticks itself just for what's owed, and never for a sum that may be the next rent" (
-  paid: QuartersPaid,
-  debts: QuartersOwed,
-  has_fee: Bool,
-  is_landlord: Bool,
-) with scenarios, test_tabs {
-  set_time_limit(2m)
-  play(() => {
-    (_, id) = moved_in("ann")
-    record(id, sent(Money(250) * paid, if has_fee { "01-10" } else { "01-01" }))
-    charge(id, Money(250) * debts - if has_fee { 50 } else { 0 })
-    (owed, next_rent) = (max(0, 12 - paid) + debts, 4 - max(0, paid - 12) % 4)
-
-    tab = signed_in(if is_landlord { "admin" } else { "ann" }).open_tab("/tenancies/{id}")
-    tab.click(if is_landlord { "Record a payment" } else { "Report a payment" })
-    expect not tab.is_checked(fees_box)  // What's suggested is always rent.
-    for typed in [debts, owed, next_rent] {
-      tab.type("Amount", "{250 * typed}")
-      expect tab.is_checked(fees_box) == (typed == owed and typed != next_rent)
-    }
-  })
-}

@@ -2,11 +2,7 @@ import calls { Seen }
 import tasks
 import test_tabs { css }
 import server/scenarios { checkpoint, kill, start, wait }
-import ./helpers {
-  credit, day, end_with, figures, having_paid, in_month, invited, mails_from, managing, month_of,
-  moved_in, owed_and_ahead, paid_up, sent, set_rent, sheet_rows, shown, signed_in,
-  statuses_at_limits,
-}
+import ./helpers { credit, day, end_with, figures, having_paid, in_month, invited, mails_from, managing, month_of, moved_in, owed_and_ahead, paid_up, sent, set_rent, sheet_rows, shown, signed_in, statuses_at_limits }
 import ./main { play }
 import ./tenancies
 

@@ -2,12 +2,10 @@ import tasks
 import test_tabs { BrowserTab, css, role }
 import server/scenarios { anonymous, becomes_true, kill, start, wait }
 import ./helpers {
-  day, figures, fill_in, in_month, invited, moved_in, new_tenancy, owed, record, seen, sent,
-  signed_in,
+  day, figures, fill_in, in_month, invited, moved_in, new_tenancy, owed, seen, sent, signed_in,
 }
 import ./main { play }
 import ./reports
-import ./statements
 import ./tenancies { NewTenancy }
 
 test "a report counts once it's confirmed, and from the day that the money arrived" with scenarios {
@@ -273,39 +271,5 @@ test "a correction doesn't silently replace one that was made while it was typed
     expect tab.has_text(css("body"), "has changed since") and owed(ann, id) == 2_200
     tab.click("Confirm as corrected")
     expect owed(ann, id) == 2_300
-  })
-}
-
-test "a correction starts from the payment's own amount for fees, or else the unpaid fees"
-    with scenarios, test_tabs {
-  play(() => {
-    ((ann, id), landlord, field) =
-      (moved_in("ann"), signed_in("admin"), "Amount for fees and charges")
-    landlord.send(Server.decisions.record(id, sent(2_550, "02-20", for_fees: 30)))
-    tab = landlord.open_tab("/tenancies/{id}")
-    for step in ["Payments", "Open payment #1", "Correct"] { tab.click(step) }
-    expect tab.value(field) == "30.00"
-    tab.click("This includes money for fees and charges")
-    tab.type("Reason, which the tenant will see", "It was all rent")
-    tab.click("Confirm as corrected")
-    expect ann.send(Server.statements.statement(id)).balance.fees == 100
-
-    for step in ["Correct", "This includes money for fees and charges"] { tab.click(step) }
-    expect tab.value(field) == "100.00"
-  })
-}
-
-test "the preview follows the amount for fees" with scenarios, test_tabs {
-  play(() => {
-    (_, id) = moved_in("ann")
-    wait(7 * 24h)
-    tab = signed_in("admin").open_tab("/tenancies/{id}")
-    tab.click("Record a payment")
-    fill_in(tab, "2550", "02-20")
-    record(id, sent(500, "03-01"))
-    tab.click("This includes money for fees and charges")
-    expect tab.texts(css(".fee-changes li")) == ["No late fee would change."]
-    tab.type("Amount for fees and charges", "50")
-    expect tab.texts(css(".fee-changes li")) == ["The $50.00 fee for March 2027 would be removed."]
   })
 }

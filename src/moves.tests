@@ -4,10 +4,7 @@ import test_tabs { BrowserTab, css }
 import server/scenarios { checkpoint, kill, start, wait }
 import ../share/money { Money }
 import ./decisions
-import ./helpers {
-  add_garage, current, day, fill_in, having_paid, id_of, invited, mails_from, moved_in,
-  owed_and_ahead, question, record, seen, sent, sheet_rows, shown, signed_in,
-}
+import ./helpers { add_garage, current, day, fill_in, having_paid, id_of, invited, mails_from, moved_in, owed_and_ahead, question, record, seen, sent, sheet_rows, shown, signed_in }
 import ./main { play }
 import ./payment { Status }
 import ./people

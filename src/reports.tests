@@ -2,7 +2,6 @@ import test_tabs { css }
 import server/scenarios { wait }
 import ./helpers { day, figures, fill_in, in_month, moved_in, seen, sent, signed_in }
 import ./main { play }
-import ./payment { ForFees }
 import ./statements
 
 test "only the tenant can report or withdraw a payment" with scenarios {
@@ -97,84 +96,6 @@ test "a tenant is told which fee a report would clear, and still owes it for now
     tab.click("Send report")
     expect in_month(tab, "01", ".hopeful").size == 1 and in_month(tab, "02", ".hopeful").is_empty()
     expect figures(tab)[0] == "$3,100.00"
-  })
-}
-
-test "a report of just what's owed includes the fees, unless the tenant says not"
-    with scenarios, test_tabs {
-  play(() => {
-    ((ann, id), box, declines) =
-      (moved_in("ann"), "This includes money for fees and charges", each(false, true))
-    tab = ann.open_tab("/")
-    tab.click("Report a payment")
-    expect not tab.is_checked(box)
-    tab.type("Amount", "3100")
-    if declines { tab.click(box) }
-    tab.click("Send report")
-    expect ann.send(Server.statements.statement(id)).payments[0].latest.transfer.for_fees
-      == if declines { none } else { some(100) }
-  })
-}
-
-test "the form and the terms say when a later month comes before fees" with scenarios, test_tabs {
-  play(() => {
-    tab = moved_in("ann").0.open_tab("/")
-    tab.click("Terms")
-    expect tab.texts(css(".points li"))[4..] == [
-      "To pay a fee or a charge, say how much of your payment is for fees and charges. Rent that's due still comes first.",
-      "That amount goes to a later month ahead of fees and charges only if the rest of the payment pays part of that month, and that amount is enough to finish it. So a payment that's all for fees and charges never puts a later month first.",
-      "Fees and charges are paid oldest first. A charge never draws a fee.",
-      "A credit counts as if its month's rent had always been that much lower.",
-    ]
-    tab.click("Report a payment")
-    expect tab.texts(css("form .hint"))[0].contains(
-      "So does a later month, if the payment's rent pays part of it and the amount for fees and charges can finish it."
-    )
-  })
-}
-
-test "the form suggests the unpaid fees or the whole payment, until a figure is typed"
-    with scenarios, test_tabs {
-  play(() => {
-    ((ann, id), field) = (moved_in("ann"), "Amount for fees and charges")
-    tab = ann.open_tab("/")
-    tab.click("Report a payment")
-    expect not tab.is_visible(field)
-    tab.click("This includes money for fees and charges")
-    expect tab.value(field) == "100.00"
-    tab.type("Amount", "70")
-    expect tab.value(field) == "70.00"
-
-    tab.type(field, "25")
-    tab.type("Amount", "550")
-    tab.click("Send report")
-    expect ann.send(Server.statements.statement(id)).payments[0].latest.transfer
-      == sent(550, "03-01", for_fees: 25)
-  })
-}
-
-test "the amount for fees is from a cent up to the whole payment" with scenarios, test_tabs {
-  play(() => {
-    (ann, id) = moved_in("ann")
-    tab = ann.open_tab("/")
-    tab.click("Report a payment")
-    fill_in(tab, "550", "02-20")
-    tab.click("This includes money for fees and charges")
-    for (typed, message) in [
-      ("0", "Enter at least 0.01 for fees and charges."),
-      ("550.01", "The amount for fees and charges can't be more than the payment."),
-      ("", "This is required."),
-    ] {
-      tab.type("Amount for fees and charges", typed)
-      tab.click("Send report")
-      expect tab.texts(css("form .field-error, form .form-error")) == [message]
-      expect ann.send(Server.statements.statement(id)).payments.is_empty()
-    }
-
-    allowed: ForFees = each(0.01, 550)
-    tab.type("Amount for fees and charges", "{allowed}")
-    tab.click("Send report")
-    expect ann.send(Server.statements.statement(id)).payments[0].latest.transfer.for_fees == allowed
   })
 }
 

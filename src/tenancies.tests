@@ -3,10 +3,7 @@ import server/scenarios { kill, start, wait }
 import ../share/money { Amount, Money }
 import ./account
 import ./decisions
-import ./helpers {
-  agreed, day, end_with, figures, having_paid, id_of, in_month, mails_from, managing, month_of,
-  moved_in, new_tenancy, owed, record, sent, set_rent, signed_in, usual_terms,
-}
+import ./helpers { agreed, day, end_with, figures, having_paid, id_of, in_month, mails_from, managing, month_of, moved_in, new_tenancy, owed, record, sent, set_rent, signed_in, usual_terms }
 import ./main { play }
 import ./people
 import ./reports
