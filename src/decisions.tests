@@ -102,37 +102,6 @@ test "rent that was sent long before a tenancy began keeps its day, however late
   })
 }
 
-test "money that's entered twice is questioned before it counts twice" with scenarios {
-  play(() => {
-    ((ann, id), landlord, money) = (moved_in("ann"), signed_in("admin"), sent(1_000, "01-02"))
-    for _ in 0..2 {
-      ann.send(Server.reports.report(id, money, is_separate: true))
-    }
-
-    expect landlord.send(Server.decisions.record(id, money)) fails e and e.code == "lookalike"
-    landlord.send(Server.decisions.confirm(seen(id, 1), money))
-    expect landlord.send(Server.decisions.confirm(seen(id, 2), money)) fails e
-      and e.code == "lookalike"
-    expect owed(ann, id) == 2_050
-  })
-}
-
-test "money is still questioned once its first report has been corrected" with scenarios {
-  play(() => {
-    ((ann, id), landlord, money) = (moved_in("ann"), signed_in("admin"), sent(1_000, "01-02"))
-    ann.send(Server.reports.report(id, money))
-    corrected = each(sent(1_000, "01-09"), sent(985, "01-02"))
-    landlord.send(Server.decisions.confirm(seen(id, 1), corrected, note: "As the bank has it"))
-    expect ann.send(Server.reports.report(id, money)) fails e and e.code == "lookalike"
-    expect landlord.send(Server.decisions.record(id, money)) fails e and e.code == "lookalike"
-
-    ann.send(Server.reports.report(id, money, is_separate: true))
-    expect landlord.send(Server.decisions.confirm(seen(id, 2), money)) fails e
-      and e.message
-        == "Payment #1 is already confirmed. Before it was corrected, it was for the same amount on about the same day."
-  })
-}
-
 test "when two landlords and the tenant act on a report at once, just one of them does"
     with scenarios {
   set_time_limit(2m)
@@ -238,20 +207,6 @@ test "a landlord who confirms just after the tenant withdraws is told so"
     )
     wait(10s)  // The request's late copy arrives too.
     expect figures(ann)[0] == "$3,100.00"
-  })
-}
-
-test "a second report of the same money is confirmed only after a question"
-    with scenarios, test_tabs {
-  play(() => {
-    ((ann, id), landlord) = (moved_in("ann"), signed_in("admin"))
-    landlord.send(Server.decisions.record(id, sent(500, "01-02")))
-    ann.send(Server.reports.report(id, sent(500, "01-03"), is_separate: true))
-    tab = landlord.open_tab("/tenancies/{id}")
-    tab.click("Confirm")
-    expect owed(ann, id) == 2_600
-    tab.click("Yes, it's separate")
-    expect owed(ann, id) == 2_050
   })
 }
 

@@ -12,9 +12,11 @@ import ./account
 import ./charges
 import ./credits
 import ./decisions
-import ./payment { ForFees, Reason, Transfer }
+import ./moves
+import ./payment { ForFees, Reason, Status, Transfer }
 import ./people
 import ./rent_book { PaymentVersion }
+import ./reports
 import ./reset
 import ./roles { Role }
 import ./spreadsheet
@@ -150,10 +152,30 @@ pub fn add_garage(first_due: Str = "2027-01-01") -> Text {
   }))
 }
 
+// It's March 10. Ann has reported the flat's February rent on her garage, where it's confirmed as
+// payment #2. Returns the flat and the garage.
+pub fn misfiled(february: Transfer = sent(1_000, "02-01")) -> (Text, Text) {
+  (flat, garage) =
+    (having_paid([sent(1_000, "01-01"), sent(1_000, "03-01")], today: "03-10"), add_garage())
+  landlord = signed_in("admin")
+  landlord.send(Server.decisions.record(garage, sent(300, "01-01")))
+  signed_in("ann").send(Server.reports.report(garage, february, note: "February"))
+  landlord.send(Server.decisions.confirm(seen(garage, 2), february))
+  (flat, garage)
+}
+
 // ## What a landlord does
 
 pub fn record(id: Str, transfer: Transfer, is_separate: Bool = false) {
   signed_in("admin").send(Server.decisions.record(id, transfer, is_separate: is_separate))
+}
+
+pub fn correct(id: Str, number: Int, transfer: Transfer, note: Str = "As the bank has it") {
+  signed_in("admin").send(Server.decisions.confirm(current(id, number), transfer, note: note))
+}
+
+pub fn move_to(to: Str, from: Str, number: Int, reason: Reason = "Meant for the flat") {
+  signed_in("admin").send(Server.moves.move(current(from, number), to, reason))
 }
 
 pub fn credit(id: Str, month: time.Month, amount: Amount, reason: Reason = "Repair") {
@@ -214,6 +236,8 @@ pub fn owed_and_ahead(id: Str) -> (Money, Money) {
   (balance.owed, balance.ahead)
 }
 
+pub fn statuses(id: Str) -> List<Status> { shown(id).payments.map(it => it.latest.status) }
+
 pub fn agreed(client: TestClient, id: Str) -> Seen<Agreement> {
   Seen.of(client.send(Server.statements.statement(id)).agreement)
 }
@@ -230,6 +254,15 @@ pub fn sheet_rows(id: Str) -> List<Text> {
     .replace(`"`, "")
     .lines()[1..]
     .map(it => Text(it))
+}
+
+// The flat and the garage stand as `misfiled` left them.
+pub fn is_as_it_began(flat: Str, garage: Str) -> Bool {
+  owed_and_ahead(flat) == (1_100, 0) and owed_and_ahead(garage) == (0, 1_000)
+}
+
+pub fn is_settled(id: Str) -> Bool {
+  owed_and_ahead(id) == (0, 0) and sheet_rows(id).last()?.ends_with(",0.00") == true
 }
 
 // ## On the page
@@ -258,3 +291,4 @@ pub fn figures(tab: BrowserTab) -> List<Text> { tab.texts(css(".stats dd")) }
 pub fn in_month(tab: BrowserTab, month: Str, selector: Str) -> List<Text> {
   tab.texts(css("[data-month='2027-{month}'] {selector}"))
 }
+

@@ -4,42 +4,14 @@ import test_tabs { BrowserTab, css }
 import server/scenarios { checkpoint, kill, start, wait }
 import ../share/money { Money }
 import ./decisions
-import ./helpers { add_garage, current, day, fill_in, having_paid, id_of, invited, mails_from, moved_in, owed_and_ahead, question, record, seen, sent, sheet_rows, shown, signed_in }
+import ./helpers {
+  add_garage, correct, current, day, id_of, invited, is_as_it_began, is_settled, mails_from,
+  misfiled, move_to, moved_in, owed_and_ahead, record, seen, sent, shown, signed_in, statuses,
+}
 import ./main { play }
-import ./payment { Status }
 import ./people
 import ./reports
 import ./tenancies
-
-// It's March 10. Ann has reported the flat's February rent on her garage, where it's confirmed as
-// payment #2. Returns the flat and the garage.
-fn misfiled(february: Transfer = sent(1_000, "02-01")) -> (Text, Text) {
-  (flat, garage) =
-    (having_paid([sent(1_000, "01-01"), sent(1_000, "03-01")], today: "03-10"), add_garage())
-  landlord = signed_in("admin")
-  landlord.send(Server.decisions.record(garage, sent(300, "01-01")))
-  signed_in("ann").send(Server.reports.report(garage, february, note: "February"))
-  landlord.send(Server.decisions.confirm(seen(garage, 2), february))
-  (flat, garage)
-}
-
-fn move_to(to: Str, from: Str, number: Int, reason: Reason = "Meant for the flat") {
-  signed_in("admin").send(Server.moves.move(current(from, number), to, reason))
-}
-
-fn correct(id: Str, number: Int, transfer: Transfer, note: Str = "As the bank has it") {
-  signed_in("admin").send(Server.decisions.confirm(current(id, number), transfer, note: note))
-}
-
-fn statuses(id: Str) -> List<Status> { shown(id).payments.map(it => it.latest.status) }
-
-fn is_as_it_began(flat: Str, garage: Str) -> Bool {
-  owed_and_ahead(flat) == (1_100, 0) and owed_and_ahead(garage) == (0, 1_000)
-}
-
-fn is_settled(id: Str) -> Bool {
-  owed_and_ahead(id) == (0, 0) and sheet_rows(id).last()?.ends_with(",0.00") == true
-}
 
 test "a moved payment counts on its new statement alone, from the day that it arrived"
     with scenarios {
@@ -85,26 +57,6 @@ test "a moved payment keeps its amount for fees" with scenarios {
   })
 }
 
-test "money that seems to be there already is moved only once it's said to be separate"
-    with scenarios {
-  play(() => {
-    ((flat, garage), landlord, twin) = (misfiled(), signed_in("admin"), sent(1_000, "02-03"))
-    is_waiting = each(false, true)
-    if is_waiting {
-      signed_in("ann").send(Server.reports.report(flat, twin))
-    } else {
-      landlord.send(Server.decisions.record(flat, twin))
-    }
-
-    before = [shown(flat), shown(garage)]
-    expect move_to(flat, garage, 2) fails e and e.code == "lookalike"
-    expect [shown(flat), shown(garage)] == before
-
-    landlord.send(Server.moves.move(current(garage, 2), flat, "Both", is_separate: true))
-    expect owed_and_ahead(flat) == (0, if is_waiting { 0 } else { 1_000 }) and is_settled(garage)
-  })
-}
-
 test "wherever a payment is moved, its amount for fees can't be raised above the report"
     with scenarios {
   play(() => {
@@ -127,22 +79,6 @@ test "a moved payment may be given an amount for fees only if it wasn't reported
     expect correct(flat, 3, sent(1_000, "02-01", for_fees: 1)) fails e
       and e.message.contains("reported this as rent")
     correct(flat, 4, sent(300, "01-01", for_fees: 1))
-  })
-}
-
-test "what a payment was before a move still raises the question, for those who may see it"
-    with scenarios {
-  play(() => {
-    ((flat, garage), (bo, bos), first) = (misfiled(), moved_in("bo"), sent(1_000, "02-01"))
-    correct(garage, 2, sent(985, "02-01"))
-    move_to(flat, garage, 2)
-    expect signed_in("ann").send(Server.reports.report(flat, first)) fails e
-      and e.code == "lookalike"
-
-    move_to(bos, flat, 3)
-    bo.send(Server.reports.report(bos, first))
-    expect signed_in("admin").send(Server.decisions.confirm(seen(bos, 2), first)) fails e
-      and e.code == "lookalike"
   })
 }
 
@@ -276,98 +212,6 @@ test "a tenant who can't sign in isn't mailed a move, though the other is" with 
     wait(10s)
     expect since.outgoing_calls("MAIL").size == 1
     expect since.outgoing_calls("MAIL {other}@example.com").size == 1
-  })
-}
-
-// ## Money that has moved away
-
-const was_moved =
-  "Payment #2 was moved to another statement. It was for the same amount on about the same day."
-
-test "money that has moved away counts on its old statement only once both say it's separate"
-    with scenarios, test_tabs {
-  play(() => {
-    (flat, garage) = misfiled()
-    move_to(flat, garage, 2)
-    home = signed_in("ann").open_tab("/tenancies/{garage}")
-    home.click("Report a payment")
-    fill_in(home, "1000", "02-01")
-    home.click("Send report")
-    expect home.is_visible("Is this a separate payment?") and home.is_visible(was_moved)
-    home.click("Go back")
-    expect statuses(garage) == [:confirmed, :moved]
-    for step in ["Send report", "Yes, it's separate"] { home.click(step) }
-
-    office = signed_in("admin").open_tab("/tenancies/{garage}")
-    office.click("Confirm")
-    expect office.is_visible(was_moved) and is_settled(garage)
-    office.click("Yes, it's separate")
-    expect owed_and_ahead(garage) == (0, 1_000) and is_settled(flat)
-  })
-}
-
-test "a landlord is asked too, about the same amount within five days" with scenarios {
-  (transfer, is_asked) =
-    each((sent(1_000, "02-06"), true), (sent(1_000, "02-07"), false), (sent(999, "02-01"), false))
-
-  play(() => {
-    (flat, garage) = misfiled()
-    move_to(flat, garage, 2)
-    expect question(() => record(garage, transfer)) == if is_asked { some(was_moved) } else { none }
-  })
-}
-
-test "a payment that's moved to where one like it has left is questioned" with scenarios {
-  play(() => {
-    ((flat, garage), (_, bos)) = (misfiled(), moved_in("bo"))
-    move_to(flat, garage, 2)
-    record(bos, sent(1_000, "02-03"))
-    expect question(() => move_to(garage, bos, 1)) == "Garage: {was_moved}"
-  })
-}
-
-test "a payment isn't taken for a repeat of itself, however often it moves" with scenarios {
-  play(() => {
-    (flat, garage) = misfiled()
-    move_to(flat, garage, 2)
-    move_to(garage, flat, 3)
-    correct(garage, 3, sent(1_000, "02-02"))
-    expect question(
-      () => signed_in("ann").send(Server.reports.report(garage, sent(1_000, "02-01")))
-    ) == "Payment #3 is already confirmed, for the same amount on about the same day."
-
-    move_to(flat, garage, 3)
-    move_to(garage, flat, 4)
-    expect is_as_it_began(flat, garage)
-  })
-}
-
-test "what a payment was before a correction is still questioned once it has left" with scenarios {
-  play(() => {
-    (flat, garage) = misfiled()
-    correct(garage, 2, sent(985, "02-01"))
-    move_to(flat, garage, 2)
-    expect question(
-      () => signed_in("ann").send(Server.reports.report(garage, sent(1_000, "02-01")))
-    )
-      == "Payment #2 was moved to another statement. Before it was corrected, it was for the same amount on about the same day."
-  })
-}
-
-test "the question is the same whatever has become of the payment on another tenant's statement"
-    with scenarios {
-  play(() => {
-    ((_, garage), (_, bos), ann) = (misfiled(), moved_in("bo"), signed_in("ann"))
-    move_to(bos, garage, 2)
-    fate = each("stands", "corrected", "rejected")
-    if fate == "corrected" { correct(bos, 1, sent(900, "02-01")) }
-    if fate == "rejected" {
-      signed_in("admin").send(Server.decisions.reject(seen(bos, 1), "It bounced"))
-    }
-
-    expect question(() => ann.send(Server.reports.report(garage, sent(1_000, "02-01"))))
-      == was_moved
-    ann.send(Server.reports.report(garage, sent(900, "02-01")))
   })
 }
 

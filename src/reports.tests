@@ -45,17 +45,6 @@ test "the server refuses an amount for fees that the form would" with scenarios 
   })
 }
 
-test "the same money isn't reported twice by mistake" with scenarios {
-  play(() => {
-    (ann, id) = moved_in("ann")
-    ann.send(Server.reports.report(id, sent(250, "01-08")))
-    expect ann.send(Server.reports.report(id, sent(250, each("01-03", "01-08", "01-13")))) fails e
-      and e.code == "lookalike"
-    ann.send(Server.reports.report(id, sent(250, "01-15")))
-    ann.send(Server.reports.report(id, sent(250, "01-08"), is_separate: true))
-  })
-}
-
 test "a tenant can have only so many reports waiting" with scenarios {
   play(() => {
     (ann, id) = moved_in("ann")
@@ -120,23 +109,5 @@ test "a report is made once, whatever the network does" with scenarios, test_tab
     wait(45s)
     expect ann.send(Server.statements.statement(id)).payments.size == 1
     expect not tab.is_visible("Send report") and not tab.is_visible("Is this a separate payment?")
-  })
-}
-
-test "a payment that looks like another is saved only if it's said to be separate"
-    with scenarios, test_tabs {
-  play(() => {
-    (ann, id) = moved_in("ann")
-    ann.send(Server.reports.report(id, sent(3_050, "03-01")))
-    tab = signed_in("admin").open_tab("/tenancies/{id}")
-    tab.click("Record a payment")
-    fill_in(tab, "3050", "03-01")
-    tab.click("This includes money for fees and charges")
-    tab.click("Record payment")
-    tab.click("Go back")
-    expect ann.send(Server.statements.statement(id)).payments.size == 1
-    tab.click("Record payment")
-    tab.click("Yes, it's separate")
-    expect figures(tab)[0] == "$50.00" and in_month(tab, "01", ".status") == ["Fee paid"]
   })
 }

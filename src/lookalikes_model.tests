@@ -1,11 +1,13 @@
 // Enters, decides and moves a few similar sums among two tenants' statements, and checks just when
 // someone is asked whether a payment is separate.
+import calls
 import server/scenarios
 import ../share/money { Money }
 import ./decisions
 import ./helpers { add_garage, current, moved_in, question, sent, signed_in }
 import ./main { play }
 import ./moves
+import ./payment { Status, Transfer }
 import ./reports
 
 table Place | tenant: Str {
