@@ -7,7 +7,8 @@ import ../share/money { Money }
 import ./charges
 import ./credits
 import ./helpers { month_of, moved_in, new_tenancy, seen, sheet_rows, signed_in }
-import ./ledger { Debit, Desk, Drawn, Notes, as_notes, file_by_hand, four_bills, nth_day }
+import ./ledger { Debit }
+import ./ledger_model { Desk, Drawn, Notes, as_notes, file_by_hand, four_bills, nth_day }
 import ./main { play }
 import ./moves
 import ./payment { ForFees, Status, Transfer }
