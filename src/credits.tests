@@ -2,9 +2,14 @@ import calls { Seen }
 import tasks
 import test_tabs { css }
 import server/scenarios { checkpoint, kill, start, wait }
-import ./helpers { credit, day, end_with, figures, having_paid, in_month, invited, mails_from, managing, month_of, moved_in, owed_and_ahead, paid_up, sent, set_rent, sheet_rows, shown, signed_in, statuses_at_limits }
+import ./helpers {
+  charge, credit, day, end_with, figures, having_paid, in_month, invited, mails_from, managing,
+  month_of, moved_in, owed_and_ahead, paid_up, record, sent, set_rent, sheet_rows, shown, signed_in,
+  statuses_at_limits,
+}
 import ./main { play }
 import ./tenancies
+import ./waivers
 
 // January was 120 short, and so each month since has been.
 fn with_a_repair() -> Text {
@@ -278,6 +283,26 @@ test "the form names the fees that a credit would remove, and says that it's for
     tab.type("Reason, which the tenant will see", "Parts")
     tab.click("Give credit")
     expect figures(tab)[0] == "$0.00" and not tab.is_visible("Give credit")
+  })
+}
+
+test "the form leaves out a waived fee, and the credit frees what was paid for the others"
+    with scenarios, test_tabs {
+  play(() => {
+    id = with_a_repair()
+    signed_in("admin").send(Server.waivers.waive(id, month_of(2), "Ill"))
+    charge(id, 80)
+    record(id, sent(250, "03-10", for_fees: 130))
+    expect owed_and_ahead(id) == (50, 0) and shown(id).balance.charges == 50
+
+    tab = managing(id, "Give a credit")
+    tab.type("Month", "January 2027")
+    tab.type("Amount", "120")
+    expect tab.texts(css(".preview li"))
+      == ["January", "March"].map(it => "The $50.00 fee for {it} 2027 would be removed.")
+    tab.type("Reason, which the tenant will see", "Repair")
+    tab.click("Give credit")
+    expect owed_and_ahead(id) == (0, 170)
   })
 }
 

@@ -3,7 +3,10 @@ import test_tabs { css }
 import server/scenarios { wait }
 import ../share/money { Money }
 import ./decisions
-import ./helpers { charge, day, fill_in, having_paid, moved_in, owed_and_ahead, paid_up, record, sent, shown, signed_in }
+import ./helpers {
+  charge, day, fill_in, having_paid, moved_in, owed_and_ahead, owing_a_fee, paid_up, record, sent,
+  shown, signed_in,
+}
 import ./main { play }
 import ./payment { ForFees }
 import ./statements
@@ -71,6 +74,24 @@ test "next month's rent isn't marked as for charges just because that's what's o
     expect statement.today == day("2027-04-07")
     expect (statement.months[3].standing, statement.balance.charges, statement.balance.owed)
       == if ticks_it { (:overdue, 0, 1_050) } else { (:on_time, 1_000, 1_000) }
+  })
+}
+
+test "the box follows the amount, until someone ticks it themselves" with scenarios, test_tabs {
+  play(() => {
+    id = owing_a_fee()
+    tab = signed_in("ann").open_tab("/tenancies/{id}")
+    tab.click("Report a payment")
+    tab.type("Amount", "50")
+    expect tab.is_checked(fees_box)
+    tab.type("Amount", "1000")
+    expect not tab.is_checked(fees_box)
+
+    tab.click(fees_box)
+    for amount in ["50", "1050"] {
+      tab.type("Amount", amount)
+      expect tab.is_checked(fees_box)
+    }
   })
 }
 

@@ -136,6 +136,11 @@ pub fn paid_up() -> Text {
   having_paid(["01-01", "02-01", "03-01"].map(on => sent(1_000, on)), today: "03-10")
 }
 
+// It's March 10. January's rent came late, so its fee of 50 is all that's owed.
+pub fn owing_a_fee() -> Text {
+  having_paid(["01-10", "02-01", "03-01"].map(on => sent(1_000, on)), today: "03-10")
+}
+
 // January is 400 short. That takes 400 of February's payment, and a third one pays half a fee.
 pub fn fallen_behind() -> (TestClient, Text) {
   id = having_paid([sent(600, "01-03"), sent(1_000, "02-01"), sent(425, "02-10", for_fees: 25)])

@@ -2,7 +2,11 @@
 import test_tabs
 import server/scenarios
 import ./decisions
-import ./helpers { correct, current, figures, fill_in, in_month, is_as_it_began, is_settled, misfiled, move_to, moved_in, owed, owed_and_ahead, question, record, seen, sent, shown, signed_in, statuses }
+import ./helpers {
+  add_garage, correct, current, figures, fill_in, having_paid, in_month, is_as_it_began, is_settled,
+  misfiled, move_to, moved_in, owed, owed_and_ahead, question, record, seen, sent, shown, signed_in,
+  statuses,
+}
 import ./main { play }
 import ./moves
 import ./reports
@@ -79,6 +83,20 @@ test "a second report of the same money is confirmed only after a question"
     expect owed(ann, id) == 2_600
     tab.click("Yes, it's separate")
     expect owed(ann, id) == 2_050
+  })
+}
+
+test "a day that hasn't come is refused before anyone is asked" with scenarios {
+  play(() => {
+    (id, tomorrows) = (having_paid([sent(1_000, "03-10")], today: "03-10"), sent(1_000, "03-11"))
+    for (name, call) in [
+      ("ann", Server.reports.report(id, tomorrows)),
+      ("admin", Server.decisions.record(id, tomorrows)),
+    ] {
+      expect signed_in(name).send(call) fails e
+        and e.message == "That day hasn't come yet. Enter a payment once it's made."
+        and e.code != "lookalike"
+    }
   })
 }
 
@@ -207,5 +225,38 @@ test "the question is the same whatever has become of the payment on another ten
     expect question(() => ann.send(Server.reports.report(garage, sent(1_000, "02-01"))))
       == was_moved
     ann.send(Server.reports.report(garage, sent(900, "02-01")))
+  })
+}
+
+test "the question names the first lookalike that's still there, or else one that has moved away"
+    with scenarios {
+  play(() => {
+    (flat, garage) = (having_paid([sent(1_000, "02-01")], today: "03-10"), add_garage())
+    (ann, landlord, waiting) = (signed_in("ann"), signed_in("admin"), sent(1_000, "02-02"))
+    move_to(garage, flat, 1)
+    ann.send(Server.reports.report(flat, waiting, is_separate: true))
+    record(flat, sent(1_000, "02-03"), is_separate: true)
+
+    (another, alike) = (sent(1_000, "02-04"), "for the same amount on about the same day.")
+    expect question(() => ann.send(Server.reports.report(flat, another)))
+      == "Payment #2 is already reported, {alike}"
+    expect question(() => record(flat, another)) == "Payment #2 is already reported, {alike}"
+
+    confirming = Server.decisions.confirm(seen(flat, 2), waiting)
+    expect question(() => landlord.send(confirming)) == "Payment #3 is already confirmed, {alike}"
+    landlord.send(Server.decisions.reject(seen(flat, 3), "It bounced"))
+    expect question(() => landlord.send(confirming))
+      == "Payment #1 was moved to another statement. It was {alike}"
+  })
+}
+
+test "the question about a move names the home, and a payment there as it was before a correction"
+    with scenarios {
+  play(() => {
+    (flat, garage) = (having_paid([sent(100, "02-06")], today: "03-10"), add_garage())
+    record(garage, sent(100, "02-01"))
+    correct(garage, 1, sent(90, "02-01"))
+    expect question(() => move_to(garage, flat, 1))
+      == "Garage: Payment #1 is already confirmed. Before it was corrected, it was for the same amount on about the same day."
   })
 }
