@@ -1,4 +1,6 @@
 // All that's saved about one tenancy. Only access.stet reads one from the store.
+part rent_book_spec
+
 import calls
 import time { Date }
 import ./payment { Entry, Payment, PaymentId, Status, Transfer }
@@ -93,50 +95,6 @@ pub fn RentBook.check_date(self, arrived_on: Date, today: Date, was_accepted: Bo
       field: "arrived_on",
     )
   }
-}
-
-// Another payment has moved away or has one of these statuses, and has at some time been said to be
-// this money.
-pub spec fn RentBook.has_twin(
-  self,
-  number: Int,
-  moved_from: [PaymentId],
-  transfer: Transfer,
-  among: [Status],
-) -> Bool {
-  @has_twin_among(number, moved_from, transfer, among)
-    or @has_twin_among(number, moved_from, transfer, [:moved])
-}
-
-// What this payment left behind when it moved isn't another payment.
-spec fn RentBook.has_twin_among(
-  self,
-  number: Int,
-  moved_from: [PaymentId],
-  transfer: Transfer,
-  among: [Status],
-) -> Bool {
-  any other, payment in @payments {
-    other != number
-      and (every id in moved_from { id.tenancy_id != @id or id.number != other })
-      and among.has(payment.latest.status)
-      and (has_stood_as(payment, transfer) or @stood_elsewhere_as(payment.moved_from, transfer))
-  }
-}
-
-spec fn RentBook.stood_elsewhere_as(self, ids: [PaymentId], transfer: Transfer) -> Bool {
-  any id in ids {
-    @elsewhere.get(id) is some(stay) and has_stood_as(stay.payment, transfer)
-  }
-}
-
-spec fn has_stood_as(payment: Payment, transfer: Transfer) -> Bool {
-  any entry in payment.earlier + [payment.latest] { is_like(entry, transfer) }
-}
-
-spec fn is_like(entry: Entry, transfer: Transfer) -> Bool {
-  entry.transfer.amount == transfer.amount
-    and -5 <= time.days_between(entry.transfer.arrived_on, transfer.arrived_on) <= 5
 }
 
 // Refuses money that seems to be here already, or to have moved away from here. The page then asks

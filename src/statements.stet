@@ -1,4 +1,6 @@
 // A tenancy's statement. The tenant and the landlord are shown the same figures.
+part statements_spec
+
 import time { Date, YearMonth }
 import server/backend { Now, User }
 import ../share/money { Currency }
@@ -54,20 +56,6 @@ pub data WaitingReport {
   tenant: Text,
   home: Text,
   fee_changes: List<FeeChange>,
-}
-
-spec fn Statement.is_true_to(self, book: RentBook, today: Date) -> Bool {
-  opaque
-
-  lines = Lines { months: @months, charges: @charges }
-  @today == today
-    and reckoning.are_months_of(book, @months, today)
-    and reckoning.list_charges(@charges, book.tenancy.charges)
-    and reckoning.are_charges_covered(book, @charges, today)
-    and reckoning.reach_next_rent(book, @months, today)
-    and reckoning.is_oldest_paid_first(@months)
-    and reckoning.account_for(book, lines, today)
-    and @balance.sums_up(book, lines, today)
 }
 
 export query statement(user: User, now: Now, db: State, id: Text) -> Statement {
