@@ -3,6 +3,7 @@ import calls { Seen }
 import server/backend { Staff, Tx }
 import server/private_rows { Private }
 import ./access
+import ./lookalikes { Candidate, has_lookalike, has_lookalike_on_confirming }
 import ./notices
 import ./payment { Entry, Note, Payment, Reason, Transfer }
 import ./rent_book { PaymentVersion, RentBook }
@@ -31,16 +32,13 @@ export mutation record(
   // Money that may be here already is saved only once it's said to be separate.
   claim if succeeds
       and access.book_as_landlord(old db, old tx, landlord, tenancy_id) returns found {
-    is_separate or not found.has_twin(found.next_number(), [], transfer, [:reported, :confirmed])
+    is_separate or not has_lookalike(found, Candidate { transfer })
   }
 
   book = access.book_as_landlord(db, tx, landlord, tenancy_id)
   number = book.next_number()
   prove number == db.next_number(tenancy_id) and book.id == tenancy_id
-  book.check_date(transfer.arrived_on, db.settings.today(tx.now))
-  if not is_separate {
-    book.check_is_new(number, [], transfer, [:reported, :confirmed])
-  }
+  book.check_can_take(Candidate { transfer }, db.settings.today(tx.now), is_separate)
 
   latest = Entry { status: :confirmed, transfer, note, author_id: landlord.id, at: tx.now }
   notices.queue(edit tx, book, number, Payment { latest })
@@ -79,9 +77,8 @@ export mutation confirm(
   // Money that may count already is counted again only once it's said to be separate.
   claim if succeeds
       and access.book_as_landlord(old db, old tx, landlord, seen.value.tenancy_id) returns found {
-    found.payments.get(seen.value.number) is some(was)
-      and (is_separate
-        or not found.has_twin(seen.value.number, was.moved_from, transfer, [:confirmed]))
+    found.payments.has(seen.value.number)
+      and (is_separate or not has_lookalike_on_confirming(found, seen.value.number, transfer))
   }
 
   // A waiting or rejected payment can be confirmed as it stands, however long ago it was entered.
@@ -90,8 +87,7 @@ export mutation confirm(
       and uncounted.latest.status is :reported | :rejected
       and uncounted.latest.transfer == transfer
       and uncounted.earlier.size == seen.value.revision
-      and (is_separate
-        or not found.has_twin(seen.value.number, uncounted.moved_from, transfer, [:confirmed]))
+      and (is_separate or not has_lookalike_on_confirming(found, seen.value.number, transfer))
       and transfer.arrived_on <= db.settings.today(tx.now) {
     succeeds
   }
@@ -101,10 +97,8 @@ export mutation confirm(
   in_full = book.in_full(payment)
   check_can_confirm(in_full, transfer, note)
   was_accepted = in_full.has_been_dated(transfer.arrived_on)
-  book.check_date(transfer.arrived_on, db.settings.today(tx.now), was_accepted: was_accepted)
-  if not is_separate {
-    book.check_is_new(number, payment.moved_from, transfer, [:confirmed])
-  }
+  candidate = Candidate { transfer, number, moved_from: payment.moved_from }
+  book.check_can_take(candidate, db.settings.today(tx.now), is_separate, was_accepted: was_accepted)
 
   entry = Entry { status: :confirmed, transfer, note, author_id: landlord.id, at: tx.now }
   save(edit db, edit tx, book, number, payment, entry)

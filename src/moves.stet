@@ -5,6 +5,7 @@ import server/backend { Staff, Tx, User }
 import server/private_rows { Private }
 import ./access
 import ./account
+import ./lookalikes { Candidate, has_lookalike_on_moving }
 import ./notices
 import ./payment { Entry, Payment, PaymentId, Reason, Transfer }
 import ./reckoning
@@ -70,7 +71,8 @@ export mutation move(
   claim if succeeds
       and access.book_as_landlord(old db, old tx, landlord, moving.tenancy_id) returns here
       and access.book_as_landlord(old db, old tx, landlord, destination_id) returns there {
-    here.payments.get(moving.number) is some(found) and (is_separate or is_new_to(there, found))
+    here.payments.get(moving.number) is some(found)
+      and (is_separate or not has_lookalike_on_moving(there, found))
   }
 
   // A confirmed payment can go to any other tenancy that had begun when it arrived.
@@ -81,7 +83,7 @@ export mutation move(
       and found.latest.status is :confirmed
       and found.earlier.size == seen.value.revision
       and there.tenancy.first_due <= found.latest.transfer.arrived_on <= db.settings.today(tx.now)
-      and (is_separate or is_new_to(there, found)) {
+      and (is_separate or not has_lookalike_on_moving(there, found)) {
     succeeds
   }
 
@@ -93,16 +95,15 @@ export mutation move(
 
   if destination_id == source.id { fail calls.invalid("Choose another tenancy.") }
   destination = access.book_as_landlord(db, tx, landlord, destination_id)
-  check_can_take(destination, payment, db.settings.today(tx.now), is_separate)
+  candidate = Candidate { transfer: payment.latest.transfer, moved_from: payment.moved_from }
+  destination.check_can_take(candidate, db.settings.today(tx.now), is_separate) catch refusal {
+    // The landlord is looking at another statement, so this says which one it's about.
+    message = "{destination.tenancy.home}: {refusal.message}"
+    fail CallError { ..refusal, message, field: none }
+  }
 
   entry = Entry { ..payment.latest, note: reason, author_id: landlord.id, at: tx.now }
   save(edit db, edit tx, source, seen.value.number, payment, destination, entry)
-}
-
-spec fn is_new_to(book: RentBook, payment: Payment) -> Bool {
-  not book.has_twin(book.next_number(), payment.moved_from, payment.latest.transfer, [
-    :reported, :confirmed,
-  ])
 }
 
 fn save(
@@ -174,24 +175,5 @@ pub proof fn a_move_adds_no_fee(
 
     prove every other, _ in book.payments { other == number or old_book.payments.has(other) }
     reckoning.confirming_adds_no_fee(old_book, book, number, today)
-  }
-}
-
-// These are the checks on a payment that's recorded. The landlord is looking at another statement,
-// so a refusal says which one it's about.
-fn check_can_take(book: RentBook, payment: Payment, today: Date, is_separate: Bool) {
-  spec is_new = is_separate or is_new_to(book, payment)
-  spec arrived_on = payment.latest.transfer.arrived_on
-  claim if succeeds { is_new and arrived_on <= today }
-  claim if is_new and book.tenancy.first_due <= arrived_on <= today { succeeds }
-
-  transfer = payment.latest.transfer
-  {
-    book.check_date(transfer.arrived_on, today)
-    if not is_separate {
-      book.check_is_new(book.next_number(), payment.moved_from, transfer, [:reported, :confirmed])
-    }
-  } catch refusal {
-    fail CallError { ..refusal, message: "{book.tenancy.home}: {refusal.message}", field: none }
   }
 }

@@ -3,7 +3,8 @@ part rent_book_spec
 
 import calls
 import time { Date }
-import ./payment { Entry, Payment, PaymentId, Status, Transfer }
+import ./lookalikes { Candidate }
+import ./payment { Entry, Payment, PaymentId, Transfer }
 import ./tenancy { Home, Tenancy }
 
 pub data RentBook {
@@ -75,8 +76,28 @@ pub fn RentBook.payment_as(self, seen: calls.Seen<PaymentVersion>) -> Payment {
   found
 }
 
+// The checks on money that's reported, recorded, confirmed or moved here: first its day, and then
+// whether it's a separate payment.
+pub fn RentBook.check_can_take(
+  self,
+  candidate: Candidate,
+  today: Date,
+  is_separate: Bool,
+  was_accepted: Bool = false,
+) {
+  spec arrived_on = candidate.transfer.arrived_on
+  spec is_cleared = is_separate or not lookalikes.has_lookalike(self, candidate)
+  claim if succeeds { is_cleared and arrived_on <= today }
+  claim if is_cleared and arrived_on <= today and (was_accepted or @tenancy.first_due <= arrived_on) {
+    succeeds
+  }
+
+  @check_date(candidate.transfer.arrived_on, today, was_accepted)
+  if not is_separate { lookalikes.check_has_none(self, candidate) }
+}
+
 // A day that the payment has had before was accepted then, so it doesn't grow too old.
-pub fn RentBook.check_date(self, arrived_on: Date, today: Date, was_accepted: Bool = false) {
+fn RentBook.check_date(self, arrived_on: Date, today: Date, was_accepted: Bool) {
   claim if succeeds { arrived_on <= today }
   claim if arrived_on <= today and (was_accepted or @tenancy.first_due <= arrived_on) { succeeds }
 
@@ -95,51 +116,4 @@ pub fn RentBook.check_date(self, arrived_on: Date, today: Date, was_accepted: Bo
       field: "arrived_on",
     )
   }
-}
-
-// Refuses money that seems to be here already, or to have moved away from here. The page then asks
-// whether it's a separate payment.
-pub fn RentBook.check_is_new(
-  self,
-  number: Int,
-  moved_from: [PaymentId],
-  transfer: Transfer,
-  among: [Status],
-) {
-  claim fails == @has_twin(number, moved_from, transfer, among)
-
-  // One that has come back is named as it stands now.
-  @check_against(number, moved_from, transfer, among)
-  @check_against(number, moved_from, transfer, [:moved])
-}
-
-fn RentBook.check_against(
-  self,
-  number: Int,
-  moved_from: [PaymentId],
-  transfer: Transfer,
-  among: [Status],
-) {
-  claim fails == @has_twin_among(number, moved_from, transfer, among)
-
-  for other, payment in @payments {
-    latest = payment.latest
-    if other == number or not among.has(latest.status) { continue }
-    if moved_from.any(id => id.tenancy_id == @id and id.number == other) { continue }
-
-    // Whoever enters it again may not know that it has been corrected.
-    is_alike = latest.transfer.looks_like(transfer)
-    if is_alike or @in_full(payment).earlier.any(it => it.transfer.looks_like(transfer)) {
-      message = "Payment #{other} {likeness(latest.status, is_alike)} for the same amount on about the same day."
-      fail calls.invalid(message).with_code("lookalike")
-    }
-  }
-}
-
-// This doesn't say where a payment went, since that may be another tenant's statement.
-table likeness(status: Status, is_alike: Bool) -> Text {
-  :moved | true  => "was moved to another statement. It was"
-  :moved | false => "was moved to another statement. Before it was corrected, it was"
-  _      | true  => "is already {status.name},"
-  _      | false => "is already {status.name}. Before it was corrected, it was"
 }

@@ -3,6 +3,7 @@ import calls { Seen }
 import server/backend { Tx, User }
 import server/private_rows { Private }
 import ./access
+import ./lookalikes { Candidate, has_lookalike }
 import ./payment { Entry, Note, Payment, Transfer }
 import ./rent_book { PaymentVersion, RentBook }
 import ./state { State }
@@ -32,7 +33,7 @@ export mutation report(
 
   // Money that may be here already is saved only once it's said to be separate.
   claim if succeeds and access.book_as_tenant(old db, user, tenancy_id) returns found {
-    is_separate or not found.has_twin(found.next_number(), [], transfer, [:reported, :confirmed])
+    is_separate or not has_lookalike(found, Candidate { transfer })
   }
 
   // A tenant whose reports have all been decided can make another.
@@ -46,10 +47,7 @@ export mutation report(
   book = access.book_as_tenant(db, user, tenancy_id)
   check_not_flooding(book, tx.now)
   number = book.next_number()
-  book.check_date(transfer.arrived_on, db.settings.today(tx.now))
-  if not is_separate {
-    book.check_is_new(number, [], transfer, [:reported, :confirmed])
-  }
+  book.check_can_take(Candidate { transfer }, db.settings.today(tx.now), is_separate)
 
   latest = Entry { status: :reported, transfer, note, author_id: user.id, at: tx.now }
   db.payments.insert((book.id, number), Private(book.tenant_id, Payment { latest }))
