@@ -1,9 +1,13 @@
 // Applies payments to the oldest rent first, and works out which months were late. No fee is ever
 // saved. Each is worked out afresh from the days that the money arrived, which is why a payment
 // that's entered late removes a fee that wasn't deserved.
-part easing_lemmas
-part ledger_lemmas
 part ledger_spec
+part lemmas/credits_and_charges/in_ledger
+part lemmas/new_payment/in_ledger
+part lemmas/paying_what_is_owed/in_ledger
+part lemmas/settling/debt_queue
+part lemmas/settling/drawn_fees
+part lemmas/settling/rent
 
 import time { Date, YearMonth }
 import ../share/money { Amount, FeeAmount, Money }
@@ -165,7 +169,7 @@ pub fn settle(bills: [Bill], debits: [Debit], receipts: [Receipt], today: Date) 
   in_order = by_arrival(receipts)
   pots = divide(bills, debits, in_order)
   proof if have_arrived(receipts, today) {
-    only_drawn_fees_are_paid(bills, debits, in_order, today)
+    drawn_fees_limit_all_payments(bills, debits, in_order, today)
   }
 
   // Once all the rent is paid, as when a tenancy has ended, what's over can't make a month late.
@@ -194,124 +198,134 @@ pub fn settle(bills: [Bill], debits: [Debit], receipts: [Receipt], today: Date) 
   prove every day: Date {
     if day <= today { worth_by(pots.fees, day) <= drawn_by(months, debits, day) }
   } by {
-    fees_are_paid_once_drawn(bills, debits, in_order, day)
-    fees_add_up_by(months, bills, pots.rent, today, day)
+    drawn_fees_limit_payments_by_any_day(bills, debits, in_order, day)
+    months_have_the_fees_of_any_past_day(months, bills, pots.rent, today, day)
   }
 
   settled
 }
 
-// This holds whatever the payment's day is, and however much of it is said to be for fees.
-pub proof fn a_new_payment_adds_no_fee(
-  bills: [Bill],
-  debits: [Debit],
-  fewer: [Receipt],
-  added: Receipt,
-  more: [Receipt],
-  today: Date,
-) {
-  require is_permutation(more, fewer + [added]), fewer.all_distinct(it => it.number)
-  claim if settle(bills, debits, fewer, today) returns before
-      and settle(bills, debits, more, today) returns after {
-    after.is_no_worse_than(before)
-  }
+// ## Dividing each payment between rent and fees
 
-  in_order = by_arrival(more)
-  prove in_order.has(added)
-  if in_order.find(added) is some(at) {
-    there_is_one_order(in_order.without(at), by_arrival(fewer))
-    more_is_kept_for_rent(bills, debits, in_order, at)
-  }
+fn by_arrival(receipts: [Receipt]) -> List<Receipt> {
+  claim is_permutation(result, receipts) and is_in_order(result)
+
+  receipts.sorted_by(it => (it.arrived_on, turn_in_day(it), it.number))
 }
 
-// `added` arrives today, and is just the rent that's due and the unpaid fees and charges, with
-// those as its figure.
-pub proof fn paying_what_is_owed_clears_it(
-  bills: [Bill],
-  debits: [Debit],
-  fewer: [Receipt],
-  added: Receipt,
-  more: [Receipt],
-  today: Date,
-) {
-  require are_by_due_date(bills), every bill in bills { bill.due <= bill.deadline }
-  require is_permutation(more, fewer + [added]), fewer.all_distinct(it => it.number)
-  require have_arrived(fewer, today), added.arrived_on == today
-  require every debit in debits { debit.amount == 0 or debit.added_on <= today }
-  claim if settle(bills, debits, fewer, today) returns before
-      and settle(bills, debits, more, today) returns after
-      and added.for_fees == before.debts_owed(debits)
-      and added.amount == rent_owed(before.months, today) + before.debts_owed(debits) {
-    rent_owed(after.months, today) == 0 and after.debts_owed(debits) == 0
+// Rent that's due takes all of the first payments of a day, so those with the most for fees wait,
+// and one that's all for fees waits longest. Only payments that can swap without changing any
+// month's figures have the same turn.
+fn turn_in_day(receipt: Receipt) -> (Bool, Money, Money) {
+  Receipt { amount, for_fees, .. } = receipt
+  if for_fees == 0 { (false, 0, 0) } else { (for_fees == amount, for_fees, -amount) }
+}
+
+fn divide(bills: [Bill], debits: [Debit], receipts: [Receipt]) -> Pots {
+  claim result.rent == kept_for_rent(bills, debits, receipts)
+  claim worth(result.rent) + worth(result.fees) == receipts.sum(it => it.amount)
+  claim worth(result.rent) >= sent_as_rent(receipts)
+  claim every day: Date {
+    sent_as_rent_by(receipts, day) <= worth_by(result.rent, day) <= sent_by(receipts, day)
   }
 
-  (kept, kept_now) = (
-    kept_for_rent(bills, debits, by_arrival(fewer)),
-    kept_for_rent(bills, debits, by_arrival(more)),
-  )
-  just_its_rent_is_kept(bills, debits, fewer, added, more)
-  a_new_payment_adds_no_fee(bills, debits, fewer, added, more, today)
-  prove have_arrived(more, today) and sent(more) == sent(fewer) + added.amount
-  if settle(bills, debits, fewer, today) returns before
-      and settle(bills, debits, more, today) returns after {
-    what_is_owed(before.months, bills, worth(kept), today)
-    what_is_owed(after.months, bills, worth(kept_now), today)
-    fees_add_up(before.months, bills, kept, today)
-    prove fees_owed(after.months) >= 0
-    prove after.charges.sum(parts => worth(parts)) <= debited(debits)
-    prove after.months.sum(it => it.fee) <= before.months.sum(it => it.fee)
-      and after.debts_owed(debits) >= 0
-    if added.for_fees == before.debts_owed(debits)
-        and added.amount == rent_owed(before.months, today) + before.debts_owed(debits) {
-      prove worth(kept_now) == worth(kept) + rent_owed(before.months, today)
-      prove sent(more)
-        >= min(worth(kept_now), billed(bills)) + after.months.sum(it => it.fee) + debited(debits)
+  claim every number: Int {
+    worth_from(result.fees, number) <= said_for_fees(receipts, number)
+  }
+
+  claim every number: Int {
+    worth_from(result.rent, number) + worth_from(result.fees, number) == sent_from(receipts, number)
+  }
+
+  claim are_from(result.rent, receipts) and are_from(result.fees, receipts)
+  claim every day: Date {
+    worth_by(result.rent, day) + worth_by(result.fees, day) == sent_by(receipts, day)
+  }
+
+  claim result.fees.size == receipts.size
+    and every i, part in result.fees { part.arrived_on == receipts[i].arrived_on }
+
+  var pots = Pots {}
+  for at, receipt in receipts {
+    invariant pots.rent == kept_for_rent(bills, debits, receipts[..at])
+    invariant worth(pots.rent) + worth(pots.fees) == receipts[..at].sum(it => it.amount)
+    invariant every day: Date {
+      sent_as_rent_by(receipts[..at], day)
+        <= worth_by(pots.rent, day)
+        <= sent_by(receipts[..at], day)
     }
+
+    invariant every number: Int {
+      worth_from(pots.fees, number) <= said_for_fees(receipts[..at], number)
+    }
+
+    invariant every number: Int {
+      worth_from(pots.rent, number) + worth_from(pots.fees, number)
+        == sent_from(receipts[..at], number)
+    }
+
+    invariant are_from(pots.rent, receipts) and are_from(pots.fees, receipts)
+    invariant every day: Date {
+      worth_by(pots.rent, day) + worth_by(pots.fees, day) == sent_by(receipts[..at], day)
+    }
+
+    invariant pots.fees.size == at
+      and every i, part in pots.fees { part.arrived_on == receipts[i].arrived_on }
+
+    Receipt { number, arrived_on, amount, .. } = receipt
+    for_fees = share_for_fees(bills, debits, pots, receipt)
+    pots.rent.push(Part { number, arrived_on, amount: amount - for_fees })
+    pots.fees.push(Part { number, arrived_on, amount: for_fees })
   }
+
+  pots
 }
 
-// Neither less rent for one month nor less in charges leaves any month shorter, or adds a fee.
-pub proof fn asking_less_harms_no_month(
-  eased: [Bill],
-  bills: [Bill],
-  at: Int,
-  by: Money,
-  fewer: [Debit],
-  debits: [Debit],
-  receipts: [Receipt],
-  today: Date,
-) {
-  require is_lowered(eased, bills, at, by), are_no_higher(fewer, debits)
-  claim if settle(bills, debits, receipts, today) returns before
-      and settle(eased, fewer, receipts, today) returns after {
-    after.is_no_worse_than(before)
+// Spare money never goes to fees by itself, since that would leave rent that's paid early short.
+fn share_for_fees(bills: [Bill], debits: [Debit], earlier: Pots, receipt: Receipt) -> Money {
+  spec unpaid = fees_drawn(bills, bills.size, earlier.rent, receipt.arrived_on)
+    + debited_by(debits, receipt.arrived_on)
+    - worth(earlier.fees)
+  spec held = worth(earlier.rent) + receipt.amount
+  spec over = held - rent_before_fees(bills, held, receipt)
+  claim 0 <= result <= receipt.for_fees
+  claim result == max(0, min(receipt.for_fees, min(unpaid, over)))
+
+  if receipt.for_fees == 0 { return 0 }
+
+  var unpaid_fees = charged_by(debits, receipt.arrived_on) - total(earlier.fees)
+  for i in 0..bills.size {
+    invariant unpaid_fees
+      == fees_drawn(bills, i, earlier.rent, receipt.arrived_on)
+        + debited_by(debits, receipt.arrived_on)
+        - worth(earlier.fees)
+
+    unpaid_fees += fee_for(bills, i, earlier.rent, receipt.arrived_on)
   }
 
-  in_order = by_arrival(receipts)
-  (now, was) = (kept_for_rent(eased, fewer, in_order), kept_for_rent(bills, debits, in_order))
-  rent_keeps_up(eased, bills, at, by, fewer, debits, in_order)
-  prove every i in 0..bills.size {
-    missing(eased, i, now, today) <= missing(bills, i, was, today)
-  } by {
-    no_more_is_missing(eased, bills, at, by, now, was, i, today)
-  }
+  spare = left_after_rent(bills, total(earlier.rent) + receipt.amount, receipt)
+  min(spare, unpaid_fees).clamp(0, receipt.for_fees)
 }
 
-pub proof fn a_new_charge_changes_no_month(
-  bills: [Bill],
-  debits: [Debit],
-  added: Debit,
-  more: [Debit],
-  receipts: [Receipt],
-) {
-  require more == debits + [added]
-  claim if settle(bills, debits, receipts, added.added_on) returns before
-      and settle(bills, more, receipts, added.added_on) returns after {
-    after.is_no_worse_than(before) and before.is_no_worse_than(after)
+// Rent comes before a payment's fees if it's due by that day, or if the payment's own rent reaches
+// it and there's enough to pay it in full. `money` is the payment and all the rent paid before it.
+fn left_after_rent(bills: [Bill], money: Money, receipt: Receipt) -> Money {
+  claim result == money - rent_before_fees(bills, money, receipt)
+
+  var left = money
+  for at, bill in bills {
+    invariant left - rent_before_fees(bills[at..], left, receipt)
+      == money - rent_before_fees(bills, money, receipt)
+
+    is_reached = receipt.amount > receipt.for_fees and left > receipt.for_fees
+    if bill.due > receipt.arrived_on and not (is_reached and left >= bill.rent) { break }
+    left -= bill.rent
   }
 
-  earlier_rent_is_kept(bills, debits, more, by_arrival(receipts), added.added_on)
+  left
 }
+
+// ## Paying the rent
 
 // Gives each month in turn its share of the money for rent. Its fee is left unpaid.
 fn pay_rent(bills: [Bill], rent_money: [Part], today: Date) -> List<Month> {
@@ -343,6 +357,22 @@ fn pay_rent(bills: [Bill], rent_money: [Part], today: Date) -> List<Month> {
 
   months
 }
+
+// Returns how much of a bill's rent hadn't arrived by its deadline, once older rent had been paid.
+fn shortfall(bills: [Bill], i: Int, rent_money: [Part], today: Date) -> Money {
+  claim result == missing(bills, i, rent_money, today)
+
+  bill = bills[i]
+  if today <= bill.deadline { return 0 }
+  in_time = rent_money.sum(part => if part.arrived_on <= bill.deadline { part.amount } else { 0 })
+  (rent_of(bills[..i + 1]) - in_time).clamp(0, bill.rent)
+}
+
+fn fee_for(bills: [Bill], i: Int, rent_money: [Part], today: Date) -> Money {
+  if shortfall(bills, i, rent_money, today) > 0 { bills[i].late_fee } else { 0 }
+}
+
+// ## Paying the fees and charges
 
 // Gives each fee and charge its share of the money for fees, oldest first.
 fn pay_debts(months: [Month], debits: [Debit], fee_money: [Part]) -> Settled {
@@ -459,24 +489,12 @@ fn pay_in_turn(queue: [Debt], money: [Part]) -> List<List<Part>> {
   paid
 }
 
+// ## Sums and shares of money
+
 pub fn total(parts: [Part]) -> Money {
   claim result == worth(parts)
 
   parts.sum(part => part.amount)
-}
-
-fn by_arrival(receipts: [Receipt]) -> List<Receipt> {
-  claim is_permutation(result, receipts) and is_in_order(result)
-
-  receipts.sorted_by(it => (it.arrived_on, turn_in_day(it), it.number))
-}
-
-// Rent that's due takes all of the first payments of a day, so those with the most for fees wait,
-// and one that's all for fees waits longest. Only payments that can swap without changing any
-// month's figures have the same turn.
-fn turn_in_day(receipt: Receipt) -> (Bool, Money, Money) {
-  Receipt { amount, for_fees, .. } = receipt
-  if for_fees == 0 { (false, 0, 0) } else { (for_fees == amount, for_fees, -amount) }
 }
 
 fn rent_of(bills: [Bill]) -> Money { bills.sum(bill => bill.rent) }
@@ -485,124 +503,6 @@ fn charged_by(debits: [Debit], day: Date) -> Money {
   claim result == debited_by(debits, day)
 
   debits.sum(debit => if debit.added_on <= day { debit.amount } else { 0 })
-}
-
-// Returns how much of a bill's rent hadn't arrived by its deadline, once older rent had been paid.
-fn shortfall(bills: [Bill], i: Int, rent_money: [Part], today: Date) -> Money {
-  claim result == missing(bills, i, rent_money, today)
-
-  bill = bills[i]
-  if today <= bill.deadline { return 0 }
-  in_time = rent_money.sum(part => if part.arrived_on <= bill.deadline { part.amount } else { 0 })
-  (rent_of(bills[..i + 1]) - in_time).clamp(0, bill.rent)
-}
-
-fn fee_for(bills: [Bill], i: Int, rent_money: [Part], today: Date) -> Money {
-  if shortfall(bills, i, rent_money, today) > 0 { bills[i].late_fee } else { 0 }
-}
-
-fn divide(bills: [Bill], debits: [Debit], receipts: [Receipt]) -> Pots {
-  claim result.rent == kept_for_rent(bills, debits, receipts)
-  claim worth(result.rent) + worth(result.fees) == receipts.sum(it => it.amount)
-  claim worth(result.rent) >= sent_as_rent(receipts)
-  claim every day: Date {
-    sent_as_rent_by(receipts, day) <= worth_by(result.rent, day) <= sent_by(receipts, day)
-  }
-
-  claim every number: Int {
-    worth_from(result.fees, number) <= said_for_fees(receipts, number)
-  }
-
-  claim every number: Int {
-    worth_from(result.rent, number) + worth_from(result.fees, number) == sent_from(receipts, number)
-  }
-
-  claim are_from(result.rent, receipts) and are_from(result.fees, receipts)
-  claim every day: Date {
-    worth_by(result.rent, day) + worth_by(result.fees, day) == sent_by(receipts, day)
-  }
-
-  claim result.fees.size == receipts.size
-    and every i, part in result.fees { part.arrived_on == receipts[i].arrived_on }
-
-  var pots = Pots {}
-  for at, receipt in receipts {
-    invariant pots.rent == kept_for_rent(bills, debits, receipts[..at])
-    invariant worth(pots.rent) + worth(pots.fees) == receipts[..at].sum(it => it.amount)
-    invariant every day: Date {
-      sent_as_rent_by(receipts[..at], day)
-        <= worth_by(pots.rent, day)
-        <= sent_by(receipts[..at], day)
-    }
-
-    invariant every number: Int {
-      worth_from(pots.fees, number) <= said_for_fees(receipts[..at], number)
-    }
-
-    invariant every number: Int {
-      worth_from(pots.rent, number) + worth_from(pots.fees, number)
-        == sent_from(receipts[..at], number)
-    }
-
-    invariant are_from(pots.rent, receipts) and are_from(pots.fees, receipts)
-    invariant every day: Date {
-      worth_by(pots.rent, day) + worth_by(pots.fees, day) == sent_by(receipts[..at], day)
-    }
-
-    invariant pots.fees.size == at
-      and every i, part in pots.fees { part.arrived_on == receipts[i].arrived_on }
-
-    Receipt { number, arrived_on, amount, .. } = receipt
-    for_fees = share_for_fees(bills, debits, pots, receipt)
-    pots.rent.push(Part { number, arrived_on, amount: amount - for_fees })
-    pots.fees.push(Part { number, arrived_on, amount: for_fees })
-  }
-
-  pots
-}
-
-// Spare money never goes to fees by itself, since that would leave rent that's paid early short.
-fn share_for_fees(bills: [Bill], debits: [Debit], earlier: Pots, receipt: Receipt) -> Money {
-  spec unpaid = fees_drawn(bills, bills.size, earlier.rent, receipt.arrived_on)
-    + debited_by(debits, receipt.arrived_on)
-    - worth(earlier.fees)
-  spec held = worth(earlier.rent) + receipt.amount
-  spec over = held - rent_before_fees(bills, held, receipt)
-  claim 0 <= result <= receipt.for_fees
-  claim result == max(0, min(receipt.for_fees, min(unpaid, over)))
-
-  if receipt.for_fees == 0 { return 0 }
-
-  var unpaid_fees = charged_by(debits, receipt.arrived_on) - total(earlier.fees)
-  for i in 0..bills.size {
-    invariant unpaid_fees
-      == fees_drawn(bills, i, earlier.rent, receipt.arrived_on)
-        + debited_by(debits, receipt.arrived_on)
-        - worth(earlier.fees)
-
-    unpaid_fees += fee_for(bills, i, earlier.rent, receipt.arrived_on)
-  }
-
-  spare = left_after_rent(bills, total(earlier.rent) + receipt.amount, receipt)
-  min(spare, unpaid_fees).clamp(0, receipt.for_fees)
-}
-
-// Rent comes before a payment's fees if it's due by that day, or if the payment's own rent reaches
-// it and there's enough to pay it in full. `money` is the payment and all the rent paid before it.
-fn left_after_rent(bills: [Bill], money: Money, receipt: Receipt) -> Money {
-  claim result == money - rent_before_fees(bills, money, receipt)
-
-  var left = money
-  for at, bill in bills {
-    invariant left - rent_before_fees(bills[at..], left, receipt)
-      == money - rent_before_fees(bills, money, receipt)
-
-    is_reached = receipt.amount > receipt.for_fees and left > receipt.for_fees
-    if bill.due > receipt.arrived_on and not (is_reached and left >= bill.rent) { break }
-    left -= bill.rent
-  }
-
-  left
 }
 
 // Returns up to `wanted` of the money, passing over the `spent` that older months have had.

@@ -1,5 +1,34 @@
-// What the proofs about a credit, a new charge and a cancellation need along the way.
+// A credit or a cancellation leaves no month shorter, and a new charge changes none that day.
 part of ledger
+
+// ## A credit or a cancellation
+
+// Neither less rent for one month nor less in charges leaves any month shorter, or adds a fee.
+pub proof fn asking_less_harms_no_month(
+  eased: [Bill],
+  bills: [Bill],
+  at: Int,
+  by: Money,
+  fewer: [Debit],
+  debits: [Debit],
+  receipts: [Receipt],
+  today: Date,
+) {
+  require is_lowered(eased, bills, at, by), are_no_higher(fewer, debits)
+  claim if settle(bills, debits, receipts, today) returns before
+      and settle(eased, fewer, receipts, today) returns after {
+    after.is_no_worse_than(before)
+  }
+
+  in_order = by_arrival(receipts)
+  (now, was) = (kept_for_rent(eased, fewer, in_order), kept_for_rent(bills, debits, in_order))
+  rent_keeps_up(eased, bills, at, by, fewer, debits, in_order)
+  prove every i in 0..bills.size {
+    missing(eased, i, now, today) <= missing(bills, i, was, today)
+  } by {
+    no_more_is_missing(eased, bills, at, by, now, was, i, today)
+  }
+}
 
 // What's left of a sum once `by` is taken out of it, just above its first `floor`. A credit does
 // that to each running total of the rent, and does no worse to the money that's kept for rent.
@@ -8,6 +37,35 @@ spec fn lowered(sum: Money, floor: Money, by: Money) -> Money { sum - min(by, ma
 spec fn keeps_up(now: [Part], was: [Part], floor: Money, by: Money) -> Bool {
   worth(now) >= lowered(worth(was), floor, by)
     and every day: Date { worth_by(now, day) >= lowered(worth_by(was, day), floor, by) }
+}
+
+proof fn rent_keeps_up(
+  eased: [Bill],
+  bills: [Bill],
+  at: Int,
+  by: Money,
+  fewer: [Debit],
+  debits: [Debit],
+  receipts: [Receipt],
+) {
+  spec floor = billed(eased[..at + 1])
+  spec (now, was) = (kept_for_rent(eased, fewer, receipts), kept_for_rent(bills, debits, receipts))
+
+  require is_lowered(eased, bills, at, by), are_no_higher(fewer, debits), is_in_order(receipts)
+
+  claim keeps_up(now, was, floor, by)
+
+  if receipts.last() is some(next) {
+    (earlier, day) = (receipts[..receipts.size - 1], next.arrived_on)
+    (had_now, had) = (kept_for_rent(eased, fewer, earlier), kept_for_rent(bills, debits, earlier))
+    rent_keeps_up(eased, bills, at, by, fewer, debits, earlier)
+    no_more_fees_are_drawn(eased, bills, at, by, had_now, had, bills.size, day)
+    the_same_months_come_first(eased, bills, at, by, worth(had_now), worth(had), next)
+    prove debited_by(fewer, day) <= debited_by(debits, day)
+    prove worth(now) >= lowered(worth(was), floor, by)
+    all_was_kept_by(eased, fewer, receipts, day)
+    all_was_kept_by(bills, debits, receipts, day)
+  }
 }
 
 proof fn totals_are_lowered(eased: [Bill], bills: [Bill], at: Int, by: Money, count: Int) {
@@ -77,33 +135,22 @@ proof fn the_same_months_come_first(
   }
 }
 
-proof fn rent_keeps_up(
-  eased: [Bill],
+// ## A new charge
+
+pub proof fn a_new_charge_changes_no_month(
   bills: [Bill],
-  at: Int,
-  by: Money,
-  fewer: [Debit],
   debits: [Debit],
+  added: Debit,
+  more: [Debit],
   receipts: [Receipt],
 ) {
-  spec floor = billed(eased[..at + 1])
-  spec (now, was) = (kept_for_rent(eased, fewer, receipts), kept_for_rent(bills, debits, receipts))
-
-  require is_lowered(eased, bills, at, by), are_no_higher(fewer, debits), is_in_order(receipts)
-
-  claim keeps_up(now, was, floor, by)
-
-  if receipts.last() is some(next) {
-    (earlier, day) = (receipts[..receipts.size - 1], next.arrived_on)
-    (had_now, had) = (kept_for_rent(eased, fewer, earlier), kept_for_rent(bills, debits, earlier))
-    rent_keeps_up(eased, bills, at, by, fewer, debits, earlier)
-    no_more_fees_are_drawn(eased, bills, at, by, had_now, had, bills.size, day)
-    the_same_months_come_first(eased, bills, at, by, worth(had_now), worth(had), next)
-    prove debited_by(fewer, day) <= debited_by(debits, day)
-    prove worth(now) >= lowered(worth(was), floor, by)
-    all_was_kept_by(eased, fewer, receipts, day)
-    all_was_kept_by(bills, debits, receipts, day)
+  require more == debits + [added]
+  claim if settle(bills, debits, receipts, added.added_on) returns before
+      and settle(bills, more, receipts, added.added_on) returns after {
+    after.is_no_worse_than(before) and before.is_no_worse_than(after)
   }
+
+  earlier_rent_is_kept(bills, debits, more, by_arrival(receipts), added.added_on)
 }
 
 // A charge changes nothing about the payments that arrived before its day.

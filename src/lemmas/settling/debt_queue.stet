@@ -1,0 +1,132 @@
+// Fees and charges are paid oldest first, and between them get all the money that they can take.
+part of ledger
+
+// ## The words for the queue
+
+spec fn is_queue_of(queue: [Debt], months: [Month], debits: [Debit]) -> Bool {
+  queue.size == debits.size + months.size
+    and (every place, debt in queue { debt.place == place })
+    and (every i, debit in debits {
+      queue[i].turn == debited_by(debits, debit.added_on) and queue[i].amount == debit.amount
+    })
+    and every i, month in months {
+      debt = queue[debits.size + i]
+      debt.turn == debited_by(debits, month.bill.deadline) and debt.amount == month.fee
+    }
+}
+
+spec fn goes_first(a: Debt, b: Debt) -> Bool {
+  a.turn < b.turn or (a.turn == b.turn and a.place < b.place)
+}
+
+spec fn ahead_of(queue: [Debt], debt: Debt) -> Money {
+  queue.sum(it => if goes_first(it, debt) { it.amount } else { 0 })
+}
+
+spec fn are_paid_in_turn(paid: [List<Part>], queue: [Debt]) -> Bool {
+  paid.size == queue.size and every i, debt in queue {
+    every j, other in queue {
+      if goes_first(other, debt) and worth(paid[i]) > 0 { worth(paid[j]) == other.amount }
+    }
+  }
+}
+
+// The parts are up to `wanted` of the money, after the first `spent`.
+spec fn is_share(parts: [Part], money: [Part], spent: Money, wanted: Money) -> Bool {
+  worth(parts) == min(wanted, max(0, worth(money) - spent)) and every number: Int {
+    worth_from(parts, number)
+      == share_of_first(money, spent + wanted, number) - share_of_first(money, spent, number)
+  }
+}
+
+spec fn is_all_shared(paid: [List<Part>], money: [Part], owed: Money) -> Bool {
+  paid.sum(parts => worth(parts)) == min(worth(money), owed) and every number: Int {
+    paid.sum(parts => worth_from(parts, number)) == share_of_first(money, owed, number)
+  }
+}
+
+spec fn last_in_turn(queue: [Debt]) -> Int {
+  claim if queue.size > 0 {
+    0 <= result < queue.size and every debt in queue { not goes_first(queue[result], debt) }
+  }
+
+  if queue.size <= 1 { return 0 }
+  earlier = last_in_turn(queue[..queue.size - 1])
+  if goes_first(queue[earlier], queue[queue.size - 1]) { queue.size - 1 } else { earlier }
+}
+
+// ## What each debt gets
+
+// The last debt in the queue waits for all the others, and takes nothing from them.
+proof fn shares_add_up(queue: [Debt], paid: [List<Part>], money: [Part]) {
+  require paid.size == queue.size, queue.all_distinct(it => it.place)
+  require every i, debt in queue { is_share(paid[i], money, ahead_of(queue, debt), debt.amount) }
+  claim is_all_shared(paid, money, queue.sum(it => it.amount))
+
+  if queue.size > 0 {
+    last = last_in_turn(queue)
+    rest = queue.without(last)
+
+    // Taking it out of the queue leaves every other debt's share as it was.
+    prove every debt in rest { ahead_of(rest, debt) == ahead_of(queue, debt) }
+    prove ahead_of(rest, queue[last]) == rest.sum(it => it.amount)
+    prove ahead_of(queue, queue[last]) == rest.sum(it => it.amount)
+    shares_add_up(rest, paid.without(last), money)
+  }
+}
+
+proof fn waits_for_those_ahead(queue: [Debt], at: Int, debt: Debt) {
+  require 0 <= at < queue.size
+  claim if goes_first(queue[at], debt) {
+    ahead_of(queue, queue[at]) + queue[at].amount <= ahead_of(queue, debt)
+  }
+}
+
+// ## The queue's order is the order of age
+
+proof fn older_debts_are_ahead(
+  queue: [Debt],
+  months: [Month],
+  debits: [Debit],
+  at: Int,
+  day: Date,
+) {
+  require is_queue_of(queue, months, debits), 0 <= at < debits.size
+  claim if day < debits[at].added_on and debits[at].amount > 0 {
+    drawn_by(months, debits, day) <= ahead_of(queue, queue[at])
+  }
+
+  if day < debits[at].added_on and debits[at].amount > 0 {
+    prove every earlier: Date {
+      earlier > day or debited_by(debits, earlier) < queue[at].turn
+    }
+
+    prove debited_by(debits, day) <= ahead_of(queue[..debits.size], queue[at])
+  }
+}
+
+proof fn the_queue_is_oldest_first(
+  queue: [Debt],
+  paid: [List<Part>],
+  settled: Settled,
+  debits: [Debit],
+) {
+  require is_queue_of(queue, settled.months, debits), are_paid_in_turn(paid, queue)
+  require settled.charges.size == debits.size
+  require every i, parts in settled.charges { worth(parts) == worth(paid[i]) <= debits[i].amount }
+  require every i, month in settled.months {
+    worth(month.fee_parts) == worth(paid[debits.size + i])
+  }
+
+  claim settled.is_oldest_debt_paid_first(debits)
+
+  prove every i, debit in debits {
+    every j, month in settled.months {
+      if month.bill.deadline < debit.added_on {
+        debit.amount == 0 or goes_first(queue[debits.size + j], queue[i])
+      } else {
+        goes_first(queue[i], queue[debits.size + j])
+      }
+    }
+  }
+}
