@@ -1,7 +1,7 @@
 // Proves that no reply to a tenant depends on anyone else's tenancies or payments. Nothing calls
 // this. Each function makes one call in two States, and claims that the outcomes are the same, so
 // add one for each new export that a tenant may call.
-part privacy_lemmas
+part lemmas/privacy/own_books
 
 import calls { Seen }
 import server/backend { Now, Tx, User }

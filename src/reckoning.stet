@@ -1,6 +1,10 @@
 // Works out how a tenancy stands on a given day.
-part reckoning_lemmas
 part reckoning_spec
+part lemmas/credits_and_charges/on_statement
+part lemmas/new_payment/on_statement
+part lemmas/paying_what_is_owed/on_statement
+part lemmas/statement/balance
+part lemmas/statement/lines
 
 import time { Date, YearMonth }
 import ../share/money { Money }
@@ -157,164 +161,6 @@ pub fn balance(book: RentBook, lines: Lines, today: Date) -> Balance {
     fees,
     charges,
     ahead: receipts(book, [:confirmed]).sum(it => it.amount) - spent - spent_on_charges,
-  }
-}
-
-pub proof fn confirming_adds_no_fee(before: RentBook, after: RentBook, number: Int, today: Date) {
-  require is_newly_confirmed(before, after, number)
-  claim if reckon(before, today) returns was and reckon(after, today) returns now {
-    every i, shown in now.months { shown.fee <= (was.months.get(i)?.fee else 0) }
-  }
-
-  (fewer, more) = (receipts(before, [:confirmed]), receipts(after, [:confirmed]))
-  if counted_as(after, [:confirmed], number) is some(transfer) {
-    added = transfer.receipt(number)
-    one_receipt_is_added(before, after, added)
-    lines_are_no_worse(after, before, today)
-    ledger.a_new_payment_adds_no_fee(
-      before.tenancy.bills(today),
-      before.tenancy.debits(),
-      fewer,
-      added,
-      more,
-      today,
-    )
-  }
-}
-
-// A payment today of just what's owed, with the unpaid fees and charges as its figure, leaves
-// nothing owed, whatever else arrived today.
-pub proof fn paying_the_balance_clears_it(
-  before: RentBook,
-  after: RentBook,
-  number: Int,
-  today: Date,
-) {
-  require is_newly_confirmed(before, after, number), is_all_in(before, today)
-  require every charge in before.tenancy.charges {
-    charge.billed() == 0 or charge.added_on <= today
-  }
-
-  claim if reckon(before, today) returns was
-      and reckon(after, today) returns now
-      and counted_as(after, [:confirmed], number) is some(paying)
-      and paying.arrived_on == today
-      and paying.amount == balance(before, was, today).owed
-      and (paying.for_fees else 0)
-        == balance(before, was, today).fees + balance(before, was, today).charges {
-    balance(after, now, today).owed == 0
-  }
-
-  (fewer, more) = (receipts(before, [:confirmed]), receipts(after, [:confirmed]))
-
-  // Without this, the proof takes a long search.
-  prove ledger.have_arrived(fewer, today)
-  if counted_as(after, [:confirmed], number) is some(transfer) and transfer.arrived_on == today {
-    (bills, debits) = (before.tenancy.bills(today), before.tenancy.debits())
-    added = transfer.receipt(number)
-    one_receipt_is_added(before, after, added)
-    ledger.paying_what_is_owed_clears_it(bills, debits, fewer, added, more, today)
-    charge_lines_add_up(
-      reckon(before, today).charges,
-      before.tenancy,
-      ledger.settle(bills, debits, fewer, today).charges,
-    )
-    charge_lines_add_up(
-      reckon(after, today).charges,
-      after.tenancy,
-      ledger.settle(bills, debits, more, today).charges,
-    )
-    lines_show_all_that_is_owed(
-      reckon(before, today).months,
-      ledger.settle(bills, debits, fewer, today).months,
-      today,
-    )
-    lines_show_all_that_is_owed(
-      reckon(after, today).months,
-      ledger.settle(bills, debits, more, today).months,
-      today,
-    )
-  }
-}
-
-// `after` is what `credits.give` saves.
-pub proof fn a_credit_harms_no_month(
-  before: RentBook,
-  after: RentBook,
-  credit: Credit,
-  today: Date,
-) {
-  spec (was, now) = (before.tenancy, after.tenancy)
-
-  require identical(before.payments, after.payments), now.adds_credit(was, credit)
-  require was.has_room_for(credit.month, credit.amount, today)
-
-  claim if reckon(before, today) returns old_lines and reckon(after, today) returns lines {
-    is_no_worse(lines.months, old_lines.months)
-  }
-
-  if was.bills(today) returns bills and now.bills(today) returns eased {
-    (at, debits) = (was.first_month().months_until(credit.month), was.debits())
-    confirmed = receipts(before, [:confirmed])
-    tenancy.a_credit_lowers_one_bill(was, now, credit, today)
-    lines_are_no_worse(after, before, today)
-    prove identical(receipts(after, [:confirmed]), confirmed) and identical(now.debits(), debits)
-    ledger.asking_less_harms_no_month(
-      eased, bills, at, credit.amount, debits, debits, confirmed, today,
-    )
-  }
-}
-
-// `after` is what `charges.cancel` saves.
-pub proof fn cancelling_harms_no_month(
-  before: RentBook,
-  after: RentBook,
-  number: Int,
-  cancellation: Cancellation,
-  today: Date,
-) {
-  spec (was, now) = (before.tenancy, after.tenancy)
-
-  require identical(before.payments, after.payments), now.cancels(was, number, cancellation)
-
-  claim if reckon(before, today) returns old_lines and reckon(after, today) returns lines {
-    is_no_worse(lines.months, old_lines.months)
-  }
-
-  if was.bills(today) returns bills and now.bills(today) returns same and bills.size > 0 {
-    confirmed = receipts(before, [:confirmed])
-    tenancy.bills_go_by_terms(was, now, today)
-    lines_are_no_worse(after, before, today)
-    prove identical(receipts(after, [:confirmed]), confirmed)
-    ledger.asking_less_harms_no_month(
-      same,
-      bills,
-      0,
-      0,
-      now.debits(),
-      was.debits(),
-      confirmed,
-      today,
-    )
-  }
-}
-
-// `after` is what `charges.add` saves. That day, no month is better or worse off for it.
-pub proof fn a_charge_changes_no_month(before: RentBook, after: RentBook, charge: Charge) {
-  spec (was, now, today) = (before.tenancy, after.tenancy, charge.added_on)
-
-  require identical(before.payments, after.payments), now.adds_charge(was, charge)
-
-  claim if reckon(before, today) returns old_lines and reckon(after, today) returns lines {
-    is_no_worse(lines.months, old_lines.months) and is_no_worse(old_lines.months, lines.months)
-  }
-
-  if was.bills(today) returns bills and now.bills(today) returns same {
-    (confirmed, more) = (receipts(before, [:confirmed]), now.debits())
-    lines_are_no_worse(after, before, today)
-    lines_are_no_worse(before, after, today)
-    prove identical(receipts(after, [:confirmed]), confirmed) and identical(same, bills)
-    ledger.a_new_charge_changes_no_month(bills, was.debits(), more[more.size - 1], more, confirmed)
   }
 }
 

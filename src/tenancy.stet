@@ -1,6 +1,6 @@
 // What a landlord and a tenant have agreed.
-part tenancy_lemmas
 part tenancy_spec
+part lemmas/credits_and_charges/on_bills
 
 import time { Date, YearMonth }
 import ../share/money { Amount, FeeAmount, Money }
