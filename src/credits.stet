@@ -5,7 +5,7 @@ import server/backend { Now, Staff, Tx, User }
 import ../share/money { Amount, Money }
 import ./access
 import ./payment { Reason }
-import ./reckoning { FeeChange }
+import ./previews { FeeChange }
 import ./state { State }
 import ./tenancies
 import ./tenancy { Credit, Tenancy }
@@ -65,7 +65,7 @@ export query preview(
 
   var tenancy = copy book.tenancy
   tenancy.credits.push(Credit { month, amount, reason: "Preview", given_on: today })
-  :accepted(reckoning.fee_changes_under(book, tenancy, today))
+  :accepted(previews.fee_changes_under(book, tenancy, today))
 }
 
 fn rent_to_credit(tenancy: Tenancy, month: YearMonth, today: Date) -> Money {

@@ -13,9 +13,9 @@ import ./charges
 import ./credits
 import ./decisions
 import ./moves
-import ./payment { ForFees, Reason, Status, Transfer }
+import ./payment { Entry, ForFees, Payment, Reason, Status, Transfer }
 import ./people
-import ./rent_book { PaymentVersion }
+import ./rent_book { PaymentVersion, RentBook }
 import ./reports
 import ./reset
 import ./roles { Role }
@@ -42,6 +42,18 @@ pub fn sent(amount: Amount, on: Str, for_fees: ForFees? = none) -> Transfer {
 
 pub fn seen(tenancy_id: Str, number: Int, revision: Int = 0) -> Seen<PaymentVersion> {
   Seen.of(PaymentVersion { tenancy_id, number, revision })
+}
+
+// The flat's book, with these payments confirmed, and then the others.
+pub fn book_with(confirmed: [Transfer], others: List<(Status, Transfer)> = []) -> RentBook {
+  var book = RentBook { id: "flat", tenant_id: "ann", tenancy: flat(), payments: Map() }
+  for (status, transfer) in confirmed.map(it => (Status.confirmed, it)) + others {
+    latest = Entry { status, transfer, note: "", author_id: "", at: Moment.epoch() }
+    number = book.next_number()
+    book.payments[number] = Payment { latest }
+  }
+
+  book
 }
 
 // ## People and their mail

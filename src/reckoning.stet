@@ -8,7 +8,7 @@ part lemmas/statement/lines
 
 import time { Date, YearMonth }
 import ../share/money { Money }
-import ./ledger { Bill, Month, Part, Receipt, Settled, total, worth, worth_from }
+import ./ledger { Bill, Debit, Month, Part, Receipt, Settled, total, worth, worth_from }
 import ./payment { Status, Transfer }
 import ./rent_book { RentBook }
 import ./tenancy { Cancellation, Charge, Credit, Tenancy }
@@ -45,8 +45,16 @@ pub data Balance {
   ahead: Money,
 }
 
-// A fee that a payment would add or remove.
-pub data FeeChange { key month: YearMonth, fee: Money, is_removed: Bool }
+// All that a tenancy asks for, as the ledger takes it on one day.
+pub data Billing { bills: List<Bill>, debits: List<Debit>, today: Date }
+
+pub fn Billing.new(tenancy: Tenancy, today: Date) -> Billing {
+  Billing { bills: tenancy.bills(today), debits: tenancy.debits(), today }
+}
+
+pub fn Billing.settle(self, paid: [Receipt]) -> Settled {
+  ledger.settle(@bills, @debits, paid, @today)
+}
 
 // Returns every charge, and the months as far as the first that isn't due yet and has rent to pay.
 pub fn reckon(book: RentBook, today: Date) -> Lines {
@@ -57,17 +65,16 @@ pub fn reckon(book: RentBook, today: Date) -> Lines {
   claim is_oldest_paid_first(result.months)
   claim account_for(book, result, today)
 
-  (bills, debits) = (book.tenancy.bills(today), book.tenancy.debits())
-  confirmed = receipts(book, [:confirmed])
-  actual = ledger.settle(bills, debits, confirmed, today)
-  hoped = ledger.settle(bills, debits, receipts(book, [:confirmed, :reported]), today)
+  (billing, confirmed) = (Billing(book.tenancy, today), receipts(book, [:confirmed]))
+  actual = billing.settle(confirmed)
+  hoped = billing.settle(receipts(book, [:confirmed, :reported]))
   prove every month in actual.months { is_consistent(month, today) }
   prove are_paid_in_turn(actual.months)
   months = lines_to_next_rent(book, actual.months, hoped.months, today)
   charges = charge_lines(book.tenancy, actual.charges)
   proof lines_show_all_the_money(months, actual.months, today)
   proof charge_lines_add_up(charges, book.tenancy, actual.charges)
-  proof unpaid_months_have_room(actual.months, bills)
+  proof unpaid_months_have_room(actual.months, billing.bills)
   prove if is_all_in(book, today) { ledger.have_arrived(confirmed, today) }
   Lines { months, charges }
 }
@@ -163,83 +170,6 @@ pub fn balance(book: RentBook, lines: Lines, today: Date) -> Balance {
     ahead: receipts(book, [:confirmed]).sum(it => it.amount) - spent - spent_on_charges,
   }
 }
-
-// Returns how the fees would change if this payment counted as `transfer`, or didn't count at all.
-pub fn fee_changes(
-  book: RentBook,
-  number: Int,
-  transfer: Transfer?,
-  today: Date,
-) -> List<FeeChange> {
-  claim if counted_as(book, [:confirmed], number) is none { result.all(it => it.is_removed) }
-
-  (bills, debits) = (book.tenancy.bills(today), book.tenancy.debits())
-  counted = receipts(book, [:confirmed])
-  var proposed = counted.filter(it => it.number != number)
-  if transfer is some(money) { proposed.push(money.receipt(number)) }
-
-  after = ledger.settle(bills, debits, proposed, today).months
-  spec is_new = counted_as(book, [:confirmed], number) is none
-  prove if is_new { counted.filter(it => it.number != number) == counted }
-  proof if is_new and transfer is some(money) {
-    ledger.a_new_payment_adds_no_fee(bills, debits, counted, money.receipt(number), proposed, today)
-  }
-
-  changes_between(ledger.settle(bills, debits, counted, today).months, after)
-}
-
-// Returns how the fees would change if the tenancy became `changed`, which bills the same months.
-pub fn fee_changes_under(book: RentBook, changed: Tenancy, today: Date) -> List<FeeChange> {
-  confirmed = receipts(book, [:confirmed])
-  changes_between(
-    ledger.settle(book.tenancy.bills(today), book.tenancy.debits(), confirmed, today).months,
-    ledger.settle(changed.bills(today), changed.debits(), confirmed, today).months,
-  )
-}
-
-fn changes_between(before: [Month], after: [Month]) -> List<FeeChange> {
-  require before.size == after.size
-  claim if (every i, month in before { 0 <= after[i].fee <= month.fee }) {
-    result.all(it => it.is_removed)
-  }
-
-  var changes = List<FeeChange>()
-  for i, month in before {
-    if month.fee == after[i].fee { continue }
-    changes.push(FeeChange {
-      month: month.bill.month,
-      fee: month.bill.late_fee,
-      is_removed: month.fee > 0,
-    })
-  }
-
-  changes
-}
-
-// A month that's paid in full can be left short by new terms only with more notice than this.
-pub const days_of_notice = 30
-
-// Returns the first paid month that `changed` would leave short without that notice.
-pub fn first_left_short(book: RentBook, changed: Tenancy, today: Date) -> Bill? {
-  proved require changed.months_billed(today) == book.tenancy.months_billed(today)
-  claim (result is none) == stays_paid(book, changed, today)
-
-  confirmed = receipts(book, [:confirmed])
-  after = ledger.settle(changed.bills(today), changed.debits(), confirmed, today).months
-  for i, before in ledger.settle(
-    book.tenancy.bills(today),
-    book.tenancy.debits(),
-    confirmed,
-    today,
-  ).months {
-    is_soon = time.days_between(today, before.bill.due) <= days_of_notice
-    if is_soon and is_paid(before) and not is_paid(after[i]) { return before.bill }
-  }
-
-  none
-}
-
-fn is_paid(month: Month) -> Bool { total(month.rent_parts) == month.bill.rent }
 
 pub fn receipts(book: RentBook, statuses: [Status]) -> List<Receipt> {
   // A payment counts once, as it was last corrected, and only while it has one of these statuses.

@@ -1,18 +1,6 @@
 import ../share/money { Amount }
-import ./helpers { day, flat, month_of, sent, usual_terms }
-import ./payment { Entry, Payment }
-import ./tenancy { Cancellation, Terms, TermsChange }
-
-fn book_with(confirmed: [Transfer], others: List<(Status, Transfer)> = []) -> RentBook {
-  var book = RentBook { id: "flat", tenant_id: "ann", tenancy: flat(), payments: Map() }
-  for (status, transfer) in confirmed.map(it => (Status.confirmed, it)) + others {
-    latest = Entry { status, transfer, note: "", author_id: "", at: Moment.epoch() }
-    number = book.next_number()
-    book.payments[number] = Payment { latest }
-  }
-
-  book
-}
+import ./helpers { book_with, day, flat, sent }
+import ./tenancy { Cancellation }
 
 fn months(book: RentBook, today: Date) -> List<MonthLine> { reckon(book, today).months }
 
@@ -44,33 +32,6 @@ test "only a confirmed payment counts, but a waiting one is said to clear the fe
   january = months(book_with([], others: [(status, sent(1_000, "01-02"))]), day("2027-01-20"))[0]
   expect january.fee == 50 and january.rent_unpaid == 1_000
   expect january.is_cleared_by_reports == (status is :reported)
-}
-
-test "a preview names each fee that would come or go" {
-  (book, today) = (book_with([sent(1_000, "01-02")]), day("2027-02-20"))
-  (january, february) = (YearMonth { year: 2027, month: 1 }, YearMonth { year: 2027, month: 2 })
-  expect fee_changes(book, 2, sent(1_000, "02-06"), today)
-    == [FeeChange { month: february, fee: 50, is_removed: true }]
-  expect fee_changes(book, 2, sent(1_000, "02-07"), today) == []
-  expect fee_changes(book, 1, each(none, some(sent(999, "01-02"))), today)
-    == [FeeChange { month: january, fee: 50, is_removed: false }]
-}
-
-test "a rise in one month can't take what has paid the next, if that's due within 30 days too" {
-  changes = [
-    TermsChange { month: month_of(2), terms: Terms { ..usual_terms, rent: 1_001 } },
-    TermsChange { month: month_of(3), terms: usual_terms },
-  ]
-
-  (book, raised) = (book_with([sent(3_000, "01-01")]), Tenancy { ..flat(), changes })
-  expect first_left_short(book, raised, day("2027-01-29")) is none
-  expect first_left_short(book, raised, day("2027-01-30"))?.month == month_of(3)
-}
-
-test "a report that's waiting doesn't protect a month from a rise" {
-  book = book_with([], others: [(:reported, sent(1_000, "01-01"))])
-  raised = Tenancy { ..flat(), first_terms: Terms { ..usual_terms, rent: 1_001 } }
-  expect first_left_short(book, raised, day("2027-01-01")) is none
 }
 
 test "the months end with the next rent, or with the last that's billed" {

@@ -2,7 +2,7 @@
 part of reckoning
 
 // What a payment counts as: its latest entry's transfer, while that has one of these statuses.
-spec fn counted_as(book: RentBook, statuses: [Status], number: Int) -> Transfer? {
+pub spec fn counted_as(book: RentBook, statuses: [Status], number: Int) -> Transfer? {
   latest = (try book.payments.get(number)).latest
   if statuses.has(latest.status) { latest.transfer } else { none }
 }
@@ -104,23 +104,6 @@ spec fn show_parts(lines: [ChargeLine], paid: [List<Part>]) -> Bool {
 pub spec fn reach_next_rent(book: RentBook, lines: [MonthLine], today: Date) -> Bool {
   lines.size == book.tenancy.months_billed(today)
     or any shown in lines { shown.bill.due > today and shown.rent_unpaid > 0 }
-}
-
-// Each month that's paid in full, and is due in 30 days or fewer, is still paid under `changed`.
-pub spec fn stays_paid(book: RentBook, changed: Tenancy, today: Date) -> Bool {
-  confirmed = receipts(book, [:confirmed])
-  now = ledger.settle(changed.bills(today), changed.debits(), confirmed, today).months
-  every i, month in ledger.settle(
-    book.tenancy.bills(today),
-    book.tenancy.debits(),
-    confirmed,
-    today,
-  ).months {
-    if worth(month.rent_parts) == month.bill.rent
-        and time.days_between(today, month.bill.due) <= 30 {
-      now.get(i) is some(same) and worth(same.rent_parts) == same.bill.rent
-    }
-  }
 }
 
 // No month is shorter than it was, or has more of a fee. One that wasn't shown had neither.

@@ -7,7 +7,8 @@ import ../share/money { Currency }
 import ./access
 import ./account
 import ./payment { Entry, Payment, PaymentId, Status, Transfer }
-import ./reckoning { Balance, ChargeLine, FeeChange, Lines, MonthLine }
+import ./previews { FeeChange }
+import ./reckoning { Balance, ChargeLine, Lines, MonthLine }
 import ./rent_book { PaymentVersion, RentBook }
 import ./state { State }
 import ./tenancies { Agreement }
@@ -114,7 +115,7 @@ export query preview(
   transfer: Transfer?,
 ) -> List<FeeChange> {
   book = access.book(db, user, id)
-  reckoning.fee_changes(book, number else book.next_number(), transfer, db.settings.today(now))
+  previews.fee_changes(book, number else book.next_number(), transfer, db.settings.today(now))
 }
 
 pub fn waiting_reports(db: State, book: RentBook, today: Date) -> List<WaitingReport> {
@@ -125,7 +126,7 @@ pub fn waiting_reports(db: State, book: RentBook, today: Date) -> List<WaitingRe
       payment: payment_line(db, book, number, payment),
       tenant: account.name_of(db, book.tenant_id),
       home: book.tenancy.home,
-      fee_changes: reckoning.fee_changes(book, number, payment.latest.transfer, today),
+      fee_changes: previews.fee_changes(book, number, payment.latest.transfer, today),
     })
   }
 

@@ -3,7 +3,10 @@ import test_tabs { css }
 import server/scenarios { TestClient, wait }
 import ../share/money { Amount, Money }
 import ./decisions
-import ./helpers { end_with, fallen_behind, figures, fill_in, having_paid, in_month, month_of, moved_in, new_tenancy, record, seen, sent, signed_in, usual_terms }
+import ./helpers {
+  end_with, fallen_behind, figures, fill_in, having_paid, in_month, month_of, moved_in, new_tenancy,
+  record, seen, sent, signed_in, usual_terms,
+}
 import ./main { play }
 import ./reports
 import ./tenancies { NewTenancy }

@@ -7,9 +7,9 @@ import server/private_rows { Private }
 import ./access
 import ./account { UserName }
 import ./account_mail { CanSend }
+import ./notice_period
 import ./notices
 import ./people
-import ./reckoning
 import ./rent_book { RentBook }
 import ./state { State }
 import ./tenancy { Home, Tenancy, Terms, TermsChange }
@@ -86,9 +86,9 @@ export mutation set_terms(
     fail calls.invalid("That month is already due, so its terms can only be eased.", field: "month")
   }
 
-  if reckoning.first_left_short(book, tenancy, today) is some(bill) {
+  if notice_period.first_left_short(book, tenancy, today) is some(bill) {
     fail calls.invalid(
-      "The rent that's due on {bill.due} is paid in full, and these terms would leave some of it unpaid. That takes more than {reckoning.days_of_notice} days' notice.",
+      "The rent that's due on {bill.due} is paid in full, and these terms would leave some of it unpaid. That takes more than {notice_period.days_of_notice} days' notice.",
       field: "month",
     )
   }
@@ -151,7 +151,7 @@ pub fn save(edit db: State, edit tx: Tx, book: RentBook, take tenancy: Tenancy) 
   // New terms leave no paid month short without notice.
   proved require (identical(tenancy.first_terms, book.tenancy.first_terms)
       and identical(tenancy.changes, book.tenancy.changes))
-    or reckoning.stays_paid(book, tenancy, db.settings.today(tx.now))
+    or notice_period.stays_paid(book, tenancy, db.settings.today(tx.now))
   claim db.tenancy_edit(old db, book.id) is some((was, now))
     and identical(was, book.tenancy)
     and identical(now, tenancy)

@@ -1,9 +1,12 @@
 import test_tabs { css }
 import server/scenarios { kill, start, wait }
-import ../share/money { Amount, Money }
+import ../share/money { Money }
 import ./account
 import ./decisions
-import ./helpers { agreed, day, end_with, figures, having_paid, id_of, in_month, mails_from, managing, month_of, moved_in, new_tenancy, owed, record, sent, set_rent, signed_in, usual_terms }
+import ./helpers {
+  agreed, day, end_with, figures, having_paid, id_of, in_month, mails_from, managing, month_of,
+  moved_in, new_tenancy, owed, record, sent, signed_in, usual_terms,
+}
 import ./main { play }
 import ./people
 import ./reports
@@ -114,35 +117,6 @@ test "a tenancy can't end before it began, or be deleted once it has a payment" 
       and e.message == "Choose one of this tenancy's months."
     expect landlord.send(Server.tenancies.delete(agreement)) fails e
       and e.message.contains("ended but not deleted")
-  })
-}
-
-test "a rise can't leave a paid month short with 30 days to go" with scenarios {
-  play(() => {
-    id = having_paid([sent(4_000, "01-01")])
-    wait(24h)
-    refusal = "The rent that's due on 2027-04-01 is paid in full, and these terms would leave some of it unpaid. That takes more than 30 days' notice."
-    expect mails_from(() => {
-      expect set_rent(id, 4, 1_000.01) fails e and e.message == refusal
-    }) == 0
-
-    expect agreed(signed_in("admin"), id).value.periods.size == 1
-  })
-}
-
-test "other new terms are accepted, and the tenant is mailed" with scenarios {
-  (paid, days_later, month, rent): (Amount, Int, time.Month, Amount) = each(
-    (4_000, 0, 4, 1_000.01),
-    (4_000, 1, 5, 1_000.01),
-    (4_000, 1, 4, 900),
-    (3_999, 1, 4, 1_000.01),
-    (4_000.01, 1, 4, 1_000.01),
-  )
-
-  play(() => {
-    id = having_paid([sent(paid, "01-01")])
-    wait(days_later * 24h)
-    expect mails_from(() => set_rent(id, month, rent)) == 1
   })
 }
 
@@ -296,21 +270,6 @@ test "the tables that are in pages lead on to their last row" with scenarios, te
       tab.click("Next page")
       expect Set.of(first_page + tab.texts(css("tbody tr"))).size == 26
     }
-  })
-}
-
-test "the form says why a rise is refused" with scenarios, test_tabs {
-  play(() => {
-    id = having_paid([sent(4_000, "01-01")])
-    wait(24h)
-    tab = managing(id, "Change the terms")
-    tab.type("Monthly rent", "1000.01")
-    tab.click("Save")
-    expect tab.texts(css(".field-error"))[0]
-      .starts_with("The rent that's due on 2027-04-01 is paid")
-    tab.type("From", "May 2027")
-    tab.click("Save")
-    expect tab.is_visible("Terms changed")
   })
 }
 

@@ -4,6 +4,7 @@ import ./helpers { day, flat, month_of, usual_terms }
 
 
 
+
 test "rent that's due on the 31st is due on a short month's last day, and grace runs on from that" {
   bills = Tenancy { ..flat(), first_due: day("2027-12-31") }.bills(day("2028-01-01"))[..4]
   expect bills.map(it => "{it.due}") == ["2027-12-31", "2028-01-31", "2028-02-29", "2028-03-31"]

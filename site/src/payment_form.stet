@@ -4,7 +4,7 @@ import time { Date }
 import widgets/dialog
 import ../../share/money { Amount, Currency, Money }
 import ../../src/payment { ForFees, Note, Transfer }
-import ../../src/reckoning { FeeChange }
+import ../../src/previews { FeeChange }
 import ../../src/statements
 import ./layout { Field }
 import ./wording { cash, month_title }
