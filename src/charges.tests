@@ -3,7 +3,11 @@ import tasks
 import test_tabs { BrowserTab, css }
 import server/scenarios { checkpoint, kill, start, wait }
 import ../share/money { Money }
-import ./helpers { charge, credit, day, end_with, figures, having_paid, invited, mails_from, managing, month_of, moved_in, owed_and_ahead, paid_up, record, sent, set_rent, sheet_rows, shown, signed_in, statuses_at_limits }
+import ./helpers {
+  charge, credit, day, end_with, figures, having_paid, invited, mails_from, managing, month_of,
+  moved_in, owed_and_ahead, paid_up, record, sent, set_rent, sheet_rows, shown, signed_in,
+  statuses_at_limits,
+}
 import ./main { play }
 import ./office { Settings }
 import ./payment { ForFees }

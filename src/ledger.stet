@@ -17,8 +17,8 @@ pub data Bill { month: YearMonth, due: Date, deadline: Date, rent: Rent, late_fe
 
 pub type Rent = Money where 0 <= it <= 1_000_000
 
-// A one-off charge, whose amount is 0 once it's cancelled.
-pub data Debit { added_on: Date, amount: Money } where 0 <= amount <= 1_000_000
+// A one-off charge as it's billed, which is for 0 once it's cancelled.
+pub data BilledCharge { added_on: Date, amount: Money } where 0 <= amount <= 1_000_000
 
 // A confirmed payment, with how much of it was said to be for fees. Money for fees pays charges
 // too.
@@ -36,8 +36,8 @@ pub data Month {
   fee_parts: List<Part>,
 }
 
-// `charges` has the payments that covered each debit.
-pub data Settled { months: List<Month>, charges: List<List<Part>> }
+// `charge_parts` has the payments that covered each charge.
+pub data Settled { months: List<Month>, charge_parts: List<List<Part>> }
 
 // A fee or a charge, in the queue for the money that's for fees. Its place breaks a tie of turns.
 data Debt { turn: Money, place: Int, amount: Money } where amount >= 0
@@ -45,10 +45,10 @@ data Debt { turn: Money, place: Int, amount: Money } where amount >= 0
 // The money that's for rent and the money that's for fees, each in the order that it arrived.
 data Pots { rent: List<Part> = [], fees: List<Part> = [] }
 
-// Returns how each bill and debit stands today. The bills come oldest first, the debits in the
+// Returns how each bill and charge stands today. The bills come oldest first, the charges in the
 // order that they were added, and the receipts in any order.
-pub fn settle(bills: [Bill], debits: [Debit], receipts: [Receipt], today: Date) -> Settled {
-  claim result.months.size == bills.size and result.charges.size == debits.size
+pub fn settle(bills: [Bill], charges: [BilledCharge], receipts: [Receipt], today: Date) -> Settled {
+  claim result.months.size == bills.size and result.charge_parts.size == charges.size
 
   // A month draws one flat fee if it was short, and otherwise none.
   claim every i, month in result.months {
@@ -57,7 +57,7 @@ pub fn settle(bills: [Bill], debits: [Debit], receipts: [Receipt], today: Date) 
 
   // A month is short by just what the payments had left of its rent unpaid, when its grace ended.
   claim every i, month in result.months {
-    month.shortfall == missing(bills, i, kept_for_rent(bills, debits, by_arrival(receipts)), today)
+    month.shortfall == missing(bills, i, kept_for_rent(bills, charges, by_arrival(receipts)), today)
   }
 
   // That's its rent, less those of the payments listed under it that came in time.
@@ -98,12 +98,12 @@ pub fn settle(bills: [Bill], debits: [Debit], receipts: [Receipt], today: Date) 
   claim has_paid_rent(
     result.months,
     bills,
-    worth(kept_for_rent(bills, debits, by_arrival(receipts))),
+    worth(kept_for_rent(bills, charges, by_arrival(receipts))),
   )
 
   // A month lists the earliest money that the older months have left.
   claim every i, month in result.months {
-    is_covered_in_turn(month, bills, i, kept_for_rent(bills, debits, by_arrival(receipts)))
+    is_covered_in_turn(month, bills, i, kept_for_rent(bills, charges, by_arrival(receipts)))
   }
 
   // All that was sent as rent goes to rent, for as long as there's any to pay.
@@ -120,14 +120,14 @@ pub fn settle(bills: [Bill], debits: [Debit], receipts: [Receipt], today: Date) 
 
   // No fee or charge gets more than its amount, or anything before each older one is paid in full.
   claim every month in result.months { worth(month.fee_parts) <= month.fee }
-  claim every i, parts in result.charges { worth(parts) <= debits[i].amount }
-  claim result.is_oldest_debt_paid_first(debits)
+  claim every i, parts in result.charge_parts { worth(parts) <= charges[i].amount }
+  claim result.is_oldest_debt_paid_first(charges)
 
   // While there's rent left to pay, a charge takes nothing that arrived before its day.
   claim if result.months.any(month => worth(month.rent_parts) < month.bill.rent) {
-    every i, debit in debits {
+    every i, charge in charges {
       every day: Date {
-        if day < debit.added_on <= today { worth_by(result.charges[i], day) == 0 }
+        if day < charge.added_on <= today { worth_by(result.charge_parts[i], day) == 0 }
       }
     }
   }
@@ -137,7 +137,7 @@ pub fn settle(bills: [Bill], debits: [Debit], receipts: [Receipt], today: Date) 
     are_from(month.rent_parts, receipts) and are_from(month.fee_parts, receipts)
   }
 
-  claim every parts in result.charges { are_from(parts, receipts) }
+  claim every parts in result.charge_parts { are_from(parts, receipts) }
 
   claim every month in result.months {
     month.rent_parts.is_empty() == (worth(month.rent_parts) == 0)
@@ -151,7 +151,7 @@ pub fn settle(bills: [Bill], debits: [Debit], receipts: [Receipt], today: Date) 
   claim if have_arrived(receipts, today) {
     result.used() == min(
       sent(receipts),
-      billed(bills) + result.months.sum(month => month.fee) + debited(debits),
+      billed(bills) + result.months.sum(month => month.fee) + charged(charges),
     )
   }
 
@@ -162,14 +162,14 @@ pub fn settle(bills: [Bill], debits: [Debit], receipts: [Receipt], today: Date) 
     every number: Int {
       result.for_fees_from(number)
         == sent_from(receipts, number)
-          - worth_from(kept_for_rent(bills, debits, by_arrival(receipts)), number)
+          - worth_from(kept_for_rent(bills, charges, by_arrival(receipts)), number)
     }
   }
 
   in_order = by_arrival(receipts)
-  pots = divide(bills, debits, in_order)
+  pots = divide(bills, charges, in_order)
   proof if have_arrived(receipts, today) {
-    drawn_fees_limit_all_payments(bills, debits, in_order, today)
+    drawn_fees_limit_all_payments(bills, charges, in_order, today)
   }
 
   // Once all the rent is paid, as when a tenancy has ended, what's over can't make a month late.
@@ -187,18 +187,18 @@ pub fn settle(bills: [Bill], debits: [Debit], receipts: [Receipt], today: Date) 
   }
 
   months = pay_rent(bills, pots.rent, today)
-  settled = pay_debts(months, debits, fee_money)
-  spec owed = months.sum(it => it.fee) + debited(debits)
+  settled = pay_debts(months, charges, fee_money)
+  spec owed = months.sum(it => it.fee) + charged(charges)
   prove settled.months.sum(it => it.fee) == months.sum(it => it.fee)
   prove settled.months.sum(it => worth(it.rent_parts)) == months.sum(it => worth(it.rent_parts))
   prove settled.used() == min(worth(pots.rent), billed(bills)) + min(worth(fee_money), owed)
-  prove debited_by(debits, today) <= debited(debits)
+  prove charged_by(charges, today) <= charged(charges)
   prove if have_arrived(receipts, today) { worth(pots.fees) <= owed }
   prove if worth(pots.rent) < billed(bills) { fee_money == pots.fees }
   prove every day: Date {
-    if day <= today { worth_by(pots.fees, day) <= drawn_by(months, debits, day) }
+    if day <= today { worth_by(pots.fees, day) <= drawn_by(months, charges, day) }
   } by {
-    drawn_fees_limit_payments_by_any_day(bills, debits, in_order, day)
+    drawn_fees_limit_payments_by_any_day(bills, charges, in_order, day)
     months_have_the_fees_of_any_past_day(months, bills, pots.rent, today, day)
   }
 
@@ -221,8 +221,8 @@ fn turn_in_day(receipt: Receipt) -> (Bool, Money, Money) {
   if for_fees == 0 { (false, 0, 0) } else { (for_fees == amount, for_fees, -amount) }
 }
 
-fn divide(bills: [Bill], debits: [Debit], receipts: [Receipt]) -> Pots {
-  claim result.rent == kept_for_rent(bills, debits, receipts)
+fn divide(bills: [Bill], charges: [BilledCharge], receipts: [Receipt]) -> Pots {
+  claim result.rent == kept_for_rent(bills, charges, receipts)
   claim worth(result.rent) + worth(result.fees) == receipts.sum(it => it.amount)
   claim worth(result.rent) >= sent_as_rent(receipts)
   claim every day: Date {
@@ -247,7 +247,7 @@ fn divide(bills: [Bill], debits: [Debit], receipts: [Receipt]) -> Pots {
 
   var pots = Pots {}
   for at, receipt in receipts {
-    invariant pots.rent == kept_for_rent(bills, debits, receipts[..at])
+    invariant pots.rent == kept_for_rent(bills, charges, receipts[..at])
     invariant worth(pots.rent) + worth(pots.fees) == receipts[..at].sum(it => it.amount)
     invariant every day: Date {
       sent_as_rent_by(receipts[..at], day)
@@ -273,7 +273,7 @@ fn divide(bills: [Bill], debits: [Debit], receipts: [Receipt]) -> Pots {
       and every i, part in pots.fees { part.arrived_on == receipts[i].arrived_on }
 
     Receipt { number, arrived_on, amount, .. } = receipt
-    for_fees = share_for_fees(bills, debits, pots, receipt)
+    for_fees = share_for_fees(bills, charges, pots, receipt)
     pots.rent.push(Part { number, arrived_on, amount: amount - for_fees })
     pots.fees.push(Part { number, arrived_on, amount: for_fees })
   }
@@ -282,9 +282,14 @@ fn divide(bills: [Bill], debits: [Debit], receipts: [Receipt]) -> Pots {
 }
 
 // Spare money never goes to fees by itself, since that would leave rent that's paid early short.
-fn share_for_fees(bills: [Bill], debits: [Debit], earlier: Pots, receipt: Receipt) -> Money {
+fn share_for_fees(
+  bills: [Bill],
+  charges: [BilledCharge],
+  earlier: Pots,
+  receipt: Receipt,
+) -> Money {
   spec unpaid = fees_drawn(bills, bills.size, earlier.rent, receipt.arrived_on)
-    + debited_by(debits, receipt.arrived_on)
+    + charged_by(charges, receipt.arrived_on)
     - worth(earlier.fees)
   spec held = worth(earlier.rent) + receipt.amount
   spec over = held - rent_before_fees(bills, held, receipt)
@@ -293,11 +298,11 @@ fn share_for_fees(bills: [Bill], debits: [Debit], earlier: Pots, receipt: Receip
 
   if receipt.for_fees == 0 { return 0 }
 
-  var unpaid_fees = charged_by(debits, receipt.arrived_on) - total(earlier.fees)
+  var unpaid_fees = total_charged_by(charges, receipt.arrived_on) - total(earlier.fees)
   for i in 0..bills.size {
     invariant unpaid_fees
       == fees_drawn(bills, i, earlier.rent, receipt.arrived_on)
-        + debited_by(debits, receipt.arrived_on)
+        + charged_by(charges, receipt.arrived_on)
         - worth(earlier.fees)
 
     unpaid_fees += fee_for(bills, i, earlier.rent, receipt.arrived_on)
@@ -331,7 +336,7 @@ fn left_after_rent(bills: [Bill], money: Money, receipt: Receipt) -> Money {
 fn pay_rent(bills: [Bill], rent_money: [Part], today: Date) -> List<Month> {
   proved require is_by_day(rent_money)
   claim result.size == bills.size
-  claim every i, month in result { is_charged(month, bills, i, rent_money, today) }
+  claim every i, month in result { is_month_of_bill(month, bills, i, rent_money, today) }
   claim every i, month in result { is_covered_in_turn(month, bills, i, rent_money) }
   claim have_had_their_share(result, bills, rent_money)
   claim result.sum(month => month.fee) == fees_drawn(bills, bills.size, rent_money, today)
@@ -340,7 +345,7 @@ fn pay_rent(bills: [Bill], rent_money: [Part], today: Date) -> List<Month> {
   var months = List<Month>()
   for i, bill in bills {
     invariant months.size == i
-    invariant every j, month in months { is_charged(month, bills, j, rent_money, today) }
+    invariant every j, month in months { is_month_of_bill(month, bills, j, rent_money, today) }
     invariant every j, month in months { is_covered_in_turn(month, bills, j, rent_money) }
     invariant have_had_their_share(months, bills[..i], rent_money)
     invariant months.sum(month => month.fee) == fees_drawn(bills, i, rent_money, today)
@@ -375,74 +380,75 @@ fn fee_for(bills: [Bill], i: Int, rent_money: [Part], today: Date) -> Money {
 // ## Paying the fees and charges
 
 // Gives each fee and charge its share of the money for fees, oldest first.
-fn pay_debts(months: [Month], debits: [Debit], fee_money: [Part]) -> Settled {
+fn pay_debts(months: [Month], charges: [BilledCharge], fee_money: [Part]) -> Settled {
   proved require every month in months { month.fee >= 0 }
-  spec owed = months.sum(it => it.fee) + debited(debits)
-  claim result.months.size == months.size and result.charges.size == debits.size
+  spec owed = months.sum(it => it.fee) + charged(charges)
+  claim result.months.size == months.size and result.charge_parts.size == charges.size
   claim every i, month in result.months {
     identical(month, Month { ..months[i], fee_parts: month.fee_parts })
       and worth(month.fee_parts) <= month.fee
       and are_cut_from(month.fee_parts, fee_money)
   }
 
-  claim every i, parts in result.charges {
-    worth(parts) <= debits[i].amount and are_cut_from(parts, fee_money)
+  claim every i, parts in result.charge_parts {
+    worth(parts) <= charges[i].amount and are_cut_from(parts, fee_money)
   }
 
   claim if is_by_day(fee_money) {
-    every i, debit in debits {
+    every i, charge in charges {
       every day: Date {
-        if day < debit.added_on and worth_by(fee_money, day) <= drawn_by(months, debits, day) {
-          worth_by(result.charges[i], day) == 0
+        if day < charge.added_on and worth_by(fee_money, day) <= drawn_by(months, charges, day) {
+          worth_by(result.charge_parts[i], day) == 0
         }
       }
     }
   }
 
-  claim result.is_oldest_debt_paid_first(debits)
-  claim result.months.sum(it => worth(it.fee_parts)) + result.charges.sum(parts => worth(parts))
+  claim result.is_oldest_debt_paid_first(charges)
+  claim result.months.sum(it => worth(it.fee_parts))
+      + result.charge_parts.sum(parts => worth(parts))
     == min(worth(fee_money), owed)
   claim every number: Int {
     result.for_fees_from(number) == share_of_first(fee_money, owed, number)
   }
 
-  queue = queue_of(months, debits)
+  queue = queue_of(months, charges)
   paid = pay_in_turn(queue, fee_money)
-  prove every i, debit in debits {
+  prove every i, charge in charges {
     every day: Date {
-      if day < debit.added_on and debit.amount > 0 {
-        drawn_by(months, debits, day) <= ahead_of(queue, queue[i])
+      if day < charge.added_on and charge.amount > 0 {
+        drawn_by(months, charges, day) <= ahead_of(queue, queue[i])
       }
     }
   } by {
-    older_debts_are_ahead(queue, months, debits, i, day)
+    older_debts_are_ahead(queue, months, charges, i, day)
   }
 
-  (for_charges, for_fees) = (paid[..debits.size], paid[debits.size..])
+  (for_charges, for_fees) = (paid[..charges.size], paid[charges.size..])
   settled = Settled {
     months: List.filled_by(months.size, i => Month { ..months[i], fee_parts: for_fees[i] }),
-    charges: for_charges,
+    charge_parts: for_charges,
   }
 
-  proof the_queue_is_oldest_first(queue, paid, settled, debits)
+  proof the_queue_is_oldest_first(queue, paid, settled, charges)
   settled
 }
 
 // A turn is all that had been charged by then. So a fee goes behind the charges that were added
 // before its grace ended, and fees with no charge between them go by their months.
-fn queue_of(months: [Month], debits: [Debit]) -> List<Debt> {
+fn queue_of(months: [Month], charges: [BilledCharge]) -> List<Debt> {
   proved require every month in months { month.fee >= 0 }
-  claim is_queue_of(result, months, debits)
-  claim result.sum(it => it.amount) == months.sum(it => it.fee) + debited(debits)
+  claim is_queue_of(result, months, charges)
+  claim result.sum(it => it.amount) == months.sum(it => it.fee) + charged(charges)
 
   var queue = List<Debt>()
-  for debit in debits {
-    turn = charged_by(debits, debit.added_on)
-    queue.push(Debt { turn, place: queue.size, amount: debit.amount })
+  for charge in charges {
+    turn = total_charged_by(charges, charge.added_on)
+    queue.push(Debt { turn, place: queue.size, amount: charge.amount })
   }
 
   for month in months {
-    turn = charged_by(debits, month.bill.deadline)
+    turn = total_charged_by(charges, month.bill.deadline)
     queue.push(Debt { turn, place: queue.size, amount: month.fee })
   }
 
@@ -499,10 +505,10 @@ pub fn total(parts: [Part]) -> Money {
 
 fn rent_of(bills: [Bill]) -> Money { bills.sum(bill => bill.rent) }
 
-fn charged_by(debits: [Debit], day: Date) -> Money {
-  claim result == debited_by(debits, day)
+fn total_charged_by(charges: [BilledCharge], day: Date) -> Money {
+  claim result == charged_by(charges, day)
 
-  debits.sum(debit => if debit.added_on <= day { debit.amount } else { 0 })
+  charges.sum(charge => if charge.added_on <= day { charge.amount } else { 0 })
 }
 
 // Returns up to `wanted` of the money, passing over the `spent` that older months have had.

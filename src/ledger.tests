@@ -126,23 +126,26 @@ test "what tomorrow's payment gives a fee is held until that fee is drawn" {
 
 // ## Charges
 
-fn charged(on: Str, amount: Money) -> Debit { Debit { added_on: day("2027-{on}"), amount } }
+fn charge_on(on: Str, amount: Money) -> BilledCharge {
+  BilledCharge { added_on: day("2027-{on}"), amount }
+}
 
 // January's rent is paid late, so its fee dates from January 7.
 test "a fee goes before the charges of its own day, and those go in the order added" {
-  debits = [charged("01-07", 30), charged("01-07", 30), charged("01-06", 20)]
-  (for_fees, fee, charges): (Money, Money, List<Money>) =
+  charges = [charge_on("01-07", 30), charge_on("01-07", 30), charge_on("01-06", 20)]
+  (for_fees, fee, charges_paid): (Money, Money, List<Money>) =
     each((25, 5, [0, 0, 20]), (75, 50, [5, 0, 20]), (105, 50, [30, 5, 20]))
   receipts = [paid(1, "01-10", 1_000 + for_fees, for_fees: for_fees)]
-  found = settle(four_bills(), debits, receipts, day("2027-01-31"))
-  expect total(found.months[0].fee_parts) == fee and found.charges.map(it => total(it)) == charges
+  found = settle(four_bills(), charges, receipts, day("2027-01-31"))
+  expect total(found.months[0].fee_parts) == fee
+    and found.charge_parts.map(it => total(it)) == charges_paid
 }
 
 test "a charge takes what's sent for it on its day, and nothing from the day before" {
   (on, covered): (Str, Str) = each(("01-14", ""), ("01-15", "#2 80.00"))
   receipts = [paid(1, "01-01", 1_500), paid(2, on, 80, for_fees: 80)]
-  found = settle(four_bills(), [charged("01-15", 80)], receipts, day("2027-01-31"))
-  expect listed(found.charges[0]) == covered
+  found = settle(four_bills(), [charge_on("01-15", 80)], receipts, day("2027-01-31"))
+  expect listed(found.charge_parts[0]) == covered
 }
 
 // February's fee dates from March 4, and March's from March 2.
@@ -150,14 +153,14 @@ test "fees go by their months, unless a charge comes between a later one's and a
   var bills = four_bills()
   bills[1].deadline = day("2027-03-03")
   bills[2].deadline = day("2027-03-01")
-  (debits, fees_paid): (List<Debit>, List<Money>) = each(
+  (charges, fees_paid): (List<BilledCharge>, List<Money>) = each(
     ([], [50, 10]),
-    ([charged("03-04", 80)], [50, 10]),
-    ([charged("03-03", 0)], [50, 10]),
-    ([charged("03-03", 80)], [0, 50]),
+    ([charge_on("03-04", 80)], [50, 10]),
+    ([charge_on("03-03", 0)], [50, 10]),
+    ([charge_on("03-03", 80)], [0, 50]),
   )
   receipts = [paid(1, "01-01", 1_000), paid(2, "03-05", 2_060, for_fees: 60)]
-  months = settle(bills, debits, receipts, day("2027-03-10")).months
+  months = settle(bills, charges, receipts, day("2027-03-10")).months
   expect months[1..3].map(it => total(it.fee_parts)) == fees_paid
 }
 
@@ -188,17 +191,17 @@ fn Lease.bills(self) -> List<Bill> {
   })
 }
 
-fn Lease.debits(self) -> List<Debit> {
-  @charges.map(it => Debit { added_on: nth_day(it.on), amount: Money(50) * it.notes })
+fn Lease.billed_charges(self) -> List<BilledCharge> {
+  @charges.map(it => BilledCharge { added_on: nth_day(it.on), amount: Money(50) * it.notes })
 }
 
 // Each history is tried on the usual bills and on the lease's, with its charges and without.
-data Case { bills: List<Bill>, debits: List<Debit> }
+data Case { bills: List<Bill>, charges: List<BilledCharge> }
 
 fn Lease.cases(self) -> List<Case> {
   [four_bills(), @bills()].flat_map(bills => [
-    Case { bills, debits: [] },
-    Case { bills, debits: @debits() },
+    Case { bills, charges: [] },
+    Case { bills, charges: @billed_charges() },
   ])
 }
 
@@ -212,20 +215,20 @@ fn receipts_in(history: [Drawn]) -> List<Receipt> {
 }
 
 fn Case.on(self, today: Int, history: [Drawn]) -> Settled {
-  settle(@bills, @debits, receipts_in(history), nth_day(today))
+  settle(@bills, @charges, receipts_in(history), nth_day(today))
 }
 
 fn at_the_end(history: [Drawn], case: Case) -> List<Month> { case.on(111, history).months }
 
 fn expect_as_filed_by_hand(history: [Drawn], case: Case) {
-  (found, desk) = (case.on(111, history), file_by_hand(history, case.bills, case.debits))
+  (found, desk) = (case.on(111, history), file_by_hand(history, case.bills, case.charges))
   for i, month in found.months {
     expect as_notes(month.rent_parts) == desk.envelopes[i].rent
     expect as_notes(month.fee_parts) == desk.envelopes[i].fee
     expect month.shortfall == Money(50) * desk.envelopes[i].notes_short
   }
 
-  expect found.charges.map(it => as_notes(it)) == desk.slips.map(it => it.notes)
+  expect found.charge_parts.map(it => as_notes(it)) == desk.slips.map(it => it.notes)
 }
 
 test "the ledger agrees with filing each note by hand" (history: History, lease: Lease) {
@@ -294,12 +297,12 @@ test "confirming a new payment never adds a fee" (history: History, extra: Drawn
 }
 
 fn owed_on(today: Date, case: Case, receipts: [Receipt]) -> (Money, Money) {
-  found = settle(case.bills, case.debits, receipts, today)
+  found = settle(case.bills, case.charges, receipts, today)
   due = found.months.filter(it => it.bill.due <= today)
-  charges = case.debits.sum(it => it.amount) - found.charges.sum(it => total(it))
+  unpaid_charges = case.charges.sum(it => it.amount) - found.charge_parts.sum(it => total(it))
   (
     due.sum(it => it.bill.rent - total(it.rent_parts)),
-    due.sum(it => it.fee - total(it.fee_parts)) + charges,
+    due.sum(it => it.fee - total(it.fee_parts)) + unpaid_charges,
   )
 }
 
@@ -353,7 +356,7 @@ test "the same months are late as if there were no fees or charges, while none i
 ) {
   rent_only = history.map(drawn => Drawn { ..drawn, meant: none })
   for case in lease.cases() {
-    without_fees = Case { bills: case.bills.map(bill => Bill { ..bill, late_fee: 0 }), debits: [] }
+    without_fees = Case { bills: case.bills.map(bill => Bill { ..bill, late_fee: 0 }), charges: [] }
     expect at_the_end(rent_only, case).map(it => it.shortfall)
       == at_the_end(rent_only, without_fees).map(it => it.shortfall)
   }
@@ -366,12 +369,14 @@ test "cancelling a charge leaves no month shorter, and changes none if it was un
   for case in lease.cases() {
     entered = arrears_paid_on(20, case.bills) + history
     before = case.on(111, entered)
-    for at in 0..case.debits.size {
+    for at in 0..case.charges.size {
       var cancelled = copy case
-      cancelled.debits[at].amount = 0
+      cancelled.charges[at].amount = 0
       for i, month in at_the_end(entered, cancelled) {
         expect month.shortfall <= before.months[i].shortfall
-        if before.charges[at].is_empty() { expect month.shortfall == before.months[i].shortfall }
+        if before.charge_parts[at].is_empty() {
+          expect month.shortfall == before.months[i].shortfall
+        }
       }
     }
   }
@@ -388,7 +393,11 @@ test "adding a charge changes no month's shortfall or fee that day" (
       on: min(it.on, added.on),
     })
 
-    more = Case { ..case, debits: case.debits + Lease { ..lease, charges: [added] }.debits() }
+    more = Case {
+      ..case,
+      charges: case.charges + Lease { ..lease, charges: [added] }.billed_charges(),
+    }
+
     expect more.on(added.on, entered).months.map(it => (it.shortfall, it.fee))
       == case.on(added.on, entered).months.map(it => (it.shortfall, it.fee))
   }

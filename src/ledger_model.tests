@@ -3,7 +3,7 @@
 import time { Date }
 import ../share/money { Money }
 import ./helpers { day }
-import ./ledger { Bill, Debit, Part }
+import ./ledger { Bill, BilledCharge, Part }
 
 // January to April cost 1,000 each. They're due on the 1st, and draw a fee of 50 after the 6th.
 pub fn four_bills() -> List<Bill> {
@@ -44,14 +44,14 @@ fn Envelope.rent_wanted(self) -> Int { notes_in(@bill.rent) - @rent.size }
 fn Envelope.wants_fee(self) -> Bool { @notes_short > 0 and @fee.size < notes_in(@bill.late_fee) }
 
 // A charge has an envelope too.
-pub data Slip { debit: Debit, notes: List<Int> = [] }
+pub data Slip { charge: BilledCharge, notes: List<Int> = [] }
 pub data Desk { envelopes: List<Envelope>, slips: List<Slip>, drawer: List<Int> = [] }
 
 // A slow model, which lives through each day and files one note at a time.
-pub fn file_by_hand(history: [Drawn], bills: [Bill], debits: [Debit]) -> Desk {
+pub fn file_by_hand(history: [Drawn], bills: [Bill], charges: [BilledCharge]) -> Desk {
   var desk = Desk {
     envelopes: bills.map(bill => Envelope { bill }),
-    slips: debits.map(debit => Slip { debit }),
+    slips: charges.map(charge => Slip { charge }),
   }
 
   numbered = List.filled_by(history.size, i => (i + 1, history[i]))
@@ -98,14 +98,14 @@ fn Desk.file(edit self, number: Int, drawn: Drawn) {
 // Files a note under the oldest fee or charge that's unpaid on that day, if there is one. It takes
 // the charges by their days, and before each, the fees whose grace had ended.
 fn Desk.pay_oldest(edit self, number: Int, today: Date) -> Bool {
-  charges = List
+  standing = List
     .filled_by(@slips.size, i => i)
-    .filter(i => @slips[i].debit.amount > 0 and @slips[i].debit.added_on <= today)
-    .sorted_by(i => @slips[i].debit.added_on)
-  for i in charges {
-    debit = copy @slips[i].debit
-    if @pay_fee(number, debit.added_on) { return true }
-    if @slips[i].notes.size < notes_in(debit.amount) {
+    .filter(i => @slips[i].charge.amount > 0 and @slips[i].charge.added_on <= today)
+    .sorted_by(i => @slips[i].charge.added_on)
+  for i in standing {
+    charge = copy @slips[i].charge
+    if @pay_fee(number, charge.added_on) { return true }
+    if @slips[i].notes.size < notes_in(charge.amount) {
       @slips[i].notes.push(number)
       return true
     }

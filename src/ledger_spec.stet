@@ -4,10 +4,10 @@ part of ledger
 
 pub spec fn billed(bills: [Bill]) -> Money { bills.sum(bill => bill.rent) }
 
-pub spec fn debited(debits: [Debit]) -> Money { debits.sum(it => it.amount) }
+pub spec fn charged(charges: [BilledCharge]) -> Money { charges.sum(it => it.amount) }
 
-spec fn debited_by(debits: [Debit], day: Date) -> Money {
-  debits.sum(it => if it.added_on <= day { it.amount } else { 0 })
+spec fn charged_by(charges: [BilledCharge], day: Date) -> Money {
+  charges.sum(it => if it.added_on <= day { it.amount } else { 0 })
 }
 
 pub spec fn sent(receipts: [Receipt]) -> Money { receipts.sum(it => it.amount) }
@@ -46,12 +46,12 @@ pub spec fn worth_from(parts: [Part], number: Int) -> Money {
 
 pub spec fn Settled.used(self) -> Money {
   @months.sum(month => worth(month.rent_parts) + worth(month.fee_parts))
-    + @charges.sum(parts => worth(parts))
+    + @charge_parts.sum(parts => worth(parts))
 }
 
 pub spec fn Settled.for_fees_from(self, number: Int) -> Money {
   @months.sum(month => worth_from(month.fee_parts, number))
-    + @charges.sum(parts => worth_from(parts, number))
+    + @charge_parts.sum(parts => worth_from(parts, number))
 }
 
 pub spec fn Settled.used_from(self, number: Int) -> Money {
@@ -68,29 +68,29 @@ pub spec fn Settled.is_no_worse_than(self, before: Settled) -> Bool {
 // Nothing gets any money until all that's older is paid. A fee dates from the day after its
 // deadline, and goes before that day's charges. Fees go by their months, unless a later month's
 // grace ended first and a charge came between the two.
-spec fn Settled.is_oldest_debt_paid_first(self, debits: [Debit]) -> Bool {
-  @charges.size == debits.size
+spec fn Settled.is_oldest_debt_paid_first(self, charges: [BilledCharge]) -> Bool {
+  @charge_parts.size == charges.size
     and (every i, month in @months {
       every j, older in @months {
         is_passed =
-          debited_by(debits, month.bill.deadline) < debited_by(debits, older.bill.deadline)
+          charged_by(charges, month.bill.deadline) < charged_by(charges, older.bill.deadline)
         if j < i and not is_passed and worth(month.fee_parts) > 0 {
           worth(older.fee_parts) == older.fee
         }
       }
     })
-    and (every i, debit in debits {
-      every j, older in debits {
-        is_older = older.added_on < debit.added_on or (older.added_on == debit.added_on and j < i)
-        if is_older and worth(@charges[i]) > 0 { worth(@charges[j]) == older.amount }
+    and (every i, charge in charges {
+      every j, older in charges {
+        is_older = older.added_on < charge.added_on or (older.added_on == charge.added_on and j < i)
+        if is_older and worth(@charge_parts[i]) > 0 { worth(@charge_parts[j]) == older.amount }
       }
     })
-    and every i, debit in debits {
+    and every i, charge in charges {
       every month in @months {
-        if month.bill.deadline < debit.added_on {
-          worth(@charges[i]) == 0 or worth(month.fee_parts) == month.fee
+        if month.bill.deadline < charge.added_on {
+          worth(@charge_parts[i]) == 0 or worth(month.fee_parts) == month.fee
         } else {
-          worth(month.fee_parts) == 0 or worth(@charges[i]) == debit.amount
+          worth(month.fee_parts) == 0 or worth(@charge_parts[i]) == charge.amount
         }
       }
     }
@@ -102,8 +102,8 @@ pub spec fn rent_owed(months: [Month], today: Date) -> Money {
 
 pub spec fn fees_owed(months: [Month]) -> Money { months.sum(it => it.fee - worth(it.fee_parts)) }
 
-pub spec fn Settled.debts_owed(self, debits: [Debit]) -> Money {
-  fees_owed(@months) + debited(debits) - @charges.sum(parts => worth(parts))
+pub spec fn Settled.debts_owed(self, charges: [BilledCharge]) -> Money {
+  fees_owed(@months) + charged(charges) - @charge_parts.sum(parts => worth(parts))
 }
 
 // The bills differ only in that the rent of one is lower by that much.
@@ -114,9 +114,9 @@ pub spec fn is_lowered(eased: [Bill], bills: [Bill], at: Int, by: Money) -> Bool
   }
 }
 
-pub spec fn are_no_higher(fewer: [Debit], debits: [Debit]) -> Bool {
-  fewer.size == debits.size and every i, debit in fewer {
-    debit.added_on == debits[i].added_on and debit.amount <= debits[i].amount
+pub spec fn are_no_higher(fewer: [BilledCharge], charges: [BilledCharge]) -> Bool {
+  fewer.size == charges.size and every i, charge in fewer {
+    charge.added_on == charges[i].added_on and charge.amount <= charges[i].amount
   }
 }
 
@@ -192,15 +192,15 @@ spec fn rent_before_fees(bills: [Bill], money: Money, receipt: Receipt) -> Money
 
 // What each payment leaves for rent, taking them in order. Fees and charges get the least of what
 // it said, what they're still owed on its day, and what the rent can spare.
-spec fn kept_for_rent(bills: [Bill], debits: [Debit], receipts: [Receipt]) -> [Part] {
+spec fn kept_for_rent(bills: [Bill], charges: [BilledCharge], receipts: [Receipt]) -> [Part] {
   claim result.size == receipts.size
   claim every i, part in result { part.arrived_on == receipts[i].arrived_on }
 
   receipt = receipts.last() else return []
   Receipt { number, arrived_on, amount, for_fees } = receipt
   earlier = receipts[..receipts.size - 1]
-  kept = kept_for_rent(bills, debits, earlier)
-  drawn = fees_drawn(bills, bills.size, kept, arrived_on) + debited_by(debits, arrived_on)
+  kept = kept_for_rent(bills, charges, earlier)
+  drawn = fees_drawn(bills, bills.size, kept, arrived_on) + charged_by(charges, arrived_on)
   unpaid = drawn - (sent(earlier) - worth(kept))
   held = worth(kept) + amount
   spare = held - rent_before_fees(bills, held, receipt)

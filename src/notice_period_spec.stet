@@ -4,10 +4,10 @@ part of notice_period
 // Each month that's paid in full, and is due in 30 days or fewer, is still paid under `changed`.
 pub spec fn stays_paid(book: RentBook, changed: Tenancy, today: Date) -> Bool {
   confirmed = receipts(book, [:confirmed])
-  now = ledger.settle(changed.bills(today), changed.debits(), confirmed, today).months
+  now = ledger.settle(changed.bills(today), changed.billed_charges(), confirmed, today).months
   every i, month in ledger.settle(
     book.tenancy.bills(today),
-    book.tenancy.debits(),
+    book.tenancy.billed_charges(),
     confirmed,
     today,
   ).months {

@@ -29,7 +29,7 @@ pub fn fee_changes(
   proof if is_new and transfer is some(money) {
     ledger.a_new_payment_adds_no_fee(
       billing.bills,
-      billing.debits,
+      billing.charges,
       counted,
       money.receipt(number),
       proposed,

@@ -8,7 +8,7 @@ part lemmas/statement/lines
 
 import time { Date, YearMonth }
 import ../share/money { Money }
-import ./ledger { Bill, Debit, Month, Part, Receipt, Settled, total, worth, worth_from }
+import ./ledger { Bill, BilledCharge, Month, Part, Receipt, Settled, total, worth, worth_from }
 import ./payment { Status, Transfer }
 import ./rent_book { RentBook }
 import ./tenancy { Cancellation, Charge, Credit, Tenancy }
@@ -46,14 +46,14 @@ pub data Balance {
 }
 
 // All that a tenancy asks for, as the ledger takes it on one day.
-pub data Billing { bills: List<Bill>, debits: List<Debit>, today: Date }
+pub data Billing { bills: List<Bill>, charges: List<BilledCharge>, today: Date }
 
 pub fn Billing.new(tenancy: Tenancy, today: Date) -> Billing {
-  Billing { bills: tenancy.bills(today), debits: tenancy.debits(), today }
+  Billing { bills: tenancy.bills(today), charges: tenancy.billed_charges(), today }
 }
 
 pub fn Billing.settle(self, paid: [Receipt]) -> Settled {
-  ledger.settle(@bills, @debits, paid, @today)
+  ledger.settle(@bills, @charges, paid, @today)
 }
 
 // Returns every charge, and the months as far as the first that isn't due yet and has rent to pay.
@@ -71,9 +71,9 @@ pub fn reckon(book: RentBook, today: Date) -> Lines {
   prove every month in actual.months { is_consistent(month, today) }
   prove are_paid_in_turn(actual.months)
   months = lines_to_next_rent(book, actual.months, hoped.months, today)
-  charges = charge_lines(book.tenancy, actual.charges)
+  charges = charge_lines(book.tenancy, actual.charge_parts)
   proof lines_show_all_the_money(months, actual.months, today)
-  proof charge_lines_add_up(charges, book.tenancy, actual.charges)
+  proof charge_lines_add_up(charges, book.tenancy, actual.charge_parts)
   proof unpaid_months_have_room(actual.months, billing.bills)
   prove if is_all_in(book, today) { ledger.have_arrived(confirmed, today) }
   Lines { months, charges }
@@ -84,12 +84,12 @@ fn charge_lines(tenancy: Tenancy, paid: [List<Part>]) -> List<ChargeLine> {
   proved require every i, parts in paid { worth(parts) <= tenancy.charges[i].billed() }
   claim list_charges(result, tenancy.charges) and show_parts(result, paid)
 
-  debits = tenancy.debits()
+  billed = tenancy.billed_charges()
   List.filled_by(paid.size, i => ChargeLine {
     number: i + 1,
     charge: tenancy.charges[i],
     parts: paid[i],
-    unpaid: debits[i].amount - total(paid[i]),
+    unpaid: billed[i].amount - total(paid[i]),
   })
 }
 
@@ -159,7 +159,7 @@ pub fn balance(book: RentBook, lines: Lines, today: Date) -> Balance {
   prove spent == due.sum(paid_toward)
   prove spent_on_charges == lines.charges.sum(it => worth(it.parts))
   proof charges_are_paid_or_unpaid(lines.charges, book.tenancy.charges)
-  proof only_due_months_are_charged(lines.months, today)
+  proof only_due_months_are_owed(lines.months, today)
   proof the_rest_is_paid_ahead(lines.months, today)
   Balance {
     owed: rent + fees + charges,

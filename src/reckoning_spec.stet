@@ -71,7 +71,7 @@ spec fn adds_up(shown: MonthLine, today: Date) -> Bool {
 pub spec fn are_months_of(book: RentBook, lines: [MonthLine], today: Date) -> Bool {
   settled = ledger.settle(
     book.tenancy.bills(today),
-    book.tenancy.debits(),
+    book.tenancy.billed_charges(),
     receipts(book, [:confirmed]),
     today,
   ).months
@@ -92,8 +92,8 @@ pub spec fn list_charges(lines: [ChargeLine], charges: [Charge]) -> Bool {
 
 // Each charge has the payments that the ledger gives it.
 pub spec fn are_charges_covered(book: RentBook, lines: [ChargeLine], today: Date) -> Bool {
-  (bills, debits) = (book.tenancy.bills(today), book.tenancy.debits())
-  show_parts(lines, ledger.settle(bills, debits, receipts(book, [:confirmed]), today).charges)
+  (bills, charges) = (book.tenancy.bills(today), book.tenancy.billed_charges())
+  show_parts(lines, ledger.settle(bills, charges, receipts(book, [:confirmed]), today).charge_parts)
 }
 
 spec fn show_parts(lines: [ChargeLine], paid: [List<Part>]) -> Bool {

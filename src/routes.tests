@@ -7,7 +7,7 @@ import ../share/money { Money }
 import ./charges
 import ./credits
 import ./helpers { month_of, moved_in, new_tenancy, seen, sheet_rows, signed_in }
-import ./ledger { Debit }
+import ./ledger { BilledCharge }
 import ./ledger_model { Desk, Drawn, Notes, as_notes, file_by_hand, four_bills, nth_day }
 import ./main { play }
 import ./moves
@@ -47,7 +47,7 @@ data Model {
   id: Text,
   payments: List<Listed> = [],
   bills: List<ledger.Bill>,
-  debits: List<Debit> = [],
+  charges: List<BilledCharge> = [],
 }
 
 fn as_transfer(money: Drawn) -> Transfer {
@@ -60,7 +60,7 @@ fn as_transfer(money: Drawn) -> Transfer {
 
 fn Model.desk(self) -> Desk {
   confirmed = @payments.filter(it => it.status is :confirmed)
-  file_by_hand(confirmed.map(it => it.money), @bills, @debits)
+  file_by_hand(confirmed.map(it => it.money), @bills, @charges)
 }
 
 fn Listed.may_become(self, status: Status, money: Drawn) -> Bool {
@@ -165,13 +165,13 @@ fn Model.take_step(
     }
     :charge(notes) => {
       landlord.send(Server.charges.add(id, Money(50) * notes, "Water"))
-      @debits.push(Debit { added_on: time.date(Clock.now()), amount: Money(50) * notes })
+      @charges.push(BilledCharge { added_on: time.date(Clock.now()), amount: Money(50) * notes })
     }
-    :cancel(i) => if i < @debits.size {
+    :cancel(i) => if i < @charges.size {
       cancelling = Server.charges.cancel(id, i + 1, "Misread")
-      if @debits[i].amount > 0 {
+      if @charges[i].amount > 0 {
         landlord.send(cancelling)
-        @debits[i].amount = 0
+        @charges[i].amount = 0
       } else {
         expect landlord.send(cancelling) fails e and e.kind is :invalid
       }
@@ -207,11 +207,11 @@ fn Model.expect_shown(self, statement: statements.Statement) {
     billed += bill.rent + fee
   }
 
-  expect statement.charges.size == @debits.size
+  expect statement.charges.size == @charges.size
   for i, slip in desk.slips {
     expect as_notes(statement.charges[i].parts) == slip.notes.map(n => numbers[n - 1])
-    owed += slip.debit.amount - Money(50) * slip.notes.size
-    billed += slip.debit.amount
+    owed += slip.charge.amount - Money(50) * slip.notes.size
+    billed += slip.charge.amount
   }
 
   net = billed - numbers.sum(n => Money(50) * @payments[n - 1].money.notes)

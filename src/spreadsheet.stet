@@ -1,4 +1,4 @@
-// A statement as a spreadsheet: all that's charged, credited and paid, by date, with a running
+// A statement as a spreadsheet: all that's billed, credited and paid, by date, with a running
 // balance.
 import csv
 import time { Date }

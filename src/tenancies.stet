@@ -96,7 +96,7 @@ export mutation set_terms(
   save(edit db, edit tx, book, tenancy)
 }
 
-// Sets the last month that's charged. With none, the tenancy runs on.
+// Sets the last month that's billed. With none, the tenancy runs on.
 export mutation set_last_month(
   landlord: Staff,
   edit db: State,

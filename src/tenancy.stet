@@ -4,7 +4,7 @@ part lemmas/credits_and_charges/on_bills
 
 import time { Date, YearMonth }
 import ../share/money { Amount, FeeAmount, Money }
-import ./ledger { Bill, Debit, Rent }
+import ./ledger { Bill, BilledCharge, Rent }
 import ./payment { Reason }
 
 pub type Home = Text
@@ -188,12 +188,12 @@ pub fn Tenancy.credited(self, month: YearMonth, today: Date) -> CreditedMonth {
   CreditedMonth { month, is_billed, agreed_rent, credits, rent: @rent_in(month) }
 }
 
-pub fn Tenancy.debits(self) -> List<Debit> {
-  claim result.size == @charges.size and every i, debit in result {
-    debit.added_on == @charges[i].added_on and debit.amount == @charges[i].billed()
+pub fn Tenancy.billed_charges(self) -> List<BilledCharge> {
+  claim result.size == @charges.size and every i, charge in result {
+    charge.added_on == @charges[i].added_on and charge.amount == @charges[i].billed()
   }
 
-  @charges.map(it => Debit {
+  @charges.map(it => BilledCharge {
     added_on: it.added_on,
     amount: if it.cancellation is none { it.amount } else { 0 },
   })

@@ -7,7 +7,7 @@ pub view Summary(statement: Statement) {
   live balance = statement.balance
   live currency = statement.currency
   live next = statement.months.first_where(it => it.standing is :upcoming)
-  live charged = statement.months.count(it => it.fee > 0)
+  live fee_count = statement.months.count(it => it.fee > 0)
 
   // If the grace has been cut, a later month's can end before an older one's.
   live deadline =
@@ -34,10 +34,10 @@ pub view Summary(statement: Statement) {
       <dt>"Unpaid late fees"</dt>
       <dd>{cash(@balance.fees, @currency)}</dd>
       <dd>
-        if @charged == 0 {
+        if @fee_count == 0 {
           "None charged"
         } else {
-          "{@charged.with_noun("fee", "fees")} charged in all"
+          "{@fee_count.with_noun("fee", "fees")} charged in all"
         }
       </dd>
     </div>

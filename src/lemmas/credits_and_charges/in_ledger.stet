@@ -9,20 +9,20 @@ pub proof fn asking_less_harms_no_month(
   bills: [Bill],
   at: Int,
   by: Money,
-  fewer: [Debit],
-  debits: [Debit],
+  fewer: [BilledCharge],
+  charges: [BilledCharge],
   receipts: [Receipt],
   today: Date,
 ) {
-  require is_lowered(eased, bills, at, by), are_no_higher(fewer, debits)
-  claim if settle(bills, debits, receipts, today) returns before
+  require is_lowered(eased, bills, at, by), are_no_higher(fewer, charges)
+  claim if settle(bills, charges, receipts, today) returns before
       and settle(eased, fewer, receipts, today) returns after {
     after.is_no_worse_than(before)
   }
 
   in_order = by_arrival(receipts)
-  (now, was) = (kept_for_rent(eased, fewer, in_order), kept_for_rent(bills, debits, in_order))
-  rent_keeps_up(eased, bills, at, by, fewer, debits, in_order)
+  (now, was) = (kept_for_rent(eased, fewer, in_order), kept_for_rent(bills, charges, in_order))
+  rent_keeps_up(eased, bills, at, by, fewer, charges, in_order)
   prove every i in 0..bills.size {
     missing(eased, i, now, today) <= missing(bills, i, was, today)
   } by {
@@ -44,27 +44,27 @@ proof fn rent_keeps_up(
   bills: [Bill],
   at: Int,
   by: Money,
-  fewer: [Debit],
-  debits: [Debit],
+  fewer: [BilledCharge],
+  charges: [BilledCharge],
   receipts: [Receipt],
 ) {
   spec floor = billed(eased[..at + 1])
-  spec (now, was) = (kept_for_rent(eased, fewer, receipts), kept_for_rent(bills, debits, receipts))
+  spec (now, was) = (kept_for_rent(eased, fewer, receipts), kept_for_rent(bills, charges, receipts))
 
-  require is_lowered(eased, bills, at, by), are_no_higher(fewer, debits), is_in_order(receipts)
+  require is_lowered(eased, bills, at, by), are_no_higher(fewer, charges), is_in_order(receipts)
 
   claim keeps_up(now, was, floor, by)
 
   if receipts.last() is some(next) {
     (earlier, day) = (receipts[..receipts.size - 1], next.arrived_on)
-    (had_now, had) = (kept_for_rent(eased, fewer, earlier), kept_for_rent(bills, debits, earlier))
-    rent_keeps_up(eased, bills, at, by, fewer, debits, earlier)
+    (had_now, had) = (kept_for_rent(eased, fewer, earlier), kept_for_rent(bills, charges, earlier))
+    rent_keeps_up(eased, bills, at, by, fewer, charges, earlier)
     no_more_fees_are_drawn(eased, bills, at, by, had_now, had, bills.size, day)
     the_same_months_come_first(eased, bills, at, by, worth(had_now), worth(had), next)
-    prove debited_by(fewer, day) <= debited_by(debits, day)
+    prove charged_by(fewer, day) <= charged_by(charges, day)
     prove worth(now) >= lowered(worth(was), floor, by)
     all_was_kept_by(eased, fewer, receipts, day)
-    all_was_kept_by(bills, debits, receipts, day)
+    all_was_kept_by(bills, charges, receipts, day)
   }
 }
 
@@ -139,39 +139,39 @@ proof fn the_same_months_come_first(
 
 pub proof fn a_new_charge_changes_no_month(
   bills: [Bill],
-  debits: [Debit],
-  added: Debit,
-  more: [Debit],
+  charges: [BilledCharge],
+  added: BilledCharge,
+  more: [BilledCharge],
   receipts: [Receipt],
 ) {
-  require more == debits + [added]
-  claim if settle(bills, debits, receipts, added.added_on) returns before
+  require more == charges + [added]
+  claim if settle(bills, charges, receipts, added.added_on) returns before
       and settle(bills, more, receipts, added.added_on) returns after {
     after.is_no_worse_than(before) and before.is_no_worse_than(after)
   }
 
-  earlier_rent_is_kept(bills, debits, more, by_arrival(receipts), added.added_on)
+  earlier_rent_is_kept(bills, charges, more, by_arrival(receipts), added.added_on)
 }
 
 // A charge changes nothing about the payments that arrived before its day.
 proof fn earlier_rent_is_kept(
   bills: [Bill],
-  debits: [Debit],
-  more: [Debit],
+  charges: [BilledCharge],
+  more: [BilledCharge],
   receipts: [Receipt],
   today: Date,
 ) {
-  spec (now, was) = (kept_for_rent(bills, more, receipts), kept_for_rent(bills, debits, receipts))
+  spec (now, was) = (kept_for_rent(bills, more, receipts), kept_for_rent(bills, charges, receipts))
 
   require is_in_order(receipts)
   require every day: Date {
-    day >= today or debited_by(more, day) == debited_by(debits, day)
+    day >= today or charged_by(more, day) == charged_by(charges, day)
   }
 
   claim if receipts.all(it => it.arrived_on < today) { now == was }
   claim every day: Date { day >= today or worth_by(now, day) == worth_by(was, day) }
 
   if receipts.size > 0 {
-    earlier_rent_is_kept(bills, debits, more, receipts[..receipts.size - 1], today)
+    earlier_rent_is_kept(bills, charges, more, receipts[..receipts.size - 1], today)
   }
 }

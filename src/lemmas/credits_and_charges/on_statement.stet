@@ -18,13 +18,14 @@ pub proof fn a_credit_harms_no_month(
   }
 
   if was.bills(today) returns bills and now.bills(today) returns eased {
-    (at, debits) = (was.first_month().months_until(credit.month), was.debits())
+    (at, charges) = (was.first_month().months_until(credit.month), was.billed_charges())
     confirmed = receipts(before, [:confirmed])
     tenancy.a_credit_lowers_one_bill(was, now, credit, today)
     lines_are_no_worse(after, before, today)
-    prove identical(receipts(after, [:confirmed]), confirmed) and identical(now.debits(), debits)
+    prove identical(receipts(after, [:confirmed]), confirmed)
+      and identical(now.billed_charges(), charges)
     ledger.asking_less_harms_no_month(
-      eased, bills, at, credit.amount, debits, debits, confirmed, today,
+      eased, bills, at, credit.amount, charges, charges, confirmed, today,
     )
   }
 }
@@ -55,8 +56,8 @@ pub proof fn cancelling_harms_no_month(
       bills,
       0,
       0,
-      now.debits(),
-      was.debits(),
+      now.billed_charges(),
+      was.billed_charges(),
       confirmed,
       today,
     )
@@ -74,10 +75,16 @@ pub proof fn a_charge_changes_no_month(before: RentBook, after: RentBook, charge
   }
 
   if was.bills(today) returns bills and now.bills(today) returns same {
-    (confirmed, more) = (receipts(before, [:confirmed]), now.debits())
+    (confirmed, more) = (receipts(before, [:confirmed]), now.billed_charges())
     lines_are_no_worse(after, before, today)
     lines_are_no_worse(before, after, today)
     prove identical(receipts(after, [:confirmed]), confirmed) and identical(same, bills)
-    ledger.a_new_charge_changes_no_month(bills, was.debits(), more[more.size - 1], more, confirmed)
+    ledger.a_new_charge_changes_no_month(
+      bills,
+      was.billed_charges(),
+      more[more.size - 1],
+      more,
+      confirmed,
+    )
   }
 }

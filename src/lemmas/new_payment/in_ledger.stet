@@ -4,15 +4,15 @@ part of ledger
 // This holds whatever the payment's day is, and however much of it is said to be for fees.
 pub proof fn a_new_payment_adds_no_fee(
   bills: [Bill],
-  debits: [Debit],
+  charges: [BilledCharge],
   fewer: [Receipt],
   added: Receipt,
   more: [Receipt],
   today: Date,
 ) {
   require is_permutation(more, fewer + [added]), fewer.all_distinct(it => it.number)
-  claim if settle(bills, debits, fewer, today) returns before
-      and settle(bills, debits, more, today) returns after {
+  claim if settle(bills, charges, fewer, today) returns before
+      and settle(bills, charges, more, today) returns after {
     after.is_no_worse_than(before)
   }
 
@@ -20,7 +20,7 @@ pub proof fn a_new_payment_adds_no_fee(
   prove in_order.has(added)
   if in_order.find(added) is some(at) {
     there_is_one_order(in_order.without(at), by_arrival(fewer))
-    more_is_kept_for_rent(bills, debits, in_order, at)
+    more_is_kept_for_rent(bills, charges, in_order, at)
   }
 }
 
@@ -35,18 +35,23 @@ spec fn is_never_behind(more: [Part], less: [Part]) -> Bool {
   worth(more) >= worth(less) and every day: Date { worth_by(more, day) >= worth_by(less, day) }
 }
 
-proof fn more_is_kept_for_rent(bills: [Bill], debits: [Debit], receipts: [Receipt], added_at: Int) {
+proof fn more_is_kept_for_rent(
+  bills: [Bill],
+  charges: [BilledCharge],
+  receipts: [Receipt],
+  added_at: Int,
+) {
   require is_in_order(receipts), 0 <= added_at < receipts.size
   claim sent(receipts) >= sent(receipts.without(added_at))
   claim is_never_behind(
-    kept_for_rent(bills, debits, receipts),
-    kept_for_rent(bills, debits, receipts.without(added_at)),
+    kept_for_rent(bills, charges, receipts),
+    kept_for_rent(bills, charges, receipts.without(added_at)),
   )
 
   (earlier, last) = (receipts[..receipts.size - 1], receipts[receipts.size - 1])
   if added_at < earlier.size {
-    more_is_kept_for_rent(bills, debits, earlier, added_at)
-    a_lead_lasts(bills, debits, earlier, earlier.without(added_at), last)
+    more_is_kept_for_rent(bills, charges, earlier, added_at)
+    a_lead_lasts(bills, charges, earlier, earlier.without(added_at), last)
     prove receipts == earlier + [last]
     prove receipts.without(added_at) == earlier.without(added_at) + [last]
   } else {
@@ -57,28 +62,28 @@ proof fn more_is_kept_for_rent(bills: [Bill], debits: [Debit], receipts: [Receip
 // The next payment may give fees more in the history that's ahead, but never more than its lead.
 proof fn a_lead_lasts(
   bills: [Bill],
-  debits: [Debit],
+  charges: [BilledCharge],
   more: [Receipt],
   fewer: [Receipt],
   next: Receipt,
 ) {
-  spec (ahead, behind) = (kept_for_rent(bills, debits, more), kept_for_rent(bills, debits, fewer))
+  spec (ahead, behind) = (kept_for_rent(bills, charges, more), kept_for_rent(bills, charges, fewer))
 
   require is_never_behind(ahead, behind), sent(more) >= sent(fewer)
   require have_arrived(more, next.arrived_on), have_arrived(fewer, next.arrived_on)
 
   claim is_never_behind(
-    kept_for_rent(bills, debits, more + [next]),
-    kept_for_rent(bills, debits, fewer + [next]),
+    kept_for_rent(bills, charges, more + [next]),
+    kept_for_rent(bills, charges, fewer + [next]),
   )
 
   day = next.arrived_on
   more_money_draws_no_more_fees(bills, bills.size, ahead, behind, day)
   more_money_reaches_more_rent(bills, worth(ahead) + next.amount, worth(behind) + next.amount, next)
-  prove worth(kept_for_rent(bills, debits, more + [next]))
-    >= worth(kept_for_rent(bills, debits, fewer + [next]))
-  all_was_kept_by(bills, debits, more + [next], day)
-  all_was_kept_by(bills, debits, fewer + [next], day)
+  prove worth(kept_for_rent(bills, charges, more + [next]))
+    >= worth(kept_for_rent(bills, charges, fewer + [next]))
+  all_was_kept_by(bills, charges, more + [next], day)
+  all_was_kept_by(bills, charges, fewer + [next], day)
 }
 
 proof fn more_money_draws_no_more_fees(

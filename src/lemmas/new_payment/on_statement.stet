@@ -14,7 +14,7 @@ pub proof fn confirming_adds_no_fee(before: RentBook, after: RentBook, number: I
     lines_are_no_worse(after, before, today)
     ledger.a_new_payment_adds_no_fee(
       before.tenancy.bills(today),
-      before.tenancy.debits(),
+      before.tenancy.billed_charges(),
       fewer,
       added,
       more,

@@ -5,7 +5,7 @@ part of ledger
 // those as its figure.
 pub proof fn paying_what_is_owed_clears_it(
   bills: [Bill],
-  debits: [Debit],
+  charges: [BilledCharge],
   fewer: [Receipt],
   added: Receipt,
   more: [Receipt],
@@ -14,35 +14,35 @@ pub proof fn paying_what_is_owed_clears_it(
   require are_by_due_date(bills), every bill in bills { bill.due <= bill.deadline }
   require is_permutation(more, fewer + [added]), fewer.all_distinct(it => it.number)
   require have_arrived(fewer, today), added.arrived_on == today
-  require every debit in debits { debit.amount == 0 or debit.added_on <= today }
-  claim if settle(bills, debits, fewer, today) returns before
-      and settle(bills, debits, more, today) returns after
-      and added.for_fees == before.debts_owed(debits)
-      and added.amount == rent_owed(before.months, today) + before.debts_owed(debits) {
-    rent_owed(after.months, today) == 0 and after.debts_owed(debits) == 0
+  require every charge in charges { charge.amount == 0 or charge.added_on <= today }
+  claim if settle(bills, charges, fewer, today) returns before
+      and settle(bills, charges, more, today) returns after
+      and added.for_fees == before.debts_owed(charges)
+      and added.amount == rent_owed(before.months, today) + before.debts_owed(charges) {
+    rent_owed(after.months, today) == 0 and after.debts_owed(charges) == 0
   }
 
   (kept, kept_now) = (
-    kept_for_rent(bills, debits, by_arrival(fewer)),
-    kept_for_rent(bills, debits, by_arrival(more)),
+    kept_for_rent(bills, charges, by_arrival(fewer)),
+    kept_for_rent(bills, charges, by_arrival(more)),
   )
-  just_its_rent_is_kept(bills, debits, fewer, added, more)
-  a_new_payment_adds_no_fee(bills, debits, fewer, added, more, today)
+  just_its_rent_is_kept(bills, charges, fewer, added, more)
+  a_new_payment_adds_no_fee(bills, charges, fewer, added, more, today)
   prove have_arrived(more, today) and sent(more) == sent(fewer) + added.amount
-  if settle(bills, debits, fewer, today) returns before
-      and settle(bills, debits, more, today) returns after {
+  if settle(bills, charges, fewer, today) returns before
+      and settle(bills, charges, more, today) returns after {
     what_is_owed(before.months, bills, worth(kept), today)
     what_is_owed(after.months, bills, worth(kept_now), today)
     months_have_the_fees_of_today(before.months, bills, kept, today)
     prove fees_owed(after.months) >= 0
-    prove after.charges.sum(parts => worth(parts)) <= debited(debits)
+    prove after.charge_parts.sum(parts => worth(parts)) <= charged(charges)
     prove after.months.sum(it => it.fee) <= before.months.sum(it => it.fee)
-      and after.debts_owed(debits) >= 0
-    if added.for_fees == before.debts_owed(debits)
-        and added.amount == rent_owed(before.months, today) + before.debts_owed(debits) {
+      and after.debts_owed(charges) >= 0
+    if added.for_fees == before.debts_owed(charges)
+        and added.amount == rent_owed(before.months, today) + before.debts_owed(charges) {
       prove worth(kept_now) == worth(kept) + rent_owed(before.months, today)
       prove sent(more)
-        >= min(worth(kept_now), billed(bills)) + after.months.sum(it => it.fee) + debited(debits)
+        >= min(worth(kept_now), billed(bills)) + after.months.sum(it => it.fee) + charged(charges)
     }
   }
 }
@@ -67,15 +67,15 @@ proof fn what_is_owed(months: [Month], bills: [Bill], money: Money, today: Date)
 // If its rent is just what's due, and there are fees enough, a payment adds just that to the rent.
 proof fn just_its_rent_is_kept(
   bills: [Bill],
-  debits: [Debit],
+  charges: [BilledCharge],
   fewer: [Receipt],
   added: Receipt,
   more: [Receipt],
 ) {
   spec (today, own_rent) = (added.arrived_on, added.amount - added.for_fees)
-  spec kept = kept_for_rent(bills, debits, by_arrival(fewer))
+  spec kept = kept_for_rent(bills, charges, by_arrival(fewer))
   spec unpaid = fees_drawn(bills, bills.size, kept, today)
-    + debited_by(debits, today)
+    + charged_by(charges, today)
     - (sent(fewer) - worth(kept))
   spec is_just_owed = own_rent == max(0, rent_due(bills, today) - worth(kept))
     and (added.for_fees == 0 or added.for_fees <= unpaid)
@@ -85,7 +85,7 @@ proof fn just_its_rent_is_kept(
   require have_arrived(fewer, today)
 
   claim if is_just_owed {
-    worth(kept_for_rent(bills, debits, by_arrival(more))) == worth(kept) + own_rent
+    worth(kept_for_rent(bills, charges, by_arrival(more))) == worth(kept) + own_rent
   }
 
   (was, now) = (by_arrival(fewer), by_arrival(more))
@@ -97,16 +97,16 @@ proof fn just_its_rent_is_kept(
     prove every i in at..was.size { was[i] == now[i + 1] }
     prove was[..at] == now[..at]
     prove sent(was) == sent(fewer) and sent(now) == sent(fewer) + added.amount
-    todays_pay_due_rent(bills, debits, was, at, today)
-    todays_pay_due_rent(bills, debits, now, at, today)
-    more_is_kept_for_rent(bills, debits, now, at)
+    todays_pay_due_rent(bills, charges, was, at, today)
+    todays_pay_due_rent(bills, charges, now, at, today)
+    more_is_kept_for_rent(bills, charges, now, at)
     if added.for_fees > 0 {
       // Whatever comes after it has no rent, or at least as much for fees.
       prove every i in at..now.size {
         now[i].for_fees == now[i].amount or (own_rent > 0 and now[i].for_fees >= added.for_fees)
       }
 
-      todays_pay_fees(bills, debits, now, at, today, worth(kept) + own_rent)
+      todays_pay_fees(bills, charges, now, at, today, worth(kept) + own_rent)
     }
   }
 }
@@ -114,7 +114,7 @@ proof fn just_its_rent_is_kept(
 // The payments from `at` on arrive today. They pay the rent that's due first, and change no fee.
 proof fn todays_pay_due_rent(
   bills: [Bill],
-  debits: [Debit],
+  charges: [BilledCharge],
   receipts: [Receipt],
   at: Int,
   today: Date,
@@ -123,15 +123,15 @@ proof fn todays_pay_due_rent(
   require every i in at..receipts.size { receipts[i].arrived_on == today }
 
   spec (start, kept) =
-    (kept_for_rent(bills, debits, receipts[..at]), kept_for_rent(bills, debits, receipts))
+    (kept_for_rent(bills, charges, receipts[..at]), kept_for_rent(bills, charges, receipts))
   spec held = worth(start) + sent(receipts) - sent(receipts[..at])
   claim worth(start) <= worth(kept) <= held and worth(kept) >= min(held, rent_due(bills, today))
   claim fees_drawn(bills, bills.size, kept, today) == fees_drawn(bills, bills.size, start, today)
 
   if at < receipts.size {
     (earlier, last) = (receipts[..receipts.size - 1], receipts[receipts.size - 1])
-    had = kept_for_rent(bills, debits, earlier)
-    todays_pay_due_rent(bills, debits, earlier, at, today)
+    had = kept_for_rent(bills, charges, earlier)
+    todays_pay_due_rent(bills, charges, earlier, at, today)
     prove earlier[..at] == receipts[..at]
     only_due_rent_comes_first(bills, worth(had) + last.amount, last)
     a_payment_changes_no_earlier_fee(bills, bills.size, had, kept[earlier.size], today)
@@ -144,7 +144,7 @@ proof fn todays_pay_due_rent(
 // them has either no rent or enough for fees to cover all that's beyond the rent that's due.
 proof fn todays_pay_fees(
   bills: [Bill],
-  debits: [Debit],
+  charges: [BilledCharge],
   receipts: [Receipt],
   at: Int,
   today: Date,
@@ -152,28 +152,28 @@ proof fn todays_pay_fees(
 ) {
   require are_by_due_date(bills), 0 <= at <= receipts.size
 
-  spec (start, due) = (kept_for_rent(bills, debits, receipts[..at]), rent_due(bills, today))
+  spec (start, due) = (kept_for_rent(bills, charges, receipts[..at]), rent_due(bills, today))
   spec held = worth(start) + sent(receipts) - sent(receipts[..at])
 
   require due <= limit, worth(start) <= limit
   require sent(receipts) - limit
-    <= fees_drawn(bills, bills.size, start, today) + debited_by(debits, today)
+    <= fees_drawn(bills, bills.size, start, today) + charged_by(charges, today)
   require every i in at..receipts.size {
     receipts[i].arrived_on == today
       and (receipts[i].for_fees == receipts[i].amount or receipts[i].for_fees >= held - due)
   }
 
-  claim worth(kept_for_rent(bills, debits, receipts)) <= limit
+  claim worth(kept_for_rent(bills, charges, receipts)) <= limit
 
   if at < receipts.size {
     (earlier, last) = (receipts[..receipts.size - 1], receipts[receipts.size - 1])
     prove earlier[..at] == receipts[..at]
     prove sent(receipts) == sent(earlier) + last.amount
-    todays_pay_fees(bills, debits, earlier, at, today, limit)
-    todays_pay_due_rent(bills, debits, earlier, at, today)
+    todays_pay_fees(bills, charges, earlier, at, today, limit)
+    todays_pay_due_rent(bills, charges, earlier, at, today)
     only_due_rent_comes_first(
       bills,
-      worth(kept_for_rent(bills, debits, earlier)) + last.amount,
+      worth(kept_for_rent(bills, charges, earlier)) + last.amount,
       last,
     )
   } else {

@@ -29,28 +29,28 @@ pub proof fn paying_the_balance_clears_it(
   // Without this, the proof takes a long search.
   prove ledger.have_arrived(fewer, today)
   if counted_as(after, [:confirmed], number) is some(transfer) and transfer.arrived_on == today {
-    (bills, debits) = (before.tenancy.bills(today), before.tenancy.debits())
+    (bills, charges) = (before.tenancy.bills(today), before.tenancy.billed_charges())
     added = transfer.receipt(number)
     one_receipt_is_added(before, after, added)
-    ledger.paying_what_is_owed_clears_it(bills, debits, fewer, added, more, today)
+    ledger.paying_what_is_owed_clears_it(bills, charges, fewer, added, more, today)
     charge_lines_add_up(
       reckon(before, today).charges,
       before.tenancy,
-      ledger.settle(bills, debits, fewer, today).charges,
+      ledger.settle(bills, charges, fewer, today).charge_parts,
     )
     charge_lines_add_up(
       reckon(after, today).charges,
       after.tenancy,
-      ledger.settle(bills, debits, more, today).charges,
+      ledger.settle(bills, charges, more, today).charge_parts,
     )
     lines_show_all_that_is_owed(
       reckon(before, today).months,
-      ledger.settle(bills, debits, fewer, today).months,
+      ledger.settle(bills, charges, fewer, today).months,
       today,
     )
     lines_show_all_that_is_owed(
       reckon(after, today).months,
-      ledger.settle(bills, debits, more, today).months,
+      ledger.settle(bills, charges, more, today).months,
       today,
     )
   }

@@ -3,15 +3,15 @@ part of ledger
 
 // ## The words for the queue
 
-spec fn is_queue_of(queue: [Debt], months: [Month], debits: [Debit]) -> Bool {
-  queue.size == debits.size + months.size
+spec fn is_queue_of(queue: [Debt], months: [Month], charges: [BilledCharge]) -> Bool {
+  queue.size == charges.size + months.size
     and (every place, debt in queue { debt.place == place })
-    and (every i, debit in debits {
-      queue[i].turn == debited_by(debits, debit.added_on) and queue[i].amount == debit.amount
+    and (every i, charge in charges {
+      queue[i].turn == charged_by(charges, charge.added_on) and queue[i].amount == charge.amount
     })
     and every i, month in months {
-      debt = queue[debits.size + i]
-      debt.turn == debited_by(debits, month.bill.deadline) and debt.amount == month.fee
+      debt = queue[charges.size + i]
+      debt.turn == charged_by(charges, month.bill.deadline) and debt.amount == month.fee
     }
 }
 
@@ -87,21 +87,21 @@ proof fn waits_for_those_ahead(queue: [Debt], at: Int, debt: Debt) {
 proof fn older_debts_are_ahead(
   queue: [Debt],
   months: [Month],
-  debits: [Debit],
+  charges: [BilledCharge],
   at: Int,
   day: Date,
 ) {
-  require is_queue_of(queue, months, debits), 0 <= at < debits.size
-  claim if day < debits[at].added_on and debits[at].amount > 0 {
-    drawn_by(months, debits, day) <= ahead_of(queue, queue[at])
+  require is_queue_of(queue, months, charges), 0 <= at < charges.size
+  claim if day < charges[at].added_on and charges[at].amount > 0 {
+    drawn_by(months, charges, day) <= ahead_of(queue, queue[at])
   }
 
-  if day < debits[at].added_on and debits[at].amount > 0 {
+  if day < charges[at].added_on and charges[at].amount > 0 {
     prove every earlier: Date {
-      earlier > day or debited_by(debits, earlier) < queue[at].turn
+      earlier > day or charged_by(charges, earlier) < queue[at].turn
     }
 
-    prove debited_by(debits, day) <= ahead_of(queue[..debits.size], queue[at])
+    prove charged_by(charges, day) <= ahead_of(queue[..charges.size], queue[at])
   }
 }
 
@@ -109,23 +109,26 @@ proof fn the_queue_is_oldest_first(
   queue: [Debt],
   paid: [List<Part>],
   settled: Settled,
-  debits: [Debit],
+  charges: [BilledCharge],
 ) {
-  require is_queue_of(queue, settled.months, debits), are_paid_in_turn(paid, queue)
-  require settled.charges.size == debits.size
-  require every i, parts in settled.charges { worth(parts) == worth(paid[i]) <= debits[i].amount }
-  require every i, month in settled.months {
-    worth(month.fee_parts) == worth(paid[debits.size + i])
+  require is_queue_of(queue, settled.months, charges), are_paid_in_turn(paid, queue)
+  require settled.charge_parts.size == charges.size
+  require every i, parts in settled.charge_parts {
+    worth(parts) == worth(paid[i]) <= charges[i].amount
   }
 
-  claim settled.is_oldest_debt_paid_first(debits)
+  require every i, month in settled.months {
+    worth(month.fee_parts) == worth(paid[charges.size + i])
+  }
 
-  prove every i, debit in debits {
+  claim settled.is_oldest_debt_paid_first(charges)
+
+  prove every i, charge in charges {
     every j, month in settled.months {
-      if month.bill.deadline < debit.added_on {
-        debit.amount == 0 or goes_first(queue[debits.size + j], queue[i])
+      if month.bill.deadline < charge.added_on {
+        charge.amount == 0 or goes_first(queue[charges.size + j], queue[i])
       } else {
-        goes_first(queue[i], queue[debits.size + j])
+        goes_first(queue[i], queue[charges.size + j])
       }
     }
   }

@@ -3,8 +3,8 @@
 part of ledger
 
 // The fees and charges that date from that day or earlier.
-spec fn drawn_by(months: [Month], debits: [Debit], day: Date) -> Money {
-  months.sum(it => if it.bill.deadline < day { it.fee } else { 0 }) + debited_by(debits, day)
+spec fn drawn_by(months: [Month], charges: [BilledCharge], day: Date) -> Money {
+  months.sum(it => if it.bill.deadline < day { it.fee } else { 0 }) + charged_by(charges, day)
 }
 
 // ## What a payment does to the fees that have been drawn
@@ -47,23 +47,23 @@ proof fn a_payment_changes_no_earlier_fee(
 // This is of all the payments, on a day by which they have all arrived.
 proof fn drawn_fees_limit_all_payments(
   bills: [Bill],
-  debits: [Debit],
+  charges: [BilledCharge],
   receipts: [Receipt],
   day: Date,
 ) {
   require is_in_order(receipts), have_arrived(receipts, day)
 
-  spec kept = kept_for_rent(bills, debits, receipts)
+  spec kept = kept_for_rent(bills, charges, receipts)
   claim sent(receipts) - worth(kept)
-    <= fees_drawn(bills, bills.size, kept, day) + debited_by(debits, day)
+    <= fees_drawn(bills, bills.size, kept, day) + charged_by(charges, day)
 
   if receipts.last() is some(last) {
     earlier = receipts[..receipts.size - 1]
-    drawn_fees_limit_all_payments(bills, debits, earlier, last.arrived_on)
+    drawn_fees_limit_all_payments(bills, charges, earlier, last.arrived_on)
     a_drawn_fee_outlasts_a_payment(
       bills,
       bills.size,
-      kept_for_rent(bills, debits, earlier),
+      kept_for_rent(bills, charges, earlier),
       kept[earlier.size],
       day,
     )
@@ -73,30 +73,30 @@ proof fn drawn_fees_limit_all_payments(
 // This is of any day, and just the payments that had arrived by then.
 proof fn drawn_fees_limit_payments_by_any_day(
   bills: [Bill],
-  debits: [Debit],
+  charges: [BilledCharge],
   receipts: [Receipt],
   day: Date,
 ) {
-  spec kept = kept_for_rent(bills, debits, receipts)
+  spec kept = kept_for_rent(bills, charges, receipts)
 
   require is_in_order(receipts)
 
   claim sent_by(receipts, day) - worth_by(kept, day)
-    <= fees_drawn(bills, bills.size, kept, day) + debited_by(debits, day)
+    <= fees_drawn(bills, bills.size, kept, day) + charged_by(charges, day)
 
   if receipts.last() is some(last) and day < last.arrived_on {
     earlier = receipts[..receipts.size - 1]
-    drawn_fees_limit_payments_by_any_day(bills, debits, earlier, day)
+    drawn_fees_limit_payments_by_any_day(bills, charges, earlier, day)
     a_payment_changes_no_earlier_fee(
       bills,
       bills.size,
-      kept_for_rent(bills, debits, earlier),
+      kept_for_rent(bills, charges, earlier),
       kept[earlier.size],
       day,
     )
   } else {
-    drawn_fees_limit_all_payments(bills, debits, receipts, day)
-    all_was_kept_by(bills, debits, receipts, day)
+    drawn_fees_limit_all_payments(bills, charges, receipts, day)
+    all_was_kept_by(bills, charges, receipts, day)
   }
 }
 
@@ -128,7 +128,7 @@ proof fn months_have_the_fees_of_any_past_day(
   day: Date,
 ) {
   require months.size <= bills.size
-  require every i, month in months { is_charged(month, bills, i, rent_money, today) }
+  require every i, month in months { is_month_of_bill(month, bills, i, rent_money, today) }
   claim if day <= today {
     months.sum(it => if it.bill.deadline < day { it.fee } else { 0 })
       == fees_drawn(bills, months.size, rent_money, day)

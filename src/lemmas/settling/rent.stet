@@ -16,7 +16,13 @@ spec fn are_cut_from(parts: [Part], money: [Part]) -> Bool {
 }
 
 // The month is bill `i`, with what the older bills have left it of the money for rent.
-spec fn is_charged(month: Month, bills: [Bill], i: Int, rent_money: [Part], today: Date) -> Bool {
+spec fn is_month_of_bill(
+  month: Month,
+  bills: [Bill],
+  i: Int,
+  rent_money: [Part],
+  today: Date,
+) -> Bool {
   bill = bills.get(i) else return false
   month.bill == bill
     and month.shortfall == missing(bills, i, rent_money, today)
@@ -38,10 +44,15 @@ spec fn have_had_their_share(months: [Month], bills: [Bill], rent_money: [Part])
 }
 
 // Once the last payment has arrived, so has all that the payments leave for rent.
-proof fn all_was_kept_by(bills: [Bill], debits: [Debit], receipts: [Receipt], last_day: Date) {
+proof fn all_was_kept_by(
+  bills: [Bill],
+  charges: [BilledCharge],
+  receipts: [Receipt],
+  last_day: Date,
+) {
   require have_arrived(receipts, last_day)
 
-  spec kept = kept_for_rent(bills, debits, receipts)
+  spec kept = kept_for_rent(bills, charges, receipts)
   claim every day: Date {
     if day >= last_day { worth_by(kept, day) == worth(kept) }
   }

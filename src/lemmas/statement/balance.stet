@@ -1,7 +1,7 @@
 // A statement's balance is the sum of its lines.
 part of reckoning
 
-proof fn only_due_months_are_charged(lines: [MonthLine], today: Date) {
+proof fn only_due_months_are_owed(lines: [MonthLine], today: Date) {
   require every shown in lines { adds_up(shown, today) }
 
   spec due = lines.filter(it => it.bill.due <= today)
@@ -13,7 +13,7 @@ proof fn only_due_months_are_charged(lines: [MonthLine], today: Date) {
   claim due.filter(it => it.standing is :overdue).sum(it => it.rent_unpaid)
     == lines.sum(it => if it.bill.deadline < today { it.rent_unpaid } else { 0 })
 
-  if lines.size > 0 { only_due_months_are_charged(lines[..lines.size - 1], today) }
+  if lines.size > 0 { only_due_months_are_owed(lines[..lines.size - 1], today) }
 }
 
 proof fn the_rest_is_paid_ahead(lines: [MonthLine], today: Date) {

@@ -81,13 +81,13 @@ proof fn lines_are_no_worse(now: RentBook, was: RentBook, today: Date) {
       and reckon(now, today) returns lines
       and ledger.settle(
         was.tenancy.bills(today),
-        was.tenancy.debits(),
+        was.tenancy.billed_charges(),
         receipts(was, [:confirmed]),
         today,
       ) returns before
       and ledger.settle(
         now.tenancy.bills(today),
-        now.tenancy.debits(),
+        now.tenancy.billed_charges(),
         receipts(now, [:confirmed]),
         today,
       ) returns after
@@ -108,6 +108,6 @@ proof fn charge_lines_add_up(lines: [ChargeLine], tenancy: Tenancy, paid: [List<
     lines.sum(it => worth_from(it.parts, number)) == paid.sum(parts => worth_from(parts, number))
   }
 
-  claim unpaid == ledger.debited(tenancy.debits()) - paid.sum(parts => worth(parts))
+  claim unpaid == ledger.charged(tenancy.billed_charges()) - paid.sum(parts => worth(parts))
   claim if lines.any(it => it.unpaid > 0) { unpaid > 0 } else { unpaid == 0 }
 }
