@@ -147,12 +147,12 @@ test "a time zone can't turn the day back past a charge, unless that's cancelled
   play(() => {
     id = paid_up()
     charge(id, 80)
-    moving = Server.office.change_settings(
+    rezoning = Server.office.change_settings(
       Edit.of(Settings {}, Settings { time_zone: "Pacific/Honolulu" })
     )
-    expect signed_in("admin").send(moving) fails e and e.message.contains("after midnight there")
+    expect signed_in("admin").send(rezoning) fails e and e.message.contains("after midnight there")
     if each(false, true) { cancel_charge(id, 1) } else { wait(1h) }
-    expect signed_in("admin").send(moving).time_zone == "Pacific/Honolulu"
+    expect signed_in("admin").send(rezoning).time_zone == "Pacific/Honolulu"
   })
 }
 

@@ -159,7 +159,7 @@ fn check_can_confirm(payment: Payment, transfer: Transfer, note: Str) {
       )
     }
 
-    reported = payment.first().transfer.fee_limit()
+    reported = payment.first().transfer.for_fees_or_zero()
     fail calls.invalid(
       "The tenant reported {reported} for fees and charges, so you can't raise it above that.",
       field: "for_fees",

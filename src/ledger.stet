@@ -39,8 +39,9 @@ pub data Month {
 // `charge_parts` has the payments that covered each charge.
 pub data Settled { months: List<Month>, charge_parts: List<List<Part>> }
 
-// A fee or a charge, in the queue for the money that's for fees. Its place breaks a tie of turns.
-data Debt { turn: Money, place: Int, amount: Money } where amount >= 0
+// A fee or a charge, in the queue for the money that's for fees. The queue goes by how much had
+// been charged by each debt's day, and then by place.
+data Debt { charged_by_then: Money, place: Int, amount: Money } where amount >= 0
 
 // The money that's for rent and the money that's for fees, each in the order that it arrived.
 data Pots { rent: List<Part> = [], fees: List<Part> = [] }
@@ -103,7 +104,7 @@ pub fn settle(bills: [Bill], charges: [BilledCharge], receipts: [Receipt], today
 
   // A month lists the earliest money that the older months have left.
   claim every i, month in result.months {
-    is_covered_in_turn(month, bills, i, kept_for_rent(bills, charges, by_arrival(receipts)))
+    has_earliest_money_left(month, bills, i, kept_for_rent(bills, charges, by_arrival(receipts)))
   }
 
   // All that was sent as rent goes to rent, for as long as there's any to pay.
@@ -114,7 +115,7 @@ pub fn settle(bills: [Bill], charges: [BilledCharge], receipts: [Receipt], today
   // While there's rent left to pay, no payment gives fees and charges more than it said.
   claim if result.months.any(month => worth(month.rent_parts) < month.bill.rent) {
     every number: Int {
-      result.for_fees_from(number) <= said_for_fees(receipts, number)
+      result.to_debts_from(number) <= said_for_fees(receipts, number)
     }
   }
 
@@ -160,7 +161,7 @@ pub fn settle(bills: [Bill], charges: [BilledCharge], receipts: [Receipt], today
   claim if have_arrived(receipts, today)
       and result.months.any(month => worth(month.rent_parts) < month.bill.rent) {
     every number: Int {
-      result.for_fees_from(number)
+      result.to_debts_from(number)
         == sent_from(receipts, number)
           - worth_from(kept_for_rent(bills, charges, by_arrival(receipts)), number)
     }
@@ -210,13 +211,13 @@ pub fn settle(bills: [Bill], charges: [BilledCharge], receipts: [Receipt], today
 fn by_arrival(receipts: [Receipt]) -> List<Receipt> {
   claim is_permutation(result, receipts) and is_in_order(result)
 
-  receipts.sorted_by(it => (it.arrived_on, turn_in_day(it), it.number))
+  receipts.sorted_by(it => (it.arrived_on, order_in_day(it), it.number))
 }
 
 // Rent that's due takes all of the first payments of a day, so those with the most for fees wait,
-// and one that's all for fees waits longest. Only payments that can swap without changing any
-// month's figures have the same turn.
-fn turn_in_day(receipt: Receipt) -> (Bool, Money, Money) {
+// and one that's all for fees waits longest. Payments tie only if they can swap without changing
+// any month's figures.
+fn order_in_day(receipt: Receipt) -> (Bool, Money, Money) {
   Receipt { amount, for_fees, .. } = receipt
   if for_fees == 0 { (false, 0, 0) } else { (for_fees == amount, for_fees, -amount) }
 }
@@ -273,16 +274,17 @@ fn divide(bills: [Bill], charges: [BilledCharge], receipts: [Receipt]) -> Pots {
       and every i, part in pots.fees { part.arrived_on == receipts[i].arrived_on }
 
     Receipt { number, arrived_on, amount, .. } = receipt
-    for_fees = share_for_fees(bills, charges, pots, receipt)
-    pots.rent.push(Part { number, arrived_on, amount: amount - for_fees })
-    pots.fees.push(Part { number, arrived_on, amount: for_fees })
+    to_debts = share_to_debts(bills, charges, pots, receipt)
+    pots.rent.push(Part { number, arrived_on, amount: amount - to_debts })
+    pots.fees.push(Part { number, arrived_on, amount: to_debts })
   }
 
   pots
 }
 
+// Returns how much of a payment goes to fees and charges, which is at most its amount for fees.
 // Spare money never goes to fees by itself, since that would leave rent that's paid early short.
-fn share_for_fees(
+fn share_to_debts(
   bills: [Bill],
   charges: [BilledCharge],
   earlier: Pots,
@@ -332,12 +334,12 @@ fn left_after_rent(bills: [Bill], money: Money, receipt: Receipt) -> Money {
 
 // ## Paying the rent
 
-// Gives each month in turn its share of the money for rent. Its fee is left unpaid.
+// Gives each month, oldest first, its share of the money for rent. Its fee is left unpaid.
 fn pay_rent(bills: [Bill], rent_money: [Part], today: Date) -> List<Month> {
   proved require is_by_day(rent_money)
   claim result.size == bills.size
   claim every i, month in result { is_month_of_bill(month, bills, i, rent_money, today) }
-  claim every i, month in result { is_covered_in_turn(month, bills, i, rent_money) }
+  claim every i, month in result { has_earliest_money_left(month, bills, i, rent_money) }
   claim have_had_their_share(result, bills, rent_money)
   claim result.sum(month => month.fee) == fees_drawn(bills, bills.size, rent_money, today)
   claim every month in result { are_cut_from(month.rent_parts, rent_money) }
@@ -346,7 +348,7 @@ fn pay_rent(bills: [Bill], rent_money: [Part], today: Date) -> List<Month> {
   for i, bill in bills {
     invariant months.size == i
     invariant every j, month in months { is_month_of_bill(month, bills, j, rent_money, today) }
-    invariant every j, month in months { is_covered_in_turn(month, bills, j, rent_money) }
+    invariant every j, month in months { has_earliest_money_left(month, bills, j, rent_money) }
     invariant have_had_their_share(months, bills[..i], rent_money)
     invariant months.sum(month => month.fee) == fees_drawn(bills, i, rent_money, today)
     invariant every month in months { are_cut_from(month.rent_parts, rent_money) }
@@ -409,11 +411,11 @@ fn pay_debts(months: [Month], charges: [BilledCharge], fee_money: [Part]) -> Set
       + result.charge_parts.sum(parts => worth(parts))
     == min(worth(fee_money), owed)
   claim every number: Int {
-    result.for_fees_from(number) == share_of_first(fee_money, owed, number)
+    result.to_debts_from(number) == share_of_first(fee_money, owed, number)
   }
 
   queue = queue_of(months, charges)
-  paid = pay_in_turn(queue, fee_money)
+  paid = pay_queue(queue, fee_money)
   prove every i, charge in charges {
     every day: Date {
       if day < charge.added_on and charge.amount > 0 {
@@ -424,18 +426,18 @@ fn pay_debts(months: [Month], charges: [BilledCharge], fee_money: [Part]) -> Set
     older_debts_are_ahead(queue, months, charges, i, day)
   }
 
-  (for_charges, for_fees) = (paid[..charges.size], paid[charges.size..])
+  (charge_parts, fee_parts) = (paid[..charges.size], paid[charges.size..])
   settled = Settled {
-    months: List.filled_by(months.size, i => Month { ..months[i], fee_parts: for_fees[i] }),
-    charge_parts: for_charges,
+    months: List.filled_by(months.size, i => Month { ..months[i], fee_parts: fee_parts[i] }),
+    charge_parts,
   }
 
   proof the_queue_is_oldest_first(queue, paid, settled, charges)
   settled
 }
 
-// A turn is all that had been charged by then. So a fee goes behind the charges that were added
-// before its grace ended, and fees with no charge between them go by their months.
+// A fee goes behind the charges that were added before its grace ended, and fees with no charge
+// between them go by their months.
 fn queue_of(months: [Month], charges: [BilledCharge]) -> List<Debt> {
   proved require every month in months { month.fee >= 0 }
   claim is_queue_of(result, months, charges)
@@ -443,27 +445,29 @@ fn queue_of(months: [Month], charges: [BilledCharge]) -> List<Debt> {
 
   var queue = List<Debt>()
   for charge in charges {
-    turn = total_charged_by(charges, charge.added_on)
-    queue.push(Debt { turn, place: queue.size, amount: charge.amount })
+    charged_by_then = total_charged_by(charges, charge.added_on)
+    queue.push(Debt { charged_by_then, place: queue.size, amount: charge.amount })
   }
 
   for month in months {
-    turn = total_charged_by(charges, month.bill.deadline)
-    queue.push(Debt { turn, place: queue.size, amount: month.fee })
+    charged_by_then = total_charged_by(charges, month.bill.deadline)
+    queue.push(Debt { charged_by_then, place: queue.size, amount: month.fee })
   }
 
   queue
 }
 
+fn Debt.queue_order(self) -> (Money, Int) { (@charged_by_then, @place) }
+
 // Gives each debt what those ahead of it leave of the money.
-fn pay_in_turn(queue: [Debt], money: [Part]) -> List<List<Part>> {
+fn pay_queue(queue: [Debt], money: [Part]) -> List<List<Part>> {
   proved require queue.all_distinct(it => it.place)
   claim result.size == queue.size
   claim every i, parts in result {
     worth(parts) <= queue[i].amount and are_cut_from(parts, money)
   }
 
-  claim are_paid_in_turn(result, queue)
+  claim are_paid_in_queue_order(result, queue)
   claim if is_by_day(money) {
     every i, debt in queue {
       every day: Date {
@@ -476,8 +480,7 @@ fn pay_in_turn(queue: [Debt], money: [Part]) -> List<List<Part>> {
   claim is_all_shared(result, money, queue.sum(it => it.amount))
 
   paid = queue.map(debt => {
-    ahead =
-      queue.sum(it => if (it.turn, it.place) < (debt.turn, debt.place) { it.amount } else { 0 })
+    ahead = queue.sum(it => if it.queue_order() < debt.queue_order() { it.amount } else { 0 })
     cut(money, ahead, debt.amount)
   })
 
@@ -511,7 +514,7 @@ fn total_charged_by(charges: [BilledCharge], day: Date) -> Money {
   charges.sum(charge => if charge.added_on <= day { charge.amount } else { 0 })
 }
 
-// Returns up to `wanted` of the money, passing over the `spent` that older months have had.
+// Returns up to `wanted` of the money, passing over the `spent` that has gone to others.
 fn cut(money: [Part], spent: Money, wanted: Money) -> List<Part> {
   require spent >= 0 and wanted >= 0
   claim are_cut_from(result, money)

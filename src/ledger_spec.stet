@@ -49,13 +49,14 @@ pub spec fn Settled.used(self) -> Money {
     + @charge_parts.sum(parts => worth(parts))
 }
 
-pub spec fn Settled.for_fees_from(self, number: Int) -> Money {
+// How much of one payment has gone to fees and charges.
+pub spec fn Settled.to_debts_from(self, number: Int) -> Money {
   @months.sum(month => worth_from(month.fee_parts, number))
     + @charge_parts.sum(parts => worth_from(parts, number))
 }
 
 pub spec fn Settled.used_from(self, number: Int) -> Money {
-  @months.sum(month => worth_from(month.rent_parts, number)) + @for_fees_from(number)
+  @months.sum(month => worth_from(month.rent_parts, number)) + @to_debts_from(number)
 }
 
 // No month is shorter than it was, or has more of a fee.
@@ -145,7 +146,7 @@ spec fn share_of_first(money: [Part], spent: Money, number: Int) -> Money {
   share_of_first(earlier, spent, number) + if last.number == number { used } else { 0 }
 }
 
-spec fn is_covered_in_turn(month: Month, bills: [Bill], i: Int, rent_money: [Part]) -> Bool {
+spec fn has_earliest_money_left(month: Month, bills: [Bill], i: Int, rent_money: [Part]) -> Bool {
   opaque
 
   0 <= i < bills.size and every number: Int {

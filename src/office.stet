@@ -37,7 +37,7 @@ export mutation change_settings(
   (today, today_there) = (db.settings.today(now), chosen.today(now))
   if today_there < today {
     books = access.all_books(db, User.of_staff(landlord)) else panic("staff are landlords")
-    if books.any(book => has_moved_past(book, today_there, today)) {
+    if books.any(book => has_happened_since(book, today_there, today)) {
       fail calls.invalid(
         "It's still {today_there} there, and something has fallen due or been paid since. Try again after midnight there."
       )
@@ -50,7 +50,7 @@ export mutation change_settings(
 
 // Going back to such a day would put a payment or a charge in the future, or let the terms of a
 // month that's already due be made harsher.
-fn has_moved_past(book: RentBook, day: Date, today: Date) -> Bool {
+fn has_happened_since(book: RentBook, day: Date, today: Date) -> Bool {
   entries = book.payments.map((_, payment) => payment.latest)
   was_paid = entries.any(it => it.status is :confirmed and it.transfer.arrived_on > day)
   fell_due = book.tenancy.bills(today).any(bill => day < bill.due <= today)

@@ -47,14 +47,14 @@ test "a time zone can't turn the day back past a due date or a confirmed payment
     wait(24h * days_later)
     ((_, id), landlord) = (moved_in("ann"), signed_in("admin"))
     landlord.send(Server.decisions.record(id, sent(3_000, paid_on)))
-    moving = Server.office.change_settings(
+    rezoning = Server.office.change_settings(
       Edit.of(Settings {}, Settings { time_zone: "Pacific/Honolulu" })
     )
     if is_refused {
-      expect landlord.send(moving) fails e and e.message.contains("after midnight there")
+      expect landlord.send(rezoning) fails e and e.message.contains("after midnight there")
       wait(1h)
     }
 
-    expect landlord.send(moving).time_zone == "Pacific/Honolulu"
+    expect landlord.send(rezoning).time_zone == "Pacific/Honolulu"
   })
 }

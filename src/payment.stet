@@ -65,13 +65,14 @@ pub fn Payment.was_reported_as_rent(self) -> Bool {
 // payment can be above it already, if its whole amount was once corrected upward.
 pub fn Payment.is_raised_above_report(self, corrected: Transfer) -> Bool {
   @first().status is :reported
-    and corrected.fee_limit() > max(@first().transfer.fee_limit(), @latest.transfer.fee_limit())
+    and corrected.for_fees_or_zero()
+      > max(@first().transfer.for_fees_or_zero(), @latest.transfer.for_fees_or_zero())
 }
 
-pub fn Transfer.fee_limit(self) -> Money { @for_fees else 0 }
+pub fn Transfer.for_fees_or_zero(self) -> Money { @for_fees else 0 }
 
 pub fn Transfer.receipt(self, number: Int) -> Receipt {
-  Receipt { number, arrived_on: @arrived_on, amount: @amount, for_fees: @fee_limit() }
+  Receipt { number, arrived_on: @arrived_on, amount: @amount, for_fees: @for_fees_or_zero() }
 }
 
 // A tenant and a bank can disagree by a few days. It's under a week, so weekly payments differ.

@@ -1,6 +1,8 @@
 import server/scenarios
 import ./decisions
-import ./helpers { day, having_paid, month_of, owed_and_ahead, record, seen, sent, shown, signed_in, usual_terms }
+import ./helpers {
+  day, having_paid, month_of, owed_and_ahead, record, seen, sent, shown, signed_in, usual_terms,
+}
 import ./main { play }
 import ./reports
 import ./statements { Statement }

@@ -50,12 +50,14 @@ fn check_payments(before: State, after: State, edit tx: saved_state.Tx) {
   rent_stays_rent = after.payments.all_changes(before.payments, (_, was, now) => {
     payment = inside(now else return true)
     first = before.first_entry(payment) else panic("no payment is ever removed")
-    for_fees = payment.latest.transfer.fee_limit()
-    if first.status is not :reported or for_fees <= first.transfer.fee_limit() { return true }
+    for_fees = payment.latest.transfer.for_fees_or_zero()
+    if first.status is not :reported or for_fees <= first.transfer.for_fees_or_zero() {
+      return true
+    }
 
     // An upgraded payment can be above its report already. A move keeps it so, by `check_moves`.
     row = was else return not payment.moved_from.is_empty()
-    for_fees <= inside(row).latest.transfer.fee_limit()
+    for_fees <= inside(row).latest.transfer.for_fees_or_zero()
   })
 
   kept_rent_stays_rent =

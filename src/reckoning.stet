@@ -69,7 +69,7 @@ pub fn reckon(book: RentBook, today: Date) -> Lines {
   actual = billing.settle(confirmed)
   hoped = billing.settle(receipts(book, [:confirmed, :reported]))
   prove every month in actual.months { is_consistent(month, today) }
-  prove are_paid_in_turn(actual.months)
+  prove are_paid_oldest_first(actual.months)
   months = lines_to_next_rent(book, actual.months, hoped.months, today)
   charges = charge_lines(book.tenancy, actual.charge_parts)
   proof lines_show_all_the_money(months, actual.months, today)
@@ -101,7 +101,7 @@ fn lines_to_next_rent(
   today: Date,
 ) -> List<MonthLine> {
   proved require every month in actual { is_consistent(month, today) }
-  proved require are_paid_in_turn(actual)
+  proved require are_paid_oldest_first(actual)
   claim shows_all(result, actual, today)
   claim every shown in result { adds_up(shown, today) }
   claim result.size == actual.size or result.last()?.standing == :upcoming

@@ -30,7 +30,7 @@ type Step =
   | charge(Notes)
   | cancel(Index)
   | move(Index)
-  | turn  // The later steps are on the other statement, as they are after a move.
+  | switch  // The later steps are on the other statement, as they are after a move.
   | restart
 
 type Steps = List<Step> where it.size <= 16
@@ -122,7 +122,7 @@ fn Model.move(edit self, i: Index, edit other: Model, landlord: TestClient) -> B
   true
 }
 
-fn Model.turn(edit self, edit other: Model) { other = replace(edit self, copy other) }
+fn Model.switch(edit self, edit other: Model) { other = replace(edit self, copy other) }
 
 fn Model.take_step(
   edit self,
@@ -178,9 +178,9 @@ fn Model.take_step(
     }
     :move(i) => if @move(i, edit other, landlord) {
       @expect_shown(tenant.send(Server.statements.statement(id)))
-      @turn(edit other)
+      @switch(edit other)
     }
-    :turn => @turn(edit other)
+    :switch => @switch(edit other)
     :restart => {
       kill()
       start([])

@@ -70,19 +70,19 @@ pub spec fn State.keeps_to_report(self, before: State, id: Text, number: Int) ->
   old_row = before.payments.row((id, number)) else return false
   row = @payments.row((id, number)) else return false
   (was, now) = (inside(old_row), inside(row))
-  for_fees = now.latest.transfer.fee_limit()
+  for_fees = now.latest.transfer.for_fees_or_zero()
   first = before.first_entry(now) else return false
   first.status is not :reported
-    or for_fees <= first.transfer.fee_limit()
-    or for_fees <= was.latest.transfer.fee_limit()
+    or for_fees <= first.transfer.for_fees_or_zero()
+    or for_fees <= was.latest.transfer.for_fees_or_zero()
 }
 
 // The same, of a decision that has yet to be saved.
 pub spec fn State.is_within_report(self, payment: Payment, decided: Transfer) -> Bool {
   first = @first_entry(payment) else return false
   first.status is not :reported
-    or decided.fee_limit() <= first.transfer.fee_limit()
-    or decided.fee_limit() <= payment.latest.transfer.fee_limit()
+    or decided.for_fees_or_zero() <= first.transfer.for_fees_or_zero()
+    or decided.for_fees_or_zero() <= payment.latest.transfer.for_fees_or_zero()
 }
 
 // Returns a tenancy as it was and as it is, unless its tenant or anything outside it has changed.

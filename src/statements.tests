@@ -235,10 +235,10 @@ test "a correction is still pointed out once its payment has been rejected and c
   })
 }
 
-type Move = correct | reject | confirm | wait_15_days
-type Moves = List<Move> where it.size <= 8
+type Step = correct | reject | confirm | wait_15_days
+type Steps = List<Step> where it.size <= 8
 
-test "for 30 days, a tenant is warned of the rejection or the correction that stands" (moves: Moves)
+test "for 30 days, a tenant is warned of the rejection or the correction that stands" (steps: Steps)
     with scenarios, test_tabs {
   set_time_limit(2m)
   play(() => {
@@ -248,11 +248,11 @@ test "for 30 days, a tenant is warned of the rejection or the correction that st
 
     // Each warning is kept as its reason and the day that it was given.
     var today = 0, correction: (Text, Int)? = none, rejection: (Text, Int)? = none
-    for i, move in moves {
+    for i, step in steps {
       landlord = signed_in("admin")
       payment = copy landlord.send(Server.statements.statement(id)).payments[0]
-      (version, reason) = (Seen.of(payment.version), "Move {i}")
-      match move {
+      (version, reason) = (Seen.of(payment.version), "Step {i}")
+      match step {
         :correct => {
           transfer = Transfer { ..transfer, amount: transfer.amount - Money(1) }
           landlord.send(Server.decisions.confirm(version, transfer, note: reason))

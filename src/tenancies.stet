@@ -106,7 +106,7 @@ export mutation set_last_month(
 ) {
   claim if succeeds {
     db.tenancy_edit(old db, seen.value.id) is some((was, now))
-      and now.is_moved_from(was, last_month, db.settings.today(tx.now))
+      and now.changes_last_month(was, last_month, db.settings.today(tx.now))
   }
 
   book = access.book_as_landlord(db, tx, landlord, seen.value.id)

@@ -97,7 +97,7 @@ pub fn Tenancy.unbilled_months(self, today: Date) -> List<YearMonth> {
 }
 
 pub fn Tenancy.set_last_month(edit self, last_month: YearMonth?, today: Date) {
-  claim @is_moved_from(old self, last_month, today)
+  claim @changes_last_month(old self, last_month, today)
   claim not @adds_fee_to(old self, today)
 
   added = @unbilled_months(today).filter(it => it <= (last_month else it))

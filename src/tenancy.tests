@@ -1,10 +1,5 @@
 import ./helpers { day, flat, month_of, usual_terms }
 
-
-
-
-
-
 test "rent that's due on the 31st is due on a short month's last day, and grace runs on from that" {
   bills = Tenancy { ..flat(), first_due: day("2027-12-31") }.bills(day("2028-01-01"))[..4]
   expect bills.map(it => "{it.due}") == ["2027-12-31", "2028-01-31", "2028-02-29", "2028-03-31"]
@@ -52,11 +47,11 @@ type Days = Int where 0 <= it <= 45
 
 // Rent is due on the 31st, so that it's often due on a shorter month's last day.
 test "a month can draw a fee unless it has been added when it was due" (
-  moves: [(Days, time.Month?)],
+  steps: [(Days, time.Month?)],
 ) {
   var tenancy = Tenancy { ..flat(), first_due: day("2027-01-31") }
   var today = day("2027-01-01"), billed = 12, fees = List.filled(12, usual_terms.late_fee)
-  for (days, last) in moves {
+  for (days, last) in steps {
     today = today.plus_days(days) else panic("it's before the year 9999")
     tenancy.set_last_month(last.map(month_of), today)
     for n in billed + 1..=(last else 12) {

@@ -81,9 +81,9 @@ spec fn Tenancy.is_due_but_unbilled(self, month: YearMonth, today: Date) -> Bool
   is_due and month >= @first_due.year_month() and @last_month is some(last) and month > last
 }
 
-// The last month has moved, and just the months that this adds when they're due have lost their
+// The last month has been set, and just the months that this adds when they're due have lost their
 // fees.
-pub spec fn Tenancy.is_moved_from(
+pub spec fn Tenancy.changes_last_month(
   self,
   before: Tenancy,
   last_month: YearMonth?,

@@ -7,23 +7,25 @@ spec fn is_queue_of(queue: [Debt], months: [Month], charges: [BilledCharge]) -> 
   queue.size == charges.size + months.size
     and (every place, debt in queue { debt.place == place })
     and (every i, charge in charges {
-      queue[i].turn == charged_by(charges, charge.added_on) and queue[i].amount == charge.amount
+      queue[i].charged_by_then == charged_by(charges, charge.added_on)
+        and queue[i].amount == charge.amount
     })
     and every i, month in months {
       debt = queue[charges.size + i]
-      debt.turn == charged_by(charges, month.bill.deadline) and debt.amount == month.fee
+      debt.charged_by_then == charged_by(charges, month.bill.deadline) and debt.amount == month.fee
     }
 }
 
 spec fn goes_first(a: Debt, b: Debt) -> Bool {
-  a.turn < b.turn or (a.turn == b.turn and a.place < b.place)
+  a.charged_by_then < b.charged_by_then
+    or (a.charged_by_then == b.charged_by_then and a.place < b.place)
 }
 
 spec fn ahead_of(queue: [Debt], debt: Debt) -> Money {
   queue.sum(it => if goes_first(it, debt) { it.amount } else { 0 })
 }
 
-spec fn are_paid_in_turn(paid: [List<Part>], queue: [Debt]) -> Bool {
+spec fn are_paid_in_queue_order(paid: [List<Part>], queue: [Debt]) -> Bool {
   paid.size == queue.size and every i, debt in queue {
     every j, other in queue {
       if goes_first(other, debt) and worth(paid[i]) > 0 { worth(paid[j]) == other.amount }
@@ -45,13 +47,13 @@ spec fn is_all_shared(paid: [List<Part>], money: [Part], owed: Money) -> Bool {
   }
 }
 
-spec fn last_in_turn(queue: [Debt]) -> Int {
+spec fn last_in_queue(queue: [Debt]) -> Int {
   claim if queue.size > 0 {
     0 <= result < queue.size and every debt in queue { not goes_first(queue[result], debt) }
   }
 
   if queue.size <= 1 { return 0 }
-  earlier = last_in_turn(queue[..queue.size - 1])
+  earlier = last_in_queue(queue[..queue.size - 1])
   if goes_first(queue[earlier], queue[queue.size - 1]) { queue.size - 1 } else { earlier }
 }
 
@@ -64,7 +66,7 @@ proof fn shares_add_up(queue: [Debt], paid: [List<Part>], money: [Part]) {
   claim is_all_shared(paid, money, queue.sum(it => it.amount))
 
   if queue.size > 0 {
-    last = last_in_turn(queue)
+    last = last_in_queue(queue)
     rest = queue.without(last)
 
     // Taking it out of the queue leaves every other debt's share as it was.
@@ -98,7 +100,7 @@ proof fn older_debts_are_ahead(
 
   if day < charges[at].added_on and charges[at].amount > 0 {
     prove every earlier: Date {
-      earlier > day or charged_by(charges, earlier) < queue[at].turn
+      earlier > day or charged_by(charges, earlier) < queue[at].charged_by_then
     }
 
     prove charged_by(charges, day) <= ahead_of(queue[..charges.size], queue[at])
@@ -111,7 +113,7 @@ proof fn the_queue_is_oldest_first(
   settled: Settled,
   charges: [BilledCharge],
 ) {
-  require is_queue_of(queue, settled.months, charges), are_paid_in_turn(paid, queue)
+  require is_queue_of(queue, settled.months, charges), are_paid_in_queue_order(paid, queue)
   require settled.charge_parts.size == charges.size
   require every i, parts in settled.charge_parts {
     worth(parts) == worth(paid[i]) <= charges[i].amount

@@ -13,7 +13,7 @@ spec fn is_consistent(month: Month, today: Date) -> Bool {
     and fee == if shortfall > 0 { bill.late_fee } else { 0 }
 }
 
-spec fn are_paid_in_turn(settled: [Month]) -> Bool {
+spec fn are_paid_oldest_first(settled: [Month]) -> Bool {
   every i, month in settled {
     every older in 0..i {
       settled[older].bill.due < month.bill.due
