@@ -16,10 +16,13 @@ pub fn first_left_short(book: RentBook, changed: Tenancy, today: Date) -> Bill? 
   claim (result is none) == stays_paid(book, changed, today)
 
   confirmed = receipts(book, [:confirmed])
+  before = Billing(book.tenancy, today).settle(confirmed).months
   after = Billing(changed, today).settle(confirmed).months
-  for i, before in Billing(book.tenancy, today).settle(confirmed).months {
-    is_soon = time.days_between(today, before.bill.due) <= days_of_notice
-    if is_soon and is_paid(before) and not is_paid(after[i]) { return before.bill }
+  prove identical(before, months_under(book, book.tenancy, today))
+  prove identical(after, months_under(book, changed, today))
+  for i, month in before {
+    is_soon = time.days_between(today, month.bill.due) <= days_of_notice
+    if is_soon and is_paid(month) and not is_paid(after[i]) { return month.bill }
   }
 
   none
