@@ -7,7 +7,9 @@ import server/two_worlds
 import ./charges
 import ./credits
 import ./decisions
-import ./helpers { agreed, day, id_of, invited, month_of, moved_in, new_tenancy, seen, sent, signed_in, usual_terms }
+import ./helpers {
+  agreed, day, id_of, invited, month_of, moved_in, new_tenancy, seen, sent, signed_in, usual_terms,
+}
 import ./main { play }
 import ./moves
 import ./people

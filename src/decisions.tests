@@ -1,7 +1,9 @@
 import tasks
 import test_tabs { BrowserTab, css, role }
 import server/scenarios { anonymous, becomes_true, kill, start, wait }
-import ./helpers { day, figures, fill_in, in_month, invited, moved_in, new_tenancy, owed, seen, sent, signed_in }
+import ./helpers {
+  day, figures, fill_in, in_month, invited, moved_in, new_tenancy, owed, seen, sent, signed_in,
+}
 import ./main { play }
 import ./reports
 import ./tenancies { NewTenancy }

@@ -3,7 +3,10 @@ import test_tabs { css }
 import server/scenarios { wait }
 import ../share/money { Money }
 import ./decisions
-import ./helpers { charge, day, fill_in, having_paid, moved_in, owed_and_ahead, owing_a_fee, paid_up, record, sent, shown, signed_in }
+import ./helpers {
+  charge, day, fill_in, having_paid, moved_in, owed_and_ahead, owing_a_fee, paid_up, record, sent,
+  shown, signed_in,
+}
 import ./main { play }
 import ./payment { ForFees }
 import ./statements

@@ -308,4 +308,3 @@ pub fn figures(tab: BrowserTab) -> List<Text> { tab.texts(css(".stats dd")) }
 pub fn in_month(tab: BrowserTab, month: Str, selector: Str) -> List<Text> {
   tab.texts(css("[data-month='2027-{month}'] {selector}"))
 }
-

@@ -2,7 +2,11 @@
 import test_tabs
 import server/scenarios
 import ./decisions
-import ./helpers { add_garage, correct, current, figures, fill_in, having_paid, in_month, is_as_it_began, is_settled, misfiled, move_to, moved_in, owed, owed_and_ahead, question, record, seen, sent, shown, signed_in, statuses }
+import ./helpers {
+  add_garage, correct, current, figures, fill_in, having_paid, in_month, is_as_it_began, is_settled,
+  misfiled, move_to, moved_in, owed, owed_and_ahead, question, record, seen, sent, shown, signed_in,
+  statuses,
+}
 import ./main { play }
 import ./moves
 import ./reports

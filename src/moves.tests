@@ -4,7 +4,10 @@ import test_tabs { BrowserTab, css }
 import server/scenarios { checkpoint, kill, start, wait }
 import ../share/money { Money }
 import ./decisions
-import ./helpers { add_garage, correct, current, day, id_of, invited, is_as_it_began, is_settled, mails_from, misfiled, move_to, moved_in, owed_and_ahead, record, seen, sent, shown, signed_in, statuses }
+import ./helpers {
+  add_garage, correct, current, day, id_of, invited, is_as_it_began, is_settled, mails_from,
+  misfiled, move_to, moved_in, owed_and_ahead, record, seen, sent, shown, signed_in, statuses,
+}
 import ./main { play }
 import ./people
 import ./reports

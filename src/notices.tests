@@ -1,7 +1,10 @@
 import calls { Edit, Seen }
 import server/scenarios { checkpoint, wait }
 import ./decisions
-import ./helpers { end_with, having_paid, id_of, mails_from, month_of, moved_in, new_tenancy, seen, sent, set_rent, signed_in, usual_terms }
+import ./helpers {
+  end_with, having_paid, id_of, mails_from, month_of, moved_in, new_tenancy, seen, sent, set_rent,
+  signed_in, usual_terms,
+}
 import ./main { play }
 import ./people
 import ./reports

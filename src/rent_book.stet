@@ -88,7 +88,9 @@ pub fn RentBook.check_can_take(
   spec arrived_on = candidate.transfer.arrived_on
   spec is_cleared = is_separate or not lookalikes.has_lookalike(self, candidate)
   claim if succeeds { is_cleared and arrived_on <= today }
-  claim if is_cleared and arrived_on <= today and (was_accepted or @tenancy.first_due <= arrived_on) {
+  claim if is_cleared
+      and arrived_on <= today
+      and (was_accepted or @tenancy.first_due <= arrived_on) {
     succeeds
   }
 

@@ -1,6 +1,8 @@
 import test_tabs
 import server/scenarios
-import ./helpers { charge, credit, fallen_behind, having_paid, moved_in, sent, sheet_rows, usual_terms }
+import ./helpers {
+  charge, credit, fallen_behind, having_paid, moved_in, sent, sheet_rows, usual_terms,
+}
 import ./main { play }
 import ./reports
 import ./tenancy { Terms }
