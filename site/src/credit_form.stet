@@ -7,6 +7,7 @@ import ../../src/credits
 import ../../src/statements { Statement }
 import ./layout { Field }
 import ./payment_form { FeeChanges }
+import ./reason_dialog { ReasonField }
 import ./tenancy_forms { MonthOptions }
 import ./wording { cash }
 
@@ -41,7 +42,7 @@ pub view CreditForm(statement: Statement, on.close) {
         autofocus
       />
     </div>
-    <Field label="Reason, which the tenant will see" name="reason" required autocomplete="off"/>
+    <ReasonField/>
     if @month is some(month) and Amount.of(@amount else 0) is some(amount) {
       <Preview statement={statement} month={month} amount={amount}/>
     }

@@ -4,8 +4,8 @@ import text_search
 import widgets/combobox
 import ../../src/moves { Destination }
 import ../../src/payment { Reason, Transfer }
-import ./layout { Field }
 import ./payment_form { Place, Preview }
+import ./reason_dialog { ReasonField }
 import ./wording { short_month }
 
 pub data Request { destination_id: Text, reason: Reason }
@@ -46,7 +46,7 @@ pub view MoveForm(place: Place, transfer: Transfer, on.save: Request, on.cancel)
         view row(destination) { {label(destination)} }
       </combobox.Combobox>
     </div>
-    <Field label="Reason, which the tenant will see" name="reason" required autocomplete="off"/>
+    <ReasonField/>
     if @chosen is some(destination) {
       <Outlook place={place} transfer={transfer} destination={destination} key={destination.id}/>
     }

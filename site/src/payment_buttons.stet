@@ -8,9 +8,9 @@ import ../../src/moves
 import ../../src/payment { Reason }
 import ../../src/reports
 import ../../src/statements { PaymentLine }
-import ./layout { Field }
 import ./move_form { MoveForm, Request }
 import ./payment_form { Entered, PaymentForm, Place, Preview, send_unless_duplicate }
+import ./reason_dialog { ReasonDialog, reason_label }
 import ./wording { amount_and_day }
 
 type Opened = nothing | correction | move | rejection
@@ -88,7 +88,7 @@ pub view LandlordButtons(payment: PaymentLine, place: Place, unpaid_fees: Money 
         start={@latest.transfer}
         offers_fees={payment.may_include_fees}
         unpaid_fees={unpaid_fees}
-        note_label="Reason, which the tenant will see"
+        note_label={reason_label}
         submit_label="Confirm as corrected"
         on.save={await confirm(value)}
         on.cancel={@opened = :nothing}
@@ -110,27 +110,17 @@ pub view LandlordButtons(payment: PaymentLine, place: Place, unpaid_fees: Money 
     </dialog.Dialog>
   }
   if @opened is :rejection {
-    <dialog.Dialog aria-label="Mark as not received" on.close={@opened = :nothing}>
-      <hgroup>
-        <h2>"Didn't payment #{payment.version.number} arrive?"</h2>
-        <p>"The {@summary} won't count. You can confirm it later if it turns up."</p>
-      </hgroup>
-      // allow(unchecked-edit): The reason starts blank, and replaces nothing.
-      <form on.submit={await reject(form)}>
-        <Field
-          label="Reason, which the tenant will see"
-          name="reason"
-          required
-          autocomplete="off"
-          autofocus
-        />
-        <Preview place={place} transfer={none}/>
-        <footer>
-          <button type="button" on.click={@opened = :nothing}>"Cancel"</button>
-          <button class="danger">"Mark as not received"</button>
-        </footer>
-      </form>
-    </dialog.Dialog>
+    <ReasonDialog
+      label="Mark as not received"
+      question="Didn't payment #{payment.version.number} arrive?"
+      detail="The {@summary} won't count. You can confirm it later if it turns up."
+      accept="Mark as not received"
+      is_destructive
+      on.save={await reject(value)}
+      on.close={@opened = :nothing}
+    >
+      <Preview place={place} transfer={none}/>
+    </ReasonDialog>
   }
 }
 

@@ -1,10 +1,9 @@
 // The button with which a landlord forgives a fee.
 import time { YearMonth }
-import widgets/dialog
 import widgets/toasts
 import ../../src/waivers
-import ./layout { Field }
-import ./wording { month_title }
+import ./reason_dialog { ReasonDialog }
+import ./wording { forgiven_for_good, month_title }
 
 pub view WaiveButton(tenancy_id: Text, month: YearMonth) {
   var is_open = false
@@ -14,32 +13,16 @@ pub view WaiveButton(tenancy_id: Text, month: YearMonth) {
     "Waive the fee"
   </button>
   if @is_open {
-    <dialog.Dialog aria-label="Waive a fee" on.close={@is_open = false}>
-      <hgroup>
-        <h2>"{@title}?"</h2>
-        <p>
-          "This can't be undone. Anything that was paid for it goes to other fees and charges, or to rent."
-        </p>
-      </hgroup>
-      // allow(unchecked-edit): The reason starts blank, and replaces nothing.
-      <form
-        on.submit={
-          await Server.waivers.waive(tenancy_id, month, form)
-          toasts.show("Fee waived", kind: :success)
-        }
-      >
-        <Field
-          label="Reason, which the tenant will see"
-          name="reason"
-          required
-          autocomplete="off"
-          autofocus
-        />
-        <footer>
-          <button type="button" on.click={@is_open = false}>"Cancel"</button>
-          <button class="primary">"Waive it"</button>
-        </footer>
-      </form>
-    </dialog.Dialog>
+    <ReasonDialog
+      label="Waive a fee"
+      question="{@title}?"
+      detail={forgiven_for_good}
+      accept="Waive it"
+      on.save={
+        await Server.waivers.waive(tenancy_id, month, value)
+        toasts.show("Fee waived", kind: :success)
+      }
+      on.close={@is_open = false}
+    />
   }
 }

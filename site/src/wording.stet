@@ -70,3 +70,7 @@ pub table status_tone(status: Status) -> Literal {
   :rejected  => "danger"
   :moved     => ""
 }
+
+// This is said of a fee that would be waived, and of a charge that would be cancelled.
+pub const forgiven_for_good =
+  "This can't be undone. Anything that was paid for it goes to other fees and charges, or to rent."
