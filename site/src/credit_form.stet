@@ -5,8 +5,8 @@ import widgets/toasts
 import ../../share/money { Amount, Money }
 import ../../src/credits
 import ../../src/statements { Statement }
+import ./fee_preview { FeeChanges }
 import ./layout { Field }
-import ./payment_form { FeeChanges }
 import ./reason_dialog { ReasonField }
 import ./tenancy_forms { MonthOptions }
 import ./wording { cash }

@@ -4,7 +4,8 @@ import text_search
 import widgets/combobox
 import ../../src/moves { Destination }
 import ../../src/payment { Reason, Transfer }
-import ./payment_form { Place, Preview }
+import ./fee_preview { Preview }
+import ./place { Place }
 import ./reason_dialog { ReasonField }
 import ./wording { short_month }
 

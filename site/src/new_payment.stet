@@ -7,7 +7,9 @@ import ../../src/decisions
 import ../../src/payment { Transfer }
 import ../../src/reports
 import ../../src/statements { Statement }
-import ./payment_form { Entered, PaymentForm, Place, send_unless_duplicate }
+import ./lookalike_question { send_asking_if_separate }
+import ./payment_form { Entered, PaymentForm }
+import ./place { Place }
 
 pub view NewPayment(statement: Statement) {
   var is_open = false
@@ -16,7 +18,7 @@ pub view NewPayment(statement: Statement) {
 
   fn save(entered: Entered) {
     (id, is_landlord) = (copy statement.id, statement.is_landlord)
-    is_saved = await send_unless_duplicate(is_separate => if is_landlord {
+    is_saved = await send_asking_if_separate(is_separate => if is_landlord {
       await Server.decisions.record(
         id,
         entered.transfer,

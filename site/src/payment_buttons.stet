@@ -8,8 +8,11 @@ import ../../src/moves
 import ../../src/payment { Reason }
 import ../../src/reports
 import ../../src/statements { PaymentLine }
+import ./fee_preview { Preview }
+import ./lookalike_question { send_asking_if_separate }
 import ./move_form { MoveForm, Request }
-import ./payment_form { Entered, PaymentForm, Place, Preview, send_unless_duplicate }
+import ./payment_form { Entered, PaymentForm }
+import ./place { Place }
 import ./reason_dialog { ReasonDialog, reason_label }
 import ./wording { amount_and_day }
 
@@ -24,7 +27,7 @@ pub view LandlordButtons(payment: PaymentLine, place: Place, unpaid_fees: Money 
 
   fn confirm(entered: Entered) {
     seen = copy @decision.seen
-    is_saved = await send_unless_duplicate(is_separate => {
+    is_saved = await send_asking_if_separate(is_separate => {
       await Server.decisions.confirm(
         seen,
         entered.transfer,
@@ -41,7 +44,7 @@ pub view LandlordButtons(payment: PaymentLine, place: Place, unpaid_fees: Money 
 
   fn move(request: Request) {
     seen = copy @decision.seen
-    is_saved = await send_unless_duplicate(is_separate => {
+    is_saved = await send_asking_if_separate(is_separate => {
       await Server.moves.move(
         seen,
         request.destination_id,

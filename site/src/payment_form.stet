@@ -1,16 +1,10 @@
 // The form in which a payment is reported, recorded or corrected.
-import calls { CallError }
 import time { Date }
-import widgets/dialog
-import ../../share/money { Amount, Currency, Money }
+import ../../share/money { Amount, Money }
 import ../../src/payment { ForFees, Note, Transfer }
-import ../../src/previews { FeeChange }
-import ../../src/statements
+import ./fee_preview { Preview }
 import ./layout { Field }
-import ./wording { cash, month_title }
-
-// Where a payment is being entered. `number` is none for a new one.
-pub data Place { tenancy_id: Text, number: Int?, today: Date, currency: Currency }
+import ./place { Place }
 
 pub data Entered { transfer: Transfer, note: Note }
 
@@ -117,46 +111,4 @@ fn transfer_of(
   said = try ForFees.of(try for_fees)
   if said > as_rent.amount { return none }
   Transfer { ..as_rent, for_fees: said }
-}
-
-// Says what the payment would do to the fees if it counted as `transfer`, or not at all.
-pub view Preview(place: Place, transfer: Transfer?) {
-  live latest = Server.statements.preview(place.tenancy_id, place.number, transfer)
-  live changes = calls.keep_previous(@latest)
-
-  <div class="preview" role="status" aria-busy={@changes.is_stale}>
-    if @changes.value is some(known) { <FeeChanges changes={known} currency={place.currency}/> }
-  </div>
-}
-
-pub view FeeChanges(changes: [FeeChange], currency: Currency) {
-  <ul class="fee-changes">
-    if changes.is_empty() { <li class="muted">"No late fee would change."</li> }
-    for change in changes {
-      (fee, month) = (cash(change.fee, currency), month_title(change.month))
-      if change.is_removed {
-        <li class="success">"The {fee} fee for {month} would be removed."</li>
-      } else {
-        <li class="danger">"{month} would draw a {fee} fee."</li>
-      }
-    }
-  </ul>
-}
-
-// Sends a payment. If the server finds one like it, this asks whether to send it as a separate one.
-// Returns whether it was saved.
-pub fn send_unless_duplicate(send: fn(Bool) fails CallError) -> Bool {
-  await send(false) catch error {
-    if error.code != "lookalike" { fail error }
-    is_separate = await dialog.confirm(
-      "Is this a separate payment?",
-      detail: error.message,
-      accept: "Yes, it's separate",
-      decline: "Go back",
-    )
-    if not is_separate { return false }
-    await send(true)
-  }
-
-  true
 }

@@ -5,7 +5,7 @@ import widgets/dialog
 import ../../share/money { Currency }
 import ../../src/statements { HistoryLine, PaymentLine, Statement }
 import ./payment_buttons { LandlordButtons, WithdrawButton }
-import ./payment_form { Place }
+import ./place { Place }
 import ./wording { amount_and_day, cash, whereabouts }
 
 pub view PaymentHistory(payment: PaymentLine, statement: Statement, on.close) {

@@ -3,8 +3,9 @@ import avatar { Avatar }
 import time { Date }
 import ../../share/money { Currency }
 import ../../src/statements { WaitingReport }
+import ./fee_preview { FeeChanges }
 import ./payment_buttons { LandlordButtons, WithdrawButton }
-import ./payment_form { FeeChanges, Place }
+import ./place { Place }
 import ./wording { amount_and_day, cash, short_date }
 
 pub view WaitingList(reports: [WaitingReport], is_landlord: Bool, today: Date, currency: Currency) {
