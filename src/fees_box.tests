@@ -9,6 +9,7 @@ import ./helpers {
 }
 import ./main { play }
 import ./payment { ForFees }
+import ./reports
 import ./statements
 
 const fees_box = "This includes money for fees and charges"
@@ -92,6 +93,22 @@ test "the box follows the amount, until someone ticks it themselves" with scenar
       tab.type("Amount", amount)
       expect tab.is_checked(fees_box)
     }
+  })
+}
+
+test "no amount ticks the box in a correction, and a report of rent has no box"
+    with scenarios, test_tabs {
+  play(() => {
+    id = owing_a_fee()
+    tab = signed_in("admin").open_tab("/tenancies/{id}")
+    for step in ["Payments", "Open payment #3", "Correct"] { tab.click(step) }
+    tab.type("Amount", "50")
+    expect not tab.is_checked(fees_box)
+
+    signed_in("ann").send(Server.reports.report(id, sent(50, "03-10")))
+    waiting = signed_in("admin").open_tab("/")
+    waiting.click("Correct")
+    expect waiting.is_visible("Amount") and not waiting.is_visible(fees_box)
   })
 }
 

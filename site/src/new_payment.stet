@@ -2,11 +2,12 @@
 import icons { Icon }
 import widgets/dialog
 import widgets/toasts
-import ../../share/money { Amount, Money }
+import ../../share/money { Amount }
 import ../../src/decisions
 import ../../src/payment { Transfer }
 import ../../src/reports
 import ../../src/statements { Statement }
+import ./fees_box
 import ./lookalike_question { send_asking_if_separate }
 import ./payment_form { Entered, PaymentForm }
 import ./place { Place }
@@ -14,7 +15,6 @@ import ./place { Place }
 pub view NewPayment(statement: Statement) {
   var is_open = false
   live title = if statement.is_landlord { "Record a payment" } else { "Report a payment" }
-  live unpaid = statement.balance.fees + statement.balance.charges
 
   fn save(entered: Entered) {
     (id, is_landlord) = (copy statement.id, statement.is_landlord)
@@ -64,9 +64,7 @@ pub view NewPayment(statement: Statement) {
           currency: statement.currency,
         }}
         start={suggestion(statement)}
-        offers_fees={@unpaid > 0}
-        unpaid_fees={@unpaid}
-        owed_with_fees={owed_with_fees(statement)}
+        fees_box={fees_box.for_new_payment(statement)}
         note_label="Reference or note (optional)"
         submit_label={if statement.is_landlord { "Record payment" } else { "Send report" }}
         on.save={await save(value)}
@@ -80,10 +78,4 @@ pub view NewPayment(statement: Statement) {
 fn suggestion(statement: Statement) -> Transfer? {
   oldest = try statement.months.first_where(it => it.rent_unpaid > 0)
   Transfer { amount: try Amount.of(oldest.rent_unpaid), arrived_on: statement.today }
-}
-
-// What's owed, unless a payment of that much could just as well be meant for the next rent.
-fn owed_with_fees(statement: Statement) -> Money? {
-  next_rent = statement.months.first_where(it => it.standing is :upcoming)?.rent_unpaid
-  if next_rent == statement.balance.owed { none } else { statement.balance.owed }
 }

@@ -9,6 +9,7 @@ import ../../src/payment { Reason }
 import ../../src/reports
 import ../../src/statements { PaymentLine }
 import ./fee_preview { Preview }
+import ./fees_box
 import ./lookalike_question { send_asking_if_separate }
 import ./move_form { MoveForm, Request }
 import ./payment_form { Entered, PaymentForm }
@@ -89,8 +90,7 @@ pub view LandlordButtons(payment: PaymentLine, place: Place, unpaid_fees: Money 
       <PaymentForm
         place={place}
         start={@latest.transfer}
-        offers_fees={payment.may_include_fees}
-        unpaid_fees={unpaid_fees}
+        fees_box={fees_box.for_correction(payment, unpaid_fees)}
         note_label={reason_label}
         submit_label="Confirm as corrected"
         on.save={await confirm(value)}

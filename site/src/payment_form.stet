@@ -3,6 +3,7 @@ import time { Date }
 import ../../share/money { Amount, Money }
 import ../../src/payment { ForFees, Note, Transfer }
 import ./fee_preview { Preview }
+import ./fees_box { FeesBox }
 import ./layout { Field }
 import ./place { Place }
 
@@ -12,9 +13,7 @@ pub data Entered { transfer: Transfer, note: Note }
 pub view PaymentForm(
   place: Place,
   start: Transfer?,
-  offers_fees: Bool,
-  unpaid_fees: Money,
-  owed_with_fees: Money? = none,
+  fees_box: FeesBox?,
   note_label: Str,
   submit_label: Str,
   on.save: Entered,
@@ -26,16 +25,15 @@ pub view PaymentForm(
   var for_fees: Money? = none
   var has_typed_fees = false
 
-  // Someone who pays just what they owe means to pay their fees too.
-  live pays_all = offers_fees and owed_with_fees is not none and @amount == owed_with_fees
-  live includes_fees = @ticked else (@pays_all or start?.for_fees is not none)
-  live typed = transfer_of(@amount, @arrived_on, offers_fees and @includes_fees, @for_fees)
+  live unpaid_fees: Money = fees_box?.unpaid else 0
+  live includes_fees = fees_box is some(box) and (@ticked else box.ticks_itself(start, @amount))
+  live typed = transfer_of(@amount, @arrived_on, @includes_fees, @for_fees)
 
   task suggest_fees {
     run while not @has_typed_fees
-    restart on @amount, unpaid_fees
+    restart on @amount, @unpaid_fees
 
-    likely: Money = start?.for_fees else unpaid_fees
+    likely: Money = start?.for_fees else @unpaid_fees
     @for_fees = min(likely, @amount else likely)
   }
 
@@ -61,7 +59,7 @@ pub view PaymentForm(
         value={edit @arrived_on}
       />
     </div>
-    if offers_fees {
+    if fees_box is not none {
       <div>
         <label>
           <input
