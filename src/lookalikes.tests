@@ -105,12 +105,12 @@ test "a day that hasn't come is refused before anyone is asked" with scenarios {
 test "money that seems to be there already is moved only once it's said to be separate"
     with scenarios {
   play(() => {
-    ((flat, garage), landlord, twin) = (misfiled(), signed_in("admin"), sent(1_000, "02-03"))
+    ((flat, garage), landlord, lookalike) = (misfiled(), signed_in("admin"), sent(1_000, "02-03"))
     is_waiting = each(false, true)
     if is_waiting {
-      signed_in("ann").send(Server.reports.report(flat, twin))
+      signed_in("ann").send(Server.reports.report(flat, lookalike))
     } else {
-      landlord.send(Server.decisions.record(flat, twin))
+      landlord.send(Server.decisions.record(flat, lookalike))
     }
 
     before = [shown(flat), shown(garage)]
