@@ -21,7 +21,8 @@ import ./tenancy { Terms, TermsChange }
 import ./waivers
 
 // This finds each export by itself, and fails if a tenant can see or change what's another's, or
-// use what's only for a landlord.
+// use what's only for a landlord. It notes that the overview shows a tenant nothing of their own,
+// which is intended.
 test "each route keeps users apart" with scenarios {
   set_time_limit(5m)
   access_test.run(play, set_up_users, [
